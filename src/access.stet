@@ -1,0 +1,24 @@
+// Who may do what. A caller's role is the number beside their token in TOKENS_FILE.
+import error
+import server/http { SignedIn }
+import server/verbs
+
+const office_role = 3
+
+// The parking office, which may do everything.
+pub check Office { pub caller: SignedIn<Text> }
+
+pub Office is verbs.Caller<Text> {
+  checks = ["office"]
+  fn admit(take by: SignedIn<Text>, _given: (), edit _tx: verbs.NoDatabase) -> Office {
+    permit(by, office_role)
+    Office { caller: by }
+  }
+}
+
+// Roles aren't ranks. A counter can't do an attendant's job, nor an attendant a counter's.
+fn permit(caller: SignedIn<Text>, role: Int) {
+  claim succeeds == (caller.role == role or caller.role == office_role)
+
+  if caller.role != role and caller.role != office_role { fail error.forbidden(code: "wrong_role") }
+}

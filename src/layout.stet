@@ -1,0 +1,119 @@
+// The shape of a garage: its nested areas, and the lanes between them.
+//
+// An area's capacity and occupancy include the areas inside it. Its *zone* is the rest of it: the
+// spaces that are in none of those. Every car is in exactly one zone, so occupancy is kept as a
+// list with a number for each zone, and an area's is a sum over that list.
+import error
+import json { Json }
+
+pub const max_capacity = 100_000
+pub const max_areas = 32
+pub const max_lanes = 64
+
+// What a lane calls the street.
+const outside = "outside"
+
+pub type Id = Text where is_id(it), "must be 1 to 40 lower-case letters, digits or hyphens"
+pub type Capacity = Int where 1 <= it <= max_capacity
+
+fn is_id(text: Str) -> Bool {
+  1 <= text.size <= 40 and text.bytes.all(byte => byte is 'a'..='z' | '0'..='9' | '-')
+}
+
+// A garage as the office describes it. An area that's `inside` no other is directly in the garage.
+pub data Design is Json {
+  capacity: Capacity,
+  areas: List<AreaDesign> = [],
+  lanes: List<LaneDesign>,
+}
+
+pub data AreaDesign is Json { id: Id, capacity: Capacity, inside: Id? }
+pub data LaneDesign is Json { id: Id, from: Id, to: Id }
+
+// The zones from `first` up to, but not including, `end`.
+pub data Span { first: Size, end: Size } where first <= end
+
+pub fn Span.has(self, zone: Int) -> Bool { @first <= zone < @end }
+
+pub fn Span.total(self, by_zone: [Int]) -> Int {
+  require @end <= by_zone.size
+
+  by_zone[@first..@end].sum()
+}
+
+pub data Area { id: Text, zones: Span }
+
+// A lane counts cars that go one way, from one zone to another. None is the street.
+pub data Lane { id: Text, from: Size?, to: Size? }
+
+// What a car in this lane adds to the occupancy of these zones: 1, -1 or 0.
+pub fn Lane.effect_on(self, zones: Span) -> Int {
+  arrives = if @to is some(zone) and zones.has(zone) { 1 } else { 0 }
+  leaves = if @from is some(zone) and zones.has(zone) { 1 } else { 0 }
+  arrives - leaves
+}
+
+// The garage itself is area 0, and each area is followed by those inside it. An area and its own
+// zone have the same index. Lanes are in the order of the Design.
+pub type Layout {
+  pub readonly areas: List<Area>,
+  pub readonly spaces: List<Int>,  // by zone
+  pub readonly lanes: List<Lane>,
+}
+
+// Fails with 400 if the design doesn't describe a possible garage.
+pub fn Layout.new(garage: Str, design: Design) -> Layout {
+  error.check(design.areas.size < max_areas, "a garage has under {max_areas} areas inside it")
+  error.check(design.lanes.size <= max_lanes, "a garage has at most {max_lanes} lanes")
+  place_ids: List<Text> = [outside, garage]
+  error.check(
+    are_distinct(place_ids + design.areas.map(area => Text(area.id))),
+    "the garage and each area need different ids, and none can be called outside",
+  )
+  error.check(are_distinct(design.lanes.map(lane => Text(lane.id))), "two lanes have the same id")
+
+  var areas = List<Area>(), spaces = List<Int>()
+  add_area(edit areas, edit spaces, garage, design, garage, design.capacity)
+  error.check(areas.size == design.areas.size + 1, "an area isn't inside the garage")
+
+  var lanes = List<Lane>()
+  for lane in design.lanes {
+    error.check(lane.from != lane.to, "a lane has to join two different places")
+    lanes.push(Lane { id: lane.id, from: zone_of(areas, lane.from), to: zone_of(areas, lane.to) })
+  }
+
+  Layout { areas, spaces, lanes }
+}
+
+fn are_distinct(ids: [Text]) -> Bool { Set.of(ids).size == ids.size }
+
+// Adds the area `id`, and then those inside it.
+fn add_area(
+  edit areas: List<Area>,
+  edit spaces: List<Int>,
+  garage: Str,
+  design: Design,
+  id: Str,
+  capacity: Int,
+) {
+  inner = design.areas.filter(area => (area.inside else garage) == id)
+  own_spaces = capacity - inner.sum(area => area.capacity)
+  error.check(own_spaces >= 0, "the areas inside another have more spaces than it does")
+
+  first = areas.size
+  areas.push(Area { id, zones: Span { first, end: first } })
+  spaces.push(own_spaces)
+  for area in inner {
+    add_area(edit areas, edit spaces, garage, design, area.id, area.capacity)
+  }
+
+  areas[first].zones = Span { first, end: areas.size }
+}
+
+fn zone_of(areas: [Area], place: Str) -> Size? {
+  if place == outside { return none }
+  areas.find_where(area => area.id == place)
+    else fail error.bad_request("a lane leads to or from an area that the garage doesn't have")
+}
+
+pub fn Layout.capacity(self, area: Size) -> Int { @areas[area].zones.total(@spaces) }

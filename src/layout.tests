@@ -1,0 +1,40 @@
+import ./samples { deck, layout_of }
+
+test "an area is followed by those inside it, and includes their spaces" {
+  layout = deck()
+  expect layout.areas.map(area => copy area.id) == ["deck", "lower", "upper", "staff"]
+  expect layout.spaces == [0, 60, 30, 10]
+  expect List.filled_by(4, area => layout.capacity(area)) == [100, 60, 40, 10]
+}
+
+test "a lane only affects the areas whose edge it crosses" {
+  layout = deck()
+  expect layout.areas.map(area => layout.lanes[0].effect_on(area.zones)) == [1, 1, 0, 0]
+  expect layout.areas.map(area => layout.lanes[2].effect_on(area.zones)) == [0, -1, 1, 0]
+  expect layout.areas.map(area => layout.lanes[5].effect_on(area.zones)) == [0, 0, 0, -1]
+}
+
+test "impossible areas are refused" {
+  areas = each(
+    `{"id":"a","capacity":6},{"id":"b","capacity":5}`,
+    `{"id":"a","capacity":2},{"id":"b","capacity":3,"inside":"a"}`,
+    `{"id":"a","capacity":1},{"id":"a","capacity":1}`,
+    `{"id":"g","capacity":1}`,
+    `{"id":"outside","capacity":1}`,
+    `{"id":"a","capacity":1,"inside":"nowhere"}`,
+    `{"id":"a","capacity":1,"inside":"b"},{"id":"b","capacity":1,"inside":"a"}`,
+  )
+  design = "\{\"capacity\":10,\"lanes\":[],\"areas\":[{areas}]}"
+  expect layout_of("g", design) fails error.Error { status: 400, .. }
+}
+
+test "impossible lanes are refused" {
+  lanes = each(
+    `{"id":"a","from":"g","to":"g"}`,
+    `{"id":"a","from":"outside","to":"outside"}`,
+    `{"id":"a","from":"outside","to":"nowhere"}`,
+    `{"id":"a","from":"outside","to":"g"},{"id":"a","from":"g","to":"outside"}`,
+  )
+  design = "\{\"capacity\":10,\"lanes\":[{lanes}]}"
+  expect layout_of("g", design) fails error.Error { status: 400, .. }
+}

@@ -3,6 +3,7 @@ import error
 import server/http { SignedIn }
 import server/verbs
 
+const counter_role = 1
 const office_role = 3
 
 // The parking office, which may do everything.
@@ -13,6 +14,17 @@ pub Office is verbs.Caller<Text> {
   fn admit(take by: SignedIn<Text>, _given: (), edit _tx: verbs.NoDatabase) -> Office {
     permit(by, office_role)
     Office { caller: by }
+  }
+}
+
+// A lane counter, or the office.
+pub check Counter { pub caller: SignedIn<Text> }
+
+pub Counter is verbs.Caller<Text> {
+  checks = ["counter"]
+  fn admit(take by: SignedIn<Text>, _given: (), edit _tx: verbs.NoDatabase) -> Counter {
+    permit(by, counter_role)
+    Counter { caller: by }
   }
 }
 

@@ -1,5 +1,7 @@
 // These tests run the real server on a simulated network, disk and clock.
-import server/scenarios { TestClient, anonymous, as_user, kill, start }
+import json
+import tasks
+import server/scenarios { Reply, TestClient, anonymous, as_user, kill, start }
 import ./samples { deck_design, lot_design }
 
 with scenarios
@@ -35,5 +37,82 @@ test "only the office describes a garage, which survives a crash" {
     kill()
     start([])
     expect office().put("/garages/lot", lot_design).status() == 200
+  })
+}
+
+// A time of day, such as "08:30", on the day before the server starts.
+fn at(clock: Str) -> Text { "2027-02-28T{clock}:00.000Z" }
+
+// Posts readings, each of which is a time of day, a lane and a number of cars.
+fn drive(garage: Str, readings: [(Str, Str, Int)]) -> Reply {
+  items = readings.map(((clock, lane, cars)) => {
+    json.object().put("lane", lane).put("at", at(clock)).put("cars", cars).finish()
+  })
+
+  client("gate").post("/garages/{garage}/readings", "\{\"readings\":[{items.join(",")}]}")
+}
+
+// The value of one field in each item of a list in the reply.
+fn column(reply: Reply, list: Str, field: Str) -> List<Int> {
+  List.filled_by(reply.int_at("{list}.size"), index => reply.int_at("{list}.{index}.{field}"))
+}
+
+fn raw_readings(query: Str = "") -> List<Int> {
+  column(office().get("/garages/lot/readings?{query}"), "readings", "cars")
+}
+
+test "readings are listed in time order, by window and by page" {
+  with_server(() => {
+    _ = drive("lot", [("10:00", "out", 3), ("08:00", "in", 1)])
+    _ = drive("lot", [("09:00", "in", 2)])
+    _ = drive("deck", [("09:00", "in", 9)])
+    expect raw_readings() == [1, 2, 3]
+    expect raw_readings("from={at("09:00")}&to={at("10:00")}") == [2]
+    next = office().get("/garages/lot/readings?limit=2").text_at("next")
+    expect raw_readings("cursor={next}") == [3]
+    expect office().get("/garages/lot/readings?from={at("10:00")}&to={at("09:00")}").status() == 400
+  })
+}
+
+test "a reading that's sent again is counted once" {
+  with_server(() => {
+    _ = drive("lot", [("08:00", "in", 1)])
+    again = drive("lot", [("08:00", "in", 1), ("08:00", "out", 2), ("08:00", "out", 2)])
+    expect again.body == `{"added":1,"repeated":2}`
+    expect raw_readings() == [1, 2]
+  })
+}
+
+test "one bad reading refuses its whole batch" {
+  with_server(() => {
+    good = ("07:00", "in", 7)
+    _ = drive("lot", [("08:00", "in", 1)])
+    expect drive("lot", [good, ("08:00", "in", 2)]).text_at("error") == "reading_differs"
+    expect drive("lot", [good, ("09:00", "up", 1)]).text_at("error") == "unknown_lane"
+    expect drive("lot", [good, ("09:00", "in", -1)]).status() == 400
+    expect drive("nowhere", [good]).status() == 404
+    future = `{"readings":[{"lane":"in","at":"2027-03-01T09:02:00Z"}]}`
+    expect client("gate").post("/garages/lot/readings", future).text_at("error") == "in_future"
+    expect raw_readings() == [1]
+  })
+}
+
+test "a garage with readings can be sent again, but not changed" {
+  with_server(() => {
+    _ = drive("lot", [("08:00", "in", 1)])
+    expect office().put("/garages/lot", lot_design).status() == 200
+    expect office().put("/garages/lot", lot_design.replace("100", "90")).status() == 409
+  })
+}
+
+test "whatever fails, an acknowledged reading is kept and a retry doesn't count it twice" {
+  with_server(() => {
+    replies = simulate(() => tasks.map_index(2, i => drive("lot", [("0{i}:00", "in", i)])))
+    for cars, reply in replies {
+      if reply.end is :status(200) { expect raw_readings().has(cars) }
+    }
+
+    for i in 0..2 { expect drive("lot", [("0{i}:00", "in", i)]).status() == 200 }
+    expect raw_readings() == [0, 1]
   })
 }

@@ -1,0 +1,78 @@
+// The routes for what lane counters report.
+import error
+import json { Json }
+import server/http { Request, Response }
+import server/verbs { Verbs }
+import ./access { Counter, Office }
+import ./layout { Id }
+import ./state { database, Cars, State }
+import ./window { PageSize, Window }
+
+const max_batch = 5_000
+
+pub fn add_routes(edit router: http.Router<Text>) {
+  router.with(http.Options { max_body: 1 << 20 }, group => {
+    group.write("POST /garages/:garage/readings", post)
+  })
+
+  router.read("GET /garages/:garage/readings", list)
+}
+
+// `cars` went through the lane since its last reading. They're all taken to have passed at `at`.
+data Sent is Json { lane: Id, at: Moment, cars: Cars = 1 }
+data Batch is Json { readings: List<Sent> }
+data Receipt is Json { added: Int, repeated: Int }
+
+fn post(counter: Counter, request: Request, garage: Id, batch: Batch) -> Response {
+  error.check(batch.readings.size <= max_batch, "a batch has at most {max_batch} readings")
+  database.write(request, counter.caller, (state, tx) => {
+    layout = state.layout(garage)
+    var added = 0
+    for sent in batch.readings {
+      window.check_not_in_future(sent.at, tx.now)
+      lane = layout.lanes.find_where(lane => lane.id == sent.lane)
+        else fail error.bad_request("the garage has no such lane", code: "unknown_lane")
+      if record(edit state, (garage, sent.at, lane), sent.cars) { added += 1 }
+    }
+
+    state.check_quotas(garage)
+    http.json_of(200, Receipt { added, repeated: batch.readings.size - added })
+  })
+}
+
+// Returns whether the reading is new. A lane has one reading for each instant, so a counter can
+// send its backlog again without knowing how much of it arrived.
+fn record(edit state: State, key: (Text, Moment, Int), cars: Cars) -> Bool {
+  claim if succeeds { state.readings.row(key) == cars }
+  claim if succeeds { result == ((old state.readings).row(key) is none) }
+  claim state.readings.differs_only_at(old state.readings, key)
+
+  if state.readings.get(key) is some(known) {
+    if known == cars { return false }
+    fail error.conflict("a lane already has another reading at {key.1}", code: "reading_differs")
+  }
+
+  state.readings.insert(key, cars)
+  true
+}
+
+data Wanted is http.Query { from: Moment?, to: Moment?, cursor: Text = "", limit: PageSize = 1_000 }
+
+data ReadingView is Json { lane: Text, at: Moment, cars: Int }
+data Readings { readings: List<ReadingView>, next: Text? }
+Readings is Json { writes_null = true }
+
+fn list(_: Office, request: Request, garage: Id, wanted: Wanted) -> Readings {
+  period = Window(wanted.from, wanted.to)
+  database.read(request, state => {
+    layout = state.layout(garage)
+    var rows = state.readings.all().under(garage)
+    if period.from is some(from) { rows = rows.from((garage, from)) }
+    if period.to is some(to) { rows = rows.before((garage, to)) }
+    page = rows.page(wanted.cursor, wanted.limit, ((_, at, lane), cars) => {
+      ReadingView { lane: layout.lanes[lane].id, at, cars }
+    })
+
+    Readings { readings: page.items, next: page.next }
+  })
+}

@@ -1,0 +1,35 @@
+// These tests break each rule in `State.rules` on purpose. The routes never do, so nothing else
+// would notice if a rule were weakened or removed.
+
+const design = Design { capacity: 10, lanes: [] }
+const noon = Moment.from_seconds(43_200)
+
+// Returns whether the rules allow this edit. The garage "new" has no data, and "read" a reading.
+fn is_allowed(make_edit: fn(edit State)) -> Bool {
+  var before = State {}
+  for garage in ["new", "read"] { before.garages.insert(garage, design) }
+  before.readings.insert(("read", noon, 0), 5)
+
+  var after = copy before, tx = saved_state.fake_tx("ann", noon)
+  make_edit(edit after)
+  saved_state.run_rules(before, after, edit tx)
+  tx.broken_rule is none
+}
+
+test "a reading is never changed or removed" {
+  expect is_allowed(state => state.readings.put(("read", noon, 1), 6))
+  expect not is_allowed(state => state.readings.put(("read", noon, 0), 6))
+  expect not is_allowed(state => state.readings.remove(("read", noon, 0)))
+}
+
+test "a garage with data keeps its design" {
+  larger = Design { ..design, capacity: 11 }
+  expect is_allowed(state => state.garages.put("new", larger))
+  expect not is_allowed(state => state.garages.put("read", larger))
+  expect not is_allowed(state => state.garages.remove("read"))
+}
+
+test "there are at most 1,000 garages" {
+  expect is_allowed(state => for i in 0..997 { state.garages.put("{i}", design) })
+  expect not is_allowed(state => for i in 0..1_000 { state.garages.put("{i}", design) })
+}

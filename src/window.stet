@@ -1,0 +1,19 @@
+// The times that requests carry.
+import error
+
+// How far a counter's or an attendant's clock may run ahead of the server's.
+const clock_slack = 1m
+
+// The instants from `from` up to, but not including, `to`. Either end may be open.
+pub data Window { from: Moment?, to: Moment? }
+
+pub fn Window.new(from: Moment?, to: Moment?) -> Window {
+  if from is some(start) and to is some(end) { error.check(start <= end, "from is later than to") }
+  Window { from, to }
+}
+
+pub type PageSize = Int where 1 <= it <= 10_000
+
+pub fn check_not_in_future(at: Moment, now: Moment) {
+  error.check(at <= now + clock_slack, "{at} is in the future", code: "in_future")
+}

@@ -2,8 +2,10 @@
 import error
 import server/http { SignedIn }
 import server/verbs
+import ./state { HandCount }
 
 const counter_role = 1
+const attendant_role = 2
 const office_role = 3
 
 // The parking office, which may do everything.
@@ -26,6 +28,21 @@ pub Counter is verbs.Caller<Text> {
     permit(by, counter_role)
     Counter { caller: by }
   }
+}
+
+// An attendant, or the office.
+pub check Attendant { pub caller: SignedIn<Text> }
+
+pub Attendant is verbs.Caller<Text> {
+  checks = ["attendant"]
+  fn admit(take by: SignedIn<Text>, _given: (), edit _tx: verbs.NoDatabase) -> Attendant {
+    permit(by, attendant_role)
+    Attendant { caller: by }
+  }
+}
+
+pub fn Attendant.permit_withdrawal(self, count: HandCount) {
+  if count.by != @caller.id { permit(@caller, office_role) }
 }
 
 // Roles aren't ranks. A counter can't do an attendant's job, nor an attendant a counter's.

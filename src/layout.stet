@@ -104,6 +104,7 @@ fn add_area(
   areas.push(Area { id, zones: Span { first, end: first } })
   spaces.push(own_spaces)
   for area in inner {
+    // allow(may-not-terminate): ids are distinct, so each area is reached at most once
     add_area(edit areas, edit spaces, garage, design, area.id, area.capacity)
   }
 
@@ -117,3 +118,10 @@ fn zone_of(areas: [Area], place: Str) -> Size? {
 }
 
 pub fn Layout.capacity(self, area: Size) -> Int { @areas[area].zones.total(@spaces) }
+
+// With no id, it's the garage itself. Fails with 400 if the garage has no such area.
+pub fn Layout.find_area(self, id: Id?) -> Size {
+  wanted = id else return 0
+  @areas.find_where(area => area.id == wanted)
+    else fail error.bad_request("the garage has no such area", code: "unknown_area")
+}

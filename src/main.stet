@@ -9,6 +9,7 @@ import server/config
 import server/http
 import server/saved_state
 import server/saved_state_disk
+import ./counts
 import ./garages
 import ./readings
 import ./state { database }
@@ -16,6 +17,7 @@ import ./state { database }
 fn add_routes(edit router: http.Router<Text>) {
   garages.add_routes(edit router)
   readings.add_routes(edit router)
+  counts.add_routes(edit router)
   router.health("/healthz", () => true)
 }
 

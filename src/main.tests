@@ -116,3 +116,58 @@ test "whatever fails, an acknowledged reading is kept and a retry doesn't count 
     expect raw_readings() == [0, 1]
   })
 }
+
+// Ann posts a hand count.
+fn count(garage: Str, clock: Str, area: Str, cars: Int) -> Reply {
+  body = json.object().put("area", area).put("at", at(clock)).put("cars", cars).finish()
+  client("ann").post("/garages/{garage}/counts", body)
+}
+
+test "hand counts are listed in time order, and a repeat is kept once" {
+  with_server(() => {
+    just_now = client("bo").post("/garages/deck/counts", `{"cars":7}`)
+    expect just_now.status() == 201 and just_now.text_at("area") == "deck"
+    expect just_now.text_at("by") == "bo" and just_now.text_at("at").starts_with("2027-03-01T09")
+
+    id = count("deck", "08:00", "upper", 5).text_at("id")
+    again = count("deck", "08:00", "upper", 5)
+    expect again.status() == 200 and again.text_at("id") == id
+    expect column(office().get("/garages/deck/counts"), "counts", "cars") == [5, 7]
+    expect column(office().get("/garages/deck/counts?to={at("09:00")}"), "counts", "cars") == [5]
+    expect column(office().get("/garages/deck/counts?from={at("09:00")}"), "counts", "cars") == [7]
+  })
+}
+
+test "a hand count that can't be true is refused" {
+  with_server(() => {
+    expect count("deck", "08:00", "upper", 41).text_at("error") == "over_capacity"
+    expect count("deck", "08:00", "roof", 1).text_at("error") == "unknown_area"
+    expect count("deck", "08:00", "upper", 40).status() == 201
+    expect count("deck", "08:00", "deck", 39).text_at("error") == "counts_disagree"
+    expect count("deck", "08:00", "staff", 9).text_at("error") == "counts_disagree"
+    future = `{"cars":1,"at":"2999-01-01T00:00:00Z"}`
+    expect client("ann").post("/garages/deck/counts", future).text_at("error") == "in_future"
+  })
+}
+
+test "a count is withdrawn by its author or the office, and stays on the list" {
+  with_server(() => {
+    path = "/garages/lot/counts/{count("lot", "08:00", "lot", 91).text_at("id")}"
+    expect client("bo").delete(path).status() == 403
+    expect client("ann").delete(path).status() == 204
+    expect office().delete(path).status() == 204
+    expect office().delete("/garages/lot/counts/nothing").status() == 404
+    expect office().get("/garages/lot/counts").text_at("counts.0.withdrawn_by") == "ann"
+    expect count("lot", "08:00", "lot", 19).status() == 201
+  })
+}
+
+test "when two counts that contradict each other arrive together, only one is kept" {
+  with_server(() => {
+    statuses = simulate(only: [], () => {
+      tasks.map_index(2, i => count("deck", "08:00", ["deck", "upper"][i], [5, 6][i]).status())
+    })
+
+    expect statuses.sorted() == [201, 409]
+  })
+}

@@ -6,7 +6,7 @@ import server/verbs { Verbs }
 import ./access { Counter, Office }
 import ./layout { Id }
 import ./state { database, Cars, State }
-import ./window { PageSize, Window }
+import ./window { Paging, Window }
 
 const max_batch = 5_000
 
@@ -27,8 +27,13 @@ fn post(counter: Counter, request: Request, garage: Id, batch: Batch) -> Respons
   error.check(batch.readings.size <= max_batch, "a batch has at most {max_batch} readings")
   database.write(request, counter.caller, (state, tx) => {
     layout = state.layout(garage)
+    spec earlier = state.readings
     var added = 0
     for sent in batch.readings {
+      invariant every key: (Text, Moment, Int) {
+        if earlier.row(key) is some(cars) { state.readings.row(key) == cars }
+      }
+
       window.check_not_in_future(sent.at, tx.now)
       lane = layout.lanes.find_where(lane => lane.id == sent.lane)
         else fail error.bad_request("the garage has no such lane", code: "unknown_lane")
@@ -45,6 +50,7 @@ fn post(counter: Counter, request: Request, garage: Id, batch: Batch) -> Respons
 fn record(edit state: State, key: (Text, Moment, Int), cars: Cars) -> Bool {
   claim if succeeds { state.readings.row(key) == cars }
   claim if succeeds { result == ((old state.readings).row(key) is none) }
+  claim if (old state.readings).row(key) is some(earlier) { state.readings.row(key) == earlier }
   claim state.readings.differs_only_at(old state.readings, key)
 
   if state.readings.get(key) is some(known) {
@@ -56,13 +62,11 @@ fn record(edit state: State, key: (Text, Moment, Int), cars: Cars) -> Bool {
   true
 }
 
-data Wanted is http.Query { from: Moment?, to: Moment?, cursor: Text = "", limit: PageSize = 1_000 }
-
 data ReadingView is Json { lane: Text, at: Moment, cars: Int }
 data Readings { readings: List<ReadingView>, next: Text? }
 Readings is Json { writes_null = true }
 
-fn list(_: Office, request: Request, garage: Id, wanted: Wanted) -> Readings {
+fn list(_: Office, request: Request, garage: Id, wanted: Paging) -> Readings {
   period = Window(wanted.from, wanted.to)
   database.read(request, state => {
     layout = state.layout(garage)

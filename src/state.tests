@@ -3,12 +3,16 @@
 
 const design = Design { capacity: 10, lanes: [] }
 const noon = Moment.from_seconds(43_200)
+const count = HandCount { area: 0, at: noon, cars: 5, by: "ann" }
 
-// Returns whether the rules allow this edit. The garage "new" has no data, and "read" a reading.
+// Returns whether the rules allow this edit. The garage "new" has no data, "read" has a reading,
+// and "counted" has a count that was withdrawn.
 fn is_allowed(make_edit: fn(edit State)) -> Bool {
   var before = State {}
-  for garage in ["new", "read"] { before.garages.insert(garage, design) }
+  for garage in ["new", "read", "counted"] { before.garages.insert(garage, design) }
   before.readings.insert(("read", noon, 0), 5)
+  before.counts.insert(("counted", "1"), count)
+  before.withdrawals.insert(("counted", "1"), Withdrawal { at: noon, by: "ann" })
 
   var after = copy before, tx = saved_state.fake_tx("ann", noon)
   make_edit(edit after)
@@ -22,10 +26,18 @@ test "a reading is never changed or removed" {
   expect not is_allowed(state => state.readings.remove(("read", noon, 0)))
 }
 
+test "a count or a withdrawal is never changed or removed" {
+  expect is_allowed(state => state.counts.put(("counted", "2"), count))
+  expect not is_allowed(state => state.counts.put(("counted", "1"), HandCount { ..count, cars: 6 }))
+  expect not is_allowed(state => state.counts.remove(("counted", "1")))
+  expect not is_allowed(state => state.withdrawals.remove(("counted", "1")))
+}
+
 test "a garage with data keeps its design" {
   larger = Design { ..design, capacity: 11 }
   expect is_allowed(state => state.garages.put("new", larger))
   expect not is_allowed(state => state.garages.put("read", larger))
+  expect not is_allowed(state => state.garages.put("counted", larger))
   expect not is_allowed(state => state.garages.remove("read"))
 }
 

@@ -1,5 +1,6 @@
 // The times that requests carry.
 import error
+import server/http
 
 // How far a counter's or an attendant's clock may run ahead of the server's.
 const clock_slack = 1m
@@ -13,6 +14,14 @@ pub fn Window.new(from: Moment?, to: Moment?) -> Window {
 }
 
 pub type PageSize = Int where 1 <= it <= 10_000
+
+// The query for a page of stored rows.
+pub data Paging is http.Query {
+  from: Moment?,
+  to: Moment?,
+  cursor: Text = "",
+  limit: PageSize = 1_000,
+}
 
 pub fn check_not_in_future(at: Moment, now: Moment) {
   error.check(at <= now + clock_slack, "{at} is in the future", code: "in_future")

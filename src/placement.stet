@@ -1,0 +1,164 @@
+// How many cars are in each zone at one instant. A Placement can't be over capacity, below zero or
+// at odds with the hand counts of that instant, however it was worked out.
+import ./layout { Span }
+
+// An attendant saw this many cars in these zones.
+pub data Count { zones: Span, cars: Int }
+
+pub spec fn fits(cars: [Int], spaces: [Int]) -> Bool {
+  cars.size == spaces.size and every zone in 0..cars.size { 0 <= cars[zone] <= spaces[zone] }
+}
+
+pub spec fn matches(cars: [Int], counts: [Count]) -> Bool {
+  every count in counts {
+    count.zones.end <= cars.size and cars[count.zones.first..count.zones.end].sum() == count.cars
+  }
+}
+
+pub type Placement {
+  pub readonly spaces: List<Int>,
+  pub readonly counts: List<Count>,
+  pub readonly cars: List<Int>,
+}
+  claim fits(@cars, @spaces)
+  claim matches(@cars, @counts)
+
+// Returns none unless the cars fit the spaces and match the counts.
+pub fn Placement.checked(spaces: [Int], counts: [Count], cars: [Int]) -> Placement? {
+  claim (result is not none) == (fits(cars, spaces) and matches(cars, counts))
+  claim if result is some(found) {
+    found.spaces == spaces and found.counts == counts and found.cars == cars
+  }
+
+  if cars.size != spaces.size { return none }
+  for zone, here in cars {
+    if not (0 <= here <= spaces[zone]) { return none }
+  }
+
+  for count in counts {
+    if count.zones.end > cars.size or count.zones.total(cars) != count.cars { return none }
+  }
+
+  Placement { spaces, counts, cars }
+}
+
+// Returns one way in which all of these counts can be true together, or none if there's no way.
+pub fn Placement.matching(spaces: [Int], counts: [Count]) -> Placement? {
+  claim if result is some(found) { found.spaces == spaces and found.counts == counts }
+
+  // Inner areas come first. What an area has beyond them goes in its zones that aren't counted yet.
+  var cars = List.filled(spaces.size, 0), is_counted = List.filled(spaces.size, false)
+  for count in counts.sorted_by(count => count.zones.end - count.zones.first) {
+    var unplaced = count.cars - count.zones.total(cars)
+    for zone in count.zones.first..count.zones.end {
+      if is_counted[zone] { continue }
+      is_counted[zone] = true
+      cars[zone] = min(unplaced, spaces[zone])
+      unplaced -= cars[zone]
+    }
+  }
+
+  Placement.checked(spaces, counts, cars)
+}
+
+// The counts were only true of their own instant.
+pub fn Placement.drop_counts(edit self) {
+  claim @counts == [] and @cars == old @cars and @spaces == old @spaces
+
+  @counts = []
+}
+
+// Gets as near to `wanted` as the spaces and the counts allow. A car that has no room where it's
+// wanted stays where it was, or takes the first free space, so the total only differs from the one
+// that's wanted if a count or the size of the whole garage says so.
+pub fn Placement.approach(edit self, wanted: [Int]) {
+  require wanted.size == @cars.size
+  claim @spaces == old @spaces and @counts == old @counts
+  claim if @counts == [] { @cars.sum() == nearest_total(wanted, @spaces) }
+
+  @move_toward(wanted)
+  @add_toward(wanted)
+}
+
+// Moving a car leaves the counts true if none of them has just one end of the move.
+fn Placement.move_toward(edit self, wanted: [Int]) {
+  proved require wanted.size == @cars.size
+  claim @spaces == old @spaces and @counts == old @counts
+
+  for from in 0..wanted.size {
+    if @surplus(from, wanted) <= 0 { continue }
+    for to in 0..wanted.size {
+      moved = min(@surplus(from, wanted), -@surplus(to, wanted))
+      if moved > 0 and @counts.all(count => count.zones.has(from) == count.zones.has(to)) {
+        @move(from, to, moved)
+      }
+    }
+  }
+}
+
+// Adds or removes cars, which only the zones that nobody counted can do.
+fn Placement.add_toward(edit self, wanted: [Int]) {
+  proved require wanted.size == @cars.size
+  claim @spaces == old @spaces and @counts == old @counts
+  claim if @counts == [] { @cars.sum() == nearest_total(wanted, @spaces) }
+
+  var missing = 0
+  for zone in 0..wanted.size {
+    invariant if @counts == [] { missing == wanted[..zone].sum() - @cars[..zone].sum() }
+
+    if not @is_counted(zone) { missing += wanted[zone] - @cars[zone] }
+  }
+
+  for zone in 0..wanted.size {
+    invariant if @counts == [] { missing == wanted.sum() - @cars.sum() }
+
+    lacking = -@surplus(zone, wanted)
+    if not @is_counted(zone) { missing -= @add(zone, up_to(missing, lacking)) }
+  }
+
+  for zone in 0..wanted.size {
+    invariant if @counts == [] { missing == wanted.sum() - @cars.sum() }
+    invariant if @counts == [] and missing > 0 { @cars[..zone] == @spaces[..zone] }
+    invariant if @counts == [] and missing < 0 {
+      every done in 0..zone { @cars[done] == 0 }
+    }
+
+    if not @is_counted(zone) { missing -= @add(zone, missing) }
+  }
+}
+
+pub spec fn nearest_total(wanted: [Int], spaces: [Int]) -> Int {
+  max(0, min(wanted.sum(), spaces.sum()))
+}
+
+// As much of `amount` as lies between 0 and `limit`, which may be negative.
+fn up_to(amount: Int, limit: Int) -> Int { amount.clamp(min(limit, 0), max(limit, 0)) }
+
+// How many more cars the zone has than the nearest possible number to the one that's wanted.
+fn Placement.surplus(self, zone: Size, wanted: [Int]) -> Int {
+  @cars[zone] - wanted[zone].clamp(0, @spaces[zone])
+}
+
+fn Placement.is_counted(self, zone: Size) -> Bool { @counts.any(count => count.zones.has(zone)) }
+
+fn Placement.move(edit self, from: Size, to: Size, cars: Int) {
+  proved require from < @cars.size and to < @cars.size and from != to
+  proved require 0 <= cars <= @cars[from] and @cars[to] + cars <= @spaces[to]
+  proved require every count in @counts { count.zones.has(from) == count.zones.has(to) }
+  claim @spaces == old @spaces and @counts == old @counts
+
+  @cars[from] -= cars
+  @cars[to] += cars
+}
+
+// Adds as many of these cars as fit, or removes them if it's negative. Returns how many it added.
+fn Placement.add(edit self, zone: Size, cars: Int) -> Int {
+  proved require zone < @cars.size and not @is_counted(zone)
+  claim @spaces == old @spaces and @counts == old @counts
+  claim result == cars.clamp(-old @cars[zone], @spaces[zone] - old @cars[zone])
+  claim @cars == (old @cars).with_item_at(zone, old @cars[zone] + result)
+
+  added = cars.clamp(-@cars[zone], @spaces[zone] - @cars[zone])
+  @cars[zone] += added
+  added
+}

@@ -1,0 +1,171 @@
+// A garage's raw and corrected occupancy as time goes by. Estimates come in from outside, and may
+// be anything. This module makes the corrected numbers obey the rules, and reports each correction.
+import ./layout { Lane, Layout }
+import ./placement { Placement, fits, matches, nearest_total }
+
+pub type Reason =
+  | spread      // a share of a discrepancy that a later hand count found
+  | expected    // what a suspect lane has probably missed, where no hand count has checked it yet
+  | bounds      // cars that were held back to stay between zero and capacity, or were given back
+  | hand_count  // what a hand count still differed by when it was made
+
+// Cars that were added to a zone, or removed if it's negative.
+pub data Correction { zone: Size, cars: Int, reason: Reason, lane: Size? }
+
+// One reading, with the estimate of how many more cars really went through its lane.
+pub data Passage { lane: Size, counted: Int, extra: Int, reason: Reason }
+
+// Each list is by zone. `unbounded` is what the corrected numbers would be if no zone could fill up
+// or run out, so it remembers the cars that are held back.
+pub type Ledger {
+  pub readonly layout: Layout,
+  pub readonly raw: List<Int>,
+  unbounded: List<Int>,
+  pub readonly corrected: Placement,
+}
+  claim @corrected.spaces == @layout.spaces and @corrected.counts == []
+  claim @raw.size == @layout.spaces.size and @unbounded.size == @layout.spaces.size
+  claim @corrected.cars.sum() == nearest_total(@unbounded, @layout.spaces)
+
+// Starts from these numbers, with no cars held back.
+pub fn Ledger.new(layout: Layout, raw: [Int], cars: [Int]) -> Ledger {
+  require raw.size == layout.spaces.size
+
+  corrected = Placement.checked(layout.spaces, [], cars) else panic("the cars don't fit the garage")
+  Ledger { layout, raw, unbounded: cars, corrected }
+}
+
+pub fn Ledger.empty(layout: Layout) -> Ledger {
+  nothing = List.filled(layout.spaces.size, 0)
+  Ledger(layout, nothing, nothing)
+}
+
+pub fn Ledger.raw_in(self, area: Size) -> Int { @layout.areas[area].zones.total(@raw) }
+
+pub fn Ledger.corrected_in(self, area: Size) -> Int {
+  require area < @layout.areas.size and @layout.areas[area].zones.end <= @layout.spaces.size
+  spec zones = @layout.areas[area].zones
+  claim result == @corrected.cars[zones.first..zones.end].sum()
+  claim 0 <= result <= @layout.spaces[zones.first..zones.end].sum()
+
+  proof fewer_in_all(
+    @corrected.cars[zones.first..zones.end],
+    @layout.spaces[zones.first..zones.end],
+  )
+  @layout.areas[area].zones.total(@corrected.cars)
+}
+
+proof fn fewer_in_all(cars: [Int], spaces: [Int]) {
+  require fits(cars, spaces)
+  claim 0 <= cars.sum() <= spaces.sum()
+
+  if cars.size > 0 { fewer_in_all(cars[1..], spaces[1..]) }
+}
+
+spec fn total_for(corrections: [Correction], zone: Int) -> Int {
+  corrections.sum(correction => if correction.zone == zone { correction.cars } else { 0 })
+}
+
+// In each zone, the gap between the corrected and the raw number has moved by just these
+// corrections.
+spec fn explains(corrections: [Correction], before: Ledger, after: Ledger) -> Bool {
+  after.raw.size == before.raw.size and every zone in 0..before.raw.size {
+    after.corrected.cars[zone] - after.raw[zone]
+      == before.corrected.cars[zone] - before.raw[zone] + total_for(corrections, zone)
+  }
+}
+
+spec fn is_between_areas(lanes: [Lane], passage: Passage) -> Bool {
+  lanes.get(passage.lane) is some(lane) and lane.from is not none and lane.to is not none
+}
+
+// Applies the readings of one instant.
+pub fn Ledger.drive(edit self, passages: [Passage]) -> List<Correction> {
+  claim explains(result, old self, self)
+  claim if every passage in passages { is_between_areas(old @layout.lanes, passage) } {
+    @corrected.cars.sum() == old @corrected.cars.sum()
+  }
+
+  var corrections = List<Correction>()
+  held_before = held_back(@unbounded, @corrected.cars)
+  for passage in passages {
+    invariant every zone in 0..@raw.size {
+      @unbounded[zone] - @raw[zone]
+        == (old @unbounded)[zone] - (old @raw)[zone] + total_for(corrections, zone)
+    }
+
+    lane = @layout.lanes[passage.lane]
+    if lane.from is some(zone) {
+      enter(edit @raw, edit @unbounded, edit corrections, passage, zone, -1)
+    }
+
+    if lane.to is some(zone) {
+      enter(edit @raw, edit @unbounded, edit corrections, passage, zone, 1)
+    }
+  }
+
+  @corrected.approach(@unbounded)
+  corrections + differences(held_back(@unbounded, @corrected.cars), held_before, :bounds)
+}
+
+// Applies one end of a passage. The sign is -1 for the zone that its cars leave.
+fn enter(
+  edit raw: List<Int>,
+  edit unbounded: List<Int>,
+  edit corrections: List<Correction>,
+  passage: Passage,
+  zone: Size,
+  sign: Int,
+) {
+  raw[zone] += sign * passage.counted
+  unbounded[zone] += sign * (passage.counted + passage.extra)
+  if passage.extra != 0 {
+    cars = sign * passage.extra
+    corrections.push(Correction { zone, cars, reason: passage.reason, lane: passage.lane })
+  }
+}
+
+fn held_back(unbounded: [Int], cars: [Int]) -> List<Int> {
+  List.filled_by(cars.size, zone => unbounded[zone] - cars[zone])
+}
+
+// The corrections that turn `before` into `after`.
+fn differences(before: [Int], after: [Int], reason: Reason) -> List<Correction> {
+  proved require before.size == after.size
+  claim every zone in 0..after.size { total_for(result, zone) == after[zone] - before[zone] }
+
+  var corrections = List<Correction>()
+  for zone, cars in after {
+    invariant every other in 0..after.size {
+      total_for(corrections, other) == if other < zone { after[other] - before[other] } else { 0 }
+    }
+
+    if cars != before[zone] {
+      corrections.push(Correction { zone, cars: cars - before[zone], reason, lane: none })
+    }
+  }
+
+  corrections
+}
+
+// Applies the hand counts of one instant. `unseen` is an estimate of the cars in each zone that no
+// lane could have counted. It decides where the cars go that the counts don't place.
+pub fn Ledger.recount(edit self, take counted: Placement, unseen: [Int]) -> List<Correction> {
+  require counted.spaces == @layout.spaces and unseen.size == @raw.size
+  claim matches(@corrected.cars, old counted.counts)
+  claim explains(result, old self, self) and @raw == old @raw
+
+  counted.approach(List.filled_by(unseen.size, zone => @unbounded[zone] + unseen[zone]))
+  counted.drop_counts()
+  corrections = differences(@corrected.cars, counted.cars, :hand_count)
+  @unbounded = counted.cars
+  @corrected = counted
+  corrections
+}
+
+// The cars that are held back now will never be given back.
+pub fn Ledger.forget_held_back(edit self) {
+  claim @corrected == old @corrected and @raw == old @raw
+
+  @unbounded = @corrected.cars
+}

@@ -4,8 +4,8 @@ import json { Json }
 import server/http { Created, Reply, Request, Response }
 import server/verbs { Verbs }
 import ./access { Attendant }
+import ./history
 import ./layout { Id, Layout }
-import ./placement { Count, Placement }
 import ./state { database, Cars, HandCount, State, Withdrawal }
 import ./window { Paging, Window }
 
@@ -57,12 +57,8 @@ fn post(attendant: Attendant, request: Request, garage: Id, new: NewCount) -> Re
       }
     }
 
-    together = (others.map(((_, other)) => copy other) + [count]).map(each_count => Count {
-      zones: layout.areas[each_count.area].zones,
-      cars: each_count.cars,
-    })
-
-    if Placement.matching(layout.spaces, together) is none {
+    together = others.map(((_, other)) => other.sighting()) + [count.sighting()]
+    if history.place(layout, together) is none {
       fail error.conflict("this contradicts another count at that time", code: "counts_disagree")
     }
 

@@ -2,6 +2,7 @@
 import error
 import server/saved_state { Tx }
 import server/store
+import ./drift { Sighting }
 import ./layout { Design, Layout }
 
 const max_garages = 1_000
@@ -13,6 +14,8 @@ pub type Cars = Int where 0 <= it <= layout.max_capacity
 // `area` is a position in the garage's Layout.
 pub data HandCount { area: Size, at: Moment, cars: Cars, by: Text }
 pub data Withdrawal { at: Moment, by: Text }
+
+pub fn HandCount.sighting(self) -> Sighting { Sighting { at: @at, area: @area, cars: @cars } }
 
 pub data CountIndexes { time: store.Index<(Text, Moment)> }
 

@@ -1,0 +1,72 @@
+// How far the counters drifted from one hand count to the next.
+import ./layout { Layout }
+
+pub data Reading { at: Moment, lane: Size, cars: Int }
+
+// A hand count that hasn't been withdrawn.
+pub data Sighting { at: Moment, area: Size, cars: Int }
+
+// The hand counts of one instant. They see the cars of any readings at that same instant.
+pub data Census { at: Moment, sightings: List<Sighting> }
+
+// The time from one hand count of an area to its next, which is the periods `first` to `last`. An
+// area's first stretch starts from an empty garage. The discrepancy is how many more cars the
+// attendant saw than the previous count and the counters lead one to expect.
+pub data Stretch { area: Size, first: Size, last: Size, discrepancy: Int }
+
+pub fn Stretch.is_first(self) -> Bool { @first == 0 }
+
+// Censuses cut time into *periods*. Period n ends with census n, and the last period is still open.
+pub data Drift {
+  censuses: List<Census>,
+  traffic: List<List<Int>>,  // by period and lane
+  stretches: List<Stretch>,  // in the order that they end
+}
+
+// Both lists are in time order.
+pub fn Drift.new(layout: Layout, readings: [Reading], sightings: [Sighting]) -> Drift {
+  var censuses = List<Census>()
+  for same_time in sightings.chunks_by(sighting => sighting.at) {
+    censuses.push(Census { at: same_time[0].at, sightings: same_time })
+  }
+
+  var traffic = List.filled(censuses.size + 1, List.filled(layout.lanes.size, 0)), period = 0
+  for reading in readings {
+    while period < censuses.size and censuses[period].at < reading.at { period += 1 }
+    traffic[period][reading.lane] += reading.cars
+  }
+
+  stretches = find_stretches(layout, censuses, traffic)
+  Drift { censuses, traffic, stretches }
+}
+
+fn find_stretches(layout: Layout, censuses: [Census], traffic: [List<Int>]) -> List<Stretch> {
+  var stretches = List<Stretch>()
+  var starts = List.filled(layout.areas.size, Size(0)), seen = List.filled(layout.areas.size, 0)
+  for last, census in censuses {
+    for sighting in census.sightings {
+      area = sighting.area
+      first = starts[area]
+      expected = seen[area] + flows(layout, area, traffic[first..last + 1]).sum()
+      stretches.push(Stretch { area, first, last, discrepancy: sighting.cars - expected })
+      starts[area] = last + 1
+      seen[area] = sighting.cars
+    }
+  }
+
+  stretches
+}
+
+// The cars that each lane brought into the area during the stretch, negative if it took them out.
+pub fn Drift.flows_in(self, layout: Layout, stretch: Stretch) -> List<Int> {
+  flows(layout, stretch.area, @traffic[stretch.first..stretch.last + 1])
+}
+
+fn flows(layout: Layout, area: Size, periods: [List<Int>]) -> List<Int> {
+  List.filled_by(layout.lanes.size, lane => {
+    layout.lanes[lane].effect_on(layout.areas[area].zones) * periods.sum(cars => cars[lane])
+  })
+}
+
+// The cars that crossed an area's edge, either way.
+pub fn volume(by_lane: [Int]) -> Int { by_lane.sum(cars => cars.abs()) }

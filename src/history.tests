@@ -1,0 +1,114 @@
+import ./samples { deck, lot }
+
+fn minute(n: Int) -> Moment { Moment.from_seconds(60 * n) }
+
+// What the garage looked like after one instant. The lists of numbers are by area.
+data Step { at: Moment, raw: List<Int>, corrected: List<Int>, corrections: List<Correction> }
+
+// A reading is a minute, a lane and cars. A count is a minute, an area and cars.
+fn steps(layout: Layout, readings: [(Int, Size, Int)], counts: [(Int, Size, Int)]) -> List<Step> {
+  steps_of(
+    layout,
+    readings.map(((at, lane, cars)) => Reading { at: minute(at), lane, cars }),
+    counts.map(((at, area, cars)) => Sighting { at: minute(at), area, cars }),
+  )
+}
+
+fn steps_of(layout: Layout, readings: [Reading], sightings: [Sighting]) -> List<Step> {
+  var found = List<Step>()
+  replay(layout, readings, sightings, (at, ledger, corrections) => {
+    raw = List.filled_by(layout.areas.size, area => ledger.raw_in(area))
+    corrected = List.filled_by(layout.areas.size, area => ledger.corrected_in(area))
+    found.push(Step { at, raw, corrected, corrections })
+    true
+  })
+
+  found
+}
+
+fn totals(history: [Step]) -> List<Int> { history.map(step => step.corrected[0]) }
+
+test "a discrepancy is spread in proportion to the traffic since the previous count" {
+  // The counters make it 50 at the second count, which is 10 too many over 100 cars of traffic.
+  readings: List<(Int, Size, Int)> = [(1, 0, 10), (3, 0, 20), (4, 0, 50), (5, 1, 30), (7, 0, 5)]
+  expect totals(steps(lot(), readings, [(2, 0, 10), (6, 0, 40)])) == [10, 10, 28, 73, 40, 40, 45]
+}
+
+test "a small discrepancy lands in the middle of the traffic" {
+  readings = List.filled_by(9, n => (n, Size(n % 2), 1))
+  history = steps(lot(), readings, [(9, 0, 2)])
+  expect history.map(step => step.corrections.size) == [0, 0, 0, 0, 1, 0, 0, 0, 0, 0]
+}
+
+test "with no traffic to spread it over, a discrepancy is corrected at the count" {
+  history = steps(lot(), [(1, 0, 10)], [(1, 0, 10), (2, 0, 7)])
+  expect history[1].corrections
+    == [Correction { zone: 0, cars: -3, reason: :hand_count, lane: none }]
+}
+
+test "after the last count, a garage that the counters overfill has room as soon as cars leave" {
+  expect totals(steps(lot(), [(1, 0, 130), (2, 1, 10)], [])) == [100, 90]
+}
+
+test "an opening count of the garage agrees with a count of one level just after it" {
+  history = steps(deck(), [], [(0, 0, 80), (5, 2, 25)])
+  expect history.map(step => step.corrected[..3] + []) == [[80, 55, 25], [80, 55, 25]]
+}
+
+test "levels that are counted one after another repair the garage's total" {
+  // The gate missed 8 cars, and the ramp 4 of those that went up.
+  readings: List<(Int, Size, Int)> = [(1, 0, 52), (2, 2, 16)]
+  history = steps(deck(), readings, [(10, 1, 40), (15, 2, 20)])
+  expect totals(history) == [60, 60, 60, 60]
+  expect history[2].corrections.is_empty() and history[3].corrections.is_empty()
+}
+
+type Few = Int where 0 <= it <= 12
+type Many = Int where 0 <= it <= 120
+type DeckLane = Int where 0 <= it < 6
+type DeckArea = Int where 0 <= it < 4
+
+test "the rules hold whatever counters and attendants report" (
+  posted: [(Few, DeckLane, Many)],
+  counted: [(Few, DeckArea, Many)],
+) {
+  layout = deck()
+  readings = posted
+    .map(((at, lane, cars)) => Reading { at: minute(at), lane, cars })
+    .sorted_by(reading => reading.at)
+
+  // Keep the counts that the server would store.
+  var sightings = List<Sighting>()
+  for (at, area, cars) in counted {
+    sighting = Sighting { at: minute(at), area, cars: cars % (layout.capacity(area) + 1) }
+    together = sightings.filter(other => other.at == sighting.at) + [sighting]
+    if place(layout, together) is not none { sightings.push_unique(sighting) }
+  }
+
+  sightings.sort_by(sighting => sighting.at)
+  history = steps_of(layout, readings, sightings)
+  instants = Set.of(readings.map(reading => reading.at) + sightings.map(sighting => sighting.at))
+  expect history.map(step => step.at) == instants.keys().sorted()
+
+  var listed = List<Correction>(), total = 0
+  for step in history {
+    listed.extend(step.corrections)
+    for index, area in layout.areas {
+      expect 0 <= step.corrected[index] <= [100, 60, 40, 10][index]
+      expect step.raw[index] == readings
+        .filter(reading => reading.at <= step.at)
+        .sum(reading => layout.lanes[reading.lane].effect_on(area.zones) * reading.cars)
+      expect step.corrected[index]
+        == step.raw[index] + listed
+          .filter(correction => area.zones.has(correction.zone))
+          .sum(correction => correction.cars)
+    }
+
+    seen = sightings.filter(sighting => sighting.at == step.at)
+    expect seen.all(sighting => step.corrected[sighting.area] == sighting.cars)
+
+    used_gate = readings.any(reading => reading.at == step.at and reading.lane < 2)
+    if seen.is_empty() and not used_gate { expect step.corrected[0] == total }
+    total = step.corrected[0]
+  }
+}

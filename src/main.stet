@@ -11,6 +11,7 @@ import server/saved_state
 import server/saved_state_disk
 import ./counts
 import ./garages
+import ./office
 import ./readings
 import ./state { database }
 
@@ -18,6 +19,7 @@ fn add_routes(edit router: http.Router<Text>) {
   garages.add_routes(edit router)
   readings.add_routes(edit router)
   counts.add_routes(edit router)
+  office.add_routes(edit router)
   router.health("/healthz", () => true)
 }
 

@@ -18,13 +18,13 @@ fn client(name: Str) -> TestClient {
   as_user(name).with_header("authorization", "Bearer {name}-token-for-tests")
 }
 
-fn office() -> TestClient { client("office") }
+fn staff() -> TestClient { client("office") }
 
 // Starts a server that has the two sample garages.
 fn with_server(scene: fn()) {
   scenarios.run(main, files: [("tokens.txt", tokens)], () => {
-    expect office().put("/garages/lot", lot_design).status() == 201
-    expect office().put("/garages/deck", deck_design).status() == 201
+    expect staff().put("/garages/lot", lot_design).status() == 201
+    expect staff().put("/garages/deck", deck_design).status() == 201
     scene()
   })
 }
@@ -33,10 +33,10 @@ test "only the office describes a garage, which survives a crash" {
   with_server(() => {
     expect anonymous().put("/garages/lot", lot_design).status() == 401
     expect client("ann").put("/garages/lot", lot_design).status() == 403
-    expect office().put("/garages/other", lot_design).status() == 400
+    expect staff().put("/garages/other", lot_design).status() == 400
     kill()
     start([])
-    expect office().put("/garages/lot", lot_design).status() == 200
+    expect staff().put("/garages/lot", lot_design).status() == 200
   })
 }
 
@@ -58,7 +58,7 @@ fn column(reply: Reply, list: Str, field: Str) -> List<Int> {
 }
 
 fn raw_readings(query: Str = "") -> List<Int> {
-  column(office().get("/garages/lot/readings?{query}"), "readings", "cars")
+  column(staff().get("/garages/lot/readings?{query}"), "readings", "cars")
 }
 
 test "readings are listed in time order, by window and by page" {
@@ -68,9 +68,9 @@ test "readings are listed in time order, by window and by page" {
     _ = drive("deck", [("09:00", "in", 9)])
     expect raw_readings() == [1, 2, 3]
     expect raw_readings("from={at("09:00")}&to={at("10:00")}") == [2]
-    next = office().get("/garages/lot/readings?limit=2").text_at("next")
+    next = staff().get("/garages/lot/readings?limit=2").text_at("next")
     expect raw_readings("cursor={next}") == [3]
-    expect office().get("/garages/lot/readings?from={at("10:00")}&to={at("09:00")}").status() == 400
+    expect staff().get("/garages/lot/readings?from={at("10:00")}&to={at("09:00")}").status() == 400
   })
 }
 
@@ -100,8 +100,8 @@ test "one bad reading refuses its whole batch" {
 test "a garage with readings can be sent again, but not changed" {
   with_server(() => {
     _ = drive("lot", [("08:00", "in", 1)])
-    expect office().put("/garages/lot", lot_design).status() == 200
-    expect office().put("/garages/lot", lot_design.replace("100", "90")).status() == 409
+    expect staff().put("/garages/lot", lot_design).status() == 200
+    expect staff().put("/garages/lot", lot_design.replace("100", "90")).status() == 409
   })
 }
 
@@ -132,9 +132,9 @@ test "hand counts are listed in time order, and a repeat is kept once" {
     id = count("deck", "08:00", "upper", 5).text_at("id")
     again = count("deck", "08:00", "upper", 5)
     expect again.status() == 200 and again.text_at("id") == id
-    expect column(office().get("/garages/deck/counts"), "counts", "cars") == [5, 7]
-    expect column(office().get("/garages/deck/counts?to={at("09:00")}"), "counts", "cars") == [5]
-    expect column(office().get("/garages/deck/counts?from={at("09:00")}"), "counts", "cars") == [7]
+    expect column(staff().get("/garages/deck/counts"), "counts", "cars") == [5, 7]
+    expect column(staff().get("/garages/deck/counts?to={at("09:00")}"), "counts", "cars") == [5]
+    expect column(staff().get("/garages/deck/counts?from={at("09:00")}"), "counts", "cars") == [7]
   })
 }
 
@@ -155,9 +155,9 @@ test "a count is withdrawn by its author or the office, and stays on the list" {
     path = "/garages/lot/counts/{count("lot", "08:00", "lot", 91).text_at("id")}"
     expect client("bo").delete(path).status() == 403
     expect client("ann").delete(path).status() == 204
-    expect office().delete(path).status() == 204
-    expect office().delete("/garages/lot/counts/nothing").status() == 404
-    expect office().get("/garages/lot/counts").text_at("counts.0.withdrawn_by") == "ann"
+    expect staff().delete(path).status() == 204
+    expect staff().delete("/garages/lot/counts/nothing").status() == 404
+    expect staff().get("/garages/lot/counts").text_at("counts.0.withdrawn_by") == "ann"
     expect count("lot", "08:00", "lot", 19).status() == 201
   })
 }
@@ -169,5 +169,73 @@ test "when two counts that contradict each other arrive together, only one is ke
     })
 
     expect statuses.sorted() == [201, 409]
+  })
+}
+
+fn corrected(garage: Str, query: Str = "") -> List<Int> {
+  column(staff().get("/garages/{garage}/history?{query}"), "points", "corrected")
+}
+
+// The lot starts with 10 cars. The counters then make it 50, but Ann sees 40. Returns her count's
+// id.
+fn drift_in_lot() -> Text {
+  _ = count("lot", "06:00", "lot", 10)
+  _ = drive("lot", [("08:00", "in", 20), ("09:00", "in", 50), ("17:00", "out", 30)])
+  count("lot", "18:00", "lot", 40).text_at("id")
+}
+
+test "the history has raw and corrected numbers, and each correction is listed" {
+  with_server(() => {
+    _ = drift_in_lot()
+    expect column(staff().get("/garages/lot/history"), "points", "raw") == [0, 20, 70, 40, 40]
+    expect corrected("lot") == [10, 28, 73, 40, 40]
+
+    listed = staff().get("/garages/lot/corrections")
+    expect column(listed, "corrections", "cars") == [10, -2, -5, -3]
+    expect listed.text_at("corrections.0.reason") == "hand_count"
+    expect listed.json_at("corrections.3")
+      == `{"at":"2027-02-28T17:00:00.000Z","area":"lot","cars":-3,"reason":"spread","lane":"out"}`
+  })
+}
+
+test "the history is paged by time" {
+  with_server(() => {
+    _ = drift_in_lot()
+    expect corrected("lot", "from={at("08:00")}&to={at("17:00")}") == [28, 73]
+    expect corrected("lot", "limit=2") == [10, 28]
+    expect staff().get("/garages/lot/history?limit=2").text_at("next") == at("09:00")
+    expect staff().get("/garages/lot/corrections?limit=4").json_at("next") == "null"
+  })
+}
+
+test "pages don't overlap when instants are a microsecond apart" {
+  with_server(() => {
+    close = `{"readings":[{"lane":"in","at":"2027-02-28T08:00:00.000001Z"},{"lane":"in","at":"2027-02-28T08:00:00.000002Z"}]}`
+    _ = client("gate").post("/garages/lot/readings", close)
+    next = staff().get("/garages/lot/history?limit=1").text_at("next")
+    expect corrected("lot", "from={next}") == [2]
+  })
+}
+
+test "a late reading or a withdrawn count repairs the history again" {
+  with_server(() => {
+    id = drift_in_lot()
+    _ = drive("lot", [("12:00", "out", 10)])
+    expect corrected("lot") == [10, 30, 80, 70, 40, 40]
+    _ = drive("lot", [("13:00", "out", 5)])
+    _ = staff().delete("/garages/lot/counts/{id}")
+    expect corrected("lot") == [10, 30, 80, 70, 65, 35]
+  })
+}
+
+test "a correction to a ramp changes two levels, and not the garage" {
+  with_server(() => {
+    _ = drive("deck", [("08:00", "in", 50), ("09:00", "up", 20)])
+    _ = count("deck", "10:00", "upper", 23)
+    expect corrected("deck") == [50, 50, 50]
+    expect corrected("deck", "area=lower") == [50, 27, 27]
+    expect column(staff().get("/garages/deck/corrections"), "corrections", "cars") == [-3, 3]
+    expect column(staff().get("/garages/deck/corrections?area=upper"), "corrections", "cars") == [3]
+    expect staff().get("/garages/deck/history?area=roof").status() == 400
   })
 }

@@ -2,7 +2,7 @@
 import error
 import server/saved_state { Tx }
 import server/store
-import ./drift { Sighting }
+import ./drift { Reading, Sighting }
 import ./layout { Design, Layout }
 
 const max_garages = 1_000
@@ -43,6 +43,28 @@ pub const database = saved_state.Database<State>.new()
 pub fn State.layout(self, garage: Str) -> Layout {
   design = error.found(@garages.get(garage))
   Layout(garage, design) catch _ { panic("a design is checked before it's saved") }
+}
+
+// In time order.
+pub fn State.readings_of(self, garage: Str) -> List<Reading> {
+  var readings = List<Reading>()
+  readings.reserve(@readings.count_under(garage))
+  for row in @readings.all().under(garage) {
+    (_, at, lane) = row.key()
+    readings.push(Reading { at, lane, cars: row.value() })
+  }
+
+  readings
+}
+
+// The counts that haven't been withdrawn, in time order.
+pub fn State.sightings_of(self, garage: Str) -> List<Sighting> {
+  var sightings = List<Sighting>()
+  for row in @counts.all_by(it => it.time).under(garage) {
+    if not @withdrawals.has(row.key()) { sightings.push(row.value().sighting()) }
+  }
+
+  sightings
 }
 
 // The counts at this instant that haven't been withdrawn.

@@ -13,6 +13,10 @@ pub fn Window.new(from: Moment?, to: Moment?) -> Window {
   Window { from, to }
 }
 
+pub fn Window.starts_after(self, at: Moment) -> Bool { @from is some(from) and at < from }
+
+pub fn Window.ends_by(self, at: Moment) -> Bool { @to is some(to) and to <= at }
+
 pub type PageSize = Int where 1 <= it <= 10_000
 
 // The query for a page of stored rows.

@@ -1,0 +1,102 @@
+// What the parking office learns from the corrected history.
+import json { Json }
+import server/http { Request }
+import server/verbs { Verbs }
+import ./access { Office }
+import ./history
+import ./layout { Id, Layout }
+import ./ledger { Correction, Ledger, Reason }
+import ./state { database, State }
+import ./window { PageSize, Window }
+
+pub fn add_routes(edit router: http.Router<Text>) {
+  // Each of these goes through a garage's whole history.
+  router.with(http.Options { slow: :finish }, group => {
+    group.read("GET /garages/:garage/history", show_history)
+    group.read("GET /garages/:garage/corrections", list_corrections)
+  })
+}
+
+// Without an area, it's the whole garage. A page's `next` is the `from` of the following one.
+data Wanted is http.Query { area: Id?, from: Moment?, to: Moment?, limit: PageSize = 1_000 }
+
+data Page<T> { items: List<T>, next: Moment? }
+
+// Collects what `items_at` makes of each instant. A page never ends partway through an instant, so
+// it may run a little over its limit.
+fn page_of<T: Copy + Owned>(
+  state: State,
+  garage: Str,
+  layout: Layout,
+  wanted: Wanted,
+  items_at: fn(Moment, Ledger, [Correction]) -> List<T>,
+) -> Page<T> {
+  period = Window(wanted.from, wanted.to)
+  var page = Page<T> { items: [], next: none }
+  readings = state.readings_of(garage)
+  history.replay(layout, readings, state.sightings_of(garage), (at, ledger, corrections) => {
+    if period.starts_after(at) { return true }
+    if period.ends_by(at) { return false }
+
+    items = items_at(at, ledger, corrections)
+    if page.items.size >= wanted.limit and not items.is_empty() {
+      page.next = at
+      return false
+    }
+
+    page.items.append(items)
+    true
+  })
+
+  page
+}
+
+data Point is Json { at: Moment, raw: Int, corrected: Int }
+data History { area: Text, capacity: Int, points: List<Point>, next: Moment? }
+History is Json { writes_null = true }
+
+fn show_history(_: Office, request: Request, garage: Id, wanted: Wanted) -> History {
+  database.read(request, state => {
+    layout = state.layout(garage)
+    area = layout.find_area(wanted.area)
+    page = page_of<Point>(state, garage, layout, wanted, (at, ledger, _) => {
+      [Point { at, raw: ledger.raw_in(area), corrected: ledger.corrected_in(area) }]
+    })
+
+    History {
+      area: layout.areas[area].id,
+      capacity: layout.capacity(area),
+      points: page.items,
+      next: page.next,
+    }
+  })
+}
+
+data CorrectionView is Json { at: Moment, area: Text, cars: Int, reason: Reason, lane: Text? }
+data Corrections { corrections: List<CorrectionView>, next: Moment? }
+Corrections is Json { writes_null = true }
+
+// Lists the corrections to an area, including those to the areas inside it.
+fn list_corrections(_: Office, request: Request, garage: Id, wanted: Wanted) -> Corrections {
+  database.read(request, state => {
+    layout = state.layout(garage)
+    zones = layout.areas[layout.find_area(wanted.area)].zones
+    page = page_of<CorrectionView>(state, garage, layout, wanted, (at, _, corrections) => {
+      corrections
+        .filter(correction => zones.has(correction.zone))
+        .map(correction => view(layout, at, correction))
+    })
+
+    Corrections { corrections: page.items, next: page.next }
+  })
+}
+
+fn view(layout: Layout, at: Moment, correction: Correction) -> CorrectionView {
+  CorrectionView {
+    at,
+    area: layout.areas[correction.zone].id,
+    cars: correction.cars,
+    reason: correction.reason,
+    lane: correction.lane.map(lane => copy layout.lanes[lane].id),
+  }
+}

@@ -239,3 +239,26 @@ test "a correction to a ramp changes two levels, and not the garage" {
     expect staff().get("/garages/deck/history?area=roof").status() == 400
   })
 }
+
+// Four times over, 90 cars enter the lot and leave it again. The exit only counts 81 of them.
+fn miss_exits() {
+  _ = count("lot", "00:00", "lot", 0)
+  for hour in 1..=4 {
+    _ = drive("lot", [("0{hour}:00", "in", 90), ("0{hour}:20", "out", 81)])
+    _ = count("lot", "0{hour}:40", "lot", 0)
+  }
+}
+
+test "the office is told which lane is suspect" {
+  with_server(() => {
+    expect staff().get("/garages/lot/lanes").json_at("lanes.1")
+      == `{"lane":"out","verdict":"unknown","miss_rate":null,"stretches":0}`
+    miss_exits()
+    found = staff().get("/garages/lot/lanes")
+    expect found.text_at("lanes.0.verdict") == "fine"
+
+    // The estimate is a little under the true 0.1, as it is while there's little evidence.
+    expect found.json_at("lanes.1")
+      == `{"lane":"out","verdict":"suspect","miss_rate":0.094,"stretches":4}`
+  })
+}

@@ -3,7 +3,9 @@ import json { Json }
 import server/http { Request }
 import server/verbs { Verbs }
 import ./access { Office }
+import ./drift { Drift }
 import ./history
+import ./lanes { Verdict }
 import ./layout { Id, Layout }
 import ./ledger { Correction, Ledger, Reason }
 import ./state { database, State }
@@ -14,6 +16,7 @@ pub fn add_routes(edit router: http.Router<Text>) {
   router.with(http.Options { slow: :finish }, group => {
     group.read("GET /garages/:garage/history", show_history)
     group.read("GET /garages/:garage/corrections", list_corrections)
+    group.read("GET /garages/:garage/lanes", list_lanes)
   })
 }
 
@@ -100,3 +103,34 @@ fn view(layout: Layout, at: Moment, correction: Correction) -> CorrectionView {
     lane: correction.lane.map(lane => copy layout.lanes[lane].id),
   }
 }
+
+// The miss rate is the share of all the cars in the lane.
+data LaneView { lane: Text, verdict: Verdict, miss_rate: F64?, stretches: Int }
+LaneView is Json { writes_null = true }
+data Lanes is Json { lanes: List<LaneView> }
+
+fn list_lanes(_: Office, request: Request, garage: Id) -> Lanes {
+  database.read(request, state => {
+    layout = state.layout(garage)
+    drift = Drift(layout, state.readings_of(garage), state.sightings_of(garage))
+    var views = List<LaneView>()
+    for lane, found in lanes.assess(layout, drift) {
+      miss_rate: F64? = match found.verdict {
+        :fine | :suspect => to_three_places(lanes.share_missed(found.rate))
+        :unknown | :silent => none
+      }
+
+      id = layout.lanes[lane].id
+      views.push(LaneView {
+        lane: id,
+        verdict: found.verdict,
+        miss_rate,
+        stretches: found.stretches,
+      })
+    }
+
+    Lanes { lanes: views }
+  })
+}
+
+fn to_three_places(number: F64) -> F64 { (number * 1_000.0).round() / 1_000.0 }

@@ -1,0 +1,141 @@
+// Estimates which lanes tend to miss cars.
+//
+// Each stretch between two hand counts is an equation: its discrepancy is the cars missed on the
+// way in, less those missed on the way out. This finds the miss rates that fit those equations
+// best. None may be negative. Otherwise, since about as many cars leave as enter, an exit that
+// misses cars would look just like an entrance that invents them.
+import ./drift { Drift, Stretch, volume }
+import ./layout { Layout }
+
+// Only an area's latest stretches count, so that a lane's name is cleared once it's been repaired.
+const remembered_stretches = 20
+const min_stretches = 3
+
+// A suspect misses at least this share of its cars, by this many standard errors.
+const min_suspect_share = 0.01
+const min_standard_errors = 3.0
+
+// An attendant's own error weighs as much as that of counting this many cars in lanes.
+const attendant_noise = 25.0
+
+// Pulls each rate toward 0, about as hard as 20 cars that were all counted. It also splits the
+// blame between lanes that the counts can't tell apart.
+const caution = 10.0
+
+const max_passes = 20_000
+const close_enough = 1e-8
+
+pub type Verdict =
+  | unknown  // Too few hand counts have checked it.
+  | fine
+  | suspect
+  | silent  // It counted nothing at all, so it's either closed or dead.
+
+pub data Assessment {
+  verdict: Verdict,
+  stretches: Int,  // how many checked this lane
+  rate: F64,       // cars missed for each one counted
+}
+
+// The share of all its cars that a lane misses.
+pub fn share_missed(rate: F64) -> F64 { rate / (1.0 + rate) }
+
+// A busier stretch has more room for chance, and so less weight.
+data Equation { area: Size, flows: List<F64>, discrepancy: F64, weight: F64 }
+
+// Returns an assessment for each lane.
+pub fn assess(layout: Layout, drift: Drift) -> List<Assessment> {
+  equations = recent_equations(layout, drift)
+  rates = fit(equations, List.filled(layout.lanes.size, F64.infinity()))
+  List.filled_by(layout.lanes.size, lane => {
+    rate = rates[lane]
+    stretches = equations.count(equation => {
+      layout.lanes[lane].effect_on(layout.areas[equation.area].zones) != 0
+    })
+
+    verdict: Verdict = if stretches < min_stretches {
+      :unknown
+    } else if equations.all(equation => equation.flows[lane] == 0.0) {
+      :silent
+    } else if share_missed(rate) >= min_suspect_share and is_clear(equations, rates, lane) {
+      :suspect
+    } else {
+      :fine
+    }
+
+    Assessment { verdict, stretches, rate }
+  })
+}
+
+// An area's first stretch is left out, since nobody saw how many cars it began with.
+fn recent_equations(layout: Layout, drift: Drift) -> List<Equation> {
+  var equations = List<Equation>(), taken = List.filled(layout.areas.size, 0)
+  for _, stretch in reverse drift.stretches {
+    if stretch.is_first() or taken[stretch.area] == remembered_stretches { continue }
+    flows = drift.flows_in(layout, stretch)
+    if volume(flows) == 0 { continue }
+
+    taken[stretch.area] += 1
+    equations.push(Equation {
+      area: stretch.area,
+      flows: flows.map(cars => F64(cars)),
+      discrepancy: F64(stretch.discrepancy),
+      weight: 1.0 / (F64(volume(flows)) + attendant_noise),
+    })
+  }
+
+  equations
+}
+
+// Ridge regression by coordinate descent, with each lane's rate between 0 and its ceiling.
+fn fit(equations: [Equation], ceilings: [F64]) -> List<F64> {
+  lanes = ceilings.size
+  pulls = List.filled_by(lanes, lane => {
+    weighted_sum(equations, equation => equation.flows[lane] * equation.discrepancy)
+  })
+
+  overlaps = List.filled_by(lanes, lane => List.filled_by(lanes, other => {
+    weighted_sum(equations, equation => equation.flows[lane] * equation.flows[other])
+  }))
+
+  var rates = List.filled(lanes, 0.0)
+  for _ in 0..max_passes {
+    var largest_move = 0.0
+    for lane, overlap in overlaps {
+      from_others = dot(overlap, rates) - overlap[lane] * rates[lane]
+      best = ((pulls[lane] - from_others) / (overlap[lane] + caution)).clamp(0.0, ceilings[lane])
+      largest_move = max(largest_move, (best - rates[lane]).abs())
+      rates[lane] = best
+    }
+
+    if largest_move < close_enough { break }
+  }
+
+  rates
+}
+
+// Whether the counts fit clearly worse if this lane misses nothing. The other rates may then fall,
+// since an entrance's and an exit's can rise together by chance and cancel out. They may not rise,
+// or two lanes that the counts can't tell apart would each excuse the other.
+fn is_clear(equations: [Equation], rates: [F64], lane: Size) -> Bool {
+  ceilings = List.filled_by(rates.size, other => if other == lane { 0.0 } else { rates[other] })
+  best = misfit(equations, rates)
+  variance = best / F64(max(equations.size - rates.count(rate => rate > 0.0), 1))
+  misfit(equations, fit(equations, ceilings)) - best >= min_standard_errors.powi(2) * variance
+}
+
+fn misfit(equations: [Equation], rates: [F64]) -> F64 {
+  weighted_sum(equations, equation => (equation.discrepancy - dot(equation.flows, rates)).powi(2))
+}
+
+fn weighted_sum(equations: [Equation], term: fn(Equation) -> F64) -> F64 {
+  var total = 0.0
+  for equation in equations { total += equation.weight * term(equation) }
+  total
+}
+
+fn dot(a: [F64], b: [F64]) -> F64 {
+  var total = 0.0
+  for index, value in a { total += value * b[index] }
+  total
+}

@@ -1,0 +1,66 @@
+import ./campus { Campus, east_exit, entrance, tower, up_to_3 }
+import ./drift { Reading, Sighting }
+
+fn assess_campus(days: Campus) -> List<Assessment> {
+  assess(tower(), Drift(tower(), days.readings, days.sightings))
+}
+
+fn suspects(days: Campus) -> List<Int> {
+  found = assess_campus(days)
+  List.filled_by(found.size, lane => lane).filter(lane => found[lane].verdict is :suspect)
+}
+
+test "counts of the whole garage find the gate that misses cars, and about how many" {
+  bad = each(0..3)
+  days = campus.run(u64(each(1..6)), 21, [0], (_, lane) => if lane == bad { 0.1 } else { 0.0 })
+  found = assess_campus(days)
+  expect suspects(days) == [bad]
+  expect 0.08 < share_missed(found[bad].rate) < 0.12
+  expect found[3..].all(ramp => ramp.verdict is :unknown)
+}
+
+test "counts of each level find a bad ramp and a bad exit together" {
+  days = campus.run(u64(each(1..6)), 21, [1, 2, 3], (_, lane) => {
+    if lane == east_exit or lane == up_to_3 { 0.1 } else { 0.002 }
+  })
+
+  expect suspects(days) == [east_exit, up_to_3]
+}
+
+test "lanes that hardly miss a car aren't suspects" {
+  expect suspects(campus.run(u64(each(1..6)), 21, [1, 2, 3], (_, _) => 0.002)) == []
+}
+
+test "one wrong hand count doesn't make a suspect" {
+  var days = campus.run(u64(each(1..4)), 21, [0], (_, _) => 0.0)
+  days.sightings[each(10, 20)].cars += 100
+  expect suspects(days) == []
+}
+
+test "a lane is cleared some time after it's repaired" {
+  days =
+    campus.run(1, 41, [0], (day, lane) => if lane == entrance and day < 20 { 0.1 } else { 0.0 })
+  expect suspects(days) == []
+}
+
+test "it takes four counts to judge a lane" {
+  (days, verdict) = each((3, Verdict.unknown), (4, Verdict.suspect))
+  found = assess_campus(campus.run(1, days, [0], (_, lane) => if lane == 0 { 0.2 } else { 0.0 }))
+  expect found[entrance].verdict == verdict
+}
+
+test "a lane that counts nothing is silent" {
+  days = campus.run(1, 7, [0], (_, lane) => if lane == east_exit { 1.0 } else { 0.0 })
+  expect assess_campus(days)[east_exit].verdict is :silent
+}
+
+test "two exits that always carry the same traffic share the blame" {
+  var readings = List<Reading>(), sightings = List<Sighting>()
+  for day in 0..10 {
+    at = Moment.from_seconds(86_400 * day)
+    for lane, cars in [500, 225, 225] { readings.push(Reading { at, lane, cars }) }
+    sightings.push(Sighting { at, area: 0, cars: 0 })
+  }
+
+  expect suspects(Campus { readings, sightings }) == [1, 2]
+}

@@ -1,7 +1,7 @@
 // Works out a garage's corrected history from its readings and hand counts.
 import ./drift { Census, Drift, Reading, Sighting }
 import ./layout { Layout }
-import ./ledger { Correction, Ledger, Passage }
+import ./ledger { Correction, Ledger, Passage, Reason }
 import ./placement { Count, Placement }
 import ./spread { Spread }
 
@@ -25,7 +25,13 @@ pub fn replay(
     while readings.get(next) is some(reading) and reading.at == at {
       extra =
         rounding.whole_cars(reading.lane, spread.rates[period][reading.lane] * F64(reading.cars))
-      passages.push(Passage { lane: reading.lane, counted: reading.cars, extra, reason: :spread })
+      reason: Reason = if period < spread.unchecked_from[reading.lane] {
+        :spread
+      } else {
+        :expected
+      }
+
+      passages.push(Passage { lane: reading.lane, counted: reading.cars, extra, reason })
       next += 1
     }
 

@@ -1,3 +1,4 @@
+import ./campus { Campus, east_exit, tower, up_to_3 }
 import ./samples { deck, lot }
 
 fn minute(n: Int) -> Moment { Moment.from_seconds(60 * n) }
@@ -61,6 +62,49 @@ test "levels that are counted one after another repair the garage's total" {
   history = steps(deck(), readings, [(10, 1, 40), (15, 2, 20)])
   expect totals(history) == [60, 60, 60, 60]
   expect history[2].corrections.is_empty() and history[3].corrections.is_empty()
+}
+
+// Three weeks in which an exit and a ramp each miss a tenth of their cars.
+fn drifting_campus(seed: Int, counted: [Size]) -> Campus {
+  campus.run(u64(seed), 21, counted, (_, lane) => {
+    if lane == east_exit or lane == up_to_3 { 0.1 } else { 0.0 }
+  })
+}
+
+fn errors_in(history: [Step], days: Campus, area: Size) -> List<Int> {
+  history.map(step => (step.corrected[area] - days.truth[step.at][area]).abs())
+}
+
+test "the corrected history stays near the truth while the raw one drifts past capacity" {
+  days = drifting_campus(each(1..4), [1, 2, 3])
+  history = steps_of(tower(), days.readings, days.sightings)
+  expect history[history.size - 1].raw[0] > 200 and history.any(step => step.raw[0] > 600)
+  for area in 0..4 {
+    expect errors_in(history, days, area).sum() < 3 * history.size
+  }
+
+  // Almost all of it is spread. Rounding leaves at most a car for the count itself.
+  for step in history {
+    expect step.corrections.all(made => made.reason is not :hand_count or made.cars.abs() <= 1)
+  }
+}
+
+test "after the last count, a suspect lane is expected to go on missing cars" {
+  days = drifting_campus(each(1..4), [0])
+  history = steps_of(tower(), days.readings, days.sightings[..16])
+  last_count = days.sightings[15].at
+  for step in history {
+    for made in step.corrections.filter(made => made.lane is not none) {
+      expect (made.reason is :expected) == (step.at > last_count)
+      if made.reason is :expected { expect made.lane == east_exit and made.cars < 0 }
+    }
+  }
+
+  // Five days on, the counters have drifted by another 50 cars or more.
+  drifts =
+    history.filter(step => step.at >= last_count).map(step => step.raw[0] - days.truth[step.at][0])
+  expect drifts[drifts.size - 1] - drifts[0] >= 50
+  expect errors_in(history, days, 0).last_items(1)[0] <= 20
 }
 
 type Few = Int where 0 <= it <= 12

@@ -4,6 +4,7 @@
 // still unexplained, until they all agree. That converges on the smallest corrections that satisfy
 // every count, in the sense of least squares. It's only an estimate: the Ledger makes it exact.
 import ./drift { Drift, Stretch, volume }
+import ./lanes
 import ./layout { Layout }
 
 // Counts that no traffic could reconcile never agree, so there has to be a last pass.
@@ -16,6 +17,9 @@ pub data Spread {
 
   // By zone: the cars that were there before the counters started.
   opening: List<F64>,
+
+  // By lane: the first period that no hand count has checked. From then on its rate is a forecast.
+  unchecked_from: List<Size>,
 }
 
 // A stretch, with what doesn't change from pass to pass.
@@ -30,6 +34,7 @@ pub fn Spread.new(layout: Layout, drift: Drift) -> Spread {
   var spread = Spread {
     rates: List.filled(drift.traffic.size, List.filled(layout.lanes.size, 0.0)),
     opening: List.filled(layout.spaces.size, 0.0),
+    unchecked_from: List.filled(layout.lanes.size, Size(0)),
   }
 
   tasks =
@@ -43,6 +48,16 @@ pub fn Spread.new(layout: Layout, drift: Drift) -> Spread {
     }
 
     if worst < close_enough { break }
+  }
+
+  for task in tasks {
+    for (lane, _) in task.crossings { spread.unchecked_from[lane] = task.stretch.last + 1 }
+  }
+
+  // A suspect lane is expected to go on missing cars.
+  for lane, found in lanes.assess(layout, drift) {
+    if found.verdict is not :suspect { continue }
+    for edit rates in spread.rates[spread.unchecked_from[lane]..] { rates[lane] = found.rate }
   }
 
   spread

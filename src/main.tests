@@ -262,3 +262,21 @@ test "the office is told which lane is suspect" {
       == `{"lane":"out","verdict":"suspect","miss_rate":0.094,"stretches":4}`
   })
 }
+
+test "the report has each area's corrected peak and hours spent full" {
+  with_server(() => {
+    expect staff().get("/garages/deck/report").json_at("areas.0.peak") == "null"
+    _ = drive("deck", [("08:00", "in", 50), ("09:00", "up", 35), ("10:30", "down", 2)])
+    _ = drive("deck", [("11:00", "in", 70)])
+
+    report = staff().get("/garages/deck/report?to={at("12:00")}&margin=10")
+    expect column(report, "areas", "peak.cars") == [100, 60, 40, 10]
+    expect column(report, "areas", "raw_peak.cars") == [120, 87, 35, 0]
+    expect report.text_at("areas.0.peak.at") == at("11:00")
+    expect report.json_at("areas.2.hours_full") == "2.5"
+
+    // It's been full since 11:00 yesterday, and it's now 09:00.
+    expect staff().get("/garages/deck/report?to=2030-01-01T00:00:00Z").json_at("areas.0.hours_full")
+      == "22"
+  })
+}

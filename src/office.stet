@@ -8,7 +8,8 @@ import ./history
 import ./lanes { Verdict }
 import ./layout { Id, Layout }
 import ./ledger { Correction, Ledger, Reason }
-import ./state { database, State }
+import ./report { Peak }
+import ./state { database, Cars, State }
 import ./window { PageSize, Window }
 
 pub fn add_routes(edit router: http.Router<Text>) {
@@ -17,6 +18,7 @@ pub fn add_routes(edit router: http.Router<Text>) {
     group.read("GET /garages/:garage/history", show_history)
     group.read("GET /garages/:garage/corrections", list_corrections)
     group.read("GET /garages/:garage/lanes", list_lanes)
+    group.read("GET /garages/:garage/report", show_report)
   })
 }
 
@@ -130,6 +132,33 @@ fn list_lanes(_: Office, request: Request, garage: Id) -> Lanes {
     }
 
     Lanes { lanes: views }
+  })
+}
+
+// An area counts as full while it has no more than `margin` free spaces.
+data ReportWanted is http.Query { from: Moment?, to: Moment?, margin: Cars = 0 }
+
+data AreaReport { area: Text, capacity: Int, peak: Peak?, raw_peak: Peak?, hours_full: F64 }
+AreaReport is Json { writes_null = true }
+data Report is Json { areas: List<AreaReport> }
+
+fn show_report(_: Office, request: Request, garage: Id, wanted: ReportWanted) -> Report {
+  period = Window(wanted.from, wanted.to)
+  now = Clock.now()
+  to = min(period.to else now, now)  // A garage that's full now hasn't been full tomorrow.
+  database.read(request, state => {
+    layout = state.layout(garage)
+    (readings, sightings) = (state.readings_of(garage), state.sightings_of(garage))
+    summaries = report.summarize(layout, readings, sightings, period.from, to, wanted.margin)
+    areas = List.filled_by(summaries.size, area => AreaReport {
+      area: layout.areas[area].id,
+      capacity: layout.capacity(area),
+      peak: summaries[area].peak,
+      raw_peak: summaries[area].raw_peak,
+      hours_full: to_three_places(summaries[area].time_full.float_seconds() / 3_600.0),
+    })
+
+    Report { areas }
   })
 }
 

@@ -1,0 +1,57 @@
+// Peaks and time spent full.
+import json { Json }
+import ./drift { Reading, Sighting }
+import ./history
+import ./layout { Layout }
+
+// `at` is when it was first reached.
+pub data Peak is Json { cars: Int, at: Moment }
+
+// The peaks are none if nothing is known of the period.
+pub data Summary { peak: Peak? = none, raw_peak: Peak? = none, time_full: Duration = 0s }
+
+// An area's numbers, which stand from one instant until the next.
+data Level { raw: Int, corrected: Int, is_full: Bool }
+
+// Returns a summary for each area, of the time from `from` up to `to`. An area counts as full while
+// it has no more than `margin` free spaces.
+pub fn summarize(
+  layout: Layout,
+  readings: [Reading],
+  sightings: [Sighting],
+  from: Moment?,
+  to: Moment,
+  margin: Int,
+) -> List<Summary> {
+  full_at = List.filled_by(layout.areas.size, area => layout.capacity(area) - margin)
+  var summaries = List.filled(layout.areas.size, Summary {})
+  var levels = List<Level>(), since = to
+  history.replay(layout, readings, sightings, (at, ledger, _) => {
+    if at >= to { return false }
+
+    for area, level in levels { summaries[area].include(level, since, at) }
+    since = if from is some(start) { max(start, at) } else { at }
+    levels = List.filled_by(layout.areas.size, area => {
+      corrected = ledger.corrected_in(area)
+      Level { raw: ledger.raw_in(area), corrected, is_full: corrected >= full_at[area] }
+    })
+
+    true
+  })
+
+  for area, level in levels { summaries[area].include(level, since, to) }
+  summaries
+}
+
+fn Summary.include(edit self, level: Level, since: Moment, until: Moment) {
+  if until <= since { return }  // It ended before the period began.
+
+  raise(edit @peak, Peak { cars: level.corrected, at: since })
+  raise(edit @raw_peak, Peak { cars: level.raw, at: since })
+  if level.is_full { @time_full += until - since }
+}
+
+fn raise(edit peak: Peak?, reached: Peak) {
+  if peak is some(highest) and highest.cars >= reached.cars { return }
+  peak = reached
+}

@@ -1,19 +1,28 @@
 // Works out a garage's corrected history from its readings and hand counts.
-import ./drift { Census, Drift, Reading, Sighting }
+import json { Json }
+import ./drift { Drift, Reading, Sighting }
 import ./layout { Layout }
 import ./ledger { Correction, Ledger, Passage, Reason }
 import ./placement { Count, Placement }
 import ./spread { Spread }
 
+// All that's needed to go on from the end of a replay, as long as there's no new hand count.
+pub data Bookmark is Json {
+  raw: List<Int>,
+  cars: List<Int>,
+  rates: List<F64>,
+  remainders: List<F64>,
+}
+
 // Calls `visit` for each instant that has a reading or a hand count, in order, with the numbers
-// just after it and the corrections made at it. Stops if `visit` returns false. Both lists are in
-// time order.
+// just after it and the corrections made at it. Stops if `visit` returns false, and the bookmark is
+// then of no use. Both lists are in time order.
 pub fn replay(
   layout: Layout,
   readings: [Reading],
   sightings: [Sighting],
   visit: fn(Moment, Ledger, [Correction]) -> Bool,
-) {
+) -> Bookmark {
   drift = Drift(layout, readings, sightings)
   spread = Spread(layout, drift)
   var ledger = Ledger.empty(layout), rounding = Rounding(layout), next = 0, period = 0
@@ -23,15 +32,9 @@ pub fn replay(
 
     var passages = List<Passage>()
     while readings.get(next) is some(reading) and reading.at == at {
-      extra =
-        rounding.whole_cars(reading.lane, spread.rates[period][reading.lane] * F64(reading.cars))
-      reason: Reason = if period < spread.unchecked_from[reading.lane] {
-        :spread
-      } else {
-        :expected
-      }
-
-      passages.push(Passage { lane: reading.lane, counted: reading.cars, extra, reason })
+      is_checked = period < spread.unchecked_from[reading.lane]
+      reason: Reason = if is_checked { :spread } else { :expected }
+      passages.push(rounding.passage(reading, spread.rates[period], reason))
       next += 1
     }
 
@@ -46,6 +49,25 @@ pub fn replay(
     if period == drift.censuses.size { ledger.forget_held_back() }
     if not visit(at, ledger, corrections) { break }
   }
+
+  Bookmark {
+    raw: ledger.raw,
+    cars: ledger.corrected.cars,
+    rates: spread.rates[period],
+    remainders: rounding.remainders,
+  }
+}
+
+// Returns where the replay would have ended if it had also had these later readings.
+pub fn resume(layout: Layout, bookmark: Bookmark, readings: [Reading]) -> Ledger {
+  var ledger = Ledger(layout, bookmark.raw, bookmark.cars)
+  var rounding = Rounding { ..Rounding(layout), remainders: bookmark.remainders }
+  for same_time in readings.chunks_by(reading => reading.at) {
+    _ = ledger.drive(same_time.map(reading => rounding.passage(reading, bookmark.rates, :expected)))
+    ledger.forget_held_back()
+  }
+
+  ledger
 }
 
 fn earlier(a: Moment?, b: Moment?) -> Moment? {
@@ -89,10 +111,10 @@ fn Rounding.new(layout: Layout) -> Rounding {
   Rounding { leaders, remainders: List.filled(layout.lanes.size, 0.0) }
 }
 
-fn Rounding.whole_cars(edit self, lane: Size, cars: F64) -> Int {
-  (leader, direction) = @leaders[lane]
-  due = @remainders[leader] + F64(direction) * cars
+fn Rounding.passage(edit self, reading: Reading, rates: [F64], reason: Reason) -> Passage {
+  (leader, direction) = @leaders[reading.lane]
+  due = @remainders[leader] + F64(direction * reading.cars) * rates[reading.lane]
   whole = nearest(due)
   @remainders[leader] = due - F64(whole)
-  direction * whole
+  Passage { lane: reading.lane, counted: reading.cars, extra: direction * whole, reason }
 }

@@ -17,7 +17,7 @@ fn steps(layout: Layout, readings: [(Int, Size, Int)], counts: [(Int, Size, Int)
 
 fn steps_of(layout: Layout, readings: [Reading], sightings: [Sighting]) -> List<Step> {
   var found = List<Step>()
-  replay(layout, readings, sightings, (at, ledger, corrections) => {
+  _ = replay(layout, readings, sightings, (at, ledger, corrections) => {
     raw = List.filled_by(layout.areas.size, area => ledger.raw_in(area))
     corrected = List.filled_by(layout.areas.size, area => ledger.corrected_in(area))
     found.push(Step { at, raw, corrected, corrections })
@@ -105,6 +105,20 @@ test "after the last count, a suspect lane is expected to go on missing cars" {
     history.filter(step => step.at >= last_count).map(step => step.raw[0] - days.truth[step.at][0])
   expect drifts[drifts.size - 1] - drifts[0] >= 50
   expect errors_in(history, days, 0).last_items(1)[0] <= 20
+}
+
+test "going on from a saved bookmark ends where a whole replay does" {
+  days = drifting_campus(1, [1, 2, 3])
+  sightings = days.sightings[..45]
+  cut = sightings[44].at + each(0h, 13h, 40h)
+  bookmark = replay(tower(), days.readings.filter(it => it.at <= cut), sightings, (_, _, _) => true)
+  saved = json.decode<Bookmark>(json.encode(bookmark))
+  expect saved == bookmark
+
+  for step in steps_of(tower(), days.readings, sightings).filter(step => step.at >= cut)[..100] {
+    ledger = resume(tower(), saved, days.readings.filter(it => cut < it.at <= step.at))
+    expect List.filled_by(4, area => ledger.corrected_in(area)) == step.corrected
+  }
 }
 
 type Few = Int where 0 <= it <= 12

@@ -10,6 +10,7 @@ import server/http
 import server/saved_state
 import server/saved_state_disk
 import ./counts
+import ./drivers
 import ./garages
 import ./office
 import ./readings
@@ -20,6 +21,7 @@ fn add_routes(edit router: http.Router<Text>) {
   readings.add_routes(edit router)
   counts.add_routes(edit router)
   office.add_routes(edit router)
+  drivers.add_routes(edit router)
   router.health("/healthz", () => true)
 }
 

@@ -280,3 +280,97 @@ test "the report has each area's corrected peak and hours spent full" {
       == "22"
   })
 }
+
+fn likely_free(garage: Str) -> List<Int> {
+  column(anonymous().get("/garages/{garage}/spaces"), "areas", "likely_free")
+}
+
+test "anyone sees the garages and their likely free spaces" {
+  with_server(() => {
+    expect anonymous().get("/garages").body == `{"garages":["deck","lot"]}`
+    expect anonymous().get("/garages/deck").int_at("lanes.size") == 6
+    expect anonymous().get("/garages/nowhere/spaces").status() == 404
+    expect likely_free("deck") == [100, 60, 40, 10]
+    _ = staff().put("/garages/deck", lot_design.replace("lot", "deck"))
+    expect likely_free("deck") == [100]
+
+    _ = drive("lot", [("08:00", "in", 130), ("09:00", "out", 10)])
+    expect likely_free("lot") == [10]
+    expect anonymous().get("/garages/lot/spaces").text_at("last_reading") == at("09:00")
+  })
+}
+
+test "free spaces allow for the cars that a suspect lane has probably missed" {
+  with_server(() => {
+    miss_exits()
+    _ = drive("lot", [("08:00", "in", 90), ("09:00", "out", 50)])
+    expect likely_free("lot") == [65]
+    expect staff()
+        .get("/garages/lot/corrections?from={at("08:00")}")
+        .text_at("corrections.0.reason")
+      == "expected"
+  })
+}
+
+type Hour = Int where 0 <= it <= 9
+type Some = Int where 0 <= it <= 60
+type Event = entry(Hour, Some) | exit(Hour, Some) | seen(Hour, Some) | withdrawal(Hour)
+
+// Drivers' numbers come through a cache, and the office's don't.
+test "drivers see the end of the office's history, in whatever order things arrive" (
+  events: [Event; 8],
+) {
+  with_server(() => {
+    var ids = List<Text>()
+    for event in events {
+      match event {
+        :entry(hour, cars) => { _ = drive("lot", [("0{hour}:00", "in", cars)]) }
+        :exit(hour, cars) => { _ = drive("lot", [("0{hour}:00", "out", cars)]) }
+        :seen(hour, cars) => {
+          reply = count("lot", "0{hour}:00", "lot", cars)
+          if reply.status() == 201 { ids.push(reply.text_at("id")) }
+        }
+        :withdrawal(n) => if not ids.is_empty() {
+          expect staff().delete("/garages/lot/counts/{ids[n % ids.size]}").status() == 204
+        }
+      }
+
+      expect likely_free("lot") == [100 - (corrected("lot").last() else 0)]
+    }
+  })
+}
+
+test "a driver who asks while others post gets a possible answer, and then the latest" {
+  with_server(() => {
+    _ = drive("lot", [("06:00", "in", 10), ("12:00", "in", 5)])
+    _ = simulate(only: [], () => tasks.map_index(4, i => match i {
+      0 => { _ = count("lot", "13:00", "lot", 40) }
+      1 => { _ = drive("lot", [("07:00", "in", 1)]) }
+      else => { expect [85, 84, 60].has(likely_free("lot")[0]) }
+    }))
+
+    expect likely_free("lot") == [60]
+  })
+}
+
+test "each route is only for its own roles and the office" {
+  with_server(() => {
+    (method, path, role) = each(
+      ("PUT", "", "office"),
+      ("POST", "/readings", "gate"),
+      ("GET", "/readings", "office"),
+      ("POST", "/counts", "ann"),
+      ("GET", "/counts", "ann"),
+      ("DELETE", "/counts/1", "ann"),
+      ("GET", "/history", "office"),
+      ("GET", "/corrections", "office"),
+      ("GET", "/lanes", "office"),
+      ("GET", "/report", "office"),
+    )
+    expect client("stranger").call(method, "/garages/lot{path}", "").status() == 401
+    for name in ["gate", "ann", "office"] {
+      status = client(name).call(method, "/garages/lot{path}", "").status()
+      expect status != 401 and (status != 403) == (name == role or name == "office")
+    }
+  })
+}

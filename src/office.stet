@@ -39,7 +39,7 @@ fn page_of<T: Copy + Owned>(
   period = Window(wanted.from, wanted.to)
   var page = Page<T> { items: [], next: none }
   readings = state.readings_of(garage)
-  history.replay(layout, readings, state.sightings_of(garage), (at, ledger, corrections) => {
+  _ = history.replay(layout, readings, state.sightings_of(garage), (at, ledger, corrections) => {
     if period.starts_after(at) { return true }
     if period.ends_by(at) { return false }
 

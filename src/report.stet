@@ -26,7 +26,7 @@ pub fn summarize(
   full_at = List.filled_by(layout.areas.size, area => layout.capacity(area) - margin)
   var summaries = List.filled(layout.areas.size, Summary {})
   var levels = List<Level>(), since = to
-  history.replay(layout, readings, sightings, (at, ledger, _) => {
+  _ = history.replay(layout, readings, sightings, (at, ledger, _) => {
     if at >= to { return false }
 
     for area, level in levels { summaries[area].include(level, since, at) }

@@ -46,10 +46,16 @@ pub fn State.layout(self, garage: Str) -> Layout {
 }
 
 // In time order.
-pub fn State.readings_of(self, garage: Str) -> List<Reading> {
-  var readings = List<Reading>()
-  readings.reserve(@readings.count_under(garage))
-  for row in @readings.all().under(garage) {
+pub fn State.readings_of(
+  self,
+  garage: Str,
+  after: Moment? = none,
+  through: Moment? = none,
+) -> List<Reading> {
+  var rows = @readings.all().under(garage), readings = List<Reading>()
+  if after is some(start) { rows = rows.after((garage, start)) }
+  if through is some(end) { rows = rows.through((garage, end)) }
+  for row in take rows {
     (_, at, lane) = row.key()
     readings.push(Reading { at, lane, cars: row.value() })
   }

@@ -12,7 +12,7 @@ import ./state { database, State }
 pub fn add_routes(edit router: http.Router<Text>) {
   router.read("GET /garages", list_garages)
   router.read("GET /garages/:garage", show_design)
-  router.with(http.Options { slow: :cut }, group => {
+  router.with(http.Options { slow: :cut, memory: history.memory_needed }, group => {
     group.read("GET /garages/:garage/spaces", show_spaces)
   })
 }

@@ -6,6 +6,9 @@ import ./ledger { Correction, Ledger, Passage, Reason }
 import ./placement { Count, Placement }
 import ./spread { Spread }
 
+// Enough to replay a garage that's at its quotas.
+pub const memory_needed = 512 << 20
+
 // All that's needed to go on from the end of a replay, as long as there's no new hand count.
 pub data Bookmark is Json {
   raw: List<Int>,

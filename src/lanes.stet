@@ -15,12 +15,15 @@ const min_stretches = 3
 const min_suspect_share = 0.01
 const min_standard_errors = 3.0
 
+// A few stretches can agree by luck, so chance is taken to be at least that of missing 2% of cars.
+const min_variance = 0.02
+
 // An attendant's own error weighs as much as that of counting this many cars in lanes.
 const attendant_noise = 25.0
 
-// Pulls each rate toward 0, about as hard as 20 cars that were all counted. It also splits the
-// blame between lanes that the counts can't tell apart.
-const caution = 10.0
+// Pulls each rate slightly toward 0, which splits the blame between lanes that the counts can't
+// tell apart. A stronger pull passes some of a bad lane's blame along to the ramps behind it.
+const caution = 1.0
 
 const max_passes = 20_000
 const close_enough = 1e-8
@@ -34,7 +37,7 @@ pub type Verdict =
 pub data Assessment {
   verdict: Verdict,
   stretches: Int,  // how many checked this lane
-  rate: F64,       // cars missed for each one counted
+  rate: F64,       // cars missed for each one counted, or 0 if it isn't a suspect
 }
 
 // The share of all its cars that a lane misses.
@@ -47,24 +50,28 @@ data Equation { area: Size, flows: List<F64>, discrepancy: F64, weight: F64 }
 pub fn assess(layout: Layout, drift: Drift) -> List<Assessment> {
   equations = recent_equations(layout, drift)
   rates = fit(equations, List.filled(layout.lanes.size, F64.infinity()))
-  List.filled_by(layout.lanes.size, lane => {
-    rate = rates[lane]
-    stretches = equations.count(equation => {
-      layout.lanes[lane].effect_on(layout.areas[equation.area].zones) != 0
-    })
+  verdicts = List.filled_by(layout.lanes.size, lane => judge(layout, equations, rates, lane))
 
-    verdict: Verdict = if stretches < min_stretches {
-      :unknown
-    } else if equations.all(equation => equation.flows[lane] == 0.0) {
-      :silent
-    } else if share_missed(rate) >= min_suspect_share and is_clear(equations, rates, lane) {
-      :suspect
-    } else {
-      :fine
-    }
-
-    Assessment { verdict, stretches, rate }
+  // The suspects' rates are fitted again alone, so that they don't lean on chance in other lanes.
+  ceilings = verdicts.map(verdict => if verdict is :suspect { F64.infinity() } else { 0.0 })
+  suspect_rates = fit(equations, ceilings)
+  List.filled_by(layout.lanes.size, lane => Assessment {
+    verdict: verdicts[lane],
+    stretches: stretches_checking(layout, equations, lane),
+    rate: suspect_rates[lane],
   })
+}
+
+fn judge(layout: Layout, equations: [Equation], rates: [F64], lane: Size) -> Verdict {
+  if stretches_checking(layout, equations, lane) < min_stretches { return :unknown }
+  if equations.all(equation => equation.flows[lane] == 0.0) { return :silent }
+
+  is_large = share_missed(rates[lane]) >= min_suspect_share
+  if is_large and is_clear(equations, rates, lane) { :suspect } else { :fine }
+}
+
+fn stretches_checking(layout: Layout, equations: [Equation], lane: Size) -> Int {
+  equations.count(equation => layout.lanes[lane].effect_on(layout.areas[equation.area].zones) != 0)
 }
 
 // An area's first stretch is left out, since nobody saw how many cars it began with.
@@ -115,13 +122,17 @@ fn fit(equations: [Equation], ceilings: [F64]) -> List<F64> {
 }
 
 // Whether the counts fit clearly worse if this lane misses nothing. The other rates may then fall,
-// since an entrance's and an exit's can rise together by chance and cancel out. They may not rise,
-// or two lanes that the counts can't tell apart would each excuse the other.
+// since an entrance's and an exit's can rise together by chance and cancel out. Only a much worse
+// lane's may rise, or two lanes that the counts can't tell apart would each excuse the other.
 fn is_clear(equations: [Equation], rates: [F64], lane: Size) -> Bool {
-  ceilings = List.filled_by(rates.size, other => if other == lane { 0.0 } else { rates[other] })
-  best = misfit(equations, rates)
-  variance = best / F64(max(equations.size - rates.count(rate => rate > 0.0), 1))
-  misfit(equations, fit(equations, ceilings)) - best >= min_standard_errors.powi(2) * variance
+  var ceilings = rates.map(rate => if rate > 2.0 * rates[lane] { F64.infinity() } else { rate })
+  ceilings[lane] = 0.0
+  worsening = misfit(equations, fit(equations, ceilings)) - misfit(equations, rates)
+
+  // Chance is judged in this lane's own areas, which may be noisier than the rest.
+  own = equations.filter(equation => equation.flows[lane] != 0.0)
+  variance = max(misfit(own, rates) / F64(max(own.size - 1, 1)), min_variance)
+  worsening > min_standard_errors.powi(2) * variance
 }
 
 fn misfit(equations: [Equation], rates: [F64]) -> F64 {

@@ -64,3 +64,8 @@ test "two exits that always carry the same traffic share the blame" {
 
   expect suspects(Campus { readings, sightings }) == [1, 2]
 }
+
+test "a few days' counts seldom accuse a good lane" {
+  accused = List.filled_by(20, seed => suspects(campus.run(u64(seed), 5, [0], (_, _) => 0.002)))
+  expect accused.all(lanes => lanes.is_empty())
+}

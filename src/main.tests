@@ -259,7 +259,7 @@ test "the office is told which lane is suspect" {
 
     // The estimate is a little under the true 0.1, as it is while there's little evidence.
     expect found.json_at("lanes.1")
-      == `{"lane":"out","verdict":"suspect","miss_rate":0.094,"stretches":4}`
+      == `{"lane":"out","verdict":"suspect","miss_rate":0.099,"stretches":4}`
   })
 }
 
@@ -304,7 +304,7 @@ test "free spaces allow for the cars that a suspect lane has probably missed" {
   with_server(() => {
     miss_exits()
     _ = drive("lot", [("08:00", "in", 90), ("09:00", "out", 50)])
-    expect likely_free("lot") == [65]
+    expect likely_free("lot") == [66]
     expect staff()
         .get("/garages/lot/corrections?from={at("08:00")}")
         .text_at("corrections.0.reason")

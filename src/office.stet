@@ -14,7 +14,7 @@ import ./window { PageSize, Window }
 
 pub fn add_routes(edit router: http.Router<Text>) {
   // Each of these goes through a garage's whole history.
-  router.with(http.Options { slow: :finish }, group => {
+  router.with(http.Options { slow: :finish, memory: history.memory_needed }, group => {
     group.read("GET /garages/:garage/history", show_history)
     group.read("GET /garages/:garage/corrections", list_corrections)
     group.read("GET /garages/:garage/lanes", list_lanes)
@@ -106,7 +106,7 @@ fn view(layout: Layout, at: Moment, correction: Correction) -> CorrectionView {
   }
 }
 
-// The miss rate is the share of all the cars in the lane.
+// A suspect has a miss rate, which is a share of all the cars in its lane.
 data LaneView { lane: Text, verdict: Verdict, miss_rate: F64?, stretches: Int }
 LaneView is Json { writes_null = true }
 data Lanes is Json { lanes: List<LaneView> }
@@ -118,8 +118,8 @@ fn list_lanes(_: Office, request: Request, garage: Id) -> Lanes {
     var views = List<LaneView>()
     for lane, found in lanes.assess(layout, drift) {
       miss_rate: F64? = match found.verdict {
-        :fine | :suspect => to_three_places(lanes.share_missed(found.rate))
-        :unknown | :silent => none
+        :suspect => to_three_places(lanes.share_missed(found.rate))
+        :unknown | :fine | :silent => none
       }
 
       id = layout.lanes[lane].id

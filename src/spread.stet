@@ -56,7 +56,6 @@ pub fn Spread.new(layout: Layout, drift: Drift) -> Spread {
 
   // A suspect lane is expected to go on missing cars.
   for lane, found in lanes.assess(layout, drift) {
-    if found.verdict is not :suspect { continue }
     for edit rates in spread.rates[spread.unchecked_from[lane]..] { rates[lane] = found.rate }
   }
 

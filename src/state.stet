@@ -55,6 +55,7 @@ pub fn State.readings_of(
   var rows = @readings.all().under(garage), readings = List<Reading>()
   if after is some(start) { rows = rows.after((garage, start)) }
   if through is some(end) { rows = rows.through((garage, end)) }
+  readings.reserve((copy rows).count())
   for row in take rows {
     (_, at, lane) = row.key()
     readings.push(Reading { at, lane, cars: row.value() })

@@ -1,0 +1,8 @@
+#!/bin/sh
+# Fills a garage to its quotas. Run it with PROGRAM set to the built server's full path.
+set -e
+script=$(cd "$(dirname "$0")/../test" && pwd)/large_garage.py
+folder=$(mktemp -d)
+trap 'rm -r "$folder"' EXIT
+cd "$folder"
+PORT=${PORT:-8099} "$script" 5000000 50000 full

@@ -1,0 +1,121 @@
+#!/usr/bin/env python3
+"""Fills the largest garage through the built server, kills it, and times each read.
+
+Usage: large_garage.py [READINGS COUNTS [full]], in an empty folder, with PROGRAM and PORT set.
+With `full`, those numbers are the quotas, and one more of each has to be refused.
+"""
+import http.client
+import json
+import os
+import random
+import subprocess
+import sys
+import time
+
+READINGS, COUNTS = map(int, sys.argv[1:3] or [200_000, 2_000])
+LEVELS, BATCH, TOKEN = 31, 5_000, "a-token-for-this-script"
+START = 1_600_000_000
+
+
+def start():
+    server = subprocess.Popen([os.environ["PROGRAM"]], stdout=subprocess.PIPE, stderr=log)
+    assert server.stdout.readline(), "the server didn't start"
+    return server, http.client.HTTPConnection("127.0.0.1", int(os.environ["PORT"]))
+
+
+def call(method, path, body=None, status=200):
+    headers = {"authorization": f"Bearer {TOKEN}", "content-type": "application/json"}
+    connection.request(method, "/garages/big" + path, body and json.dumps(body), headers)
+    reply = connection.getresponse()
+    text = reply.read()
+    assert reply.status == status, (path, reply.status, text[:200])
+    return json.loads(text)
+
+
+def timed(path):
+    began = time.monotonic()
+    reply = call("GET", path)
+    print(f"{time.monotonic() - began:7.3f} s  {path}", flush=True)
+    return reply
+
+
+def stamp(step):
+    return time.strftime("%Y-%m-%dT%H:%M:%SZ", time.gmtime(START + 10 * step))
+
+
+def design():
+    places = ["outside"] + [f"l{level}" for level in range(1, LEVELS + 1)]
+    lanes = [
+        {"id": "side-in", "from": "outside", "to": "l1"},
+        {"id": "side-out", "from": "l1", "to": "outside"},
+    ]
+    for level in range(1, LEVELS + 1):
+        lanes.append({"id": f"up{level}", "from": places[level - 1], "to": places[level]})
+        lanes.append({"id": f"down{level}", "from": places[level], "to": places[level - 1]})
+    areas = [{"id": place, "capacity": 100} for place in places[1:]]
+    return {"capacity": 100 * LEVELS, "areas": areas, "lanes": lanes}
+
+
+def fill():
+    """Moves one car a step between neighboring levels. Returns the hand counts."""
+    rng = random.Random(1)
+    cars = [0] * (LEVELS + 1)  # 0 is the street
+    batch, counts, step, sent = [], [], 0, 0
+    while sent < READINGS:
+        step += 1
+        level, is_up = rng.randint(1, LEVELS), rng.random() < 0.5
+        source, target = (level - 1, level) if is_up else (level, level - 1)
+        if (source and cars[source] == 0) or (target and cars[target] == 100):
+            continue
+        cars[source] -= 1
+        cars[target] += 1
+        lane = f"up{level}" if is_up else f"down{level}"
+        if lane == "down1" and rng.random() < 0.1:
+            continue  # This exit misses a tenth of its cars.
+
+        batch.append({"lane": lane, "at": stamp(step)})
+        sent += 1
+        if len(batch) == BATCH:
+            assert call("POST", "/readings", {"readings": batch})["added"] == BATCH
+            batch = []
+        if sent % (READINGS // COUNTS) == 0:
+            counted = 1 + len(counts) % LEVELS
+            counts.append({"area": f"l{counted}", "cars": cars[counted], "at": stamp(step)})
+            call("POST", "/counts", counts[-1], 201)
+    return counts
+
+
+with open("tokens.txt", "w") as tokens:
+    tokens.write(f"office 3 {TOKEN}\n")
+log = open("server.log", "w")
+server, connection = start()
+try:
+    call("PUT", "", design(), 201)
+    counts = fill()
+    if sys.argv[3:] == ["full"]:
+        extra = {"readings": [{"lane": "side-in", "at": stamp(0)}]}
+        assert call("POST", "/readings", extra, 409)["error"] == "over_quota"
+        assert call("POST", "/counts", {"cars": 0}, 409)["error"] == "over_quota"
+
+    server.kill()
+    server.wait()
+    server, connection = start()
+
+    last = counts[-1]
+    for _ in range(2):  # The second is answered from the cache.
+        free = {area["area"]: area["likely_free"] for area in timed("/spaces")["areas"]}
+        assert free[last["area"]] == 100 - last["cars"]
+    points = timed(f"/history?area={last['area']}&from={last['at']}")["points"]
+    assert [point["corrected"] for point in points] == [last["cars"]]
+    assert len(timed("/history?limit=10000")["points"]) == 10_000
+    assert timed("/corrections?limit=10000")["corrections"]
+    assert all(area["peak"]["cars"] <= area["capacity"] for area in timed("/report")["areas"])
+    lanes = timed("/lanes")["lanes"]
+    assert [lane["lane"] for lane in lanes if lane["verdict"] == "suspect"] == ["down1"]
+    assert len(timed("/readings?limit=10000")["readings"]) == 10_000
+    assert timed("/counts?limit=10000")["counts"]
+
+    server.terminate()
+    assert server.wait(20) == 0, "the server didn't stop cleanly"
+finally:
+    server.kill()

@@ -11,6 +11,10 @@ import ./layout { Layout }
 const max_passes = 300
 const close_enough = 0.001  // cars
 
+// Years of counts in deeply nested areas get fewer passes, so that a request still ends in time.
+// What's left unspread is then corrected at the counts themselves.
+const max_work = 2_000_000_000
+
 pub data Spread {
   // By period and lane: the cars to add for each one that was counted. It may be negative.
   rates: List<List<F64>>,
@@ -39,7 +43,8 @@ pub fn Spread.new(layout: Layout, drift: Drift) -> Spread {
 
   tasks =
     drift.stretches.map(stretch => task_for(layout, drift, stretch)).filter(task => task.weight > 0)
-  for _ in 0..max_passes {
+  work = tasks.sum(task => (task.stretch.last - task.stretch.first + 1) * task.crossings.size)
+  for _ in 0..min(max_passes, max_work / max(work, 1)) {
     var worst = 0.0
     for task in tasks {
       left = spread.unexplained(layout, drift, task)

@@ -1,6 +1,8 @@
 // These tests run the real server on a simulated network, disk and clock.
 import json
 import tasks
+import server/access_test { Customer }
+import server/request_search
 import server/scenarios { Reply, TestClient, anonymous, as_user, kill, start }
 import ./samples { deck_design, lot_design }
 
@@ -373,4 +375,16 @@ test "each route is only for its own roles and the office" {
       expect status != 401 and (status != 403) == (name == role or name == "office")
     }
   })
+}
+
+// One office runs every garage, so there's only one customer, whatever its name.
+fn set_up_campus(_name: Str) -> Customer {
+  _ = drive("deck", [("08:00", "in", 5), ("09:00", "up", 2)])
+  _ = count("deck", "10:00", "upper", 3)
+  Customer { people: [staff(), client("ann"), client("gate")] }
+}
+
+// This sends thousands of generated requests.
+test "no sequence of requests breaks a rule, panics or gets a 500" (seed: request_search.Seed) {
+  request_search.run(with_server, seed, set_up_campus)
 }

@@ -16,3 +16,28 @@ SPEC.md is a short brief. These were decided without the owner.
 4. Every correction is listed: the raw count plus the corrections so far is the corrected count.
 5. A reading or a hand count that was accepted is never changed or lost.
 6. A reading that's sent twice is counted once.
+
+## Other rules
+- A lane has one reading for each instant. The same one again is ignored, and a different one gets
+  409. One bad reading refuses its whole batch.
+- Readings and counts may arrive late and in any order, and the history is then corrected again. A
+  time more than a minute ahead of the server's clock is refused.
+- A hand count includes the readings of its own instant. One that's over capacity gets 400, and one
+  that contradicts another of the same instant gets 409. The same count again is kept once.
+- A garage starts empty, unless it's counted before its first traffic. Otherwise an area's first
+  discrepancy is spread over all of its traffic so far.
+- A discrepancy is spread over the cars that crossed the area's edge, in and out alike. Where areas
+  share lanes, their discrepancies are spread together, so a new count of one level can also change
+  its neighbors' history, and a level's count can change the garage's total.
+- A car that a full area has no room for stays where it was, or else takes the first free space in
+  the order of the areas. Up to the next hand count, what's held back at zero or capacity is given
+  back as soon as it can be. After the last count, it isn't given back.
+- A lane is judged by the last 20 stretches between counts of each area whose edge it crosses,
+  leaving out the first and those with no traffic. It's `unknown` until there are three, and `silent`
+  if it counted nothing in them. It's `suspect` if it misses at least 1% of its cars, clearly beyond
+  chance, and otherwise `fine`.
+- Lanes are assumed to miss cars and not to invent them, so an entrance that counts twice may be
+  blamed on an exit. Lanes whose traffic rises and falls together share the blame, and a silent
+  lane's cars may be blamed on others.
+- Occupancy stands from one reading or count to the next, so hours full run on to the present if the
+  counters fall silent. A peak's time is when it was first reached within the report's period.

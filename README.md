@@ -1,3 +1,93 @@
 # Parking lot drift correction
 
-An HTTP service that derives parking occupancy from imperfect lane counters. See SPEC.md.
+An HTTP service that derives parking occupancy from imperfect lane counters. Attendants post
+occasional hand counts, and the service spreads each discrepancy over the traffic since the previous
+count and estimates which lanes miss cars. Drivers see likely free spaces, and the parking office
+gets corrected peaks, hours spent full and suspect lanes.
+
+## Running it
+Each line of tokens.txt is a name, a role and a secret token. Role 1 is a counter, 2 an attendant and
+3 the office, which may do everything.
+
+    stet build
+    OFFICE=$(od -An -N16 -tx1 /dev/urandom | tr -d ' ')
+    echo "office 3 $OFFICE" > tokens.txt
+    tmp/main &
+
+It listens on 127.0.0.1:8080 and keeps its data in data/. HOST, PORT, DATA and TOKENS_FILE change
+those, and HOSTS lists the names that it answers to. Restart it after you edit the tokens.
+
+    api() { curl -s -H "Authorization: Bearer $OFFICE" "127.0.0.1:8080/garages/north$1" "${@:2}"; echo; }
+
+    api "" -X PUT --json '{"capacity": 100,
+      "areas": [{"id": "lower", "capacity": 60}, {"id": "upper", "capacity": 40}],
+      "lanes": [{"id": "in", "from": "outside", "to": "lower"},
+                {"id": "out", "from": "lower", "to": "outside"},
+                {"id": "up", "from": "lower", "to": "upper"},
+                {"id": "down", "from": "upper", "to": "lower"}]}'
+    api /counts --json '{"cars": 0, "at": "2027-01-04T06:00:00Z"}'
+    api /readings --json '{"readings": [
+      {"lane": "in", "at": "2027-01-04T08:00:00Z", "cars": 60},
+      {"lane": "up", "at": "2027-01-04T08:05:00Z", "cars": 15},
+      {"lane": "out", "at": "2027-01-04T17:00:00Z", "cars": 20}]}'
+    api /counts --json '{"cars": 32, "at": "2027-01-04T18:00:00Z"}'
+
+    api /history      # raw 0, 60, 60, 40, 40 and corrected 0, 54, 54, 32, 32
+    api /corrections  # the 8 cars too many: -6 at the entrance and -2 at the exit
+    api /spaces       # 68 likely free: 43 on the lower level and 25 on the upper
+
+## Routes
+`GET /garages` lists the garages' ids, for anyone. The rest are under `/garages/:garage`.
+
+| Route | Who | What |
+|-|-|-|
+| `PUT` | office | Describes the garage: its `capacity`, `areas` and `lanes` |
+| `GET` | anyone | That description |
+| `GET /spaces` | anyone | Each area's `likely_free`, and the time of the `last_reading` |
+| `POST /readings` | counter | Up to 5,000 `readings`, each a `lane`, an `at` and `cars` (default 1) |
+| `POST /counts` | attendant | A hand count: `cars`, an `area` (default the garage) and `at` (default now) |
+| `DELETE /counts/:id` | its attendant | Withdraws a mistaken count, which stays on the list |
+| `GET /counts` | attendant | The hand counts |
+| `GET /readings` | office | The raw readings |
+| `GET /history` | office | An `area`'s `raw` and `corrected` occupancy after each reading or count |
+| `GET /corrections` | office | Each correction to an `area`, or to one inside it |
+| `GET /report` | office | Each area's `peak`, `raw_peak` and `hours_full`. With `margin=5`, five free spaces count as full |
+| `GET /lanes` | office | Each lane's `verdict`, and a suspect's `miss_rate` |
+
+- The garage is an area too, with its own id. An area may be `inside` another, and its capacity and
+  occupancy include the areas inside it.
+- A lane counts one way, between two areas or to or from `outside`, so a two-way gate is two lanes.
+- The lists and the report take `from` and `to`, in RFC 3339, and leave out `to` itself. The lists
+  take a `limit`, of 1,000 by default and 10,000 at most. For the following page, pass the reply's
+  `next` as `cursor`, or as `from` for the history and the corrections.
+- A garage has at most 100,000 spaces, 31 areas inside it, 64 lanes, 5 million readings and 50,000
+  hand counts, and there are at most 1,000 garages.
+
+| A correction's `reason` | Means |
+|-|-|
+| `spread` | This reading's share of a discrepancy that a later hand count found |
+| `expected` | What a suspect lane has probably missed since it was last checked |
+| `bounds` | Cars held back to stay between zero and capacity, or given back |
+| `hand_count` | What couldn't be spread, as with an opening count or a car left over from rounding |
+
+Only what was posted is stored. The office's reads work the history out afresh, which takes 0.4 s for
+200,000 readings and about 13 s for a garage at its limits. Drivers' reads take a millisecond or so,
+but wait for that same work once an hour, and after a hand count or a very late reading.
+
+## What's proved, and what's tested
+Proved, for each step of the ledger (src/ledger.stet), whatever estimates it's given:
+- No area holds fewer than zero cars, or more than the spaces in it.
+- Once an instant's hand counts are applied, every one of them matches exactly.
+- Readings from lanes between areas, and their corrections, leave the garage's total unchanged.
+- The gap between corrected and raw occupancy moves by exactly the corrections that the step reports.
+
+It's also proved that no route changes or removes a stored reading, hand count or withdrawal, and
+that storing a reading again doesn't add it twice.
+
+Checked on every call: the hand counts of one instant can all be true together.
+
+Only tested: that the ledger is given the right spaces, readings and counts, and its numbers reach
+the replies; the raw sums; the spreading and the suspect lanes, against a simulated campus whose true
+occupancy is known; peaks and hours full; that drivers' cached numbers equal the office's; who may
+call each route; and that acknowledged readings survive crashes. slow/full_garage.sh tries a garage
+at its limits, and takes three minutes.

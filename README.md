@@ -84,7 +84,8 @@ Proved, for each step of the ledger (src/ledger.stet), whatever estimates it's g
 It's also proved that no route changes or removes a stored reading, hand count or withdrawal, and
 that storing a reading again doesn't add it twice.
 
-Checked on every call: the hand counts of one instant can all be true together.
+Checked on every call: the hand counts of one instant can all be true together, and a garage with
+data keeps its layout.
 
 Only tested: that the ledger is given the right spaces, readings and counts, and its numbers reach
 the replies; the raw sums; the spreading and the suspect lanes, against a simulated campus whose true

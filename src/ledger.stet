@@ -48,18 +48,7 @@ pub fn Ledger.corrected_in(self, area: Size) -> Int {
   claim result == @corrected.cars[zones.first..zones.end].sum()
   claim 0 <= result <= @layout.spaces[zones.first..zones.end].sum()
 
-  proof fewer_in_all(
-    @corrected.cars[zones.first..zones.end],
-    @layout.spaces[zones.first..zones.end],
-  )
   @layout.areas[area].zones.total(@corrected.cars)
-}
-
-proof fn fewer_in_all(cars: [Int], spaces: [Int]) {
-  require fits(cars, spaces)
-  claim 0 <= cars.sum() <= spaces.sum()
-
-  if cars.size > 0 { fewer_in_all(cars[1..], spaces[1..]) }
 }
 
 spec fn total_for(corrections: [Correction], zone: Int) -> Int {

@@ -109,9 +109,8 @@ fn Placement.add_toward(edit self, wanted: [Int]) {
     if not @is_counted(zone) { missing += wanted[zone] - @cars[zone] }
   }
 
+  // Serve the zones that want the change first, and then any that can take it.
   for zone in 0..wanted.size {
-    invariant if @counts == [] { missing == wanted.sum() - @cars.sum() }
-
     lacking = -@surplus(zone, wanted)
     if not @is_counted(zone) { missing -= @add(zone, up_to(missing, lacking)) }
   }

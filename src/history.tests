@@ -1,4 +1,5 @@
 import ./campus { Campus, east_exit, tower, up_to_3 }
+import ./drawn { Day }
 import ./samples { deck, lot }
 
 fn minute(n: Int) -> Moment { Moment.from_seconds(60 * n) }
@@ -166,6 +167,32 @@ test "the rules hold whatever counters and attendants report" (
     expect seen.all(sighting => step.corrected[sighting.area] == sighting.cars)
 
     used_gate = readings.any(reading => reading.at == step.at and reading.lane < 2)
+    if seen.is_empty() and not used_gate { expect step.corrected[0] == total }
+    total = step.corrected[0]
+  }
+}
+
+test "the rules hold in a garage of any shape, judged by its design" (seed: u64) {
+  Day { plan, layout, readings, sightings } = drawn.day(seed)
+  history = steps_of(layout, readings, sightings)
+  instants = Set.of(readings.map(reading => reading.at) + sightings.map(sighting => sighting.at))
+  expect history.map(step => step.at) == instants.keys().sorted()
+
+  var listed = List<Correction>(), total = 0
+  for step in history {
+    listed.extend(step.corrections)
+    for index, area in layout.areas {
+      expect 0 <= step.corrected[index] <= drawn.capacity(plan, area.id)
+      expect step.raw[index] == drawn.raw_at(plan, readings, area.id, step.at)
+      own = listed.filter(made => drawn.is_within(plan, layout.areas[made.zone].id, area.id))
+      expect step.corrected[index] == step.raw[index] + own.sum(made => made.cars)
+    }
+
+    seen = sightings.filter(sighting => sighting.at == step.at)
+    expect seen.all(sighting => step.corrected[sighting.area] == sighting.cars)
+
+    used_gate =
+      readings.any(it => it.at == step.at and drawn.effect(plan, it.lane, drawn.garage) != 0)
     if seen.is_empty() and not used_gate { expect step.corrected[0] == total }
     total = step.corrected[0]
   }

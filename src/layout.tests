@@ -1,3 +1,5 @@
+import random
+import ./drawn
 import ./samples { deck, layout_of }
 
 test "an area is followed by those inside it, and includes their spaces" {
@@ -37,4 +39,21 @@ test "impossible lanes are refused" {
   )
   design = "\{\"capacity\":10,\"lanes\":[{lanes}]}"
   expect layout_of("g", design) fails error.Error { status: 400, .. }
+}
+
+test "a possible garage of any shape is accepted, and laid out as designed" (seed: u64) {
+  var rng = random.new(seed)
+  plan = drawn.design(edit rng)
+  layout = Layout(drawn.garage, plan)
+  expect layout.areas.map(area => copy area.id).sorted() == drawn.area_ids(plan).sorted()
+  for index, area in layout.areas {
+    expect layout.capacity(index) == drawn.capacity(plan, area.id)
+    for zone, other in layout.areas {
+      expect area.zones.has(zone) == drawn.is_within(plan, other.id, area.id)
+    }
+
+    for position, lane in layout.lanes {
+      expect lane.effect_on(area.zones) == drawn.effect(plan, position, area.id)
+    }
+  }
 }

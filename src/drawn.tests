@@ -1,0 +1,97 @@
+// Garages of any shape, with traffic and hand counts, for tests that draw their inputs. What a test
+// should expect of one is worked out here from its design alone, without a Layout.
+import random
+import ./drift { Reading, Sighting }
+import ./layout { AreaDesign, Design, LaneDesign, Layout }
+
+pub const garage = "drawn"
+
+// Has up to six areas, nested to any depth and listed in any order. Some have no spaces of their
+// own, and lanes join any two places. The areas are small, so that they often fill up.
+pub fn design(edit rng: random.Rng) -> Design {
+  ids = List.filled_by(1 + rng.below(7), n => if n == 0 { Text(garage) } else { "area-{n}" })
+  var capacities = List.filled(ids.size, 0), areas = List<AreaDesign>()
+  for n in reverse 0..ids.size {
+    capacities[n] = max(capacities[n] + rng.below(3) * rng.below(8), 1)
+    if n == 0 { break }
+
+    parent = rng.below(n)
+    capacities[parent] += capacities[n]
+    var area = AreaDesign { id: ids[n], capacity: capacities[n], inside: ids[parent] }
+    if parent == 0 and rng.below(2) == 0 { area.inside = none }
+    areas.push(area)
+  }
+
+  rng.shuffle(edit areas)
+  places = ids + [Text("outside")]
+  lanes = List.filled_by(1 + rng.below(10), n => {
+    from = if n == 0 { ids.size } else { rng.below(places.size) }
+    to = (from + 1 + rng.below(places.size - 1)) % places.size
+    LaneDesign { id: "lane-{n}", from: places[from], to: places[to] }
+  })
+
+  Design { capacity: capacities[0], areas, lanes }
+}
+
+// The garage comes first.
+pub fn area_ids(plan: Design) -> List<Text> {
+  List<Text>() + [Text(garage)] + plan.areas.map(area => Text(area.id))
+}
+
+pub fn capacity(plan: Design, id: Str) -> Int {
+  plan.areas.first_where(area => area.id == id)?.capacity else plan.capacity
+}
+
+// Whether the place is this area, or is somewhere inside it.
+pub fn is_within(plan: Design, place: Str, id: Str) -> Bool {
+  var here = Text(place)
+  while here != id {
+    area = plan.areas.first_where(area => area.id == here) else return false
+    here = area.inside else garage
+  }
+
+  true
+}
+
+// What a car in the lane adds to the area.
+pub fn effect(plan: Design, lane: Size, id: Str) -> Int {
+  arrives = if is_within(plan, plan.lanes[lane].to, id) { 1 } else { 0 }
+  leaves = if is_within(plan, plan.lanes[lane].from, id) { 1 } else { 0 }
+  arrives - leaves
+}
+
+// What the counters say is in the area just after `at`.
+pub fn raw_at(plan: Design, readings: [Reading], id: Str, at: Moment) -> Int {
+  readings.filter(it => it.at <= at).sum(it => effect(plan, it.lane, id) * it.cars)
+}
+
+pub fn hour(n: Int) -> Moment { Moment.from_seconds(3_600 * n) }
+
+pub data Day { plan: Design, layout: Layout, readings: List<Reading>, sightings: List<Sighting> }
+
+// Things happen on the hours 0 to 12. The counts of one hour agree with each other, but have
+// nothing to do with the readings.
+pub fn day(seed: u64) -> Day {
+  var rng = random.new(seed), readings = List<Reading>(), sightings = List<Sighting>()
+  plan = design(edit rng)
+  layout = Layout(garage, plan)
+  (busiest, rarity) = (1 + rng.below(plan.capacity + 5), 1 + rng.below(12))
+  for n in 0..=12 {
+    for lane in 0..plan.lanes.size {
+      cars = rng.below(busiest + 1)
+      if rng.below(3) == 0 { readings.push(Reading { at: hour(n), lane, cars }) }
+    }
+
+    parked = layout.spaces.map(spaces => Int(rng.below(spaces + 1)))
+    var seen = List<Sighting>()
+    for area, counted in layout.areas {
+      cars = counted.zones.total(parked)
+      if rng.below(rarity) == 0 { seen.push(Sighting { at: hour(n), area, cars }) }
+    }
+
+    rng.shuffle(edit seen)
+    sightings.append(seen)
+  }
+
+  Day { plan, layout, readings, sightings }
+}

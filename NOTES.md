@@ -29,6 +29,8 @@ SPEC.md is a short brief. These were decided without the owner.
 - A discrepancy is spread over the cars that crossed the area's edge, in and out alike. Where areas
   share lanes, their discrepancies are spread together, so a new count of one level can also change
   its neighbors' history, and a level's count can change the garage's total.
+- The history doesn't depend on the order of arrival. Where the traffic can't explain all the counts
+  of one instant, the spreading favors the inner area, or the later one in the order of the areas.
 - A car that a full area has no room for stays where it was, or else takes the first free space in
   the order of the areas. Up to the next hand count, what's held back at zero or capacity is given
   back as soon as it can be. After the last count, it isn't given back.

@@ -27,7 +27,8 @@ pub data Drift {
 pub fn Drift.new(layout: Layout, readings: [Reading], sightings: [Sighting]) -> Drift {
   var censuses = List<Census>()
   for same_time in sightings.chunks_by(sighting => sighting.at) {
-    censuses.push(Census { at: same_time[0].at, sightings: same_time })
+    // Their order affects the spreading, so it mustn't be the order in which they arrived.
+    censuses.push(Census { at: same_time[0].at, sightings: same_time.sorted_by(seen => seen.area) })
   }
 
   var traffic = List.filled(censuses.size + 1, List.filled(layout.lanes.size, 0)), period = 0

@@ -197,3 +197,16 @@ test "the rules hold in a garage of any shape, judged by its design" (seed: u64)
     total = step.corrected[0]
   }
 }
+
+test "the history doesn't depend on the order in which one instant's counts arrived" (seed: u64) {
+  Day { layout, readings, sightings, .. } = drawn.day(seed)
+  other_way = sightings.reversed().sorted_by(sighting => sighting.at)
+  expect steps_of(layout, readings, other_way) == steps_of(layout, readings, sightings)
+}
+
+test "where the traffic can't explain two counts of one instant, the inner area's is spread" {
+  // The ramp counted nothing, so the entrance can only be made to agree with one of these.
+  var counts: List<(Int, Size, Int)> = [(10, 0, 50), (10, 1, 30)]
+  if each(false, true) { counts.reverse() }
+  expect totals(steps(deck(), [(1, 0, 50)], counts)) == [30, 50]
+}

@@ -1,6 +1,5 @@
+import ./drawn { Day, hour }
 import ./samples { lot }
-
-fn hour(n: Int) -> Moment { Moment.from_seconds(3_600 * n) }
 
 type Hour = Int where 0 <= it <= 12
 type Parked = Int where 97 <= it <= 100
@@ -31,4 +30,52 @@ test "a summary agrees with looking at the lot every hour" (
   }
 
   expect summarize(lot(), [], sightings, hour(from), hour(to), margin) == [expected]
+}
+
+// The area's corrected number after each instant.
+fn corrected_in(day: Day, area: Size) -> List<(Moment, Int)> {
+  var found = List<(Moment, Int)>()
+  _ = history.replay(day.layout, day.readings, day.sightings, (at, ledger, _) => {
+    found.push((at, ledger.corrected_in(area)))
+    true
+  })
+
+  found
+}
+
+fn first_highest(looks: [Peak]) -> Peak? {
+  looks.first_where(look => looks.all(other => other.cars <= look.cars))
+}
+
+test "a summary agrees with looking at each area of any garage every half hour" (
+  seed: u64,
+  from: Hour?,
+  length: Hour,
+  margin: Margin,
+) {
+  day = drawn.day(seed)
+  offset = each(0m, 30m)
+  start = from.map(n => hour(n) + offset)
+  end = hour((from else 1) + length) + offset
+  summaries = summarize(day.layout, day.readings, day.sightings, start, end, margin)
+  expect summaries.size == day.layout.areas.size
+  for index, area in day.layout.areas {
+    numbers = corrected_in(day, index)
+    var corrected = List<Peak>(), raw = List<Peak>(), at = start else hour(0)
+    while at < end {
+      if numbers.last_where(((since, _)) => since <= at) is some((_, cars)) {
+        corrected.push(Peak { cars, at })
+        raw.push(Peak { cars: drawn.raw_at(day.plan, day.readings, area.id, at), at })
+      }
+
+      at += 30m
+    }
+
+    times_full = corrected.count(look => drawn.capacity(day.plan, area.id) - look.cars <= margin)
+    expect summaries[index] == Summary {
+      peak: first_highest(corrected),
+      raw_peak: first_highest(raw),
+      time_full: 30m * times_full,
+    }
+  }
 }

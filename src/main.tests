@@ -1,9 +1,13 @@
 // These tests run the real server on a simulated network, disk and clock.
-import json
+import json { Json }
+import random
 import tasks
 import server/access_test { Customer }
 import server/request_search
 import server/scenarios { Reply, TestClient, anonymous, as_user, kill, start }
+import ./drawn
+import ./drift { Reading }
+import ./layout { Design }
 import ./samples { deck_design, lot_design }
 
 with scenarios
@@ -338,6 +342,128 @@ test "drivers see the end of the office's history, in whatever order things arri
       }
 
       expect likely_free("lot") == [100 - (corrected("lot").last() else 0)]
+    }
+  })
+}
+
+data Seen { id: Text, at: Moment, area: Text, cars: Int }
+
+// What the server has accepted for a drawn garage, in plain lists.
+data Model { plan: Design, readings: List<Reading> = [], standing: List<Seen> = [] }
+
+const drawn_path = "/garages/drawn"
+
+// The fewest and the most cars that the area can hold if all of these counts are true.
+fn possible_cars(plan: Design, together: [Seen], id: Str) -> (Int, Int)? {
+  var fewest = 0, most = drawn.capacity(plan, id)
+  for inner in plan.areas.filter(area => (area.inside else drawn.garage) == id) {
+    (low, high) = try possible_cars(plan, together, inner.id)
+    fewest += low
+    most -= inner.capacity - high
+  }
+
+  for seen in together.filter(seen => seen.area == id) {
+    if not (fewest <= seen.cars <= most) { return none }
+    (fewest, most) = (seen.cars, seen.cars)
+  }
+
+  (fewest, most)
+}
+
+fn Model.post_reading(edit self, reading: Reading) {
+  known = copy @readings.first_where(it => it.at == reading.at and it.lane == reading.lane)
+  lane = @plan.lanes[reading.lane].id
+  item = json.object().put("lane", lane).put("at", reading.at).put("cars", reading.cars).finish()
+  reply = client("gate").post("{drawn_path}/readings", "\{\"readings\":[{item}]}")
+  expect reply.status() == if known is none or known == reading { 200 } else { 409 }
+  if known is none { @readings.push(reading) }
+}
+
+fn Model.post_count(edit self, when: Moment, area: Str, cars: Int) {
+  body = json.object().put("area", area).put("at", when).put("cars", cars).finish()
+  reply = client("ann").post("{drawn_path}/counts", body)
+  seen = Seen { id: "", at: when, area, cars }
+  others = @standing.filter(other => other.at == when)
+  if others.any(other => other.area == area and other.cars == cars) {
+    expect reply.status() == 200
+  } else if possible_cars(@plan, others + [seen], drawn.garage) is none {
+    expect reply.status() == 409
+  } else {
+    expect reply.status() == 201
+    @standing.push(Seen { ..seen, id: reply.text_at("id") })
+  }
+}
+
+data Shown is Json { at: Moment, raw: Int, corrected: Int }
+data Listed is Json { at: Moment, area: Text, cars: Int }
+
+// Reads the whole of a list, a few items at a time.
+fn all_pages<T: Json + Owned + Copy>(route: Str, list: Str, area: Str) -> List<T> {
+  var items = List<T>(), from = ""
+  loop {
+    page = staff().get("{drawn_path}/{route}?area={area}&limit=4&from={from}")
+    items.append(json.decode<List<T>>(page.json_at(list)))
+    if page.json_at("next") == "null" { return items }
+    from = page.text_at("next")
+  }
+}
+
+fn Model.check_history(self, area: Str) {
+  points = all_pages<Shown>("history", "points", area)
+  corrections = all_pages<Listed>("corrections", "corrections", area)
+  instants = Set.of(@readings.map(it => it.at) + @standing.map(it => it.at))
+  expect points.map(point => point.at) == instants.keys().sorted()
+  expect corrections.all(made => drawn.is_within(@plan, made.area, area))
+  for point in points {
+    expect 0 <= point.corrected <= drawn.capacity(@plan, area)
+    expect point.raw == drawn.raw_at(@plan, @readings, area, point.at)
+    so_far = corrections.filter(made => made.at <= point.at)
+    expect point.corrected == point.raw + so_far.sum(made => made.cars)
+    for seen in @standing.filter(seen => seen.at == point.at and seen.area == area) {
+      expect point.corrected == seen.cars
+    }
+  }
+}
+
+data Free is Json { area: Text, capacity: Int, likely_free: Int }
+
+fn Model.check_spaces(self, area: Str) {
+  shown = json.decode<List<Free>>(anonymous().get("{drawn_path}/spaces").json_at("areas"))
+  capacity = drawn.capacity(@plan, area)
+  parked = corrected(drawn.garage, "area={area}").last() else 0
+  expect shown.filter(free => free.area == area)
+    == [Free { area, capacity, likely_free: capacity - parked }]
+}
+
+test "for a garage of any shape, the replies agree with plain lists of what was sent" (seed: u64) {
+  with_server(() => {
+    var rng = random.new(seed)
+    var model = Model { plan: drawn.design(edit rng) }
+    expect staff().put(drawn_path, json.encode(model.plan)).status() == 201
+    areas = drawn.area_ids(model.plan)
+    for _ in 0..20 {
+      // These times fall before, on and after the cut of the drivers' cache.
+      when = drawn.hour(100) + 30m * rng.below(7)
+      area = areas[rng.below(areas.size)]
+      cars = rng.below(drawn.capacity(model.plan, area) + 1)
+      match rng.below(8) {
+        0 => model.post_count(when, area, cars)
+        1 | 2 => model.post_count(model.standing.last()?.at else when, area, cars)
+        3 if not model.standing.is_empty() => {
+          mistaken = model.standing.remove(rng.below(model.standing.size))
+          expect client("ann").delete("{drawn_path}/counts/{mistaken.id}").status() == 204
+        }
+        else => {
+          model.post_reading(Reading { at: when, lane: rng.below(model.plan.lanes.size), cars })
+        }
+      }
+
+      model.check_spaces(area)
+    }
+
+    for area in areas {
+      model.check_history(area)
+      model.check_spaces(area)
     }
   })
 }

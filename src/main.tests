@@ -318,6 +318,22 @@ test "free spaces allow for the cars that a suspect lane has probably missed" {
   })
 }
 
+test "a counter or an attendant whose clock is ages behind doesn't break a read" {
+  with_server(() => {
+    when = each("0000-01-01T00:00:00Z", "0000-01-01T00:00:00+23:00", "1969-12-31T23:59:59.9Z")
+    reading = json.object().put("lane", "in").put("at", when).finish()
+    posted = client("gate").post("/garages/lot/readings", "\{\"readings\":[{reading}]}")
+    expect posted.status() == 200 and likely_free("lot") == [99]
+
+    seen = json.object().put("cars", 5).put("at", when).finish()
+    expect client("ann").post("/garages/lot/counts", seen).status() == 201
+    expect likely_free("lot") == [95] and corrected("lot") == [5]
+    for route in ["readings", "counts", "corrections", "lanes", "report"] {
+      expect staff().get("/garages/lot/{route}").status() == 200
+    }
+  })
+}
+
 type Hour = Int where 0 <= it <= 9
 type Some = Int where 0 <= it <= 60
 type Event = entry(Hour, Some) | exit(Hour, Some) | seen(Hour, Some) | withdrawal(Hour)

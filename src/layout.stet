@@ -3,6 +3,8 @@
 // An area's capacity and occupancy include the areas inside it. Its *zone* is the rest of it: the
 // spaces that are in none of those. Every car is in exactly one zone, so occupancy is kept as a
 // list with a number for each zone, and an area's is a sum over that list.
+part proofs/layout
+
 import error
 import json { Json }
 
@@ -41,6 +43,11 @@ pub fn Span.total(self, by_zone: [Int]) -> Int {
   by_zone[@first..@end].sum()
 }
 
+// What claims say in place of `total`.
+pub spec fn Span.sum(self, by_zone: [Int]) -> Int {
+  if @end <= by_zone.size { by_zone[@first..@end].sum() } else { 0 }
+}
+
 pub data Area { id: Text, zones: Span }
 
 // A lane counts cars that go one way, from one zone to another. None is the street.
@@ -60,21 +67,90 @@ pub type Layout {
   pub readonly spaces: List<Int>,  // by zone
   pub readonly lanes: List<Lane>,
 }
+  claim is_tree(@areas, @spaces, 0)
+  claim every lane in @lanes {
+    (lane.from else 0) < @areas.size and (lane.to else 0) < @areas.size
+  }
+
+// The area `root` holds all that come after it, and no two of those partly overlap.
+spec fn is_tree(areas: [Area], spaces: [Int], root: Size) -> Bool {
+  root < areas.size
+    and areas.size == spaces.size
+    and areas[root].zones.end == areas.size
+    and every area in root..areas.size {
+      zones = areas[area].zones
+      spaces[area] >= 0
+        and zones.first == area
+        and area < zones.end <= areas.size
+        and every inner in area..zones.end { areas[inner].zones.end <= zones.end }
+    }
+}
+
+// Whether this is the garage that the office described.
+pub spec fn Layout.follows(self, garage: Str, design: Design) -> Bool {
+  @areas[0].id == garage
+    and @areas[0].zones.sum(@spaces) == design.capacity
+    and @areas.size == design.areas.size + 1
+    and @areas.all_distinct(area => area.id)
+    and design.areas.all(wanted => @has_area(wanted.id, wanted.capacity))
+    and are_nested(@areas, 0, garage, design)
+    and are_joined(@lanes, @areas, design.lanes)
+}
+
+spec fn Layout.has_area(self, id: Str, capacity: Int) -> Bool {
+  any area in @areas { area.id == id and area.zones.sum(@spaces) == capacity }
+}
+
+// For each area after `root`, the smallest one that holds it is the one that the design says.
+spec fn are_nested(areas: [Area], root: Size, garage: Str, design: Design) -> Bool {
+  every inner in root + 1..areas.size {
+    any outer in root..inner {
+      design.puts_inside(garage, areas[inner].id, areas[outer].id)
+        and inner < areas[outer].zones.end
+        and every other in outer + 1..inner { areas[other].zones.end <= inner }
+    }
+  }
+}
+
+spec fn Design.puts_inside(self, garage: Str, inner: Str, outer: Str) -> Bool {
+  any area in @areas { area.id == inner and (area.inside else garage) == outer }
+}
+
+// Each lane joins the two places that the design says, in that direction.
+spec fn are_joined(lanes: [Lane], areas: [Area], wanted: [LaneDesign]) -> Bool {
+  lanes.size == wanted.size and every index, lane in lanes {
+    lane.id == wanted[index].id
+      and is_at(areas, lane.from, wanted[index].from)
+      and is_at(areas, lane.to, wanted[index].to)
+  }
+}
+
+spec fn is_at(areas: [Area], end: Size?, place: Str) -> Bool {
+  match end {
+    some(zone) => place != outside and zone < areas.size and areas[zone].id == place
+    none => place == outside
+  }
+}
 
 // Fails with 400 if the design doesn't describe a possible garage.
 pub fn Layout.new(garage: Str, design: Design) -> Layout {
+  claim if succeeds { result.follows(garage, design) }
+
   error.check(design.areas.size < max_areas, "a garage has under {max_areas} areas inside it")
   error.check(design.lanes.size <= max_lanes, "a garage has at most {max_lanes} lanes")
-  place_ids: List<Text> = [outside, garage]
+  var place_ids: List<Text> = [outside, garage]
+  place_ids += design.areas.map(area => Text(area.id))
   error.check(
-    are_distinct(place_ids + design.areas.map(area => Text(area.id))),
+    are_distinct(place_ids),
     "the garage and each area need different ids, and none can be called outside",
   )
   error.check(are_distinct(design.lanes.map(lane => Text(lane.id))), "two lanes have the same id")
 
+  proof ids_differ(garage, design, place_ids)
   var areas = List<Area>(), spaces = List<Int>()
   add_area(edit areas, edit spaces, garage, design, garage, design.capacity)
   error.check(areas.size == design.areas.size + 1, "an area isn't inside the garage")
+  proof none_is_left_out(areas, spaces, garage, design)
 
   var lanes = List<Lane>()
   for lane in design.lanes {
@@ -96,19 +172,42 @@ fn add_area(
   id: Str,
   capacity: Int,
 ) {
+  spec root = old areas.size
+  proved require areas.size == spaces.size and design.gives(garage, id, capacity)
+  proved require has_distinct_ids(garage, design) and is_top_down(areas, garage, design)
+  proved require is_due(areas, id, garage, design)
+  claim if succeeds {
+    (old areas).is_prefix_of(areas) and (old spaces).is_prefix_of(spaces)
+  }
+
+  claim if succeeds {
+    is_tree(areas, spaces, root) and is_top_down(areas, garage, design)
+  }
+
+  claim if succeeds { areas[root].id == id and spaces[root..].sum() == capacity }
+  claim if succeeds { are_sized(areas, spaces, root, garage, design) }
+  claim if succeeds { are_nested(areas, root, garage, design) }
+
   inner = design.areas.filter(area => (area.inside else garage) == id)
   own_spaces = capacity - inner.sum(area => area.capacity)
   error.check(own_spaces >= 0, "the areas inside another have more spaces than it does")
 
   first = areas.size
-  areas.push(Area { id, zones: Span { first, end: first } })
+  areas.push(Area { id, zones: Span { first, end: first + 1 } })
   spaces.push(own_spaces)
-  for area in inner {
+  for done, area in inner {
+    invariant (old areas).is_prefix_of(areas) and (old spaces).is_prefix_of(spaces)
+    invariant is_tree(areas, spaces, first) and is_top_down(areas, garage, design)
+    invariant areas[first].id == id
+    invariant spaces[first..].sum() == own_spaces + inner[..done].sum(it => it.capacity)
+    invariant are_sized(areas, spaces, first + 1, garage, design)
+    invariant are_nested(areas, first, garage, design)
+    invariant every later in done..inner.size { not has_id(areas, inner[later].id) }
+
     // allow(may-not-terminate): ids are distinct, so each area is reached at most once
     add_area(edit areas, edit spaces, garage, design, area.id, area.capacity)
+    areas[first].zones = Span { first, end: areas.size }
   }
-
-  areas[first].zones = Span { first, end: areas.size }
 }
 
 fn zone_of(areas: [Area], place: Str) -> Size? {

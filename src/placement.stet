@@ -1,5 +1,7 @@
 // How many cars are in each zone at one instant. A Placement can't be over capacity, below zero or
 // at odds with the hand counts of that instant, however it was worked out.
+part proofs/placement
+
 import ./layout { Span }
 
 // An attendant saw this many cars in these zones.
@@ -12,6 +14,20 @@ pub spec fn fits(cars: [Int], spaces: [Int]) -> Bool {
 pub spec fn matches(cars: [Int], counts: [Count]) -> Bool {
   every count in counts {
     count.zones.end <= cars.size and cars[count.zones.first..count.zones.end].sum() == count.cars
+  }
+}
+
+// Whether there's any way to park cars in these spaces that makes all of the counts true.
+pub spec fn can_be_true(spaces: [Int], counts: [Count]) -> Bool {
+  any cars: List<Int> { fits(cars, spaces) and matches(cars, counts) }
+}
+
+// Of any two counted areas, one is inside the other or else they're apart.
+pub spec fn are_nested(counts: [Count]) -> Bool {
+  every one in counts {
+    every other in counts {
+      not (one.zones.first < other.zones.first < one.zones.end < other.zones.end)
+    }
   }
 }
 
@@ -45,20 +61,58 @@ pub fn Placement.checked(spaces: [Int], counts: [Count], cars: [Int]) -> Placeme
 // Returns one way in which all of these counts can be true together, or none if there's no way.
 pub fn Placement.matching(spaces: [Int], counts: [Count]) -> Placement? {
   claim if result is some(found) { found.spaces == spaces and found.counts == counts }
+  claim if are_nested(counts) { (result is not none) == can_be_true(spaces, counts) }
 
-  // Inner areas come first. What an area has beyond them goes in its zones that aren't counted yet.
-  var cars = List.filled(spaces.size, 0), is_counted = List.filled(spaces.size, false)
-  for count in counts.sorted_by(count => count.zones.end - count.zones.first) {
-    var unplaced = count.cars - count.zones.total(cars)
-    for zone in count.zones.first..count.zones.end {
-      if is_counted[zone] { continue }
-      is_counted[zone] = true
-      cars[zone] = min(unplaced, spaces[zone])
-      unplaced -= cars[zone]
+  // Inner areas come first. What an area has beyond them goes in its zones that aren't settled yet.
+  var cars = List.filled(spaces.size, 0), most = copy spaces
+  by_size = counts.sorted_by(count => count.zones.end - count.zones.first)
+  spec is_possible = are_nested(counts) and can_be_true(spaces, counts)
+  proof if is_possible { starts_open(spaces, counts, by_size, cars) }
+  for done, count in by_size {
+    invariant cars.size == spaces.size and most.size == spaces.size
+    invariant if is_possible { can_be_finished(spaces, by_size, cars, most) }
+    invariant are_settled(by_size, done, cars, most)
+
+    spec (cars_before, most_before) = (cars, most)
+    settle(edit cars, edit most, count)
+    proof if is_possible {
+      stays_open(spaces, by_size, done, cars_before, most_before, cars, most)
     }
   }
 
+  proof if is_possible { ends_true(spaces, by_size, cars, most) }
   Placement.checked(spaces, counts, cars)
+}
+
+// Each zone may end up with anything from `cars` to `most`. This fills the count's zones in order
+// until it's met, and leaves them no further room.
+fn settle(edit cars: List<Int>, edit most: List<Int>, count: Count) {
+  proved require cars.size == most.size
+  claim settles(count, old cars, old most, cars, most)
+
+  Span { first, end } = count.zones
+  var unplaced = count.cars - count.zones.total(cars)
+  for zone in first..end {
+    invariant cars.size == old cars.size and most.size == cars.size
+    invariant unplaced == count.cars - cars[first..end].sum()
+    invariant every other in 0..cars.size {
+      if first <= other < zone {
+        most[other] == cars[other]
+      } else {
+        cars[other] == (old cars)[other] and most[other] == (old most)[other]
+      }
+    }
+
+    invariant if has_room(count, old cars, old most) {
+      is_between(old cars, cars, old most)
+        and 0 <= unplaced <= (old most)[zone..end].sum() - (old cars)[zone..end].sum()
+    }
+
+    added = min(unplaced, most[zone] - cars[zone])
+    cars[zone] += added
+    most[zone] = cars[zone]
+    unplaced -= added
+  }
 }
 
 // The counts were only true of their own instant.

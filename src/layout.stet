@@ -218,6 +218,14 @@ fn zone_of(areas: [Area], place: Str) -> Size? {
 
 pub fn Layout.capacity(self, area: Size) -> Int { @areas[area].zones.total(@spaces) }
 
+// What these cars add to the zones by going through the lane, which is negative if they leave.
+pub spec fn Layout.inflow(self, zones: Span, lane: Size, cars: Int) -> Int {
+  Lane { from, to, .. } = @lanes.get(lane) else return 0
+  was_in = from is some(zone) and zones.first <= zone < zones.end
+  is_in = to is some(zone) and zones.first <= zone < zones.end
+  if was_in == is_in { 0 } else if is_in { cars } else { -cars }
+}
+
 // With no id, it's the garage itself. Fails with 400 if the garage has no such area.
 pub fn Layout.find_area(self, id: Id?) -> Size {
   wanted = id else return 0

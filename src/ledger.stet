@@ -1,6 +1,6 @@
 // A garage's raw and corrected occupancy as time goes by. Estimates come in from outside, and may
 // be anything. This module makes the corrected numbers obey the rules, and reports each correction.
-import ./layout { Lane, Layout }
+import ./layout { Lane, Layout, Span }
 import ./placement { Placement, fits, matches, nearest_total }
 
 pub type Reason =
@@ -68,8 +68,20 @@ spec fn is_between_areas(lanes: [Lane], passage: Passage) -> Bool {
   lanes.get(passage.lane) is some(lane) and lane.from is not none and lane.to is not none
 }
 
+spec fn counted_into(layout: Layout, zones: Span, passages: [Passage]) -> Int {
+  passages.sum(passage => layout.inflow(zones, passage.lane, passage.counted))
+}
+
+// Each area's raw number has moved by just the cars that were counted across its edge.
+spec fn tallies(layout: Layout, passages: [Passage], before: [Int], after: [Int]) -> Bool {
+  every area in layout.areas {
+    area.zones.sum(after) == area.zones.sum(before) + counted_into(layout, area.zones, passages)
+  }
+}
+
 // Applies the readings of one instant.
 pub fn Ledger.drive(edit self, passages: [Passage]) -> List<Correction> {
+  claim @layout == old @layout and tallies(@layout, passages, old @raw, @raw)
   claim explains(result, old self, self)
   claim if every passage in passages { is_between_areas(old @layout.lanes, passage) } {
     @corrected.cars.sum() == old @corrected.cars.sum()
@@ -77,7 +89,8 @@ pub fn Ledger.drive(edit self, passages: [Passage]) -> List<Correction> {
 
   var corrections = List<Correction>()
   held_before = held_back(@unbounded, @corrected.cars)
-  for passage in passages {
+  for done, passage in passages {
+    invariant tallies(@layout, passages[..done], old @raw, @raw)
     invariant every zone in 0..@raw.size {
       @unbounded[zone] - @raw[zone]
         == (old @unbounded)[zone] - (old @raw)[zone] + total_for(corrections, zone)
@@ -142,7 +155,7 @@ fn differences(before: [Int], after: [Int], reason: Reason) -> List<Correction> 
 pub fn Ledger.recount(edit self, take counted: Placement, unseen: [Int]) -> List<Correction> {
   require counted.spaces == @layout.spaces and unseen.size == @raw.size
   claim matches(@corrected.cars, old counted.counts)
-  claim explains(result, old self, self) and @raw == old @raw
+  claim explains(result, old self, self) and @raw == old @raw and @layout == old @layout
 
   counted.approach(List.filled_by(unseen.size, zone => @unbounded[zone] + unseen[zone]))
   counted.drop_counts()
@@ -154,7 +167,7 @@ pub fn Ledger.recount(edit self, take counted: Placement, unseen: [Int]) -> List
 
 // The cars that are held back now will never be given back.
 pub fn Ledger.forget_held_back(edit self) {
-  claim @corrected == old @corrected and @raw == old @raw
+  claim @corrected == old @corrected and @raw == old @raw and @layout == old @layout
 
   @unbounded = @corrected.cars
 }

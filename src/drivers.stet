@@ -7,6 +7,7 @@ import server/verbs { Verbs }
 import ./drift { Reading }
 import ./history { Bookmark }
 import ./layout { Design, Id, Layout }
+import ./records { Records }
 import ./state { database, State }
 
 pub fn add_routes(edit router: http.Router<Text>) {
@@ -68,7 +69,7 @@ fn bookmark_at_cut(request: Request, layout: Layout, past: Past) -> Bookmark {
       // More may have arrived since the cut was chosen.
       readings = state.readings_of(past.garage, through: past.cut)
       sightings = state.sightings_of(past.garage).filter(sighting => sighting.at <= past.cut)
-      history.replay(layout, readings, sightings, (_, _, _) => true)
+      history.bookmark_after(Records { layout, readings, sightings })
     })
   })
 }

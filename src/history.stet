@@ -4,6 +4,7 @@ import ./drift { Drift, Reading, Sighting }
 import ./layout { Layout }
 import ./ledger { Correction, Ledger, Passage, Reason }
 import ./placement { Count, Placement }
+import ./records { Records }
 import ./spread { Spread }
 
 // Enough to replay a garage that's at its quotas.
@@ -17,47 +18,62 @@ pub data Bookmark is Json {
   remainders: List<F64>,
 }
 
-// Calls `visit` for each instant that has a reading or a hand count, in order, with the numbers
-// just after it and the corrections made at it. Stops if `visit` returns false, and the bookmark is
-// then of no use. Both lists are in time order.
-pub fn replay(
-  layout: Layout,
-  readings: [Reading],
-  sightings: [Sighting],
-  visit: fn(Moment, Ledger, [Correction]) -> Bool,
-) -> Bookmark {
-  drift = Drift(layout, readings, sightings)
-  spread = Spread(layout, drift)
-  var ledger = Ledger.empty(layout), rounding = Rounding(layout), next = 0, period = 0
-  loop {
-    census = drift.censuses.get(period)
-    at = earlier(readings.get(next)?.at, census?.at) else break
+// Goes through a garage's records, one instant at a time.
+pub type Replay {
+  pub readonly records: Records,
+  pub readonly ledger: Ledger,                      // as it is just after the current instant
+  pub readonly corrections: List<Correction> = [],  // those made at the current instant
+  next_reading: Size = 0,
+  next_sighting: Size = 0,
+  estimates: Estimates,
+}
 
-    var passages = List<Passage>()
-    while readings.get(next) is some(reading) and reading.at == at {
-      is_checked = period < spread.unchecked_from[reading.lane]
-      reason: Reason = if is_checked { :spread } else { :expected }
-      passages.push(rounding.passage(reading, spread.rates[period], reason))
-      next += 1
-    }
+// Starts before the first instant.
+pub fn Replay.new(take records: Records) -> Replay {
+  ledger = Ledger.empty(records.layout)
+  estimates = Estimates(records)
+  Replay { records, ledger, estimates }
+}
 
-    var corrections = ledger.drive(passages)
-    if census is some(due) and due.at == at {
-      unseen = spread.opening.map(cars => if period == 0 { nearest(cars) } else { 0 })
-      corrections += ledger.recount(placement_for(layout, due.sightings), unseen)
-      period += 1
-    }
+// Moves to the next instant that has a reading or a hand count, and returns it.
+pub fn Replay.advance(edit self) -> Moment? {
+  at = try earlier(
+    @records.readings.get(@next_reading)?.at,
+    @records.sightings.get(@next_sighting)?.at,
+  )
 
-    // With no count ahead to say otherwise, a full or an empty area is the best evidence there is.
-    if period == drift.censuses.size { ledger.forget_held_back() }
-    if not visit(at, ledger, corrections) { break }
+  var passages = List<Passage>(), next_reading = @next_reading
+  while @records.readings.get(next_reading) is some(reading) and reading.at == at {
+    passages.push(@estimates.passage(reading))
+    next_reading += 1
   }
 
+  var next_sighting = @next_sighting
+  while @records.sightings.get(next_sighting)?.at == at { next_sighting += 1 }
+
+  @corrections = @ledger.drive(passages)
+  if next_sighting > @next_sighting {
+    counted = place(@records.layout, @records.sightings[@next_sighting..next_sighting])
+      else counts_disagree()
+    @corrections += @ledger.recount(counted, @estimates.end_period())
+  }
+
+  // With no count ahead to say otherwise, a full or an empty area is the best evidence there is.
+  if next_sighting == @records.sightings.size { @ledger.forget_held_back() }
+  (@next_reading, @next_sighting) = (next_reading, next_sighting)
+  at
+}
+
+// Goes through all the records.
+pub fn bookmark_after(take records: Records) -> Bookmark {
+  var replay = Replay(records)
+  while replay.advance() is not none {}
+
   Bookmark {
-    raw: ledger.raw,
-    cars: ledger.corrected.cars,
-    rates: spread.rates[period],
-    remainders: rounding.remainders,
+    raw: replay.ledger.raw,
+    cars: replay.ledger.corrected.cars,
+    rates: replay.estimates.spread.rates[replay.estimates.period],
+    remainders: replay.estimates.rounding.remainders,
   }
 }
 
@@ -77,14 +93,35 @@ fn earlier(a: Moment?, b: Moment?) -> Moment? {
   if a is some(one) and b is some(other) { min(one, other) } else { a else b }
 }
 
-fn placement_for(layout: Layout, sightings: [Sighting]) -> Placement {
-  place(layout, sightings) else panic("counts that contradict each other are refused")
-}
+fn counts_disagree() -> never { panic("counts that contradict each other are refused") }
 
 // Returns none if these counts of one instant can't all be true.
 pub fn place(layout: Layout, sightings: [Sighting]) -> Placement? {
   counts = sightings.map(seen => Count { zones: layout.areas[seen.area].zones, cars: seen.cars })
   Placement.matching(layout.spaces, counts)
+}
+
+// The cars that the lanes probably missed, as a replay goes from one period to the next.
+type Estimates { spread: Spread, rounding: Rounding, period: Size = 0 }
+
+fn Estimates.new(records: Records) -> Estimates {
+  Records { layout, readings, sightings } = records
+  Estimates {
+    spread: Spread(layout, Drift(layout, readings, sightings)),
+    rounding: Rounding(layout),
+  }
+}
+
+fn Estimates.passage(edit self, reading: Reading) -> Passage {
+  is_checked = @period < @spread.unchecked_from[reading.lane]
+  @rounding.passage(reading, @spread.rates[@period], if is_checked { :spread } else { :expected })
+}
+
+// Returns the cars in each zone that no lane could have counted.
+fn Estimates.end_period(edit self) -> List<Int> {
+  is_first = @period == 0
+  @period += 1
+  @spread.opening.map(cars => if is_first { nearest(cars) } else { 0 })
 }
 
 fn nearest(cars: F64) -> Int {

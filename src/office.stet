@@ -4,12 +4,13 @@ import server/http { Request }
 import server/verbs { Verbs }
 import ./access { Office }
 import ./drift { Drift }
-import ./history
+import ./history { Replay }
 import ./lanes { Verdict }
 import ./layout { Id, Layout }
-import ./ledger { Correction, Ledger, Reason }
+import ./ledger { Correction, Reason }
+import ./pages { Point }
 import ./report { Peak }
-import ./state { database, Cars, State }
+import ./state { database, Cars }
 import ./window { PageSize, Window }
 
 pub fn add_routes(edit router: http.Router<Text>) {
@@ -25,38 +26,6 @@ pub fn add_routes(edit router: http.Router<Text>) {
 // Without an area, it's the whole garage. A page's `next` is the `from` of the following one.
 data Wanted is http.Query { area: Id?, from: Moment?, to: Moment?, limit: PageSize = 1_000 }
 
-data Page<T> { items: List<T>, next: Moment? }
-
-// Collects what `items_at` makes of each instant. A page never ends partway through an instant, so
-// it may run a little over its limit.
-fn page_of<T: Copy + Owned>(
-  state: State,
-  garage: Str,
-  layout: Layout,
-  wanted: Wanted,
-  items_at: fn(Moment, Ledger, [Correction]) -> List<T>,
-) -> Page<T> {
-  period = Window(wanted.from, wanted.to)
-  var page = Page<T> { items: [], next: none }
-  readings = state.readings_of(garage)
-  _ = history.replay(layout, readings, state.sightings_of(garage), (at, ledger, corrections) => {
-    if period.starts_after(at) { return true }
-    if period.ends_by(at) { return false }
-
-    items = items_at(at, ledger, corrections)
-    if page.items.size >= wanted.limit and not items.is_empty() {
-      page.next = at
-      return false
-    }
-
-    page.items.append(items)
-    true
-  })
-
-  page
-}
-
-data Point is Json { at: Moment, raw: Int, corrected: Int }
 data History { area: Text, capacity: Int, points: List<Point>, next: Moment? }
 History is Json { writes_null = true }
 
@@ -64,10 +33,9 @@ fn show_history(_: Office, request: Request, garage: Id, wanted: Wanted) -> Hist
   database.read(request, state => {
     layout = state.layout(garage)
     area = layout.find_area(wanted.area)
-    page = page_of<Point>(state, garage, layout, wanted, (at, ledger, _) => {
-      [Point { at, raw: ledger.raw_in(area), corrected: ledger.corrected_in(area) }]
-    })
-
+    period = Window(wanted.from, wanted.to)
+    var replay = Replay(state.records_of(garage))
+    page = pages.points(edit replay, area, period, wanted.limit)
     History {
       area: layout.areas[area].id,
       capacity: layout.capacity(area),
@@ -85,14 +53,12 @@ Corrections is Json { writes_null = true }
 fn list_corrections(_: Office, request: Request, garage: Id, wanted: Wanted) -> Corrections {
   database.read(request, state => {
     layout = state.layout(garage)
-    zones = layout.areas[layout.find_area(wanted.area)].zones
-    page = page_of<CorrectionView>(state, garage, layout, wanted, (at, _, corrections) => {
-      corrections
-        .filter(correction => zones.has(correction.zone))
-        .map(correction => view(layout, at, correction))
-    })
-
-    Corrections { corrections: page.items, next: page.next }
+    area = layout.find_area(wanted.area)
+    period = Window(wanted.from, wanted.to)
+    var replay = Replay(state.records_of(garage))
+    page = pages.corrections(edit replay, area, period, wanted.limit)
+    corrections = page.items.map(((at, correction)) => view(layout, at, correction))
+    Corrections { corrections, next: page.next }
   })
 }
 
@@ -148,8 +114,7 @@ fn show_report(_: Office, request: Request, garage: Id, wanted: ReportWanted) ->
   to = min(period.to else now, now)  // A garage that's full now hasn't been full tomorrow.
   database.read(request, state => {
     layout = state.layout(garage)
-    (readings, sightings) = (state.readings_of(garage), state.sightings_of(garage))
-    summaries = report.summarize(layout, readings, sightings, period.from, to, wanted.margin)
+    summaries = report.summarize(state.records_of(garage), period.from, to, wanted.margin)
     areas = List.filled_by(summaries.size, area => AreaReport {
       area: layout.areas[area].id,
       capacity: layout.capacity(area),

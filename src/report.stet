@@ -1,8 +1,7 @@
 // Peaks and time spent full.
 import json { Json }
-import ./drift { Reading, Sighting }
-import ./history
-import ./layout { Layout }
+import ./history { Replay }
+import ./records { Records }
 
 // `at` is when it was first reached.
 pub data Peak is Json { cars: Int, at: Moment }
@@ -15,29 +14,19 @@ data Level { raw: Int, corrected: Int, is_full: Bool }
 
 // Returns a summary for each area, of the time from `from` up to `to`. An area counts as full while
 // it has no more than `margin` free spaces.
-pub fn summarize(
-  layout: Layout,
-  readings: [Reading],
-  sightings: [Sighting],
-  from: Moment?,
-  to: Moment,
-  margin: Int,
-) -> List<Summary> {
-  full_at = List.filled_by(layout.areas.size, area => layout.capacity(area) - margin)
-  var summaries = List.filled(layout.areas.size, Summary {})
-  var levels = List<Level>(), since = to
-  _ = history.replay(layout, readings, sightings, (at, ledger, _) => {
-    if at >= to { return false }
-
+pub fn summarize(take records: Records, from: Moment?, to: Moment, margin: Int) -> List<Summary> {
+  areas = records.layout.areas.size
+  full_at = List.filled_by(areas, area => records.layout.capacity(area) - margin)
+  var summaries = List.filled(areas, Summary {})
+  var replay = Replay(records), levels = List<Level>(), since = to
+  while replay.advance() is some(at) and at < to {
     for area, level in levels { summaries[area].include(level, since, at) }
     since = if from is some(start) { max(start, at) } else { at }
-    levels = List.filled_by(layout.areas.size, area => {
-      corrected = ledger.corrected_in(area)
-      Level { raw: ledger.raw_in(area), corrected, is_full: corrected >= full_at[area] }
+    levels = List.filled_by(areas, area => {
+      corrected = replay.ledger.corrected_in(area)
+      Level { raw: replay.ledger.raw_in(area), corrected, is_full: corrected >= full_at[area] }
     })
-
-    true
-  })
+  }
 
   for area, level in levels { summaries[area].include(level, since, to) }
   summaries

@@ -1,5 +1,6 @@
 import ./drawn { Day, hour }
 import ./samples { lot }
+import ./drift { Sighting }
 
 type Hour = Int where 0 <= it <= 12
 type Parked = Int where 97 <= it <= 100
@@ -29,17 +30,14 @@ test "a summary agrees with looking at the lot every hour" (
     }
   }
 
-  expect summarize(lot(), [], sightings, hour(from), hour(to), margin) == [expected]
+  records = Records { layout: lot(), readings: [], sightings }
+  expect summarize(records, hour(from), hour(to), margin) == [expected]
 }
 
 // The area's corrected number after each instant.
-fn corrected_in(day: Day, area: Size) -> List<(Moment, Int)> {
-  var found = List<(Moment, Int)>()
-  _ = history.replay(day.layout, day.readings, day.sightings, (at, ledger, _) => {
-    found.push((at, ledger.corrected_in(area)))
-    true
-  })
-
+fn corrected_in(records: Records, area: Size) -> List<(Moment, Int)> {
+  var found = List<(Moment, Int)>(), replay = Replay(records)
+  while replay.advance() is some(at) { found.push((at, replay.ledger.corrected_in(area))) }
   found
 }
 
@@ -53,25 +51,26 @@ test "a summary agrees with looking at each area of any garage every half hour" 
   length: Hour,
   margin: Margin,
 ) {
-  day = drawn.day(seed)
+  Day { plan, layout, readings, sightings } = drawn.day(seed)
+  records = Records { layout, readings, sightings }
   offset = each(0m, 30m)
   start = from.map(n => hour(n) + offset)
   end = hour((from else 1) + length) + offset
-  summaries = summarize(day.layout, day.readings, day.sightings, start, end, margin)
-  expect summaries.size == day.layout.areas.size
-  for index, area in day.layout.areas {
-    numbers = corrected_in(day, index)
+  summaries = summarize(records, start, end, margin)
+  expect summaries.size == layout.areas.size
+  for index, area in layout.areas {
+    numbers = corrected_in(records, index)
     var corrected = List<Peak>(), raw = List<Peak>(), at = start else hour(0)
     while at < end {
       if numbers.last_where(((since, _)) => since <= at) is some((_, cars)) {
         corrected.push(Peak { cars, at })
-        raw.push(Peak { cars: drawn.raw_at(day.plan, day.readings, area.id, at), at })
+        raw.push(Peak { cars: drawn.raw_at(plan, readings, area.id, at), at })
       }
 
       at += 30m
     }
 
-    times_full = corrected.count(look => drawn.capacity(day.plan, area.id) - look.cars <= margin)
+    times_full = corrected.count(look => drawn.capacity(plan, area.id) - look.cars <= margin)
     expect summaries[index] == Summary {
       peak: first_highest(corrected),
       raw_peak: first_highest(raw),

@@ -4,6 +4,7 @@ import server/saved_state { Tx }
 import server/store
 import ./drift { Reading, Sighting }
 import ./layout { Design, Layout }
+import ./records { Records }
 
 const max_garages = 1_000
 const max_readings = 5_000_000  // for each garage
@@ -43,6 +44,15 @@ pub const database = saved_state.Database<State>.new()
 pub fn State.layout(self, garage: Str) -> Layout {
   design = error.found(@garages.get(garage))
   Layout(garage, design) catch _ { panic("a design is checked before it's saved") }
+}
+
+// Fails with 404 if there's no such garage.
+pub fn State.records_of(self, garage: Str) -> Records {
+  Records {
+    layout: @layout(garage),
+    readings: @readings_of(garage),
+    sightings: @sightings_of(garage),
+  }
 }
 
 // In time order.

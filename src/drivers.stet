@@ -69,7 +69,7 @@ fn bookmark_at_cut(request: Request, layout: Layout, past: Past) -> Bookmark {
       // More may have arrived since the cut was chosen.
       readings = state.readings_of(past.garage, through: past.cut)
       sightings = state.sightings_of(past.garage).filter(sighting => sighting.at <= past.cut)
-      history.bookmark_after(Records { layout, readings, sightings })
+      history.bookmark_after(Records(layout, readings, sightings))
     })
   })
 }

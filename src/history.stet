@@ -1,10 +1,14 @@
 // Works out a garage's corrected history from its readings and hand counts.
+part proofs/history
+
 import json { Json }
 import ./drift { Drift, Reading, Sighting }
-import ./layout { Layout }
-import ./ledger { Correction, Ledger, Passage, Reason }
-import ./placement { Count, Placement }
-import ./records { Records }
+import ./layout { Layout, Span }
+import ./ledger {
+  Correction, Ledger, Passage, Reason, counted_into, explains, explains_span, tallies, total_in,
+}
+import ./placement { Count, Placement, fits, matches }
+import ./records { Records, agree_at, is_past, were_seen }
 import ./spread { Spread }
 
 // Enough to replay a garage that's at its quotas.
@@ -18,50 +22,153 @@ pub data Bookmark is Json {
   remainders: List<F64>,
 }
 
+// A correction, and when it was made.
+pub data Made { at: Moment, correction: Correction }
+
+// The sum of the corrections to these zones up to `now`.
+pub spec fn corrected_by(made: [Made], zones: Span, now: Moment?) -> Int {
+  made.sum(it => {
+    if is_past(it.at, now) and zones.first <= it.correction.zone < zones.end {
+      it.correction.cars
+    } else {
+      0
+    }
+  })
+}
+
 // Goes through a garage's records, one instant at a time.
 pub type Replay {
   pub readonly records: Records,
-  pub readonly ledger: Ledger,                      // as it is just after the current instant
-  pub readonly corrections: List<Correction> = [],  // those made at the current instant
+  pub readonly now: Moment? = none,
+  pub readonly ledger: Ledger,                                // as it is just after `now`
+  pub readonly latest: List<Made> = [],                       // the corrections of that instant
+  pub readonly made: ProofOnly<List<Made>> = proof_only([]),  // all the corrections so far
   next_reading: Size = 0,
   next_sighting: Size = 0,
   estimates: Estimates,
 }
+  // The raw count has each reading so far exactly once, and none that's still to come.
+  claim every area in @records.layout.areas {
+    area.zones.sum(@ledger.raw) == @records.raw_at(area.zones, @now)
+  }
+  // The corrected count matches every hand count of this instant.
+  claim if @now is some(at) {
+    were_seen(@ledger.corrected.cars, @records.layout, @records.sightings, at)
+  }
+  // The raw count plus the corrections so far is the corrected count.
+  claim adds_up(@ledger, @made, @now)
+  claim every it in @made { is_past(it.at, @now) }
+  claim @ledger.layout == @records.layout
+  claim stands_at(@records, @now, @next_reading, @next_sighting)
+
+spec fn adds_up(ledger: Ledger, made: [Made], now: Moment?) -> Bool {
+  every area in ledger.layout.areas {
+    area.zones.sum(ledger.corrected.cars)
+      == area.zones.sum(ledger.raw) + corrected_by(made, area.zones, now)
+  }
+}
 
 // Starts before the first instant.
 pub fn Replay.new(take records: Records) -> Replay {
+  claim result.records == old records and result.now is none
+
   ledger = Ledger.empty(records.layout)
   estimates = Estimates(records)
+  proof starts_empty(records, ledger)
   Replay { records, ledger, estimates }
 }
 
 // Moves to the next instant that has a reading or a hand count, and returns it.
 pub fn Replay.advance(edit self) -> Moment? {
-  at = try earlier(
-    @records.readings.get(@next_reading)?.at,
-    @records.sightings.get(@next_sighting)?.at,
+  // No instant is skipped, repeated or made up.
+  claim @records == old @records and @records.is_next(old @now, result)
+  claim if result is some(at) {
+    @now == at and @made == old @made + @latest and every it in @latest { it.at == at }
+  } else {
+    @now == old @now and @made == old @made and @ledger == old @ledger
+  }
+
+  // Moving between levels never changes the garage's total.
+  claim if result is some(at) and @records.has_only_moves_at(at) {
+    @ledger.corrected.cars.sum() == old @ledger.corrected.cars.sum()
+  }
+
+  // A hand count is applied at its own instant and at no other.
+  claim Ledger.recount.calls.size <= 1
+  claim every place(_, together) returned _ {
+    every seen in together { seen.at == result and @records.sightings.has(seen) }
+  }
+
+  claim before counts_disagree { not (old @records).counts_agree() }
+
+  Records { readings, sightings, .. } = @records
+  at = try earlier(readings.get(@next_reading)?.at, sightings.get(@next_sighting)?.at)
+  next_reading = end_of_run(readings, @next_reading, reading => reading.at == at)
+  next_sighting = end_of_run(sightings, @next_sighting, seen => seen.at == at)
+  proof steps_to(@records, @now, at, @next_reading, next_reading, @next_sighting, next_sighting)
+
+  spec before = @ledger
+  corrections = apply(
+    edit @ledger,
+    edit @estimates,
+    readings[@next_reading..next_reading],
+    sightings[@next_sighting..next_sighting],
+    proof_only(at),
   )
-
-  var passages = List<Passage>(), next_reading = @next_reading
-  while @records.readings.get(next_reading) is some(reading) and reading.at == at {
-    passages.push(@estimates.passage(reading))
-    next_reading += 1
-  }
-
-  var next_sighting = @next_sighting
-  while @records.sightings.get(next_sighting)?.at == at { next_sighting += 1 }
-
-  @corrections = @ledger.drive(passages)
-  if next_sighting > @next_sighting {
-    counted = place(@records.layout, @records.sightings[@next_sighting..next_sighting])
-      else counts_disagree()
-    @corrections += @ledger.recount(counted, @estimates.end_period())
-  }
+  @latest = corrections.map(correction => Made { at, correction })
+  proof raw_keeps_up(@records, @now, at, @next_reading, next_reading)
+  proof still_adds_up(before, @ledger, @made, @now, corrections, @latest, at)
 
   // With no count ahead to say otherwise, a full or an empty area is the best evidence there is.
-  if next_sighting == @records.sightings.size { @ledger.forget_held_back() }
-  (@next_reading, @next_sighting) = (next_reading, next_sighting)
+  if next_sighting == sightings.size { @ledger.forget_held_back() }
+  (@now, @next_reading, @next_sighting) = (at, next_reading, next_sighting)
+  @made = proof_only(@made + @latest)
   at
+}
+
+// The first position from `start` on whose item doesn't pass the test.
+fn end_of_run<T>(items: [T], start: Size, passes: pure fn(T) -> Bool) -> Size {
+  proved require start <= items.size
+  claim start <= result <= items.size and every index in start..result { passes(items[index]) }
+  claim result == items.size or not passes(items[result])
+
+  var end = start
+  while end < items.size and passes(items[end]) { end += 1 }
+  end
+}
+
+// Applies the readings of one instant, and then its hand counts.
+fn apply(
+  edit ledger: Ledger,
+  edit estimates: Estimates,
+  readings: [Reading],
+  sightings: [Sighting],
+  at: ProofOnly<Moment>,
+) -> List<Correction> {
+  spec layout = old ledger.layout
+  proved require every seen in sightings { seen.at == at }
+  claim ledger.layout == layout and explains(result, old ledger, ledger)
+  claim every area in layout.areas {
+    area.zones.sum(ledger.raw)
+      == area.zones.sum(old ledger.raw) + read_into(layout, area.zones, readings)
+  }
+
+  claim were_seen(ledger.corrected.cars, layout, sightings, at)
+  claim if sightings.is_empty() and every it in readings { layout.is_between_areas(it.lane) } {
+    ledger.corrected.cars.sum() == old ledger.corrected.cars.sum()
+  }
+
+  claim before counts_disagree {
+    not sightings.is_empty() and not agree_at(layout, sightings, at)
+  }
+
+  passages = estimates.passages(readings)
+  proof passages_count_the_same(layout, readings, passages)
+  corrections = ledger.drive(passages)
+  if sightings.is_empty() { return corrections }
+
+  counted = place(ledger.layout, sightings) else counts_disagree()
+  corrections + ledger.recount(counted, estimates.end_period())
 }
 
 // Goes through all the records.
@@ -97,7 +204,18 @@ fn counts_disagree() -> never { panic("counts that contradict each other are ref
 
 // Returns none if these counts of one instant can't all be true.
 pub fn place(layout: Layout, sightings: [Sighting]) -> Placement? {
+  claim every at: Moment {
+    if every seen in sightings { seen.at == at } {
+      (result is not none) == agree_at(layout, sightings, at)
+    }
+  }
+
+  claim if result is some(found) {
+    found.spaces == layout.spaces and stand_for(found.counts, layout, sightings)
+  }
+
   counts = sightings.map(seen => Count { zones: layout.areas[seen.area].zones, cars: seen.cars })
+  proof counts_say_the_same(counts, layout, sightings)
   Placement.matching(layout.spaces, counts)
 }
 
@@ -112,9 +230,19 @@ fn Estimates.new(records: Records) -> Estimates {
   }
 }
 
-fn Estimates.passage(edit self, reading: Reading) -> Passage {
-  is_checked = @period < @spread.unchecked_from[reading.lane]
-  @rounding.passage(reading, @spread.rates[@period], if is_checked { :spread } else { :expected })
+fn Estimates.passages(edit self, readings: [Reading]) -> List<Passage> {
+  claim carry(result, readings)
+
+  var passages = List<Passage>()
+  for done, reading in readings {
+    invariant carry(passages, readings[..done])
+
+    is_checked = @period < @spread.unchecked_from[reading.lane]
+    reason: Reason = if is_checked { :spread } else { :expected }
+    passages.push(@rounding.passage(reading, @spread.rates[@period], reason))
+  }
+
+  passages
 }
 
 // Returns the cars in each zone that no lane could have counted.

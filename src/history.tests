@@ -17,11 +17,12 @@ fn steps(layout: Layout, readings: [(Int, Size, Int)], counts: [(Int, Size, Int)
 }
 
 fn steps_of(layout: Layout, readings: [Reading], sightings: [Sighting]) -> List<Step> {
-  var found = List<Step>(), replay = Replay(Records { layout, readings, sightings })
+  var found = List<Step>(), replay = Replay(Records(layout, readings, sightings))
   while replay.advance() is some(at) {
     raw = List.filled_by(layout.areas.size, area => replay.ledger.raw_in(area))
     corrected = List.filled_by(layout.areas.size, area => replay.ledger.corrected_in(area))
-    found.push(Step { at, raw, corrected, corrections: replay.corrections })
+    corrections = replay.latest.map(made => made.correction)
+    found.push(Step { at, raw, corrected, corrections })
   }
 
   found
@@ -112,7 +113,7 @@ test "going on from a saved bookmark ends where a whole replay does" {
   sightings = days.sightings[..45]
   cut = sightings[44].at + each(0h, 13h, 40h)
   readings = days.readings.filter(it => it.at <= cut)
-  bookmark = bookmark_after(Records { layout: tower(), readings, sightings })
+  bookmark = bookmark_after(Records(tower(), readings, sightings))
   saved = json.decode<Bookmark>(json.encode(bookmark))
   expect saved == bookmark
 

@@ -226,6 +226,10 @@ pub spec fn Layout.inflow(self, zones: Span, lane: Size, cars: Int) -> Int {
   if was_in == is_in { 0 } else if is_in { cars } else { -cars }
 }
 
+pub spec fn Layout.is_between_areas(self, lane: Size) -> Bool {
+  @lanes.get(lane) is some(found) and found.from is not none and found.to is not none
+}
+
 // With no id, it's the garage itself. Fails with 400 if the garage has no such area.
 pub fn Layout.find_area(self, id: Id?) -> Size {
   wanted = id else return 0

@@ -1,6 +1,6 @@
 // A garage's raw and corrected occupancy as time goes by. Estimates come in from outside, and may
 // be anything. This module makes the corrected numbers obey the rules, and reports each correction.
-import ./layout { Lane, Layout, Span }
+import ./layout { Layout, Span }
 import ./placement { Placement, fits, matches, nearest_total }
 
 pub type Reason =
@@ -36,6 +36,9 @@ pub fn Ledger.new(layout: Layout, raw: [Int], cars: [Int]) -> Ledger {
 }
 
 pub fn Ledger.empty(layout: Layout) -> Ledger {
+  claim result.layout == layout and result.corrected.cars == result.raw
+  claim every cars in result.raw { cars == 0 }
+
   nothing = List.filled(layout.spaces.size, 0)
   Ledger(layout, nothing, nothing)
 }
@@ -57,23 +60,38 @@ spec fn total_for(corrections: [Correction], zone: Int) -> Int {
 
 // In each zone, the gap between the corrected and the raw number has moved by just these
 // corrections.
-spec fn explains(corrections: [Correction], before: Ledger, after: Ledger) -> Bool {
+pub spec fn explains(corrections: [Correction], before: Ledger, after: Ledger) -> Bool {
   after.raw.size == before.raw.size and every zone in 0..before.raw.size {
     after.corrected.cars[zone] - after.raw[zone]
       == before.corrected.cars[zone] - before.raw[zone] + total_for(corrections, zone)
   }
 }
 
-spec fn is_between_areas(lanes: [Lane], passage: Passage) -> Bool {
-  lanes.get(passage.lane) is some(lane) and lane.from is not none and lane.to is not none
+pub spec fn total_in(corrections: [Correction], zones: Span) -> Int {
+  corrections.sum(it => if zones.first <= it.zone < zones.end { it.cars } else { 0 })
 }
 
-spec fn counted_into(layout: Layout, zones: Span, passages: [Passage]) -> Int {
+// What explains each zone explains each area.
+pub proof fn explains_span(corrections: [Correction], before: Ledger, after: Ledger, zones: Span) {
+  require explains(corrections, before, after), zones.end <= before.raw.size
+  decreases zones.end
+  claim zones.sum(after.corrected.cars) - zones.sum(after.raw)
+    == zones.sum(before.corrected.cars) - zones.sum(before.raw) + total_in(corrections, zones)
+
+  if zones.first < zones.end {
+    shorter = Span { first: zones.first, end: zones.end - 1 }
+    explains_span(corrections, before, after, shorter)
+    prove total_in(corrections, zones)
+      == total_in(corrections, shorter) + total_for(corrections, shorter.end)
+  }
+}
+
+pub spec fn counted_into(layout: Layout, zones: Span, passages: [Passage]) -> Int {
   passages.sum(passage => layout.inflow(zones, passage.lane, passage.counted))
 }
 
 // Each area's raw number has moved by just the cars that were counted across its edge.
-spec fn tallies(layout: Layout, passages: [Passage], before: [Int], after: [Int]) -> Bool {
+pub spec fn tallies(layout: Layout, passages: [Passage], before: [Int], after: [Int]) -> Bool {
   every area in layout.areas {
     area.zones.sum(after) == area.zones.sum(before) + counted_into(layout, area.zones, passages)
   }
@@ -83,7 +101,7 @@ spec fn tallies(layout: Layout, passages: [Passage], before: [Int], after: [Int]
 pub fn Ledger.drive(edit self, passages: [Passage]) -> List<Correction> {
   claim @layout == old @layout and tallies(@layout, passages, old @raw, @raw)
   claim explains(result, old self, self)
-  claim if every passage in passages { is_between_areas(old @layout.lanes, passage) } {
+  claim if every passage in passages { @layout.is_between_areas(passage.lane) } {
     @corrected.cars.sum() == old @corrected.cars.sum()
   }
 

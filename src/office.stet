@@ -57,7 +57,7 @@ fn list_corrections(_: Office, request: Request, garage: Id, wanted: Wanted) -> 
     period = Window(wanted.from, wanted.to)
     var replay = Replay(state.records_of(garage))
     page = pages.corrections(edit replay, area, period, wanted.limit)
-    corrections = page.items.map(((at, correction)) => view(layout, at, correction))
+    corrections = page.items.map(made => view(layout, made.at, made.correction))
     Corrections { corrections, next: page.next }
   })
 }

@@ -1,7 +1,6 @@
 // Pages of an area's history, and of its corrections.
 import json { Json }
-import ./history { Replay }
-import ./ledger { Correction }
+import ./history { Made, Replay }
 import ./window { PageSize, Window }
 
 // `next` is the instant at which the following page starts.
@@ -28,20 +27,15 @@ pub fn points(edit replay: Replay, area: Size, period: Window, limit: PageSize) 
 
 // The corrections to the area, and to those inside it. A page never ends partway through an
 // instant, so it may run a little over its limit.
-pub fn corrections(
-  edit replay: Replay,
-  area: Size,
-  period: Window,
-  limit: PageSize,
-) -> Page<(Moment, Correction)> {
+pub fn corrections(edit replay: Replay, area: Size, period: Window, limit: PageSize) -> Page<Made> {
   zones = replay.records.layout.areas[area].zones
-  var items = List<(Moment, Correction)>()
+  var items = List<Made>()
   while replay.advance() is some(at) and not period.ends_by(at) {
     if period.starts_after(at) { continue }
-    found = replay.corrections.filter(correction => zones.has(correction.zone))
+    found = replay.latest.filter(made => zones.has(made.correction.zone))
     if items.size >= limit and not found.is_empty() { return Page { items, next: at } }
 
-    items.append(found.map(correction => (at, correction)))
+    items.append(found)
   }
 
   Page { items, next: none }

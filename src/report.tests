@@ -30,7 +30,7 @@ test "a summary agrees with looking at the lot every hour" (
     }
   }
 
-  records = Records { layout: lot(), readings: [], sightings }
+  records = Records(lot(), [], sightings)
   expect summarize(records, hour(from), hour(to), margin) == [expected]
 }
 
@@ -52,7 +52,7 @@ test "a summary agrees with looking at each area of any garage every half hour" 
   margin: Margin,
 ) {
   Day { plan, layout, readings, sightings } = drawn.day(seed)
-  records = Records { layout, readings, sightings }
+  records = Records(layout, readings, sightings)
   offset = each(0m, 30m)
   start = from.map(n => hour(n) + offset)
   end = hour((from else 1) + length) + offset

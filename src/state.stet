@@ -4,7 +4,7 @@ import server/saved_state { Tx }
 import server/store
 import ./drift { Reading, Sighting }
 import ./layout { Design, Layout }
-import ./records { Records }
+import ./records { Records, is_past }
 
 const max_garages = 1_000
 const max_readings = 5_000_000  // for each garage
@@ -48,11 +48,43 @@ pub fn State.layout(self, garage: Str) -> Layout {
 
 // Fails with 404 if there's no such garage.
 pub fn State.records_of(self, garage: Str) -> Records {
-  Records {
-    layout: @layout(garage),
-    readings: @readings_of(garage),
-    sightings: @sightings_of(garage),
+  claim if succeeds { @holds(garage, result) }
+
+  Records(@layout(garage), @readings_of(garage), @sightings_of(garage))
+}
+
+// Whether the records are just what's stored for the garage.
+pub spec fn State.holds(self, garage: Str, records: Records) -> Bool {
+  (@garages.row(garage) is some(design) and records.layout.follows(garage, design))
+    and @has_readings(garage, records.readings)
+    and @has_sightings(garage, records.sightings)
+}
+
+// The list has each of the garage's readings once, and nothing else.
+spec fn State.has_readings(self, garage: Str, readings: [Reading]) -> Bool {
+  are_ascending(readings)
+    and (every it in readings { @readings.row((garage, it.at, it.lane)) == it.cars })
+    and every it: Reading {
+      if @readings.row((garage, it.at, it.lane)) == it.cars { readings.has(it) }
+    }
+}
+
+spec fn are_ascending(readings: [Reading]) -> Bool {
+  every later in 0..readings.size {
+    every earlier in 0..later {
+      (readings[earlier].at, readings[earlier].lane) < (readings[later].at, readings[later].lane)
+    }
   }
+}
+
+// The list has each of the garage's standing counts, and nothing else.
+spec fn State.has_sightings(self, garage: Str, sightings: [Sighting]) -> Bool {
+  (every seen in sightings {
+    any key: (Text, Text) { key.0 == garage and @standing(key) == seen }
+  })
+    and every key: (Text, Text) {
+      if key.0 == garage and @standing(key) is some(seen) { sightings.has(seen) }
+    }
 }
 
 // In time order.
@@ -62,11 +94,30 @@ pub fn State.readings_of(
   after: Moment? = none,
   through: Moment? = none,
 ) -> List<Reading> {
+  // Where `after` and `through` cut the list is only tested, since proofs can't see that.
+  claim are_ascending(result)
+  claim if after is none and through is none { @has_readings(garage, result) }
+
   var rows = @readings.all().under(garage), readings = List<Reading>()
   if after is some(start) { rows = rows.after((garage, start)) }
   if through is some(end) { rows = rows.through((garage, end)) }
   readings.reserve((copy rows).count())
+  spec wanted = rows.rows_left()
   for row in take rows {
+    invariant are_ascending(readings)
+    invariant every it in readings { wanted.get((garage, it.at, it.lane)) == it.cars }
+    invariant every it in readings {
+      every key: (Text, Moment, Int) {
+        if _rest.rows_left().has(key) { (it.at, Int(it.lane)) < (key.1, key.2) }
+      }
+    }
+
+    invariant every it: Reading {
+      if wanted.get((garage, it.at, it.lane)) == it.cars {
+        readings.has(it) or _rest.rows_left().has((garage, it.at, it.lane))
+      }
+    }
+
     (_, at, lane) = row.key()
     readings.push(Reading { at, lane, cars: row.value() })
   }
@@ -76,12 +127,41 @@ pub fn State.readings_of(
 
 // The counts that haven't been withdrawn, in time order.
 pub fn State.sightings_of(self, garage: Str) -> List<Sighting> {
-  var sightings = List<Sighting>()
-  for row in @counts.all_by(it => it.time).under(garage) {
-    if not @withdrawals.has(row.key()) { sightings.push(row.value().sighting()) }
+  claim every later in 0..result.size {
+    every earlier in 0..later { result[earlier].at <= result[later].at }
   }
 
-  sightings
+  claim @has_sightings(garage, result)
+
+  rows = @counts.all().under(garage).to_list()
+  prove every row in rows { row.0.0 == garage and @counts.row(row.0) == row.1 }
+  prove every key: (Text, Text) {
+    if key.0 == garage and @counts.row(key) is not none {
+      any row in rows { row.0 == key }
+    }
+  }
+
+  var sightings = List<Sighting>()
+  for done, (key, count) in rows {
+    invariant every seen in sightings {
+      any row in rows { @standing(row.0) == seen }
+    }
+
+    invariant every index in 0..done {
+      if @standing(rows[index].0) is some(seen) { sightings.has(seen) }
+    }
+
+    if not @withdrawals.has(key) { sightings.push(count.sighting()) }
+  }
+
+  sightings.sorted_by(seen => seen.at)
+}
+
+// The count with this key, unless it has been withdrawn.
+pub spec fn State.standing(self, key: (Text, Text)) -> Sighting? {
+  count = try @counts.row(key)
+  if @withdrawals.row(key) is not none { return none }
+  Sighting { at: count.at, area: count.area, cars: count.cars }
 }
 
 // The counts at this instant that haven't been withdrawn.

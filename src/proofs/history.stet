@@ -1,0 +1,139 @@
+// Why a replay that takes one run of each list at a time keeps up with all the records so far.
+part of history
+
+// The records before these two positions are just those up to `now`.
+spec fn stands_at(records: Records, now: Moment?, reading: Size, sighting: Size) -> Bool {
+  has_read(records, now, reading)
+    and sighting <= records.sightings.size
+    and every index, seen in records.sightings { is_past(seen.at, now) == (index < sighting) }
+}
+
+spec fn has_read(records: Records, now: Moment?, done: Size) -> Bool {
+  done <= records.readings.size
+    and every index, reading in records.readings { is_past(reading.at, now) == (index < done) }
+}
+
+proof fn starts_empty(records: Records, ledger: Ledger) {
+  require ledger.corrected.cars == ledger.raw, every cars in ledger.raw { cars == 0 }
+  claim every area in records.layout.areas {
+    area.zones.sum(ledger.raw) == records.raw_at(area.zones, none)
+  }
+}
+
+proof fn steps_to(
+  records: Records,
+  now: Moment?,
+  at: Moment,
+  reading: Size,
+  next_reading: Size,
+  sighting: Size,
+  next_sighting: Size,
+) {
+  spec readings = records.readings
+  spec sightings = records.sightings
+
+  require stands_at(records, now, reading, sighting)
+  require earlier(readings.get(reading)?.at, sightings.get(sighting)?.at) == at
+  require reading <= next_reading <= readings.size, readings.get(next_reading)?.at != at
+  require every index in reading..next_reading { readings[index].at == at }
+  require sighting <= next_sighting <= sightings.size, sightings.get(next_sighting)?.at != at
+  require every index in sighting..next_sighting { sightings[index].at == at }
+
+  claim records.is_next(now, at)
+  claim stands_at(records, at, next_reading, next_sighting)
+  claim every index, it in readings { (it.at == at) == (reading <= index < next_reading) }
+  claim every index, it in sightings { (it.at == at) == (sighting <= index < next_sighting) }
+}
+
+spec fn read_into(layout: Layout, zones: Span, readings: [Reading]) -> Int {
+  readings.sum(reading => layout.inflow(zones, reading.lane, reading.cars))
+}
+
+proof fn raw_is_of_those_read(records: Records, zones: Span, now: Moment?, done: Size) {
+  require has_read(records, now, done)
+  claim records.raw_at(zones, now) == read_into(records.layout, zones, records.readings[..done])
+
+  Records { layout, readings, .. } = records
+  sum_join(readings[..done], readings[done..], it => if is_past(it.at, now) {
+    layout.inflow(zones, it.lane, it.cars)
+  } else {
+    0
+  })
+}
+
+proof fn raw_keeps_up(records: Records, now: Moment?, at: Moment, start: Size, end: Size) {
+  require has_read(records, now, start), has_read(records, at, end), start <= end
+  claim every area in records.layout.areas {
+    records.raw_at(area.zones, at)
+      == records.raw_at(area.zones, now)
+        + read_into(records.layout, area.zones, records.readings[start..end])
+  } by {
+    raw_is_of_those_read(records, area.zones, now, start)
+    raw_is_of_those_read(records, area.zones, at, end)
+  }
+}
+
+// Each passage has its reading's lane and cars.
+spec fn carry(passages: [Passage], readings: [Reading]) -> Bool {
+  passages.size == readings.size and every index, reading in readings {
+    passages[index].lane == reading.lane and passages[index].counted == reading.cars
+  }
+}
+
+proof fn passages_count_the_same(layout: Layout, readings: [Reading], passages: [Passage]) {
+  require carry(passages, readings)
+  claim every area in layout.areas {
+    counted_into(layout, area.zones, passages) == read_into(layout, area.zones, readings)
+  }
+}
+
+proof fn still_adds_up(
+  before: Ledger,
+  after: Ledger,
+  made: [Made],
+  now: Moment?,
+  corrections: [Correction],
+  latest: [Made],
+  at: Moment,
+) {
+  require adds_up(before, made, now),
+    after.layout == before.layout,
+    explains(corrections, before, after)
+  require not is_past(at, now), every it in made { is_past(it.at, now) }
+  require latest == corrections.map(correction => Made { at, correction })
+  claim adds_up(after, made + latest, at)
+
+  prove every area in after.layout.areas {
+    area.zones.sum(after.corrected.cars)
+      == area.zones.sum(after.raw) + corrected_by(made + latest, area.zones, at)
+  } by {
+    explains_span(corrections, before, after, area.zones)
+    prove corrected_by(made, area.zones, at) == corrected_by(made, area.zones, now)
+    prove corrected_by(latest, area.zones, at) == total_in(corrections, area.zones)
+  }
+}
+
+// Each count has its sighting's zones and cars.
+spec fn stand_for(counts: [Count], layout: Layout, sightings: [Sighting]) -> Bool {
+  counts.size == sightings.size and every index, seen in sightings {
+    seen.area < layout.areas.size
+      and counts[index].zones == layout.areas[seen.area].zones
+      and counts[index].cars == seen.cars
+  }
+}
+
+proof fn counts_say_the_same(counts: [Count], layout: Layout, sightings: [Sighting]) {
+  require stand_for(counts, layout, sightings)
+  claim placement.are_nested(counts)
+  claim every at: Moment {
+    if every seen in sightings { seen.at == at } {
+      placement.can_be_true(layout.spaces, counts) == agree_at(layout, sightings, at)
+    }
+  } by {
+    prove every cars: List<Int> {
+      if fits(cars, layout.spaces) {
+        matches(cars, counts) == were_seen(cars, layout, sightings, at)
+      }
+    }
+  }
+}

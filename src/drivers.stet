@@ -9,6 +9,7 @@ import ./history { Bookmark }
 import ./layout { Design, Id, Layout }
 import ./records { Records }
 import ./state { database, State }
+import ./ledger
 
 pub fn add_routes(edit router: http.Router<Text>) {
   router.read("GET /garages", list_garages)
@@ -82,11 +83,19 @@ fn show_spaces(_: Anyone, request: Request, garage: Id) -> Spaces {
   now = database.read(request, state => present(state, garage))
   bookmark = bookmark_at_cut(request, now.layout, now.past)
   ledger = request.compute(() => history.resume(now.layout, bookmark, now.since_cut))
-  areas = List.filled_by(now.layout.areas.size, area => {
-    capacity = now.layout.capacity(area)
-    likely_free = capacity - ledger.corrected_in(area)
-    AreaSpaces { area: now.layout.areas[area].id, capacity, likely_free }
-  })
+  Spaces { areas: free_spaces(ledger), last_reading: now.last_reading }
+}
 
-  Spaces { areas, last_reading: now.last_reading }
+fn free_spaces(ledger: ledger.Ledger) -> List<AreaSpaces> {
+  // Whatever the cache holds, nobody is told of more free spaces than an area has, or of under
+  // none.
+  claim result.size == ledger.layout.areas.size and every it in result {
+    ledger.layout.has_area(it.area, it.capacity) and 0 <= it.likely_free <= it.capacity
+  }
+
+  List.filled_by(ledger.layout.areas.size, area => {
+    capacity = ledger.layout.capacity(area)
+    likely_free = capacity - ledger.corrected_in(area)
+    AreaSpaces { area: ledger.layout.areas[area].id, capacity, likely_free }
+  })
 }

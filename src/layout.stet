@@ -97,7 +97,7 @@ pub spec fn Layout.follows(self, garage: Str, design: Design) -> Bool {
     and are_joined(@lanes, @areas, design.lanes)
 }
 
-spec fn Layout.has_area(self, id: Str, capacity: Int) -> Bool {
+pub spec fn Layout.has_area(self, id: Str, capacity: Int) -> Bool {
   any area in @areas { area.id == id and area.zones.sum(@spaces) == capacity }
 }
 

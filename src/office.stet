@@ -4,13 +4,14 @@ import server/http { Request }
 import server/verbs { Verbs }
 import ./access { Office }
 import ./drift { Drift }
-import ./history { Replay }
+import ./history { Made, Replay }
 import ./lanes { Verdict }
 import ./layout { Id, Layout }
 import ./ledger { Correction, Reason }
 import ./pages { Point }
+import ./records { Records }
 import ./report { Peak }
-import ./state { database, Cars }
+import ./state { database, Cars, State }
 import ./window { PageSize, Window }
 
 pub fn add_routes(edit router: http.Router<Text>) {
@@ -30,19 +31,44 @@ data History { area: Text, capacity: Int, points: List<Point>, next: Moment? }
 History is Json { writes_null = true }
 
 fn show_history(_: Office, request: Request, garage: Id, wanted: Wanted) -> History {
-  database.read(request, state => {
-    layout = state.layout(garage)
-    area = layout.find_area(wanted.area)
-    period = Window(wanted.from, wanted.to)
-    var replay = Replay(state.records_of(garage))
-    page = pages.points(edit replay, area, period, wanted.limit)
-    History {
-      area: layout.areas[area].id,
-      capacity: layout.capacity(area),
-      points: page.items,
-      next: page.next,
+  database.read(request, state => history_of(state, garage, wanted))
+}
+
+// Whether this is the stored garage, the area and the period that were asked for.
+spec fn Wanted.is_met(
+  self,
+  state: State,
+  garage: Str,
+  records: Records,
+  area: Size,
+  period: Window,
+) -> Bool {
+  state.holds(garage, records)
+    and records.layout.areas.get(area)?.id == (@area else garage)
+    and period == Window { from: @from, to: @to }
+}
+
+fn history_of(state: State, garage: Str, wanted: Wanted) -> History {
+  claim if succeeds {
+    any pages.points(replay, area, period, _) returned _ {
+      wanted.is_met(state, garage, replay.records, area, period)
+        and pages.is_history(result.points, result.next, replay, area, period)
+        and replay.records.layout.has_area(result.area, result.capacity)
+        and result.area == (wanted.area else garage)
     }
-  })
+  }
+
+  layout = state.layout(garage)
+  area = layout.find_area(wanted.area)
+  period = Window(wanted.from, wanted.to)
+  var replay = Replay(state.records_of(garage))
+  page = pages.points(edit replay, area, period, wanted.limit)
+  History {
+    area: layout.areas[area].id,
+    capacity: layout.capacity(area),
+    points: page.items,
+    next: page.next,
+  }
 }
 
 data CorrectionView is Json { at: Moment, area: Text, cars: Int, reason: Reason, lane: Text? }
@@ -51,15 +77,34 @@ Corrections is Json { writes_null = true }
 
 // Lists the corrections to an area, including those to the areas inside it.
 fn list_corrections(_: Office, request: Request, garage: Id, wanted: Wanted) -> Corrections {
-  database.read(request, state => {
-    layout = state.layout(garage)
-    area = layout.find_area(wanted.area)
-    period = Window(wanted.from, wanted.to)
-    var replay = Replay(state.records_of(garage))
-    page = pages.corrections(edit replay, area, period, wanted.limit)
-    corrections = page.items.map(made => view(layout, made.at, made.correction))
-    Corrections { corrections, next: page.next }
-  })
+  database.read(request, state => corrections_of(state, garage, wanted))
+}
+
+fn corrections_of(state: State, garage: Str, wanted: Wanted) -> Corrections {
+  claim if succeeds {
+    any pages.corrections(replay, area, period, _) returned page {
+      wanted.is_met(state, garage, replay.records, area, period)
+        and pages.lists_all(page.items, result.next, replay, area, period)
+        and result.corrections.size == page.items.size
+        and every index, made in page.items {
+          result.corrections[index].shows(replay.records.layout, made)
+        }
+    }
+  }
+
+  layout = state.layout(garage)
+  area = layout.find_area(wanted.area)
+  period = Window(wanted.from, wanted.to)
+  var replay = Replay(state.records_of(garage))
+  page = pages.corrections(edit replay, area, period, wanted.limit)
+  corrections = page.items.map(made => view(layout, made.at, made.correction))
+  Corrections { corrections, next: page.next }
+}
+
+spec fn CorrectionView.shows(self, layout: Layout, made: Made) -> Bool {
+  @at == made.at
+    and @cars == made.correction.cars
+    and layout.areas.get(made.correction.zone)?.id == @area
 }
 
 fn view(layout: Layout, at: Moment, correction: Correction) -> CorrectionView {

@@ -42,8 +42,20 @@ pub const database = saved_state.Database<State>.new()
 
 // Fails with 404 if there's no such garage.
 pub fn State.layout(self, garage: Str) -> Layout {
+  claim if succeeds { @has_layout(garage, result) }
+
   design = error.found(@garages.get(garage))
-  Layout(garage, design) catch _ { panic("a design is checked before it's saved") }
+  laid_out(garage, design) else panic("a design is checked before it's saved")
+}
+
+fn laid_out(garage: Str, design: Design) -> Layout? {
+  Layout(garage, design) catch _ { return none }
+}
+
+pub spec fn State.has_layout(self, garage: Str, layout: Layout) -> Bool {
+  @garages.row(garage) is some(design)
+    and laid_out(garage, design) == layout
+    and layout.follows(garage, design)
 }
 
 // Fails with 404 if there's no such garage.
@@ -55,7 +67,7 @@ pub fn State.records_of(self, garage: Str) -> Records {
 
 // Whether the records are just what's stored for the garage.
 pub spec fn State.holds(self, garage: Str, records: Records) -> Bool {
-  (@garages.row(garage) is some(design) and records.layout.follows(garage, design))
+  @has_layout(garage, records.layout)
     and @has_readings(garage, records.readings)
     and @has_sightings(garage, records.sightings)
 }

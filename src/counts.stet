@@ -4,7 +4,6 @@ import json { Json }
 import server/http { Created, Reply, Request, Response }
 import server/verbs { Verbs }
 import ./access { Attendant }
-import ./history
 import ./layout { Id, Layout }
 import ./state { database, Cars, HandCount, State, Withdrawal }
 import ./window { Paging, Window }
@@ -50,20 +49,14 @@ fn post(attendant: Attendant, request: Request, garage: Id, new: NewCount) -> Re
     capacity = layout.capacity(area)
     error.check(count.cars <= capacity, "the area has {capacity} spaces", code: "over_capacity")
 
-    others = state.standing_counts_at(garage, count.at)
-    for (key, other) in others {
+    for (key, other) in state.standing_counts_at(garage, count.at) {
       if other.area == area and other.cars == count.cars {
         return http.json_of(200, view(state, layout, key, other))
       }
     }
 
-    together = others.map(((_, other)) => other.sighting()) + [count.sighting()]
-    if history.place(layout, together) is none {
-      fail error.conflict("this contradicts another count at that time", code: "counts_disagree")
-    }
-
     key: (Text, Text) = (garage, tx.new_id())
-    state.counts.insert(key, count)
+    state.add_count(layout, key, count)
     state.check_quotas(garage)
     Created(view(state, layout, key, count)).respond()
   })
@@ -74,10 +67,7 @@ fn withdraw(attendant: Attendant, request: Request, garage: Id, id: Str) -> Resp
   database.write(request, attendant.caller, (state, tx) => {
     key: (Text, Text) = (garage, id)
     attendant.permit_withdrawal(error.found(state.counts.get(key)))
-    if not state.withdrawals.has(key) {
-      state.withdrawals.insert(key, Withdrawal { at: tx.now, by: tx.user_id })
-    }
-
+    state.withdraw_count(key, Withdrawal { at: tx.now, by: tx.user_id })
     http.empty(204)
   })
 }

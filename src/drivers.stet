@@ -8,7 +8,7 @@ import ./drift { Reading }
 import ./history { Bookmark }
 import ./layout { Design, Id, Layout }
 import ./records { Records }
-import ./state { database, State }
+import ./state { any_of_them_agree, database, State }
 import ./ledger
 
 pub fn add_routes(edit router: http.Router<Text>) {
@@ -67,9 +67,17 @@ fn present(state: State, garage: Str) -> Present {
 fn bookmark_at_cut(request: Request, layout: Layout, past: Past) -> Bookmark {
   cached.any_answer("bookmarks", 2h, past, () => {
     database.read(request, state => {
+      claim before history.counts_disagree {
+        not (state.counts_agree() and state.has_layout(past.garage, layout))
+      }
+
       // More may have arrived since the cut was chosen.
       readings = state.readings_of(past.garage, through: past.cut)
       sightings = state.sightings_of(past.garage).filter(sighting => sighting.at <= past.cut)
+      proof if state.counts_agree() and state.has_layout(past.garage, layout) {
+        any_of_them_agree(state, past.garage, layout, sightings)
+      }
+
       history.bookmark_after(Records(layout, readings, sightings))
     })
   })

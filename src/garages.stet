@@ -14,7 +14,7 @@ fn describe(office: Office, request: Request, garage: Id, design: Design) -> Res
   _ = Layout(garage, design)
   database.write(request, office.caller, (state, _) => {
     status: u16 = if state.garages.has(garage) { 200 } else { 201 }
-    state.garages.put(garage, design)
+    state.set_design(garage, design)
     http.json_of(status, design)
   })
 }

@@ -186,6 +186,8 @@ pub fn bookmark_after(take records: Records) -> Bookmark {
 
 // Returns where the replay would have ended if it had also had these later readings.
 pub fn resume(layout: Layout, bookmark: Bookmark, readings: [Reading]) -> Ledger {
+  claim result.layout == layout
+
   var ledger = Ledger(layout, bookmark.raw, bookmark.cars)
   var rounding = Rounding { ..Rounding(layout), remainders: bookmark.remainders }
   for same_time in readings.chunks_by(reading => reading.at) {

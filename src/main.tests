@@ -107,7 +107,10 @@ test "a garage with readings can be sent again, but not changed" {
   with_server(() => {
     _ = drive("lot", [("08:00", "in", 1)])
     expect staff().put("/garages/lot", lot_design).status() == 200
-    expect staff().put("/garages/lot", lot_design.replace("100", "90")).status() == 409
+    refused = staff().put("/garages/lot", lot_design.replace("100", "90"))
+    expect refused.status() == 409 and refused.text_at("error") == "conflict"
+    expect refused.text_at("message")
+      == "A garage can't be changed once it has readings or hand counts."
   })
 }
 
@@ -231,6 +234,17 @@ test "a late reading or a withdrawn count repairs the history again" {
     _ = drive("lot", [("13:00", "out", 5)])
     _ = staff().delete("/garages/lot/counts/{id}")
     expect corrected("lot") == [10, 30, 80, 70, 65, 35]
+  })
+}
+
+test "nested counts are accepted in any order, and the rest still hold when one is withdrawn" {
+  with_server(() => {
+    var counts: List<(Str, Int)> = [("deck", 95), ("upper", 38), ("staff", 9)]
+    counts.swap(0, each(0..3))
+    counts.swap(1, each(1..3))
+    ids = counts.map(((area, cars)) => count("deck", "08:00", area, cars).text_at("id"))
+    expect staff().delete("/garages/deck/counts/{ids[0]}").status() == 204
+    for (area, cars) in counts[1..] { expect corrected("deck", "area={area}") == [cars] }
   })
 }
 

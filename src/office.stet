@@ -49,6 +49,7 @@ spec fn Wanted.is_met(
 }
 
 fn history_of(state: State, garage: Str, wanted: Wanted) -> History {
+  claim before history.counts_disagree { not state.counts_agree() }
   claim if succeeds {
     any pages.points(replay, area, period, _) returned _ {
       wanted.is_met(state, garage, replay.records, area, period)
@@ -81,6 +82,7 @@ fn list_corrections(_: Office, request: Request, garage: Id, wanted: Wanted) -> 
 }
 
 fn corrections_of(state: State, garage: Str, wanted: Wanted) -> Corrections {
+  claim before history.counts_disagree { not state.counts_agree() }
   claim if succeeds {
     any pages.corrections(replay, area, period, _) returned page {
       wanted.is_met(state, garage, replay.records, area, period)
@@ -158,6 +160,8 @@ fn show_report(_: Office, request: Request, garage: Id, wanted: ReportWanted) ->
   now = Clock.now()
   to = min(period.to else now, now)  // A garage that's full now hasn't been full tomorrow.
   database.read(request, state => {
+    claim before history.counts_disagree { not state.counts_agree() }
+
     layout = state.layout(garage)
     summaries = report.summarize(state.records_of(garage), period.from, to, wanted.margin)
     areas = List.filled_by(summaries.size, area => AreaReport {

@@ -52,10 +52,12 @@ pub spec fn Records.raw_at(self, zones: Span, now: Moment?) -> Int {
 // Whether these cars, by zone, are just what each hand count of that instant saw.
 pub spec fn were_seen(cars: [Int], layout: Layout, sightings: [Sighting], at: Moment) -> Bool {
   every seen in sightings {
-    if seen.at == at {
-      seen.area < layout.areas.size and layout.areas[seen.area].zones.sum(cars) == seen.cars
-    }
+    if seen.at == at { is_true_of(seen, cars, layout) }
   }
+}
+
+pub spec fn is_true_of(seen: Sighting, cars: [Int], layout: Layout) -> Bool {
+  seen.area < layout.areas.size and layout.areas[seen.area].zones.sum(cars) == seen.cars
 }
 
 // Whether there's any way to park that makes all of that instant's hand counts true.

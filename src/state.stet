@@ -1,10 +1,14 @@
 // The stored data, and the rules that it follows.
+part proofs/state
+
 import error
 import server/saved_state { Tx }
 import server/store
 import ./drift { Reading, Sighting }
+import ./history
 import ./layout { Design, Layout }
-import ./records { Records, is_past }
+import ./placement { fits }
+import ./records { Records, agree_at, is_true_of }
 
 const max_garages = 1_000
 const max_readings = 5_000_000  // for each garage
@@ -61,8 +65,11 @@ pub spec fn State.has_layout(self, garage: Str, layout: Layout) -> Bool {
 // Fails with 404 if there's no such garage.
 pub fn State.records_of(self, garage: Str) -> Records {
   claim if succeeds { @holds(garage, result) }
+  claim if succeeds and @counts_agree() { result.counts_agree() }
 
-  Records(@layout(garage), @readings_of(garage), @sightings_of(garage))
+  (layout, sightings) = (@layout(garage), @sightings_of(garage))
+  proof if @counts_agree() { any_of_them_agree(self, garage, layout, sightings) }
+  Records(layout, @readings_of(garage), sightings)
 }
 
 // Whether the records are just what's stored for the garage.
@@ -178,8 +185,101 @@ pub spec fn State.standing(self, key: (Text, Text)) -> Sighting? {
 
 // The counts at this instant that haven't been withdrawn.
 pub fn State.standing_counts_at(self, garage: Str, at: Moment) -> List<((Text, Text), HandCount)> {
+  claim every key: (Text, Text) {
+    if key.0 == garage and @standing(key)?.at == at {
+      any row in result { row.0 == key }
+    }
+  }
+
+  claim every row in result {
+    row.0.0 == garage and row.1.at == at and @standing(row.0) == row.1.sighting()
+  }
+
   rows = @counts.all_with_key(it => it.time, (garage, at)).to_list()
   rows.filter(((key, _)) => not @withdrawals.has(key))
+}
+
+// In each garage, the standing counts of each instant can all be true together.
+pub spec fn State.counts_agree(self) -> Bool {
+  every key: (Text, Text) {
+    if @standing(key) is some(seen) { @agrees_at(key.0, seen.at) }
+  }
+}
+
+spec fn State.agrees_at(self, garage: Str, at: Moment) -> Bool {
+  design = @garages.contents().get(garage) else return false
+  if laid_out(garage, design) returns some(layout) {
+    any cars: List<Int> { fits(cars, layout.spaces) and @saw(garage, at, cars, layout) }
+  }
+}
+
+// Whether each standing count of that garage and instant is true of these cars.
+spec fn State.saw(self, garage: Str, at: Moment, cars: [Int], layout: Layout) -> Bool {
+  every key: (Text, Text) {
+    if key.0 == garage and @standing(key) is some(seen) and seen.at == at {
+      is_true_of(seen, cars, layout)
+    }
+  }
+}
+
+pub proof fn counts_agree_at_first() { claim State {}.counts_agree() }
+
+// Fails with 409 if the count contradicts those that stand at its instant.
+pub fn State.add_count(edit self, layout: Layout, key: (Text, Text), count: HandCount) {
+  proved require @has_layout(key.0, layout)
+  claim if succeeds { @counts.row(key) == count }
+
+  // A count that could be true is never refused.
+  claim every cars: List<Int> {
+    if fits(cars, layout.spaces)
+        and is_true_of(count.sighting(), cars, layout)
+        and (old self).saw(key.0, count.at, cars, layout) {
+      succeeds
+    }
+  }
+
+  claim if (old self).counts_agree() { @counts_agree() }
+
+  others = @standing_counts_at(key.0, count.at).map(((_, other)) => other.sighting())
+  together = others + [count.sighting()]
+  prove every seen in together { seen.at == count.at }
+  if history.place(layout, together) is none {
+    fail error.conflict("this contradicts another count at that time", code: "counts_disagree")
+  }
+
+  spec before = self
+  @counts.insert(key, count)
+  proof if before.counts_agree() {
+    one_more_agrees(before, self, layout, key, count.at, together)
+  }
+}
+
+// A count that's withdrawn again keeps its first withdrawal.
+pub fn State.withdraw_count(edit self, key: (Text, Text), withdrawal: Withdrawal) {
+  claim @standing(key) is none
+  claim every other: (Text, Text) {
+    other == key or @standing(other) == (old self).standing(other)
+  }
+
+  claim if (old self).counts_agree() { @counts_agree() }
+
+  if not @withdrawals.has(key) { @withdrawals.insert(key, withdrawal) }
+  proof fewer_counts_agree(old self, self)
+}
+
+// Fails with 409 if the garage has data and another design.
+pub fn State.set_design(edit self, garage: Str, design: Design) {
+  claim if succeeds { @garages.row(garage) == design }
+  claim if (old self).counts_agree() { @counts_agree() }
+
+  if @garages.get(garage) == design { return }
+  if @has_data(garage) {
+    fail error.conflict("A garage can't be changed once it has readings or hand counts.")
+  }
+
+  prove every key: (Text, Text) { key.0 != garage or @counts.row(key) is none }
+  @garages.put(garage, design)
+  proof fewer_counts_agree(old self, self)
 }
 
 fn State.has_data(self, garage: Str) -> Bool {
@@ -210,16 +310,20 @@ pub State is saved_state.Stored {
     kept_counts = tx.keeps_rule("a count or a withdrawal is never changed or removed", counts_stay)
     proved require kept_counts
 
-    tx.guard_rule(
-      "a garage with data keeps its design",
-      garages.all_changes(before.garages, (garage, _, _) => not before.has_data(garage)),
-      message: "A garage can't be changed once it has readings or hand counts.",
-    )
+    designs_stay =
+      garages.all_changes(before.garages, (garage, _, _) => not before.has_data(garage))
+    kept_designs = tx.keeps_rule("a garage with data keeps its design", designs_stay)
+    proved require kept_designs
 
     tx.guard_rule(
       "garages are within their quota",
       garages.size() <= max_garages,
       message: "There are too many garages.",
     )
+
+    // A replay panics at counts that contradict each other, so no change may leave any.
+    if not tx.skips_proof {
+      proved require if before.counts_agree() { after.counts_agree() }
+    }
   }
 }

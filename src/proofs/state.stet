@@ -1,0 +1,79 @@
+// Why the standing counts always agree: the cars that make some counts true do so for any part of
+// them.
+part of state
+
+// Withdrawing counts can't make the others disagree.
+proof fn fewer_counts_agree(before: State, after: State) {
+  spec has_nothing_new = every key: (Text, Text) {
+    if after.standing(key) is some(seen) {
+      before.standing(key) == seen and after.garages.row(key.0) == before.garages.row(key.0)
+    }
+  }
+
+  claim if has_nothing_new and before.counts_agree() { after.counts_agree() }
+
+  if has_nothing_new and before.counts_agree() {
+    unfold before.counts_agree()
+    prove every key: (Text, Text) {
+      if after.standing(key) is some(seen) { after.agrees_at(key.0, seen.at) }
+    } by {
+      if after.standing(key) is some(seen) { still_agrees_at(before, after, key.0, seen.at) }
+    }
+  }
+}
+
+proof fn still_agrees_at(before: State, after: State, garage: Str, at: Moment) {
+  require before.agrees_at(garage, at), after.garages.row(garage) == before.garages.row(garage)
+  require every key: (Text, Text) {
+    if key.0 == garage and after.standing(key)?.at == at {
+      before.standing(key) == after.standing(key)
+    }
+  }
+
+  claim after.agrees_at(garage, at)
+}
+
+// A new count only has to agree with those of its own garage and instant.
+proof fn one_more_agrees(
+  before: State,
+  after: State,
+  layout: Layout,
+  added: (Text, Text),
+  at: Moment,
+  together: [Sighting],
+) {
+  require before.counts_agree(), after.has_layout(added.0, layout), agree_at(layout, together, at)
+  require identical(after.garages, before.garages), after.counts.row(added)?.at == at
+  require every key: (Text, Text) { key == added or after.standing(key) == before.standing(key) }
+  require every key: (Text, Text) {
+    if key.0 == added.0 and after.standing(key) is some(seen) and seen.at == at {
+      together.has(seen)
+    }
+  }
+
+  claim after.counts_agree()
+
+  prove after.agrees_at(added.0, at)
+
+  unfold before.counts_agree()
+  prove every key: (Text, Text) {
+    if after.standing(key) is some(seen) { after.agrees_at(key.0, seen.at) }
+  } by {
+    if after.standing(key) is some(seen) and (key.0 != added.0 or seen.at != at) {
+      still_agrees_at(before, after, key.0, seen.at)
+    }
+  }
+}
+
+// Any of a garage's standing counts agree, in any order.
+pub proof fn any_of_them_agree(state: State, garage: Str, layout: Layout, sightings: [Sighting]) {
+  require state.counts_agree(), state.has_layout(garage, layout)
+  require every seen in sightings {
+    any key: (Text, Text) { key.0 == garage and state.standing(key) == seen }
+  }
+
+  claim every seen in sightings { agree_at(layout, sightings, seen.at) } by {
+    unfold state.counts_agree()
+    prove state.agrees_at(garage, seen.at)
+  }
+}

@@ -26,23 +26,41 @@ data Receipt is Json { added: Int, repeated: Int }
 fn post(counter: Counter, request: Request, garage: Id, batch: Batch) -> Response {
   error.check(batch.readings.size <= max_batch, "a batch has at most {max_batch} readings")
   database.write(request, counter.caller, (state, tx) => {
-    layout = state.layout(garage)
-    spec earlier = state.readings
-    var added = 0
-    for sent in batch.readings {
-      invariant every key: (Text, Moment, Int) {
-        if earlier.row(key) is some(cars) { state.readings.row(key) == cars }
-      }
-
-      window.check_not_in_future(sent.at, tx.now)
-      lane = layout.lanes.find_where(lane => lane.id == sent.lane)
-        else fail error.bad_request("the garage has no such lane", code: "unknown_lane")
-      if record(edit state, (garage, sent.at, lane), sent.cars) { added += 1 }
-    }
-
+    added = record_all(edit state, garage, batch.readings, tx.now)
     state.check_quotas(garage)
     http.json_of(200, Receipt { added, repeated: batch.readings.size - added })
   })
+}
+
+// Returns how many of the readings are new.
+fn record_all(edit state: State, garage: Str, batch: [Sent], now: Moment) -> Int {
+  claim if succeeds {
+    every sent in batch { is_stored(state, garage, sent) }
+  }
+
+  layout = state.layout(garage)
+  var added = 0
+  for done, sent in batch {
+    invariant every key: (Text, Moment, Int) {
+      if (old state.readings).row(key) is some(cars) { state.readings.row(key) == cars }
+    }
+
+    invariant every index in 0..done { is_stored(state, garage, batch[index]) }
+
+    window.check_not_in_future(sent.at, now)
+    lane = layout.lanes.find_where(lane => lane.id == sent.lane)
+      else fail error.bad_request("the garage has no such lane", code: "unknown_lane")
+    if record(edit state, (garage, sent.at, lane), sent.cars) { added += 1 }
+  }
+
+  added
+}
+
+// Whether it's stored with its time and its cars, under the lane of the design that it names.
+spec fn is_stored(state: State, garage: Str, sent: Sent) -> Bool {
+  state.garages.row(garage) is some(design) and any lane in 0..design.lanes.size {
+    design.lanes[lane].id == sent.lane and state.readings.row((garage, sent.at, lane)) == sent.cars
+  }
 }
 
 // Returns whether the reading is new. A lane has one reading for each instant, so a counter can

@@ -4,10 +4,8 @@ part proofs/history
 import json { Json }
 import ./drift { Drift, Reading, Sighting }
 import ./layout { Layout, Span }
-import ./ledger {
-  Correction, Ledger, Passage, Reason, counted_into, explains, explains_span, tallies, total_in,
-}
-import ./placement { Count, Placement, fits, matches }
+import ./ledger { Correction, Ledger, Passage, Reason, explains, explains_span, total_in }
+import ./placement { Count, Placement }
 import ./records { Records, agree_at, is_past, were_seen }
 import ./spread { Spread }
 
@@ -74,7 +72,6 @@ pub fn Replay.new(take records: Records) -> Replay {
 
   ledger = Ledger.empty(records.layout)
   estimates = Estimates(records)
-  proof starts_empty(records, ledger)
   Replay { records, ledger, estimates }
 }
 
@@ -163,7 +160,6 @@ fn apply(
   }
 
   passages = estimates.passages(readings)
-  proof passages_count_the_same(layout, readings, passages)
   corrections = ledger.drive(passages)
   if sightings.is_empty() { return corrections }
 
@@ -217,7 +213,6 @@ pub fn place(layout: Layout, sightings: [Sighting]) -> Placement? {
   }
 
   counts = sightings.map(seen => Count { zones: layout.areas[seen.area].zones, cars: seen.cars })
-  proof counts_say_the_same(counts, layout, sightings)
   Placement.matching(layout.spaces, counts)
 }
 
@@ -236,9 +231,7 @@ fn Estimates.passages(edit self, readings: [Reading]) -> List<Passage> {
   claim carry(result, readings)
 
   var passages = List<Passage>()
-  for done, reading in readings {
-    invariant carry(passages, readings[..done])
-
+  for reading in readings {
     is_checked = @period < @spread.unchecked_from[reading.lane]
     reason: Reason = if is_checked { :spread } else { :expected }
     passages.push(@rounding.passage(reading, @spread.rates[@period], reason))

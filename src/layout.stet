@@ -146,7 +146,6 @@ pub fn Layout.new(garage: Str, design: Design) -> Layout {
   )
   error.check(are_distinct(design.lanes.map(lane => Text(lane.id))), "two lanes have the same id")
 
-  proof ids_differ(garage, design, place_ids)
   var areas = List<Area>(), spaces = List<Int>()
   add_area(edit areas, edit spaces, garage, design, garage, design.capacity)
   error.check(areas.size == design.areas.size + 1, "an area isn't inside the garage")

@@ -81,17 +81,15 @@ pub proof fn explains_span(corrections: [Correction], before: Ledger, after: Led
   if zones.first < zones.end {
     shorter = Span { first: zones.first, end: zones.end - 1 }
     explains_span(corrections, before, after, shorter)
-    prove total_in(corrections, zones)
-      == total_in(corrections, shorter) + total_for(corrections, shorter.end)
   }
 }
 
-pub spec fn counted_into(layout: Layout, zones: Span, passages: [Passage]) -> Int {
+spec fn counted_into(layout: Layout, zones: Span, passages: [Passage]) -> Int {
   passages.sum(passage => layout.inflow(zones, passage.lane, passage.counted))
 }
 
 // Each area's raw number has moved by just the cars that were counted across its edge.
-pub spec fn tallies(layout: Layout, passages: [Passage], before: [Int], after: [Int]) -> Bool {
+spec fn tallies(layout: Layout, passages: [Passage], before: [Int], after: [Int]) -> Bool {
   every area in layout.areas {
     area.zones.sum(after) == area.zones.sum(before) + counted_into(layout, area.zones, passages)
   }

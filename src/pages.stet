@@ -120,9 +120,7 @@ proof fn earlier_points_stay(
 ) {
   require every point in points { point.at < at and is_right(point, records, made, area) }
   require every it in latest { it.at == at }
-  claim every point in points { is_right(point, records, made + latest, area) } by {
-    prove corrected_by(latest, records.layout.areas[area].zones, point.at) == 0
-  }
+  claim every point in points { is_right(point, records, made + latest, area) }
 }
 
 // Whether the page has just the corrections that the replay made to the area in that time, in

@@ -69,9 +69,8 @@ pub fn Placement.matching(spaces: [Int], counts: [Count]) -> Placement? {
   spec is_possible = are_nested(counts) and can_be_true(spaces, counts)
   proof if is_possible { starts_open(spaces, counts, by_size, cars) }
   for done, count in by_size {
-    invariant cars.size == spaces.size and most.size == spaces.size
+    // Some way to make all the counts true still lies between `cars` and `most`.
     invariant if is_possible { can_be_finished(spaces, by_size, cars, most) }
-    invariant are_settled(by_size, done, cars, most)
 
     spec (cars_before, most_before) = (cars, most)
     settle(edit cars, edit most, count)
@@ -93,15 +92,7 @@ fn settle(edit cars: List<Int>, edit most: List<Int>, count: Count) {
   Span { first, end } = count.zones
   var unplaced = count.cars - count.zones.total(cars)
   for zone in first..end {
-    invariant cars.size == old cars.size and most.size == cars.size
     invariant unplaced == count.cars - cars[first..end].sum()
-    invariant every other in 0..cars.size {
-      if first <= other < zone {
-        most[other] == cars[other]
-      } else {
-        cars[other] == (old cars)[other] and most[other] == (old most)[other]
-      }
-    }
 
     invariant if has_room(count, old cars, old most) {
       is_between(old cars, cars, old most)

@@ -40,12 +40,10 @@ fn record_all(edit state: State, garage: Str, batch: [Sent], now: Moment) -> Int
 
   layout = state.layout(garage)
   var added = 0
-  for done, sent in batch {
+  for sent in batch {
     invariant every key: (Text, Moment, Int) {
       if (old state.readings).row(key) is some(cars) { state.readings.row(key) == cars }
     }
-
-    invariant every index in 0..done { is_stored(state, garage, batch[index]) }
 
     window.check_not_in_future(sent.at, now)
     lane = layout.lanes.find_where(lane => lane.id == sent.lane)

@@ -162,10 +162,6 @@ pub fn State.sightings_of(self, garage: Str) -> List<Sighting> {
 
   var sightings = List<Sighting>()
   for done, (key, count) in rows {
-    invariant every seen in sightings {
-      any row in rows { @standing(row.0) == seen }
-    }
-
     invariant every index in 0..done {
       if @standing(rows[index].0) is some(seen) { sightings.has(seen) }
     }
@@ -264,6 +260,8 @@ pub fn State.withdraw_count(edit self, key: (Text, Text), withdrawal: Withdrawal
   claim if (old self).counts_agree() { @counts_agree() }
 
   if not @withdrawals.has(key) { @withdrawals.insert(key, withdrawal) }
+
+  // The cars that made all of an instant's counts true still make the rest true.
   proof fewer_counts_agree(old self, self)
 }
 

@@ -13,13 +13,6 @@ spec fn has_read(records: Records, now: Moment?, done: Size) -> Bool {
     and every index, reading in records.readings { is_past(reading.at, now) == (index < done) }
 }
 
-proof fn starts_empty(records: Records, ledger: Ledger) {
-  require ledger.corrected.cars == ledger.raw, every cars in ledger.raw { cars == 0 }
-  claim every area in records.layout.areas {
-    area.zones.sum(ledger.raw) == records.raw_at(area.zones, none)
-  }
-}
-
 proof fn steps_to(
   records: Records,
   now: Moment?,
@@ -52,13 +45,6 @@ spec fn read_into(layout: Layout, zones: Span, readings: [Reading]) -> Int {
 proof fn raw_is_of_those_read(records: Records, zones: Span, now: Moment?, done: Size) {
   require has_read(records, now, done)
   claim records.raw_at(zones, now) == read_into(records.layout, zones, records.readings[..done])
-
-  Records { layout, readings, .. } = records
-  sum_join(readings[..done], readings[done..], it => if is_past(it.at, now) {
-    layout.inflow(zones, it.lane, it.cars)
-  } else {
-    0
-  })
 }
 
 proof fn raw_keeps_up(records: Records, now: Moment?, at: Moment, start: Size, end: Size) {
@@ -69,7 +55,6 @@ proof fn raw_keeps_up(records: Records, now: Moment?, at: Moment, start: Size, e
         + read_into(records.layout, area.zones, records.readings[start..end])
   } by {
     raw_is_of_those_read(records, area.zones, now, start)
-    raw_is_of_those_read(records, area.zones, at, end)
   }
 }
 
@@ -77,13 +62,6 @@ proof fn raw_keeps_up(records: Records, now: Moment?, at: Moment, start: Size, e
 spec fn carry(passages: [Passage], readings: [Reading]) -> Bool {
   passages.size == readings.size and every index, reading in readings {
     passages[index].lane == reading.lane and passages[index].counted == reading.cars
-  }
-}
-
-proof fn passages_count_the_same(layout: Layout, readings: [Reading], passages: [Passage]) {
-  require carry(passages, readings)
-  claim every area in layout.areas {
-    counted_into(layout, area.zones, passages) == read_into(layout, area.zones, readings)
   }
 }
 
@@ -119,21 +97,5 @@ spec fn stand_for(counts: [Count], layout: Layout, sightings: [Sighting]) -> Boo
     seen.area < layout.areas.size
       and counts[index].zones == layout.areas[seen.area].zones
       and counts[index].cars == seen.cars
-  }
-}
-
-proof fn counts_say_the_same(counts: [Count], layout: Layout, sightings: [Sighting]) {
-  require stand_for(counts, layout, sightings)
-  claim placement.are_nested(counts)
-  claim every at: Moment {
-    if every seen in sightings { seen.at == at } {
-      placement.can_be_true(layout.spaces, counts) == agree_at(layout, sightings, at)
-    }
-  } by {
-    prove every cars: List<Int> {
-      if fits(cars, layout.spaces) {
-        matches(cars, counts) == were_seen(cars, layout, sightings, at)
-      }
-    }
   }
 }

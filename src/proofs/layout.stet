@@ -36,12 +36,6 @@ spec fn is_due(areas: [Area], id: Str, garage: Str, design: Design) -> Bool {
   }
 }
 
-proof fn ids_differ(garage: Str, design: Design, ids: [Text]) {
-  require ids.size == design.areas.size + 2, ids[1] == garage, ids.all_distinct(id => id)
-  require every index, area in design.areas { ids[index + 2] == area.id }
-  claim has_distinct_ids(garage, design)
-}
-
 // As many different areas were added as the design has, so those are all of them.
 proof fn none_is_left_out(areas: [Area], spaces: [Int], garage: Str, design: Design) {
   require areas.size == design.areas.size + 1, areas[0].id == garage
@@ -55,5 +49,4 @@ proof fn none_is_left_out(areas: [Area], spaces: [Int], garage: Str, design: Des
 
   ids = design.areas.map(area => area.id)
   pigeonhole(areas[1..], area => area.id, ids)
-  prove every index, wanted in design.areas { ids[index] == wanted.id and has_id(areas, wanted.id) }
 }

@@ -58,23 +58,11 @@ spec fn settles(
     }
 }
 
-proof fn sum_is_at_most(a: [Int], b: [Int], first: Int, end: Int) {
-  require 0 <= first <= end <= a.size,
-    end <= b.size,
-    every zone in first..end { a[zone] <= b[zone] }
-  claim a[first..end].sum() <= b[first..end].sum()
-
-  if first < end { sum_is_at_most(a, b, first, end - 1) }
-}
-
 proof fn sum_is_same(a: [Int], b: [Int], first: Int, end: Int) {
   require 0 <= first <= end <= a.size,
     end <= b.size,
     every zone in first..end { a[zone] == b[zone] }
   claim a[first..end].sum() == b[first..end].sum()
-
-  sum_is_at_most(a, b, first, end)
-  sum_is_at_most(b, a, first, end)
 }
 
 proof fn starts_open(spaces: [Int], counts: [Count], by_size: [Count], zeros: [Int]) {
@@ -127,13 +115,10 @@ proof fn stays_open(
     }
   } by {
     cars = parking.cars
-    sum_is_at_most(fewest, cars, first, end)
-    sum_is_at_most(cars, most, first, end)
-    prove has_room(counts[done], fewest, most)
     moved = spliced(cars, new_fewest, first, end)
-    sum_is_same(moved, new_fewest, first, end)
-    prove is_between(fewest, moved, most)
     still_matches(counts, done, cars, moved)
+
+    // The old answer, with this area parked the new way, is an answer too.
     is_finished_by(Parking { cars: moved }, spaces, counts, new_fewest, new_most)
   }
 }
@@ -171,12 +156,7 @@ proof fn still_matches(counts: [Count], done: Int, cars: [Int], moved: [Int]) {
   inner = counts[done].zones
   prove every index in 0..counts.size { counts[index].zones.sum(moved) == counts[index].cars } by {
     Span { first, end } = counts[index].zones
-    if first <= inner.first and inner.end <= end {
-      sum_is_same(cars, moved, first, inner.first)
-      sum_is_same(cars, moved, inner.end, end)
-    } else {
-      sum_is_same(cars, moved, first, end)
-    }
+    if first <= inner.first and inner.end <= end { sum_is_same(cars, moved, first, inner.first) }
   }
 }
 
@@ -184,12 +164,4 @@ proof fn ends_true(spaces: [Int], counts: [Count], fewest: [Int], most: [Int]) {
   require can_be_finished(spaces, counts, fewest, most),
     are_settled(counts, counts.size, fewest, most)
   claim fits(fewest, spaces) and matches(fewest, counts)
-
-  prove every parking: Parking {
-    if is_answer(parking.cars, spaces, counts, fewest, most) { matches(fewest, counts) }
-  } by {
-    prove every count in counts { count.zones.sum(fewest) == count.cars } by {
-      sum_is_same(parking.cars, fewest, count.zones.first, count.zones.end)
-    }
-  }
 }

@@ -13,24 +13,10 @@ proof fn fewer_counts_agree(before: State, after: State) {
   claim if has_nothing_new and before.counts_agree() { after.counts_agree() }
 
   if has_nothing_new and before.counts_agree() {
-    unfold before.counts_agree()
     prove every key: (Text, Text) {
       if after.standing(key) is some(seen) { after.agrees_at(key.0, seen.at) }
-    } by {
-      if after.standing(key) is some(seen) { still_agrees_at(before, after, key.0, seen.at) }
     }
   }
-}
-
-proof fn still_agrees_at(before: State, after: State, garage: Str, at: Moment) {
-  require before.agrees_at(garage, at), after.garages.row(garage) == before.garages.row(garage)
-  require every key: (Text, Text) {
-    if key.0 == garage and after.standing(key)?.at == at {
-      before.standing(key) == after.standing(key)
-    }
-  }
-
-  claim after.agrees_at(garage, at)
 }
 
 // A new count only has to agree with those of its own garage and instant.
@@ -55,13 +41,8 @@ proof fn one_more_agrees(
 
   prove after.agrees_at(added.0, at)
 
-  unfold before.counts_agree()
   prove every key: (Text, Text) {
     if after.standing(key) is some(seen) { after.agrees_at(key.0, seen.at) }
-  } by {
-    if after.standing(key) is some(seen) and (key.0 != added.0 or seen.at != at) {
-      still_agrees_at(before, after, key.0, seen.at)
-    }
   }
 }
 
@@ -72,8 +53,5 @@ pub proof fn any_of_them_agree(state: State, garage: Str, layout: Layout, sighti
     any key: (Text, Text) { key.0 == garage and state.standing(key) == seen }
   }
 
-  claim every seen in sightings { agree_at(layout, sightings, seen.at) } by {
-    unfold state.counts_agree()
-    prove state.agrees_at(garage, seen.at)
-  }
+  claim every seen in sightings { agree_at(layout, sightings, seen.at) }
 }

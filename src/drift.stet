@@ -7,7 +7,7 @@ pub data Reading { at: Moment, lane: Size, cars: Int }
 pub data Sighting { at: Moment, area: Size, cars: Int }
 
 // The hand counts of one instant. They see the cars of any readings at that same instant.
-pub data Census { at: Moment, sightings: List<Sighting> }
+data Census { at: Moment, sightings: List<Sighting> }
 
 // The time from one hand count of an area to its next, which is the periods `first` to `last`. An
 // area's first stretch starts from an empty garage. The discrepancy is how many more cars the
@@ -18,7 +18,6 @@ pub fn Stretch.is_first(self) -> Bool { @first == 0 }
 
 // Censuses cut time into *periods*. Period n ends with census n, and the last period is still open.
 pub data Drift {
-  censuses: List<Census>,
   traffic: List<List<Int>>,  // by period and lane
   stretches: List<Stretch>,  // in the order that they end
 }
@@ -38,7 +37,7 @@ pub fn Drift.new(layout: Layout, readings: [Reading], sightings: [Sighting]) -> 
   }
 
   stretches = find_stretches(layout, censuses, traffic)
-  Drift { censuses, traffic, stretches }
+  Drift { traffic, stretches }
 }
 
 fn find_stretches(layout: Layout, censuses: [Census], traffic: [List<Int>]) -> List<Stretch> {

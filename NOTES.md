@@ -16,6 +16,8 @@ SPEC.md is a short brief. These were decided without the owner.
 4. Every correction is listed: the raw count plus the corrections so far is the corrected count.
 5. A reading or a hand count that was accepted is never changed or lost.
 6. A reading that's sent twice is counted once.
+7. The raw count moves by just the cars that were counted.
+8. The standing hand counts of one instant can all be true together.
 
 ## Other rules
 - A lane has one reading for each instant. The same one again is ignored, and a different one gets

@@ -75,20 +75,43 @@ Only what was posted is stored. The office's reads work the history out afresh, 
 but wait for that same work once an hour, and after a hand count or a very late reading.
 
 ## What's proved, and what's tested
-Proved, for each step of the ledger (src/ledger.stet), whatever estimates it's given:
-- No area holds fewer than zero cars, or more than the spaces in it.
-- Once an instant's hand counts are applied, every one of them matches exactly.
-- Readings from lanes between areas, and their corrections, leave the garage's total unchanged.
-- The gap between corrected and raw occupancy moves by exactly the corrections that the step reports.
+Proved of every page of the history and the corrections (src/office.stet, src/pages.stet), for any
+garage and any stored rows, however good or bad the estimates are:
+- The history has one point for each instant with a reading or a standing hand count, in order.
+- A point's raw count is the cars counted into the area so far, less those counted out. Each stored
+  reading is in it once, from its own instant on.
+- Its corrected count equals each standing hand count of that area and instant. No count is applied
+  at another instant, and a withdrawn one isn't applied at all.
+- It's between zero and the capacity that the office sent.
+- If all that happened at an instant is that cars moved between areas, the garage's total is what it
+  was before. That leaves out an instant that also has a gate's reading or a hand count.
+- The raw count plus the corrections so far is the corrected count, and the list of corrections has
+  just those, each with its time, area and cars. Each request replays the same rows afresh. That the
+  pages of separate requests fit together is only tested.
 
-It's also proved that no route changes or removes a stored reading, hand count or withdrawal, and
-that storing a reading again doesn't add it twice.
+Proved of what those rest on:
+- An accepted design's layout has just its areas, with their capacities and nesting, and each lane
+  runs between the two places that the design names, in that direction (src/layout.stet).
+- Each reading of an accepted batch is stored as it was sent, and storing it again doesn't add it
+  twice (src/readings.stet).
+- No route changes or removes a stored reading, hand count or withdrawal, or changes the design of a
+  garage that has data (src/state.stet).
+- A count is refused as a contradiction exactly when no way of parking makes it and the other
+  standing counts of its instant true. So, in a store that only these routes have written, the counts
+  can always be placed, whatever their order and whichever are withdrawn, and no read panics at them.
+- Drivers' free spaces are between zero and the area's capacity, whatever the cache holds.
 
-Checked on every call: the hand counts of one instant can all be true together, and a garage with
-data keeps its layout.
+The proofs take the store's word for its rows, and stop before a reply is written as JSON. They're
+about the calls that return, so they don't rule out other panics, or running out of time or memory.
 
-Only tested: that the ledger is given the right spaces, readings and counts, and its numbers reach
-the replies; the raw sums; the spreading and the suspect lanes, against a simulated campus whose true
-occupancy is known; peaks and hours full; that drivers' cached numbers equal the office's; who may
-call each route; and that acknowledged readings survive crashes. slow/full_garage.sh tries a garage
-at its limits, and takes three minutes.
+Checked on every write: the quotas of garages, readings and hand counts.
+
+Only tested:
+- On drawn garages of any shape: that a possible design is accepted; that a count is stored for the
+  area and time that it names; paging; peaks and hours full; that drivers' cached numbers equal the
+  office's; and that the order of one instant's counts doesn't change the history.
+- Against a simulated campus whose true occupancy is known: the spreading and the suspect lanes.
+- By examples and simulation: a correction's reason and lane; the lists of readings and counts; who
+  may call each route; and that acknowledged readings survive crashes.
+
+slow/full_garage.sh tries a garage at its limits, and takes three minutes.

@@ -102,8 +102,17 @@ pub fn points(edit replay: Replay, area: Size, period: Window, limit: PageSize) 
     if period.ends_by(at) { break }
     if items.size >= limit { return Page { items, next: at } }
 
-    raw = replay.ledger.raw_in(area)
-    items.push(Point { at, raw, corrected: replay.ledger.corrected_in(area) })
+    corrected = replay.ledger.corrected_in(area)
+
+    // The garage is the area that has every zone.
+    prove if area == 0 { corrected == replay.ledger.corrected.cars.sum() }
+
+    // The previous point is that of the previous instant.
+    prove if area == 0 and records.has_only_moves_at(at) and items.last() is some(last) {
+      corrected == last.corrected
+    }
+
+    items.push(Point { at, raw: replay.ledger.raw_in(area), corrected })
   }
 
   Page { items, next: none }

@@ -57,6 +57,13 @@ test "an opening count of the garage agrees with a count of one level just after
   expect history.map(step => step.corrected[..3] + []) == [[80, 55, 25], [80, 55, 25]]
 }
 
+test "after an opening count of an empty garage, a level's discrepancy is spread over its ramp" {
+  // The ramp missed 10 cars. None of them can have been on the upper level from the start.
+  history = steps(deck(), [(1, 0, 50), (2, 2, 10)], [(0, 0, 0), (3, 2, 20)])
+  expect totals(history) == [0, 50, 50, 50]
+  expect history.map(step => step.corrected[2]) == [0, 0, 20, 20]
+}
+
 test "levels that are counted one after another repair the garage's total" {
   // The gate missed 8 cars, and the ramp 4 of those that went up.
   readings: List<(Int, Size, Int)> = [(1, 0, 52), (2, 2, 16)]

@@ -1,3 +1,4 @@
+import random
 import ./campus { Campus, east_exit, tower, up_to_3 }
 import ./drawn { Day }
 import ./samples { deck, lot }
@@ -217,4 +218,38 @@ test "where the traffic can't explain two counts of one instant, the inner area'
   var counts: List<(Int, Size, Int)> = [(10, 0, 50), (10, 1, 30)]
   if each(false, true) { counts.reverse() }
   expect totals(steps(deck(), [(1, 0, 50)], counts)) == [30, 50]
+}
+
+test "whatever a garage opened with, a later discrepancy is all spread over the traffic" (
+  seed: u64,
+) {
+  var rng = random.new(seed), readings = List<Reading>(), sightings = List<Sighting>()
+  plan = drawn.design(edit rng)
+  layout = Layout(drawn.garage, plan)
+  parked = layout.spaces.map(spaces => spaces * rng.below(3) / 2)
+  surely_counted = rng.below(layout.areas.size)
+  for area, counted in layout.areas {
+    if area == surely_counted or rng.below(3) == 0 {
+      sightings.push(Sighting { at: minute(0), area, cars: counted.zones.total(parked) })
+    }
+  }
+
+  for lane in 0..plan.lanes.size {
+    readings.push(Reading { at: minute(1), lane, cars: 1 + rng.below(3) })
+  }
+
+  for area, counted in layout.areas {
+    edge = readings.count(it => drawn.effect(plan, it.lane, counted.id) != 0)
+    if edge == 0 { continue }
+
+    later = Sighting { at: minute(2), area, cars: rng.below(layout.capacity(area) + 1) }
+    history = steps_of(layout, readings, sightings + [later])
+    spread_cars = history[1].corrections
+      .filter(made => made.reason is :spread and counted.zones.has(made.zone))
+      .sum(made => made.cars)
+
+    // Rounding may leave half a car for each lane.
+    left = later.cars - (history[0].corrected[area] + history[1].raw[area] + spread_cars)
+    expect 2 * left.abs() <= edge
+  }
 }

@@ -6,6 +6,7 @@
 import ./drift { Drift, Stretch, volume }
 import ./lanes
 import ./layout { Layout }
+import ./placement { Count, Placement }
 
 // Counts that no traffic could reconcile never agree, so there has to be a last pass.
 const max_passes = 300
@@ -30,31 +31,17 @@ pub data Spread {
 data Task {
   stretch: Stretch,
   crossings: List<(Size, F64)>,  // each lane across the area's edge, with 1 for in or -1 for out
-  shares_opening: Bool,
+  moves_opening: Bool,
   weight: Int,
 }
 
 pub fn Spread.new(layout: Layout, drift: Drift) -> Spread {
-  var spread = Spread {
-    rates: List.filled(drift.traffic.size, List.filled(layout.lanes.size, 0.0)),
-    opening: List.filled(layout.spaces.size, 0.0),
-    unchecked_from: List.filled(layout.lanes.size, Size(0)),
-  }
+  opening = opening_of(layout, drift)
+  var spread = Spread.blank(layout, drift)
+  if opening is some(placed) { spread.opening = placed.cars.map(cars => F64(cars)) }
 
-  tasks =
-    drift.stretches.map(stretch => task_for(layout, drift, stretch)).filter(task => task.weight > 0)
-  work = tasks.sum(task => (task.stretch.last - task.stretch.first + 1) * task.crossings.size)
-  for _ in 0..min(max_passes, max_work / max(work, 1)) {
-    var worst = 0.0
-    for task in tasks {
-      left = spread.unexplained(layout, drift, task)
-      spread.raise(layout, task, left / F64(task.weight))
-      worst = max(worst, left.abs())
-    }
-
-    if worst < close_enough { break }
-  }
-
+  tasks = tasks_for(layout, drift, drift.stretches, moves_opening: false)
+  spread.settle(layout, drift, tasks)
   for task in tasks {
     for (lane, _) in task.crossings { spread.unchecked_from[lane] = task.stretch.last + 1 }
   }
@@ -67,19 +54,74 @@ pub fn Spread.new(layout: Layout, drift: Drift) -> Spread {
   spread
 }
 
+fn Spread.blank(layout: Layout, drift: Drift) -> Spread {
+  Spread {
+    rates: List.filled(drift.traffic.size, List.filled(layout.lanes.size, 0.0)),
+    opening: List.filled(layout.spaces.size, 0.0),
+    unchecked_from: List.filled(layout.lanes.size, Size(0)),
+  }
+}
+
 // A garage that's counted before any traffic needn't have started empty. Each area's first stretch
 // can then put cars in its zones from the start, with each space weighing as much as a passing car.
-fn task_for(layout: Layout, drift: Drift, stretch: Stretch) -> Task {
-  var crossings = List<(Size, F64)>()
-  for index, lane in layout.lanes {
-    effect = lane.effect_on(layout.areas[stretch.area].zones)
-    if effect != 0 { crossings.push((index, F64(effect))) }
+// That guess may have a zone over capacity or below zero, so this returns the nearest possible one.
+// It's none if traffic came first, or if the first counts disagree, which a replay panics at.
+fn opening_of(layout: Layout, drift: Drift) -> Placement? {
+  if volume(drift.traffic[0]) > 0 { return none }
+
+  firsts = drift.stretches.filter(stretch => stretch.is_first())
+  var guess = Spread.blank(layout, drift)
+  guess.settle(layout, drift, tasks_for(layout, drift, firsts, moves_opening: true))
+
+  // With no traffic before it, a count's discrepancy is all the cars that it saw.
+  counts = firsts
+    .filter(stretch => stretch.last == 0)
+    .map(stretch => Count { zones: layout.areas[stretch.area].zones, cars: stretch.discrepancy })
+  var placed = try Placement.matching(layout.spaces, counts)
+  placed.approach(List.filled_by(layout.spaces.size, zone => {
+    guess.opening[zone].round().to_int_clamped(0, layout.spaces[zone])
+  }))
+
+  placed
+}
+
+// Leaves out the stretches that have nothing to spread over.
+fn tasks_for(
+  layout: Layout,
+  drift: Drift,
+  stretches: [Stretch],
+  moves_opening: Bool,
+) -> List<Task> {
+  var tasks = List<Task>()
+  for stretch in stretches {
+    var crossings = List<(Size, F64)>()
+    for index, lane in layout.lanes {
+      effect = lane.effect_on(layout.areas[stretch.area].zones)
+      if effect != 0 { crossings.push((index, F64(effect))) }
+    }
+
+    spaces = if moves_opening { layout.capacity(stretch.area) } else { 0 }
+    weight = volume(drift.flows_in(layout, stretch)) + spaces
+    if weight > 0 {
+      tasks.push(Task { stretch, crossings, moves_opening, weight })
+    }
   }
 
-  shares_opening = stretch.is_first() and volume(drift.traffic[0]) == 0
-  spaces = if shares_opening { layout.capacity(stretch.area) } else { 0 }
-  weight = volume(drift.flows_in(layout, stretch)) + spaces
-  Task { stretch, crossings, shares_opening, weight }
+  tasks
+}
+
+fn Spread.settle(edit self, layout: Layout, drift: Drift, tasks: [Task]) {
+  work = tasks.sum(task => (task.stretch.last - task.stretch.first + 1) * task.crossings.size)
+  for _ in 0..min(max_passes, max_work / max(work, 1)) {
+    var worst = 0.0
+    for task in tasks {
+      left = @unexplained(layout, drift, task)
+      @raise(layout, task, left / F64(task.weight))
+      worst = max(worst, left.abs())
+    }
+
+    if worst < close_enough { break }
+  }
 }
 
 fn Spread.unexplained(self, layout: Layout, drift: Drift, task: Task) -> F64 {
@@ -90,7 +132,7 @@ fn Spread.unexplained(self, layout: Layout, drift: Drift, task: Task) -> F64 {
     }
   }
 
-  if task.shares_opening {
+  if task.stretch.is_first() {
     zones = layout.areas[task.stretch.area].zones
     for zone in zones.first..zones.end { left -= @opening[zone] }
   }
@@ -104,7 +146,7 @@ fn Spread.raise(edit self, layout: Layout, task: Task, step: F64) {
     for (lane, effect) in task.crossings { @rates[period][lane] += effect * step }
   }
 
-  if task.shares_opening {
+  if task.moves_opening {
     zones = layout.areas[task.stretch.area].zones
     for zone in zones.first..zones.end { @opening[zone] += step * F64(layout.spaces[zone]) }
   }

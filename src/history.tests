@@ -73,6 +73,26 @@ test "levels that are counted one after another repair the garage's total" {
   expect history[2].corrections.is_empty() and history[3].corrections.is_empty()
 }
 
+test "cars that went up a ramp whose counters are dead don't add to the garage's total" {
+  // The upper level is counted alone, or just after or just before another area.
+  counts = each<List<(Int, Size, Int)>>(
+    [(600, 2, 23)],
+    [(600, 0, 50), (605, 2, 23)],
+    [(600, 1, 27), (605, 2, 23)],
+    [(600, 2, 23), (605, 1, 27)],
+  )
+  history = steps(deck(), [(1, 0, 50)], counts)
+  expect totals(history).all(total => total == 50)
+  expect history[history.size - 1].corrected[..3] == [50, 27, 23]
+}
+
+test "cars that came in while the counters were off are only added once" {
+  // The garage's count finds them, and the lower level's next count sees the same 20.
+  counts: List<(Int, Size, Int)> = [(0, 0, 0), (0, 1, 0), (360, 0, 20), (1_080, 1, 40)]
+  history = steps(deck(), [(480, 0, 30), (1_020, 1, 10)], counts)
+  expect totals(history) == [0, 20, 50, 40, 40]
+}
+
 // Three weeks in which an exit and a ramp each miss a tenth of their cars.
 fn drifting_campus(seed: Int, counted: [Size]) -> Campus {
   campus.run(u64(seed), 21, counted, (_, lane) => {

@@ -1,6 +1,7 @@
 import random
 import ./campus { Campus, east_exit, tower, up_to_3 }
 import ./drawn { Day }
+import ./layout { Area, Design }
 import ./samples { deck, lot }
 
 fn minute(n: Int) -> Moment { Moment.from_seconds(60 * n) }
@@ -271,5 +272,48 @@ test "whatever a garage opened with, a later discrepancy is all spread over the 
     // Rounding may leave half a car for each lane.
     left = later.cars - (history[0].corrected[area] + history[1].raw[area] + spread_cars)
     expect 2 * left.abs() <= edge
+  }
+}
+
+// Gives each area 1,000 more spaces of its own, so that a little traffic never fills or empties it.
+fn roomy(plan: Design) -> Design {
+  var larger = Design { ..plan, capacity: plan.capacity + 1_000 * (plan.areas.size + 1) }
+  for edit area in larger.areas {
+    area.capacity += 1_000 * plan.areas.count(inner => drawn.is_within(plan, inner.id, area.id))
+  }
+
+  larger
+}
+
+test "cars that no counter saw are taken to have used the lanes, and are added once" (seed: u64) {
+  var rng = random.new(seed)
+  plan = roomy(drawn.design(edit rng))
+  layout = Layout(drawn.garage, plan)
+  lanes = plan.lanes.size
+
+  // Every counter is off at minute 1, and counts every car at minute 3.
+  unseen = List.filled_by(lanes, lane => Reading { at: minute(1), lane, cars: rng.below(20) })
+  seen = List.filled_by(lanes, lane => Reading { at: minute(3), lane, cars: 1 + rng.below(20) })
+  counts_at = List.filled_by(5, at => List.filled_by(layout.areas.size, area => {
+    Area { id, zones } = layout.areas[area]
+    cars = 500 * (zones.end - zones.first) + drawn.raw_at(plan, unseen + seen, id, minute(at))
+    Sighting { at: minute(at), area, cars }
+  }))
+
+  for first in counts_at[2] {
+    second = counts_at[4][rng.below(layout.areas.size)]
+    history = steps_of(layout, seen, counts_at[0] + [first, second])
+
+    // If no gate leads to the area, its cars came from elsewhere in the garage.
+    has_gate = seen.any(it => {
+      drawn.effect(plan, it.lane, layout.areas[first.area].id) != 0
+        and drawn.effect(plan, it.lane, drawn.garage) != 0
+    })
+
+    if not has_gate { expect history[1].corrected[0] == history[0].corrected[0] }
+
+    // The second count has traffic to be spread over, so only rounding is left for it.
+    left = history[3].corrected[second.area] - history[2].corrected[second.area]
+    expect 2 * left.abs() <= lanes
   }
 }

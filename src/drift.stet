@@ -19,6 +19,7 @@ pub fn Stretch.is_first(self) -> Bool { @first == 0 }
 // Censuses cut time into *periods*. Period n ends with census n, and the last period is still open.
 pub data Drift {
   traffic: List<List<Int>>,  // by period and lane
+  lengths: List<Duration>,   // by period, apart from the open one
   stretches: List<Stretch>,  // in the order that they end
 }
 
@@ -36,8 +37,13 @@ pub fn Drift.new(layout: Layout, readings: [Reading], sightings: [Sighting]) -> 
     traffic[period][reading.lane] += reading.cars
   }
 
-  stretches = find_stretches(layout, censuses, traffic)
-  Drift { traffic, stretches }
+  lengths = List.filled_by(censuses.size, index => {
+    end = censuses[index].at
+    start = if index > 0 { censuses[index - 1].at } else { min(readings.first()?.at else end, end) }
+    end - start
+  })
+
+  Drift { traffic, lengths, stretches: find_stretches(layout, censuses, traffic) }
 }
 
 fn find_stretches(layout: Layout, censuses: [Census], traffic: [List<Int>]) -> List<Stretch> {

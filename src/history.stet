@@ -164,7 +164,8 @@ fn apply(
   if sightings.is_empty() { return corrections }
 
   counted = place(ledger.layout, sightings) else counts_disagree()
-  corrections + ledger.recount(counted, estimates.end_period())
+  unseen = estimates.end_period(ledger.layout)
+  corrections + ledger.recount(counted, unseen)
 }
 
 // Goes through all the records.
@@ -240,11 +241,19 @@ fn Estimates.passages(edit self, readings: [Reading]) -> List<Passage> {
   passages
 }
 
-// Returns the cars in each zone that no lane could have counted.
-fn Estimates.end_period(edit self) -> List<Int> {
-  is_first = @period == 0
+// Returns what each zone gained in the period that no reading can carry: the cars that were there
+// from the start, and those that went through lanes that counted nothing.
+fn Estimates.end_period(edit self, layout: Layout) -> List<Int> {
+  var unseen = @spread.opening.map(cars => if @period == 0 { nearest(cars) } else { 0 })
+  for index, lane in layout.lanes {
+    assumed = @spread.assumed[@period][index]
+    cars = @rounding.whole_cars(index, assumed * @spread.rates[@period][index])
+    if lane.from is some(zone) { unseen[zone] -= cars }
+    if lane.to is some(zone) { unseen[zone] += cars }
+  }
+
   @period += 1
-  @spread.opening.map(cars => if is_first { nearest(cars) } else { 0 })
+  unseen
 }
 
 fn nearest(cars: F64) -> Int {
@@ -275,9 +284,14 @@ fn Rounding.new(layout: Layout) -> Rounding {
 }
 
 fn Rounding.passage(edit self, reading: Reading, rates: [F64], reason: Reason) -> Passage {
-  (leader, direction) = @leaders[reading.lane]
-  due = @remainders[leader] + F64(direction * reading.cars) * rates[reading.lane]
+  extra = @whole_cars(reading.lane, F64(reading.cars) * rates[reading.lane])
+  Passage { lane: reading.lane, counted: reading.cars, extra, reason }
+}
+
+fn Rounding.whole_cars(edit self, lane: Size, cars: F64) -> Int {
+  (leader, direction) = @leaders[lane]
+  due = @remainders[leader] + F64(direction) * cars
   whole = nearest(due)
   @remainders[leader] = due - F64(whole)
-  Passage { lane: reading.lane, counted: reading.cars, extra: direction * whole, reason }
+  direction * whole
 }

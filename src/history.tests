@@ -304,16 +304,20 @@ test "cars that no counter saw are taken to have used the lanes, and are added o
     second = counts_at[4][rng.below(layout.areas.size)]
     history = steps_of(layout, seen, counts_at[0] + [first, second])
 
-    // If no gate leads to the area, its cars came from elsewhere in the garage.
-    has_gate = seen.any(it => {
-      drawn.effect(plan, it.lane, layout.areas[first.area].id) != 0
-        and drawn.effect(plan, it.lane, drawn.garage) != 0
-    })
+    // If no gate leads to the area, its cars came from elsewhere in the garage. Rounding may leave
+    // half a car for each way across its edge, which is nothing if there's only one.
+    ways = Set.of(
+      seen
+        .filter(it => drawn.effect(plan, it.lane, layout.areas[first.area].id) != 0)
+        .map(it => [plan.lanes[it.lane].from, plan.lanes[it.lane].to].sorted())
+    )
+    if not ways.any(ends => ends.has("outside")) {
+      expect 2 * (history[1].corrected[0] - history[0].corrected[0]).abs() <= ways.size
+    }
 
-    if not has_gate { expect history[1].corrected[0] == history[0].corrected[0] }
-
-    // The second count has traffic to be spread over, so only rounding is left for it.
+    // The second count has traffic to be spread over, so only rounding is left for it. That's half
+    // a car for each lane at each of the two counts.
     left = history[3].corrected[second.area] - history[2].corrected[second.area]
-    expect 2 * left.abs() <= lanes
+    expect left.abs() <= lanes
   }
 }

@@ -166,8 +166,8 @@ fn differences(before: [Int], after: [Int], reason: Reason) -> List<Correction> 
   corrections
 }
 
-// Applies the hand counts of one instant. `unseen` is an estimate of the cars in each zone that no
-// lane could have counted. It decides where the cars go that the counts don't place.
+// Applies the hand counts of one instant. `unseen` is an estimate of what each zone gained that no
+// lane counted. It decides where the cars go that the counts don't place.
 pub fn Ledger.recount(edit self, take counted: Placement, unseen: [Int]) -> List<Correction> {
   require counted.spaces == @layout.spaces and unseen.size == @raw.size
   claim matches(@corrected.cars, old counted.counts)

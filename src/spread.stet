@@ -20,6 +20,10 @@ pub data Spread {
   // By period and lane: the cars to add for each one that was counted. It may be negative.
   rates: List<List<F64>>,
 
+  // By period and lane: the traffic that's assumed for a lane that counted nothing. The lane's rate
+  // applies to this too, and gives the cars that went through unseen.
+  assumed: List<List<F64>>,
+
   // By zone: the cars that were there before the counters started.
   opening: List<F64>,
 
@@ -32,7 +36,7 @@ data Task {
   stretch: Stretch,
   crossings: List<(Size, F64)>,  // each lane across the area's edge, with 1 for in or -1 for out
   moves_opening: Bool,
-  weight: Int,
+  weight: F64,
 }
 
 pub fn Spread.new(layout: Layout, drift: Drift) -> Spread {
@@ -40,7 +44,8 @@ pub fn Spread.new(layout: Layout, drift: Drift) -> Spread {
   var spread = Spread.blank(layout, drift)
   if opening is some(placed) { spread.opening = placed.cars.map(cars => F64(cars)) }
 
-  tasks = tasks_for(layout, drift, drift.stretches, moves_opening: false)
+  for stretch in drift.stretches { spread.assume_traffic(layout, drift, stretch) }
+  tasks = spread.tasks_for(layout, drift, drift.stretches, moves_opening: false)
   spread.settle(layout, drift, tasks)
   for task in tasks {
     for (lane, _) in task.crossings { spread.unchecked_from[lane] = task.stretch.last + 1 }
@@ -57,6 +62,7 @@ pub fn Spread.new(layout: Layout, drift: Drift) -> Spread {
 fn Spread.blank(layout: Layout, drift: Drift) -> Spread {
   Spread {
     rates: List.filled(drift.traffic.size, List.filled(layout.lanes.size, 0.0)),
+    assumed: List.filled(drift.traffic.size, List.filled(layout.lanes.size, 0.0)),
     opening: List.filled(layout.spaces.size, 0.0),
     unchecked_from: List.filled(layout.lanes.size, Size(0)),
   }
@@ -71,7 +77,8 @@ fn opening_of(layout: Layout, drift: Drift) -> Placement? {
 
   firsts = drift.stretches.filter(stretch => stretch.is_first())
   var guess = Spread.blank(layout, drift)
-  guess.settle(layout, drift, tasks_for(layout, drift, firsts, moves_opening: true))
+  tasks = guess.tasks_for(layout, drift, firsts, moves_opening: true)
+  guess.settle(layout, drift, tasks)
 
   // With no traffic before it, a count's discrepancy is all the cars that it saw.
   counts = firsts
@@ -85,8 +92,33 @@ fn opening_of(layout: Layout, drift: Drift) -> Placement? {
   placed
 }
 
+// If an area's cars changed while its lanes counted nothing, they still came by those lanes, and
+// its neighbors lost or gained them. So each lane is given a steady trickle to spread that over. At
+// a car a day, it takes next to nothing from the discrepancies of areas that have real traffic.
+fn Spread.assume_traffic(edit self, layout: Layout, drift: Drift, stretch: Stretch) {
+  if @after_opening(layout, stretch) == 0.0 { return }
+  if volume(drift.flows_in(layout, stretch)) > 0 { return }
+
+  for (lane, _) in crossings_of(layout, stretch.area) {
+    for period in stretch.first..=stretch.last {
+      @assumed[period][lane] = max(drift.lengths[period], 1s).float_seconds() / 86_400.0
+    }
+  }
+}
+
+fn crossings_of(layout: Layout, area: Size) -> List<(Size, F64)> {
+  var crossings = List<(Size, F64)>()
+  for index, lane in layout.lanes {
+    effect = lane.effect_on(layout.areas[area].zones)
+    if effect != 0 { crossings.push((index, F64(effect))) }
+  }
+
+  crossings
+}
+
 // Leaves out the stretches that have nothing to spread over.
-fn tasks_for(
+fn Spread.tasks_for(
+  self,
   layout: Layout,
   drift: Drift,
   stretches: [Stretch],
@@ -94,15 +126,13 @@ fn tasks_for(
 ) -> List<Task> {
   var tasks = List<Task>()
   for stretch in stretches {
-    var crossings = List<(Size, F64)>()
-    for index, lane in layout.lanes {
-      effect = lane.effect_on(layout.areas[stretch.area].zones)
-      if effect != 0 { crossings.push((index, F64(effect))) }
+    crossings = crossings_of(layout, stretch.area)
+    var weight = if moves_opening { F64(layout.capacity(stretch.area)) } else { 0.0 }
+    for period in stretch.first..=stretch.last {
+      for (lane, _) in crossings { weight += @traffic(drift, period, lane) }
     }
 
-    spaces = if moves_opening { layout.capacity(stretch.area) } else { 0 }
-    weight = volume(drift.flows_in(layout, stretch)) + spaces
-    if weight > 0 {
+    if weight > 0.0 {
       tasks.push(Task { stretch, crossings, moves_opening, weight })
     }
   }
@@ -116,7 +146,7 @@ fn Spread.settle(edit self, layout: Layout, drift: Drift, tasks: [Task]) {
     var worst = 0.0
     for task in tasks {
       left = @unexplained(layout, drift, task)
-      @raise(layout, task, left / F64(task.weight))
+      @raise(layout, task, left / task.weight)
       worst = max(worst, left.abs())
     }
 
@@ -125,19 +155,29 @@ fn Spread.settle(edit self, layout: Layout, drift: Drift, tasks: [Task]) {
 }
 
 fn Spread.unexplained(self, layout: Layout, drift: Drift, task: Task) -> F64 {
-  var left = F64(task.stretch.discrepancy)
+  var left = @after_opening(layout, task.stretch)
   for period in task.stretch.first..=task.stretch.last {
     for (lane, effect) in task.crossings {
-      left -= effect * @rates[period][lane] * F64(drift.traffic[period][lane])
+      left -= effect * @rates[period][lane] * @traffic(drift, period, lane)
     }
   }
 
-  if task.stretch.is_first() {
-    zones = layout.areas[task.stretch.area].zones
+  left
+}
+
+// The stretch's discrepancy, less any cars that were there from the start.
+fn Spread.after_opening(self, layout: Layout, stretch: Stretch) -> F64 {
+  var left = F64(stretch.discrepancy)
+  if stretch.is_first() {
+    zones = layout.areas[stretch.area].zones
     for zone in zones.first..zones.end { left -= @opening[zone] }
   }
 
   left
+}
+
+fn Spread.traffic(self, drift: Drift, period: Size, lane: Size) -> F64 {
+  F64(drift.traffic[period][lane]) + @assumed[period][lane]
 }
 
 // Adds `step` cars to the area for each unit of the task's weight.

@@ -29,7 +29,7 @@ def call(method, path, body=None, status=200):
     reply = connection.getresponse()
     text = reply.read()
     assert reply.status == status, (path, reply.status, text[:200])
-    return json.loads(text)
+    return text and json.loads(text)
 
 
 def timed(path):
@@ -37,6 +37,18 @@ def timed(path):
     reply = call("GET", path)
     print(f"{time.monotonic() - began:7.3f} s  {path}", flush=True)
     return reply
+
+
+def is_answered_within(patience):
+    """A driver asks for the free spaces, and hangs up after that many seconds."""
+    driver = http.client.HTTPConnection("127.0.0.1", int(os.environ["PORT"]), timeout=patience)
+    try:
+        driver.request("GET", "/garages/big/spaces")
+        return driver.getresponse().status == 200
+    except TimeoutError:
+        return False
+    finally:
+        driver.close()
 
 
 def stamp(step):
@@ -113,7 +125,15 @@ try:
     lanes = timed("/lanes")["lanes"]
     assert [lane["lane"] for lane in lanes if lane["verdict"] == "suspect"] == ["down1"]
     assert len(timed("/readings?limit=10000")["readings"]) == 10_000
-    assert timed("/counts?limit=10000")["counts"]
+    listed = timed("/counts?limit=10000")["counts"]
+
+    # Each withdrawal calls for a new replay. It has to end even if no driver waits that long.
+    call("DELETE", f"/counts/{listed[0]['id']}", status=204)
+    began = time.monotonic()
+    call("GET", "/spaces")
+    patience = (time.monotonic() - began) / 4
+    call("DELETE", f"/counts/{listed[1]['id']}", status=204)
+    assert any(is_answered_within(patience) for _ in range(100)), "no impatient driver is answered"
 
     server.terminate()
     assert server.wait(20) == 0, "the server didn't stop cleanly"

@@ -88,6 +88,9 @@ data Spaces { areas: List<AreaSpaces>, last_reading: Moment? }
 Spaces is Json { writes_null = true }
 
 fn show_spaces(_: Anyone, request: Request, garage: Id) -> Spaces {
+  // A request ends when its driver hangs up, so it never goes through the history itself.
+  claim never uses history.Replay.advance
+
   now = database.read(request, state => present(state, garage))
   bookmark = bookmark_at_cut(request, now.layout, now.past)
   ledger = request.compute(() => history.resume(now.layout, bookmark, now.since_cut))

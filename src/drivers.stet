@@ -1,9 +1,12 @@
 // What anyone may see: the garages, and their likely free spaces.
 import error
 import json { Json }
+import tasks
 import server/cached
 import server/http { Anyone, Request }
+import server/store
 import server/verbs { Verbs }
+import server/work_queue
 import ./drift { Reading }
 import ./history { Bookmark }
 import ./layout { Design, Id, Layout }
@@ -11,12 +14,17 @@ import ./records { Records }
 import ./state { any_of_them_agree, database, State }
 import ./ledger
 
+// More than one, so that a large garage's replay doesn't hold up the drivers of the others.
+const replays_at_once = 4
+
 pub fn add_routes(edit router: http.Router<Text>) {
   router.read("GET /garages", list_garages)
   router.read("GET /garages/:garage", show_design)
   router.with(http.Options { slow: :cut, memory: history.memory_needed }, group => {
     group.read("GET /garages/:garage/spaces", show_spaces)
   })
+
+  router.background(() => tasks.each_index(replays_at_once, _ => work_on_replays()))
 }
 
 data Garages is Json { garages: List<Text> }
@@ -64,23 +72,39 @@ fn present(state: State, garage: Str) -> Present {
   Present { past, layout: state.layout(garage), since_cut, last_reading }
 }
 
-fn bookmark_at_cut(request: Request, layout: Layout, past: Past) -> Bookmark {
+// Replays are made by workers, so that one goes on if its driver hangs up. Otherwise drivers who
+// won't wait for all of it would each start it afresh, and none would be answered.
+pub locked port Replays = work_queue.Queue<(Layout, Past), Bookmark>
+
+// A driver whose bookmark is in this cache doesn't wait for a worker.
+fn bookmark_at_cut(layout: Layout, past: Past) -> Bookmark {
   cached.any_answer("bookmarks", 2h, past, () => {
-    database.read(request, state => {
-      claim before history.counts_disagree {
-        not (state.counts_agree() and state.has_layout(past.garage, layout))
-      }
+    work_queue.call(Replays, (layout, past), key: json.encode(past))
+  })
+}
 
-      // More may have arrived since the cut was chosen.
-      readings = state.readings_of(past.garage, through: past.cut)
-      sightings = state.sightings_of(past.garage).filter(sighting => sighting.at <= past.cut)
-      proof if state.counts_agree() and state.has_layout(past.garage, layout) {
-        any_of_them_agree(state, past.garage, layout, sightings)
-      }
-
-      history.bookmark_after(Records(layout, readings, sightings))
+// This cache keeps a bookmark for the next driver, if the one who asked for it has gone.
+fn work_on_replays() {
+  work_queue.worker(Replays, ((layout, past)) => {
+    cached.any_answer("replays", 2h, past, () => {
+      store.read_state(database.state(), state => replay_to_cut(state, layout, past))
     })
   })
+}
+
+fn replay_to_cut(state: State, layout: Layout, past: Past) -> Bookmark {
+  claim before history.counts_disagree {
+    not (state.counts_agree() and state.has_layout(past.garage, layout))
+  }
+
+  // More may have arrived since the cut was chosen.
+  readings = state.readings_of(past.garage, through: past.cut)
+  sightings = state.sightings_of(past.garage).filter(sighting => sighting.at <= past.cut)
+  proof if state.counts_agree() and state.has_layout(past.garage, layout) {
+    any_of_them_agree(state, past.garage, layout, sightings)
+  }
+
+  history.bookmark_after(Records(layout, readings, sightings))
 }
 
 data AreaSpaces is Json { area: Text, capacity: Int, likely_free: Int }
@@ -92,7 +116,7 @@ fn show_spaces(_: Anyone, request: Request, garage: Id) -> Spaces {
   claim never uses history.Replay.advance
 
   now = database.read(request, state => present(state, garage))
-  bookmark = bookmark_at_cut(request, now.layout, now.past)
+  bookmark = bookmark_at_cut(now.layout, now.past)
   ledger = request.compute(() => history.resume(now.layout, bookmark, now.since_cut))
   Spaces { areas: free_spaces(ledger), last_reading: now.last_reading }
 }

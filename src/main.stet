@@ -9,12 +9,13 @@ import server/config
 import server/http
 import server/saved_state
 import server/saved_state_disk
+import server/work_queue
 import ./counts
 import ./drivers
 import ./garages
 import ./office
 import ./readings
-import ./state { database }
+import ./state { database, max_garages }
 
 fn add_routes(edit router: http.Router<Text>) {
   garages.add_routes(edit router)
@@ -35,7 +36,8 @@ fn main() {
 
   // Check the settings first, since opening the data may upgrade it, and that can't be undone.
   http_config.validate(host)
-  with saved_state.Store = saved_state_disk.open(database) {
+  with saved_state.Store = saved_state_disk.open(database),
+      drivers.Replays = work_queue.new(max_garages) {
     cores.each(config.core_count(port), _ => {
       http.serve(
         host,

@@ -10,7 +10,7 @@ import ./layout { Design, Layout }
 import ./placement { fits }
 import ./records { Records, agree_at, is_true_of }
 
-const max_garages = 1_000
+pub const max_garages = 1_000
 const max_readings = 5_000_000  // for each garage
 const max_counts = 50_000       // for each garage
 

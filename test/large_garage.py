@@ -8,6 +8,7 @@ import http.client
 import json
 import os
 import random
+import select
 import subprocess
 import sys
 import time
@@ -23,9 +24,9 @@ def start():
     return server, http.client.HTTPConnection("127.0.0.1", int(os.environ["PORT"]))
 
 
-def call(method, path, body=None, status=200):
+def call(method, path, body=None, status=200, garage="big"):
     headers = {"authorization": f"Bearer {TOKEN}", "content-type": "application/json"}
-    connection.request(method, "/garages/big" + path, body and json.dumps(body), headers)
+    connection.request(method, f"/garages/{garage}{path}", body and json.dumps(body), headers)
     reply = connection.getresponse()
     text = reply.read()
     assert reply.status == status, (path, reply.status, text[:200])
@@ -134,6 +135,16 @@ try:
     patience = (time.monotonic() - began) / 4
     call("DELETE", f"/counts/{listed[1]['id']}", status=204)
     assert any(is_answered_within(patience) for _ in range(100)), "no impatient driver is answered"
+
+    # Another garage's drivers don't wait for it.
+    call("PUT", "", {"capacity": 5, "lanes": []}, 201, "small")
+    call("DELETE", f"/counts/{listed[2]['id']}", status=204)
+    waiting = http.client.HTTPConnection("127.0.0.1", int(os.environ["PORT"]))
+    waiting.request("GET", "/garages/big/spaces")
+    time.sleep(patience / 4)
+    assert call("GET", "/spaces", garage="small")["areas"][0]["likely_free"] == 5
+    assert not select.select([waiting.sock], [], [], patience / 4)[0], "it waited for the large one"
+    assert waiting.getresponse().status == 200
 
     server.terminate()
     assert server.wait(20) == 0, "the server didn't stop cleanly"

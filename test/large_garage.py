@@ -136,15 +136,18 @@ try:
     call("DELETE", f"/counts/{listed[1]['id']}", status=204)
     assert any(is_answered_within(patience) for _ in range(100)), "no impatient driver is answered"
 
-    # Another garage's drivers don't wait for it.
+    # However many drivers wait for it, other callers don't. A server runs 512 short requests at once.
     call("PUT", "", {"capacity": 5, "lanes": []}, 201, "small")
+    crowd = [http.client.HTTPConnection("127.0.0.1", int(os.environ["PORT"])) for _ in range(800)]
+    for driver in crowd:
+        driver.connect()
     call("DELETE", f"/counts/{listed[2]['id']}", status=204)
-    waiting = http.client.HTTPConnection("127.0.0.1", int(os.environ["PORT"]))
-    waiting.request("GET", "/garages/big/spaces")
+    for driver in crowd:
+        driver.request("GET", "/garages/big/spaces")
     time.sleep(patience / 4)
     assert call("GET", "/spaces", garage="small")["areas"][0]["likely_free"] == 5
-    assert not select.select([waiting.sock], [], [], patience / 4)[0], "it waited for the large one"
-    assert waiting.getresponse().status == 200
+    assert not select.select([crowd[0].sock], [], [], patience / 4)[0], "it waited for the large one"
+    assert all(driver.getresponse().status == 200 for driver in crowd)
 
     server.terminate()
     assert server.wait(20) == 0, "the server didn't stop cleanly"

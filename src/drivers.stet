@@ -20,7 +20,9 @@ const replays_at_once = 4
 pub fn add_routes(edit router: http.Router<Text>) {
   router.read("GET /garages", list_garages)
   router.read("GET /garages/:garage", show_design)
-  router.with(http.Options { slow: :cut, memory: history.memory_needed }, group => {
+
+  // With a time limit of its own, a request that waits for a replay takes no other request's place.
+  router.with(http.Options { time_limit: 30s, memory: history.memory_needed }, group => {
     group.read("GET /garages/:garage/spaces", show_spaces)
   })
 

@@ -54,6 +54,11 @@ test "after the last count, a garage that the counters overfill has room as soon
   expect totals(steps(lot(), [(1, 0, 130), (2, 1, 10)], [])) == [100, 90]
 }
 
+test "a count of one small area doesn't keep an overfilled garage full" {
+  // The counters make it 30 over capacity. The staff area is empty, as they say.
+  expect totals(steps(deck(), [(1, 0, 130), (2, 1, 50)], [(3, 3, 0)])) == [100, 50, 50]
+}
+
 test "an opening count of the garage agrees with a count of one level just after it" {
   history = steps(deck(), [], [(0, 0, 80), (5, 2, 25)])
   expect history.map(step => step.corrected[..3] + []) == [[80, 55, 25], [80, 55, 25]]

@@ -38,7 +38,8 @@ SPEC.md is a short brief. These were decided without the owner.
   of one instant, the spreading favors the inner area, or the later one in the order of the areas.
 - A car that a full area has no room for stays where it was, or else takes the first free space in
   the order of the areas. Up to the next hand count, what's held back at zero or capacity is given
-  back as soon as it can be. After the last count, it isn't given back.
+  back as soon as it can be, but only for spaces that a later count includes. Elsewhere, as after the
+  last count, a full or an empty area is taken as the truth.
 - A lane is judged by the last 20 stretches between counts of each area whose edge it crosses,
   leaving out the first and those with no traffic. It's `unknown` until there are three, and `silent`
   if it counted nothing in them. It's `suspect` if it misses at least 1% of its cars, clearly beyond

@@ -63,6 +63,17 @@ fn find_stretches(layout: Layout, censuses: [Census], traffic: [List<Int>]) -> L
   stretches
 }
 
+// By zone: the period that follows the last count of any area that it's in.
+pub fn Drift.uncounted_from(self, layout: Layout) -> List<Size> {
+  var periods = List.filled(layout.spaces.size, Size(0))
+  for stretch in @stretches {
+    zones = layout.areas[stretch.area].zones
+    for zone in zones.first..zones.end { periods[zone] = stretch.last + 1 }
+  }
+
+  periods
+}
+
 // The cars that each lane brought into the area during the stretch, negative if it took them out.
 pub fn Drift.flows_in(self, layout: Layout, stretch: Stretch) -> List<Int> {
   flows(layout, stretch.area, @traffic[stretch.first..stretch.last + 1])

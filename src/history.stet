@@ -117,7 +117,7 @@ pub fn Replay.advance(edit self) -> Moment? {
   proof still_adds_up(before, @ledger, @made, @now, corrections, @latest, at)
 
   // With no count ahead to say otherwise, a full or an empty area is the best evidence there is.
-  if next_sighting == sightings.size { @ledger.forget_held_back() }
+  @ledger.forget_held_back(@estimates.is_awaiting)
   (@now, @next_reading, @next_sighting) = (at, next_reading, next_sighting)
   @made = proof_only(@made + @latest)
   at
@@ -187,9 +187,10 @@ pub fn resume(layout: Layout, bookmark: Bookmark, readings: [Reading]) -> Ledger
 
   var ledger = Ledger(layout, bookmark.raw, bookmark.cars)
   var rounding = Rounding { ..Rounding(layout), remainders: bookmark.remainders }
+  is_awaiting = List.filled(layout.spaces.size, false)
   for same_time in readings.chunks_by(reading => reading.at) {
     _ = ledger.drive(same_time.map(reading => rounding.passage(reading, bookmark.rates, :expected)))
-    ledger.forget_held_back()
+    ledger.forget_held_back(is_awaiting)
   }
 
   ledger
@@ -218,13 +219,23 @@ pub fn place(layout: Layout, sightings: [Sighting]) -> Placement? {
 }
 
 // The cars that the lanes probably missed, as a replay goes from one period to the next.
-type Estimates { spread: Spread, rounding: Rounding, period: Size = 0 }
+type Estimates {
+  spread: Spread,
+  rounding: Rounding,
+  period: Size = 0,
+  uncounted_from: List<Size>,  // by zone
+  is_awaiting: List<Bool>,     // by zone: whether a count that includes it is still to come
+}
 
 fn Estimates.new(records: Records) -> Estimates {
   Records { layout, readings, sightings } = records
+  drift = Drift(layout, readings, sightings)
+  uncounted_from = drift.uncounted_from(layout)
   Estimates {
-    spread: Spread(layout, Drift(layout, readings, sightings)),
+    spread: Spread(layout, drift),
     rounding: Rounding(layout),
+    uncounted_from,
+    is_awaiting: uncounted_from.map(period => period > 0),
   }
 }
 
@@ -253,6 +264,7 @@ fn Estimates.end_period(edit self, layout: Layout) -> List<Int> {
   }
 
   @period += 1
+  @is_awaiting = @uncounted_from.map(period => period > @period)
   unseen
 }
 

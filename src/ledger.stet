@@ -1,7 +1,7 @@
 // A garage's raw and corrected occupancy as time goes by. Estimates come in from outside, and may
 // be anything. This module makes the corrected numbers obey the rules, and reports each correction.
 import ./layout { Layout, Span }
-import ./placement { Placement, fits, matches, nearest_total }
+import ./placement { Placement, fits, matches, nearest_total, up_to }
 
 pub type Reason =
   | spread      // a share of a discrepancy that a later hand count found
@@ -181,9 +181,39 @@ pub fn Ledger.recount(edit self, take counted: Placement, unseen: [Int]) -> List
   corrections
 }
 
-// The cars that are held back now will never be given back.
-pub fn Ledger.forget_held_back(edit self) {
+// Only zones that are awaiting a hand count will be given back what's held back now. The others
+// keep just the cars that they have lent to those zones or borrowed from them.
+pub fn Ledger.forget_held_back(edit self, is_awaiting: [Bool]) {
+  require is_awaiting.size == @raw.size
   claim @corrected == old @corrected and @raw == old @raw and @layout == old @layout
 
-  @unbounded = @corrected.cars
+  if @unbounded == @corrected.cars { return }
+
+  held = held_back(@unbounded, @corrected.cars)
+  kept = still_held(held, is_awaiting)
+  @unbounded = List.filled_by(held.size, zone => @corrected.cars[zone] + kept[zone])
+}
+
+fn still_held(held: [Int], is_awaiting: [Bool]) -> List<Int> {
+  proved require is_awaiting.size == held.size
+  claim result.size == held.size and min(held.sum(), 0) <= result.sum() <= max(held.sum(), 0)
+
+  var kept = List.filled_by(held.size, zone => if is_awaiting[zone] { held[zone] } else { 0 })
+  var balance = kept.sum()
+  for zone, cars in held {
+    invariant kept.size == held.size and balance == kept.sum()
+    invariant every other in zone..held.size {
+      kept[other] == if is_awaiting[other] { held[other] } else { 0 }
+    }
+
+    invariant every done in 0..zone {
+      (balance >= 0 or kept[done] >= held[done]) and (balance <= 0 or kept[done] <= held[done])
+    }
+
+    if is_awaiting[zone] { continue }
+    kept[zone] = up_to(-balance, cars)
+    balance += kept[zone]
+  }
+
+  kept
 }

@@ -28,9 +28,17 @@ test "cars over capacity are held back, and given back once there's room" {
 test "cars that were held back can be forgotten" {
   var ledger = Ledger.empty(lot())
   _ = ledger.drive([pass(0, 105)])
-  ledger.forget_held_back()
+  ledger.forget_held_back([false])
   expect ledger.drive([pass(1, 20)]) == []
   expect ledger.raw_in(0) == 85 and ledger.corrected_in(0) == 80
+}
+
+test "a zone that's awaiting a count is still put right when the others' cars are forgotten" {
+  var ledger = Ledger.empty(deck())
+  _ = ledger.drive([pass(0, 130)])
+  ledger.forget_held_back([false, false, false, true])
+  _ = ledger.drive([pass(1, 50)])
+  expect ledger.corrected.cars == [0, 20, 30, 0]
 }
 
 test "a ramp that overfills a level leaves the total alone" {

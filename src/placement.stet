@@ -176,7 +176,7 @@ pub spec fn nearest_total(wanted: [Int], spaces: [Int]) -> Int {
 }
 
 // As much of `amount` as lies between 0 and `limit`, which may be negative.
-fn up_to(amount: Int, limit: Int) -> Int { amount.clamp(min(limit, 0), max(limit, 0)) }
+pub fn up_to(amount: Int, limit: Int) -> Int { amount.clamp(min(limit, 0), max(limit, 0)) }
 
 // How many more cars the zone has than the nearest possible number to the one that's wanted.
 fn Placement.surplus(self, zone: Size, wanted: [Int]) -> Int {

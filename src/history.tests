@@ -92,6 +92,26 @@ test "cars that went up a ramp whose counters are dead don't add to the garage's
   expect history[history.size - 1].corrected[..3] == [50, 27, 23]
 }
 
+test "cars that left the lower level by a dead ramp stay in the garage's total" {
+  // The upper level isn't counted, but the garage's count agrees with its gates.
+  counts = each<List<(Int, Size, Int)>>(
+    [(600, 0, 50), (605, 1, 27)],
+    [(600, 1, 27), (605, 0, 50)],
+    [(600, 0, 50), (600, 1, 27)],
+  )
+  history = steps(deck(), [(1, 0, 50)], counts)
+  expect totals(history).all(total => total == 50)
+  expect history[history.size - 1].corrected[..3] == [50, 27, 23]
+}
+
+test "a dead ramp leaves the total alone while there's traffic on both sides of it" {
+  // Of the 23 cars that went up, 5 went on to the top level.
+  counts: List<(Int, Size, Int)> = [(600, 1, 27), (605, 2, 18), (610, 3, 5)]
+  history = steps(tower(), [(1, 0, 50), (2, 5, 5)], counts)
+  expect totals(history).all(total => total == 50)
+  expect history[history.size - 1].corrected == [50, 27, 18, 5]
+}
+
 test "cars that came in while the counters were off are only added once" {
   // The garage's count finds them, and the lower level's next count sees the same 20.
   counts: List<(Int, Size, Int)> = [(0, 0, 0), (0, 1, 0), (360, 0, 20), (1_080, 1, 40)]

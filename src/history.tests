@@ -375,3 +375,29 @@ test "until a count can see the drift, the total just follows the gates within i
     expect totals(steps_of(layout, readings, agreeing))[..expected.size] == expected
   }
 }
+
+test "whichever ramps are dead, a garage whose count agrees with its gates keeps that total" (
+  seed: u64,
+) {
+  var rng = random.new(seed), sightings = List<Sighting>()
+  plan = roomy(drawn.design(edit rng))
+  layout = Layout(drawn.garage, plan)
+  lanes = plan.lanes.size
+  driven = List.filled_by(lanes, lane => Reading { at: minute(1), lane, cars: 1 + rng.below(40) })
+  seen = driven.filter(it => drawn.effect(plan, it.lane, drawn.garage) != 0 or rng.below(2) == 0)
+
+  // Every area is counted at first. Later the garage and most of the others are, in any order.
+  for area, counted in layout.areas {
+    cars = 500 * (counted.zones.end - counted.zones.first)
+    sightings.push(Sighting { at: minute(0), area, cars })
+    if area == 0 or rng.below(3) > 0 {
+      gained = drawn.raw_at(plan, driven, counted.id, minute(1))
+      sightings.push(Sighting { at: minute(600 + rng.below(4)), area, cars: cars + gained })
+    }
+  }
+
+  // Rounding may leave half a car for each lane.
+  history = steps_of(layout, seen, sightings.sorted_by(it => it.at))
+  total = history[0].corrected[0] + drawn.raw_at(plan, driven, drawn.garage, minute(1))
+  for step in history[1..] { expect 2 * (step.corrected[0] - total).abs() <= lanes }
+}

@@ -31,11 +31,11 @@ SPEC.md is a short brief. These were decided without the owner.
 - A discrepancy is spread over the cars that crossed the area's edge, in and out alike. Where areas
   share lanes, their discrepancies are spread together, so a new count of one level can also change
   its neighbors' history, and a level's count can change the garage's total.
-- If an area's lanes counted nothing between two of its counts, the difference is still taken to
-  have gone through them, at a steady rate. It's corrected at the hand counts made in that time. So
-  a level behind a dead ramp takes its cars from its neighbors, and the garage's total stays.
-- The history doesn't depend on the order of arrival. Where the traffic can't explain all the counts
-  of one instant, the spreading favors the inner area, or the later one in the order of the areas.
+- What the counted traffic can't explain is taken to have gone through the lanes that counted
+  nothing between the area's two counts, at a steady rate. It's corrected at the hand counts made in
+  that time. So where counts show that cars crossed a dead ramp, the garage's total stays.
+- The history doesn't depend on the order of arrival. Where no lane can explain all the counts of one
+  instant, the spreading favors the inner area, or the later one in the order of the areas.
 - A car that a full area has no room for stays where it was, or else takes the first free space in
   the order of the areas. Up to the next hand count, what's held back at zero or capacity is given
   back as soon as it can be, but only for spaces that a later count includes. Elsewhere, as after the

@@ -112,6 +112,25 @@ test "a dead ramp leaves the total alone while there's traffic on both sides of 
   expect history[history.size - 1].corrected == [50, 27, 18, 5]
 }
 
+test "a dead ramp is found behind a quiet gate, though the garage has a busy one" {
+  design = """
+    \{"capacity": 400, "areas": [\{"id": "a", "capacity": 300}, \{"id": "b", "capacity": 50}],
+     "lanes": [
+      \{"id": "busy", "from": "outside", "to": "a"}, \{"id": "quiet", "from": "outside", "to": "b"},
+      \{"id": "dead", "from": "b", "to": "g"}]}
+    """
+  counts: List<(Int, Size, Int)> = [(600, 0, 210), (601, 1, 200), (602, 2, 5)]
+  history = steps(samples.layout_of("g", design), [(1, 0, 200), (1, 1, 10)], counts)
+  expect totals(history) == [210, 210, 210, 210]
+}
+
+test "a gate that's only closed takes no share of the drift, even if attendants miscount" {
+  // The east exit missed 40 cars and the west one is closed. The levels add up to 3 too many.
+  counts: List<(Int, Size, Int)> = [(600, 0, 10), (605, 1, 13), (610, 2, 0), (615, 3, 0)]
+  history = steps(tower(), [(1, 0, 200), (2, 1, 150)], counts)
+  expect (history[1].corrected[0] - 10).abs() <= 3
+}
+
 test "cars that came in while the counters were off are only added once" {
   // The garage's count finds them, and the lower level's next count sees the same 20.
   counts: List<(Int, Size, Int)> = [(0, 0, 0), (0, 1, 0), (360, 0, 20), (1_080, 1, 40)]
@@ -259,11 +278,15 @@ test "the history doesn't depend on the order in which one instant's counts arri
   expect steps_of(layout, readings, other_way) == steps_of(layout, readings, sightings)
 }
 
-test "where the traffic can't explain two counts of one instant, the inner area's is spread" {
-  // The ramp counted nothing, so the entrance can only be made to agree with one of these.
+test "where no lane can explain two counts of one instant, the inner area's is spread" {
+  // No lane leads to the garage's other spaces, so the entrance can only agree with one count.
+  layout = samples.layout_of(
+    "g",
+    `{"capacity":100,"areas":[{"id":"a","capacity":60}],"lanes":[{"id":"in","from":"outside","to":"a"}]}`,
+  )
   var counts: List<(Int, Size, Int)> = [(10, 0, 50), (10, 1, 30)]
   if each(false, true) { counts.reverse() }
-  expect totals(steps(deck(), [(1, 0, 50)], counts)) == [30, 50]
+  expect totals(steps(layout, [(1, 0, 50)], counts)) == [30, 50]
 }
 
 test "whatever a garage opened with, a later discrepancy is all spread over the traffic" (

@@ -12,9 +12,13 @@ import ./placement { Count, Placement }
 const max_passes = 300
 const close_enough = 0.001  // cars
 
+// A trial shows which counts the traffic can't explain. It takes one for each dead ramp in a row.
+const max_trials = 8
+const trial_passes = 30
+
 // Years of counts in deeply nested areas get fewer passes, so that a request still ends in time.
 // What's left unspread is then corrected at the counts themselves.
-const max_work = 2_000_000_000
+const max_work_per_pass = 6_000_000
 
 pub data Spread {
   // By period and lane: the cars to add for each one that was counted. It may be negative.
@@ -44,9 +48,9 @@ pub fn Spread.new(layout: Layout, drift: Drift) -> Spread {
   var spread = Spread.blank(layout, drift)
   if opening is some(placed) { spread.opening = placed.cars.map(cars => F64(cars)) }
 
-  for stretch in drift.stretches { spread.assume_traffic(layout, drift, stretch) }
+  spread.assume_traffic(layout, drift)
   tasks = spread.tasks_for(layout, drift, drift.stretches, moves_opening: false)
-  spread.settle(layout, drift, tasks)
+  _ = spread.settle(layout, drift, tasks, max_passes)
   for task in tasks {
     for (lane, _) in task.crossings { spread.unchecked_from[lane] = task.stretch.last + 1 }
   }
@@ -78,7 +82,7 @@ fn opening_of(layout: Layout, drift: Drift) -> Placement? {
   firsts = drift.stretches.filter(stretch => stretch.is_first())
   var guess = Spread.blank(layout, drift)
   tasks = guess.tasks_for(layout, drift, firsts, moves_opening: true)
-  guess.settle(layout, drift, tasks)
+  _ = guess.settle(layout, drift, tasks, max_passes)
 
   // With no traffic before it, a count's discrepancy is all the cars that it saw.
   counts = firsts
@@ -92,18 +96,54 @@ fn opening_of(layout: Layout, drift: Drift) -> Placement? {
   placed
 }
 
-// If an area's cars changed while its lanes counted nothing, they still came by those lanes, and
-// its neighbors lost or gained them. So each lane is given a steady trickle to spread that over. At
-// a car a day, it takes next to nothing from the discrepancies of areas that have real traffic.
-fn Spread.assume_traffic(edit self, layout: Layout, drift: Drift, stretch: Stretch) {
-  if @after_opening(layout, stretch) == 0.0 { return }
-  if volume(drift.flows_in(layout, stretch)) > 0 { return }
+// Cars that the counted traffic can't explain still came by some lane, and a neighbor lost or
+// gained them. So the lanes that counted nothing are given that much traffic to spread them over. A
+// lane that's only closed leaves nothing unexplained, and so takes no share of the others' drift.
+fn Spread.assume_traffic(edit self, layout: Layout, drift: Drift) {
+  for _ in 0..max_trials {
+    var trial = copy self, found_lane = false
+    tasks = @tasks_for(layout, drift, drift.stretches, moves_opening: false)
+    left = trial.settle(layout, drift, tasks, trial_passes)
 
-  for (lane, _) in crossings_of(layout, stretch.area) {
-    for period in stretch.first..=stretch.last {
-      @assumed[period][lane] = max(drift.lengths[period], 1s).float_seconds() / 86_400.0
+    // Of the areas that disagree, only the busiest shows by how much, so each goes by the worst.
+    for index, cars in worst_meanwhile(drift, tasks, left) {
+      if left[index] < close_enough or cars < 0.5 { continue }
+      if @assume_in(drift, tasks[index], cars) { found_lane = true }
+    }
+
+    if not found_lane { break }
+  }
+}
+
+// By task: the most that's left of any task whose stretch overlaps its own.
+fn worst_meanwhile(drift: Drift, tasks: [Task], left: [F64]) -> List<F64> {
+  var worst = List.filled(drift.traffic.size, 0.0)
+  for index, task in tasks {
+    Stretch { first, last, .. } = task.stretch
+    for period in first..=last { worst[period] = max(worst[period], left[index]) }
+  }
+
+  tasks.map(task => {
+    worst[task.stretch.first..task.stretch.last + 1].max() else panic("a stretch has a period")
+  })
+}
+
+// Gives each silent lane at least this many cars, at a steady rate. Returns whether any had none.
+fn Spread.assume_in(edit self, drift: Drift, task: Task, cars: F64) -> Bool {
+  Stretch { first, last, .. } = task.stretch
+  seconds = drift.lengths[first..last + 1].map(length => max(length, 1s).float_seconds())
+  per_second = cars / seconds.sum()
+  var found_lane = false
+  for (lane, _) in task.crossings {
+    if drift.traffic[first..last + 1].any(counted => counted[lane] > 0) { continue }
+    for period in first..=last {
+      edit assumed = @assumed[period][lane]
+      if assumed == 0.0 { found_lane = true }
+      assumed = max(assumed, per_second * seconds[period - first])
     }
   }
+
+  found_lane
 }
 
 fn crossings_of(layout: Layout, area: Size) -> List<(Size, F64)> {
@@ -116,7 +156,6 @@ fn crossings_of(layout: Layout, area: Size) -> List<(Size, F64)> {
   crossings
 }
 
-// Leaves out the stretches that have nothing to spread over.
 fn Spread.tasks_for(
   self,
   layout: Layout,
@@ -132,26 +171,31 @@ fn Spread.tasks_for(
       for (lane, _) in crossings { weight += @traffic(drift, period, lane) }
     }
 
-    if weight > 0.0 {
-      tasks.push(Task { stretch, crossings, moves_opening, weight })
-    }
+    tasks.push(Task { stretch, crossings, moves_opening, weight })
   }
 
   tasks
 }
 
-fn Spread.settle(edit self, layout: Layout, drift: Drift, tasks: [Task]) {
+// Returns how many cars the last pass still found unexplained, by task.
+fn Spread.settle(edit self, layout: Layout, drift: Drift, tasks: [Task], passes: Int) -> List<F64> {
   work = tasks.sum(task => (task.stretch.last - task.stretch.first + 1) * task.crossings.size)
-  for _ in 0..min(max_passes, max_work / max(work, 1)) {
+  var found = List.filled(tasks.size, 0.0)
+  for _ in 0..(passes * max_work_per_pass).ceil_div(max(work, max_work_per_pass)) {
     var worst = 0.0
-    for task in tasks {
+    for index, task in tasks {
       left = @unexplained(layout, drift, task)
+      found[index] = left.abs()
+      if task.weight == 0.0 { continue }  // It has nothing to be spread over.
+
       @raise(layout, task, left / task.weight)
       worst = max(worst, left.abs())
     }
 
     if worst < close_enough { break }
   }
+
+  found
 }
 
 fn Spread.unexplained(self, layout: Layout, drift: Drift, task: Task) -> F64 {

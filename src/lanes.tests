@@ -69,3 +69,14 @@ test "a few days' counts seldom accuse a good lane" {
   accused = List.filled_by(20, seed => suspects(campus.run(u64(seed), 5, [0], (_, _) => 0.002)))
   expect accused.all(lanes => lanes.is_empty())
 }
+
+test "a ramp whose counters have both died is silent, even if only the level above is counted" {
+  dies_on = each(0, 10)
+  days = campus.run(1, 40, [3], (day, lane) => if lane >= up_to_3 and day >= dies_on {
+    1.0
+  } else {
+    0.0
+  })
+
+  expect assess_campus(days)[up_to_3..].map(found => found.verdict) == [:silent, :silent]
+}

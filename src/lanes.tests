@@ -1,4 +1,6 @@
+import random
 import ./campus { Campus, east_exit, entrance, tower, up_to_3 }
+import ./drawn
 import ./drift { Reading, Sighting }
 
 fn assess_campus(days: Campus) -> List<Assessment> {
@@ -79,4 +81,31 @@ test "a ramp whose counters have both died is silent, even if only the level abo
   })
 
   expect assess_campus(days)[up_to_3..].map(found => found.verdict) == [:silent, :silent]
+}
+
+test "whichever lanes die, just those are silent where a counted area can show it" (seed: u64) {
+  var rng = random.new(seed), readings = List<Reading>(), sightings = List<Sighting>()
+  plan = drawn.design(edit rng)
+  layout = Layout(drawn.garage, plan)
+  area = rng.below(layout.areas.size)
+  effects = List.filled_by(plan.lanes.size, lane => drawn.effect(plan, lane, layout.areas[area].id))
+  dies = plan.lanes.map(_ => rng.below(3) > 0)
+
+  // Lanes are judged without regard to capacity, so the area may hold any number.
+  var parked = 10_000
+  for day in 0..50 {
+    at = drawn.hour(24 * day)
+    for lane, effect in effects {
+      cars = 1 + rng.below(20)
+      parked += effect * cars
+      if day < 5 or not dies[lane] { readings.push(Reading { at, lane, cars }) }
+    }
+
+    sightings.push(Sighting { at, area, cars: parked })
+  }
+
+  for lane, found in assess(layout, Drift(layout, readings, sightings)) {
+    expect (found.verdict is :unknown) == (effects[lane] == 0)
+    expect (found.verdict is :silent) == (effects[lane] != 0 and dies[lane])
+  }
 }

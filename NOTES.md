@@ -41,9 +41,10 @@ SPEC.md is a short brief. These were decided without the owner.
   back as soon as it can be, but only for spaces that a later count includes. Elsewhere, as after the
   last count, a full or an empty area is taken as the truth.
 - A lane is judged by the last 20 stretches between counts of each area whose edge it crosses,
-  leaving out the first and those with no traffic. It's `unknown` until there are three, and `silent`
-  if it counted nothing in them. It's `suspect` if it misses at least 1% of its cars, clearly beyond
-  chance, and otherwise `fine`.
+  leaving out the first. Those with no traffic count only if the area's cars changed in them, and it
+  has had no traffic for 20 such stretches, or ever. The lane is `unknown` until there are three, and
+  `silent` if it counted nothing in them. It's `suspect` if it misses at least 1% of its cars, clearly
+  beyond chance, and otherwise `fine`.
 - Lanes are assumed to miss cars and not to invent them, so an entrance that counts twice may be
   blamed on an exit. Lanes whose traffic rises and falls together share the blame, and a silent
   lane's cars may be blamed on others.

@@ -74,13 +74,21 @@ fn stretches_checking(layout: Layout, equations: [Equation], lane: Size) -> Int 
   equations.count(equation => layout.lanes[lane].effect_on(layout.areas[equation.area].zones) != 0)
 }
 
-// An area's first stretch is left out, since nobody saw how many cars it began with.
+// An area's first stretch is left out, since nobody saw how many cars it began with. So is one with
+// no traffic, unless the area's cars keep changing and no remembered stretch has any.
 fn recent_equations(layout: Layout, drift: Drift) -> List<Equation> {
   var equations = List<Equation>(), taken = List.filled(layout.areas.size, 0)
+  var has_traffic = List.filled(layout.areas.size, false)
   for _, stretch in reverse drift.stretches {
     if stretch.is_first() or taken[stretch.area] == remembered_stretches { continue }
     flows = drift.flows_in(layout, stretch)
-    if volume(flows) == 0 { continue }
+    if volume(flows) == 0 {
+      if stretch.discrepancy == 0 or has_traffic[stretch.area] { continue }
+    } else if not has_traffic[stretch.area] {
+      has_traffic[stretch.area] = true
+      equations.retain(equation => equation.area != stretch.area)
+      taken[stretch.area] = 0
+    }
 
     taken[stretch.area] += 1
     equations.push(Equation {

@@ -83,6 +83,17 @@ test "a ramp whose counters have both died is silent, even if only the level abo
   expect assess_campus(days)[up_to_3..].map(found => found.verdict) == [:silent, :silent]
 }
 
+test "recounts that differ while nothing moves don't change a verdict" {
+  var days = campus.run(1, 21, [0], (_, lane) => if lane == east_exit { 0.1 } else { 0.0 })
+  before = assess_campus(days)
+  last = days.sightings[20]
+  for n in 1..10 {
+    days.sightings.push(Sighting { ..last, at: last.at + 1s * n, cars: n })
+  }
+
+  expect assess_campus(days) == before
+}
+
 test "whichever lanes die, just those are silent where a counted area can show it" (seed: u64) {
   var rng = random.new(seed), readings = List<Reading>(), sightings = List<Sighting>()
   plan = drawn.design(edit rng)

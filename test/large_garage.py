@@ -149,6 +149,18 @@ try:
     assert not select.select([crowd[0].sock], [], [], patience / 4)[0], "it waited for the large one"
     assert all(driver.getresponse().status == 200 for driver in crowd)
 
+    # Nor do they wait if its history changes again and again. The last driver sees every change.
+    call("PUT", "", {"capacity": 6, "lanes": []}, 200, "small")
+    for n, driver in enumerate(crowd[:8]):
+        call("DELETE", f"/counts/{listed[-1 - n]['id']}", status=204)
+        driver.close()
+        driver.request("GET", "/garages/big/spaces")
+        time.sleep(patience / 16)
+    assert call("GET", "/spaces", garage="small")["areas"][0]["likely_free"] == 6
+    assert not select.select([crowd[0].sock], [], [], patience / 4)[0], "it waited for the changes"
+    seen = [json.load(driver.getresponse()) for driver in crowd[:8]]
+    assert all("areas" in reply for reply in seen) and seen[-1] == call("GET", "/spaces"), seen
+
     server.terminate()
     assert server.wait(20) == 0, "the server didn't stop cleanly"
 finally:

@@ -1,4 +1,5 @@
 // What anyone may see: the garages, and their likely free spaces.
+import cores
 import error
 import json { Json }
 import tasks
@@ -7,11 +8,9 @@ import server/http { Anyone, Request }
 import server/store
 import server/verbs { Verbs }
 import server/work_queue
-import ./drift { Reading }
 import ./history { Bookmark }
-import ./layout { Design, Id, Layout }
-import ./records { Records }
-import ./state { any_of_them_agree, database, State }
+import ./layout { Design, Id }
+import ./state { database, State }
 import ./ledger
 
 // More than one, so that a large garage's replay doesn't hold up the drivers of the others.
@@ -26,7 +25,12 @@ pub fn add_routes(edit router: http.Router<Text>) {
     group.read("GET /garages/:garage/spaces", show_spaces)
   })
 
-  router.background(() => tasks.each_index(replays_at_once, _ => work_on_replays()))
+  router.background(() => {
+    tasks.each_index(
+      replays_at_once,
+      _ => work_queue.worker(Replays, garage => replay_latest(garage)),
+    )
+  })
 }
 
 data Garages is Json { garages: List<Text> }
@@ -42,7 +46,7 @@ fn show_design(_: Anyone, request: Request, garage: Id) -> Design {
 // Going through a long history takes too long to do for each driver, so where it stood at `cut` is
 // cached. This is the cache's key. Rows are never changed or removed, so while there are as many of
 // them, they're the same ones, and an entry can't be stale.
-data Past is Json {
+pub data Past is Json {
   garage: Text,
   design: Design,
   cut: Moment,
@@ -51,17 +55,18 @@ data Past is Json {
   withdrawals: Int,
 }
 
-data Present { past: Past, layout: Layout, since_cut: List<Reading>, last_reading: Moment? }
+fn last_reading_of(state: State, garage: Str) -> Moment? {
+  state.readings.all().under(garage).reversed().limit(1).keys().first()?.1
+}
 
-fn present(state: State, garage: Str) -> Present {
-  last_reading = state.readings.all().under(garage).reversed().limit(1).keys().first()?.1
+fn past_of(state: State, garage: Str) -> Past {
   last_count =
     state.counts.all_by(it => it.time).under(garage).reversed().limit(1).values().first()?.at
 
   // The cut moves once an hour, and trails by an hour so that a slightly late reading is after it.
-  settled = (last_reading else Moment.epoch()).round_down(1h) - 1h
+  settled = (last_reading_of(state, garage) else Moment.epoch()).round_down(1h) - 1h
   cut = max(settled, last_count else settled)
-  past = Past {
+  Past {
     garage,
     design: error.found(state.garages.get(garage)),
     cut,
@@ -69,44 +74,46 @@ fn present(state: State, garage: Str) -> Present {
     counts: state.counts.count_under(garage),
     withdrawals: state.withdrawals.count_under(garage),
   }
-
-  since_cut = state.readings_of(garage, after: cut)
-  Present { past, layout: state.layout(garage), since_cut, last_reading }
 }
+
+// A garage that has no data may be described again while a driver waits.
+fn check_same_design(past: Past, design: Design) {
+  if design != past.design { fail error.new(503, code: "garage_changed") }
+}
+
+pub data Replayed is Json { past: Past, bookmark: Bookmark }
 
 // Replays are made by workers, so that one goes on if its driver hangs up. Otherwise drivers who
-// won't wait for all of it would each start it afresh, and none would be answered.
-pub locked port Replays = work_queue.Queue<(Layout, Past), Bookmark>
+// won't wait for all of it would each start it afresh, and none would be answered. A job is a
+// garage's id, so however often a garage changes, it takes one worker.
+pub locked port Replays = work_queue.Queue<Text, Replayed>
 
-// A driver whose bookmark is in this cache doesn't wait for a worker.
-fn bookmark_at_cut(layout: Layout, past: Past) -> Bookmark {
+// Returns a replay of this past, or of a newer one. If it's in this cache, no worker is needed.
+fn replay_for(past: Past) -> Replayed {
+  // allow(mass-assignment): the cache reads back only what the server wrote
   cached.any_answer("bookmarks", 2h, past, () => {
-    work_queue.call(Replays, (layout, past), key: json.encode(past))
+    first = work_queue.call(Replays, past.garage, key: past.garage)
+    if first.past == past { return first }
+
+    // That job may have begun before the latest change. The next one can't have.
+    second = work_queue.call(Replays, past.garage, key: past.garage)
+    check_same_design(past, second.past.design)
+    second
   })
 }
 
-// This cache keeps a bookmark for the next driver, if the one who asked for it has gone.
-fn work_on_replays() {
-  work_queue.worker(Replays, ((layout, past)) => {
-    cached.any_answer("replays", 2h, past, () => {
-      store.read_state(database.state(), state => replay_to_cut(state, layout, past))
-    })
+// This cache keeps a replay for the next driver, if the one who asked for it has gone.
+fn replay_latest(garage: Str) -> Replayed {
+  state = database.state()
+  past = store.read_state(state, it => past_of(it, garage))
+
+  // allow(mass-assignment): the cache reads back only what the server wrote
+  cached.any_answer("replays", 2h, past, () => {
+    records = store.read_state(state, it => it.records_of(garage, through: past.cut))
+    bookmark = cores.compute(() => history.bookmark_after(records))
+      else fail error.new(503, code: "stopping")
+    Replayed { past, bookmark }
   })
-}
-
-fn replay_to_cut(state: State, layout: Layout, past: Past) -> Bookmark {
-  claim before history.counts_disagree {
-    not (state.counts_agree() and state.has_layout(past.garage, layout))
-  }
-
-  // More may have arrived since the cut was chosen.
-  readings = state.readings_of(past.garage, through: past.cut)
-  sightings = state.sightings_of(past.garage).filter(sighting => sighting.at <= past.cut)
-  proof if state.counts_agree() and state.has_layout(past.garage, layout) {
-    any_of_them_agree(state, past.garage, layout, sightings)
-  }
-
-  history.bookmark_after(Records(layout, readings, sightings))
 }
 
 data AreaSpaces is Json { area: Text, capacity: Int, likely_free: Int }
@@ -117,10 +124,13 @@ fn show_spaces(_: Anyone, request: Request, garage: Id) -> Spaces {
   // A request ends when its driver hangs up, so it never goes through the history itself.
   claim never uses history.Replay.advance
 
-  now = database.read(request, state => present(state, garage))
-  bookmark = bookmark_at_cut(now.layout, now.past)
-  ledger = request.compute(() => history.resume(now.layout, bookmark, now.since_cut))
-  Spaces { areas: free_spaces(ledger), last_reading: now.last_reading }
+  Replayed { past, bookmark } = replay_for(database.read(request, state => past_of(state, garage)))
+  database.read(request, state => {
+    check_same_design(past, error.found(state.garages.get(garage)))
+    since_cut = state.readings_of(garage, after: past.cut)
+    ledger = history.resume(state.layout(garage), bookmark, since_cut)
+    Spaces { areas: free_spaces(ledger), last_reading: last_reading_of(state, garage) }
+  })
 }
 
 fn free_spaces(ledger: ledger.Ledger) -> List<AreaSpaces> {

@@ -170,6 +170,8 @@ fn apply(
 
 // Goes through all the records.
 pub fn bookmark_after(take records: Records) -> Bookmark {
+  claim before counts_disagree { not records.counts_agree() }
+
   var replay = Replay(records)
   while replay.advance() is not none {}
 

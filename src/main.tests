@@ -511,6 +511,35 @@ test "a driver who asks while others post gets a possible answer, and then the l
   })
 }
 
+test "a driver who asks while a garage is described again sees one design or the other" {
+  with_server(() => {
+    _ = simulate(only: [], () => tasks.map_index(3, i => if i == 0 {
+      expect staff().put("/garages/deck", lot_design.replace("lot", "deck")).status() == 200
+    } else {
+      reply = anonymous().get("/garages/deck/spaces")
+      if reply.status() == 503 {
+        expect reply.text_at("error") == "garage_changed"
+      } else {
+        expect column(reply, "areas", "likely_free") is [100] | [100, 60, 40, 10]
+      }
+    }))
+
+    expect likely_free("deck") == [100]
+  })
+}
+
+test "a driver sees a count that was accepted first, though an earlier replay is under way" {
+  with_server(() => {
+    _ = drive("lot", [("06:00", "in", 10)])
+    _ = simulate(only: [], () => tasks.map_index(3, i => if i == 0 {
+      expect count("lot", "13:00", "lot", 40).status() == 201
+      expect likely_free("lot") == [60]
+    } else {
+      expect likely_free("lot") is [90] | [60]
+    }))
+  })
+}
+
 test "each route is only for its own roles and the office" {
   with_server(() => {
     (method, path, role) = each(

@@ -62,14 +62,14 @@ pub spec fn State.has_layout(self, garage: Str, layout: Layout) -> Bool {
     and layout.follows(garage, design)
 }
 
-// Fails with 404 if there's no such garage.
-pub fn State.records_of(self, garage: Str) -> Records {
-  claim if succeeds { @holds(garage, result) }
+// Leaves out any readings after `through`. Fails with 404 if there's no such garage.
+pub fn State.records_of(self, garage: Str, through: Moment? = none) -> Records {
+  claim if succeeds and through is none { @holds(garage, result) }
   claim if succeeds and @counts_agree() { result.counts_agree() }
 
   (layout, sightings) = (@layout(garage), @sightings_of(garage))
   proof if @counts_agree() { any_of_them_agree(self, garage, layout, sightings) }
-  Records(layout, @readings_of(garage), sightings)
+  Records(layout, @readings_of(garage, through: through), sightings)
 }
 
 // Whether the records are just what's stored for the garage.

@@ -157,7 +157,7 @@ try:
         driver.request("GET", "/garages/big/spaces")
         time.sleep(patience / 16)
     assert call("GET", "/spaces", garage="small")["areas"][0]["likely_free"] == 6
-    assert not select.select([crowd[0].sock], [], [], patience / 4)[0], "it waited for the changes"
+    assert not select.select([crowd[4].sock], [], [], patience / 4)[0], "it waited for the changes"
     seen = [json.load(driver.getresponse()) for driver in crowd[:8]]
     assert all("areas" in reply for reply in seen) and seen[-1] == call("GET", "/spaces"), seen
 

@@ -47,7 +47,7 @@ proof fn one_more_agrees(
 }
 
 // Any of a garage's standing counts agree, in any order.
-pub proof fn any_of_them_agree(state: State, garage: Str, layout: Layout, sightings: [Sighting]) {
+proof fn any_of_them_agree(state: State, garage: Str, layout: Layout, sightings: [Sighting]) {
   require state.counts_agree(), state.has_layout(garage, layout)
   require every seen in sightings {
     any key: (Text, Text) { key.0 == garage and state.standing(key) == seen }

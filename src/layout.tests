@@ -57,3 +57,18 @@ test "a possible garage of any shape is accepted, and laid out as designed" (see
     }
   }
 }
+
+// A stored count names its area by position, so another order would change what old counts mean.
+test "areas keep their positions: depth first, in the order of the design" (seed: u64) {
+  var rng = random.new(seed), expected = List<Text>(), waiting: List<Text> = [drawn.garage]
+  plan = drawn.design(edit rng)
+  while waiting.pop() is some(id) {
+    for _, area in reverse plan.areas {
+      if (area.inside else drawn.garage) == id { waiting.push(area.id) }
+    }
+
+    expected.push(id)
+  }
+
+  expect Layout(drawn.garage, plan).areas.map(area => copy area.id) == expected
+}

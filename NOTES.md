@@ -8,6 +8,20 @@ SPEC.md is a short brief. These were decided without the owner.
 - **Who may do what?** Drivers need no token. Counters, attendants and the office each have one, and
   it's good for every garage, since one office runs them all.
 - **Is a hand count ever wrong?** It's taken as the truth until someone withdraws it.
+- **Is a reading ever wrong?** It can't be withdrawn, and may be dated any time in the past. So a
+  counter whose clock resets to 1970 can add decades to the hours full of a report with no `from`.
+  The office could be allowed to withdraw readings, or very old ones could be refused.
+- **Can two cars share an instant?** Only in one reading, with `cars: 2`. Two readings of one car with
+  the same lane and time count once. Telling them apart would need an id from the counter.
+- **Should a bad lane take more of a discrepancy?** It's spread over all the counted traffic alike,
+  as SPEC.md says. With nightly counts, an exit that misses a tenth of its cars makes peaks about 5%
+  too low, and a dead gate flattens them almost to nothing. It could go to the bad lanes first.
+- **How soon is a dead lane reported?** It looks just like a closed one, so it's `silent` only after
+  20 counts. Until then it's `fine`, and a neighbor may be a suspect in its place. Reporting it sooner
+  would also name gates that are shut for a weekend.
+- **May drivers see old numbers?** They never do. They wait for the history to be worked out again,
+  so while a counter sends a long backlog to a large garage, a sign with a short timeout gets no
+  answer. It could be given the previous numbers.
 
 ## Rules that must always hold
 1. Corrected occupancy matches every hand count exactly.
@@ -24,6 +38,7 @@ SPEC.md is a short brief. These were decided without the owner.
   409. One bad reading refuses its whole batch.
 - Readings and counts may arrive late and in any order, and the history is then corrected again. A
   time more than a minute ahead of the server's clock is refused.
+- A driver who asks just as a garage is given a new design may get 503 `garage_changed`.
 - A hand count includes the readings of its own instant. One that's over capacity gets 400, and one
   that contradicts another of the same instant gets 409. The same count again is kept once.
 - A garage starts empty, unless it's counted before its first traffic. Otherwise an area's first

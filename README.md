@@ -71,8 +71,10 @@ those, and HOSTS lists the names that it answers to. Restart it after you edit t
 | `hand_count` | What couldn't be spread, as with an opening count or a car left over from rounding |
 
 Only what was posted is stored. The office's reads work the history out afresh, which takes 0.4 s for
-200,000 readings and about 13 s for a garage at its limits. Drivers' reads take a millisecond or so,
-but wait for that same work once an hour, and after a hand count or a very late reading.
+200,000 readings and about 15 s and 400 MB for a garage at its limits. Drivers' reads take a
+millisecond or so, but wait for that same work once an hour, and after a hand count or a very late
+reading. They wait for it twice if the garage changed while it was under way. It goes on if they hang
+up, and is done for up to four garages at once.
 
 ## What's proved, and what's tested
 Proved of every page of the history and the corrections (src/office.stet, src/pages.stet), for any
@@ -98,7 +100,8 @@ Proved of what those rest on:
   garage that has data (src/state.stet).
 - A count is refused as a contradiction exactly when no way of parking makes it and the other
   standing counts of its instant true. So, in a store that only these routes have written, the counts
-  can always be placed, whatever their order and whichever are withdrawn, and no read panics at them.
+  can always be placed, whatever their order and whichever are withdrawn, and no replay of them
+  panics at a contradiction. That drivers' replays are given just those counts is only tested.
 - Drivers' free spaces are between zero and the area's capacity, whatever the cache holds.
 
 The proofs take the store's word for its rows, and stop before a reply is written as JSON. They're
@@ -106,12 +109,19 @@ about the calls that return, so they don't rule out other panics, or running out
 
 Checked on every write: the quotas of garages, readings and hand counts.
 
+The rules above allow any estimate that's within bounds, so none of them says that the numbers
+between hand counts are near the truth, or that a count of one level leaves the total alone.
+
 Only tested:
 - On drawn garages of any shape: that a possible design is accepted; that a count is stored for the
   area and time that it names; paging; peaks and hours full; that drivers' cached numbers equal the
-  office's; and that the order of one instant's counts doesn't change the history.
+  office's; that the order of one instant's counts doesn't change the history; that a discrepancy is
+  all spread; that a count that agrees with the counters leaves the garage's total alone, as does a
+  dead ramp if the whole garage is counted too; and that dead lanes are reported as silent.
 - Against a simulated campus whose true occupancy is known: the spreading and the suspect lanes.
 - By examples and simulation: a correction's reason and lane; the lists of readings and counts; who
   may call each route; and that acknowledged readings survive crashes.
+- On the built server: that drivers who hang up are answered in the end, and that one garage's
+  replays and waiting drivers don't hold up another's.
 
 slow/full_garage.sh tries a garage at its limits, and takes three minutes.

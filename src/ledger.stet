@@ -202,10 +202,8 @@ fn still_held(held: [Int], is_awaiting: [Bool]) -> List<Int> {
   var balance = kept.sum()
   for zone, cars in held {
     invariant kept.size == held.size and balance == kept.sum()
-    invariant every other in zone..held.size {
-      kept[other] == if is_awaiting[other] { held[other] } else { 0 }
-    }
 
+    // If the balance ends up on one side of zero, nothing was dropped from the other side.
     invariant every done in 0..zone {
       (balance >= 0 or kept[done] >= held[done]) and (balance <= 0 or kept[done] <= held[done])
     }

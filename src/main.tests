@@ -332,6 +332,97 @@ test "free spaces allow for the cars that a suspect lane has probably missed" {
   })
 }
 
+data Noted is Json { at: Moment, area: Text, cars: Int, reason: Text, lane: Text? }
+
+// Each of the garage's corrections, as its time of day, area, cars, reason and any lane.
+fn corrections_in(garage: Str) -> List<Text> {
+  listed = staff().get("/garages/{garage}/corrections").json_at("corrections")
+  json.decode<List<Noted>>(listed).map(it => {
+    Text("{"{it.at}"[11..16]} {it.area} {it.cars} {it.reason} {it.lane else ""}".trim())
+  })
+}
+
+test "a lot whose exit misses cars was still full until they left" {
+  with_server(() => {
+    _ = count("lot", "06:00", "lot", 0)
+    _ = drive("lot", [("08:00", "in", 100), ("17:00", "out", 90)])
+    _ = count("lot", "18:00", "lot", 0)
+    expect corrected("lot") == [0, 100, 0, 0]
+    expect corrections_in("lot") == ["17:00 lot -10 spread out"]
+
+    report = staff().get("/garages/lot/report?to={at("18:00")}")
+    expect report.int_at("areas.0.peak.cars") == 100
+    expect report.text_at("areas.0.peak.at") == at("08:00")
+    expect report.json_at("areas.0.hours_full") == "9"
+  })
+}
+
+test "cars that an entrance missed are shared among its readings" {
+  with_server(() => {
+    _ = count("lot", "06:00", "lot", 0)
+    _ = drive("lot", [("08:00", "in", 60), ("09:00", "in", 30), ("17:00", "out", 99)])
+    _ = count("lot", "18:00", "lot", 0)
+    expect corrected("lot") == [0, 66, 99, 0, 0]
+    expect corrections_in("lot") == ["08:00 lot 6 spread in", "09:00 lot 3 spread in"]
+  })
+}
+
+test "cars that leave don't fill a lot whose entrance is dead" {
+  with_server(() => {
+    _ = count("lot", "06:00", "lot", 10)
+    _ = drive("lot", [("08:00", "out", 5)])
+    _ = count("lot", "18:00", "lot", 60)
+    expect corrected("lot") == [10, 5, 60]
+    expect corrections_in("lot") == ["06:00 lot 10 hand_count", "18:00 lot 55 hand_count"]
+  })
+}
+
+test "a dead exit doesn't take away the cars that came in" {
+  with_server(() => {
+    _ = count("lot", "06:00", "lot", 0)
+    _ = drive("lot", [("08:00", "in", 60), ("09:00", "in", 20)])
+    _ = count("lot", "18:00", "lot", 0)
+    expect corrected("lot") == [0, 60, 80, 0]
+    expect corrections_in("lot") == ["18:00 lot -80 hand_count"]
+  })
+}
+
+// Describes the garage of README.md, and counts it empty.
+fn open_north() {
+  design = """
+    \{"capacity": 100,
+     "areas": [\{"id": "lower", "capacity": 60}, \{"id": "upper", "capacity": 40}],
+     "lanes": [
+      \{"id": "in", "from": "outside", "to": "lower"}, \{"id": "out", "from": "lower", "to": "outside"},
+      \{"id": "up", "from": "lower", "to": "upper"}, \{"id": "down", "from": "upper", "to": "lower"}]}
+    """
+  expect staff().put("/garages/north", design).status() == 201
+  _ = count("north", "06:00", "north", 0)
+}
+
+test "the example in README.md" {
+  with_server(() => {
+    open_north()
+    _ = drive("north", [("08:00", "in", 60), ("08:05", "up", 15), ("17:00", "out", 20)])
+    _ = count("north", "18:00", "north", 32)
+    expect corrected("north") == [0, 60, 60, 32, 32]
+    expect corrections_in("north") == ["17:00 lower -8 spread out"]
+    expect likely_free("north") == [68, 43, 25]
+  })
+}
+
+test "a level that has too many cars lost them by the ramp that leads out of it" {
+  with_server(() => {
+    open_north()
+    _ = drive("north", [("08:00", "in", 50), ("09:00", "up", 30), ("16:00", "down", 10)])
+    _ = count("north", "18:00", "north", 50)
+    _ = count("north", "18:00", "upper", 12)
+    expect corrected("north") == [0, 50, 50, 50, 50]
+    expect corrected("north", "area=upper") == [0, 0, 30, 12, 12]
+    expect corrections_in("north") == ["16:00 upper -8 spread down", "16:00 lower 8 spread down"]
+  })
+}
+
 test "a counter or an attendant whose clock is ages behind doesn't break a read" {
   with_server(() => {
     when = each("0000-01-01T00:00:00Z", "0000-01-01T00:00:00+23:00", "1969-12-31T23:59:59.9Z")

@@ -56,6 +56,7 @@ pub type Replay {
   // The raw count plus the corrections so far is the corrected count.
   claim adds_up(@ledger, @made, @now)
   claim every it in @made { is_past(it.at, @now) }
+  claim every it in @made { it.correction.only_adds_traffic(@records.layout) }
   claim @ledger.layout == @records.layout
   claim stands_at(@records, @now, @next_reading, @next_sighting)
 
@@ -145,6 +146,7 @@ fn apply(
   spec layout = old ledger.layout
   proved require every seen in sightings { seen.at == at }
   claim ledger.layout == layout and explains(result, old ledger, ledger)
+  claim every it in result { it.only_adds_traffic(layout) }
   claim every area in layout.areas {
     area.zones.sum(ledger.raw)
       == area.zones.sum(old ledger.raw) + read_into(layout, area.zones, readings)

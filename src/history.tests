@@ -1,7 +1,7 @@
 import random
 import ./campus { Campus, east_exit, tower, up_to_3 }
 import ./drawn { Day }
-import ./layout { Area, Design }
+import ./layout { Area, Design, Lane }
 import ./samples { deck, lot }
 
 fn minute(n: Int) -> Moment { Moment.from_seconds(60 * n) }
@@ -331,6 +331,80 @@ fn roomy(plan: Design) -> Design {
   }
 
   larger
+}
+
+// The cars that the spreading added to a lane at one instant.
+fn Step.added_to(self, layout: Layout, lane: Size) -> Int {
+  Lane { from, to, .. } = layout.lanes[lane]
+  made = @corrections.first_where(it => it.reason is :spread and it.lane == lane) else return 0
+  expect made.zone == from or made.zone == to
+  if made.zone == to { made.cars } else { -made.cars }
+}
+
+test "an area's discrepancy is shared by just the readings that could have missed those cars" (
+  seed: u64,
+) {
+  var rng = random.new(seed), readings = List<Reading>()
+  plan = drawn.design(edit rng)
+  layout = Layout(drawn.garage, plan)
+  for at in 1..=4 {
+    for lane in 0..plan.lanes.size {
+      if rng.below(2) == 0 {
+        readings.push(Reading { at: minute(at), lane, cars: rng.below(20) })
+      }
+    }
+  }
+
+  for area, counted in layout.areas {
+    (first, second) = (rng.below(layout.capacity(area) + 1), rng.below(layout.capacity(area) + 1))
+    lacking = second - first - drawn.raw_at(plan, readings, counted.id, minute(4))
+    sharing = readings.filter(it => drawn.effect(plan, it.lane, counted.id) * lacking > 0)
+    traffic = sharing.sum(it => it.cars)
+
+    counts = [(0, first), (5, second)].map(((at, cars)) => Sighting { at: minute(at), area, cars })
+    history = steps_of(layout, readings, counts)
+    for reading in readings {
+      step = history.first_where(it => it.at == reading.at) else panic("each instant has a step")
+      added = step.added_to(layout, reading.lane)
+      if sharing.has(reading) and reading.cars > 0 {
+        // Rounding may move a car from one reading to another.
+        expect (added * traffic - lacking.abs() * reading.cars).abs() <= traffic
+      } else {
+        expect added == 0
+      }
+    }
+  }
+}
+
+test "if lanes only miss cars, the discrepancies of all the counted areas are spread" (seed: u64) {
+  var rng = random.new(seed), sightings = List<Sighting>()
+  plan = roomy(drawn.design(edit rng))
+  layout = Layout(drawn.garage, plan)
+  lanes = plan.lanes.size
+
+  // Some lanes are far busier than others, as they are at a count in the middle of the day.
+  seen = List.filled_by(lanes, lane => {
+    Reading { at: minute(1), lane, cars: 1 + rng.below(if rng.below(2) == 0 { 5 } else { 100 }) }
+  })
+
+  driven = seen.map(it => Reading { ..it, cars: it.cars + rng.below(2) * rng.below(20) })
+  for area, counted in layout.areas {
+    cars = 500 * (counted.zones.end - counted.zones.first)
+    sightings.push(Sighting { at: minute(0), area, cars })
+    gained = drawn.raw_at(plan, driven, counted.id, minute(1))
+    if rng.below(3) > 0 {
+      sightings.push(Sighting { at: minute(2), area, cars: cars + gained })
+    }
+  }
+
+  history = steps_of(layout, seen, sightings.sorted_by(it => it.at))
+  for lane in 0..lanes { expect history[1].added_to(layout, lane) >= 0 }
+
+  // Rounding may leave half a car for each lane across an area's edge.
+  for later in sightings.filter(it => it.at == minute(2)) {
+    edge = seen.count(it => drawn.effect(plan, it.lane, layout.areas[later.area].id) != 0)
+    expect 2 * (history[1].corrected[later.area] - later.cars).abs() <= edge
+  }
 }
 
 test "cars that no counter saw are taken to have used the lanes, and are added once" (seed: u64) {

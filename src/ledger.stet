@@ -12,8 +12,21 @@ pub type Reason =
 // Cars that were added to a zone, or removed if it's negative.
 pub data Correction { zone: Size, cars: Int, reason: Reason, lane: Size? }
 
+// A spread correction puts cars where its lane leads, or takes them from where it starts. So it
+// never takes away a car that the lane counted.
+pub spec fn Correction.only_adds_traffic(self, layout: Layout) -> Bool {
+  if @reason is :spread {
+    @lane is some(index)
+      and layout.lanes.get(index) is some(lane)
+      and if @cars > 0 { lane.to == @zone } else { lane.from == @zone }
+  }
+}
+
+// Lanes miss cars, and don't invent them.
+pub type Missed = Int where it >= 0
+
 // One reading, with the estimate of how many more cars really went through its lane.
-pub data Passage { lane: Size, counted: Int, extra: Int, reason: Reason }
+pub data Passage { lane: Size, counted: Int, extra: Missed, reason: Reason }
 
 // Each list is by zone. `unbounded` is what the corrected numbers would be if no zone could fill up
 // or run out, so it remembers the cars that are held back.
@@ -98,7 +111,7 @@ spec fn tallies(layout: Layout, passages: [Passage], before: [Int], after: [Int]
 // Applies the readings of one instant.
 pub fn Ledger.drive(edit self, passages: [Passage]) -> List<Correction> {
   claim @layout == old @layout and tallies(@layout, passages, old @raw, @raw)
-  claim explains(result, old self, self)
+  claim explains(result, old self, self) and every it in result { it.only_adds_traffic(@layout) }
   claim if every passage in passages { @layout.is_between_areas(passage.lane) } {
     @corrected.cars.sum() == old @corrected.cars.sum()
   }
@@ -151,6 +164,7 @@ fn held_back(unbounded: [Int], cars: [Int]) -> List<Int> {
 fn differences(before: [Int], after: [Int], reason: Reason) -> List<Correction> {
   proved require before.size == after.size
   claim every zone in 0..after.size { total_for(result, zone) == after[zone] - before[zone] }
+  claim every it in result { it.reason == reason }
 
   var corrections = List<Correction>()
   for zone, cars in after {
@@ -171,6 +185,7 @@ fn differences(before: [Int], after: [Int], reason: Reason) -> List<Correction> 
 pub fn Ledger.recount(edit self, take counted: Placement, unseen: [Int]) -> List<Correction> {
   require counted.spaces == @layout.spaces and unseen.size == @raw.size
   claim matches(@corrected.cars, old counted.counts)
+  claim every it in result { it.reason is :hand_count }
   claim explains(result, old self, self) and @raw == old @raw and @layout == old @layout
 
   counted.approach(List.filled_by(unseen.size, zone => @unbounded[zone] + unseen[zone]))

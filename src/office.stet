@@ -87,6 +87,7 @@ fn corrections_of(state: State, garage: Str, wanted: Wanted) -> Corrections {
     any pages.corrections(replay, area, period, _) returned page {
       wanted.is_met(state, garage, replay.records, area, period)
         and pages.lists_all(page.items, result.next, replay, area, period)
+        and page.items.all(made => made.correction.only_adds_traffic(replay.records.layout))
         and result.corrections.size == page.items.size
         and every index, made in page.items {
           result.corrections[index].shows(replay.records.layout, made)
@@ -107,6 +108,8 @@ spec fn CorrectionView.shows(self, layout: Layout, made: Made) -> Bool {
   @at == made.at
     and @cars == made.correction.cars
     and layout.areas.get(made.correction.zone)?.id == @area
+    and @reason == made.correction.reason
+    and if made.correction.lane is some(lane) { layout.lanes.get(lane)?.id == @lane }
 }
 
 fn view(layout: Layout, at: Moment, correction: Correction) -> CorrectionView {

@@ -1,3 +1,4 @@
+import ./campus { tower }
 import ./drawn { Day, hour }
 import ./samples { lot }
 import ./drift { Sighting }
@@ -77,4 +78,18 @@ test "a summary agrees with looking at each area of any garage every half hour" 
       time_full: 30m * times_full,
     }
   }
+}
+
+test "with nightly counts, peaks and hours full are near the truth whichever gate misses cars" {
+  bad = each(0..3)
+  days = campus.run(u64(each(1..3)), 14, [0], (_, lane) => if lane == bad { 0.08 } else { 0.0 })
+  end = days.sightings[13].at
+  truth = days.truth.filter_map((at, cars) => if at < end { some(cars[0]) } else { none })
+  peak = truth.max() else panic("there's a first day")
+
+  // The garage counts as full within 40 cars of the most that it ever holds.
+  found = summarize(Records(tower(), days.readings, days.sightings), none, end, 640 - peak)[0]
+  time_full = 10m * truth.count(cars => cars >= peak - 40)
+  expect ((found.peak?.cars else 0) - peak).abs() <= peak / 50
+  expect time_full * 9 / 10 <= found.time_full <= time_full * 11 / 10
 }

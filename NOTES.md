@@ -13,9 +13,12 @@ SPEC.md is a short brief. These were decided without the owner.
   The office could be allowed to withdraw readings, or very old ones could be refused.
 - **Can two cars share an instant?** Only in one reading, with `cars: 2`. Two readings of one car with
   the same lane and time count once. Telling them apart would need an id from the counter.
-- **Should a bad lane take more of a discrepancy?** It's spread over all the counted traffic alike,
-  as SPEC.md says. With nightly counts, an exit that misses a tenth of its cars makes peaks about 5%
-  too low, and a dead gate flattens them almost to nothing. It could go to the bad lanes first.
+- **When can't the counted traffic explain a discrepancy?** Where areas are counted at different
+  times, the few cars between two areas' counts could be made to carry a dead ramp's hundreds, which
+  would move the garage's total. So there, and in a long history, whatever a short trial of the
+  spreading hasn't placed counts as unexplained. That can err both ways: a closed lane beside a very
+  quiet one may take some of its share, and a dead ramp may still move the total, above all if only
+  the levels are counted. Counting the garage and its levels at one instant avoids the second.
 - **How soon is a dead lane reported?** It looks just like a closed one, so it's `silent` only after
   20 counts. Until then it's `fine`, and a neighbor may be a suspect in its place. Reporting it sooner
   would also name gates that are shut for a weekend.
@@ -32,6 +35,7 @@ SPEC.md is a short brief. These were decided without the owner.
 6. A reading that's sent twice is counted once.
 7. The raw count moves by just the cars that were counted.
 8. The standing hand counts of one instant can all be true together.
+9. A `spread` correction never takes away a car that its lane counted.
 
 ## Other rules
 - A lane has one reading for each instant. The same one again is ignored, and a different one gets
@@ -43,12 +47,16 @@ SPEC.md is a short brief. These were decided without the owner.
   that contradicts another of the same instant gets 409. The same count again is kept once.
 - A garage starts empty, unless it's counted before its first traffic. Otherwise an area's first
   discrepancy is spread over all of its traffic so far.
-- A discrepancy is spread over the cars that crossed the area's edge, in and out alike. Where areas
-  share lanes, their discrepancies are spread together, so a new count of one level can also change
-  its neighbors' history, and a level's count can change the garage's total.
+- Where the counters have too many cars in an area, the discrepancy goes to the lanes out of it, and
+  where they have too few, to the lanes into it. Their readings since the previous count share it in
+  proportion to their cars, whatever the lanes' verdicts.
+- Where areas share lanes, their discrepancies are spread together, so a new count of one level can
+  also change its neighbors' history, and a level's count can change the garage's total. The work of
+  that is limited, so in a long history a few cars may be left to be corrected at a count.
 - What the counted traffic can't explain is taken to have gone through the lanes that counted
-  nothing between the area's two counts, at a steady rate. It's corrected at the hand counts made in
-  that time. So where counts show that cars crossed a dead ramp, the garage's total stays.
+  nothing between the area's two counts, in their own direction and at a steady rate. It's corrected
+  at the hand counts made in that time. So where counts show that cars crossed a dead ramp, the
+  garage's total stays. With no such lane, it's just corrected at the count.
 - The history doesn't depend on the order of arrival. Where no lane can explain all the counts of one
   instant, the spreading favors the inner area, or the later one in the order of the areas.
 - A car that a full area has no room for stays where it was, or else takes the first free space in

@@ -32,8 +32,8 @@ those, and HOSTS lists the names that it answers to. Restart it after you edit t
       {"lane": "out", "at": "2027-01-04T17:00:00Z", "cars": 20}]}'
     api /counts --json '{"cars": 32, "at": "2027-01-04T18:00:00Z"}'
 
-    api /history      # raw 0, 60, 60, 40, 40 and corrected 0, 54, 54, 32, 32
-    api /corrections  # the 8 cars too many: -6 at the entrance and -2 at the exit
+    api /history      # raw 0, 60, 60, 40, 40 and corrected 0, 60, 60, 32, 32
+    api /corrections  # the 8 cars too many: -8 at the exit, at 17:00
     api /spaces       # 68 likely free: 43 on the lower level and 25 on the upper
 
 ## Routes
@@ -70,6 +70,12 @@ those, and HOSTS lists the names that it answers to. Restart it after you edit t
 | `bounds` | Cars held back to stay between zero and capacity, or given back |
 | `hand_count` | What couldn't be spread, as with an opening count or a car left over from rounding |
 
+Lanes are taken to miss cars and not to invent them. So spreading only adds cars to a lane: to those
+out of an area if the counters have too many in it, and to those into it if they have too few. That
+has two limits:
+- An entrance that counts cars twice makes peaks too high.
+- Nobody can know when cars passed a dead gate, so peaks and hours full are unreliable then.
+
 Only what was posted is stored. The office's reads work the history out afresh, which takes 0.4 s for
 200,000 readings and about 15 s and 400 MB for a garage at its limits. Drivers' reads take a
 millisecond or so, but wait for that same work once an hour, and after a hand count or a very late
@@ -90,6 +96,9 @@ garage and any stored rows, however good or bad the estimates are:
 - The raw count plus the corrections so far is the corrected count, and the list of corrections has
   just those, each with its time, area and cars. Each request replays the same rows afresh. That the
   pages of separate requests fit together is only tested.
+- A `spread` correction names a lane, and either adds cars where that lane leads or removes them from
+  where it starts. So it never takes away a car that the lane counted. That rests on the estimate of
+  a reading's missed cars never being negative, which is checked on every reading of a replay.
 
 Proved of what those rest on:
 - An accepted design's layout has just its areas, with their capacities and nesting, and each lane
@@ -116,9 +125,10 @@ Only tested:
 - On drawn garages of any shape: that a possible design is accepted; that a count is stored for the
   area and time that it names; paging; peaks and hours full; that drivers' cached numbers equal the
   office's; that the order of one instant's counts doesn't change the history; that a discrepancy is
-  all spread; that a count that agrees with the counters leaves the garage's total alone, as does a
+  all spread if there's traffic in the right direction, and in proportion to it; that a count that agrees with the counters leaves the garage's total alone, as does a
   dead ramp if the whole garage is counted too; and that dead lanes are reported as silent.
-- Against a simulated campus whose true occupancy is known: the spreading and the suspect lanes.
+- Against a simulated campus whose true occupancy is known: the spreading, peaks, hours full
+  and the suspect lanes.
 - By examples and simulation: a correction's reason and lane; the lists of readings and counts; who
   may call each route; and that acknowledged readings survive crashes.
 - On the built server: that drivers who hang up are answered in the end, and that one garage's

@@ -33,9 +33,10 @@ fn steps_of(layout: Layout, readings: [Reading], sightings: [Sighting]) -> List<
 fn totals(history: [Step]) -> List<Int> { history.map(step => step.corrected[0]) }
 
 test "a discrepancy is spread in proportion to the traffic since the previous count" {
-  // The counters make it 50 at the second count, which is 10 too many over 100 cars of traffic.
+  // The counters make it 50 at the second count. That's 10 too many, or 7 too few over 70 entries.
   readings: List<(Int, Size, Int)> = [(1, 0, 10), (3, 0, 20), (4, 0, 50), (5, 1, 30), (7, 0, 5)]
-  expect totals(steps(lot(), readings, [(2, 0, 10), (6, 0, 40)])) == [10, 10, 28, 73, 40, 40, 45]
+  expect totals(steps(lot(), readings, [(2, 0, 10), (6, 0, 40)])) == [10, 10, 30, 80, 40, 40, 45]
+  expect totals(steps(lot(), readings, [(2, 0, 10), (6, 0, 57)])) == [10, 10, 32, 87, 57, 57, 62]
 }
 
 test "a small discrepancy lands in the middle of the traffic" {
@@ -136,6 +137,16 @@ test "cars that came in while the counters were off are only added once" {
   counts: List<(Int, Size, Int)> = [(0, 0, 0), (0, 1, 0), (360, 0, 20), (1_080, 1, 40)]
   history = steps(deck(), [(480, 0, 30), (1_020, 1, 10)], counts)
   expect totals(history) == [0, 20, 50, 40, 40]
+}
+
+test "a dead ramp leaves the total alone, though cars pass the gates between two areas' counts" {
+  days = campus.run(u64(each(1..4)), 14, [0, 1], (_, lane) => if lane == 3 { 1.0 } else { 0.0 })
+  history = steps_of(tower(), days.readings, days.sightings)
+
+  // Some 200 cars a day go up that ramp.
+  expect errors_in(history.filter(it => it.at <= days.sightings[27].at), days, 0).max()
+      is some(cars)
+    and cars <= 10
 }
 
 // Three weeks in which an exit and a ramp each miss a tenth of their cars.
@@ -272,6 +283,13 @@ test "the rules hold in a garage of any shape, judged by its design" (seed: u64)
   }
 }
 
+test "counts that no traffic can reconcile don't make the spreading run away" {
+  // These days once doubled their rates at each pass, until they were no longer numbers.
+  Day { layout, readings, sightings, .. } = drawn.day(each<u64>(1_558, 10_467))
+  history = steps_of(layout, readings, sightings)
+  expect history.all(step => step.corrections.all(made => made.cars.abs() < 1_000))
+}
+
 test "the history doesn't depend on the order in which one instant's counts arrived" (seed: u64) {
   Day { layout, readings, sightings, .. } = drawn.day(seed)
   other_way = sightings.reversed().sorted_by(sighting => sighting.at)
@@ -286,7 +304,10 @@ test "where no lane can explain two counts of one instant, the inner area's is s
   )
   var counts: List<(Int, Size, Int)> = [(10, 0, 50), (10, 1, 30)]
   if each(false, true) { counts.reverse() }
-  expect totals(steps(layout, [(1, 0, 50)], counts)) == [30, 50]
+  expect totals(steps(layout, [(1, 0, 20)], counts)) == [30, 50]
+
+  // An entrance that has counted more than the inner area holds keeps its cars.
+  expect totals(steps(layout, [(1, 0, 50)], counts)) == [50, 50]
 }
 
 test "whatever a garage opened with, a later discrepancy is all spread over the traffic" (
@@ -317,9 +338,13 @@ test "whatever a garage opened with, a later discrepancy is all spread over the 
       .filter(made => made.reason is :spread and counted.zones.has(made.zone))
       .sum(made => made.cars)
 
-    // Rounding may leave half a car for each lane.
-    left = later.cars - (history[0].corrected[area] + history[1].raw[area] + spread_cars)
-    expect 2 * left.abs() <= edge
+    lacking = later.cars - (history[0].corrected[area] + history[1].raw[area])
+    if readings.any(it => drawn.effect(plan, it.lane, counted.id) * lacking > 0) {
+      // Rounding may leave half a car for each lane.
+      expect 2 * (lacking - spread_cars).abs() <= edge
+    } else {
+      expect spread_cars == 0
+    }
   }
 }
 
@@ -382,12 +407,16 @@ test "if lanes only miss cars, the discrepancies of all the counted areas are sp
   layout = Layout(drawn.garage, plan)
   lanes = plan.lanes.size
 
-  // Some lanes are far busier than others, as they are at a count in the middle of the day.
+  // Some lanes are far busier than others, as at a count in the middle of the day, or are closed.
   seen = List.filled_by(lanes, lane => {
-    Reading { at: minute(1), lane, cars: 1 + rng.below(if rng.below(2) == 0 { 5 } else { 100 }) }
+    Reading { at: minute(1), lane, cars: rng.below(if rng.below(2) == 0 { 6 } else { 101 }) }
   })
 
-  driven = seen.map(it => Reading { ..it, cars: it.cars + rng.below(2) * rng.below(20) })
+  driven = seen.map(it => Reading {
+    ..it,
+    cars: it.cars + if it.cars > 0 and rng.below(2) == 0 { rng.below(20) } else { 0 },
+  })
+
   for area, counted in layout.areas {
     cars = 500 * (counted.zones.end - counted.zones.first)
     sightings.push(Sighting { at: minute(0), area, cars })
@@ -405,6 +434,18 @@ test "if lanes only miss cars, the discrepancies of all the counted areas are sp
     edge = seen.count(it => drawn.effect(plan, it.lane, layout.areas[later.area].id) != 0)
     expect 2 * (history[1].corrected[later.area] - later.cars).abs() <= edge
   }
+}
+
+test "a quiet ramp beside a busy gate takes all of its share, and a closed one none" {
+  design = """
+    \{"capacity": 900, "areas": [
+      \{"id": "a", "capacity": 600}, \{"id": "b", "capacity": 300, "inside": "a"}],
+     "lanes": [\{"id": "in", "from": "outside", "to": "b"},
+      \{"id": "quiet", "from": "b", "to": "a"}, \{"id": "closed", "from": "b", "to": "a"}]}
+    """
+  counts: List<(Int, Size, Int)> = [(2, 0, 213), (2, 1, 213), (2, 2, 205)]
+  history = steps(samples.layout_of("g", design), [(1, 0, 200), (1, 1, 1)], counts)
+  expect history[0].corrected == [213, 213, 205]
 }
 
 test "cars that no counter saw are taken to have used the lanes, and are added once" (seed: u64) {

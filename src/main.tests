@@ -197,23 +197,23 @@ test "the history has raw and corrected numbers, and each correction is listed" 
   with_server(() => {
     _ = drift_in_lot()
     expect column(staff().get("/garages/lot/history"), "points", "raw") == [0, 20, 70, 40, 40]
-    expect corrected("lot") == [10, 28, 73, 40, 40]
+    expect corrected("lot") == [10, 30, 80, 40, 40]
 
     listed = staff().get("/garages/lot/corrections")
-    expect column(listed, "corrections", "cars") == [10, -2, -5, -3]
+    expect column(listed, "corrections", "cars") == [10, -10]
     expect listed.text_at("corrections.0.reason") == "hand_count"
-    expect listed.json_at("corrections.3")
-      == `{"at":"2027-02-28T17:00:00.000Z","area":"lot","cars":-3,"reason":"spread","lane":"out"}`
+    expect listed.json_at("corrections.1")
+      == `{"at":"2027-02-28T17:00:00.000Z","area":"lot","cars":-10,"reason":"spread","lane":"out"}`
   })
 }
 
 test "the history is paged by time" {
   with_server(() => {
     _ = drift_in_lot()
-    expect corrected("lot", "from={at("08:00")}&to={at("17:00")}") == [28, 73]
-    expect corrected("lot", "limit=2") == [10, 28]
+    expect corrected("lot", "from={at("08:00")}&to={at("17:00")}") == [30, 80]
+    expect corrected("lot", "limit=2") == [10, 30]
     expect staff().get("/garages/lot/history?limit=2").text_at("next") == at("09:00")
-    expect staff().get("/garages/lot/corrections?limit=4").json_at("next") == "null"
+    expect staff().get("/garages/lot/corrections?limit=2").json_at("next") == "null"
   })
 }
 

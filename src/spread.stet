@@ -1,7 +1,9 @@
 // Spreads each discrepancy over the traffic that crossed its area's edge since the previous count.
+// Lanes miss cars and don't invent them, so an area that has too many lost them by the lanes out of
+// it, and one that has too few gained them by the lanes into it.
 //
 // Areas share lanes, so what's spread for one count can upset another. Each pass spreads what's
-// still unexplained, until they all agree. That converges on the smallest corrections that satisfy
+// still unexplained, until they all agree. That converges on the smallest additions that satisfy
 // every count, in the sense of least squares. It's only an estimate: the Ledger makes it exact.
 import ./drift { Drift, Stretch, volume }
 import ./lanes
@@ -9,7 +11,7 @@ import ./layout { Layout }
 import ./placement { Count, Placement }
 
 // Counts that no traffic could reconcile never agree, so there has to be a last pass.
-const max_passes = 300
+const usual_passes = 300
 const close_enough = 0.001  // cars
 
 // A trial shows which counts the traffic can't explain. It takes one for each dead ramp in a row.
@@ -20,8 +22,12 @@ const trial_passes = 30
 // What's left unspread is then corrected at the counts themselves.
 const max_work_per_pass = 6_000_000
 
+// Where areas share a busy lane, a quiet one beside it gets only a little of its share at each
+// pass. So a short history gets as many as this much work allows, which takes a few milliseconds.
+const spare_work = 500_000
+
 pub data Spread {
-  // By period and lane: the cars to add for each one that was counted. It may be negative.
+  // By period and lane: the cars to add for each one that was counted. It's never negative.
   rates: List<List<F64>>,
 
   // By period and lane: the traffic that's assumed for a lane that counted nothing. The lane's rate
@@ -35,22 +41,52 @@ pub data Spread {
   unchecked_from: List<Size>,
 }
 
+// What the passes work on. Its flows are by lane and period, since they run along each lane.
+data Fit { flows: List<List<Flow>>, opening: List<F64> }
+
+data Flow {
+  traffic: F64,     // what was counted, or else assumed
+  rate: F64 = 0.0,  // A negative one adds nothing, and says how far the lane is from a share.
+}
+
 // A stretch, with what doesn't change from pass to pass.
 data Task {
   stretch: Stretch,
   crossings: List<(Size, F64)>,  // each lane across the area's edge, with 1 for in or -1 for out
   moves_opening: Bool,
-  weight: F64,
 }
+
+// What a task still lacks, and the lanes that could make it up.
+data Balance {
+  left: F64,           // cars, which is negative if the area has too many
+  sharing: F64 = 0.0,  // the traffic that has a share so far
+  idle_in: Idle = Idle {},
+  idle_out: Idle = Idle {},
+}
+
+// The traffic in one direction that has no share, and the least that its rates have to rise for
+// any.
+data Idle { traffic: F64 = 0.0, gap: F64 = F64.infinity() }
 
 pub fn Spread.new(layout: Layout, drift: Drift) -> Spread {
   opening = opening_of(layout, drift)
-  var spread = Spread.blank(layout, drift)
-  if opening is some(placed) { spread.opening = placed.cars.map(cars => F64(cars)) }
+  var fit = Fit(layout, drift)
+  if opening is some(placed) { fit.opening = placed.cars.map(cars => F64(cars)) }
 
-  spread.assume_traffic(layout, drift)
-  tasks = spread.tasks_for(layout, drift, drift.stretches, moves_opening: false)
-  _ = spread.settle(layout, drift, tasks, max_passes)
+  tasks = tasks_for(layout, drift.stretches, moves_opening: false)
+  fit.assume_traffic(layout, drift, tasks)
+  _ = fit.settle(layout, tasks, max(usual_passes, spare_passes(tasks)))
+
+  (periods, lane_count) = (drift.traffic.size, layout.lanes.size)
+  var spread = Spread {
+    rates: List.filled_by(periods, period => fit.flows.map(flows => max(flows[period].rate, 0.0))),
+    assumed: List.filled_by(periods, period => List.filled_by(lane_count, lane => {
+      fit.flows[lane][period].traffic - F64(drift.traffic[period][lane])
+    })),
+    opening: fit.opening,
+    unchecked_from: List.filled(lane_count, Size(0)),
+  }
+
   for task in tasks {
     for (lane, _) in task.crossings { spread.unchecked_from[lane] = task.stretch.last + 1 }
   }
@@ -63,12 +99,12 @@ pub fn Spread.new(layout: Layout, drift: Drift) -> Spread {
   spread
 }
 
-fn Spread.blank(layout: Layout, drift: Drift) -> Spread {
-  Spread {
-    rates: List.filled(drift.traffic.size, List.filled(layout.lanes.size, 0.0)),
-    assumed: List.filled(drift.traffic.size, List.filled(layout.lanes.size, 0.0)),
+fn Fit.new(layout: Layout, drift: Drift) -> Fit {
+  Fit {
+    flows: List.filled_by(layout.lanes.size, lane => {
+      drift.traffic.map(cars => Flow { traffic: F64(cars[lane]) })
+    }),
     opening: List.filled(layout.spaces.size, 0.0),
-    unchecked_from: List.filled(layout.lanes.size, Size(0)),
   }
 }
 
@@ -80,9 +116,9 @@ fn opening_of(layout: Layout, drift: Drift) -> Placement? {
   if volume(drift.traffic[0]) > 0 { return none }
 
   firsts = drift.stretches.filter(stretch => stretch.is_first())
-  var guess = Spread.blank(layout, drift)
-  tasks = guess.tasks_for(layout, drift, firsts, moves_opening: true)
-  _ = guess.settle(layout, drift, tasks, max_passes)
+  var guess = Fit(layout, drift)
+  tasks = tasks_for(layout, firsts, moves_opening: true)
+  _ = guess.settle(layout, tasks, usual_passes)
 
   // With no traffic before it, a count's discrepancy is all the cars that it saw.
   counts = firsts
@@ -99,20 +135,29 @@ fn opening_of(layout: Layout, drift: Drift) -> Placement? {
 // Cars that the counted traffic can't explain still came by some lane, and a neighbor lost or
 // gained them. So the lanes that counted nothing are given that much traffic to spread them over. A
 // lane that's only closed leaves nothing unexplained, and so takes no share of the others' drift.
-fn Spread.assume_traffic(edit self, layout: Layout, drift: Drift) {
+fn Fit.assume_traffic(edit self, layout: Layout, drift: Drift, tasks: [Task]) {
+  // Where counts are staggered, a long trial would put all of a dead ramp's cars on the few that
+  // passed a gate between one area's count and the next area's.
+  passes = if are_staggered(drift) { trial_passes } else { max(trial_passes, spare_passes(tasks)) }
   for _ in 0..max_trials {
     var trial = copy self, found_lane = false
-    tasks = @tasks_for(layout, drift, drift.stretches, moves_opening: false)
-    left = trial.settle(layout, drift, tasks, trial_passes)
+    left = trial.settle(layout, tasks, passes)
 
     // Of the areas that disagree, only the busiest shows by how much, so each goes by the worst.
     for index, cars in worst_meanwhile(drift, tasks, left) {
-      if left[index] < close_enough or cars < 0.5 { continue }
-      if @assume_in(drift, tasks[index], cars) { found_lane = true }
+      if left[index].abs() < close_enough or cars < 0.5 { continue }
+      if @assume_in(drift, tasks[index], left[index], cars) { found_lane = true }
     }
 
     if not found_lane { break }
   }
+}
+
+// Whether a count of one area ever splits the traffic between two counts of another.
+fn are_staggered(drift: Drift) -> Bool {
+  drift.stretches.any(stretch => {
+    drift.traffic[stretch.first..stretch.last + 1].count(counted => volume(counted) > 0) > 1
+  })
 }
 
 // By task: the most that's left of any task whose stretch overlaps its own.
@@ -120,7 +165,7 @@ fn worst_meanwhile(drift: Drift, tasks: [Task], left: [F64]) -> List<F64> {
   var worst = List.filled(drift.traffic.size, 0.0)
   for index, task in tasks {
     Stretch { first, last, .. } = task.stretch
-    for period in first..=last { worst[period] = max(worst[period], left[index]) }
+    for period in first..=last { worst[period] = max(worst[period], left[index].abs()) }
   }
 
   tasks.map(task => {
@@ -128,16 +173,18 @@ fn worst_meanwhile(drift: Drift, tasks: [Task], left: [F64]) -> List<F64> {
   })
 }
 
-// Gives each silent lane at least this many cars, at a steady rate. Returns whether any had none.
-fn Spread.assume_in(edit self, drift: Drift, task: Task, cars: F64) -> Bool {
+// Gives at least this many cars, at a steady rate, to each silent lane whose direction could
+// explain what's left. Returns whether any had none.
+fn Fit.assume_in(edit self, drift: Drift, task: Task, left: F64, cars: F64) -> Bool {
   Stretch { first, last, .. } = task.stretch
   seconds = drift.lengths[first..last + 1].map(length => max(length, 1s).float_seconds())
   per_second = cars / seconds.sum()
   var found_lane = false
-  for (lane, _) in task.crossings {
+  for (lane, effect) in task.crossings {
+    if effect * left < 0.0 { continue }
     if drift.traffic[first..last + 1].any(counted => counted[lane] > 0) { continue }
     for period in first..=last {
-      edit assumed = @assumed[period][lane]
+      edit assumed = @flows[lane][period].traffic
       if assumed == 0.0 { found_lane = true }
       assumed = max(assumed, per_second * seconds[period - first])
     }
@@ -156,40 +203,31 @@ fn crossings_of(layout: Layout, area: Size) -> List<(Size, F64)> {
   crossings
 }
 
-fn Spread.tasks_for(
-  self,
-  layout: Layout,
-  drift: Drift,
-  stretches: [Stretch],
-  moves_opening: Bool,
-) -> List<Task> {
-  var tasks = List<Task>()
-  for stretch in stretches {
-    crossings = crossings_of(layout, stretch.area)
-    var weight = if moves_opening { F64(layout.capacity(stretch.area)) } else { 0.0 }
-    for period in stretch.first..=stretch.last {
-      for (lane, _) in crossings { weight += @traffic(drift, period, lane) }
-    }
-
-    tasks.push(Task { stretch, crossings, moves_opening, weight })
-  }
-
-  tasks
+fn tasks_for(layout: Layout, stretches: [Stretch], moves_opening: Bool) -> List<Task> {
+  stretches.map(stretch => Task {
+    stretch,
+    crossings: crossings_of(layout, stretch.area),
+    moves_opening,
+  })
 }
 
+fn work_of(tasks: [Task]) -> Int {
+  tasks.sum(task => (task.stretch.last - task.stretch.first + 1) * task.crossings.size)
+}
+
+fn spare_passes(tasks: [Task]) -> Int { spare_work / (1 + tasks.size + work_of(tasks)) }
+
 // Returns how many cars the last pass still found unexplained, by task.
-fn Spread.settle(edit self, layout: Layout, drift: Drift, tasks: [Task], passes: Int) -> List<F64> {
-  work = tasks.sum(task => (task.stretch.last - task.stretch.first + 1) * task.crossings.size)
+fn Fit.settle(edit self, layout: Layout, tasks: [Task], passes: Int) -> List<F64> {
+  work = work_of(tasks)
   var found = List.filled(tasks.size, 0.0)
   for _ in 0..(passes * max_work_per_pass).ceil_div(max(work, max_work_per_pass)) {
     var worst = 0.0
     for index, task in tasks {
-      left = @unexplained(layout, drift, task)
-      found[index] = left.abs()
-      if task.weight == 0.0 { continue }  // It has nothing to be spread over.
-
-      @raise(layout, task, left / task.weight)
-      worst = max(worst, left.abs())
+      balance = @balance(layout, task)
+      found[index] = balance.left
+      @raise(layout, task, balance.step() else continue)
+      worst = max(worst, balance.left.abs())
     }
 
     if worst < close_enough { break }
@@ -198,19 +236,46 @@ fn Spread.settle(edit self, layout: Layout, drift: Drift, tasks: [Task], passes:
   found
 }
 
-fn Spread.unexplained(self, layout: Layout, drift: Drift, task: Task) -> F64 {
-  var left = @after_opening(layout, task.stretch)
-  for period in task.stretch.first..=task.stretch.last {
-    for (lane, effect) in task.crossings {
-      left -= effect * @rates[period][lane] * @traffic(drift, period, lane)
+fn Fit.balance(self, layout: Layout, task: Task) -> Balance {
+  Stretch { first, last, .. } = task.stretch
+  var balance = Balance { left: @after_opening(layout, task.stretch) }
+  if task.moves_opening { balance.sharing = F64(layout.capacity(task.stretch.area)) }
+  for (lane, effect) in task.crossings {
+    edit idle = if effect > 0.0 { balance.idle_in } else { balance.idle_out }
+    flows = @flows[lane]
+    for index, flow in flows[first..last + 1] {
+      flows.prefetch(last + index)  // for the area's next stretch
+      Flow { traffic, rate } = flow
+
+      // A branch here would often be guessed wrong, so each line just picks a number.
+      sharing = if rate > 0.0 { traffic } else { 0.0 }
+      gap = if traffic > sharing { -rate } else { F64.infinity() }
+      balance.left -= effect * rate * sharing
+      balance.sharing += sharing
+      idle.traffic += traffic - sharing
+      idle.gap = if gap < idle.gap { gap } else { idle.gap }
     }
   }
 
-  left
+  balance
+}
+
+// How far the rates can move toward the count and be sure not to pass it. It's none if what's left
+// has nothing to be spread over.
+fn Balance.step(self) -> F64? {
+  (sign, idle) = if @left > 0.0 { (1.0, @idle_in) } else { (-1.0, @idle_out) }
+  if @left == 0.0 or @sharing + idle.traffic == 0.0 { return none }
+
+  // At most, all of the idle traffic joins in. None of it does until the gap has closed. A step
+  // never leaps a gap faster than one car's traffic would, or counts that can't agree could double
+  // the gaps at every pass.
+  if_all_join = @left.abs() / (@sharing + idle.traffic)
+  before_any_joins = min(@left.abs() / max(@sharing, 1.0), idle.gap)
+  sign * max(if_all_join, before_any_joins)
 }
 
 // The stretch's discrepancy, less any cars that were there from the start.
-fn Spread.after_opening(self, layout: Layout, stretch: Stretch) -> F64 {
+fn Fit.after_opening(self, layout: Layout, stretch: Stretch) -> F64 {
   var left = F64(stretch.discrepancy)
   if stretch.is_first() {
     zones = layout.areas[stretch.area].zones
@@ -220,14 +285,12 @@ fn Spread.after_opening(self, layout: Layout, stretch: Stretch) -> F64 {
   left
 }
 
-fn Spread.traffic(self, drift: Drift, period: Size, lane: Size) -> F64 {
-  F64(drift.traffic[period][lane]) + @assumed[period][lane]
-}
-
-// Adds `step` cars to the area for each unit of the task's weight.
-fn Spread.raise(edit self, layout: Layout, task: Task, step: F64) {
-  for period in task.stretch.first..=task.stretch.last {
-    for (lane, effect) in task.crossings { @rates[period][lane] += effect * step }
+// Raises the rates of the lanes into the area by `step`, and lowers those of the lanes out of it.
+fn Fit.raise(edit self, layout: Layout, task: Task, step: F64) {
+  for (lane, effect) in task.crossings {
+    for edit flow in @flows[lane][task.stretch.first..task.stretch.last + 1] {
+      flow.rate += effect * step
+    }
   }
 
   if task.moves_opening {

@@ -283,6 +283,46 @@ test "the office is told which lane is suspect" {
   })
 }
 
+// Posts one reading. Its time is in RFC 3339.
+fn pass_at(garage: Str, when: Str, lane: Str, cars: Int) -> Reply {
+  item = json.object().put("lane", lane).put("at", when).put("cars", cars).finish()
+  client("gate").post("/garages/{garage}/readings", "\{\"readings\":[{item}]}")
+}
+
+fn count_at(garage: Str, when: Str, cars: Int) -> Reply {
+  body = json.object().put("at", when).put("cars", cars).finish()
+  client("ann").post("/garages/{garage}/counts", body)
+}
+
+fn verdict(garage: Str, lane: Int) -> Text {
+  staff().get("/garages/{garage}/lanes").text_at("lanes.{lane}.verdict")
+}
+
+test "an entrance that stops counting is silent after three nights, until its next car" {
+  with_server(() => {
+    design = """
+      \{"capacity": 200, "lanes": [
+        \{"id": "in-a", "from": "outside", "to": "g"}, \{"id": "in-b", "from": "outside", "to": "g"},
+        \{"id": "out", "from": "g", "to": "outside"}]}
+      """
+    expect staff().put("/garages/g", design).status() == 201
+    for day in 1..=8 {
+      _ = count_at("g", "2026-12-0{day}T05:00:00Z", 0)
+      if day == 8 { expect verdict("g", 1) == "fine" }
+      _ = pass_at("g", "2026-12-0{day}T08:00:00Z", "in-a", 50)
+      if day <= 5 { _ = pass_at("g", "2026-12-0{day}T08:00:00Z", "in-b", 50) }
+      _ = pass_at("g", "2026-12-0{day}T17:00:00Z", "out", 100)
+    }
+
+    _ = count_at("g", "2026-12-09T05:00:00Z", 0)
+    expect verdict("g", 1) == "silent"
+    _ = pass_at("g", "2026-12-09T07:00:00Z", "in-b", 0)
+    expect verdict("g", 1) == "silent"
+    _ = pass_at("g", "2026-12-09T08:00:00Z", "in-b", 1)
+    expect verdict("g", 1) == "fine"
+  })
+}
+
 test "the report has each area's corrected peak and hours spent full" {
   with_server(() => {
     expect staff().get("/garages/deck/report").json_at("areas.0.peak") == "null"

@@ -2,6 +2,7 @@ import random
 import ./campus { Campus, east_exit, entrance, tower, up_to_3 }
 import ./drawn
 import ./drift { Reading, Sighting }
+import ./layout { Design }
 
 fn assess_campus(days: Campus) -> List<Assessment> {
   assess(tower(), Drift(tower(), days.readings, days.sightings))
@@ -118,5 +119,61 @@ test "whichever lanes die, just those are silent where a counted area can show i
   for lane, found in assess(layout, Drift(layout, readings, sightings)) {
     expect (found.verdict is :unknown) == (effects[lane] == 0)
     expect (found.verdict is :silent) == (effects[lane] != 0 and dies[lane])
+  }
+}
+
+// The times of the counts before and after each stretch that judges the area's lanes.
+fn judging_stretches(
+  plan: Design,
+  readings: [Reading],
+  id: Str,
+  counts: [Sighting],
+) -> List<(Moment, Moment)> {
+  var with_traffic = List<(Moment, Moment)>(), changed = List<(Moment, Moment)>()
+  for n in 1..max(counts.size, 1) {
+    (start, end) = (counts[n - 1].at, counts[n].at)
+    if counts[n].cars != counts[n - 1].cars { changed.push((start, end)) }
+    if readings.any(it => start < it.at <= end and drawn.effect(plan, it.lane, id) * it.cars != 0) {
+      with_traffic.push((start, end))
+    }
+  }
+
+  if with_traffic.is_empty() { changed } else { with_traffic }
+}
+
+test "whenever lanes stop and start, and whichever areas are counted, just the quiet ones are silent" (
+  seed: u64,
+) {
+  var rng = random.new(seed), readings = List<Reading>(), sightings = List<Sighting>()
+  plan = drawn.design(edit rng)
+  layout = Layout(drawn.garage, plan)
+  days_off = plan.lanes.map(_ => (rng.below(12), rng.below(24)))
+  rarities = layout.areas.map(_ => 1 + rng.below(4))
+  for day in 0..12 {
+    at = drawn.hour(24 * day)
+    for lane, (stops, starts) in days_off {
+      cars = if stops <= day < starts { 0 } else { 1 + rng.below(20) }
+      readings.push(Reading { at, lane, cars })
+    }
+
+    for area, rarity in rarities {
+      if rng.below(rarity) == 0 { sightings.push(Sighting { at, area, cars: rng.below(9) }) }
+    }
+  }
+
+  for lane, found in assess(layout, Drift(layout, readings, sightings)) {
+    cars = readings.filter(it => it.lane == lane and it.cars > 0)
+    var judged = List<(Moment, Moment)>(), has_stopped = false
+    for index, area in layout.areas {
+      if drawn.effect(plan, lane, area.id) == 0 { continue }
+
+      own = judging_stretches(plan, readings, area.id, sightings.filter(it => it.area == index))
+      if own.size >= 3 and cars.all(it => it.at <= own[own.size - 3].0) { has_stopped = true }
+      judged.extend(own)
+    }
+
+    is_never_seen = judged.all(((start, end)) => not cars.any(it => start < it.at <= end))
+    expect (found.verdict is :unknown) == (judged.size < 3)
+    expect (found.verdict is :silent) == (has_stopped or (judged.size >= 3 and is_never_seen))
   }
 }

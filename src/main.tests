@@ -372,6 +372,25 @@ test "free spaces allow for the cars that a suspect lane has probably missed" {
   })
 }
 
+test "once a silent suspect counts again, drivers and the office both allow for what it misses" {
+  with_server(() => {
+    miss_exits()
+    for hour in 5..=7 {
+      _ = drive("lot", [("0{hour}:00", "in", 10)])
+      _ = count("lot", "0{hour}:40", "lot", 10 * (hour - 4))
+    }
+
+    expect staff().get("/garages/lot/lanes").json_at("lanes.1")
+      == `{"lane":"out","verdict":"silent","miss_rate":null,"stretches":7}`
+    expect likely_free("lot") == [70]
+
+    // This reading is too new to be in the drivers' cached replay.
+    _ = drive("lot", [("08:00", "out", 18)])
+    expect verdict("lot", 1) == "suspect"
+    expect likely_free("lot") == [90] and corrected("lot").last() == 10
+  })
+}
+
 data Noted is Json { at: Moment, area: Text, cars: Int, reason: Text, lane: Text? }
 
 // Each of the garage's corrections, as its time of day, area, cars, reason and any lane.

@@ -19,9 +19,9 @@ SPEC.md is a short brief. These were decided without the owner.
   spreading hasn't placed counts as unexplained. That can err both ways: a closed lane beside a very
   quiet one may take some of its share, and a dead ramp may still move the total, above all if only
   the levels are counted. Counting the garage and its levels at one instant avoids the second.
-- **How soon is a dead lane reported?** It looks just like a closed one, so it's `silent` only after
-  20 counts. Until then it's `fine`, and a neighbor may be a suspect in its place. Reporting it sooner
-  would also name gates that are shut for a weekend.
+- **How soon is an area reported when all of its lanes die together?** A stretch with no traffic
+  doesn't judge a lane until there have been 20, so a lot whose entrance and exit both die keeps its
+  verdicts that long. Using such stretches sooner would let recounts of an idle lot silence its lanes.
 - **May drivers see old numbers?** They never do. They wait for the history to be worked out again,
   so while a counter sends a long backlog to a large garage, a sign with a short timeout gets no
   answer. It could be given the previous numbers.
@@ -68,6 +68,9 @@ SPEC.md is a short brief. These were decided without the owner.
   has had no traffic for 20 such stretches, or ever. The lane is `unknown` until there are three, and
   `silent` if it counted nothing in them. It's `suspect` if it misses at least 1% of its cars, clearly
   beyond chance, and otherwise `fine`.
+- A lane is also `silent` if it counted no car in the latest three of those stretches in any one area,
+  and none since. That changes no other lane's verdict or miss rate. After its next car it's judged
+  as above, and if it's a suspect it's expected to miss cars again.
 - Lanes are assumed to miss cars and not to invent them, so an entrance that counts twice may be
   blamed on an exit. Lanes whose traffic rises and falls together share the blame, and a silent
   lane's cars may be blamed on others.

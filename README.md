@@ -76,6 +76,10 @@ has two limits:
 - An entrance that counts cars twice makes peaks too high.
 - Nobody can know when cars passed a dead gate, so peaks and hours full are unreliable then.
 
+A lane is `silent` once it has counted no car in the latest three stretches between counts that judge
+it, in any one area, and none since. So is a gate that's just shut for that long. A neighbor may be
+blamed for a silent lane's cars, so check silent lanes before suspects.
+
 Only what was posted is stored. The office's reads work the history out afresh, which takes 0.4 s for
 200,000 readings and about 15 s and 400 MB for a garage at its limits. Drivers' reads take a
 millisecond or so, but wait for that same work once an hour, and after a hand count or a very late
@@ -126,7 +130,7 @@ Only tested:
   area and time that it names; paging; peaks and hours full; that drivers' cached numbers equal the
   office's; that the order of one instant's counts doesn't change the history; that a discrepancy is
   all spread if there's traffic in the right direction, and in proportion to it; that a count that agrees with the counters leaves the garage's total alone, as does a
-  dead ramp if the whole garage is counted too; and that dead lanes are reported as silent.
+  dead ramp if the whole garage is counted too; and that just the lanes that have stopped are silent.
 - Against a simulated campus whose true occupancy is known: the spreading, peaks, hours full
   and the suspect lanes.
 - By examples and simulation: a correction's reason and lane; the lists of readings and counts; who

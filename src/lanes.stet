@@ -11,6 +11,9 @@ import ./layout { Layout }
 const remembered_stretches = 20
 const min_stretches = 3
 
+// A lane is silent once this many of one area's stretches have gone by since its last car.
+const quiet_stretches = 3
+
 // A suspect misses at least this share of its cars, by this many standard errors.
 const min_suspect_share = 0.01
 const min_standard_errors = 3.0
@@ -32,19 +35,22 @@ pub type Verdict =
   | unknown  // Too few hand counts have checked it.
   | fine
   | suspect
-  | silent  // It counted nothing at all, so it's either closed or dead.
+  | silent  // It has stopped counting, so it's either closed or dead.
 
 pub data Assessment {
   verdict: Verdict,
   stretches: Int,  // how many checked this lane
-  rate: F64,       // cars missed for each one counted, or 0 if it isn't a suspect
+
+  // Cars missed for each one counted, or 0 if it isn't a suspect. One that has stopped keeps its
+  // rate, because drivers' cached rates have to hold for its next car.
+  rate: F64,
 }
 
 // The share of all its cars that a lane misses.
 pub fn share_missed(rate: F64) -> F64 { rate / (1.0 + rate) }
 
 // A busier stretch has more room for chance, and so less weight.
-data Equation { area: Size, flows: List<F64>, discrepancy: F64, weight: F64 }
+data Equation { area: Size, first_period: Size, flows: List<F64>, discrepancy: F64, weight: F64 }
 
 // Returns an assessment for each lane.
 pub fn assess(layout: Layout, drift: Drift) -> List<Assessment> {
@@ -56,7 +62,7 @@ pub fn assess(layout: Layout, drift: Drift) -> List<Assessment> {
   ceilings = verdicts.map(verdict => if verdict is :suspect { F64.infinity() } else { 0.0 })
   suspect_rates = fit(equations, ceilings)
   List.filled_by(layout.lanes.size, lane => Assessment {
-    verdict: verdicts[lane],
+    verdict: if has_stopped(layout, drift, equations, lane) { :silent } else { verdicts[lane] },
     stretches: stretches_checking(layout, equations, lane),
     rate: suspect_rates[lane],
   })
@@ -70,8 +76,23 @@ fn judge(layout: Layout, equations: [Equation], rates: [F64], lane: Size) -> Ver
   if is_large and is_clear(equations, rates, lane) { :suspect } else { :fine }
 }
 
+fn has_stopped(layout: Layout, drift: Drift, equations: [Equation], lane: Size) -> Bool {
+  last_car = drift.traffic.find_last_where(cars => cars[lane] > 0)
+  var quiet = List.filled(layout.areas.size, 0)
+  for equation in equations {
+    if last_car is some(period) and equation.first_period <= period { continue }
+    if equation.checks(layout, lane) { quiet[equation.area] += 1 }
+  }
+
+  quiet.any(stretches => stretches >= quiet_stretches)
+}
+
+fn Equation.checks(self, layout: Layout, lane: Size) -> Bool {
+  layout.lanes[lane].effect_on(layout.areas[@area].zones) != 0
+}
+
 fn stretches_checking(layout: Layout, equations: [Equation], lane: Size) -> Int {
-  equations.count(equation => layout.lanes[lane].effect_on(layout.areas[equation.area].zones) != 0)
+  equations.count(equation => equation.checks(layout, lane))
 }
 
 // An area's first stretch is left out, since nobody saw how many cars it began with. So is one with
@@ -93,6 +114,7 @@ fn recent_equations(layout: Layout, drift: Drift) -> List<Equation> {
     taken[stretch.area] += 1
     equations.push(Equation {
       area: stretch.area,
+      first_period: stretch.first,
       flows: flows.map(cars => F64(cars)),
       discrepancy: F64(stretch.discrepancy),
       weight: 1.0 / (F64(volume(flows)) + attendant_noise),

@@ -482,6 +482,34 @@ test "a level that has too many cars lost them by the ramp that leads out of it"
   })
 }
 
+test "a reading or a hand count from before 2020 is refused, but a query may name any time" {
+  with_server(() => {
+    batch = """
+      \{"readings": [\{"lane": "in", "at": "2027-01-04T08:00:00Z"},
+        \{"lane": "in", "at": "1970-01-01T00:05:00Z", "cars": 100}]}
+      """
+    refused = [
+      client("gate").post("/garages/lot/readings", batch),
+      count_at("lot", "2019-12-31T23:59:59Z", 5),
+      pass_at("lot", "2020-01-01T00:30:00+01:00", "in", 1),
+      pass_at("lot", "2019-12-31T23:59:59.999999Z", "in", 1),
+      pass_at("lot", "0000-01-01T00:00:00+23:00", "in", 1),
+      count_at("lot", "0000-01-01T00:00:00+23:00", 5),
+    ]
+    for reply in refused {
+      expect reply.status() == 400 and reply.text_at("error") == "too_old"
+    }
+
+    expect raw_readings() == [] and corrected("lot") == []
+
+    expect pass_at("lot", "2020-01-01T00:00:00Z", "in", 1).status() == 200
+    expect count_at("lot", "2020-01-01T00:00:00Z", 5).status() == 201
+    for route in ["readings", "counts", "history", "corrections", "report"] {
+      expect staff().get("/garages/lot/{route}?from=1970-01-01T00:00:00Z").status() == 200
+    }
+  })
+}
+
 test "a counter or an attendant whose clock is ages behind doesn't break a read" {
   with_server(() => {
     when = each("0000-01-01T00:00:00Z", "0000-01-01T00:00:00+23:00", "1969-12-31T23:59:59.9Z")

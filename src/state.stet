@@ -9,6 +9,7 @@ import ./history
 import ./layout { Design, Layout }
 import ./placement { fits }
 import ./records { Records, agree_at, is_true_of }
+import ./window { earliest }
 
 pub const max_garages = 1_000
 const max_readings = 5_000_000  // for each garage
@@ -307,6 +308,11 @@ pub State is saved_state.Stored {
       and withdrawals.all_old_rows(before.withdrawals, _ => false)
     kept_counts = tx.keeps_rule("a count or a withdrawal is never changed or removed", counts_stay)
     proved require kept_counts
+
+    are_recent = readings.all_changes(before.readings, (key, _, _) => key.1 >= earliest)
+      and counts.all_new_values(before.counts, count => count.at, at => at >= earliest)
+    kept_recent = tx.keeps_rule("no new reading or count is dated before 2020", are_recent)
+    proved require kept_recent
 
     designs_stay =
       garages.all_changes(before.garages, (garage, _, _) => not before.has_data(garage))

@@ -2,7 +2,7 @@
 // would notice if a rule were weakened or removed.
 
 const design = Design { capacity: 10, lanes: [] }
-const noon = Moment.from_seconds(43_200)
+const noon = earliest + 12h
 const count = HandCount { area: 0, at: noon, cars: 5, by: "ann" }
 
 // Returns whether the rules allow this edit. The garage "new" has no data, "read" has a reading,
@@ -31,6 +31,14 @@ test "a count or a withdrawal is never changed or removed" {
   expect not is_allowed(state => state.counts.put(("counted", "1"), HandCount { ..count, cars: 6 }))
   expect not is_allowed(state => state.counts.remove(("counted", "1")))
   expect not is_allowed(state => state.withdrawals.remove(("counted", "1")))
+}
+
+test "no new reading or count is dated before 2020" {
+  expect "{earliest}" == "2020-01-01T00:00:00.000Z"
+  (at, is_recent) = each((earliest, true), (earliest - 1us, false))
+  expect is_allowed(state => state.readings.put(("read", at, 0), 5)) == is_recent
+  expect is_allowed(state => state.counts.put(("counted", "2"), HandCount { ..count, at }))
+    == is_recent
 }
 
 test "a garage with data keeps its design" {

@@ -5,6 +5,9 @@ import server/http
 // How far a counter's or an attendant's clock may run ahead of the server's.
 const clock_slack = 1m
 
+// Anything earlier comes from a clock that has reset. Some stored rows are older than this rule.
+pub const earliest = Moment.from_seconds(1_577_836_800)  // 2020-01-01T00:00:00Z
+
 // The instants from `from` up to, but not including, `to`. Either end may be open.
 pub data Window { from: Moment?, to: Moment? }
 

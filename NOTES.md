@@ -8,9 +8,6 @@ SPEC.md is a short brief. These were decided without the owner.
 - **Who may do what?** Drivers need no token. Counters, attendants and the office each have one, and
   it's good for every garage, since one office runs them all.
 - **Is a hand count ever wrong?** It's taken as the truth until someone withdraws it.
-- **Is a reading ever wrong?** It can't be withdrawn, and may be dated any time in the past. So a
-  counter whose clock resets to 1970 can add decades to the hours full of a report with no `from`.
-  The office could be allowed to withdraw readings, or very old ones could be refused.
 - **Can two cars share an instant?** Only in one reading, with `cars: 2`. Two readings of one car with
   the same lane and time count once. Telling them apart would need an id from the counter.
 - **When can't the counted traffic explain a discrepancy?** Where areas are counted at different
@@ -36,12 +33,15 @@ SPEC.md is a short brief. These were decided without the owner.
 7. The raw count moves by just the cars that were counted.
 8. The standing hand counts of one instant can all be true together.
 9. A `spread` correction never takes away a car that its lane counted.
+10. No reading or hand count dated before 2020-01-01T00:00:00Z is added. Those already stored stay.
 
 ## Other rules
 - A lane has one reading for each instant. The same one again is ignored, and a different one gets
   409. One bad reading refuses its whole batch.
 - Readings and counts may arrive late and in any order, and the history is then corrected again. A
   time more than a minute ahead of the server's clock is refused.
+- A reading can't be withdrawn. One from before 2020 gets `too_old` even if it's already stored, so a
+  counter has to leave it out of a backlog that it sends again.
 - A driver who asks just as a garage is given a new design may get 503 `garage_changed`.
 - A hand count includes the readings of its own instant. One that's over capacity gets 400, and one
   that contradicts another of the same instant gets 409. The same count again is kept once.

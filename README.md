@@ -60,6 +60,9 @@ those, and HOSTS lists the names that it answers to. Restart it after you edit t
 - The lists and the report take `from` and `to`, in RFC 3339, and leave out `to` itself. The lists
   take a `limit`, of 1,000 by default and 10,000 at most. For the following page, pass the reply's
   `next` as `cursor`, or as `from` for the history and the corrections.
+- A reading or a hand count dated before 2020-01-01T00:00:00Z gets 400 `too_old`, and such a reading
+  refuses its whole batch. Queries may name any time. Older ones that are already stored are still
+  listed and used, and `from` leaves their years out of a report.
 - A garage has at most 100,000 spaces, 31 areas inside it, 64 lanes, 5 million readings and 50,000
   hand counts, and there are at most 1,000 garages.
 
@@ -110,7 +113,7 @@ Proved of what those rest on:
 - Each reading of an accepted batch is stored as it was sent, and storing it again doesn't add it
   twice (src/readings.stet).
 - No route changes or removes a stored reading, hand count or withdrawal, or changes the design of a
-  garage that has data (src/state.stet).
+  garage that has data, or adds a reading or a hand count dated before 2020 (src/state.stet).
 - A count is refused as a contradiction exactly when no way of parking makes it and the other
   standing counts of its instant true. So, in a store that only these routes have written, the counts
   can always be placed, whatever their order and whichever are withdrawn, and no replay of them
@@ -134,7 +137,8 @@ Only tested:
 - Against a simulated campus whose true occupancy is known: the spreading, peaks, hours full
   and the suspect lanes.
 - By examples and simulation: a correction's reason and lane; the lists of readings and counts; who
-  may call each route; and that acknowledged readings survive crashes.
+  may call each route; that times from 2020 on are accepted, and older stored rows still used; and
+  that acknowledged readings survive crashes.
 - On the built server: that drivers who hang up are answered in the end, and that one garage's
   replays and waiting drivers don't hold up another's.
 

@@ -45,7 +45,7 @@ fn post(attendant: Attendant, request: Request, garage: Id, new: NewCount) -> Re
     layout = state.layout(garage)
     area = layout.find_area(new.area)
     count = HandCount { area, at: new.at else tx.now, cars: new.cars, by: tx.user_id }
-    window.check_not_in_future(count.at, tx.now)
+    window.check_time(count.at, tx.now)
     capacity = layout.capacity(area)
     error.check(count.cars <= capacity, "the area has {capacity} spaces", code: "over_capacity")
 

@@ -4,11 +4,15 @@ import random
 import tasks
 import server/access_test { Customer }
 import server/request_search
+import server/rules
 import server/scenarios { Reply, TestClient, anonymous, as_user, kill, start }
+import server/store
 import ./drawn
 import ./drift { Reading }
 import ./layout { Design }
 import ./samples { deck_design, lot_design }
+import ./state { Cars, HandCount, Withdrawal }
+import ./window { earliest }
 
 with scenarios
 
@@ -510,20 +514,65 @@ test "a reading or a hand count from before 2020 is refused, but a query may nam
   })
 }
 
-test "a counter or an attendant whose clock is ages behind doesn't break a read" {
-  with_server(() => {
-    when = each("0000-01-01T00:00:00Z", "0000-01-01T00:00:00+23:00", "1969-12-31T23:59:59.9Z")
-    reading = json.object().put("lane", "in").put("at", when).finish()
-    posted = client("gate").post("/garages/lot/readings", "\{\"readings\":[{reading}]}")
-    expect posted.status() == 200 and likely_free("lot") == [99]
+// The same tables without their rules, to store rows as the server did when it took any date.
+type Unruled {
+  garages: store.Table<Text, Design> = store.Table(),
+  readings: store.Table<(Text, Moment, Int), Cars, store.OnDisk> = store.Table(),
+  counts: store.Table<(Text, Text), HandCount> = store.Table(),
+  withdrawals: store.Table<(Text, Text), Withdrawal> = store.Table(),
+}
 
-    seen = json.object().put("cars", 5).put("at", when).finish()
-    expect client("ann").post("/garages/lot/counts", seen).status() == 201
-    expect likely_free("lot") == [95] and corrected("lot") == [5]
-    for route in ["readings", "counts", "corrections", "lanes", "report"] {
-      expect staff().get("/garages/lot/{route}").status() == 200
-    }
-  })
+Unruled is store.Tables
+
+Unruled is saved_state.Stored {
+  fn rules(_before: Unruled, _after: Unruled, edit _tx: saved_state.Tx) {}
+}
+
+// Gives the lot a reading of one car and a count of 5, both at that time.
+fn store_old_rows(when: Moment) {
+  unruled = saved_state.Database<Unruled>.new()
+  design = json.decode<Design>(lot_design)
+  with saved_state.Store = saved_state_disk.open(unruled) {
+    unruled.change(rules.no_caller(), (state, _) => {
+      state.garages.put("lot", design)
+      state.readings.put(("lot", when, 0), 1)
+      state.counts.put(("lot", "old"), HandCount { area: 0, at: when, cars: 5, by: "ann" })
+    })
+
+    unruled.close()
+  }
+}
+
+fn main_after_old_rows() -> u8 {
+  when = json.quote(Env.get("OLD_TIME") else panic("OLD_TIME is set"))
+  store_old_rows(json.decode<Moment>(when)) catch e { panic("the old rows weren't stored: {e}") }
+  main()
+}
+
+test "a reading and a count that were stored with a clock ages behind are still listed and used" {
+  when = each("0000-01-01T00:00:00Z", "0000-01-01T00:00:00+23:00", "1969-12-31T23:59:59.9Z")
+  scenarios.run(
+    main_after_old_rows,
+    settings: ["OLD_TIME={when}"],
+    files: [("tokens.txt", tokens)],
+    () => {
+      expect likely_free("lot") == [95] and corrected("lot") == [5] and raw_readings() == [1]
+      expect column(staff().get("/garages/lot/counts"), "counts", "cars") == [5]
+      for route in ["corrections", "lanes", "report"] {
+        expect staff().get("/garages/lot/{route}").status() == 200
+      }
+
+      expect client("ann").delete("/garages/lot/counts/old").status() == 204
+      expect likely_free("lot") == [99]
+
+      // The garage takes new rows, and `from` leaves the old years out of its report.
+      expect drive("lot", [("08:00", "out", 1)]).status() == 200
+      expect count("lot", "09:00", "lot", 0).status() == 201
+      path = "/garages/lot/report?margin=99"
+      expect staff().get("{path}&from={at("00:00")}").json_at("areas.0.hours_full") == "8"
+      expect json.decode<F64>(staff().get(path).json_at("areas.0.hours_full")) > 500_000.0
+    },
+  )
 }
 
 type Hour = Int where 0 <= it <= 9
@@ -651,7 +700,7 @@ test "for a garage of any shape, the replies agree with plain lists of what was 
     areas = drawn.area_ids(model.plan)
     for _ in 0..20 {
       // These times fall before, on and after the cut of the drivers' cache.
-      when = drawn.hour(100) + 30m * rng.below(7)
+      when = earliest + 100h + 30m * rng.below(7)
       area = areas[rng.below(areas.size)]
       cars = rng.below(drawn.capacity(model.plan, area) + 1)
       match rng.below(8) {

@@ -38,6 +38,10 @@ fn record_all(edit state: State, garage: Str, batch: [Sent], now: Moment) -> Int
     every sent in batch { is_stored(state, garage, sent) }
   }
 
+  claim every key: (Text, Moment, Int) {
+    if key.1 < window.earliest { state.readings.row(key) == (old state.readings).row(key) }
+  }
+
   layout = state.layout(garage)
   var added = 0
   for sent in batch {
@@ -45,7 +49,11 @@ fn record_all(edit state: State, garage: Str, batch: [Sent], now: Moment) -> Int
       if (old state.readings).row(key) is some(cars) { state.readings.row(key) == cars }
     }
 
-    window.check_not_in_future(sent.at, now)
+    invariant every key: (Text, Moment, Int) {
+      if key.1 < window.earliest { state.readings.row(key) == (old state.readings).row(key) }
+    }
+
+    window.check_time(sent.at, now)
     lane = layout.lanes.find_where(lane => lane.id == sent.lane)
       else fail error.bad_request("the garage has no such lane", code: "unknown_lane")
     if record(edit state, (garage, sent.at, lane), sent.cars) { added += 1 }

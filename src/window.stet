@@ -30,6 +30,8 @@ pub data Paging is http.Query {
   limit: PageSize = 1_000,
 }
 
-pub fn check_not_in_future(at: Moment, now: Moment) {
+// Fails with 400 unless a reading or a hand count could have been made at that time.
+pub fn check_time(at: Moment, now: Moment) {
+  error.check(at >= earliest, "a time can't be before {earliest}", code: "too_old")
   error.check(at <= now + clock_slack, "{at} is in the future", code: "in_future")
 }

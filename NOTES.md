@@ -2,14 +2,6 @@
 
 ## Open questions
 SPEC.md is a short brief. These were decided without the owner.
-- **May a garage's layout change?** Not once it has a reading or a hand count, since that would
-  change what its history means. A rebuilt garage needs a new id.
-- **How long is history kept?** For good. A garage that reaches its quota refuses more.
-- **Who may do what?** Drivers need no token. Counters, attendants and the office each have one, and
-  it's good for every garage, since one office runs them all.
-- **Is a hand count ever wrong?** It's taken as the truth until someone withdraws it.
-- **Can two cars share an instant?** Only in one reading, with `cars: 2`. Two readings of one car with
-  the same lane and time count once. Telling them apart would need an id from the counter.
 - **When can't the counted traffic explain a discrepancy?** Where areas are counted at different
   times, the few cars between two areas' counts could be made to carry a dead ramp's hundreds, which
   would move the garage's total. So there, and in a long history, whatever a short trial of the
@@ -19,9 +11,6 @@ SPEC.md is a short brief. These were decided without the owner.
 - **How soon is an area reported when all of its lanes die together?** A stretch with no traffic
   doesn't judge a lane until there have been 20, so a lot whose entrance and exit both die keeps its
   verdicts that long. Using such stretches sooner would let recounts of an idle lot silence its lanes.
-- **May drivers see old numbers?** They never do. They wait for the history to be worked out again,
-  so while a counter sends a long backlog to a large garage, a sign with a short timeout gets no
-  answer. It could be given the previous numbers.
 
 ## Rules that must always hold
 1. Corrected occupancy matches every hand count exactly.
@@ -36,12 +25,18 @@ SPEC.md is a short brief. These were decided without the owner.
 10. No reading or hand count dated before 2020-01-01T00:00:00Z is added. Those already stored stay.
 
 ## Other rules
-- A lane has one reading for each instant. The same one again is ignored, and a different one gets
-  409. One bad reading refuses its whole batch.
+- A garage's layout is fixed once it has a reading or a hand count. A rebuilt garage needs a new id.
+- History is kept for good. A garage that reaches its quota refuses more.
+- Drivers need no token. Any other token is good for every garage.
+- A hand count is taken as the truth until it's withdrawn.
+- A lane has one reading for each instant, so two cars at once are one reading with `cars: 2`. The
+  same one again is ignored, and a different one gets 409. One bad reading refuses its whole batch.
 - Readings and counts may arrive late and in any order, and the history is then corrected again. A
   time more than a minute ahead of the server's clock is refused.
 - A reading can't be withdrawn. One from before 2020 gets `too_old` even if it's already stored, so a
   counter has to leave it out of a backlog that it sends again.
+- Drivers never see old numbers. They wait for the history to be worked out again, so while a counter
+  sends a long backlog to a large garage, a sign with a short timeout gets no answer.
 - A driver who asks just as a garage is given a new design may get 503 `garage_changed`.
 - A hand count includes the readings of its own instant. One that's over capacity gets 400, and one
   that contradicts another of the same instant gets 409. The same count again is kept once.

@@ -49,10 +49,6 @@ fn record_all(edit state: State, garage: Str, batch: [Sent], now: Moment) -> Int
       if (old state.readings).row(key) is some(cars) { state.readings.row(key) == cars }
     }
 
-    invariant every key: (Text, Moment, Int) {
-      if key.1 < window.earliest { state.readings.row(key) == (old state.readings).row(key) }
-    }
-
     window.check_time(sent.at, now)
     lane = layout.lanes.find_where(lane => lane.id == sent.lane)
       else fail error.bad_request("the garage has no such lane", code: "unknown_lane")

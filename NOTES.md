@@ -7,7 +7,7 @@ SPEC.md is a short brief. These were decided without the owner.
   would move the garage's total. So there, and in a long history, whatever a short trial of the
   spreading hasn't placed counts as unexplained. That can err both ways: a closed lane beside a very
   quiet one may take some of its share, and a dead ramp may still move the total, above all if only
-  the levels are counted. Counting the garage and its levels at one instant avoids the second.
+  the levels are counted. Counting the garage and its levels at one instant guards against that.
 - **How soon is an area reported when all of its lanes die together?** A stretch with no traffic
   doesn't judge a lane until there have been 20, so a lot whose entrance and exit both die keeps its
   verdicts that long. Using such stretches sooner would let recounts of an idle lot silence its lanes.

@@ -132,13 +132,15 @@ Only tested:
 - On drawn garages of any shape: that a possible design is accepted; that a count is stored for the
   area and time that it names; paging; peaks and hours full; that drivers' cached numbers equal the
   office's; that the order of one instant's counts doesn't change the history; that a discrepancy is
-  all spread if there's traffic in the right direction, and in proportion to it; that a count that agrees with the counters leaves the garage's total alone, as does a
-  dead ramp if the whole garage is counted too; and that just the lanes that have stopped are silent.
-- Against a simulated campus whose true occupancy is known: the spreading, peaks, hours full
-  and the suspect lanes.
-- By examples and simulation: a correction's reason and lane; the lists of readings and counts; who
-  may call each route; that times from 2020 on are accepted, and older stored rows still used; and
-  that acknowledged readings survive crashes.
+  shared in proportion by the readings in the right direction, and all spread if there are any and
+  the history is short; that a count that agrees with the counters leaves the garage's total alone,
+  as does a dead ramp if the whole garage is counted too; and that just the lanes that have stopped
+  are silent.
+- Against a simulated campus whose true occupancy is known: the spreading, peaks, hours full and the
+  suspect lanes.
+- By examples and simulation: which reason a correction gets, and which lane; the lists of readings
+  and counts; who may call each route; that times from 2020 on are accepted, and older stored rows
+  are still used; and that acknowledged readings survive crashes.
 - On the built server: that drivers who hang up are answered in the end, and that one garage's
   replays and waiting drivers don't hold up another's.
 

@@ -1,31 +1,28 @@
 # Notes
 
 ## Open questions
-SPEC.md is a short brief. These were decided without the owner.
-- **When can't the counted traffic explain a discrepancy?** Where areas are counted at different
-  times, the few cars between two areas' counts could be made to carry a dead ramp's hundreds, which
-  would move the garage's total. So there, and in a long history, whatever a short trial of the
-  spreading hasn't placed counts as unexplained. That can err both ways: a closed lane beside a very
-  quiet one may take some of its share, and a dead ramp may still move the total, above all if only
-  the levels are counted. Counting the garage and its levels at one instant guards against that.
-- **How soon is an area reported when all of its lanes die together?** A stretch with no traffic
-  doesn't judge a lane until there have been 20, so a lot whose entrance and exit both die keeps its
-  verdicts that long. Using such stretches sooner would let recounts of an idle lot silence its lanes.
+None.
 
 ## Rules that must always hold
 1. Corrected occupancy matches every hand count exactly.
 2. No area ever holds fewer than zero cars, or more than its capacity.
 3. Moving between levels never changes a garage's total.
 4. Every correction is listed: the raw count plus the corrections so far is the corrected count.
-5. A reading or a hand count that was accepted is never changed or lost.
+5. A reading, a hand count or an outage that was accepted is never changed or lost, except that an
+   open outage may be ended once.
 6. A reading that's sent twice is counted once.
 7. The raw count moves by just the cars that were counted.
 8. The standing hand counts of one instant can all be true together.
 9. A `spread` correction never takes away a car that its lane counted.
-10. No reading or hand count dated before 2020-01-01T00:00:00Z is added. Those already stored stay.
+10. No reading, hand count or outage dated before 2020-01-01T00:00:00Z is added. Those already stored
+    stay.
+11. No corrected number depends on what a lane counted during its outage.
+12. A lane's standing outages never overlap.
+13. A garage with no standing outage gets the numbers that it would if it had never had one, as fast.
 
 ## Other rules
-- A garage's layout is fixed once it has a reading or a hand count. A rebuilt garage needs a new id.
+- A garage's layout is fixed once it has a reading, a hand count or an outage, even a withdrawn one.
+  A rebuilt garage needs a new id.
 - History is kept for good. A garage that reaches its quota refuses more.
 - Drivers need no token. Any other token is good for every garage.
 - A hand count is taken as the truth until it's withdrawn.
@@ -52,6 +49,10 @@ SPEC.md is a short brief. These were decided without the owner.
   nothing between the area's two counts, in their own direction and at a steady rate. It's corrected
   at the hand counts made in that time. So where counts show that cars crossed a dead ramp, the
   garage's total stays. With no such lane, it's just corrected at the count.
+- Where areas are counted at different times, and in a long history, whatever a short trial of the
+  spreading hasn't placed counts as unexplained. So a closed lane beside a very quiet one may take
+  some of its share, and a dead ramp may still move the total, above all if only the levels are
+  counted.
 - The history doesn't depend on the order of arrival. Where no lane can explain all the counts of one
   instant, the spreading favors the inner area, or the later one in the order of the areas.
 - A car that a full area has no room for stays where it was, or else takes the first free space in
@@ -63,6 +64,8 @@ SPEC.md is a short brief. These were decided without the owner.
   has had no traffic for 20 such stretches, or ever. The lane is `unknown` until there are three, and
   `silent` if it counted nothing in them. It's `suspect` if it misses at least 1% of its cars, clearly
   beyond chance, and otherwise `fine`.
+- So an area whose lanes all die together keeps its verdicts for 20 counts, and recounts of an idle
+  lot don't silence its lanes.
 - A lane is also `silent` if it counted no car in the latest three of those stretches in any one area,
   and none since. That changes no other lane's verdict or miss rate. After its next car it's judged
   as above, and if it's a suspect it's expected to miss cars again.
@@ -71,3 +74,27 @@ SPEC.md is a short brief. These were decided without the owner.
   lane's cars may be blamed on others.
 - Occupancy stands from one reading or count to the next, so hours full run on to the present if the
   counters fall silent. A peak's time is when it was first reached within the report's period.
+
+### Outages
+- An outage includes `from` and leaves out `to`. It's open, and its lane is `down`, just while it has
+  no `to`, even if one of its times is still a few seconds ahead.
+- The same outage again is kept once. It's compared with each standing outage as that is now, so an
+  open one that's sent again after it was ended gets 409 `overlap`. A withdrawn one can be recorded
+  afresh, and still counts toward the quota.
+- Ending an outage checks the time first, so a bad `to` gets 400 even if the outage is closed. The
+  list's `from` and `to` choose outages by their own `from`.
+- A lane's readings during its outage are set aside, whenever they arrive. They keep their points in
+  the history, and still count for `last_reading`. The rest is worked out as if they hadn't been sent.
+- The lane's readings from exactly seven days earlier stand in, up to the present. Where that time
+  was in an outage of the lane too, it's another week back, four weeks at most. A stand-in of no cars
+  has a point in the history, but no correction.
+- A discrepancy goes first to the stand-ins that crossed the area's edge since its previous count, in
+  either direction and in proportion to their cars. Each may shrink to nothing or grow to double.
+  What's left is spread as above, where stand-ins aren't counted traffic and get no `expected` cars.
+- Where areas share lanes, stand-ins take only what suits all of their counts. So if the garage's
+  count agrees with an entrance's stand-ins, a level's discrepancy goes to its ramps. The cars that a
+  garage opened with are placed first, with the stand-ins at their usual size.
+- A stretch includes the instant of the count that ends it. If it overlaps an outage of a lane across
+  its area's edge, it isn't used to find suspects or miss rates, and isn't one of a lane's
+  `stretches` or of the 20 that are remembered. It can still show a lane to be `silent`, unless that
+  lane had an outage in it.

@@ -235,3 +235,9 @@ pub fn Layout.find_area(self, id: Id?) -> Size {
   @areas.find_where(area => area.id == wanted)
     else fail error.bad_request("the garage has no such area", code: "unknown_area")
 }
+
+// Fails with 400 if the garage has no such lane.
+pub fn Layout.find_lane(self, id: Id) -> Size {
+  @lanes.find_where(lane => lane.id == id)
+    else fail error.bad_request("the garage has no such lane", code: "unknown_lane")
+}

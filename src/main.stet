@@ -14,6 +14,7 @@ import ./counts
 import ./drivers
 import ./garages
 import ./office
+import ./outages
 import ./readings
 import ./state { database, max_garages }
 
@@ -21,6 +22,7 @@ fn add_routes(edit router: http.Router<Text>) {
   garages.add_routes(edit router)
   readings.add_routes(edit router)
   counts.add_routes(edit router)
+  outages.add_routes(edit router)
   office.add_routes(edit router)
   drivers.add_routes(edit router)
   router.health("/healthz", () => true)

@@ -767,6 +767,128 @@ test "a driver sees a count that was accepted first, though an earlier replay is
   })
 }
 
+// The ticket's cases are in November 2026, on Monday the 9th unless they say otherwise.
+fn nov(clock: Str, day: Int = 9) -> Text { "2026-11-{day.zero_pad(2)}T{clock}:00.000Z" }
+
+// Describes "g", a lot of 200 spaces.
+fn open_lot() {
+  design = lot_design.replace("100", "200").replace(`"lot"`, `"g"`)
+  expect staff().put("/garages/g", design).status() == 201
+}
+
+fn post_outage(garage: Str, lane: Str, from: Str, to: Str? = none) -> Reply {
+  var body = json.object().put("lane", lane).put("from", from)
+  if to is some(end) { body = body.put("to", end) }
+  staff().post("/garages/{garage}/outages", body.finish())
+}
+
+fn end_outage(garage: Str, id: Str, to: Str) -> Reply {
+  staff().post("/garages/{garage}/outages/{id}/end", json.object().put("to", to).finish())
+}
+
+test "an outage is kept once, can't overlap another of its lane, and fixes the layout" {
+  with_server(() => {
+    open_lot()
+    first = post_outage("g", "in", nov("07:00"), nov("10:00"))
+    id = first.text_at("id")
+    expect first.status() == 201
+    expect first.body
+      == json.object()
+        .put("id", id)
+        .put("lane", "in")
+        .put("from", nov("07:00"))
+        .put("to", nov("10:00"))
+        .finish()
+    again = post_outage("g", "in", nov("07:00"), nov("10:00"))
+    expect again.status() == 200 and again.body == first.body
+
+    overlapping = post_outage("g", "in", nov("09:00"), nov("11:00"))
+    expect overlapping.status() == 409 and overlapping.text_at("error") == "overlap"
+    expect post_outage("g", "out", nov("09:00"), nov("11:00")).status() == 201
+    expect post_outage("g", "in", nov("10:00"), nov("11:00")).status() == 201
+
+    for (reply, code) in [
+      (post_outage("g", "in", nov("12:00"), nov("12:00")), "bad_request"),
+      (post_outage("g", "in", "2019-12-31T23:59:59Z", nov("01:00")), "too_old"),
+      (post_outage("g", "in", "2027-03-01T09:02:00Z"), "in_future"),
+      (post_outage("g", "in", nov("12:00"), "2027-03-01T09:02:00Z"), "in_future"),
+      (post_outage("g", "up", nov("12:00")), "unknown_lane"),
+    ] {
+      expect reply.status() == 400 and reply.text_at("error") == code
+    }
+
+    expect post_outage("nowhere", "in", nov("12:00")).status() == 404
+    expect staff().put("/garages/g", lot_design.replace(`"lot"`, `"g"`)).status() == 409
+    kill()
+    start([])
+    expect staff().get("/garages/g/outages").int_at("outages.size") == 3
+  })
+}
+
+test "an open outage is ended once, by default now" {
+  with_server(() => {
+    opened = post_outage("lot", "in", at("07:00"))
+    id = opened.text_at("id")
+    expect not opened.contains(`"to"`) and post_outage("lot", "in", at("07:00")).status() == 200
+    expect post_outage("lot", "in", at("12:00"), at("13:00")).status() == 409
+    expect end_outage("lot", id, at("07:00")).status() == 400
+    expect end_outage("lot", id, "2027-03-01T09:02:00Z").text_at("error") == "in_future"
+    expect end_outage("deck", id, at("10:00")).status() == 404
+    for _ in 0..2 {
+      ended = end_outage("lot", id, at("10:00"))
+      expect ended.status() == 200 and ended.text_at("to") == at("10:00")
+    }
+
+    expect end_outage("lot", id, at("11:00")).status() == 409
+    expect post_outage("lot", "in", at("07:00")).status() == 409
+    expect post_outage("lot", "in", at("07:00"), at("10:00")).text_at("id") == id
+
+    later = post_outage("lot", "in", at("10:00")).text_at("id")
+    just_now = staff().post("/garages/lot/outages/{later}/end", each("\{}", ""))
+    expect just_now.text_at("to").starts_with("2027-03-01T09:00")
+  })
+}
+
+fn lanes_with_outages(query: Str) -> List<Text> {
+  page = staff().get("/garages/deck/outages?{query}")
+  List.filled_by(page.int_at("outages.size"), index => page.text_at("outages.{index}.lane"))
+}
+
+test "outages are listed by their start, and a withdrawn one stays on the list" {
+  with_server(() => {
+    _ = post_outage("deck", "down", at("09:00"))
+    _ = post_outage("deck", "up", at("08:00"), at("12:00"))
+    id = post_outage("deck", "in", at("07:00")).text_at("id")
+    _ = post_outage("lot", "out", at("08:00"))
+    for _ in 0..2 {
+      expect staff().delete("/garages/deck/outages/{id}").status() == 204
+    }
+
+    expect staff().delete("/garages/lot/outages/{id}").status() == 404
+    expect end_outage("deck", id, at("10:00")).status() == 409
+
+    expect lanes_with_outages("") == ["in", "up", "down"]
+    expect lanes_with_outages("from={at("08:00")}&to={at("09:00")}") == ["up"]
+    first = staff().get("/garages/deck/outages?limit=2")
+    expect first.text_at("outages.0.withdrawn_by") == "office"
+    expect lanes_with_outages("cursor={first.text_at("next")}") == ["down"]
+    expect post_outage("deck", "in", at("07:00")).status() == 201
+  })
+}
+
+test "when outages that overlap arrive together, or ends that differ, only one is kept" {
+  with_server(() => {
+    id = post_outage("lot", "out", at("06:00")).text_at("id")
+    statuses = simulate(only: [], () => tasks.map_index(4, i => if i < 2 {
+      post_outage("lot", "in", at("0{i}:00")).status()
+    } else {
+      end_outage("lot", id, at("1{i}:00")).status()
+    }))
+
+    expect statuses[..2].sorted() == [201, 409] and statuses[2..].sorted() == [200, 409]
+  })
+}
+
 test "each route is only for its own roles and the office" {
   with_server(() => {
     (method, path, role) = each(
@@ -776,6 +898,10 @@ test "each route is only for its own roles and the office" {
       ("POST", "/counts", "ann"),
       ("GET", "/counts", "ann"),
       ("DELETE", "/counts/1", "ann"),
+      ("POST", "/outages", "office"),
+      ("GET", "/outages", "office"),
+      ("POST", "/outages/1/end", "office"),
+      ("DELETE", "/outages/1", "office"),
       ("GET", "/history", "office"),
       ("GET", "/corrections", "office"),
       ("GET", "/lanes", "office"),
@@ -793,6 +919,7 @@ test "each route is only for its own roles and the office" {
 fn set_up_campus(_name: Str) -> Customer {
   _ = drive("deck", [("08:00", "in", 5), ("09:00", "up", 2)])
   _ = count("deck", "10:00", "upper", 3)
+  _ = post_outage("deck", "up", at("09:00"))
   Customer { people: [staff(), client("ann"), client("gate")] }
 }
 

@@ -50,8 +50,7 @@ fn record_all(edit state: State, garage: Str, batch: [Sent], now: Moment) -> Int
     }
 
     window.check_time(sent.at, now)
-    lane = layout.lanes.find_where(lane => lane.id == sent.lane)
-      else fail error.bad_request("the garage has no such lane", code: "unknown_lane")
+    lane = layout.find_lane(sent.lane)
     if record(edit state, (garage, sent.at, lane), sent.cars) { added += 1 }
   }
 

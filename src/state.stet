@@ -4,6 +4,7 @@ part proofs/state
 import error
 import server/saved_state { Tx }
 import server/store
+import ./downtime { Outage }
 import ./drift { Reading, Sighting }
 import ./history
 import ./layout { Design, Layout }
@@ -14,6 +15,7 @@ import ./window { earliest }
 pub const max_garages = 1_000
 const max_readings = 5_000_000  // for each garage
 const max_counts = 50_000       // for each garage
+const max_outages = 10_000      // for each garage
 
 pub type Cars = Int where 0 <= it <= layout.max_capacity
 
@@ -29,6 +31,12 @@ CountIndexes is store.Indexes<(Text, Text), HandCount> {
   fn add_keys(edit self, key: (Text, Text), count: HandCount) { @time.add((key.0, count.at)) }
 }
 
+pub data OutageIndexes { time: store.Index<(Text, Moment)> }
+
+OutageIndexes is store.Indexes<(Text, Text), Outage> {
+  fn add_keys(edit self, key: (Text, Text), outage: Outage) { @time.add((key.0, outage.from)) }
+}
+
 // Only what people and counters sent is stored. The corrected history is worked out from it.
 pub type State {
   pub garages: store.Table<Text, Design> = store.Table(),
@@ -39,6 +47,12 @@ pub type State {
   // Both are by garage and the count's id.
   pub counts: store.Table<(Text, Text), HandCount, store.InMemory, CountIndexes> = store.Table(),
   pub withdrawals: store.Table<(Text, Text), Withdrawal> = store.Table(),
+
+  // All three are by garage and the outage's id. An outage stays as it was posted, so the time at
+  // which an open one was ended is a row of its own.
+  pub outages: store.Table<(Text, Text), Outage, store.InMemory, OutageIndexes> = store.Table(),
+  pub outage_ends: store.Table<(Text, Text), Moment> = store.Table(),
+  pub outage_withdrawals: store.Table<(Text, Text), Withdrawal> = store.Table(),
 }
 
 pub State is store.Tables
@@ -266,6 +280,25 @@ pub fn State.withdraw_count(edit self, key: (Text, Text), withdrawal: Withdrawal
   proof fewer_counts_agree(old self, self)
 }
 
+// The outage that was posted under this key, as it is now.
+pub fn State.with_end(self, key: (Text, Text), posted: Outage) -> Outage {
+  Outage { ..posted, to: posted.to else @outage_ends.get(key) }
+}
+
+// The outages that haven't been withdrawn, as they are now.
+pub fn State.standing_outages(self, garage: Str) -> List<((Text, Text), Outage)> {
+  var standing = List<((Text, Text), Outage)>()
+  for (key, posted) in @outages.all().under(garage).to_list() {
+    if not @outage_withdrawals.has(key) { standing.push((key, @with_end(key, posted))) }
+  }
+
+  standing
+}
+
+fn State.overlaps_another(self, key: (Text, Text), outage: Outage) -> Bool {
+  @standing_outages(key.0).any(((other_key, other)) => other_key != key and other.overlaps(outage))
+}
+
 // Fails with 409 if the garage has data and another design.
 pub fn State.set_design(edit self, garage: Str, design: Design) {
   claim if succeeds { @garages.row(garage) == design }
@@ -282,7 +315,9 @@ pub fn State.set_design(edit self, garage: Str, design: Design) {
 }
 
 fn State.has_data(self, garage: Str) -> Bool {
-  @readings.count_under(garage) > 0 or @counts.count_under(garage) > 0
+  @readings.count_under(garage) > 0
+    or @counts.count_under(garage) > 0
+    or @outages.count_under(garage) > 0
 }
 
 pub fn State.check_quotas(self, garage: Str) {
@@ -293,12 +328,17 @@ pub fn State.check_quotas(self, garage: Str) {
   if @counts.count_under(garage) > max_counts {
     fail error.conflict("a garage has at most {max_counts} hand counts", code: "over_quota")
   }
+
+  if @outages.count_under(garage) > max_outages {
+    fail error.conflict("a garage has at most {max_outages} outages", code: "over_quota")
+  }
 }
 
 pub State is saved_state.Stored {
   fn rules(before: State, after: State, edit tx: Tx) {
     // A new table won't compile until it's listed here.
-    State { garages, readings, counts, withdrawals } = after
+    State { garages, readings, counts, withdrawals, outages, outage_ends, outage_withdrawals } =
+      after
 
     readings_stay = readings.all_old_rows(before.readings, _ => false)
     kept_readings = tx.keeps_rule("a reading is never changed or removed", readings_stay)
@@ -309,9 +349,23 @@ pub State is saved_state.Stored {
     kept_counts = tx.keeps_rule("a count or a withdrawal is never changed or removed", counts_stay)
     proved require kept_counts
 
+    outages_stay = outages.all_old_rows(before.outages, _ => false)
+      and outage_ends.all_old_rows(before.outage_ends, _ => false)
+      and outage_withdrawals.all_old_rows(before.outage_withdrawals, _ => false)
+    kept_outages = tx.keeps_rule("no row about an outage is changed or removed", outages_stay)
+    proved require kept_outages
+
+    // Ending or withdrawing an outage only takes time away from it.
+    are_apart = outages.all_changes(before.outages, (key, _, posted) => {
+      not (posted is some(outage) and after.overlaps_another(key, outage))
+    })
+
+    tx.guard_rule("a lane's standing outages never overlap", are_apart)
+
     are_recent = readings.all_changes(before.readings, (key, _, _) => key.1 >= earliest)
       and counts.all_new_values(before.counts, count => count.at, at => at >= earliest)
-    kept_recent = tx.keeps_rule("no new reading or count is dated before 2020", are_recent)
+      and outages.all_new_values(before.outages, outage => outage.from, at => at >= earliest)
+    kept_recent = tx.keeps_rule("no new reading, count or outage is dated before 2020", are_recent)
     proved require kept_recent
 
     designs_stay =

@@ -30,7 +30,7 @@ pub data Paging is http.Query {
   limit: PageSize = 1_000,
 }
 
-// Fails with 400 unless a reading or a hand count could have been made at that time.
+// Fails with 400 unless a reading, a hand count or an outage could have that time.
 pub fn check_time(at: Moment, now: Moment) {
   error.check(at >= earliest, "a time can't be before {earliest}", code: "too_old")
   error.check(at <= now + clock_slack, "{at} is in the future", code: "in_future")

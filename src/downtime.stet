@@ -1,8 +1,9 @@
 // The times when lanes' counters were out of order.
+import json { Json }
 
 // It includes `from` and leaves out `to`. Without `to`, it's open. `lane` is a position in the
 // garage's Layout.
-pub data Outage { lane: Size, from: Moment, to: Moment? }
+pub data Outage is Json { lane: Size, from: Moment, to: Moment? }
 
 pub fn Outage.covers(self, lane: Size, at: Moment) -> Bool {
   @lane == lane and @from <= at and if @to is some(end) { at < end } else { true }
@@ -11,4 +12,41 @@ pub fn Outage.covers(self, lane: Size, at: Moment) -> Bool {
 pub fn Outage.overlaps(self, other: Outage) -> Bool {
   start = max(@from, other.from)
   @covers(other.lane, start) and other.covers(@lane, start)
+}
+
+fn Outage.precedes(self, other: Outage) -> Bool {
+  if @lane != other.lane { return @lane < other.lane }
+  @to is some(end) and @from < end <= other.from
+}
+
+// A garage's standing outages, by lane and then by time.
+pub type Downtime { pub readonly outages: List<Outage> }
+  claim are_apart(@outages)
+
+spec fn are_apart(outages: [Outage]) -> Bool {
+  every later in 0..outages.size {
+    every earlier in 0..later { outages[earlier].precedes(outages[later]) }
+  }
+}
+
+pub fn Downtime.new(outages: [Outage] = []) -> Downtime {
+  claim is_permutation(result.outages, outages)
+
+  sorted = outages.sorted_by(outage => (outage.lane, outage.from))
+  for index, outage in sorted {
+    invariant are_apart(sorted[..index])
+
+    if index > 0 and not sorted[index - 1].precedes(outage) {
+      panic("overlapping outages are refused")
+    }
+  }
+
+  Downtime { outages: sorted }
+}
+
+pub fn Downtime.covers(self, lane: Size, at: Moment) -> Bool {
+  claim result == any outage in @outages { outage.covers(lane, at) }
+
+  started = @outages.partition_point(outage => (outage.lane, outage.from) <= (lane, at))
+  started > 0 and @outages[started - 1].covers(lane, at)
 }

@@ -1,6 +1,7 @@
 // Garages of any shape, with traffic and hand counts, for tests that draw their inputs. What a test
 // should expect of one is worked out here from its design alone, without a Layout.
 import random
+import ./downtime { Outage }
 import ./drift { Reading, Sighting }
 import ./layout { AreaDesign, Design, LaneDesign, Layout }
 
@@ -94,4 +95,27 @@ pub fn day(seed: u64) -> Day {
   }
 
   Day { plan, layout, readings, sightings }
+}
+
+// Outages that start and end on the first `steps` multiples of `step`. Some follow each other with
+// no gap, and some are open.
+pub fn outages(edit rng: random.Rng, lanes: Int, steps: Int, step: Duration) -> List<Outage> {
+  var found = List<Outage>()
+  for lane in 0..lanes {
+    var start = rng.below(2 * steps)
+    while start < steps {
+      end = start + 1 + rng.below(steps / 2)
+      var outage = Outage { lane, from: hour(0) + step * start, to: none }
+      if end < steps { outage.to = hour(0) + step * end }
+      found.push(outage)
+      start = end + rng.below(2) * rng.below(steps)
+    }
+  }
+
+  rng.shuffle(edit found)
+  found
+}
+
+pub fn is_down(all: [Outage], lane: Size, at: Moment) -> Bool {
+  all.any(it => it.lane == lane and it.from <= at and at < (it.to else at + 1s))
 }

@@ -1,4 +1,5 @@
 // How far the counters drifted from one hand count to the next.
+import ./downtime { Downtime }
 import ./layout { Layout }
 
 pub data Reading { at: Moment, lane: Size, cars: Int }
@@ -23,8 +24,13 @@ pub data Drift {
   stretches: List<Stretch>,  // in the order that they end
 }
 
-// Both lists are in time order.
-pub fn Drift.new(layout: Layout, readings: [Reading], sightings: [Sighting]) -> Drift {
+// Both lists are in time order. What a lane counted during its outage is left out.
+pub fn Drift.new(
+  layout: Layout,
+  readings: [Reading],
+  sightings: [Sighting],
+  downtime: Downtime = Downtime(),
+) -> Drift {
   var censuses = List<Census>()
   for same_time in sightings.chunks_by(sighting => sighting.at) {
     // Their order affects the spreading, so it mustn't be the order in which they arrived.
@@ -33,13 +39,15 @@ pub fn Drift.new(layout: Layout, readings: [Reading], sightings: [Sighting]) -> 
 
   var traffic = List.filled(censuses.size + 1, List.filled(layout.lanes.size, 0)), period = 0
   for reading in readings {
+    if downtime.covers(reading.lane, reading.at) { continue }
     while period < censuses.size and censuses[period].at < reading.at { period += 1 }
     traffic[period][reading.lane] += reading.cars
   }
 
+  began = readings.first_where(reading => not downtime.covers(reading.lane, reading.at))?.at
   lengths = List.filled_by(censuses.size, index => {
     end = censuses[index].at
-    start = if index > 0 { censuses[index - 1].at } else { min(readings.first()?.at else end, end) }
+    start = if index > 0 { censuses[index - 1].at } else { min(began else end, end) }
     end - start
   })
 

@@ -8,6 +8,7 @@ import server/http { Anyone, Request }
 import server/store
 import server/verbs { Verbs }
 import server/work_queue
+import ./downtime { Downtime, Outage }
 import ./history { Bookmark }
 import ./layout { Design, Id }
 import ./state { database, State }
@@ -53,6 +54,9 @@ pub data Past is Json {
   readings: Int,  // through the cut
   counts: Int,
   withdrawals: Int,
+  outages: Int,
+  outage_ends: Int,
+  outage_withdrawals: Int,
 }
 
 fn last_reading_of(state: State, garage: Str) -> Moment? {
@@ -73,6 +77,9 @@ fn past_of(state: State, garage: Str) -> Past {
     readings: state.readings.all().under(garage).through((garage, cut)).count(),
     counts: state.counts.count_under(garage),
     withdrawals: state.withdrawals.count_under(garage),
+    outages: state.outages.count_under(garage),
+    outage_ends: state.outage_ends.count_under(garage),
+    outage_withdrawals: state.outage_withdrawals.count_under(garage),
   }
 }
 
@@ -81,7 +88,9 @@ fn check_same_design(past: Past, design: Design) {
   if design != past.design { fail error.new(503, code: "garage_changed") }
 }
 
-pub data Replayed is Json { past: Past, bookmark: Bookmark }
+// It has the outages that matter after the cut, so that a driver goes on with those that the replay
+// had, even if the office changes them meanwhile.
+pub data Replayed is Json { past: Past, bookmark: Bookmark, outages: List<Outage> }
 
 // Replays are made by workers, so that one goes on if its driver hangs up. Otherwise drivers who
 // won't wait for all of it would each start it afresh, and none would be answered. A job is a
@@ -110,9 +119,10 @@ fn replay_latest(garage: Str) -> Replayed {
   // allow(mass-assignment): the cache reads back only what the server wrote
   cached.any_answer("replays", 2h, past, () => {
     records = store.read_state(state, it => it.records_of(garage, through: past.cut))
+    outages = records.downtime.outages.filter(outage => (outage.to else past.cut) >= past.cut)
     bookmark = cores.compute(() => history.bookmark_after(records))
       else fail error.new(503, code: "stopping")
-    Replayed { past, bookmark }
+    Replayed { past, bookmark, outages }
   })
 }
 
@@ -124,11 +134,12 @@ fn show_spaces(_: Anyone, request: Request, garage: Id) -> Spaces {
   // A request ends when its driver hangs up, so it never goes through the history itself.
   claim never uses history.Replay.advance
 
-  Replayed { past, bookmark } = replay_for(database.read(request, state => past_of(state, garage)))
+  Replayed { past, bookmark, outages } =
+    replay_for(database.read(request, state => past_of(state, garage)))
   database.read(request, state => {
     check_same_design(past, error.found(state.garages.get(garage)))
     since_cut = state.readings_of(garage, after: past.cut)
-    ledger = history.resume(state.layout(garage), bookmark, since_cut)
+    ledger = history.resume(state.layout(garage), bookmark, since_cut, Downtime(outages))
     Spaces { areas: free_spaces(ledger), last_reading: last_reading_of(state, garage) }
   })
 }

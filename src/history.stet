@@ -2,11 +2,12 @@
 part proofs/history
 
 import json { Json }
+import ./downtime { Downtime }
 import ./drift { Drift, Reading, Sighting }
 import ./layout { Layout, Span }
 import ./ledger { Correction, Ledger, Passage, Reason, explains, explains_span, total_in }
 import ./placement { Count, Placement }
-import ./records { Records, agree_at, is_past, were_seen }
+import ./records { Records, agree_at, is_past, keeps_total, were_seen }
 import ./spread { Spread }
 
 // Enough to replay a garage that's at its quotas.
@@ -109,6 +110,7 @@ pub fn Replay.advance(edit self) -> Moment? {
   corrections = apply(
     edit @ledger,
     edit @estimates,
+    @records.downtime,
     readings[@next_reading..next_reading],
     sightings[@next_sighting..next_sighting],
     proof_only(at),
@@ -139,6 +141,7 @@ fn end_of_run<T>(items: [T], start: Size, passes: pure fn(T) -> Bool) -> Size {
 fn apply(
   edit ledger: Ledger,
   edit estimates: Estimates,
+  downtime: Downtime,
   readings: [Reading],
   sightings: [Sighting],
   at: ProofOnly<Moment>,
@@ -153,7 +156,7 @@ fn apply(
   }
 
   claim were_seen(ledger.corrected.cars, layout, sightings, at)
-  claim if sightings.is_empty() and every it in readings { layout.is_between_areas(it.lane) } {
+  claim if sightings.is_empty() and every it in readings { keeps_total(layout, downtime, it) } {
     ledger.corrected.cars.sum() == old ledger.corrected.cars.sum()
   }
 
@@ -161,7 +164,7 @@ fn apply(
     not sightings.is_empty() and not agree_at(layout, sightings, at)
   }
 
-  passages = estimates.passages(readings)
+  passages = estimates.passages(downtime, readings)
   corrections = ledger.drive(passages)
   if sightings.is_empty() { return corrections }
 
@@ -186,14 +189,21 @@ pub fn bookmark_after(take records: Records) -> Bookmark {
 }
 
 // Returns where the replay would have ended if it had also had these later readings.
-pub fn resume(layout: Layout, bookmark: Bookmark, readings: [Reading]) -> Ledger {
+pub fn resume(
+  layout: Layout,
+  bookmark: Bookmark,
+  readings: [Reading],
+  downtime: Downtime = Downtime(),
+) -> Ledger {
   claim result.layout == layout
 
   var ledger = Ledger(layout, bookmark.raw, bookmark.cars)
   var rounding = Rounding { ..Rounding(layout), remainders: bookmark.remainders }
   is_awaiting = List.filled(layout.spaces.size, false)
   for same_time in readings.chunks_by(reading => reading.at) {
-    _ = ledger.drive(same_time.map(reading => rounding.passage(reading, bookmark.rates, :expected)))
+    _ = ledger.drive(
+      same_time.map(reading => rounding.passage(downtime, reading, bookmark.rates, :expected))
+    )
     ledger.forget_held_back(is_awaiting)
   }
 
@@ -232,8 +242,8 @@ type Estimates {
 }
 
 fn Estimates.new(records: Records) -> Estimates {
-  Records { layout, readings, sightings } = records
-  drift = Drift(layout, readings, sightings)
+  Records { layout, readings, sightings, downtime } = records
+  drift = Drift(layout, readings, sightings, downtime)
   uncounted_from = drift.uncounted_from(layout)
   Estimates {
     spread: Spread(layout, drift),
@@ -243,14 +253,14 @@ fn Estimates.new(records: Records) -> Estimates {
   }
 }
 
-fn Estimates.passages(edit self, readings: [Reading]) -> List<Passage> {
-  claim carry(result, readings)
+fn Estimates.passages(edit self, downtime: Downtime, readings: [Reading]) -> List<Passage> {
+  claim carry(result, downtime, readings)
 
   var passages = List<Passage>()
   for reading in readings {
     is_checked = @period < @spread.unchecked_from[reading.lane]
     reason: Reason = if is_checked { :spread } else { :expected }
-    passages.push(@rounding.passage(reading, @spread.rates[@period], reason))
+    passages.push(@rounding.passage(downtime, reading, @spread.rates[@period], reason))
   }
 
   passages
@@ -299,9 +309,19 @@ fn Rounding.new(layout: Layout) -> Rounding {
   Rounding { leaders, remainders: List.filled(layout.lanes.size, 0.0) }
 }
 
-fn Rounding.passage(edit self, reading: Reading, rates: [F64], reason: Reason) -> Passage {
-  extra = @whole_cars(reading.lane, F64(reading.cars) * rates[reading.lane])
-  Passage { lane: reading.lane, counted: reading.cars, extra, reason }
+fn Rounding.passage(
+  edit self,
+  downtime: Downtime,
+  reading: Reading,
+  rates: [F64],
+  reason: Reason,
+) -> Passage {
+  Reading { at, lane, cars } = reading
+  if downtime.covers(lane, at) {
+    return Passage { lane, counted: cars, extra: -cars, reason: :set_aside }
+  }
+
+  Passage { lane, counted: cars, extra: @whole_cars(lane, F64(cars) * rates[lane]), reason }
 }
 
 fn Rounding.whole_cars(edit self, lane: Size, cars: F64) -> Int {

@@ -1,5 +1,6 @@
 import random
 import ./campus { Campus, east_exit, tower, up_to_3 }
+import ./downtime { Outage }
 import ./drawn { Day }
 import ./layout { Area, Design, Lane }
 import ./samples { deck, lot }
@@ -18,8 +19,13 @@ fn steps(layout: Layout, readings: [(Int, Size, Int)], counts: [(Int, Size, Int)
   )
 }
 
-fn steps_of(layout: Layout, readings: [Reading], sightings: [Sighting]) -> List<Step> {
-  var found = List<Step>(), replay = Replay(Records(layout, readings, sightings))
+fn steps_of(
+  layout: Layout,
+  readings: [Reading],
+  sightings: [Sighting],
+  outages: [Outage] = [],
+) -> List<Step> {
+  var found = List<Step>(), replay = Replay(Records(layout, readings, sightings, Downtime(outages)))
   while replay.advance() is some(at) {
     raw = List.filled_by(layout.areas.size, area => replay.ledger.raw_in(area))
     corrected = List.filled_by(layout.areas.size, area => replay.ledger.corrected_in(area))
@@ -538,4 +544,33 @@ test "whichever ramps are dead, a garage whose count agrees with its gates keeps
   history = steps_of(layout, seen, sightings.sorted_by(it => it.at))
   total = history[0].corrected[0] + drawn.raw_at(plan, driven, drawn.garage, minute(1))
   for step in history[1..] { expect 2 * (step.corrected[0] - total).abs() <= lanes }
+}
+
+test "what a lane counted during its outage is cancelled, and the rest is as if it wasn't sent" (
+  seed: u64,
+) {
+  Day { plan, layout, readings, sightings } = drawn.day(seed)
+  var rng = random.new(seed)
+  outages = drawn.outages(edit rng, plan.lanes.size, 13, 1h)
+  kept = readings.filter(it => not drawn.is_down(outages, it.lane, it.at))
+  history = steps_of(layout, readings, sightings, outages)
+  without = steps_of(layout, kept, sightings, outages)
+  expect without.all(step => history.any(it => it.at == step.at))
+  for step in history {
+    latest = without.last_where(it => it.at <= step.at)
+    expect step.corrected == (latest?.corrected else layout.areas.map(_ => 0))
+    expect step.corrections.filter(made => made.reason is not :set_aside)
+      == (without.first_where(it => it.at == step.at)?.corrections else [])
+
+    for index, area in layout.areas {
+      expect step.raw[index] == drawn.raw_at(plan, readings, area.id, step.at)
+      for it in readings.filter(it => it.at == step.at) {
+        cancelled = step.corrections
+          .filter(made => made.reason is :set_aside and made.lane == it.lane)
+          .sum(made => if area.zones.has(made.zone) { -made.cars } else { 0 })
+        expect cancelled
+          == if kept.has(it) { 0 } else { drawn.effect(plan, it.lane, area.id) * it.cars }
+      }
+    }
+  }
 }

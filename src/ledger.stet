@@ -8,6 +8,7 @@ pub type Reason =
   | expected    // what a suspect lane has probably missed, where no hand count has checked it yet
   | bounds      // cars that were held back to stay between zero and capacity, or were given back
   | hand_count  // what a hand count still differed by when it was made
+  | set_aside   // cancels what a lane counted during its outage
 
 // Cars that were added to a zone, or removed if it's negative.
 pub data Correction { zone: Size, cars: Int, reason: Reason, lane: Size? }
@@ -22,11 +23,10 @@ pub spec fn Correction.only_adds_traffic(self, layout: Layout) -> Bool {
   }
 }
 
-// Lanes miss cars, and don't invent them.
-pub type Missed = Int where it >= 0
-
-// One reading, with the estimate of how many more cars really went through its lane.
-pub data Passage { lane: Size, counted: Int, extra: Missed, reason: Reason }
+// One reading, with the estimate of how many more cars really went through its lane. Lanes miss
+// cars, and don't invent them, unless they're out of order.
+pub data Passage { lane: Size, counted: Int, extra: Int, reason: Reason }
+  where if reason is :set_aside { counted + extra == 0 } else { extra >= 0 }
 
 // Each list is by zone. `unbounded` is what the corrected numbers would be if no zone could fill up
 // or run out, so it remembers the cars that are held back.
@@ -112,7 +112,9 @@ spec fn tallies(layout: Layout, passages: [Passage], before: [Int], after: [Int]
 pub fn Ledger.drive(edit self, passages: [Passage]) -> List<Correction> {
   claim @layout == old @layout and tallies(@layout, passages, old @raw, @raw)
   claim explains(result, old self, self) and every it in result { it.only_adds_traffic(@layout) }
-  claim if every passage in passages { @layout.is_between_areas(passage.lane) } {
+  claim if every passage in passages {
+    passage.reason is :set_aside or @layout.is_between_areas(passage.lane)
+  } {
     @corrected.cars.sum() == old @corrected.cars.sum()
   }
 

@@ -889,6 +889,63 @@ test "when outages that overlap arrive together, or ends that differ, only one i
   })
 }
 
+fn raw_in(garage: Str, query: Str = "") -> List<Int> {
+  column(staff().get("/garages/{garage}/history?{query}"), "points", "raw")
+}
+
+test "a wild reading is set aside for as long as its outage stands" {
+  with_server(() => {
+    open_lot()
+    _ = count_at("g", nov("06:00"), 0)
+    _ = pass_at("g", nov("08:00"), "in", 40)
+    _ = pass_at("g", nov("09:00"), "in", 5_000)
+    _ = pass_at("g", nov("17:00"), "out", 40)
+    _ = count_at("g", nov("18:00"), 0)
+    id = post_outage("g", "in", nov("09:00"), nov("09:01")).text_at("id")
+    expect raw_in("g") == [0, 40, 5_040, 5_000, 5_000] and corrected("g") == [0, 40, 40, 0, 0]
+    expect corrections_in("g") == ["09:00 g -5000 set_aside in"]
+    expect column(staff().get("/garages/g/readings"), "readings", "cars") == [40, 5_000, 40]
+
+    path = "/garages/g/report?to={nov("18:00")}"
+    report = staff().get(path)
+    expect report.int_at("areas.0.peak.cars") == 40
+      and report.int_at("areas.0.raw_peak.cars") == 5_040
+    expect report.json_at("areas.0.hours_full") == "0"
+
+    expect staff().delete("/garages/g/outages/{id}").status() == 204
+    expect staff().get("/garages/g/outages").text_at("outages.0.id") == id
+    expect corrected("g") == [0, 40, 200, 0, 0]
+    expect staff().get(path).json_at("areas.0.hours_full") == "8"
+  })
+}
+
+test "drivers see each change to an outage, on both sides of their cache's cut" {
+  with_server(() => {
+    _ = drive("lot", [("06:00", "in", 1), ("07:00", "in", 2), ("12:00", "in", 4)])
+    expect likely_free("lot") == [93]
+    id = post_outage("lot", "in", at("06:00")).text_at("id")
+    expect likely_free("lot") == [100]
+    _ = drive("lot", [("06:30", "in", 8), ("12:30", "in", 16)])
+    expect likely_free("lot") == [100]
+    _ = end_outage("lot", id, at("07:00"))
+    expect likely_free("lot") == [78]
+    _ = staff().delete("/garages/lot/outages/{id}")
+    expect likely_free("lot") == [69]
+  })
+}
+
+test "a driver who asks while an outage is recorded sees all of it or none" {
+  with_server(() => {
+    _ = drive("lot", [("06:00", "in", 1), ("12:00", "in", 2)])
+    _ = simulate(only: [], () => tasks.map_index(3, i => if i == 0 {
+      expect post_outage("lot", "in", at("06:00")).status() == 201
+      expect likely_free("lot") == [100]
+    } else {
+      expect likely_free("lot") is [97] | [100]
+    }))
+  })
+}
+
 test "each route is only for its own roles and the office" {
   with_server(() => {
     (method, path, role) = each(

@@ -130,7 +130,12 @@ data Lanes is Json { lanes: List<LaneView> }
 fn list_lanes(_: Office, request: Request, garage: Id) -> Lanes {
   database.read(request, state => {
     layout = state.layout(garage)
-    drift = Drift(layout, state.readings_of(garage), state.sightings_of(garage))
+    drift = Drift(
+      layout,
+      state.readings_of(garage),
+      state.sightings_of(garage),
+      state.downtime_of(garage),
+    )
     var views = List<LaneView>()
     for lane, found in lanes.assess(layout, drift) {
       miss_rate: F64? = match found.verdict {

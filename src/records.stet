@@ -1,13 +1,15 @@
 // What a garage's history is worked out from, and the terms in which claims speak of it.
+import ./downtime { Downtime }
 import ./drift { Reading, Sighting }
 import ./layout { Layout, Span }
 import ./placement { fits }
 
-// All that was reported for a garage, apart from withdrawn counts.
+// All that was reported for a garage, apart from withdrawn counts and outages.
 pub type Records {
   pub readonly layout: Layout,
   pub readonly readings: List<Reading>,
   pub readonly sightings: List<Sighting>,
+  pub readonly downtime: Downtime,
 }
   claim are_in_order(@readings, @sightings)
 
@@ -15,10 +17,11 @@ pub fn Records.new(
   take layout: Layout,
   take readings: List<Reading>,
   take sightings: List<Sighting>,
+  take downtime: Downtime = Downtime(),
 ) -> Records {
   proved require are_in_order(readings, sightings)
 
-  Records { layout, readings, sightings }
+  Records { layout, readings, sightings, downtime }
 }
 
 spec fn are_in_order(readings: [Reading], sightings: [Sighting]) -> Bool {
@@ -71,9 +74,14 @@ pub spec fn Records.counts_agree(self) -> Bool {
   every seen in @sightings { agree_at(@layout, @sightings, seen.at) }
 }
 
-// Whether all that happened at that instant is that cars moved between areas.
+// Whether all that happened at that instant is that cars moved between areas, or that readings
+// were set aside.
 pub spec fn Records.has_only_moves_at(self, at: Moment) -> Bool {
   (every seen in @sightings { seen.at != at }) and every reading in @readings {
-    if reading.at == at { @layout.is_between_areas(reading.lane) }
+    if reading.at == at { keeps_total(@layout, @downtime, reading) }
   }
+}
+
+pub spec fn keeps_total(layout: Layout, downtime: Downtime, reading: Reading) -> Bool {
+  layout.is_between_areas(reading.lane) or downtime.covers(reading.lane, reading.at)
 }

@@ -4,7 +4,7 @@ part proofs/state
 import error
 import server/saved_state { Tx }
 import server/store
-import ./downtime { Outage }
+import ./downtime { Downtime, Outage }
 import ./drift { Reading, Sighting }
 import ./history
 import ./layout { Design, Layout }
@@ -84,7 +84,7 @@ pub fn State.records_of(self, garage: Str, through: Moment? = none) -> Records {
 
   (layout, sightings) = (@layout(garage), @sightings_of(garage))
   proof if @counts_agree() { any_of_them_agree(self, garage, layout, sightings) }
-  Records(layout, @readings_of(garage, through: through), sightings)
+  Records(layout, @readings_of(garage, through: through), sightings, @downtime_of(garage))
 }
 
 // Whether the records are just what's stored for the garage.
@@ -293,6 +293,10 @@ pub fn State.standing_outages(self, garage: Str) -> List<((Text, Text), Outage)>
   }
 
   standing
+}
+
+pub fn State.downtime_of(self, garage: Str) -> Downtime {
+  Downtime(@standing_outages(garage).map(((_, outage)) => outage))
 }
 
 fn State.overlaps_another(self, key: (Text, Text), outage: Outage) -> Bool {

@@ -58,10 +58,12 @@ proof fn raw_keeps_up(records: Records, now: Moment?, at: Moment, start: Size, e
   }
 }
 
-// Each passage has its reading's lane and cars.
-spec fn carry(passages: [Passage], readings: [Reading]) -> Bool {
+// Each passage has its reading's lane and cars, and is set aside just if the lane was down.
+spec fn carry(passages: [Passage], downtime: Downtime, readings: [Reading]) -> Bool {
   passages.size == readings.size and every index, reading in readings {
-    passages[index].lane == reading.lane and passages[index].counted == reading.cars
+    passages[index].lane == reading.lane
+      and passages[index].counted == reading.cars
+      and (passages[index].reason is :set_aside) == downtime.covers(reading.lane, reading.at)
   }
 }
 

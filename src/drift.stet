@@ -22,14 +22,19 @@ pub data Drift {
   traffic: List<List<Int>>,  // by period and lane
   lengths: List<Duration>,   // by period, apart from the open one
   stretches: List<Stretch>,  // in the order that they end
+
+  // By lane and period: the cars of its stand-ins. They aren't traffic, and the discrepancies leave
+  // them out. A lane that has none has an empty list.
+  stood_in: List<List<F64>>,
 }
 
-// Both lists are in time order. What a lane counted during its outage is left out.
+// The lists are in time order. What a lane counted during its outage is left out.
 pub fn Drift.new(
   layout: Layout,
   readings: [Reading],
   sightings: [Sighting],
   downtime: Downtime = Downtime(),
+  stand_ins: [Reading] = [],
 ) -> Drift {
   var censuses = List<Census>()
   for same_time in sightings.chunks_by(sighting => sighting.at) {
@@ -44,6 +49,14 @@ pub fn Drift.new(
     traffic[period][reading.lane] += reading.cars
   }
 
+  var stood_in = List.filled(layout.lanes.size, List<F64>())
+  period = 0
+  for stand_in in stand_ins {
+    while period < censuses.size and censuses[period].at < stand_in.at { period += 1 }
+    stood_in[stand_in.lane].grow_to(traffic.size, 0.0)
+    stood_in[stand_in.lane][period] += F64(stand_in.cars)
+  }
+
   began = readings.first_where(reading => not downtime.covers(reading.lane, reading.at))?.at
   lengths = List.filled_by(censuses.size, index => {
     end = censuses[index].at
@@ -51,7 +64,7 @@ pub fn Drift.new(
     end - start
   })
 
-  Drift { traffic, lengths, stretches: find_stretches(layout, censuses, traffic) }
+  Drift { traffic, lengths, stretches: find_stretches(layout, censuses, traffic), stood_in }
 }
 
 fn find_stretches(layout: Layout, censuses: [Census], traffic: [List<Int>]) -> List<Stretch> {

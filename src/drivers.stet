@@ -9,8 +9,10 @@ import server/store
 import server/verbs { Verbs }
 import server/work_queue
 import ./downtime { Downtime, Outage }
+import ./drift { Reading }
 import ./history { Bookmark }
 import ./layout { Design, Id }
+import ./stand_ins { max_weeks, week }
 import ./state { database, State }
 import ./ledger
 
@@ -57,18 +59,48 @@ pub data Past is Json {
   outages: Int,
   outage_ends: Int,
   outage_withdrawals: Int,
+
+  // A hand count may be dated a little ahead, so some stand-ins before the cut may be still to
+  // come.
+  stand_ins_due: Int,
 }
 
 fn last_reading_of(state: State, garage: Str) -> Moment? {
   state.readings.all().under(garage).reversed().limit(1).keys().first()?.1
 }
 
-fn past_of(state: State, garage: Str) -> Past {
+// The stand-ins after `start` and through `end`. It reads only the readings that could give those.
+fn stand_ins_between(
+  state: State,
+  garage: Str,
+  downtime: Downtime,
+  start: Moment,
+  end: Moment,
+) -> List<Reading> {
+  if downtime.outages.is_empty() or end <= start { return [] }
+
+  var sources = List<Reading>()
+  for weeks in 1..=max_weeks {
+    // If it's over a week long, this part stops where the one that's a week later starts.
+    through = (if weeks == 1 { end } else { min(end, start + week) }) - week * weeks
+    sources.append(state.readings_of(garage, after: start - week * weeks, through: through))
+  }
+
+  stand_ins.find(downtime, sources, end).filter(it => it.at > start)
+}
+
+fn past_of(state: State, garage: Str, now: Moment) -> Past {
   last_count =
     state.counts.all_by(it => it.time).under(garage).reversed().limit(1).values().first()?.at
 
+  // During an outage, the history can go on for some weeks after the last reading.
+  outages = state.outages.count_under(garage)
+  outage_withdrawals = state.outage_withdrawals.count_under(garage)
+  var latest = last_reading_of(state, garage) else Moment.epoch()
+  if outages > outage_withdrawals { latest = min(now, latest + week * max_weeks) }
+
   // The cut moves once an hour, and trails by an hour so that a slightly late reading is after it.
-  settled = (last_reading_of(state, garage) else Moment.epoch()).round_down(1h) - 1h
+  settled = latest.round_down(1h) - 1h
   cut = max(settled, last_count else settled)
   Past {
     garage,
@@ -77,9 +109,14 @@ fn past_of(state: State, garage: Str) -> Past {
     readings: state.readings.all().under(garage).through((garage, cut)).count(),
     counts: state.counts.count_under(garage),
     withdrawals: state.withdrawals.count_under(garage),
-    outages: state.outages.count_under(garage),
+    outages,
     outage_ends: state.outage_ends.count_under(garage),
-    outage_withdrawals: state.outage_withdrawals.count_under(garage),
+    outage_withdrawals,
+    stand_ins_due: if cut > now {
+      stand_ins_between(state, garage, state.downtime_of(garage), now, cut).size
+    } else {
+      0
+    },
   }
 }
 
@@ -113,13 +150,14 @@ fn replay_for(past: Past) -> Replayed {
 
 // This cache keeps a replay for the next driver, if the one who asked for it has gone.
 fn replay_latest(garage: Str) -> Replayed {
-  state = database.state()
-  past = store.read_state(state, it => past_of(it, garage))
+  (state, now) = (database.state(), Clock.now())
+  past = store.read_state(state, it => past_of(it, garage, now))
 
   // allow(mass-assignment): the cache reads back only what the server wrote
   cached.any_answer("replays", 2h, past, () => {
-    records = store.read_state(state, it => it.records_of(garage, through: past.cut))
-    outages = records.downtime.outages.filter(outage => (outage.to else past.cut) >= past.cut)
+    records = store.read_state(state, it => it.records_of(garage, now, through: past.cut))
+    oldest_source = past.cut - week * max_weeks
+    outages = records.downtime.outages.filter(it => (it.to else past.cut) > oldest_source)
     bookmark = cores.compute(() => history.bookmark_after(records))
       else fail error.new(503, code: "stopping")
     Replayed { past, bookmark, outages }
@@ -134,12 +172,15 @@ fn show_spaces(_: Anyone, request: Request, garage: Id) -> Spaces {
   // A request ends when its driver hangs up, so it never goes through the history itself.
   claim never uses history.Replay.advance
 
+  now = Clock.now()
   Replayed { past, bookmark, outages } =
-    replay_for(database.read(request, state => past_of(state, garage)))
+    replay_for(database.read(request, state => past_of(state, garage, now)))
   database.read(request, state => {
     check_same_design(past, error.found(state.garages.get(garage)))
     since_cut = state.readings_of(garage, after: past.cut)
-    ledger = history.resume(state.layout(garage), bookmark, since_cut, Downtime(outages))
+    downtime = Downtime(outages)
+    standing_in = stand_ins_between(state, garage, downtime, past.cut, now)
+    ledger = history.resume(state.layout(garage), bookmark, since_cut, downtime, standing_in)
     Spaces { areas: free_spaces(ledger), last_reading: last_reading_of(state, garage) }
   })
 }

@@ -1,4 +1,4 @@
-// Works out a garage's corrected history from its readings and hand counts.
+// Works out a garage's corrected history from its readings, hand counts and outages.
 part proofs/history
 
 import json { Json }
@@ -43,6 +43,7 @@ pub type Replay {
   pub readonly latest: List<Made> = [],                       // the corrections of that instant
   pub readonly made: ProofOnly<List<Made>> = proof_only([]),  // all the corrections so far
   next_reading: Size = 0,
+  next_stand_in: Size = 0,
   next_sighting: Size = 0,
   estimates: Estimates,
 }
@@ -59,7 +60,7 @@ pub type Replay {
   claim every it in @made { is_past(it.at, @now) }
   claim every it in @made { it.correction.only_adds_traffic(@records.layout) }
   claim @ledger.layout == @records.layout
-  claim stands_at(@records, @now, @next_reading, @next_sighting)
+  claim stands_at(@records, @now, @next_reading, @next_stand_in, @next_sighting)
 
 spec fn adds_up(ledger: Ledger, made: [Made], now: Moment?) -> Bool {
   every area in ledger.layout.areas {
@@ -77,7 +78,7 @@ pub fn Replay.new(take records: Records) -> Replay {
   Replay { records, ledger, estimates }
 }
 
-// Moves to the next instant that has a reading or a hand count, and returns it.
+// Moves to the next instant that has a reading, a stand-in or a hand count, and returns it.
 pub fn Replay.advance(edit self) -> Moment? {
   // No instant is skipped, repeated or made up.
   claim @records == old @records and @records.is_next(old @now, result)
@@ -100,11 +101,16 @@ pub fn Replay.advance(edit self) -> Moment? {
 
   claim before counts_disagree { not (old @records).counts_agree() }
 
-  Records { readings, sightings, .. } = @records
-  at = try earlier(readings.get(@next_reading)?.at, sightings.get(@next_sighting)?.at)
+  Records { readings, stand_ins, sightings, .. } = @records
+  next_traffic = earlier(readings.get(@next_reading)?.at, stand_ins.get(@next_stand_in)?.at)
+  at = try earlier(next_traffic, sightings.get(@next_sighting)?.at)
   next_reading = end_of_run(readings, @next_reading, reading => reading.at == at)
+  next_stand_in = end_of_run(stand_ins, @next_stand_in, stand_in => stand_in.at == at)
   next_sighting = end_of_run(sightings, @next_sighting, seen => seen.at == at)
-  proof steps_to(@records, @now, at, @next_reading, next_reading, @next_sighting, next_sighting)
+  proof steps_to(
+    @records, @now, at, @next_reading, next_reading, @next_stand_in, next_stand_in, @next_sighting,
+    next_sighting,
+  )
 
   spec before = @ledger
   corrections = apply(
@@ -112,6 +118,7 @@ pub fn Replay.advance(edit self) -> Moment? {
     edit @estimates,
     @records.downtime,
     readings[@next_reading..next_reading],
+    stand_ins[@next_stand_in..next_stand_in],
     sightings[@next_sighting..next_sighting],
     proof_only(at),
   )
@@ -121,7 +128,8 @@ pub fn Replay.advance(edit self) -> Moment? {
 
   // With no count ahead to say otherwise, a full or an empty area is the best evidence there is.
   @ledger.forget_held_back(@estimates.is_awaiting)
-  (@now, @next_reading, @next_sighting) = (at, next_reading, next_sighting)
+  (@next_reading, @next_stand_in, @next_sighting) = (next_reading, next_stand_in, next_sighting)
+  @now = at
   @made = proof_only(@made + @latest)
   at
 }
@@ -137,12 +145,13 @@ fn end_of_run<T>(items: [T], start: Size, passes: pure fn(T) -> Bool) -> Size {
   end
 }
 
-// Applies the readings of one instant, and then its hand counts.
+// Applies the readings and stand-ins of one instant, and then its hand counts.
 fn apply(
   edit ledger: Ledger,
   edit estimates: Estimates,
   downtime: Downtime,
   readings: [Reading],
+  stand_ins: [Reading],
   sightings: [Sighting],
   at: ProofOnly<Moment>,
 ) -> List<Correction> {
@@ -156,7 +165,9 @@ fn apply(
   }
 
   claim were_seen(ledger.corrected.cars, layout, sightings, at)
-  claim if sightings.is_empty() and every it in readings { keeps_total(layout, downtime, it) } {
+  claim if sightings.is_empty()
+      and (every it in stand_ins { layout.is_between_areas(it.lane) })
+      and every it in readings { keeps_total(layout, downtime, it) } {
     ledger.corrected.cars.sum() == old ledger.corrected.cars.sum()
   }
 
@@ -164,7 +175,8 @@ fn apply(
     not sightings.is_empty() and not agree_at(layout, sightings, at)
   }
 
-  passages = estimates.passages(downtime, readings)
+  var passages = estimates.passages(downtime, readings)
+  for stand_in in stand_ins { passages.push(stand_in_passage(stand_in)) }
   corrections = ledger.drive(passages)
   if sightings.is_empty() { return corrections }
 
@@ -188,26 +200,33 @@ pub fn bookmark_after(take records: Records) -> Bookmark {
   }
 }
 
-// Returns where the replay would have ended if it had also had these later readings.
+// Returns where the replay would have ended if it had also had these later readings and stand-ins.
 pub fn resume(
   layout: Layout,
   bookmark: Bookmark,
   readings: [Reading],
   downtime: Downtime = Downtime(),
+  stand_ins: [Reading] = [],
 ) -> Ledger {
   claim result.layout == layout
 
   var ledger = Ledger(layout, bookmark.raw, bookmark.cars)
   var rounding = Rounding { ..Rounding(layout), remainders: bookmark.remainders }
   is_awaiting = List.filled(layout.spaces.size, false)
-  for same_time in readings.chunks_by(reading => reading.at) {
-    _ = ledger.drive(
-      same_time.map(reading => rounding.passage(downtime, reading, bookmark.rates, :expected))
-    )
+  var passages =
+    readings.map(it => (it.at, rounding.passage(downtime, it, bookmark.rates, :expected)))
+  for stand_in in stand_ins { passages.push((stand_in.at, stand_in_passage(stand_in))) }
+  passages.sort_by(((at, _)) => at)
+  for same_time in passages.chunks_by(((at, _)) => at) {
+    _ = ledger.drive(same_time.map(((_, passage)) => passage))
     ledger.forget_held_back(is_awaiting)
   }
 
   ledger
+}
+
+fn stand_in_passage(stand_in: Reading) -> Passage {
+  Passage { lane: stand_in.lane, counted: 0, extra: stand_in.cars, reason: :stand_in }
 }
 
 fn earlier(a: Moment?, b: Moment?) -> Moment? {
@@ -242,8 +261,8 @@ type Estimates {
 }
 
 fn Estimates.new(records: Records) -> Estimates {
-  Records { layout, readings, sightings, downtime } = records
-  drift = Drift(layout, readings, sightings, downtime)
+  Records { layout, readings, sightings, downtime, stand_ins } = records
+  drift = Drift(layout, readings, sightings, downtime, stand_ins)
   uncounted_from = drift.uncounted_from(layout)
   Estimates {
     spread: Spread(layout, drift),

@@ -9,6 +9,7 @@ pub type Reason =
   | bounds      // cars that were held back to stay between zero and capacity, or were given back
   | hand_count  // what a hand count still differed by when it was made
   | set_aside   // cancels what a lane counted during its outage
+  | stand_in    // what a lane probably carried during its outage, going by an earlier week
 
 // Cars that were added to a zone, or removed if it's negative.
 pub data Correction { zone: Size, cars: Int, reason: Reason, lane: Size? }
@@ -23,8 +24,8 @@ pub spec fn Correction.only_adds_traffic(self, layout: Layout) -> Bool {
   }
 }
 
-// One reading, with the estimate of how many more cars really went through its lane. Lanes miss
-// cars, and don't invent them, unless they're out of order.
+// One reading or stand-in, with the estimate of how many more cars really went through its lane.
+// Lanes miss cars, and don't invent them, unless they're out of order.
 pub data Passage { lane: Size, counted: Int, extra: Int, reason: Reason }
   where if reason is :set_aside { counted + extra == 0 } else { extra >= 0 }
 

@@ -5,7 +5,7 @@ import tasks
 import server/access_test { Customer }
 import server/request_search
 import server/rules
-import server/scenarios { Reply, TestClient, anonymous, as_user, kill, start }
+import server/scenarios { Reply, TestClient, anonymous, as_user, kill, move_clock, start, wait }
 import server/store
 import ./drawn
 import ./drift { Reading }
@@ -943,6 +943,87 @@ test "a driver who asks while an outage is recorded sees all of it or none" {
     } else {
       expect likely_free("lot") is [97] | [100]
     }))
+  })
+}
+
+// On 2 November, 60 cars came and went. The lot is counted empty again on the 9th.
+fn open_lot_with_usual_monday() {
+  open_lot()
+  _ = count_at("g", nov("06:00", day: 2), 0)
+  _ = pass_at("g", nov("08:00", day: 2), "in", 40)
+  _ = pass_at("g", nov("09:00", day: 2), "in", 20)
+  _ = pass_at("g", nov("17:00", day: 2), "out", 60)
+  _ = count_at("g", nov("18:00", day: 2), 0)
+  _ = count_at("g", nov("06:00"), 0)
+}
+
+const the_ninth = "from=2026-11-09T00:00:00Z"
+
+// The entrance is then down for the morning, and counts 5 cars at noon.
+fn lose_a_morning() {
+  open_lot_with_usual_monday()
+  expect post_outage("g", "in", nov("07:00"), nov("10:00")).status() == 201
+  _ = pass_at("g", nov("12:00"), "in", 5)
+}
+
+test "a lane's readings from a week earlier stand in during its outage" {
+  with_server(() => {
+    lose_a_morning()
+    points =
+      json.decode<List<Shown>>(staff().get("/garages/g/history?{the_ninth}").json_at("points"))
+    expect points.map(it => "{it.at}") == ["06:00", "08:00", "09:00", "12:00"].map(it => nov(it))
+    expect corrected("g", the_ninth) == [0, 40, 60, 65] and raw_in("g", the_ninth) == [0, 0, 0, 5]
+    expect corrections_in("g") == ["08:00 g 40 stand_in in", "09:00 g 20 stand_in in"]
+    expect likely_free("g") == [135]
+  })
+}
+
+// Each of the lot's stand-ins, as its date and cars.
+fn stand_ins_listed() -> List<Text> {
+  listed = json.decode<List<Noted>>(staff().get("/garages/g/corrections").json_at("corrections"))
+  listed.filter(it => it.reason == "stand_in").map(it => "{"{it.at}"[5..10]} {it.cars}")
+}
+
+test "stand-ins last four weeks at most, or until the outage is ended" {
+  with_server(() => {
+    open_lot_with_usual_monday()
+    id = post_outage("g", "in", nov("00:00", day: 3)).text_at("id")
+    mondays = ["09", "16", "23", "30"].flat_map(day => ["11-{day} 40", "11-{day} 20"])
+    expect stand_ins_listed() == mondays and likely_free("g") == [0]
+
+    expect end_outage("g", id, nov("00:00", day: 17)).status() == 200
+    expect stand_ins_listed() == mondays[..4] and likely_free("g") == [80]
+    expect end_outage("g", id, nov("00:00", day: 17)).status() == 200
+    expect end_outage("g", id, nov("00:00", day: 18)).status() == 409
+  })
+}
+
+test "stand-ins appear to drivers as time passes" {
+  with_server(() => {
+    open_lot()
+    now = Clock.now()
+    _ = post_outage("g", "in", "{now - 1h}")
+    _ = pass_at("g", "{now - 168h + 5s}", "in", 10)
+    expect likely_free("g") == [190]
+    wait(6s)
+    expect likely_free("g") == [180] and corrected("g") == [10, 20]
+    for free in [170, 160, 150, 150] {
+      move_clock(168h)
+      expect likely_free("g") == [free]
+    }
+  })
+}
+
+test "a stand-in appears before a hand count that's dated a little ahead" {
+  with_server(() => {
+    now = Clock.now()
+    _ = post_outage("deck", "in", "{now - 1h}")
+    _ = pass_at("deck", "{now - 168h + 5s}", "in", 10)
+    body = json.object().put("area", "staff").put("at", now + 30s).put("cars", 0).finish()
+    expect client("ann").post("/garages/deck/counts", body).status() == 201
+    expect likely_free("deck")[0] == 90
+    wait(6s)
+    expect likely_free("deck")[0] == 80
   })
 }
 

@@ -31,7 +31,8 @@ data History { area: Text, capacity: Int, points: List<Point>, next: Moment? }
 History is Json { writes_null = true }
 
 fn show_history(_: Office, request: Request, garage: Id, wanted: Wanted) -> History {
-  database.read(request, state => history_of(state, garage, wanted))
+  now = Clock.now()
+  database.read(request, state => history_of(state, garage, wanted, now))
 }
 
 // Whether this is the stored garage, the area and the period that were asked for.
@@ -48,7 +49,7 @@ spec fn Wanted.is_met(
     and period == Window { from: @from, to: @to }
 }
 
-fn history_of(state: State, garage: Str, wanted: Wanted) -> History {
+fn history_of(state: State, garage: Str, wanted: Wanted, now: Moment) -> History {
   claim before history.counts_disagree { not state.counts_agree() }
   claim if succeeds {
     any pages.points(replay, area, period, _) returned _ {
@@ -62,7 +63,7 @@ fn history_of(state: State, garage: Str, wanted: Wanted) -> History {
   layout = state.layout(garage)
   area = layout.find_area(wanted.area)
   period = Window(wanted.from, wanted.to)
-  var replay = Replay(state.records_of(garage))
+  var replay = Replay(state.records_of(garage, now))
   page = pages.points(edit replay, area, period, wanted.limit)
   History {
     area: layout.areas[area].id,
@@ -78,10 +79,11 @@ Corrections is Json { writes_null = true }
 
 // Lists the corrections to an area, including those to the areas inside it.
 fn list_corrections(_: Office, request: Request, garage: Id, wanted: Wanted) -> Corrections {
-  database.read(request, state => corrections_of(state, garage, wanted))
+  now = Clock.now()
+  database.read(request, state => corrections_of(state, garage, wanted, now))
 }
 
-fn corrections_of(state: State, garage: Str, wanted: Wanted) -> Corrections {
+fn corrections_of(state: State, garage: Str, wanted: Wanted, now: Moment) -> Corrections {
   claim before history.counts_disagree { not state.counts_agree() }
   claim if succeeds {
     any pages.corrections(replay, area, period, _) returned page {
@@ -98,7 +100,7 @@ fn corrections_of(state: State, garage: Str, wanted: Wanted) -> Corrections {
   layout = state.layout(garage)
   area = layout.find_area(wanted.area)
   period = Window(wanted.from, wanted.to)
-  var replay = Replay(state.records_of(garage))
+  var replay = Replay(state.records_of(garage, now))
   page = pages.corrections(edit replay, area, period, wanted.limit)
   corrections = page.items.map(made => view(layout, made.at, made.correction))
   Corrections { corrections, next: page.next }
@@ -171,7 +173,7 @@ fn show_report(_: Office, request: Request, garage: Id, wanted: ReportWanted) ->
     claim before history.counts_disagree { not state.counts_agree() }
 
     layout = state.layout(garage)
-    summaries = report.summarize(state.records_of(garage), period.from, to, wanted.margin)
+    summaries = report.summarize(state.records_of(garage, now), period.from, to, wanted.margin)
     areas = List.filled_by(summaries.size, area => AreaReport {
       area: layout.areas[area].id,
       capacity: layout.capacity(area),

@@ -30,7 +30,7 @@ pub spec fn is_history(
     and if area == 0 { moves_keep_total(points, replay.records) }
 }
 
-// There's one point for each instant that has a reading or a count, in order.
+// There's one point for each instant that has a reading, a stand-in or a count, in order.
 spec fn has_instants(points: [Point], records: Records, period: Window, next: Moment?) -> Bool {
   are_ascending(points)
     and (every point in points {

@@ -4,40 +4,48 @@ import ./drift { Reading, Sighting }
 import ./layout { Layout, Span }
 import ./placement { fits }
 
-// All that was reported for a garage, apart from withdrawn counts and outages.
+// All that was reported for a garage, apart from withdrawn counts and outages, and the stand-ins
+// that it gives.
 pub type Records {
   pub readonly layout: Layout,
   pub readonly readings: List<Reading>,
   pub readonly sightings: List<Sighting>,
   pub readonly downtime: Downtime,
+  pub readonly stand_ins: List<Reading>,
 }
-  claim are_in_order(@readings, @sightings)
+  claim are_in_order(@readings, @sightings) and are_in_time_order(@stand_ins)
 
 pub fn Records.new(
   take layout: Layout,
   take readings: List<Reading>,
   take sightings: List<Sighting>,
   take downtime: Downtime = Downtime(),
+  take stand_ins: List<Reading> = [],
 ) -> Records {
-  proved require are_in_order(readings, sightings)
+  proved require are_in_order(readings, sightings) and are_in_time_order(stand_ins)
 
-  Records { layout, readings, sightings, downtime }
+  Records { layout, readings, sightings, downtime, stand_ins }
+}
+
+pub spec fn are_in_time_order(readings: [Reading]) -> Bool {
+  every later in 0..readings.size {
+    every earlier in 0..later { readings[earlier].at <= readings[later].at }
+  }
 }
 
 spec fn are_in_order(readings: [Reading], sightings: [Sighting]) -> Bool {
-  (every later in 0..readings.size {
-    every earlier in 0..later { readings[earlier].at <= readings[later].at }
-  })
-    and every later in 0..sightings.size {
-      every earlier in 0..later { sightings[earlier].at <= sightings[later].at }
-    }
+  are_in_time_order(readings) and every later in 0..sightings.size {
+    every earlier in 0..later { sightings[earlier].at <= sightings[later].at }
+  }
 }
 
 // A `now` of none is before all time.
 pub spec fn is_past(at: Moment, now: Moment?) -> Bool { now is some(instant) and at <= instant }
 
 pub spec fn Records.has_instant(self, at: Moment) -> Bool {
-  (any reading in @readings { reading.at == at }) or any seen in @sightings { seen.at == at }
+  (any reading in @readings { reading.at == at })
+    or (any it in @stand_ins { it.at == at })
+    or any seen in @sightings { seen.at == at }
 }
 
 // Whether `next` is the first instant after `now`, or is none because there's no such instant.
@@ -77,9 +85,13 @@ pub spec fn Records.counts_agree(self) -> Bool {
 // Whether all that happened at that instant is that cars moved between areas, or that readings
 // were set aside.
 pub spec fn Records.has_only_moves_at(self, at: Moment) -> Bool {
-  (every seen in @sightings { seen.at != at }) and every reading in @readings {
-    if reading.at == at { keeps_total(@layout, @downtime, reading) }
-  }
+  (every seen in @sightings { seen.at != at })
+    and (every it in @stand_ins {
+      if it.at == at { @layout.is_between_areas(it.lane) }
+    })
+    and every reading in @readings {
+      if reading.at == at { keeps_total(@layout, @downtime, reading) }
+    }
 }
 
 pub spec fn keeps_total(layout: Layout, downtime: Downtime, reading: Reading) -> Bool {

@@ -52,6 +52,7 @@ data Flow {
 // A stretch, with what doesn't change from pass to pass.
 data Task {
   stretch: Stretch,
+  discrepancy: F64,              // the stretch's, less what its stand-ins brought in
   crossings: List<(Size, F64)>,  // each lane across the area's edge, with 1 for in or -1 for out
   moves_opening: Bool,
 }
@@ -73,7 +74,7 @@ pub fn Spread.new(layout: Layout, drift: Drift) -> Spread {
   var fit = Fit(layout, drift)
   if opening is some(placed) { fit.opening = placed.cars.map(cars => F64(cars)) }
 
-  tasks = tasks_for(layout, drift.stretches, moves_opening: false)
+  tasks = tasks_for(layout, drift.stretches, drift.stood_in, moves_opening: false)
   fit.assume_traffic(layout, drift, tasks)
   _ = fit.settle(layout, tasks, max(usual_passes, spare_passes(tasks)))
 
@@ -117,7 +118,7 @@ fn opening_of(layout: Layout, drift: Drift) -> Placement? {
 
   firsts = drift.stretches.filter(stretch => stretch.is_first())
   var guess = Fit(layout, drift)
-  tasks = tasks_for(layout, firsts, moves_opening: true)
+  tasks = tasks_for(layout, firsts, drift.stood_in, moves_opening: true)
   _ = guess.settle(layout, tasks, usual_passes)
 
   // With no traffic before it, a count's discrepancy is all the cars that it saw.
@@ -203,11 +204,21 @@ fn crossings_of(layout: Layout, area: Size) -> List<(Size, F64)> {
   crossings
 }
 
-fn tasks_for(layout: Layout, stretches: [Stretch], moves_opening: Bool) -> List<Task> {
-  stretches.map(stretch => Task {
-    stretch,
-    crossings: crossings_of(layout, stretch.area),
-    moves_opening,
+fn tasks_for(
+  layout: Layout,
+  stretches: [Stretch],
+  stood_in: [List<F64>],
+  moves_opening: Bool,
+) -> List<Task> {
+  stretches.map(stretch => {
+    crossings = crossings_of(layout, stretch.area)
+    var discrepancy = F64(stretch.discrepancy)
+    for (lane, effect) in crossings {
+      if stood_in[lane].is_empty() { continue }
+      discrepancy -= effect * stood_in[lane][stretch.first..stretch.last + 1].sum()
+    }
+
+    Task { stretch, discrepancy, crossings, moves_opening }
   })
 }
 
@@ -238,7 +249,7 @@ fn Fit.settle(edit self, layout: Layout, tasks: [Task], passes: Int) -> List<F64
 
 fn Fit.balance(self, layout: Layout, task: Task) -> Balance {
   Stretch { first, last, .. } = task.stretch
-  var balance = Balance { left: @after_opening(layout, task.stretch) }
+  var balance = Balance { left: @after_opening(layout, task) }
   if task.moves_opening { balance.sharing = F64(layout.capacity(task.stretch.area)) }
   for (lane, effect) in task.crossings {
     edit idle = if effect > 0.0 { balance.idle_in } else { balance.idle_out }
@@ -274,11 +285,11 @@ fn Balance.step(self) -> F64? {
   sign * max(if_all_join, before_any_joins)
 }
 
-// The stretch's discrepancy, less any cars that were there from the start.
-fn Fit.after_opening(self, layout: Layout, stretch: Stretch) -> F64 {
-  var left = F64(stretch.discrepancy)
-  if stretch.is_first() {
-    zones = layout.areas[stretch.area].zones
+// The task's discrepancy, less any cars that were there from the start.
+fn Fit.after_opening(self, layout: Layout, task: Task) -> F64 {
+  var left = task.discrepancy
+  if task.stretch.is_first() {
+    zones = layout.areas[task.stretch.area].zones
     for zone in zones.first..zones.end { left -= @opening[zone] }
   }
 

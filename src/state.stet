@@ -10,6 +10,7 @@ import ./history
 import ./layout { Design, Layout }
 import ./placement { fits }
 import ./records { Records, agree_at, is_true_of }
+import ./stand_ins
 import ./window { earliest }
 
 pub const max_garages = 1_000
@@ -77,14 +78,17 @@ pub spec fn State.has_layout(self, garage: Str, layout: Layout) -> Bool {
     and layout.follows(garage, design)
 }
 
-// Leaves out any readings after `through`. Fails with 404 if there's no such garage.
-pub fn State.records_of(self, garage: Str, through: Moment? = none) -> Records {
+// Has the stand-ins up to `now`, and leaves out any of them and any readings after `through`. Fails
+// with 404 if there's no such garage.
+pub fn State.records_of(self, garage: Str, now: Moment, through: Moment? = none) -> Records {
   claim if succeeds and through is none { @holds(garage, result) }
   claim if succeeds and @counts_agree() { result.counts_agree() }
 
   (layout, sightings) = (@layout(garage), @sightings_of(garage))
   proof if @counts_agree() { any_of_them_agree(self, garage, layout, sightings) }
-  Records(layout, @readings_of(garage, through: through), sightings, @downtime_of(garage))
+  (readings, downtime) = (@readings_of(garage, through: through), @downtime_of(garage))
+  standing_in = stand_ins.find(downtime, readings, min(now, through else now))
+  Records(layout, readings, sightings, downtime, standing_in)
 }
 
 // Whether the records are just what's stored for the garage.

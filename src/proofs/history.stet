@@ -1,16 +1,23 @@
 // Why a replay that takes one run of each list at a time keeps up with all the records so far.
 part of history
 
-// The records before these two positions are just those up to `now`.
-spec fn stands_at(records: Records, now: Moment?, reading: Size, sighting: Size) -> Bool {
-  has_read(records, now, reading)
+// The records before these three positions are just those up to `now`.
+spec fn stands_at(
+  records: Records,
+  now: Moment?,
+  reading: Size,
+  stand_in: Size,
+  sighting: Size,
+) -> Bool {
+  has_read(records.readings, now, reading)
+    and has_read(records.stand_ins, now, stand_in)
     and sighting <= records.sightings.size
     and every index, seen in records.sightings { is_past(seen.at, now) == (index < sighting) }
 }
 
-spec fn has_read(records: Records, now: Moment?, done: Size) -> Bool {
-  done <= records.readings.size
-    and every index, reading in records.readings { is_past(reading.at, now) == (index < done) }
+spec fn has_read(readings: [Reading], now: Moment?, done: Size) -> Bool {
+  done <= readings.size
+    and every index, reading in readings { is_past(reading.at, now) == (index < done) }
 }
 
 proof fn steps_to(
@@ -19,22 +26,31 @@ proof fn steps_to(
   at: Moment,
   reading: Size,
   next_reading: Size,
+  stand_in: Size,
+  next_stand_in: Size,
   sighting: Size,
   next_sighting: Size,
 ) {
   spec readings = records.readings
+  spec stand_ins = records.stand_ins
   spec sightings = records.sightings
 
-  require stands_at(records, now, reading, sighting)
-  require earlier(readings.get(reading)?.at, sightings.get(sighting)?.at) == at
+  require stands_at(records, now, reading, stand_in, sighting)
+  require earlier(
+    earlier(readings.get(reading)?.at, stand_ins.get(stand_in)?.at),
+    sightings.get(sighting)?.at,
+  ) == at
   require reading <= next_reading <= readings.size, readings.get(next_reading)?.at != at
   require every index in reading..next_reading { readings[index].at == at }
+  require stand_in <= next_stand_in <= stand_ins.size, stand_ins.get(next_stand_in)?.at != at
+  require every index in stand_in..next_stand_in { stand_ins[index].at == at }
   require sighting <= next_sighting <= sightings.size, sightings.get(next_sighting)?.at != at
   require every index in sighting..next_sighting { sightings[index].at == at }
 
   claim records.is_next(now, at)
-  claim stands_at(records, at, next_reading, next_sighting)
+  claim stands_at(records, at, next_reading, next_stand_in, next_sighting)
   claim every index, it in readings { (it.at == at) == (reading <= index < next_reading) }
+  claim every index, it in stand_ins { (it.at == at) == (stand_in <= index < next_stand_in) }
   claim every index, it in sightings { (it.at == at) == (sighting <= index < next_sighting) }
 }
 
@@ -43,12 +59,12 @@ spec fn read_into(layout: Layout, zones: Span, readings: [Reading]) -> Int {
 }
 
 proof fn raw_is_of_those_read(records: Records, zones: Span, now: Moment?, done: Size) {
-  require has_read(records, now, done)
+  require has_read(records.readings, now, done)
   claim records.raw_at(zones, now) == read_into(records.layout, zones, records.readings[..done])
 }
 
 proof fn raw_keeps_up(records: Records, now: Moment?, at: Moment, start: Size, end: Size) {
-  require has_read(records, now, start), has_read(records, at, end), start <= end
+  require has_read(records.readings, now, start), has_read(records.readings, at, end), start <= end
   claim every area in records.layout.areas {
     records.raw_at(area.zones, at)
       == records.raw_at(area.zones, now)

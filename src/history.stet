@@ -176,7 +176,7 @@ fn apply(
   }
 
   var passages = estimates.passages(downtime, readings)
-  for stand_in in stand_ins { passages.push(stand_in_passage(stand_in)) }
+  for stand_in in stand_ins { passages.push(estimates.stand_in(stand_in)) }
   corrections = ledger.drive(passages)
   if sightings.is_empty() { return corrections }
 
@@ -215,7 +215,10 @@ pub fn resume(
   is_awaiting = List.filled(layout.spaces.size, false)
   var passages =
     readings.map(it => (it.at, rounding.passage(downtime, it, bookmark.rates, :expected)))
-  for stand_in in stand_ins { passages.push((stand_in.at, stand_in_passage(stand_in))) }
+  for stand_in in stand_ins {
+    passages.push((stand_in.at, stand_in_passage(stand_in.lane, stand_in.cars)))
+  }
+
   passages.sort_by(((at, _)) => at)
   for same_time in passages.chunks_by(((at, _)) => at) {
     _ = ledger.drive(same_time.map(((_, passage)) => passage))
@@ -223,10 +226,6 @@ pub fn resume(
   }
 
   ledger
-}
-
-fn stand_in_passage(stand_in: Reading) -> Passage {
-  Passage { lane: stand_in.lane, counted: 0, extra: stand_in.cars, reason: :stand_in }
 }
 
 fn earlier(a: Moment?, b: Moment?) -> Moment? {
@@ -255,6 +254,9 @@ pub fn place(layout: Layout, sightings: [Sighting]) -> Placement? {
 type Estimates {
   spread: Spread,
   rounding: Rounding,
+
+  // With one remainder for both, half a car from a stand-in could end up spread on a reading.
+  stand_in_rounding: Rounding,
   period: Size = 0,
   uncounted_from: List<Size>,  // by zone
   is_awaiting: List<Bool>,     // by zone: whether a count that includes it is still to come
@@ -267,6 +269,7 @@ fn Estimates.new(records: Records) -> Estimates {
   Estimates {
     spread: Spread(layout, drift),
     rounding: Rounding(layout),
+    stand_in_rounding: Rounding(layout),
     uncounted_from,
     is_awaiting: uncounted_from.map(period => period > 0),
   }
@@ -283,6 +286,18 @@ fn Estimates.passages(edit self, downtime: Downtime, readings: [Reading]) -> Lis
   }
 
   passages
+}
+
+fn Estimates.stand_in(edit self, stand_in: Reading) -> Passage {
+  Reading { lane, cars, .. } = stand_in
+  added = @stand_in_rounding.whole_cars(lane, F64(cars) * @spread.growth[lane][@period])
+
+  // A remainder that's a hair under half a car can round a whole number up, and so past a limit.
+  stand_in_passage(lane, cars + added.clamp(-cars, cars))
+}
+
+fn stand_in_passage(lane: Size, cars: Int) -> Passage {
+  Passage { lane, counted: 0, extra: cars, reason: :stand_in }
 }
 
 // Returns what each zone gained in the period that no reading can carry: the cars that were there

@@ -450,8 +450,8 @@ test "a dead exit doesn't take away the cars that came in" {
   })
 }
 
-// Describes the garage of README.md, and counts it empty.
-fn open_north() {
+// Describes the garage of README.md.
+fn describe_north() {
   design = """
     \{"capacity": 100,
      "areas": [\{"id": "lower", "capacity": 60}, \{"id": "upper", "capacity": 40}],
@@ -460,6 +460,10 @@ fn open_north() {
       \{"id": "up", "from": "lower", "to": "upper"}, \{"id": "down", "from": "upper", "to": "lower"}]}
     """
   expect staff().put("/garages/north", design).status() == 201
+}
+
+fn open_north() {
+  describe_north()
   _ = count("north", "06:00", "north", 0)
 }
 
@@ -975,6 +979,55 @@ test "a lane's readings from a week earlier stand in during its outage" {
     expect corrected("g", the_ninth) == [0, 40, 60, 65] and raw_in("g", the_ninth) == [0, 0, 0, 5]
     expect corrections_in("g") == ["08:00 g 40 stand_in in", "09:00 g 20 stand_in in"]
     expect likely_free("g") == [135]
+  })
+}
+
+test "a discrepancy goes to the stand-ins first, and only the rest is spread" {
+  with_server(() => {
+    (left, numbers, corrections) = each<(Int, List<Int>, List<Text>)>(
+      (80, [0, 50, 75, 80, 0, 0], ["08:00 g 50 stand_in in", "09:00 g 25 stand_in in"]),
+      (35, [0, 20, 30, 35, 0, 0], ["08:00 g 20 stand_in in", "09:00 g 10 stand_in in"]),
+      (3, [0, 0, 0, 5, 0, 0], ["17:00 g -2 spread out"]),
+      (
+        135,
+        [0, 80, 120, 135, 0, 0],
+        ["08:00 g 80 stand_in in", "09:00 g 40 stand_in in", "12:00 g 10 spread in"],
+      ),
+    )
+    lose_a_morning()
+    _ = pass_at("g", nov("17:00"), "out", left)
+    _ = count_at("g", nov("18:00"), 0)
+    expect raw_in("g", the_ninth) == [0, 0, 0, 5, 5 - left, 5 - left]
+    expect corrected("g", the_ninth) == numbers and corrections_in("g") == corrections
+  })
+}
+
+// In the garage of README.md, the ramp up is down for the morning, and the upper level is counted.
+fn lose_the_ramp() {
+  describe_north()
+  _ = count_at("north", nov("06:00", day: 2), 0)
+  for (clock, lane, cars) in [
+    ("08:00", "in", 50),
+    ("09:00", "up", 20),
+    ("16:00", "down", 20),
+    ("17:00", "out", 50),
+  ] {
+    _ = pass_at("north", nov(clock, day: 2), lane, cars)
+  }
+
+  _ = count_at("north", nov("06:00"), 0)
+  _ = post_outage("north", "up", nov("07:00"), nov("10:00"))
+  _ = pass_at("north", nov("08:00"), "in", 50)
+  body = json.object().put("area", "upper").put("at", nov("12:00")).put("cars", 30).finish()
+  expect client("ann").post("/garages/north/counts", body).status() == 201
+}
+
+test "a ramp's stand-ins move cars between its levels, and leave the garage's total alone" {
+  with_server(() => {
+    lose_the_ramp()
+    expect corrected("north", the_ninth) == [0, 50, 50, 50]
+    expect corrected("north", "area=upper&{the_ninth}") == [0, 0, 30, 30]
+    expect corrections_in("north") == ["09:00 lower -30 stand_in up", "09:00 upper 30 stand_in up"]
   })
 }
 

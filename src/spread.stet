@@ -5,6 +5,10 @@
 // Areas share lanes, so what's spread for one count can upset another. Each pass spreads what's
 // still unexplained, until they all agree. That converges on the smallest additions that satisfy
 // every count, in the sense of least squares. It's only an estimate: the Ledger makes it exact.
+//
+// Stand-ins are less sure than counted cars, so they're resized first, and only the rest is spread.
+part resizing
+
 import ./drift { Drift, Stretch, volume }
 import ./lanes
 import ./layout { Layout }
@@ -34,6 +38,10 @@ pub data Spread {
   // applies to this too, and gives the cars that went through unseen.
   assumed: List<List<F64>>,
 
+  // By lane and period: how much its stand-ins grow, from -1 for nothing left to 1 for double. A
+  // lane that has none has an empty list.
+  growth: List<List<F64>>,
+
   // By zone: the cars that were there before the counters started.
   opening: List<F64>,
 
@@ -42,7 +50,11 @@ pub data Spread {
 }
 
 // What the passes work on. Its flows are by lane and period, since they run along each lane.
-data Fit { flows: List<List<Flow>>, opening: List<F64> }
+data Fit {
+  flows: List<List<Flow>>,
+  opening: List<F64>,
+  stand_ins: List<List<Flow>> = [],  // only while they're being resized
+}
 
 data Flow {
   traffic: F64,     // what was counted, or else assumed
@@ -71,10 +83,9 @@ data Idle { traffic: F64 = 0.0, gap: F64 = F64.infinity() }
 
 pub fn Spread.new(layout: Layout, drift: Drift) -> Spread {
   opening = opening_of(layout, drift)
-  var fit = Fit(layout, drift)
-  if opening is some(placed) { fit.opening = placed.cars.map(cars => F64(cars)) }
-
-  tasks = tasks_for(layout, drift.stretches, drift.stood_in, moves_opening: false)
+  growth = growth_of(layout, drift, opening)
+  var fit = Fit(layout, drift, opening)
+  tasks = tasks_for(layout, drift.stretches, resized(drift.stood_in, growth), moves_opening: false)
   fit.assume_traffic(layout, drift, tasks)
   _ = fit.settle(layout, tasks, max(usual_passes, spare_passes(tasks)))
 
@@ -84,6 +95,7 @@ pub fn Spread.new(layout: Layout, drift: Drift) -> Spread {
     assumed: List.filled_by(periods, period => List.filled_by(lane_count, lane => {
       fit.flows[lane][period].traffic - F64(drift.traffic[period][lane])
     })),
+    growth,
     opening: fit.opening,
     unchecked_from: List.filled(lane_count, Size(0)),
   }
@@ -100,12 +112,16 @@ pub fn Spread.new(layout: Layout, drift: Drift) -> Spread {
   spread
 }
 
-fn Fit.new(layout: Layout, drift: Drift) -> Fit {
+fn Fit.new(layout: Layout, drift: Drift, opening: Placement? = none) -> Fit {
   Fit {
     flows: List.filled_by(layout.lanes.size, lane => {
       drift.traffic.map(cars => Flow { traffic: F64(cars[lane]) })
     }),
-    opening: List.filled(layout.spaces.size, 0.0),
+    opening: List.filled_by(layout.spaces.size, zone => if opening is some(placed) {
+      F64(placed.cars[zone])
+    } else {
+      0.0
+    }),
   }
 }
 
@@ -218,6 +234,8 @@ fn tasks_for(
       discrepancy -= effect * stood_in[lane][stretch.first..stretch.last + 1].sum()
     }
 
+    // Even a speck that the stand-ins left could tip an earlier remainder into a whole car.
+    if discrepancy.abs() < close_enough { discrepancy = 0.0 }
     Task { stretch, discrepancy, crossings, moves_opening }
   })
 }
@@ -268,6 +286,7 @@ fn Fit.balance(self, layout: Layout, task: Task) -> Balance {
     }
   }
 
+  if not @stand_ins.is_empty() { @weigh_stand_ins(task, edit balance) }
   balance
 }
 
@@ -304,6 +323,7 @@ fn Fit.raise(edit self, layout: Layout, task: Task, step: F64) {
     }
   }
 
+  if not @stand_ins.is_empty() { @raise_stand_ins(task, step) }
   if task.moves_opening {
     zones = layout.areas[task.stretch.area].zones
     for zone in zones.first..zones.end { @opening[zone] += step * F64(layout.spaces[zone]) }

@@ -47,6 +47,21 @@ pub fn Downtime.new(outages: [Outage] = []) -> Downtime {
 pub fn Downtime.covers(self, lane: Size, at: Moment) -> Bool {
   claim result == any outage in @outages { outage.covers(lane, at) }
 
-  started = @outages.partition_point(outage => (outage.lane, outage.from) <= (lane, at))
-  started > 0 and @outages[started - 1].covers(lane, at)
+  @latest_from(lane, at) is some(outage) and outage.covers(lane, at)
+}
+
+// Whether the lane was down at any time after `start` and through `end`.
+pub fn Downtime.touches(self, lane: Size, start: Moment, end: Moment) -> Bool {
+  @latest_from(lane, end) is some(outage) and start < (outage.to else end)
+}
+
+// The lane's last outage that had begun by then.
+fn Downtime.latest_from(self, lane: Size, at: Moment) -> Outage? {
+  begun = @outages.partition_point(outage => (outage.lane, outage.from) <= (lane, at))
+  if begun > 0 and @outages[begun - 1].lane == lane { @outages[begun - 1] } else { none }
+}
+
+// The lanes that have an open outage.
+pub fn Downtime.lanes_down(self) -> List<Size> {
+  @outages.filter(outage => outage.to is none).map(outage => outage.lane)
 }

@@ -21,11 +21,13 @@ pub fn Stretch.is_first(self) -> Bool { @first == 0 }
 pub data Drift {
   traffic: List<List<Int>>,  // by period and lane
   lengths: List<Duration>,   // by period, apart from the open one
+  ends: List<Moment>,        // likewise
   stretches: List<Stretch>,  // in the order that they end
 
   // By lane and period: the cars of its stand-ins. They aren't traffic, and the discrepancies leave
   // them out. A lane that has none has an empty list.
   stood_in: List<List<F64>>,
+  downtime: Downtime,
 }
 
 // The lists are in time order. What a lane counted during its outage is left out.
@@ -64,7 +66,9 @@ pub fn Drift.new(
     end - start
   })
 
-  Drift { traffic, lengths, stretches: find_stretches(layout, censuses, traffic), stood_in }
+  ends = censuses.map(census => census.at)
+  stretches = find_stretches(layout, censuses, traffic)
+  Drift { traffic, lengths, ends, stretches, stood_in, downtime }
 }
 
 fn find_stretches(layout: Layout, censuses: [Census], traffic: [List<Int>]) -> List<Stretch> {
@@ -93,6 +97,21 @@ pub fn Drift.uncounted_from(self, layout: Layout) -> List<Size> {
   }
 
   periods
+}
+
+// The lanes across the area's edge that had an outage during the stretch.
+pub fn Drift.down_in(self, layout: Layout, stretch: Stretch) -> List<Size> {
+  require not stretch.is_first()
+
+  (start, end) = (@ends[stretch.first - 1], @ends[stretch.last])
+  var down = List<Size>()
+  for lane in 0..layout.lanes.size {
+    if layout.crosses(lane, stretch.area) and @downtime.touches(lane, start, end) {
+      down.push(lane)
+    }
+  }
+
+  down
 }
 
 // The cars that each lane brought into the area during the stretch, negative if it took them out.

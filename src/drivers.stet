@@ -164,7 +164,8 @@ fn replay_latest(garage: Str) -> Replayed {
   })
 }
 
-data AreaSpaces is Json { area: Text, capacity: Int, likely_free: Int }
+// An area's number is `estimated` while a lane across its edge is down.
+data AreaSpaces is Json { area: Text, capacity: Int, likely_free: Int, estimated: Bool }
 data Spaces { areas: List<AreaSpaces>, last_reading: Moment? }
 Spaces is Json { writes_null = true }
 
@@ -181,11 +182,14 @@ fn show_spaces(_: Anyone, request: Request, garage: Id) -> Spaces {
     downtime = Downtime(outages)
     standing_in = stand_ins_between(state, garage, downtime, past.cut, now)
     ledger = history.resume(state.layout(garage), bookmark, since_cut, downtime, standing_in)
-    Spaces { areas: free_spaces(ledger), last_reading: last_reading_of(state, garage) }
+    Spaces {
+      areas: free_spaces(ledger, downtime.lanes_down()),
+      last_reading: last_reading_of(state, garage),
+    }
   })
 }
 
-fn free_spaces(ledger: ledger.Ledger) -> List<AreaSpaces> {
+fn free_spaces(ledger: ledger.Ledger, lanes_down: [Size]) -> List<AreaSpaces> {
   // Whatever the cache holds, nobody is told of more free spaces than an area has, or of under
   // none.
   claim result.size == ledger.layout.areas.size and every it in result {
@@ -195,6 +199,7 @@ fn free_spaces(ledger: ledger.Ledger) -> List<AreaSpaces> {
   List.filled_by(ledger.layout.areas.size, area => {
     capacity = ledger.layout.capacity(area)
     likely_free = capacity - ledger.corrected_in(area)
-    AreaSpaces { area: ledger.layout.areas[area].id, capacity, likely_free }
+    estimated = lanes_down.any(lane => ledger.layout.crosses(lane, area))
+    AreaSpaces { area: ledger.layout.areas[area].id, capacity, likely_free, estimated }
   })
 }

@@ -36,13 +36,14 @@ pub type Verdict =
   | fine
   | suspect
   | silent  // It has stopped counting, so it's either closed or dead.
+  | down    // It has an open outage.
 
 pub data Assessment {
   verdict: Verdict,
   stretches: Int,  // how many checked this lane
 
-  // Cars missed for each one counted, or 0 if it isn't a suspect. One that has stopped keeps its
-  // rate, because drivers' cached rates have to hold for its next car.
+  // Cars missed for each one counted, or 0 if it isn't a suspect. One that's silent or down keeps
+  // its rate, because drivers' cached rates have to hold for its next car.
   rate: F64,
 }
 
@@ -50,19 +51,36 @@ pub data Assessment {
 pub fn share_missed(rate: F64) -> F64 { rate / (1.0 + rate) }
 
 // A busier stretch has more room for chance, and so less weight.
-data Equation { area: Size, first_period: Size, flows: List<F64>, discrepancy: F64, weight: F64 }
+data Equation {
+  area: Size,
+  first_period: Size,
+  flows: List<F64>,
+  discrepancy: F64,
+  weight: F64,
+  down: List<Size>,  // the lanes across the area's edge that had an outage
+}
 
 // Returns an assessment for each lane.
 pub fn assess(layout: Layout, drift: Drift) -> List<Assessment> {
-  equations = recent_equations(layout, drift)
+  recent = recent_equations(layout, drift)
+
+  // The cars that passed a lane while it was down would be blamed on its neighbors.
+  equations = recent.filter(equation => equation.down.is_empty())
   rates = fit(equations, List.filled(layout.lanes.size, F64.infinity()))
   verdicts = List.filled_by(layout.lanes.size, lane => judge(layout, equations, rates, lane))
 
   // The suspects' rates are fitted again alone, so that they don't lean on chance in other lanes.
   ceilings = verdicts.map(verdict => if verdict is :suspect { F64.infinity() } else { 0.0 })
   suspect_rates = fit(equations, ceilings)
+  down = drift.downtime.lanes_down()
   List.filled_by(layout.lanes.size, lane => Assessment {
-    verdict: if has_stopped(layout, drift, equations, lane) { :silent } else { verdicts[lane] },
+    verdict: if down.has(lane) {
+      :down
+    } else if is_silent(layout, drift, recent, lane) {
+      :silent
+    } else {
+      verdicts[lane]
+    },
     stretches: stretches_checking(layout, equations, lane),
     rate: suspect_rates[lane],
   })
@@ -70,33 +88,35 @@ pub fn assess(layout: Layout, drift: Drift) -> List<Assessment> {
 
 fn judge(layout: Layout, equations: [Equation], rates: [F64], lane: Size) -> Verdict {
   if stretches_checking(layout, equations, lane) < min_stretches { return :unknown }
-  if equations.all(equation => equation.flows[lane] == 0.0) { return :silent }
 
   is_large = share_missed(rates[lane]) >= min_suspect_share
   if is_large and is_clear(equations, rates, lane) { :suspect } else { :fine }
 }
 
-fn has_stopped(layout: Layout, drift: Drift, equations: [Equation], lane: Size) -> Bool {
+// A stretch in which the lane itself was down can't show that it has stopped.
+fn is_silent(layout: Layout, drift: Drift, equations: [Equation], lane: Size) -> Bool {
   last_car = drift.traffic.find_last_where(cars => cars[lane] > 0)
-  var quiet = List.filled(layout.areas.size, 0)
+  var quiet = List.filled(layout.areas.size, 0), witnesses = 0
   for equation in equations {
+    if not layout.crosses(lane, equation.area) or equation.down.has(lane) { continue }
+    witnesses += 1
     if last_car is some(period) and equation.first_period <= period { continue }
-    if equation.checks(layout, lane) { quiet[equation.area] += 1 }
+    quiet[equation.area] += 1
   }
 
-  quiet.any(stretches => stretches >= quiet_stretches)
-}
-
-fn Equation.checks(self, layout: Layout, lane: Size) -> Bool {
-  layout.lanes[lane].effect_on(layout.areas[@area].zones) != 0
+  is_never_seen = equations.all(equation => equation.flows[lane] == 0.0)
+  (is_never_seen and witnesses >= min_stretches)
+    or quiet.any(stretches => stretches >= quiet_stretches)
 }
 
 fn stretches_checking(layout: Layout, equations: [Equation], lane: Size) -> Int {
-  equations.count(equation => equation.checks(layout, lane))
+  equations.count(equation => layout.crosses(lane, equation.area))
 }
 
 // An area's first stretch is left out, since nobody saw how many cars it began with. So is one with
-// no traffic, unless the area's cars keep changing and no remembered stretch has any.
+// no traffic, unless the area's cars keep changing and no remembered stretch has any. One with
+// traffic and an outage comes on top of those that are remembered, so that a long outage doesn't
+// wipe out what's known of the other lanes.
 fn recent_equations(layout: Layout, drift: Drift) -> List<Equation> {
   var equations = List<Equation>(), taken = List.filled(layout.areas.size, 0)
   var has_traffic = List.filled(layout.areas.size, false)
@@ -111,13 +131,15 @@ fn recent_equations(layout: Layout, drift: Drift) -> List<Equation> {
       taken[stretch.area] = 0
     }
 
-    taken[stretch.area] += 1
+    down = drift.down_in(layout, stretch)
+    if down.is_empty() or not has_traffic[stretch.area] { taken[stretch.area] += 1 }
     equations.push(Equation {
       area: stretch.area,
       first_period: stretch.first,
       flows: flows.map(cars => F64(cars)),
       discrepancy: F64(stretch.discrepancy),
       weight: 1.0 / (F64(volume(flows)) + attendant_noise),
+      down,
     })
   }
 

@@ -1,11 +1,12 @@
 import random
 import ./campus { Campus, east_exit, entrance, tower, up_to_3 }
+import ./downtime { Downtime, Outage }
 import ./drawn
 import ./drift { Reading, Sighting }
 import ./layout { Design }
 
-fn assess_campus(days: Campus) -> List<Assessment> {
-  assess(tower(), Drift(tower(), days.readings, days.sightings))
+fn assess_campus(days: Campus, outages: [Outage] = []) -> List<Assessment> {
+  assess(tower(), Drift(tower(), days.readings, days.sightings, Downtime(outages)))
 }
 
 fn suspects(days: Campus) -> List<Int> {
@@ -175,5 +176,56 @@ test "whenever lanes stop and start, and whichever areas are counted, just the q
     is_never_seen = judged.all(((start, end)) => not cars.any(it => start < it.at <= end))
     expect (found.verdict is :unknown) == (judged.size < 3)
     expect (found.verdict is :silent) == (has_stopped or (judged.size >= 3 and is_never_seen))
+  }
+}
+
+fn midnight(day: Int) -> Moment { drawn.hour(24 * day) }
+
+test "however long an outage lasts, the other lanes keep the verdicts and rates that they had" {
+  days = campus.run(1, 45, [0], (day, lane) => {
+    if lane == east_exit { 0.1 } else if lane == entrance and day >= 15 { 1.0 } else { 0.0 }
+  })
+
+  before = assess_campus(Campus { ..days, sightings: days.sightings[..15] })
+  after = assess_campus(days, [Outage { lane: entrance, from: midnight(15), to: none }])
+  expect before[east_exit].verdict is :suspect
+  expect after[entrance].verdict is :down and after[1..] == before[1..]
+}
+
+test "a stretch with an outage can show another lane to be silent, but not the one that was down" {
+  dies_on = each(1, 10)
+  days = campus.run(1, 14, [0], (day, lane) => if lane <= east_exit and day >= dies_on {
+    1.0
+  } else {
+    0.0
+  })
+
+  found =
+    assess_campus(days, [Outage { lane: entrance, from: midnight(dies_on), to: midnight(14) }])
+  expect found[east_exit].verdict is :silent
+  expect found[entrance].verdict == if dies_on == 1 { :unknown } else { :fine }
+}
+
+test "just the stretches that overlap an outage across their area's edge are left out" {
+  days = campus.run(1, 8, [0], (_, _) => 0.0)
+  (start, end) = (days.sightings[3].at, days.sightings[4].at)
+  (lane, from, to, left_out) = each<(Size, Moment, Moment, Int)>(
+    (entrance, start + 1s, end, 1),
+    (entrance, start + 1s, end + 1s, 2),
+    (entrance, start, end, 2),  // A count includes the readings of its own instant.
+    (up_to_3, start, end, 0),
+  )
+  expect assess_campus(days, [Outage { lane, from, to }])[east_exit].stretches == 7 - left_out
+}
+
+test "no lane's assessment depends on what a lane counted during its outage" (seed: u64) {
+  drawn.Day { layout, readings, sightings, .. } = drawn.day(seed)
+  var rng = random.new(seed)
+  outages = drawn.outages(edit rng, layout.lanes.size, 13, 1h)
+  kept = readings.filter(it => not drawn.is_down(outages, it.lane, it.at))
+  found = assess(layout, Drift(layout, readings, sightings, Downtime(outages)))
+  expect found == assess(layout, Drift(layout, kept, sightings, Downtime(outages)))
+  for lane, it in found {
+    expect (it.verdict is :down) == outages.any(outage => outage.lane == lane and outage.to is none)
   }
 }

@@ -217,6 +217,11 @@ fn zone_of(areas: [Area], place: Str) -> Size? {
 
 pub fn Layout.capacity(self, area: Size) -> Int { @areas[area].zones.total(@spaces) }
 
+// Whether the lane leads into the area or out of it.
+pub fn Layout.crosses(self, lane: Size, area: Size) -> Bool {
+  @lanes[lane].effect_on(@areas[area].zones) != 0
+}
+
 // What these cars add to the zones by going through the lane, which is negative if they leave.
 pub spec fn Layout.inflow(self, zones: Span, lane: Size, cars: Int) -> Int {
   Lane { from, to, .. } = @lanes.get(lane) else return 0

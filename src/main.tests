@@ -302,14 +302,18 @@ fn verdict(garage: Str, lane: Int) -> Text {
   staff().get("/garages/{garage}/lanes").text_at("lanes.{lane}.verdict")
 }
 
+fn open_with_two_entrances() {
+  design = """
+    \{"capacity": 200, "lanes": [
+      \{"id": "in-a", "from": "outside", "to": "g"}, \{"id": "in-b", "from": "outside", "to": "g"},
+      \{"id": "out", "from": "g", "to": "outside"}]}
+    """
+  expect staff().put("/garages/g", design).status() == 201
+}
+
 test "an entrance that stops counting is silent after three nights, until its next car" {
   with_server(() => {
-    design = """
-      \{"capacity": 200, "lanes": [
-        \{"id": "in-a", "from": "outside", "to": "g"}, \{"id": "in-b", "from": "outside", "to": "g"},
-        \{"id": "out", "from": "g", "to": "outside"}]}
-      """
-    expect staff().put("/garages/g", design).status() == 201
+    open_with_two_entrances()
     for day in 1..=8 {
       _ = count_at("g", "2026-12-0{day}T05:00:00Z", 0)
       if day == 8 { expect verdict("g", 1) == "fine" }
@@ -1043,9 +1047,11 @@ test "stand-ins last four weeks at most, or until the outage is ended" {
     id = post_outage("g", "in", nov("00:00", day: 3)).text_at("id")
     mondays = ["09", "16", "23", "30"].flat_map(day => ["11-{day} 40", "11-{day} 20"])
     expect stand_ins_listed() == mondays and likely_free("g") == [0]
+    expect verdict("g", 0) == "down" and estimated("g") == [true]
 
     expect end_outage("g", id, nov("00:00", day: 17)).status() == 200
     expect stand_ins_listed() == mondays[..4] and likely_free("g") == [80]
+    expect verdict("g", 0) == "unknown" and estimated("g") == [false]
     expect end_outage("g", id, nov("00:00", day: 17)).status() == 200
     expect end_outage("g", id, nov("00:00", day: 18)).status() == 409
   })
@@ -1077,6 +1083,47 @@ test "a stand-in appears before a hand count that's dated a little ahead" {
     expect likely_free("deck")[0] == 90
     wait(6s)
     expect likely_free("deck")[0] == 80
+  })
+}
+
+fn estimated(garage: Str) -> List<Bool> {
+  reply = anonymous().get("/garages/{garage}/spaces")
+  List.filled_by(
+    reply.int_at("areas.size"),
+    area => reply.json_at("areas.{area}.estimated") == "true",
+  )
+}
+
+test "an area's free spaces are estimated just while a lane across its edge is down" {
+  with_server(() => {
+    expect anonymous().get("/garages/lot/spaces").json_at("areas.0")
+      == `{"area":"lot","capacity":100,"likely_free":100,"estimated":false}`
+    id = post_outage("deck", "up", at("07:00")).text_at("id")
+    expect estimated("deck") == [false, true, true, false]
+    _ = post_outage("deck", "staff-out", at("07:00"))
+    _ = staff().delete("/garages/deck/outages/{id}")
+    expect estimated("deck") == [false, false, false, true]
+  })
+}
+
+test "once a dead entrance's outage is recorded, its neighbor isn't blamed" {
+  with_server(() => {
+    open_with_two_entrances()
+    for day in 1..=12 {
+      date = "2026-12-{day.zero_pad(2)}"
+      _ = count_at("g", "{date}T05:00:00Z", 0)
+      if day == 12 { break }
+
+      _ = pass_at("g", "{date}T08:00:00Z", "in-a", 50)
+      if day <= 4 { _ = pass_at("g", "{date}T08:00:00Z", "in-b", 50) }
+      _ = pass_at("g", "{date}T17:00:00Z", "out", 100)
+    }
+
+    expect verdict("g", 0) == "suspect" and verdict("g", 1) == "silent"
+    _ = post_outage("g", "in-b", "2026-12-05T06:00:00Z")
+    expect verdict("g", 0) == "fine" and verdict("g", 2) == "fine"
+    expect staff().get("/garages/g/lanes").json_at("lanes.1")
+      == `{"lane":"in-b","verdict":"down","miss_rate":null,"stretches":4}`
   })
 }
 

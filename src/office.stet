@@ -142,7 +142,7 @@ fn list_lanes(_: Office, request: Request, garage: Id) -> Lanes {
     for lane, found in lanes.assess(layout, drift) {
       miss_rate: F64? = match found.verdict {
         :suspect => to_three_places(lanes.share_missed(found.rate))
-        :unknown | :fine | :silent => none
+        :unknown | :fine | :silent | :down => none
       }
 
       id = layout.lanes[lane].id

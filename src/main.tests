@@ -794,6 +794,10 @@ fn end_outage(garage: Str, id: Str, to: Str) -> Reply {
   staff().post("/garages/{garage}/outages/{id}/end", json.object().put("to", to).finish())
 }
 
+fn hours_down(garage: Str, query: Str = "") -> List<Int> {
+  column(staff().get("/garages/{garage}/report?{query}"), "areas", "hours_down")
+}
+
 test "an outage is kept once, can't overlap another of its lane, and fixes the layout" {
   with_server(() => {
     open_lot()
@@ -829,7 +833,7 @@ test "an outage is kept once, can't overlap another of its lane, and fixes the l
     expect staff().put("/garages/g", lot_design.replace(`"lot"`, `"g"`)).status() == 409
     kill()
     start([])
-    expect staff().get("/garages/g/outages").int_at("outages.size") == 3
+    expect staff().get("/garages/g/outages").int_at("outages.size") == 3 and hours_down("g") == [4]
   })
 }
 
@@ -1003,6 +1007,7 @@ test "a discrepancy goes to the stand-ins first, and only the rest is spread" {
     _ = count_at("g", nov("18:00"), 0)
     expect raw_in("g", the_ninth) == [0, 0, 0, 5, 5 - left, 5 - left]
     expect corrected("g", the_ninth) == numbers and corrections_in("g") == corrections
+    expect hours_down("g") == [3]
   })
 }
 
@@ -1032,6 +1037,7 @@ test "a ramp's stand-ins move cars between its levels, and leave the garage's to
     expect corrected("north", the_ninth) == [0, 50, 50, 50]
     expect corrected("north", "area=upper&{the_ninth}") == [0, 0, 30, 30]
     expect corrections_in("north") == ["09:00 lower -30 stand_in up", "09:00 upper 30 stand_in up"]
+    expect hours_down("north") == [0, 3, 3]
   })
 }
 
@@ -1051,7 +1057,7 @@ test "stand-ins last four weeks at most, or until the outage is ended" {
 
     expect end_outage("g", id, nov("00:00", day: 17)).status() == 200
     expect stand_ins_listed() == mondays[..4] and likely_free("g") == [80]
-    expect verdict("g", 0) == "unknown" and estimated("g") == [false]
+    expect verdict("g", 0) == "unknown" and estimated("g") == [false] and hours_down("g") == [336]
     expect end_outage("g", id, nov("00:00", day: 17)).status() == 200
     expect end_outage("g", id, nov("00:00", day: 18)).status() == 409
   })
@@ -1124,6 +1130,16 @@ test "once a dead entrance's outage is recorded, its neighbor isn't blamed" {
     expect verdict("g", 0) == "fine" and verdict("g", 2) == "fine"
     expect staff().get("/garages/g/lanes").json_at("lanes.1")
       == `{"lane":"in-b","verdict":"down","miss_rate":null,"stretches":4}`
+  })
+}
+
+test "an open outage's hours run up to the present, within the report's period" {
+  with_server(() => {
+    id = post_outage("lot", "out", at("07:00")).text_at("id")
+    expect hours_down("lot", "to=2030-01-01T00:00:00Z") == [26]
+    expect hours_down("lot", "from={at("08:00")}&to={at("10:00")}") == [2]
+    _ = staff().delete("/garages/lot/outages/{id}")
+    expect hours_down("lot") == [0]
   })
 }
 

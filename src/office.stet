@@ -161,7 +161,15 @@ fn list_lanes(_: Office, request: Request, garage: Id) -> Lanes {
 // An area counts as full while it has no more than `margin` free spaces.
 data ReportWanted is http.Query { from: Moment?, to: Moment?, margin: Cars = 0 }
 
-data AreaReport { area: Text, capacity: Int, peak: Peak?, raw_peak: Peak?, hours_full: F64 }
+data AreaReport {
+  area: Text,
+  capacity: Int,
+  peak: Peak?,
+  raw_peak: Peak?,
+  hours_full: F64,
+  hours_down: F64,
+}
+
 AreaReport is Json { writes_null = true }
 data Report is Json { areas: List<AreaReport> }
 
@@ -174,16 +182,20 @@ fn show_report(_: Office, request: Request, garage: Id, wanted: ReportWanted) ->
 
     layout = state.layout(garage)
     summaries = report.summarize(state.records_of(garage, now), period.from, to, wanted.margin)
+    downtime = state.downtime_of(garage)
     areas = List.filled_by(summaries.size, area => AreaReport {
       area: layout.areas[area].id,
       capacity: layout.capacity(area),
       peak: summaries[area].peak,
       raw_peak: summaries[area].raw_peak,
-      hours_full: to_three_places(summaries[area].time_full.float_seconds() / 3_600.0),
+      hours_full: in_hours(summaries[area].time_full),
+      hours_down: in_hours(report.time_down(layout, downtime, area, period.from, to)),
     })
 
     Report { areas }
   })
 }
+
+fn in_hours(time: Duration) -> F64 { to_three_places(time.float_seconds() / 3_600.0) }
 
 fn to_three_places(number: F64) -> F64 { (number * 1_000.0).round() / 1_000.0 }

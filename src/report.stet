@@ -1,6 +1,8 @@
-// Peaks and time spent full.
+// Peaks, time spent full and time with a lane down.
 import json { Json }
+import ./downtime { Downtime }
 import ./history { Replay }
+import ./layout { Layout }
 import ./records { Records }
 
 // `at` is when it was first reached.
@@ -30,6 +32,28 @@ pub fn summarize(take records: Records, from: Moment?, to: Moment, margin: Int) 
 
   for area, level in levels { summaries[area].include(level, since, to) }
   summaries
+}
+
+// How long at least one lane across the area's edge had an outage, from `from` up to `to`.
+pub fn time_down(
+  layout: Layout,
+  downtime: Downtime,
+  area: Size,
+  from: Moment?,
+  to: Moment,
+) -> Duration {
+  outages = downtime.outages.filter(it => layout.crosses(it.lane, area)).sorted_by(it => it.from)
+  var total = 0s, counted_to = from
+  for outage in outages {
+    start = max(outage.from, counted_to else outage.from)
+    end = min(outage.to else to, to)
+    if end <= start { continue }
+
+    total += end - start
+    counted_to = end
+  }
+
+  total
 }
 
 fn Summary.include(edit self, level: Level, since: Moment, until: Moment) {

@@ -1,3 +1,4 @@
+import random
 import ./campus { tower }
 import ./drawn { Day, hour }
 import ./samples { lot }
@@ -92,4 +93,25 @@ test "with nightly counts, peaks and hours full are near the truth whichever gat
   time_full = 10m * truth.count(cars => cars >= peak - 40)
   expect ((found.peak?.cars else 0) - peak).abs() <= peak / 50
   expect time_full * 9 / 10 <= found.time_full <= time_full * 11 / 10
+}
+
+test "time down agrees with looking at each area's lanes every half hour" (
+  seed: u64,
+  from: Hour?,
+  to: Hour,
+) {
+  Day { plan, layout, .. } = drawn.day(seed)
+  var rng = random.new(seed)
+  outages = drawn.outages(edit rng, plan.lanes.size, 10, 1h)
+  (start, end) = (from.map(n => hour(n) + 30m), hour(to) + each(0m, 30m))
+  for index, area in layout.areas {
+    edge = outages.filter(it => drawn.effect(plan, it.lane, area.id) != 0)
+    var expected = 0s, at = start else hour(0)
+    while at < end {
+      if edge.any(it => drawn.is_down(edge, it.lane, at)) { expected += 30m }
+      at += 30m
+    }
+
+    expect time_down(layout, Downtime(outages), index, start, end) == expected
+  }
 }

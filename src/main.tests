@@ -7,6 +7,7 @@ import server/request_search
 import server/rules
 import server/scenarios { Reply, TestClient, anonymous, as_user, kill, move_clock, start, wait }
 import server/store
+import ./downtime { Outage }
 import ./drawn
 import ./drift { Reading }
 import ./layout { Design }
@@ -614,7 +615,12 @@ test "drivers see the end of the office's history, in whatever order things arri
 data Seen { id: Text, at: Moment, area: Text, cars: Int }
 
 // What the server has accepted for a drawn garage, in plain lists.
-data Model { plan: Design, readings: List<Reading> = [], standing: List<Seen> = [] }
+data Model {
+  plan: Design,
+  readings: List<Reading> = [],
+  standing: List<Seen> = [],
+  outages: Map<Text, Outage> = Map(),
+}
 
 const drawn_path = "/garages/drawn"
 
@@ -659,6 +665,35 @@ fn Model.post_count(edit self, when: Moment, area: Str, cars: Int) {
   }
 }
 
+fn Model.post_outage(edit self, outage: Outage) {
+  to: Text? = if outage.to is some(end) { "{end}" } else { none }
+  reply = post_outage(drawn.garage, @plan.lanes[outage.lane].id, "{outage.from}", to)
+  others = @outages.values()
+  if others.has(outage) {
+    expect reply.status() == 200
+  } else if drawn.is_down(others, outage.lane, outage.from)
+      or others.any(it => drawn.is_down([outage], it.lane, it.from)) {
+    expect reply.status() == 409
+  } else {
+    @outages[reply.text_at("id")] = outage
+  }
+}
+
+fn Model.stand_in_times(self) -> List<Moment> {
+  var times = List<Moment>()
+  outages = @outages.values()
+  for it in @readings {
+    for at in [1, 2, 3, 4].map(weeks => it.at + 168h * weeks) {
+      source = [0, 1, 2, 3, 4]
+        .map(weeks => at - 168h * weeks)
+        .first_where(time => not drawn.is_down(outages, it.lane, time))
+      if source == it.at and at <= Clock.now() { times.push(at) }
+    }
+  }
+
+  times
+}
+
 data Shown is Json { at: Moment, raw: Int, corrected: Int }
 data Listed is Json { at: Moment, area: Text, cars: Int }
 
@@ -676,7 +711,7 @@ fn all_pages<T: Json + Owned + Copy>(route: Str, list: Str, area: Str) -> List<T
 fn Model.check_history(self, area: Str) {
   points = all_pages<Shown>("history", "points", area)
   corrections = all_pages<Listed>("corrections", "corrections", area)
-  instants = Set.of(@readings.map(it => it.at) + @standing.map(it => it.at))
+  instants = Set.of(@readings.map(it => it.at) + @standing.map(it => it.at) + @stand_in_times())
   expect points.map(point => point.at) == instants.keys().sorted()
   expect corrections.all(made => drawn.is_within(@plan, made.area, area))
   for point in points {
@@ -690,14 +725,15 @@ fn Model.check_history(self, area: Str) {
   }
 }
 
-data Free is Json { area: Text, capacity: Int, likely_free: Int }
+data Free is Json { area: Text, capacity: Int, likely_free: Int, estimated: Bool }
 
 fn Model.check_spaces(self, area: Str) {
   shown = json.decode<List<Free>>(anonymous().get("{drawn_path}/spaces").json_at("areas"))
   capacity = drawn.capacity(@plan, area)
   parked = corrected(drawn.garage, "area={area}").last() else 0
+  is_estimated = @outages.any((_, it) => it.to is none and drawn.effect(@plan, it.lane, area) != 0)
   expect shown.filter(free => free.area == area)
-    == [Free { area, capacity, likely_free: capacity - parked }]
+    == [Free { area, capacity, likely_free: capacity - parked, estimated: is_estimated }]
 }
 
 test "for a garage of any shape, the replies agree with plain lists of what was sent" (seed: u64) {
@@ -730,6 +766,46 @@ test "for a garage of any shape, the replies agree with plain lists of what was 
       model.check_history(area)
       model.check_spaces(area)
     }
+  })
+}
+
+test "as outages come and go and time passes, the replies agree with plain lists" (seed: u64) {
+  with_server(() => {
+    var rng = random.new(seed)
+    var model = Model { plan: drawn.design(edit rng) }
+    expect staff().put(drawn_path, json.encode(model.plan)).status() == 201
+    areas = drawn.area_ids(model.plan)
+    for _ in 0..24 {
+      // These times are at or just before this time of day, in this week and the six before it.
+      now = Clock.now().round_down(30m)
+      when = now - 168h * rng.below(7) - 30m * rng.below(4)
+      (area, lane) = (areas[rng.below(areas.size)], rng.below(min(model.plan.lanes.size, 2)))
+      cars = rng.below(drawn.capacity(model.plan, area) + 1)
+      id = rng.choice(model.outages.keys()) else ""
+      match rng.below(12) {
+        0 => model.post_count(when, area, cars)
+        1 => model.post_outage(Outage { lane, from: when, to: none })
+        2 if when < now => model.post_outage(Outage {
+          lane,
+          from: when,
+          to: min(when + 168h * rng.below(3) + 30m, now),
+        })
+        3 if model.outages.get(id) is some(outage) and outage.to is none and outage.from < when => {
+          expect end_outage(drawn.garage, id, "{when}").status() == 200
+          model.outages[id].to = when
+        }
+        4 if model.outages.has(id) => {
+          expect staff().delete("{drawn_path}/outages/{id}").status() == 204
+          _ = model.outages.swap_remove(id)
+        }
+        5 | 6 => move_clock(if rng.below(2) == 0 { 30m } else { 168h - 30m })
+        else => model.post_reading(Reading { at: when, lane, cars })
+      }
+
+      model.check_spaces(area)
+    }
+
+    for area in areas { model.check_history(area) }
   })
 }
 

@@ -10,8 +10,8 @@ import ./placement { Count, Placement }
 import ./records { Records, agree_at, is_past, keeps_total, were_seen }
 import ./spread { Spread }
 
-// Enough to replay a garage that's at its quotas.
-pub const memory_needed = 512 << 20
+// Enough to replay a garage that's at its quotas, even if each reading stands in four times.
+pub const memory_needed = 2 << 30
 
 // All that's needed to go on from the end of a replay, as long as there's no new hand count.
 pub data Bookmark is Json {

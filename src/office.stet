@@ -16,12 +16,15 @@ import ./window { PageSize, Window }
 
 pub fn add_routes(edit router: http.Router<Text>) {
   // Each of these goes through a garage's whole history.
-  router.with(http.Options { slow: :finish, memory: history.memory_needed }, group => {
-    group.read("GET /garages/:garage/history", show_history)
-    group.read("GET /garages/:garage/corrections", list_corrections)
-    group.read("GET /garages/:garage/lanes", list_lanes)
-    group.read("GET /garages/:garage/report", show_report)
-  })
+  router.with(
+    http.Options { slow: :finish, time_limit: 2m, memory: history.memory_needed },
+    group => {
+      group.read("GET /garages/:garage/history", show_history)
+      group.read("GET /garages/:garage/corrections", list_corrections)
+      group.read("GET /garages/:garage/lanes", list_lanes)
+      group.read("GET /garages/:garage/report", show_report)
+    },
+  )
 }
 
 // Without an area, it's the whole garage. A page's `next` is the `from` of the following one.

@@ -14,6 +14,9 @@ fn growth_of(layout: Layout, drift: Drift, opening: Placement?) -> List<List<F64
 
   var fit = Fit(layout, drift, opening)
   fit.stand_ins = drift.stood_in.map(periods => periods.map(cars => Flow { traffic: cars }))
+
+  // These passes cost double, and the spreading still follows.
+  fit.max_work = max_work_per_pass / 5
   tasks = tasks_for(layout, drift.stretches, drift.stood_in, moves_opening: false)
   fit.assume_traffic(layout, drift, tasks)
 

@@ -54,6 +54,7 @@ data Fit {
   flows: List<List<Flow>>,
   opening: List<F64>,
   stand_ins: List<List<Flow>> = [],  // only while they're being resized
+  max_work: Int = max_work_per_pass,
 }
 
 data Flow {
@@ -250,7 +251,7 @@ fn spare_passes(tasks: [Task]) -> Int { spare_work / (1 + tasks.size + work_of(t
 fn Fit.settle(edit self, layout: Layout, tasks: [Task], passes: Int) -> List<F64> {
   work = work_of(tasks)
   var found = List.filled(tasks.size, 0.0)
-  for _ in 0..(passes * max_work_per_pass).ceil_div(max(work, max_work_per_pass)) {
+  for _ in 0..(passes * @max_work).ceil_div(max(work, @max_work)) {
     var worst = 0.0
     for index, task in tasks {
       balance = @balance(layout, task)

@@ -1,9 +1,11 @@
 #!/usr/bin/env python3
 """Fills the largest garage through the built server, kills it, and times each read.
 
-Usage: large_garage.py [READINGS COUNTS [full]], in an empty folder, with PROGRAM and PORT set.
-With `full`, those numbers are the quotas, and one more of each has to be refused.
+Usage: large_garage.py [READINGS COUNTS [full [dense]]], in an empty folder, with PROGRAM and PORT set.
+With `full`, those numbers are the quotas, and one more of each has to be refused. With
+`dense`, the readings are all in one week, so that each of them can stand in four times.
 """
+import datetime
 import http.client
 import json
 import os
@@ -15,7 +17,10 @@ import time
 
 READINGS, COUNTS = map(int, sys.argv[1:3] or [200_000, 2_000])
 LEVELS, BATCH, TOKEN = 31, 5_000, "a-token-for-this-script"
-START = 1_600_000_000
+OUTAGES = COUNTS // 5
+IS_FULL, IS_DENSE = "full" in sys.argv, "dense" in sys.argv
+START = datetime.datetime(2020, 9, 13, 12, 26, 40)
+STEP = datetime.timedelta(seconds=0.1 if IS_DENSE else 10)
 
 
 def start():
@@ -53,7 +58,7 @@ def is_answered_within(patience):
 
 
 def stamp(step):
-    return time.strftime("%Y-%m-%dT%H:%M:%SZ", time.gmtime(START + 10 * step))
+    return (START + STEP * step).isoformat() + "Z"
 
 
 def design():
@@ -98,6 +103,17 @@ def fill():
     return counts
 
 
+def record_outages():
+    """Each lane has brief outages among its readings, and an open one after the last of them."""
+    lanes = [lane["id"] for lane in design()["lanes"]]
+    for n in range(OUTAGES - len(lanes)):
+        step = n * (READINGS // OUTAGES)
+        outage = {"lane": lanes[n % len(lanes)], "from": stamp(step), "to": stamp(step + 400)}
+        call("POST", "/outages", outage, 201)
+    for lane in lanes:
+        call("POST", "/outages", {"lane": lane, "from": stamp(READINGS * 1.2)}, 201)
+
+
 with open("tokens.txt", "w") as tokens:
     tokens.write(f"office 3 {TOKEN}\n")
 log = open("server.log", "w")
@@ -105,7 +121,7 @@ server, connection = start()
 try:
     call("PUT", "", design(), 201)
     counts = fill()
-    if sys.argv[3:] == ["full"]:
+    if IS_FULL:
         extra = {"readings": [{"lane": "side-in", "at": stamp(0)}]}
         assert call("POST", "/readings", extra, 409)["error"] == "over_quota"
         assert call("POST", "/counts", {"cars": 0}, 409)["error"] == "over_quota"
@@ -160,6 +176,19 @@ try:
     assert not select.select([crowd[4].sock], [], [], patience / 4)[0], "it waited for the changes"
     seen = [json.load(driver.getresponse()) for driver in crowd[:8]]
     assert all("areas" in reply for reply in seen) and seen[-1] == call("GET", "/spaces"), seen
+
+    record_outages()
+    if IS_FULL:
+        extra = {"lane": "side-in", "from": stamp(-2), "to": stamp(-1)}
+        assert call("POST", "/outages", extra, 409)["error"] == "over_quota"
+    print("With outages:")
+    assert any(is_answered_within(60) for _ in range(5)), "no driver is answered"
+    assert all(area["estimated"] for area in timed("/spaces")["areas"])
+    assert timed(f"/history?from={stamp(READINGS * 1.2)}")["points"], "there are no stand-ins"
+    assert any(it["reason"] == "set_aside" for it in timed("/corrections?limit=10000")["corrections"])
+    assert all(area["hours_down"] > 0 for area in timed("/report")["areas"])
+    assert all(lane["verdict"] == "down" for lane in timed("/lanes")["lanes"])
+    assert len(timed("/outages?limit=10000")["outages"]) == OUTAGES
 
     server.terminate()
     assert server.wait(20) == 0, "the server didn't stop cleanly"

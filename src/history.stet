@@ -5,7 +5,9 @@ import json { Json }
 import ./downtime { Downtime }
 import ./drift { Drift, Reading, Sighting }
 import ./layout { Layout, Span }
-import ./ledger { Correction, Ledger, Passage, Reason, explains, explains_span, total_in }
+import ./ledger {
+  Correction, Ledger, Passage, Reason, counted_into, explains, explains_span, total_in,
+}
 import ./placement { Count, Placement }
 import ./records { Records, agree_at, is_past, keeps_total, were_seen }
 import ./spread { Spread }
@@ -175,9 +177,10 @@ fn apply(
     not sightings.is_empty() and not agree_at(layout, sightings, at)
   }
 
-  var passages = estimates.passages(downtime, readings)
-  for stand_in in stand_ins { passages.push(estimates.stand_in(stand_in)) }
-  corrections = ledger.drive(passages)
+  passages = estimates.passages(downtime, readings)
+  guesses = estimates.guesses(stand_ins)
+  proof counts_just_readings(layout, passages, guesses, downtime, readings)
+  corrections = ledger.drive(passages + guesses)
   if sightings.is_empty() { return corrections }
 
   counted = place(ledger.layout, sightings) else counts_disagree()
@@ -288,12 +291,22 @@ fn Estimates.passages(edit self, downtime: Downtime, readings: [Reading]) -> Lis
   passages
 }
 
-fn Estimates.stand_in(edit self, stand_in: Reading) -> Passage {
-  Reading { lane, cars, .. } = stand_in
-  added = @stand_in_rounding.whole_cars(lane, F64(cars) * @spread.growth[lane][@period])
+// The passages of these stand-ins, at their final size.
+fn Estimates.guesses(edit self, stand_ins: [Reading]) -> List<Passage> {
+  claim result.size == stand_ins.size and every index, it in result {
+    it.lane == stand_ins[index].lane and it.counted == 0 and it.extra <= 2 * stand_ins[index].cars
+  }
 
-  // A remainder that's a hair under half a car can round a whole number up, and so past a limit.
-  stand_in_passage(lane, cars + added.clamp(-cars, cars))
+  var passages = List<Passage>()
+  for stand_in in stand_ins {
+    Reading { lane, cars, .. } = stand_in
+    added = @stand_in_rounding.whole_cars(lane, F64(cars) * @spread.growth[lane][@period])
+
+    // A remainder that's a hair under half a car can round a whole number up, and so past a limit.
+    passages.push(stand_in_passage(lane, cars + added.clamp(-cars, cars)))
+  }
+
+  passages
 }
 
 fn stand_in_passage(lane: Size, cars: Int) -> Passage {

@@ -98,7 +98,7 @@ pub proof fn explains_span(corrections: [Correction], before: Ledger, after: Led
   }
 }
 
-spec fn counted_into(layout: Layout, zones: Span, passages: [Passage]) -> Int {
+pub spec fn counted_into(layout: Layout, zones: Span, passages: [Passage]) -> Int {
   passages.sum(passage => layout.inflow(zones, passage.lane, passage.counted))
 }
 

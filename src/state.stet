@@ -82,6 +82,10 @@ pub spec fn State.has_layout(self, garage: Str, layout: Layout) -> Bool {
 // with 404 if there's no such garage.
 pub fn State.records_of(self, garage: Str, now: Moment, through: Moment? = none) -> Records {
   claim if succeeds and through is none { @holds(garage, result) }
+  claim if succeeds {
+    every it in result.stand_ins { stand_ins.is_due(it, result.downtime, result.readings, now) }
+  }
+
   claim if succeeds and @counts_agree() { result.counts_agree() }
 
   (layout, sightings) = (@layout(garage), @sightings_of(garage))

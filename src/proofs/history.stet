@@ -83,6 +83,23 @@ spec fn carry(passages: [Passage], downtime: Downtime, readings: [Reading]) -> B
   }
 }
 
+// Stand-ins leave the raw counts alone.
+proof fn counts_just_readings(
+  layout: Layout,
+  passages: [Passage],
+  guesses: [Passage],
+  downtime: Downtime,
+  readings: [Reading],
+) {
+  require carry(passages, downtime, readings), every it in guesses { it.counted == 0 }
+  claim every area in layout.areas {
+    counted_into(layout, area.zones, passages + guesses) == read_into(layout, area.zones, readings)
+  } by {
+    prove counted_into(layout, area.zones, guesses) == 0
+    prove counted_into(layout, area.zones, passages) == read_into(layout, area.zones, readings)
+  }
+}
+
 proof fn still_adds_up(
   before: Ledger,
   after: Ledger,

@@ -3,7 +3,7 @@
 An HTTP service that derives parking occupancy from imperfect lane counters. Attendants post
 occasional hand counts, and the service spreads each discrepancy over the traffic since the previous
 count and estimates which lanes miss cars. Drivers see likely free spaces, and the parking office
-gets corrected peaks, hours spent full and suspect lanes.
+gets corrected peaks, hours spent full and suspect lanes, and can record a counter's outage.
 
 ## Running it
 Each line of tokens.txt is a name, a role and a secret token. Role 1 is a counter, 2 an attendant and
@@ -25,16 +25,30 @@ those, and HOSTS lists the names that it answers to. Restart it after you edit t
                 {"id": "out", "from": "lower", "to": "outside"},
                 {"id": "up", "from": "lower", "to": "upper"},
                 {"id": "down", "from": "upper", "to": "lower"}]}'
-    api /counts --json '{"cars": 0, "at": "2027-01-04T06:00:00Z"}'
+    api /counts --json '{"cars": 0, "at": "2026-12-28T06:00:00Z"}'
     api /readings --json '{"readings": [
-      {"lane": "in", "at": "2027-01-04T08:00:00Z", "cars": 60},
-      {"lane": "up", "at": "2027-01-04T08:05:00Z", "cars": 15},
-      {"lane": "out", "at": "2027-01-04T17:00:00Z", "cars": 20}]}'
-    api /counts --json '{"cars": 32, "at": "2027-01-04T18:00:00Z"}'
+      {"lane": "in", "at": "2026-12-28T08:00:00Z", "cars": 60},
+      {"lane": "up", "at": "2026-12-28T08:05:00Z", "cars": 15},
+      {"lane": "out", "at": "2026-12-28T17:00:00Z", "cars": 20}]}'
+    api /counts --json '{"cars": 32, "at": "2026-12-28T18:00:00Z"}'
 
     api /history      # raw 0, 60, 60, 40, 40 and corrected 0, 60, 60, 32, 32
     api /corrections  # the 8 cars too many: -8 at the exit, at 17:00
     api /spaces       # 68 likely free: 43 on the lower level and 25 on the upper
+
+A week later the entrance's counter fails, and sends nonsense. The office records an outage, and ends
+it once the counter is repaired.
+
+    api /readings --json '{"readings": [
+      {"lane": "in", "at": "2027-01-04T08:30:00Z", "cars": 5000},
+      {"lane": "out", "at": "2027-01-04T17:00:00Z", "cars": 20}]}'
+    ID=$(api /outages --json '{"lane": "in", "from": "2027-01-04T07:00:00Z"}' | cut -d'"' -f4)
+    api /lanes        # in is down
+    api /outages/$ID/end --json '{"to": "2027-01-04T10:00:00Z"}'
+    api /counts --json '{"cars": 52, "at": "2027-01-04T18:00:00Z"}'
+
+    api /corrections  # -5000 set aside at 08:30. Last week's 60 cars stand in at 08:00, shrunk to 40
+    api /report       # hours_down is 3 for the garage and the lower level
 
 ## Routes
 `GET /garages` lists the garages' ids, for anyone. The rest are under `/garages/:garage`.
@@ -43,15 +57,19 @@ those, and HOSTS lists the names that it answers to. Restart it after you edit t
 |-|-|-|
 | `PUT` | office | Describes the garage: its `capacity`, `areas` and `lanes` |
 | `GET` | anyone | That description |
-| `GET /spaces` | anyone | Each area's `likely_free`, and the time of the `last_reading` |
+| `GET /spaces` | anyone | Each area's `likely_free` and whether that's `estimated`, and the time of the `last_reading` |
 | `POST /readings` | counter | Up to 5,000 `readings`, each a `lane`, an `at` and `cars` (default 1) |
 | `POST /counts` | attendant | A hand count: `cars`, an `area` (default the garage) and `at` (default now) |
 | `DELETE /counts/:id` | its attendant | Withdraws a mistaken count, which stays on the list |
 | `GET /counts` | attendant | The hand counts |
+| `POST /outages` | office | An outage of a `lane`, `from` a time and up to `to`. Without `to`, it's open |
+| `POST /outages/:id/end` | office | Closes an open outage at `to` (default now) |
+| `DELETE /outages/:id` | office | Withdraws a mistaken outage, which stays on the list |
+| `GET /outages` | office | The outages, by `from` |
 | `GET /readings` | office | The raw readings |
-| `GET /history` | office | An `area`'s `raw` and `corrected` occupancy after each reading or count |
+| `GET /history` | office | An `area`'s `raw` and `corrected` occupancy after each reading, stand-in or count |
 | `GET /corrections` | office | Each correction to an `area`, or to one inside it |
-| `GET /report` | office | Each area's `peak`, `raw_peak` and `hours_full`. With `margin=5`, five free spaces count as full |
+| `GET /report` | office | Each area's `peak`, `raw_peak`, `hours_full` and `hours_down`. With `margin=5`, five free spaces count as full |
 | `GET /lanes` | office | Each lane's `verdict`, and a suspect's `miss_rate` |
 
 - The garage is an area too, with its own id. An area may be `inside` another, and its capacity and
@@ -60,11 +78,13 @@ those, and HOSTS lists the names that it answers to. Restart it after you edit t
 - The lists and the report take `from` and `to`, in RFC 3339, and leave out `to` itself. The lists
   take a `limit`, of 1,000 by default and 10,000 at most. For the following page, pass the reply's
   `next` as `cursor`, or as `from` for the history and the corrections.
-- A reading or a hand count dated before 2020-01-01T00:00:00Z gets 400 `too_old`, and such a reading
-  refuses its whole batch. Queries may name any time. Older ones that are already stored are still
-  listed and used, and `from` leaves their years out of a report.
-- A garage has at most 100,000 spaces, 31 areas inside it, 64 lanes, 5 million readings and 50,000
-  hand counts, and there are at most 1,000 garages.
+- A reading, a hand count or an outage dated before 2020-01-01T00:00:00Z gets 400 `too_old`, and such
+  a reading refuses its whole batch. Queries may name any time. Older ones that are already stored
+  are still listed and used, and `from` leaves their years out of a report.
+- An outage that overlaps another of its lane gets 409 `overlap`, unless it's just the same. Ending
+  one that's withdrawn, or was closed at another time, gets 409.
+- A garage has at most 100,000 spaces, 31 areas inside it, 64 lanes, 5 million readings, 50,000 hand
+  counts and 10,000 outages, and there are at most 1,000 garages.
 
 | A correction's `reason` | Means |
 |-|-|
@@ -72,6 +92,8 @@ those, and HOSTS lists the names that it answers to. Restart it after you edit t
 | `expected` | What a suspect lane has probably missed since it was last checked |
 | `bounds` | Cars held back to stay between zero and capacity, or given back |
 | `hand_count` | What couldn't be spread, as with an opening count or a car left over from rounding |
+| `set_aside` | Cancels what a lane counted during its outage |
+| `stand_in` | What a lane probably carried during its outage, going by an earlier week |
 
 Lanes are taken to miss cars and not to invent them. So spreading only adds cars to a lane: to those
 out of an area if the counters have too many in it, and to those into it if they have too few. That
@@ -83,23 +105,35 @@ A lane is `silent` once it has counted no car in the latest three stretches betw
 it, in any one area, and none since. So is a gate that's just shut for that long. A neighbor may be
 blamed for a silent lane's cars, so check silent lanes before suspects.
 
+An outage is the remedy for a dead ramp or gate, and for a wild reading. What the lane counted in that
+time is set aside, and its readings from exactly seven days earlier stand in, or from up to four weeks
+earlier if it was down then too. A hand count may shrink those to nothing or double them, before
+anything is spread. Stretches with an outage aren't used to find suspects. While the outage is open,
+the lane is `down`, and the areas whose edge it crosses are `estimated`. That has limits too:
+- Stand-ins are a guess, which is poor around holidays and clock changes.
+- A lane's first week has none, and nor has an outage after its first four weeks.
+
 Only what was posted is stored. The office's reads work the history out afresh, which takes 0.4 s for
 200,000 readings and about 15 s and 400 MB for a garage at its limits. Drivers' reads take a
-millisecond or so, but wait for that same work once an hour, and after a hand count or a very late
-reading. They wait for it twice if the garage changed while it was under way. It goes on if they hang
-up, and is done for up to four garages at once.
+millisecond or so, but wait for that same work once an hour, and after a hand count, a change to an
+outage or a very late reading. They wait for it twice if the garage changed while it was under way. It
+goes on if they hang up, or get 504 after 30 s, and is done for up to four garages at once. With
+outages the work takes about twice as long, and a minute and 1.1 GB if all of 5 million readings stand
+in four times.
 
 ## What's proved, and what's tested
 Proved of every page of the history and the corrections (src/office.stet, src/pages.stet), for any
 garage and any stored rows, however good or bad the estimates are:
-- The history has one point for each instant with a reading or a standing hand count, in order.
+- The history has one point for each instant with a reading, a stand-in or a standing hand count, in
+  order.
 - A point's raw count is the cars counted into the area so far, less those counted out. Each stored
-  reading is in it once, from its own instant on.
+  reading is in it once, from its own instant on, even if it's set aside. Stand-ins aren't in it.
 - Its corrected count equals each standing hand count of that area and instant. No count is applied
   at another instant, and a withdrawn one isn't applied at all.
 - It's between zero and the capacity that the office sent.
-- If all that happened at an instant is that cars moved between areas, the garage's total is what it
-  was before. That leaves out an instant that also has a gate's reading or a hand count.
+- If all that happened at an instant is that cars moved between areas, by readings or stand-ins, or
+  that readings were set aside, the garage's total is what it was before. That leaves out an instant
+  that also has a hand count, a gate's stand-in, or a gate's reading that isn't set aside.
 - The raw count plus the corrections so far is the corrected count, and the list of corrections has
   just those, each with its time, area and cars. Each request replays the same rows afresh. That the
   pages of separate requests fit together is only tested.
@@ -112,8 +146,13 @@ Proved of what those rest on:
   runs between the two places that the design names, in that direction (src/layout.stet).
 - Each reading of an accepted batch is stored as it was sent, and storing it again doesn't add it
   twice (src/readings.stet).
-- No route changes or removes a stored reading, hand count or withdrawal, or changes the design of a
-  garage that has data, or adds a reading or a hand count dated before 2020 (src/state.stet).
+- No route changes or removes a stored reading, hand count, outage, end of an outage or withdrawal,
+  or changes the design of a garage that has data, or adds a reading, a hand count or an outage that
+  starts before 2020 (src/state.stet).
+- A replay sets a reading aside just if one of its outages covers that lane and time. Each stand-in
+  comes from a reading that isn't set aside, one to four weeks earlier, with the lane down at that
+  time of each week since, and none is in the future (src/stand_ins.stet). That a replay is given
+  just the standing outages, and that no stand-in is left out, is only tested.
 - A count is refused as a contradiction exactly when no way of parking makes it and the other
   standing counts of its instant true. So, in a store that only these routes have written, the counts
   can always be placed, whatever their order and whichever are withdrawn, and no replay of them
@@ -123,7 +162,8 @@ Proved of what those rest on:
 The proofs take the store's word for its rows, and stop before a reply is written as JSON. They're
 about the calls that return, so they don't rule out other panics, or running out of time or memory.
 
-Checked on every write: the quotas of garages, readings and hand counts.
+Checked on every write: the quotas of garages, readings, hand counts and outages, and that a lane's
+standing outages don't overlap.
 
 The rules above allow any estimate that's within bounds, so none of them says that the numbers
 between hand counts are near the truth, or that a count of one level leaves the total alone.
@@ -136,12 +176,17 @@ Only tested:
   the history is short; that a count that agrees with the counters leaves the garage's total alone,
   as does a dead ramp if the whole garage is counted too; and that just the lanes that have stopped
   are silent.
+- On drawn garages with outages: that no corrected number or verdict depends on what a lane counted
+  during its outage; that stand-ins take a discrepancy first and in proportion, and are never more
+  than doubled; hours down; `down` and `estimated`; and that drivers' numbers equal the office's as
+  time passes.
 - Against a simulated campus whose true occupancy is known: the spreading, peaks, hours full and the
-  suspect lanes.
-- By examples and simulation: which reason a correction gets, and which lane; the lists of readings
-  and counts; who may call each route; that times from 2020 on are accepted, and older stored rows
-  are still used; and that acknowledged readings survive crashes.
+  suspect lanes, and that an outage brings a dead entrance's or ramp's history nearer the truth.
+- By examples and simulation: which reason a correction gets, and which lane; the lists of readings,
+  counts and outages; who may call each route; that times from 2020 on are accepted, and older stored
+  rows are still used; and that acknowledged readings survive crashes.
 - On the built server: that drivers who hang up are answered in the end, and that one garage's
   replays and waiting drivers don't hold up another's.
 
-slow/full_garage.sh tries a garage at its limits, and takes three minutes.
+slow/full_garage.sh tries a garage at its limits, without outages and with them, and takes a
+quarter of an hour.

@@ -1219,6 +1219,31 @@ test "an open outage's hours run up to the present, within the report's period" 
   })
 }
 
+test "the outage in README.md" {
+  with_server(() => {
+    describe_north()
+    _ = count_at("north", "2026-12-28T06:00:00Z", 0)
+    for (when, lane, cars) in [
+      ("2026-12-28T08:00", "in", 60),
+      ("2026-12-28T08:05", "up", 15),
+      ("2026-12-28T17:00", "out", 20),
+      ("2027-01-04T08:30", "in", 5_000),
+      ("2027-01-04T17:00", "out", 20),
+    ] {
+      _ = pass_at("north", "{when}:00Z", lane, cars)
+    }
+
+    _ = count_at("north", "2026-12-28T18:00:00Z", 32)
+    id = post_outage("north", "in", "2027-01-04T07:00:00Z").text_at("id")
+    expect verdict("north", 0) == "down"
+    _ = end_outage("north", id, "2027-01-04T10:00:00Z")
+    _ = count_at("north", "2027-01-04T18:00:00Z", 52)
+    expect corrections_in("north")[1..]
+      == ["08:00 lower 40 stand_in in", "08:30 lower -5000 set_aside in"]
+    expect hours_down("north") == [3, 3, 0]
+  })
+}
+
 test "each route is only for its own roles and the office" {
   with_server(() => {
     (method, path, role) = each(

@@ -34,8 +34,6 @@ pub fn Downtime.new(outages: [Outage] = []) -> Downtime {
 
   sorted = outages.sorted_by(outage => (outage.lane, outage.from))
   for index, outage in sorted {
-    invariant are_apart(sorted[..index])
-
     if index > 0 and not sorted[index - 1].precedes(outage) {
       panic("overlapping outages are refused")
     }

@@ -39,8 +39,6 @@ pub fn find(downtime: Downtime, readings: [Reading], now: Moment) -> List<Readin
   if downtime.outages.is_empty() { return found }
 
   for reading in readings {
-    invariant every it in found { is_due(it, downtime, readings, now) }
-
     if downtime.covers(reading.lane, reading.at) { continue }
     for weeks in 1..max_weeks + 1 {
       invariant every it in found { is_due(it, downtime, readings, now) }

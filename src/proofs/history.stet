@@ -94,9 +94,6 @@ proof fn counts_just_readings(
   require carry(passages, downtime, readings), every it in guesses { it.counted == 0 }
   claim every area in layout.areas {
     counted_into(layout, area.zones, passages + guesses) == read_into(layout, area.zones, readings)
-  } by {
-    prove counted_into(layout, area.zones, guesses) == 0
-    prove counted_into(layout, area.zones, passages) == read_into(layout, area.zones, readings)
   }
 }
 

@@ -103,15 +103,15 @@ def fill():
     return counts
 
 
-def record_outages():
-    """Each lane has brief outages among its readings, and an open one after the last of them."""
+def record_outages(end):
+    """Each lane has brief outages among its readings, and an open one from their end."""
     lanes = [lane["id"] for lane in design()["lanes"]]
     for n in range(OUTAGES - len(lanes)):
         step = n * (READINGS // OUTAGES)
         outage = {"lane": lanes[n % len(lanes)], "from": stamp(step), "to": stamp(step + 400)}
         call("POST", "/outages", outage, 201)
     for lane in lanes:
-        call("POST", "/outages", {"lane": lane, "from": stamp(READINGS * 1.2)}, 201)
+        call("POST", "/outages", {"lane": lane, "from": end}, 201)
 
 
 with open("tokens.txt", "w") as tokens:
@@ -177,18 +177,21 @@ try:
     seen = [json.load(driver.getresponse()) for driver in crowd[:8]]
     assert all("areas" in reply for reply in seen) and seen[-1] == call("GET", "/spaces"), seen
 
-    record_outages()
+    record_outages(last["at"])
     if IS_FULL:
         extra = {"lane": "side-in", "from": stamp(-2), "to": stamp(-1)}
         assert call("POST", "/outages", extra, 409)["error"] == "over_quota"
     print("With outages:")
     assert any(is_answered_within(60) for _ in range(5)), "no driver is answered"
     assert all(area["estimated"] for area in timed("/spaces")["areas"])
-    assert timed(f"/history?from={stamp(READINGS * 1.2)}")["points"], "there are no stand-ins"
+    assert len(timed(f"/history?from={last['at']}")["points"]) == 1_000, "there are no stand-ins"
     assert any(it["reason"] == "set_aside" for it in timed("/corrections?limit=10000")["corrections"])
     assert all(area["hours_down"] > 0 for area in timed("/report")["areas"])
     assert all(lane["verdict"] == "down" for lane in timed("/lanes")["lanes"])
-    assert len(timed("/outages?limit=10000")["outages"]) == OUTAGES
+    pages = [timed("/outages?limit=10000")]
+    while pages[-1]["next"]:  # The store ends a large page early, as it does for the counts.
+        pages.append(call("GET", f"/outages?limit=10000&cursor={pages[-1]['next']}"))
+    assert sum(len(page["outages"]) for page in pages) == OUTAGES
 
     server.terminate()
     assert server.wait(20) == 0, "the server didn't stop cleanly"

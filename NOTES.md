@@ -1,7 +1,9 @@
 # Notes
 
 ## Open questions
-None.
+- What should happen to a correction of capacities that a standing hand count doesn't fit, as when a
+  lot that was counted at 210 is corrected to 200 spaces? The ticket lets any capacity go up or down,
+  but that would break rule 1, 2 or 8. So it's refused, and the office has to withdraw the count first.
 
 ## Rules that must always hold
 1. Corrected occupancy matches every hand count exactly.
@@ -19,10 +21,19 @@ None.
 11. No corrected number depends on what a lane counted during its outage.
 12. A lane's standing outages never overlap.
 13. A garage with no standing outage gets the numbers that it would if it had never had one, as fast.
+14. Correcting a capacity changes no raw count, and adds, changes or withdraws no reading, hand count
+    or outage.
+15. If nothing was posted in between, putting the old capacities back brings back the old answers.
 
 ## Other rules
-- A garage's layout is fixed once it has a reading, a hand count or an outage, even a withdrawn one.
-  A rebuilt garage needs a new id.
+- Once a garage has a reading, a hand count or an outage, even a withdrawn one, only its capacities
+  can change, and they apply to its whole history. Any other difference gets 409, even the order of
+  its areas or lanes, or naming the garage in an `inside` that was left out. A rebuilt garage needs a
+  new id.
+- New capacities get 409 `counts_disagree` if the standing hand counts of some instant couldn't all be
+  true with them, and the message has the first such time. Raising an area's capacity can do that too,
+  since it leaves fewer spaces in the rest of the area around it. Withdrawn counts don't matter.
+- The capacities that a correction replaces aren't kept.
 - History is kept for good. A garage that reaches its quota refuses more.
 - Drivers need no token. Any other token is good for every garage.
 - A hand count is taken as the truth until it's withdrawn.
@@ -34,7 +45,8 @@ None.
   counter has to leave it out of a backlog that it sends again.
 - Drivers never see old numbers. They wait for the history to be worked out again, so while a counter
   sends a long backlog to a large garage, a sign with a short timeout gets no answer.
-- A driver who asks just as a garage is given a new design may get 503 `garage_changed`.
+- A driver who asks just as a garage is given a new design or new capacities may get 503
+  `garage_changed`, but never a mix of the old and the new.
 - A hand count includes the readings of its own instant. One that's over capacity gets 400, and one
   that contradicts another of the same instant gets 409. The same count again is kept once.
 - A garage starts empty, unless it's counted before its first traffic. Otherwise an area's first

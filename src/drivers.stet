@@ -120,7 +120,7 @@ fn past_of(state: State, garage: Str, now: Moment) -> Past {
   }
 }
 
-// A garage that has no data may be described again while a driver waits.
+// A garage may be described again, or have its capacities corrected, while a driver waits.
 fn check_same_design(past: Past, design: Design) {
   if design != past.design { fail error.new(503, code: "garage_changed") }
 }

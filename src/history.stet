@@ -253,6 +253,19 @@ pub fn place(layout: Layout, sightings: [Sighting]) -> Placement? {
   Placement.matching(layout.spaces, counts)
 }
 
+// Returns the first instant whose counts can't all be true. They have to be in time order.
+pub fn first_disagreement(layout: Layout, sightings: [Sighting]) -> Moment? {
+  var start: Size = 0
+  while start < sightings.size {
+    at = sightings[start].at
+    end = end_of_run(sightings, start, seen => seen.at == at)
+    if place(layout, sightings[start..end]) is none { return at }
+    start = end
+  }
+
+  none
+}
+
 // The cars that the lanes probably missed, as a replay goes from one period to the next.
 type Estimates {
   spread: Spread,

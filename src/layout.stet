@@ -32,6 +32,16 @@ pub data Design is Json {
 pub data AreaDesign is Json { id: Id, capacity: Capacity, inside: Id? }
 pub data LaneDesign is Json { id: Id, from: Id, to: Id }
 
+// Whether the two differ in nothing but their capacities. Order matters, since stored rows name
+// areas and lanes by position.
+pub fn Design.has_shape_of(self, other: Design) -> Bool {
+  @without_capacities() == other.without_capacities()
+}
+
+fn Design.without_capacities(self) -> Design {
+  Design { ..self, capacity: 1, areas: @areas.map(area => AreaDesign { ..area, capacity: 1 }) }
+}
+
 // The zones from `first` up to, but not including, `end`.
 pub data Span { first: Size, end: Size } where first <= end
 

@@ -72,3 +72,18 @@ test "areas keep their positions: depth first, in the order of the design" (seed
 
   expect Layout(drawn.garage, plan).areas.map(area => copy area.id) == expected
 }
+
+test "designs have the same shape just if they differ in nothing but capacities" {
+  (part, changed, is_same) = each(
+    ("100", "110", true),
+    ("40", "30", true),
+    (`"staff-in"`, `"gate"`, false),
+    (`"staff"`, `"visitors"`, false),
+    (`"inside": "upper"`, `"inside": "lower"`, false),
+    (`"capacity": 60`, `"capacity": 60, "inside": "deck"`, false),
+    (`"to": "outside"`, `"to": "upper"`, false),
+    (`"from": "outside"`, `"from": "upper"`, false),
+  )
+  other = json.decode<Design>(samples.deck_design.replace(part, changed))
+  expect other.has_shape_of(json.decode<Design>(samples.deck_design)) == is_same
+}

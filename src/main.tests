@@ -108,14 +108,14 @@ test "one bad reading refuses its whole batch" {
   })
 }
 
-test "a garage with readings can be sent again, but not changed" {
+test "a garage with readings can be sent again, but not rebuilt" {
   with_server(() => {
     _ = drive("lot", [("08:00", "in", 1)])
     expect staff().put("/garages/lot", lot_design).status() == 200
-    refused = staff().put("/garages/lot", lot_design.replace("100", "90"))
+    refused = staff().put("/garages/lot", lot_design.replace(`"out"`, `"exit"`))
     expect refused.status() == 409 and refused.text_at("error") == "conflict"
     expect refused.text_at("message")
-      == "A garage can't be changed once it has readings or hand counts."
+      == "Once a garage has readings, hand counts or outages, only its capacities can be changed."
   })
 }
 
@@ -854,10 +854,13 @@ test "a driver sees a count that was accepted first, though an earlier replay is
 // The ticket's cases are in November 2026, on Monday the 9th unless they say otherwise.
 fn nov(clock: Str, day: Int = 9) -> Text { "2026-11-{day.zero_pad(2)}T{clock}:00.000Z" }
 
-// Describes "g", a lot of 200 spaces.
-fn open_lot() {
-  design = lot_design.replace("100", "200").replace(`"lot"`, `"g"`)
-  expect staff().put("/garages/g", design).status() == 201
+// The design of "g", a lot.
+fn lot_of(capacity: Int) -> Text {
+  lot_design.replace("100", "{capacity}").replace(`"lot"`, `"g"`)
+}
+
+fn open_lot(capacity: Int = 200) {
+  expect staff().put("/garages/g", lot_of(capacity)).status() == 201
 }
 
 fn post_outage(garage: Str, lane: Str, from: Str, to: Str? = none) -> Reply {
@@ -906,7 +909,8 @@ test "an outage is kept once, can't overlap another of its lane, and fixes the l
     }
 
     expect post_outage("nowhere", "in", nov("12:00")).status() == 404
-    expect staff().put("/garages/g", lot_design.replace(`"lot"`, `"g"`)).status() == 409
+    rebuilt = lot_of(200).replace(`"out"`, `"exit"`)
+    expect staff().put("/garages/g", rebuilt).status() == 409
     kill()
     start([])
     expect staff().get("/garages/g/outages").int_at("outages.size") == 3 and hours_down("g") == [4]
@@ -1241,6 +1245,164 @@ test "the outage in README.md" {
     expect corrections_in("north")[1..]
       == ["08:00 lower 40 stand_in in", "08:30 lower -5000 set_aside in"]
     expect hours_down("north") == [3, 3, 0]
+  })
+}
+
+fn correct_lot(capacity: Int) {
+  reply = staff().put("/garages/g", lot_of(capacity))
+  expect reply.status() == 200 and reply.int_at("capacity") == capacity
+}
+
+// Sends the design that "north" has now, with these capacities.
+fn correct_north(whole: Int, lower: Int, upper: Int) -> Reply {
+  var design = design_of("north")
+  (design.capacity, design.areas[0].capacity, design.areas[1].capacity) = (whole, lower, upper)
+  staff().put("/garages/north", json.encode(design))
+}
+
+fn design_of(garage: Str) -> Design {
+  json.decode<Design>(anonymous().get("/garages/{garage}").body)
+}
+
+test "a lot that's corrected to fewer spaces turns out to have been full, also after a restart" {
+  with_server(() => {
+    open_lot(220)
+    _ = count_at("g", nov("06:00"), 0)
+    _ = pass_at("g", nov("08:00"), "in", 200)
+    _ = pass_at("g", nov("17:00"), "out", 200)
+    _ = count_at("g", nov("18:00"), 0)
+    before = staff().get("/garages/g/report")
+    expect before.int_at("areas.0.peak.cars") == 200 and before.int_at("areas.0.hours_full") == 0
+    expect likely_free("g") == [220]
+
+    correct_lot(200)
+    if each(false, true) {
+      kill()
+      start([])
+    }
+
+    after = staff().get("/garages/g/report")
+    expect after.int_at("areas.0.capacity") == 200 and after.int_at("areas.0.hours_full") == 9
+    expect after.json_at("areas.0.peak") == before.json_at("areas.0.peak")
+    expect likely_free("g") == [200] and design_of("g").capacity == 200
+  })
+}
+
+test "more spaces undo a correction for bounds, and the old capacity brings it back" {
+  with_server(() => {
+    open_lot(100)
+    _ = count_at("g", nov("06:00"), 0)
+    _ = pass_at("g", nov("08:00"), "in", 120)
+    _ = pass_at("g", nov("12:00"), "out", 30)
+    expect corrected("g") == [0, 100, 70] and corrections_in("g") == ["08:00 g -20 bounds"]
+    expect likely_free("g") == [30] and raw_in("g") == [0, 120, 90]
+
+    correct_lot(150)
+    expect corrected("g") == [0, 120, 90] and corrections_in("g") == []
+    expect likely_free("g") == [60] and raw_in("g") == [0, 120, 90]
+
+    correct_lot(100)
+    expect corrected("g") == [0, 100, 70] and corrections_in("g") == ["08:00 g -20 bounds"]
+    expect likely_free("g") == [30] and raw_in("g") == [0, 120, 90]
+  })
+}
+
+test "a count that was over capacity is accepted once the capacity is corrected" {
+  with_server(() => {
+    open_lot(100)
+    _ = pass_at("g", nov("08:00"), "in", 10)
+    refused = count_at("g", nov("09:00"), 120)
+    expect refused.status() == 400 and refused.text_at("error") == "over_capacity"
+    correct_lot(150)
+    expect count_at("g", nov("09:00"), 120).status() == 201 and likely_free("g") == [30]
+  })
+}
+
+fn fill_north() {
+  describe_north()
+  _ = count_at("north", nov("06:00"), 0)
+  _ = pass_at("north", nov("08:00"), "in", 50)
+  _ = pass_at("north", nov("09:00"), "up", 35)
+}
+
+test "one request corrects a garage and one of its levels" {
+  with_server(() => {
+    fill_north()
+    reply = correct_north(90, 60, 30)
+    expect reply.status() == 200 and reply.body == anonymous().get("/garages/north").body
+    expect corrected("north") == [0, 50, 50]
+    expect corrected("north", "area=lower") == [0, 50, 20]
+    expect corrected("north", "area=upper") == [0, 0, 30]
+    expect likely_free("north") == [40, 40, 0]
+  })
+}
+
+test "a correction is refused if it changes anything else, is impossible or isn't the office's" {
+  with_server(() => {
+    fill_north()
+    stored = design_of("north")
+    larger = Design { ..stored, capacity: 110 }
+    side = layout.LaneDesign { id: "side", from: "outside", to: "upper" }
+    for (name, design, status) in [
+      ("office", Design { ..larger, lanes: larger.lanes + [side] }, 409),
+      ("office", Design { ..larger, areas: larger.areas.reversed() }, 409),
+      ("office", Design { ..larger, lanes: larger.lanes.reversed() }, 409),
+      ("office", Design { ..stored, capacity: 90 }, 400),
+      ("ann", copy larger, 403),
+    ] {
+      expect client(name).put("/garages/north", json.encode(design)).status() == status
+      expect design_of("north") == stored and likely_free("north") == [50, 45, 5]
+    }
+  })
+}
+
+test "stand-ins use the corrected capacity, and the outage stays as it was" {
+  with_server(() => {
+    open_lot(50)
+    _ = count_at("g", nov("06:00", day: 2), 0)
+    _ = pass_at("g", nov("08:00", day: 2), "in", 60)
+    _ = pass_at("g", nov("17:00", day: 2), "out", 60)
+    expect post_outage("g", "in", nov("07:00"), nov("10:00")).status() == 201
+    listed = staff().get("/garages/g/outages").body
+    expect corrected("g") == [0, 50, 0, 50] and likely_free("g") == [0]
+
+    correct_lot(80)
+    expect corrected("g") == [0, 60, 0, 60] and likely_free("g") == [20]
+    expect staff().get("/garages/g/outages").body == listed
+  })
+}
+
+test "a lot can't have fewer spaces than a hand count saw cars, until that's withdrawn" {
+  with_server(() => {
+    open_lot(220)
+    _ = count_at("g", nov("06:00"), 0)
+    id = count_at("g", nov("12:00"), 210).text_at("id")
+    _ = count_at("g", nov("18:00"), 5)
+    refused = staff().put("/garages/g", lot_of(209))
+    expect refused.status() == 409 and refused.text_at("error") == "counts_disagree"
+    expect refused.text_at("message").contains(nov("12:00"))
+    expect design_of("g").capacity == 220 and likely_free("g") == [215]
+
+    correct_lot(210)
+    expect corrected("g") == [0, 210, 5]
+    expect staff().delete("/garages/g/counts/{id}").status() == 204
+    correct_lot(200)
+    expect corrected("g") == [0, 5] and likely_free("g") == [195]
+    expect column(staff().get("/garages/g/counts"), "counts", "cars") == [0, 210, 5]
+  })
+}
+
+test "capacities are refused if counts that each fit them can't be true together" {
+  with_server(() => {
+    describe_north()
+    expect correct_north(120, 60, 40).status() == 200
+
+    // The other 80 cars fill the lower level and the garage's own 20 spaces.
+    _ = count("north", "12:00", "north", 90)
+    _ = count("north", "12:00", "upper", 10)
+    expect correct_north(119, 60, 40).text_at("error") == "counts_disagree"
+    expect correct_north(120, 60, 41).text_at("error") == "counts_disagree"
+    expect correct_north(121, 60, 41).status() == 200 and likely_free("north") == [31, 0, 31]
   })
 }
 

@@ -311,19 +311,32 @@ fn State.overlaps_another(self, key: (Text, Text), outage: Outage) -> Bool {
   @standing_outages(key.0).any(((other_key, other)) => other_key != key and other.overlaps(outage))
 }
 
-// Fails with 409 if the garage has data and another design.
+// Fails with 400 if the design is impossible. Fails with 409 if the garage has data and more than
+// its capacities would change, or if its standing counts couldn't be true with the new ones.
 pub fn State.set_design(edit self, garage: Str, design: Design) {
   claim if succeeds { @garages.row(garage) == design }
   claim if (old self).counts_agree() { @counts_agree() }
 
   if @garages.get(garage) == design { return }
-  if @has_data(garage) {
-    fail error.conflict("A garage can't be changed once it has readings or hand counts.")
+  if not @may_take(garage, design) {
+    fail error.conflict(
+      "Once a garage has readings, hand counts or outages, only its capacities can be changed."
+    )
   }
 
-  prove every key: (Text, Text) { key.0 != garage or @counts.row(key) is none }
+  if history.first_disagreement(Layout(garage, design), @sightings_of(garage)) is some(at) {
+    fail error.conflict(
+      "the hand counts at {at} don't fit these capacities, so withdraw any that's mistaken first",
+      code: "counts_disagree",
+    )
+  }
+
   @garages.put(garage, design)
-  proof fewer_counts_agree(old self, self)
+}
+
+// Whether the garage's rows would still name the same areas and lanes.
+fn State.may_take(self, garage: Str, design: Design) -> Bool {
+  not @has_data(garage) or (@garages.get(garage) is some(stored) and design.has_shape_of(stored))
 }
 
 fn State.has_data(self, garage: Str) -> Bool {
@@ -380,10 +393,16 @@ pub State is saved_state.Stored {
     kept_recent = tx.keeps_rule("no new reading, count or outage is dated before 2020", are_recent)
     proved require kept_recent
 
-    designs_stay =
-      garages.all_changes(before.garages, (garage, _, _) => not before.has_data(garage))
-    kept_designs = tx.keeps_rule("a garage with data keeps its design", designs_stay)
-    proved require kept_designs
+    shapes_stay = garages.all_changes(before.garages, (garage, _, changed) => {
+      if changed is some(design) {
+        before.may_take(garage, design)
+      } else {
+        not before.has_data(garage)
+      }
+    })
+
+    kept_shapes = tx.keeps_rule("a garage with data keeps all but its capacities", shapes_stay)
+    proved require kept_shapes
 
     tx.guard_rule(
       "garages are within their quota",

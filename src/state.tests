@@ -67,13 +67,16 @@ test "no new reading, count or outage is dated before 2020" {
     == is_recent
 }
 
-test "a garage with data keeps its design" {
-  larger = Design { ..design, capacity: 11 }
-  expect is_allowed(state => state.garages.put("new", larger))
-  expect not is_allowed(state => state.garages.put("read", larger))
-  expect not is_allowed(state => state.garages.put("counted", larger))
-  expect not is_allowed(state => state.garages.put("down", larger))
-  expect not is_allowed(state => state.garages.remove("read"))
+test "a garage with data keeps all but its capacities" {
+  garage = each("new", "read", "counted", "down")
+  rebuilt = Design {
+    ..design,
+    areas: [layout.AreaDesign { id: "roof", capacity: 1, inside: none }],
+  }
+
+  expect is_allowed(state => state.garages.put(garage, Design { ..design, capacity: 11 }))
+  expect is_allowed(state => state.garages.put(garage, rebuilt)) == (garage == "new")
+  expect is_allowed(state => state.garages.remove(garage)) == (garage == "new")
 }
 
 test "there are at most 1,000 garages" {

@@ -34,6 +34,23 @@ pub fn design(edit rng: random.Rng) -> Design {
   Design { capacity: capacities[0], areas, lanes }
 }
 
+// The same garage, with a few spaces more or fewer in some of its zones. It's still possible.
+pub fn resized(edit rng: random.Rng, plan: Design) -> Design {
+  var changed = copy plan
+
+  // An area's id has a higher number than that of the one that it's inside.
+  for id in area_ids(plan).sorted().reversed().filter(id => id != garage) + [Text(garage)] {
+    inner = changed.areas.filter(area => (area.inside else garage) == id).sum(area => area.capacity)
+    wanted = max(capacity(plan, id) + rng.below(2) * (rng.below(9) - 4), max(inner, 1))
+    match changed.areas.find_where(area => area.id == id) {
+      some(index) => changed.areas[index].capacity = wanted
+      none => changed.capacity = wanted
+    }
+  }
+
+  changed
+}
+
 // The garage comes first.
 pub fn area_ids(plan: Design) -> List<Text> {
   List<Text>() + [Text(garage)] + plan.areas.map(area => Text(area.id))

@@ -1406,6 +1406,126 @@ test "capacities are refused if counts that each fit them can't be true together
   })
 }
 
+// The capacities are accepted just if each instant's standing counts could be true with them.
+fn Model.put_capacities(edit self, plan: Design) {
+  reply = staff().put(drawn_path, json.encode(plan))
+  do_counts_fit = @standing.all(seen => {
+    possible_cars(plan, @standing.filter(other => other.at == seen.at), drawn.garage) is not none
+  })
+
+  expect reply.status() == if do_counts_fit { 200 } else { 409 }
+  if do_counts_fit { @plan = plan }
+  expect design_of(drawn.garage) == @plan
+}
+
+// Posts something for a time in one of two mornings, a week apart.
+fn Model.post_any(edit self, edit rng: random.Rng) {
+  when = earliest + 168h * rng.below(2) + 30m * rng.below(7)
+  areas = drawn.area_ids(@plan)
+  (area, lane) = (areas[rng.below(areas.size)], rng.below(@plan.lanes.size))
+  cars = rng.below(drawn.capacity(@plan, area) + 1)
+  match rng.below(8) {
+    0 => @post_count(when, area, cars)
+    1 => @post_count(@standing.last()?.at else when, area, cars)
+    2 if not @standing.is_empty() => {
+      mistaken = @standing.remove(rng.below(@standing.size))
+      expect client("ann").delete("{drawn_path}/counts/{mistaken.id}").status() == 204
+    }
+    3 => @post_outage(Outage { lane, from: when, to: when + 2h })
+    else => @post_reading(Reading { at: when, lane, cars })
+  }
+}
+
+fn replies(path: Str, routes: [Str]) -> List<Text> {
+  routes.map(route => {
+    reply = staff().get("{path}/{route}")
+    expect reply.status() == 200
+    Text(reply.body)
+  })
+}
+
+const posted_lists: [Str] = ["readings", "counts", "outages"]
+
+const answers: [Str] = [
+  "spaces", "history", "corrections", "lanes", "report?to=2021-01-01T00:00:00Z",
+]
+
+test "as capacities are corrected, the replies agree with plain lists, and can be put back" (
+  seed: u64,
+) {
+  with_server(() => {
+    var rng = random.new(seed)
+    var model = Model { plan: drawn.design(edit rng) }
+    expect staff().put(drawn_path, json.encode(model.plan)).status() == 201
+    for _ in 0..3 {
+      for _ in 0..7 { model.post_any(edit rng) }
+
+      old_plan = copy model.plan
+      (posted, old_answers) = (replies(drawn_path, posted_lists), replies(drawn_path, answers))
+      model.put_capacities(drawn.resized(edit rng, old_plan))
+      expect replies(drawn_path, posted_lists) == posted
+      for area in drawn.area_ids(model.plan) {
+        model.check_history(area)
+        model.check_spaces(area)
+      }
+
+      if rng.below(2) == 0 {
+        model.put_capacities(old_plan)
+        expect model.plan == old_plan and replies(drawn_path, answers) == old_answers
+      }
+    }
+  })
+}
+
+test "when a count and a capacity that it doesn't fit arrive together, only one is kept" {
+  with_server(() => {
+    open_lot(220)
+    _ = pass_at("g", nov("08:00"), "in", 10)
+    statuses = simulate(only: [], () => tasks.map_index(2, i => if i == 0 {
+      count_at("g", nov("09:00"), 210).status()
+    } else {
+      staff().put("/garages/g", lot_of(200)).status()
+    }))
+
+    expect (statuses, likely_free("g")) is ([201, 409], [10]) | ([400, 200], [190])
+  })
+}
+
+test "a driver who asks while capacities are corrected and put back never sees a mix" {
+  with_server(() => {
+    // The ramp's reading is before the cut of the drivers' cache, and this one is after it.
+    fill_north()
+    _ = pass_at("north", nov("12:00"), "down", 5)
+    as_drawn = ([100, 60, 40], [50, 40, 10])
+    as_corrected = ([90, 60, 30], [40, 35, 5])
+    _ = simulate(only: [], () => tasks.map_index(4, i => if i == 0 {
+      expect correct_north(90, 60, 30).status() == 200 and likely_free("north") == as_corrected.1
+      expect correct_north(100, 60, 40).status() == 200 and likely_free("north") == as_drawn.1
+    } else {
+      for _ in 0..2 {
+        reply = anonymous().get("/garages/north/spaces")
+        if reply.status() == 503 {
+          expect reply.text_at("error") == "garage_changed"
+        } else {
+          seen = (column(reply, "areas", "capacity"), column(reply, "areas", "likely_free"))
+          expect seen == as_drawn or seen == as_corrected
+        }
+      }
+    }))
+  })
+}
+
+test "whatever fails, an acknowledged correction is kept, and no half of one" {
+  with_server(() => {
+    fill_north()
+    var design = design_of("north")
+    (design.capacity, design.areas[1].capacity) = (90, 30)
+    reply = simulate(() => staff().put("/garages/north", json.encode(design)))
+    free = likely_free("north")
+    expect free == [40, 40, 0] or (reply.end is not :status(200) and free == [50, 45, 5])
+  })
+}
+
 test "each route is only for its own roles and the office" {
   with_server(() => {
     (method, path, role) = each(

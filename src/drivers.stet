@@ -134,8 +134,15 @@ pub data Replayed is Json { past: Past, bookmark: Bookmark, outages: List<Outage
 // garage's id, so however often a garage changes, it takes one worker.
 pub locked port Replays = work_queue.Queue<Text, Replayed>
 
-// Returns a replay of this past, or of a newer one. If it's in this cache, no worker is needed.
+// Returns a replay of this past, or of a newer one.
 fn replay_for(past: Past) -> Replayed {
+  // Drivers with the same past share one try, and its refusal. That may be for capacities that were
+  // put back before this driver asked. The next try's can't be.
+  shared_replay(past) catch error.Error { code: "garage_changed", .. } { shared_replay(past) }
+}
+
+// If it's in this cache, no worker is needed.
+fn shared_replay(past: Past) -> Replayed {
   // allow(mass-assignment): the cache reads back only what the server wrote
   cached.any_answer("bookmarks", 2h, past, () => {
     first = work_queue.call(Replays, past.garage, key: past.garage)

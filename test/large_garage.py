@@ -45,6 +45,13 @@ def timed(path):
     return reply
 
 
+def correct(new_design, status=200):
+    began = time.monotonic()
+    reply = call("PUT", "", new_design, status)
+    print(f"{time.monotonic() - began:7.3f} s  PUT, answered {status}", flush=True)
+    return reply
+
+
 def is_answered_within(patience):
     """A driver asks for the free spaces, and hangs up after that many seconds."""
     driver = http.client.HTTPConnection("127.0.0.1", int(os.environ["PORT"]), timeout=patience)
@@ -61,7 +68,7 @@ def stamp(step):
     return (START + STEP * step).isoformat() + "Z"
 
 
-def design():
+def design(spaces=100):
     places = ["outside"] + [f"l{level}" for level in range(1, LEVELS + 1)]
     lanes = [
         {"id": "side-in", "from": "outside", "to": "l1"},
@@ -70,8 +77,8 @@ def design():
     for level in range(1, LEVELS + 1):
         lanes.append({"id": f"up{level}", "from": places[level - 1], "to": places[level]})
         lanes.append({"id": f"down{level}", "from": places[level], "to": places[level - 1]})
-    areas = [{"id": place, "capacity": 100} for place in places[1:]]
-    return {"capacity": 100 * LEVELS, "areas": areas, "lanes": lanes}
+    areas = [{"id": place, "capacity": spaces} for place in places[1:]]
+    return {"capacity": spaces * LEVELS, "areas": areas, "lanes": lanes}
 
 
 def fill():
@@ -143,6 +150,16 @@ try:
     assert [lane["lane"] for lane in lanes if lane["verdict"] == "suspect"] == ["down1"]
     assert len(timed("/readings?limit=10000")["readings"]) == 10_000
     listed = timed("/counts?limit=10000")["counts"]
+
+    # A correction is checked against every count, and drivers then wait for a new replay.
+    before = call("GET", "/spaces")
+    fullest = max(count["cars"] for count in counts)
+    assert correct(design(fullest - 1), 409)["error"] == "counts_disagree"
+    correct(design(120))
+    free = {area["area"]: area["likely_free"] for area in timed("/spaces")["areas"]}
+    assert free[last["area"]] == 120 - last["cars"]
+    correct(design())
+    assert timed("/spaces") == before
 
     # Each withdrawal calls for a new replay. It has to end even if no driver waits that long.
     call("DELETE", f"/counts/{listed[0]['id']}", status=204)

@@ -253,12 +253,26 @@ pub fn place(layout: Layout, sightings: [Sighting]) -> Placement? {
   Placement.matching(layout.spaces, counts)
 }
 
-// Returns the first instant whose counts can't all be true. They have to be in time order.
+// Returns the first instant whose counts can't all be true.
 pub fn first_disagreement(layout: Layout, sightings: [Sighting]) -> Moment? {
+  proved require every later in 0..sightings.size {
+    every earlier in 0..later { sightings[earlier].at <= sightings[later].at }
+  }
+
+  claim match result {
+    some(at) => (any seen in sightings { seen.at == at }) and not agree_at(layout, sightings, at)
+    none => every seen in sightings { agree_at(layout, sightings, seen.at) }
+  }
+
   var start: Size = 0
   while start < sightings.size {
+    invariant start <= sightings.size
+    invariant start == 0 or start == sightings.size or sightings[start - 1].at < sightings[start].at
+    invariant every done in 0..start { agree_at(layout, sightings, sightings[done].at) }
+
     at = sightings[start].at
     end = end_of_run(sightings, start, seen => seen.at == at)
+    proof run_speaks_for_all(layout, sightings, start, end, at)
     if place(layout, sightings[start..end]) is none { return at }
     start = end
   }

@@ -35,6 +35,11 @@ pub data LaneDesign is Json { id: Id, from: Id, to: Id }
 // Whether the two differ in nothing but their capacities. Order matters, since stored rows name
 // areas and lanes by position.
 pub fn Design.has_shape_of(self, other: Design) -> Bool {
+  claim result
+    == (@lanes == other.lanes and @areas.size == other.areas.size and every index, area in @areas {
+      area.id == other.areas[index].id and area.inside == other.areas[index].inside
+    })
+
   @without_capacities() == other.without_capacities()
 }
 

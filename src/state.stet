@@ -315,6 +315,20 @@ fn State.overlaps_another(self, key: (Text, Text), outage: Outage) -> Bool {
 // its capacities would change, or if its standing counts couldn't be true with the new ones.
 pub fn State.set_design(edit self, garage: Str, design: Design) {
   claim if succeeds { @garages.row(garage) == design }
+  claim if fails { identical(self, old self) }
+
+  // No reading, hand count or outage is touched, and nor is another garage.
+  claim identical(self, State { ..old self, garages: @garages })
+  claim @garages.differs_only_at(old @garages, garage)
+
+  // Capacities that the counts fit are never refused.
+  claim if (old @garages).row(garage) is some(stored)
+      and design.has_shape_of(stored)
+      and laid_out(garage, design) returns some(fresh)
+      and (old self).has_room_for_counts(garage, fresh) {
+    succeeds
+  }
+
   claim if (old self).counts_agree() { @counts_agree() }
 
   if @garages.get(garage) == design { return }
@@ -324,14 +338,35 @@ pub fn State.set_design(edit self, garage: Str, design: Design) {
     )
   }
 
-  if history.first_disagreement(Layout(garage, design), @sightings_of(garage)) is some(at) {
+  layout = Layout(garage, design)
+  @check_room_for_counts(garage, layout)
+  spec before = self
+  @garages.put(garage, design)
+  proof if before.counts_agree() { new_design_agrees(before, self, garage, layout) }
+}
+
+// Whether the garage's standing counts of each instant could all be true in this layout.
+spec fn State.has_room_for_counts(self, garage: Str, layout: Layout) -> Bool {
+  every key: (Text, Text) {
+    if key.0 == garage and @standing(key) is some(seen) {
+      any cars: List<Int> {
+        fits(cars, layout.spaces) and @saw(garage, seen.at, cars, layout)
+      }
+    }
+  }
+}
+
+fn State.check_room_for_counts(self, garage: Str, layout: Layout) {
+  claim succeeds == @has_room_for_counts(garage, layout)
+
+  sightings = @sightings_of(garage)
+  proof list_speaks_for_rows(self, garage, layout, sightings)
+  if history.first_disagreement(layout, sightings) is some(at) {
     fail error.conflict(
       "the hand counts at {at} don't fit these capacities, so withdraw any that's mistaken first",
       code: "counts_disagree",
     )
   }
-
-  @garages.put(garage, design)
 }
 
 // Whether the garage's rows would still name the same areas and lanes.
@@ -393,12 +428,9 @@ pub State is saved_state.Stored {
     kept_recent = tx.keeps_rule("no new reading, count or outage is dated before 2020", are_recent)
     proved require kept_recent
 
-    shapes_stay = garages.all_changes(before.garages, (garage, _, changed) => {
-      if changed is some(design) {
-        before.may_take(garage, design)
-      } else {
-        not before.has_data(garage)
-      }
+    shapes_stay = garages.all_changes(before.garages, (garage, stored, changed) => {
+      not before.has_data(garage)
+        or (stored is some(was) and changed is some(design) and design.has_shape_of(was))
     })
 
     kept_shapes = tx.keeps_rule("a garage with data keeps all but its capacities", shapes_stay)

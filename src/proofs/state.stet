@@ -55,3 +55,49 @@ proof fn any_of_them_agree(state: State, garage: Str, layout: Layout, sightings:
 
   claim every seen in sightings { agree_at(layout, sightings, seen.at) }
 }
+
+// The list of a garage's standing counts agrees just if the rows do.
+proof fn list_speaks_for_rows(state: State, garage: Str, layout: Layout, sightings: [Sighting]) {
+  require state.has_sightings(garage, sightings)
+  claim state.has_room_for_counts(garage, layout)
+    == every seen in sightings { agree_at(layout, sightings, seen.at) }
+
+  prove every at: Moment {
+    every cars: List<Int> {
+      state.saw(garage, at, cars, layout) == records.were_seen(cars, layout, sightings, at)
+    }
+  }
+}
+
+// A new design only has to have room for the counts of its own garage.
+proof fn new_design_agrees(before: State, after: State, garage: Str, layout: Layout) {
+  require before.counts_agree(), before.has_room_for_counts(garage, layout)
+  require after.has_layout(garage, layout), after.garages.differs_only_at(before.garages, garage)
+  require every key: (Text, Text) { after.standing(key) == before.standing(key) }
+  claim after.counts_agree()
+
+  prove every key: (Text, Text) {
+    if after.standing(key) is some(seen) { after.agrees_at(key.0, seen.at) }
+  }
+}
+
+// If nothing is posted in between, the old capacities are accepted again, and all that's stored is
+// then as it was. Nothing calls this, which is only here for its claim.
+pub fn puts_back(before: State, garage: Str, stored: Design, corrected: Design) -> ProofOnly<Bool> {
+  proved require before.counts_agree() and before.garages.row(garage) == stored
+  claim result
+
+  if laid_out(garage, stored) is none or not corrected.has_shape_of(stored) {
+    return proof_only(true)
+  }
+
+  var state = copy before
+
+  // allow(lost-edit): it's a dry run
+  state.set_design(garage, corrected) catch _ { return proof_only(true) }
+  state.set_design(garage, stored) catch _ { return proof_only(false) }
+  proof_only(
+    identical(state, State { ..before, garages: state.garages })
+      and every id: Text { state.garages.row(id) == before.garages.row(id) }
+  )
+}

@@ -266,13 +266,11 @@ pub fn first_disagreement(layout: Layout, sightings: [Sighting]) -> Moment? {
 
   var start: Size = 0
   while start < sightings.size {
-    invariant start <= sightings.size
-    invariant start == 0 or start == sightings.size or sightings[start - 1].at < sightings[start].at
+    // The counts of each instant so far agree.
     invariant every done in 0..start { agree_at(layout, sightings, sightings[done].at) }
 
     at = sightings[start].at
     end = end_of_run(sightings, start, seen => seen.at == at)
-    proof run_speaks_for_all(layout, sightings, start, end, at)
     if place(layout, sightings[start..end]) is none { return at }
     start = end
   }

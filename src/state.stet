@@ -360,7 +360,6 @@ fn State.check_room_for_counts(self, garage: Str, layout: Layout) {
   claim succeeds == @has_room_for_counts(garage, layout)
 
   sightings = @sightings_of(garage)
-  proof list_speaks_for_rows(self, garage, layout, sightings)
   if history.first_disagreement(layout, sightings) is some(at) {
     fail error.conflict(
       "the hand counts at {at} don't fit these capacities, so withdraw any that's mistaken first",

@@ -131,20 +131,3 @@ spec fn stand_for(counts: [Count], layout: Layout, sightings: [Sighting]) -> Boo
       and counts[index].cars == seen.cars
   }
 }
-
-// Only the counts of an instant matter to whether they agree.
-proof fn run_speaks_for_all(
-  layout: Layout,
-  sightings: [Sighting],
-  start: Size,
-  end: Size,
-  at: Moment,
-) {
-  require start <= end <= sightings.size
-  require every index, seen in sightings { (seen.at == at) == (start <= index < end) }
-  claim agree_at(layout, sightings[start..end], at) == agree_at(layout, sightings, at)
-
-  prove every cars: List<Int> {
-    were_seen(cars, layout, sightings[start..end], at) == were_seen(cars, layout, sightings, at)
-  }
-}

@@ -56,19 +56,6 @@ proof fn any_of_them_agree(state: State, garage: Str, layout: Layout, sightings:
   claim every seen in sightings { agree_at(layout, sightings, seen.at) }
 }
 
-// The list of a garage's standing counts agrees just if the rows do.
-proof fn list_speaks_for_rows(state: State, garage: Str, layout: Layout, sightings: [Sighting]) {
-  require state.has_sightings(garage, sightings)
-  claim state.has_room_for_counts(garage, layout)
-    == every seen in sightings { agree_at(layout, sightings, seen.at) }
-
-  prove every at: Moment {
-    every cars: List<Int> {
-      state.saw(garage, at, cars, layout) == records.were_seen(cars, layout, sightings, at)
-    }
-  }
-}
-
 // A new design only has to have room for the counts of its own garage.
 proof fn new_design_agrees(before: State, after: State, garage: Str, layout: Layout) {
   require before.counts_agree(), before.has_room_for_counts(garage, layout)

@@ -3,7 +3,8 @@
 An HTTP service that derives parking occupancy from imperfect lane counters. Attendants post
 occasional hand counts, and the service spreads each discrepancy over the traffic since the previous
 count and estimates which lanes miss cars. Drivers see likely free spaces, and the parking office
-gets corrected peaks, hours spent full and suspect lanes, and can record a counter's outage.
+gets corrected peaks, hours spent full and suspect lanes, and can record a counter's outage or correct
+a capacity.
 
 ## Running it
 Each line of tokens.txt is a name, a role and a secret token. Role 1 is a counter, 2 an attendant and
@@ -50,12 +51,27 @@ it once the counter is repaired.
     api /corrections  # -5000 set aside at 08:30. Last week's 60 cars stand in at 08:00, shrunk to 40
     api /report       # hours_down is 3 for the garage and the lower level
 
+The upper level turns out to have 30 spaces, and not the 40 of the drawing. The office sends the same
+design again, with the right capacities.
+
+    api "" -X PUT --json '{"capacity": 90,
+      "areas": [{"id": "lower", "capacity": 60}, {"id": "upper", "capacity": 30}],
+      "lanes": [{"id": "in", "from": "outside", "to": "lower"},
+                {"id": "out", "from": "lower", "to": "outside"},
+                {"id": "up", "from": "lower", "to": "upper"},
+                {"id": "down", "from": "upper", "to": "lower"}]}'
+    api /spaces       # 38 likely free, where it was 48: 23 on the lower level and 15 on the upper
+
+That rewrites the past too: the history, the corrections and the report are worked out as if the
+garage had always had those capacities. So it's for mending a mistake, and not for closing some spaces
+for a while.
+
 ## Routes
 `GET /garages` lists the garages' ids, for anyone. The rest are under `/garages/:garage`.
 
 | Route | Who | What |
 |-|-|-|
-| `PUT` | office | Describes the garage: its `capacity`, `areas` and `lanes` |
+| `PUT` | office | Describes the garage: its `capacity`, `areas` and `lanes`. Once it has data, only the capacities can change |
 | `GET` | anyone | That description |
 | `GET /spaces` | anyone | Each area's `likely_free` and whether that's `estimated`, and the time of the `last_reading` |
 | `POST /readings` | counter | Up to 5,000 `readings`, each a `lane`, an `at` and `cars` (default 1) |
@@ -75,6 +91,9 @@ it once the counter is repaired.
 - The garage is an area too, with its own id. An area may be `inside` another, and its capacity and
   occupancy include the areas inside it.
 - A lane counts one way, between two areas or to or from `outside`, so a two-way gate is two lanes.
+- New capacities get 409 `counts_disagree` if the standing hand counts couldn't be true with them, as
+  when a count saw more cars than would now fit. The message has the time of those counts. If one was
+  a mistake, withdraw it and send the capacities again.
 - The lists and the report take `from` and `to`, in RFC 3339, and leave out `to` itself. The lists
   take a `limit`, of 1,000 by default and 10,000 at most. For the following page, pass the reply's
   `next` as `cursor`, or as `from` for the history and the corrections.
@@ -116,10 +135,10 @@ the lane is `down`, and the areas whose edge it crosses are `estimated`. That ha
 Only what was posted is stored. The office's reads work the history out afresh, which takes 0.4 s for
 200,000 readings and about 15 s and 400 MB for a garage at its limits. Drivers' reads take a
 millisecond or so, but wait for that same work once an hour, and after a hand count, a change to an
-outage or a very late reading. They wait for it twice if the garage changed while it was under way. It
-goes on if they hang up, or get 504 after 30 s, and is done for up to four garages at once. With
-outages the work takes about twice as long, and a minute and 1.1 GB if all of 5 million readings stand
-in four times.
+outage or a capacity, or a very late reading. They wait for it twice if the garage changed while it
+was under way, and perhaps more if its capacities did. It goes on if they hang up, or get 504 after
+30 s, and is done for up to four garages at once. With outages the work takes about twice as long, and
+a minute and 1.1 GB if all of 5 million readings stand in four times.
 
 ## What's proved, and what's tested
 Proved of every page of the history and the corrections (src/office.stet, src/pages.stet), for any
@@ -147,8 +166,13 @@ Proved of what those rest on:
 - Each reading of an accepted batch is stored as it was sent, and storing it again doesn't add it
   twice (src/readings.stet).
 - No route changes or removes a stored reading, hand count, outage, end of an outage or withdrawal,
-  or changes the design of a garage that has data, or adds a reading, a hand count or an outage that
-  starts before 2020 (src/state.stet).
+  or changes anything but the capacities in the design of a garage that has data, or adds a reading,
+  a hand count or an outage that starts before 2020 (src/state.stet).
+- Correcting capacities changes nothing that's stored but that garage's design. Those of a possible
+  design are accepted if the garage's standing counts could be true with them, and no change leaves
+  counts that can't be. If nothing was posted in between, the old capacities are accepted again, and
+  all that's stored is then as it was (src/proofs/state.stet). That the old replies then come back,
+  and that a correction changes no raw count, is only tested.
 - A replay sets a reading aside just if one of its outages covers that lane and time. Each stand-in
   comes from a reading that isn't set aside, one to four weeks earlier, with the lane down at that
   time of each week since, and none is in the future (src/stand_ins.stet). That a replay is given
@@ -180,11 +204,14 @@ Only tested:
   during its outage; that stand-ins take a discrepancy first and in proportion, and are never more
   than doubled; hours down; `down` and `estimated`; and that drivers' numbers equal the office's as
   time passes.
+- On drawn garages whose capacities are corrected: that each count stays with its area, and that the
+  history and drivers' numbers use the new capacities at once.
 - Against a simulated campus whose true occupancy is known: the spreading, peaks, hours full and the
   suspect lanes, and that an outage brings a dead entrance's or ramp's history nearer the truth.
 - By examples and simulation: which reason a correction gets, and which lane; the lists of readings,
   counts and outages; who may call each route; that times from 2020 on are accepted, and older stored
-  rows are still used; and that acknowledged readings survive crashes.
+  rows are still used; that acknowledged readings and capacities survive crashes; and that a driver
+  never sees a mix of old and new capacities.
 - On the built server: that drivers who hang up are answered in the end, and that one garage's
   replays and waiting drivers don't hold up another's.
 

@@ -1223,7 +1223,7 @@ test "an open outage's hours run up to the present, within the report's period" 
   })
 }
 
-test "the outage in README.md" {
+test "the outage and the corrected capacity in README.md" {
   with_server(() => {
     describe_north()
     _ = count_at("north", "2026-12-28T06:00:00Z", 0)
@@ -1245,6 +1245,9 @@ test "the outage in README.md" {
     expect corrections_in("north")[1..]
       == ["08:00 lower 40 stand_in in", "08:30 lower -5000 set_aside in"]
     expect hours_down("north") == [3, 3, 0]
+
+    expect likely_free("north")[0] == 48
+    expect correct_north(90, 60, 30).status() == 200 and likely_free("north") == [38, 23, 15]
   })
 }
 

@@ -141,56 +141,55 @@ was under way, and perhaps more if its capacities did. It goes on if they hang u
 a minute and 1.1 GB if all of 5 million readings stand in four times.
 
 ## What's proved, and what's tested
-Proved of every page of the history and the corrections (src/office.stet, src/pages.stet), for any
-garage and any stored rows, however good or bad the estimates are:
+Proved of every page of the history and the corrections, for any garage and any stored data
+(src/office.stet, src/pages.stet). A standing count or outage is one that hasn't been withdrawn.
 - The history has one point for each instant with a reading, a stand-in or a standing hand count, in
   order.
 - A point's raw count is the cars counted into the area so far, less those counted out. Each stored
-  reading is in it once, from its own instant on, even if it's set aside. Stand-ins aren't in it.
-- Its corrected count equals each standing hand count of that area and instant. No count is applied
-  at another instant, and a withdrawn one isn't applied at all.
-- It's between zero and the capacity that the office sent.
-- If all that happened at an instant is that cars moved between areas, by readings or stand-ins, or
-  that readings were set aside, the garage's total is what it was before. That leaves out an instant
-  that also has a hand count, a gate's stand-in, or a gate's reading that isn't set aside.
+  reading is in it once, even if it's set aside. Stand-ins aren't in it.
+- Its corrected count equals each standing hand count of that area and instant. A withdrawn count
+  isn't used.
+- Its corrected count is between zero and the capacity that the office sent.
+- Cars that move between areas don't change the garage's total, and nor do readings that are set
+  aside. That's proved of each instant at which nothing else happens, so not of one that also has a
+  hand count or traffic at a gate.
 - The raw count plus the corrections so far is the corrected count, and the list of corrections has
-  just those, each with its time, area and cars. Each request replays the same rows afresh. That the
-  pages of separate requests fit together is only tested.
-- A `spread` correction names a lane, and either adds cars where that lane leads or removes them from
-  where it starts. So it never takes away a car that the lane counted. That rests on the estimate of
-  a reading's missed cars never being negative, which is checked on every reading of a replay.
+  just those. That the pages of separate requests fit together is only tested.
+- A `spread` correction never takes away a car that its lane counted. That rests on the estimate of a
+  reading's missed cars never being negative, which is checked for every reading.
+- A reading is set aside just if its lane has an outage at that time. Each stand-in comes from a
+  reading that isn't set aside, one to four weeks earlier, with the lane down at that time of each week
+  since. None is in the future (src/stand_ins.stet). That just the standing outages are used, and that
+  no stand-in is left out, is only tested.
 
-Proved of what those rest on:
-- An accepted design's layout has just its areas, with their capacities and nesting, and each lane
-  runs between the two places that the design names, in that direction (src/layout.stet).
-- Each reading of an accepted batch is stored as it was sent, and storing it again doesn't add it
-  twice (src/readings.stet).
-- No route changes or removes a stored reading, hand count, outage, end of an outage or withdrawal,
-  or changes anything but the capacities in the design of a garage that has data, or adds a reading,
-  a hand count or an outage that starts before 2020 (src/state.stet).
-- Correcting capacities changes nothing that's stored but that garage's design. Those of a possible
-  design are accepted if the garage's standing counts could be true with them, and no change leaves
-  counts that can't be. If nothing was posted in between, the old capacities are accepted again, and
-  all that's stored is then as it was (src/proofs/state.stet). That the old replies then come back,
-  and that a correction changes no raw count, is only tested.
-- A replay sets a reading aside just if one of its outages covers that lane and time. Each stand-in
-  comes from a reading that isn't set aside, one to four weeks earlier, with the lane down at that
-  time of each week since, and none is in the future (src/stand_ins.stet). That a replay is given
-  just the standing outages, and that no stand-in is left out, is only tested.
+Proved of what's stored (src/layout.stet, src/readings.stet, src/state.stet):
+- An accepted garage has just the areas, capacities, nesting and lanes that the office sent.
+- Each reading of an accepted batch is stored as it was sent, and isn't added again if it's sent twice.
+- No route changes or removes a stored reading, hand count, outage, end of an outage or withdrawal.
+- No route adds a reading, a hand count or an outage from before 2020.
+- Once a garage has data, no route changes anything in its design but the capacities. That one
+  reading, hand count or outage is enough to count as data is only tested.
 - A count is refused as a contradiction exactly when no way of parking makes it and the other
-  standing counts of its instant true. So, in a store that only these routes have written, the counts
-  can always be placed, whatever their order and whichever are withdrawn, and no replay of them
-  panics at a contradiction. That drivers' replays are given just those counts is only tested.
-- Drivers' free spaces are between zero and the area's capacity, whatever the cache holds.
+  standing counts of its instant true. No route leaves counts that contradict each other.
+- Correcting capacities changes nothing that's stored but that garage's design. If the design is
+  valid, they're accepted whenever the standing counts could be true with them.
+- If nothing was posted in between, the old capacities are accepted again, and all that's stored is
+  then as it was. That the old replies come back, and that raw counts never change with a correction,
+  is only tested.
 
-The proofs take the store's word for its rows, and stop before a reply is written as JSON. They're
-about the calls that return, so they don't rule out other panics, or running out of time or memory.
+Proved of drivers' free spaces: they're between zero and the area's capacity. All else about them is
+only tested, even that they follow the hand counts and the outages. So are the numbers in the report,
+and the lanes' verdicts.
 
 Checked on every write: the quotas of garages, readings, hand counts and outages, and that a lane's
 standing outages don't overlap.
 
-The rules above allow any estimate that's within bounds, so none of them says that the numbers
-between hand counts are near the truth, or that a count of one level leaves the total alone.
+What the proofs leave out:
+- They allow any estimate that's within bounds. So they don't say that the numbers between hand
+  counts are near the truth, that a car is put on the level that it drove to, or that a count of one
+  level leaves the total alone. REVIEWS.md has cases where the estimates are wrong.
+- They trust the store to return what was saved, and stop before a reply is written as JSON.
+- They don't rule out a request that fails, as by a panic or by running out of time or memory.
 
 Only tested:
 - On drawn garages of any shape: that a possible design is accepted; that a count is stored for the

@@ -1,9 +1,7 @@
 # Notes
 
 ## Open questions
-- What should happen to a correction of capacities that a standing hand count doesn't fit, as when a
-  lot that was counted at 210 is corrected to 200 spaces? The ticket lets any capacity go up or down,
-  but that would break rule 1, 2 or 8. So it's refused, and the office has to withdraw the count first.
+None.
 
 ## Rules that must always hold
 1. Corrected occupancy matches every hand count exactly.
@@ -32,7 +30,8 @@
   new id.
 - New capacities get 409 `counts_disagree` if the standing hand counts of some instant couldn't all be
   true with them, and the message has the first such time. Raising an area's capacity can do that too,
-  since it leaves fewer spaces in the rest of the area around it. Withdrawn counts don't matter.
+  since it leaves fewer spaces in the rest of the area around it. The office has to withdraw such a
+  count first. Withdrawn counts don't matter.
 - The capacities that a correction replaces aren't kept.
 - History is kept for good. A garage that reaches its quota refuses more.
 - Drivers need no token. Any other token is good for every garage.

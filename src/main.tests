@@ -10,7 +10,7 @@ import server/store
 import ./downtime { Outage }
 import ./drawn
 import ./drift { Reading }
-import ./layout { Design }
+import ./layout { Design, LaneDesign }
 import ./samples { deck_design, lot_design }
 import ./state { Cars, HandCount, Withdrawal }
 import ./window { earliest }
@@ -329,6 +329,109 @@ test "an entrance that stops counting is silent after three nights, until its ne
     expect verdict("g", 1) == "silent"
     _ = pass_at("g", "2026-12-09T08:00:00Z", "in-b", 1)
     expect verdict("g", 1) == "fine"
+  })
+}
+
+// Day 1 is 1 November 2026, and day 31 is 1 December.
+fn on_day(day: Int, hour: Int) -> Text {
+  "{Moment.from_seconds(1_793_404_800) + 24h * day + 1h * hour}"
+}
+
+// A lot with the entrance `in` and these exits, which is counted empty on the night of day 1.
+fn open_nightly_lot(capacity: Int = 150, exits: [Str] = ["out"]) {
+  var lanes: List<LaneDesign> = [LaneDesign { id: "in", from: "outside", to: "g" }]
+  for id in exits { lanes.push(LaneDesign { id, from: "g", to: "outside" }) }
+  expect staff().put("/garages/g", json.encode(Design { capacity, lanes })).status() == 201
+  expect count_at("g", on_day(1, 22), 0).status() == 201
+}
+
+// `in` counts in the morning and the exits in the evening. A lane with no cars sends nothing.
+fn pass_day(day: Int, counted: [(Str, Int)], at_night: Int = 0) {
+  for (lane, cars) in counted {
+    if cars == 0 { continue }
+    expect pass_at("g", on_day(day, if lane == "in" { 8 } else { 17 }), lane, cars).status() == 200
+  }
+
+  expect count_at("g", on_day(day, 22), at_night).status() == 201
+}
+
+fn verdicts() -> List<Text> {
+  found = staff().get("/garages/g/lanes")
+  List.filled_by(found.int_at("lanes.size"), lane => found.text_at("lanes.{lane}.verdict"))
+}
+
+fn miss_rate(lane: Int) -> Text {
+  staff().get("/garages/g/lanes").json_at("lanes.{lane}.miss_rate")
+}
+
+test "a suspect that starts to miss most of its cars stays one" {
+  with_server(() => {
+    open_nightly_lot()
+    for day in 2..=41 {
+      pass_day(day, [("in", 100), ("out", if day <= 21 { 90 } else { 10 })])
+      if day >= 21 { expect verdicts() == ["fine", "suspect"] }
+      if day == 24 { expect miss_rate(1) == "0.22" }
+    }
+  })
+}
+
+test "a failing entrance is named after three counts, and drivers go by its latest stretch" {
+  with_server(() => {
+    open_nightly_lot()
+    for day in 2..=24 {
+      pass_day(day, [("in", if day <= 21 { 100 } else { 10 }), ("out", 100)])
+    }
+
+    expect verdicts() == ["suspect", "fine"]
+
+    is_mended = each(false, true)
+    if is_mended {
+      pass_day(25, [("in", 100), ("out", 100)])
+      _ = pass_at("g", on_day(26, 8), "in", 100)
+    } else {
+      _ = pass_at("g", on_day(25, 8), "in", 10)
+    }
+
+    expect likely_free("g") == [50]
+  })
+}
+
+test "an exit that's dead on two days in three is a suspect" {
+  with_server(() => {
+    open_nightly_lot()
+    for day in 2..=22 {
+      pass_day(day, [("in", 100), ("out", if day % 3 == 2 { 100 } else { 0 })])
+      if day >= 6 { expect verdicts() == ["fine", "suspect"] }
+      if day == 21 { expect miss_rate(1) == "0.65" }
+    }
+
+    _ = pass_at("g", on_day(23, 8), "in", 100)
+    _ = pass_at("g", on_day(23, 17), "out", 40)
+    expect likely_free("g") == [90]
+  })
+}
+
+test "of two exits, the one that fails is named, for as long as it does" {
+  with_server(() => {
+    open_nightly_lot(300, ["east", "west"])
+    for day in 2..=45 {
+      pass_day(day, [("in", 200), ("east", if day <= 21 { 100 } else { 10 }), ("west", 100)])
+      if day >= 24 { expect verdicts() == ["fine", "suspect", "fine"] }
+    }
+  })
+}
+
+test "miscounts that the next count takes back don't make a suspect" {
+  with_server(() => {
+    open_nightly_lot()
+    for day in 2..=30 {
+      pass_day(
+        day,
+        [("in", 100), ("out", 100)],
+        at_night: if day is 10 | 15 | 20 { 120 } else { 0 },
+      )
+      expect not verdicts().has("suspect")
+    }
   })
 }
 

@@ -229,3 +229,123 @@ test "no lane's assessment depends on what a lane counted during its outage" (se
     expect (it.verdict is :down) == outages.any(outage => outage.lane == lane and outage.to is none)
   }
 }
+
+// One area of a drawn garage, which is counted each night. Each lane has its usual traffic.
+data Watched { layout: Layout, area: Size, effects: List<Int>, usual: List<Int> }
+
+// Some lane crosses the area's edge.
+fn watched(edit rng: random.Rng) -> Watched {
+  plan = drawn.design(edit rng)
+  layout = Layout(drawn.garage, plan)
+  loop {
+    area = rng.below(layout.areas.size)
+    id = layout.areas[area].id
+    effects = List.filled_by(plan.lanes.size, lane => drawn.effect(plan, lane, id))
+    usual = plan.lanes.map(_ => 100 + rng.below(100))
+    if effects.any(effect => effect != 0) { return Watched { layout, area, effects, usual } }
+  }
+}
+
+fn Watched.any_edge_lane(self, edit rng: random.Rng) -> Size {
+  loop {
+    lane = rng.below(@effects.size)
+    if @effects[lane] != 0 { return lane }
+  }
+}
+
+// The cars that used each lane in one day, and how many of the bad lane's its counter missed.
+data Traffic { driven: List<Int>, missed: Int, miscount: Int = 0 }
+
+// Each lane's traffic is within `swing` cars of what's usual.
+fn Watched.day(self, edit rng: random.Rng, swing: Int, bad: Size, percent_missed: Int) -> Traffic {
+  driven = @usual.map(cars => cars - swing + rng.below(2 * swing + 1))
+  Traffic { driven, missed: (driven[bad] * percent_missed).ceil_div(100) }
+}
+
+// Lanes are judged without regard to capacity, so the area may hold any number.
+fn Watched.assess_after(self, bad: Size, days: [Traffic]) -> List<Assessment> {
+  var parked = 100_000, readings = List<Reading>()
+  var sightings: List<Sighting> = [Sighting { at: midnight(0), area: @area, cars: parked }]
+  for index, day in days {
+    at = midnight(index + 1)
+    for lane, cars in day.driven {
+      parked += @effects[lane] * cars
+      readings.push(Reading { at, lane, cars: if lane == bad { cars - day.missed } else { cars } })
+    }
+
+    sightings.push(Sighting { at, area: @area, cars: parked + day.miscount })
+  }
+
+  assess(@layout, Drift(@layout, readings, sightings))
+}
+
+test "just the lane that missed most of its cars on three days is named, with what it missed" (
+  seed: u64,
+) {
+  var rng = random.new(seed)
+  garage = watched(edit rng)
+  bad = garage.any_edge_lane(edit rng)
+  rarity = 1 + rng.below(4)
+  var days = List.filled_by(1 + rng.below(20), _ => garage.day(edit rng, 5, bad, 0))
+  for _ in 0..25 {
+    percent = if rng.below(rarity) == 0 { min(50 + rng.below(70), 100) } else { 0 }
+    days.push(garage.day(edit rng, 5, bad, percent))
+    remembered = days.last_items(20)
+    has_stopped = days.last_items(3).all(day => day.missed == day.driven[bad])
+    if has_stopped or remembered.count(day => day.missed > 0) < 3 { continue }
+
+    found = garage.assess_after(bad, days)
+    for lane, it in found { expect (it.verdict is :suspect) == (lane == bad) }
+    share = F64(remembered.sum(day => day.missed)) / F64(remembered.sum(day => day.driven[bad]))
+    expect (share_missed(found[bad].rate) - share).abs() < 0.001
+    if remembered.last_where(day => day.missed < day.driven[bad]) is some(latest) {
+      counted = F64(latest.driven[bad] - latest.missed)
+      expect (found[bad].rate * counted - F64(latest.missed)).abs() < 0.5
+    }
+  }
+}
+
+test "a suspect is never cleared by missing more cars" (seed: u64) {
+  var rng = random.new(seed)
+  garage = watched(edit rng)
+  bad = garage.any_edge_lane(edit rng)
+  (swing, percent, rarity) = (rng.below(3) * rng.below(40), 2 + rng.below(20), 1 + rng.below(10))
+  var days = List.filled_by(3 + rng.below(20), _ => garage.day(edit rng, swing, bad, percent))
+  if garage.assess_after(bad, days)[bad].verdict is not :suspect { return }
+
+  worst = rng.below(101 - percent)
+  for _ in 0..25 {
+    more = if rng.below(rarity) == 0 { worst - rng.below(2) * rng.below(worst + 1) } else { 0 }
+    days.push(garage.day(edit rng, swing, bad, percent + more))
+    expect garage.assess_after(bad, days)[bad].verdict is :suspect | :silent
+  }
+}
+
+test "however often a count is wrong, it makes no suspect if the next one is right" (seed: u64) {
+  var rng = random.new(seed), days = List<Traffic>()
+  garage = watched(edit rng)
+  for _ in 0..15 {
+    miscount = rng.below(2) * (rng.below(1_001) - 500)
+    days.push(Traffic { ..garage.day(edit rng, 5, 0, 0), miscount })
+    for _ in 0..=rng.below(2) { days.push(garage.day(edit rng, 5, 0, 0)) }
+    expect garage.assess_after(0, days).all(it => it.verdict is not :suspect)
+  }
+}
+
+test "a quiet exit, or one that shuts at weekends, isn't blamed for what a busy one always misses" {
+  var rng = random.new(u64(each(1..6))), readings = List<Reading>(), sightings = List<Sighting>()
+  (on_weekdays, at_weekends) = each((30, 30), (300, 0))
+  for day in 0..28 {
+    at = midnight(day)
+    east = 700 + rng.below(600)
+    usual = if day % 7 < 5 { on_weekdays } else { at_weekends }
+    west = usual * (80 + rng.below(40)) / 100
+    for lane, cars in [east + west, east * 9 / 10, west] {
+      readings.push(Reading { at, lane, cars })
+    }
+
+    sightings.push(Sighting { at, area: 0, cars: 0 })
+  }
+
+  expect suspects(Campus { readings, sightings }) == [east_exit]
+}

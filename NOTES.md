@@ -1,7 +1,10 @@
 # Notes
 
 ## Open questions
-None.
+- How far should rule 16 go for a lane whose missed cars another lane could have missed, as with two
+  exits? Later counts can look just the same whether it got worse or its neighbor was the bad one all
+  along. Keeping every such suspect for good would name good lanes in garages with no trouble. So it's
+  kept for the 20 counts after the drift clearly jumped, and otherwise goes by the evidence.
 
 ## Rules that must always hold
 1. Corrected occupancy matches every hand count exactly.
@@ -22,6 +25,7 @@ None.
 14. Correcting a capacity changes no raw count, and adds, changes or withdraws no reading, hand count
     or outage.
 15. If nothing was posted in between, putting the old capacities back brings back the old answers.
+16. A suspect is never cleared by missing more cars.
 
 ## Other rules
 - Once a garage has a reading, a hand count or an outage, even a withdrawn one, only its capacities
@@ -74,15 +78,25 @@ None.
   leaving out the first. Those with no traffic count only if the area's cars changed in them, and it
   has had no traffic for 20 such stretches, or ever. The lane is `unknown` until there are three, and
   `silent` if it counted nothing in them. It's `suspect` if it misses at least 1% of its cars, clearly
-  beyond chance, and otherwise `fine`.
+  beyond chance, or if it's failing, and otherwise `fine`.
+- A lane is failing if it missed at least half its cars, and at least 20, in three of those stretches.
+  They may be of different areas, so one bad day can count more than once.
+- Where one count finds 20 or more cars too many and the area's next finds 20 or more too few, or the
+  other way around, the smaller of the two is a miscount, and doesn't make a lane failing. A count
+  can't be too high by more cars than it saw.
+- A failing lane's missed cars aren't blamed on other lanes, and it takes all the blame that it shared
+  with them. But if it has counted nothing in an area's latest three stretches it may just be closed,
+  so the stretches in which it counted nothing still count against its neighbors.
+- A suspect that has got worse but isn't failing keeps at least the `miss_rate` that it had, even if a
+  neighbor gets the `expected` cars.
 - So an area whose lanes all die together keeps its verdicts for 20 counts, and recounts of an idle
   lot don't silence its lanes.
 - A lane is also `silent` if it counted no car in the latest three of those stretches in any one area,
   and none since. That changes no other lane's verdict or miss rate. After its next car it's judged
-  as above, and if it's a suspect it's expected to miss cars again.
+  as above, so it's a suspect if cars passed it meanwhile, and may be expected to miss cars again.
 - Lanes are assumed to miss cars and not to invent them, so an entrance that counts twice may be
-  blamed on an exit. Lanes whose traffic rises and falls together share the blame, and a silent
-  lane's cars may be blamed on others.
+  blamed on an exit. Lanes whose traffic rises and falls together share the blame for a steady
+  drift, and a silent lane's cars may be blamed on others.
 - Occupancy stands from one reading or count to the next, so hours full run on to the present if the
   counters fall silent. A peak's time is when it was first reached within the report's period.
 

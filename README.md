@@ -120,6 +120,22 @@ has two limits:
 - An entrance that counts cars twice makes peaks too high.
 - Nobody can know when cars passed a dead gate, so peaks and hours full are unreliable then.
 
+A lane is `suspect` if it steadily misses 1% of its cars or more. So is one that's failing: it missed
+at least half its cars, and at least 20, in three of the last 20 stretches between an area's counts.
+A miscount that the next count takes back isn't missed cars. A failing lane's `miss_rate` covers all
+those stretches, but its `expected` cars go by the latest in which it counted any, so they stop at the
+first count after it's mended.
+
+Where several lanes could have missed the cars, and no steady rate explains them, they're put down to
+the one whose share of the traffic fell most, compared with when the counts last roughly agreed. The
+limits are:
+- A good lane can be named if drivers turn from it, or it's shut, just as another begins to fail. So
+  can the neighbor of a lane that has been bad from its first day, and has no share to fall from.
+- Each stretch's cars go to one lane. An entrance and an exit that miss cars together hide each other.
+- A stretch in which no lane counted a car across the area's edge isn't one of the 20.
+- Such a suspect stays one for 20 counts after it gets sharply worse. After that, or if it gets worse
+  by little, a neighbor can take the blame, unless the lane is failing.
+
 A lane is `silent` once it has counted no car in the latest three stretches between counts that judge
 it, in any one area, and none since. So is a gate that's just shut for that long. A neighbor may be
 blamed for a silent lane's cars, so check silent lanes before suspects.
@@ -199,6 +215,9 @@ Only tested:
   the history is short; that a count that agrees with the counters leaves the garage's total alone,
   as does a dead ramp if the whole garage is counted too; and that just the lanes that have stopped
   are silent.
+- On drawn garages with a bad lane: that just the failing lane is named, with its miss rate and
+  expected cars; that miscounts name none; and that missing more cars doesn't clear a suspect. Where
+  another lane could have missed them, that's tested with steady traffic and on the campus below.
 - On drawn garages with outages: that no corrected number or verdict depends on what a lane counted
   during its outage; that stand-ins take a discrepancy first and in proportion, and are never more
   than doubled; hours down; `down` and `estimated`; and that drivers' numbers equal the office's as

@@ -13,7 +13,7 @@ data Census { at: Moment, sightings: List<Sighting> }
 // The time from one hand count of an area to its next, which is the periods `first` to `last`. An
 // area's first stretch starts from an empty garage. The discrepancy is how many more cars the
 // attendant saw than the previous count and the counters lead one to expect.
-pub data Stretch { area: Size, first: Size, last: Size, discrepancy: Int }
+pub data Stretch { area: Size, first: Size, last: Size, seen: Int, discrepancy: Int }
 
 pub fn Stretch.is_first(self) -> Bool { @first == 0 }
 
@@ -79,7 +79,14 @@ fn find_stretches(layout: Layout, censuses: [Census], traffic: [List<Int>]) -> L
       area = sighting.area
       first = starts[area]
       expected = seen[area] + flows(layout, area, traffic[first..last + 1]).sum()
-      stretches.push(Stretch { area, first, last, discrepancy: sighting.cars - expected })
+      stretches.push(Stretch {
+        area,
+        first,
+        last,
+        seen: sighting.cars,
+        discrepancy: sighting.cars - expected,
+      })
+
       starts[area] = last + 1
       seen[area] = sighting.cars
     }
@@ -121,7 +128,8 @@ pub fn Drift.flows_in(self, layout: Layout, stretch: Stretch) -> List<Int> {
 
 fn flows(layout: Layout, area: Size, periods: [List<Int>]) -> List<Int> {
   List.filled_by(layout.lanes.size, lane => {
-    layout.lanes[lane].effect_on(layout.areas[area].zones) * periods.sum(cars => cars[lane])
+    effect = layout.lanes[lane].effect_on(layout.areas[area].zones)
+    if effect == 0 { 0 } else { effect * periods.sum(cars => cars[lane]) }
   })
 }
 

@@ -4,6 +4,8 @@
 // way in, less those missed on the way out. This finds the miss rates that fit those equations
 // best. None may be negative. Otherwise, since about as many cars leave as enter, an exit that
 // misses cars would look just like an entrance that invents them.
+part blame, lapses, worsening
+
 import ./drift { Drift, Stretch, volume }
 import ./layout { Layout }
 
@@ -45,52 +47,119 @@ pub data Assessment {
   // Cars missed for each one counted, or 0 if it isn't a suspect. One that's silent or down keeps
   // its rate, because drivers' cached rates have to hold for its next car.
   rate: F64,
+  miss_rate: F64,  // the share of all its cars that it missed
 }
 
 // The share of all its cars that a lane misses.
-pub fn share_missed(rate: F64) -> F64 { rate / (1.0 + rate) }
+fn share_missed(rate: F64) -> F64 { rate / (1.0 + rate) }
 
 // A busier stretch has more room for chance, and so less weight.
 data Equation {
   area: Size,
+  stretch: Size,  // its position in the Drift
   first_period: Size,
   flows: List<F64>,
   discrepancy: F64,
+  missed: F64,  // the discrepancy, less any miscount
   weight: F64,
   down: List<Size>,  // the lanes across the area's edge that had an outage
 }
 
-// Returns an assessment for each lane.
-pub fn assess(layout: Layout, drift: Drift) -> List<Assessment> {
-  recent = recent_equations(layout, drift)
+// The stretches up to some count, each with its discrepancy less any miscount.
+data Stretches { drift: read Drift, missed: List<F64> }
+
+fn Stretches.new(layout: Layout, drift: Drift, end: Size) -> Stretches {
+  Stretches { drift, missed: without_miscounts(layout, drift, drift.stretches[..end]) }
+}
+
+// What the remembered stretches show.
+data Findings {
+  recent: List<Equation>,     // the latest first
+  equations: List<Equation>,  // those with no outage
+  lapses: Lapses,
+  steady: List<Equation>,  // those that are left for steady rates to fit
+  suspects: List<Bool>,    // by lane
+}
+
+fn Findings.new(layout: Layout, stretches: Stretches) -> Findings {
+  recent = recent_equations(layout, stretches, remembered_stretches)
 
   // The cars that passed a lane while it was down would be blamed on its neighbors.
   equations = recent.filter(equation => equation.down.is_empty())
-  rates = fit(equations, List.filled(layout.lanes.size, F64.infinity()))
-  verdicts = List.filled_by(layout.lanes.size, lane => judge(layout, equations, rates, lane))
+  lapses = Lapses(layout, stretches, equations)
+  steady = lapses.left_of(layout, equations)
+  failing = List.filled_by(layout.lanes.size, lane => lapses.is_failing(lane))
 
-  // The suspects' rates are fitted again alone, so that they don't lean on chance in other lanes.
-  ceilings = verdicts.map(verdict => if verdict is :suspect { F64.infinity() } else { 0.0 })
-  suspect_rates = fit(equations, ceilings)
-  down = drift.downtime.lanes_down()
-  List.filled_by(layout.lanes.size, lane => Assessment {
-    verdict: if down.has(lane) {
-      :down
-    } else if is_silent(layout, drift, recent, lane) {
-      :silent
-    } else {
-      verdicts[lane]
-    },
-    stretches: stretches_checking(layout, equations, lane),
-    rate: suspect_rates[lane],
+  // A lane's own lapses have checked it, even if they're left out.
+  suspects = find_suspects(layout, steady, failing, lane => {
+    is_checked(layout, if lapses.by_lane[lane] > 0 { equations } else { steady }, lane)
+  })
+
+  Findings { recent, equations, lapses, steady, suspects }
+}
+
+// By lane: its rate, and the share of its cars that it missed.
+fn Findings.rates(self, layout: Layout) -> List<(F64, F64)> {
+  rates = rates_of(@steady, @suspects)
+  List.filled_by(rates.size, lane => if @lapses.is_failing(lane) {
+    @lapses.tally(layout, @equations, rates, lane)
+  } else {
+    (rates[lane], share_missed(rates[lane]))
   })
 }
 
-fn judge(layout: Layout, equations: [Equation], rates: [F64], lane: Size) -> Verdict {
-  if stretches_checking(layout, equations, lane) < min_stretches { return :unknown }
+// Returns an assessment for each lane.
+pub fn assess(layout: Layout, drift: Drift) -> List<Assessment> {
+  stretches = Stretches(layout, drift, drift.stretches.size)
+  var found = Findings(layout, stretches)
+  earlier_miss_rates = found.keep_worsened(layout, stretches)
+  rates = found.rates(layout)
+  down = drift.downtime.lanes_down()
+  List.filled_by(layout.lanes.size, lane => {
+    (rate, miss_rate) = rates[lane]
+    Assessment {
+      verdict: if down.has(lane) {
+        :down
+      } else if is_silent(layout, drift, found.recent, lane) {
+        :silent
+      } else if not is_checked(layout, found.equations, lane) {
+        :unknown
+      } else if found.suspects[lane] {
+        :suspect
+      } else {
+        :fine
+      },
+      stretches: stretches_checking(layout, found.equations, lane),
+      rate,
+      miss_rate: max(miss_rate, earlier_miss_rates[lane]),
+    }
+  })
+}
 
-  is_large = share_missed(rates[lane]) >= min_suspect_share
-  if is_large and is_clear(equations, rates, lane) { :suspect } else { :fine }
+// By lane: whether it's failing, or clearly misses cars that no failing lane could have.
+fn find_suspects(
+  layout: Layout,
+  equations: [Equation],
+  failing: [Bool],
+  can_judge: fn(Size) -> Bool,
+) -> List<Bool> {
+  rates = fit(equations, List.filled(layout.lanes.size, F64.infinity()))
+  List.filled_by(layout.lanes.size, lane => {
+    is_large = share_missed(rates[lane]) >= min_suspect_share
+    failing[lane] or (is_large and can_judge(lane) and is_clear(equations, rates, failing, lane))
+  })
+}
+
+// By lane: its rate if these equations alone make it a suspect, or else 0.
+fn steady_rates(layout: Layout, equations: [Equation]) -> List<F64> {
+  failing = List.filled(layout.lanes.size, false)
+  suspects = find_suspects(layout, equations, failing, lane => is_checked(layout, equations, lane))
+  rates_of(equations, suspects)
+}
+
+// The suspects' rates are fitted again alone, so that they don't lean on chance in other lanes.
+fn rates_of(equations: [Equation], suspects: [Bool]) -> List<F64> {
+  fit(equations, suspects.map(is_suspect => if is_suspect { F64.infinity() } else { 0.0 }))
 }
 
 // A stretch in which the lane itself was down can't show that it has stopped.
@@ -113,15 +182,27 @@ fn stretches_checking(layout: Layout, equations: [Equation], lane: Size) -> Int 
   equations.count(equation => layout.crosses(lane, equation.area))
 }
 
+fn is_checked(layout: Layout, equations: [Equation], lane: Size) -> Bool {
+  stretches_checking(layout, equations, lane) >= min_stretches
+}
+
 // An area's first stretch is left out, since nobody saw how many cars it began with. So is one with
 // no traffic, unless the area's cars keep changing and no remembered stretch has any. One with
 // traffic and an outage comes on top of those that are remembered, so that a long outage doesn't
-// wipe out what's known of the other lanes.
-fn recent_equations(layout: Layout, drift: Drift) -> List<Equation> {
+// wipe out what's known of the other lanes. A stretch is passed over if its missed cars reach its
+// area's limit.
+fn recent_equations(
+  layout: Layout,
+  stretches: Stretches,
+  most: Int,
+  limits: [F64] = [],
+) -> List<Equation> {
+  Stretches { drift, missed } = stretches
   var equations = List<Equation>(), taken = List.filled(layout.areas.size, 0)
   var has_traffic = List.filled(layout.areas.size, false)
-  for _, stretch in reverse drift.stretches {
-    if stretch.is_first() or taken[stretch.area] == remembered_stretches { continue }
+  for index, stretch in reverse drift.stretches[..missed.size] {
+    if stretch.is_first() or taken[stretch.area] == most { continue }
+    if limits.get(stretch.area) is some(limit) and missed[index].abs() >= limit { continue }
     flows = drift.flows_in(layout, stretch)
     if volume(flows) == 0 {
       if stretch.discrepancy == 0 or has_traffic[stretch.area] { continue }
@@ -135,9 +216,11 @@ fn recent_equations(layout: Layout, drift: Drift) -> List<Equation> {
     if down.is_empty() or not has_traffic[stretch.area] { taken[stretch.area] += 1 }
     equations.push(Equation {
       area: stretch.area,
+      stretch: index,
       first_period: stretch.first,
       flows: flows.map(cars => F64(cars)),
       discrepancy: F64(stretch.discrepancy),
+      missed: missed[index],
       weight: 1.0 / (F64(volume(flows)) + attendant_noise),
       down,
     })
@@ -153,9 +236,15 @@ fn fit(equations: [Equation], ceilings: [F64]) -> List<F64> {
     weighted_sum(equations, equation => equation.flows[lane] * equation.discrepancy)
   })
 
-  overlaps = List.filled_by(lanes, lane => List.filled_by(lanes, other => {
-    weighted_sum(equations, equation => equation.flows[lane] * equation.flows[other])
-  }))
+  var overlaps = List.filled(lanes, List.filled(lanes, 0.0))
+  for equation in equations {
+    for lane, cars in equation.flows {
+      if cars == 0.0 { continue }
+      for other, edit overlap in overlaps[lane] {
+        overlap += equation.weight * (cars * equation.flows[other])
+      }
+    }
+  }
 
   var rates = List.filled(lanes, 0.0)
   for _ in 0..max_passes {
@@ -174,16 +263,24 @@ fn fit(equations: [Equation], ceilings: [F64]) -> List<F64> {
 }
 
 // Whether the counts fit clearly worse if this lane misses nothing. The other rates may then fall,
-// since an entrance's and an exit's can rise together by chance and cancel out. Only a much worse
-// lane's may rise, or two lanes that the counts can't tell apart would each excuse the other.
-fn is_clear(equations: [Equation], rates: [F64], lane: Size) -> Bool {
-  var ceilings = rates.map(rate => if rate > 2.0 * rates[lane] { F64.infinity() } else { rate })
+// since an entrance's and an exit's can rise together by chance and cancel out. Only a failing or
+// much worse lane's may rise, or two lanes that the counts can't tell apart would each excuse the
+// other.
+fn is_clear(equations: [Equation], rates: [F64], failing: [Bool], lane: Size) -> Bool {
+  var ceilings = List.filled_by(rates.size, other => {
+    if failing[other] or rates[other] > 2.0 * rates[lane] { F64.infinity() } else { rates[other] }
+  })
+
   ceilings[lane] = 0.0
   worsening = misfit(equations, fit(equations, ceilings)) - misfit(equations, rates)
 
   // Chance is judged in this lane's own areas, which may be noisier than the rest.
   own = equations.filter(equation => equation.flows[lane] != 0.0)
-  variance = max(misfit(own, rates) / F64(max(own.size - 1, 1)), min_variance)
+  is_beyond_chance(worsening, misfit(own, rates), own.size) or is_clear_if_capped(equations, lane)
+}
+
+fn is_beyond_chance(worsening: F64, own_misfit: F64, stretches: Int) -> Bool {
+  variance = max(own_misfit / F64(max(stretches - 1, 1)), min_variance)
   worsening > min_standard_errors.powi(2) * variance
 }
 

@@ -19,7 +19,7 @@ test "counts of the whole garage find the gate that misses cars, and about how m
   days = campus.run(u64(each(1..6)), 21, [0], (_, lane) => if lane == bad { 0.1 } else { 0.0 })
   found = assess_campus(days)
   expect suspects(days) == [bad]
-  expect 0.08 < share_missed(found[bad].rate) < 0.12
+  expect 0.08 < found[bad].miss_rate < 0.12
   expect found[3..].all(ramp => ramp.verdict is :unknown)
 }
 
@@ -290,14 +290,17 @@ test "just the lane that missed most of its cars on three days is named, with wh
   for _ in 0..25 {
     percent = if rng.below(rarity) == 0 { min(50 + rng.below(70), 100) } else { 0 }
     days.push(garage.day(edit rng, 5, bad, percent))
-    remembered = days.last_items(20)
-    has_stopped = days.last_items(3).all(day => day.missed == day.driven[bad])
+
+    // A stretch with no traffic at all isn't remembered.
+    is_alone = garage.effects.count(effect => effect != 0) == 1
+    remembered = days.filter(day => not is_alone or day.missed < day.driven[bad]).last_items(20)
+    has_stopped = remembered.last_items(3).all(day => day.missed == day.driven[bad])
     if has_stopped or remembered.count(day => day.missed > 0) < 3 { continue }
 
     found = garage.assess_after(bad, days)
     for lane, it in found { expect (it.verdict is :suspect) == (lane == bad) }
     share = F64(remembered.sum(day => day.missed)) / F64(remembered.sum(day => day.driven[bad]))
-    expect (share_missed(found[bad].rate) - share).abs() < 0.001
+    expect (found[bad].miss_rate - share).abs() < 0.001
     if remembered.last_where(day => day.missed < day.driven[bad]) is some(latest) {
       counted = F64(latest.driven[bad] - latest.missed)
       expect (found[bad].rate * counted - F64(latest.missed)).abs() < 0.5
@@ -309,16 +312,68 @@ test "a suspect is never cleared by missing more cars" (seed: u64) {
   var rng = random.new(seed)
   garage = watched(edit rng)
   bad = garage.any_edge_lane(edit rng)
-  (swing, percent, rarity) = (rng.below(3) * rng.below(40), 2 + rng.below(20), 1 + rng.below(10))
+  (percent, rarity) = (2 + rng.below(20), 1 + rng.below(10))
+
+  // Where another lane could have missed the cars, later counts may rightly point to that one. So
+  // the rule is for 20 counts, and is exact only for steady traffic. NOTES.md asks about that.
+  has_rival = garage.effects.count(effect => effect == garage.effects[bad]) > 1
+  (swing, counts) = if has_rival { (0, 20) } else { (rng.below(3) * rng.below(40), 45) }
   var days = List.filled_by(3 + rng.below(20), _ => garage.day(edit rng, swing, bad, percent))
   if garage.assess_after(bad, days)[bad].verdict is not :suspect { return }
 
   worst = rng.below(101 - percent)
-  for _ in 0..25 {
+  for _ in 0..counts {
     more = if rng.below(rarity) == 0 { worst - rng.below(2) * rng.below(worst + 1) } else { 0 }
     days.push(garage.day(edit rng, swing, bad, percent + more))
     expect garage.assess_after(bad, days)[bad].verdict is :suspect | :silent
   }
+}
+
+test "one of two exits with uneven traffic stays a suspect as it gets worse" {
+  worse = each(0.3, 0.55, 0.9)
+  days = campus.run(u64(each(1..4)), 34, [0], (day, lane) => {
+    if lane != east_exit { 0.002 } else if day < 20 { 0.1 } else { worse }
+  })
+
+  for counts in 20..=34 {
+    expect suspects(Campus { ..days, sightings: days.sightings[..counts] }).has(east_exit)
+  }
+}
+
+test "with uneven traffic, just the gate or ramp that fails is named" {
+  (bad, counted) = each<(Int, List<Size>)>((east_exit, [0]), (east_exit, [1, 2, 3]), (3, [1, 2, 3]))
+  days = campus.run(u64(each(1..4)), each(24, 45), counted, (day, lane) => {
+    if lane == bad and day >= 20 { 0.9 } else { 0.002 }
+  })
+
+  expect suspects(days) == [bad]
+}
+
+test "of two exits that shared the blame, the one that goes on to fail takes it all" {
+  var days = Campus {}
+  for day in 0..24 {
+    at = midnight(day)
+    for lane, cars in [200, if day <= 20 { 90 } else { 10 }, 100] {
+      days.readings.push(Reading { at, lane, cars })
+    }
+
+    days.sightings.push(Sighting { at, area: 0, cars: 0 })
+    if day >= 20 { expect suspects(days).has(east_exit) }
+  }
+
+  expect suspects(days) == [east_exit]
+  expect (assess_campus(days)[east_exit].miss_rate - 0.22).abs() < 0.005
+}
+
+test "miscounts beside a failing exit don't make the entrance a suspect" {
+  var days = Campus {}
+  for day in 0..25 {
+    at = midnight(day)
+    for lane, cars in [100, 10] { days.readings.push(Reading { at, lane, cars }) }
+    days.sightings.push(Sighting { at, area: 0, cars: if day is 10 | 15 | 20 { 120 } else { 0 } })
+  }
+
+  expect suspects(days) == [east_exit]
 }
 
 test "however often a count is wrong, it makes no suspect if the next one is right" (seed: u64) {

@@ -327,8 +327,10 @@ test "an entrance that stops counting is silent after three nights, until its ne
     expect verdict("g", 1) == "silent"
     _ = pass_at("g", "2026-12-09T07:00:00Z", "in-b", 0)
     expect verdict("g", 1) == "silent"
+
+    // It missed all of its cars on those three days.
     _ = pass_at("g", "2026-12-09T08:00:00Z", "in-b", 1)
-    expect verdict("g", 1) == "fine"
+    expect verdict("g", 1) == "suspect"
   })
 }
 

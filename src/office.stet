@@ -144,7 +144,7 @@ fn list_lanes(_: Office, request: Request, garage: Id) -> Lanes {
     var views = List<LaneView>()
     for lane, found in lanes.assess(layout, drift) {
       miss_rate: F64? = match found.verdict {
-        :suspect => to_three_places(lanes.share_missed(found.rate))
+        :suspect => to_three_places(found.miss_rate)
         :unknown | :fine | :silent | :down => none
       }
 

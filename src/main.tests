@@ -10,7 +10,7 @@ import server/store
 import ./downtime { Outage }
 import ./drawn
 import ./drift { Reading }
-import ./layout { Design, LaneDesign }
+import ./layout { AreaDesign, Design, LaneDesign }
 import ./samples { deck_design, lot_design }
 import ./state { Cars, HandCount, Withdrawal }
 import ./window { earliest }
@@ -575,6 +575,76 @@ fn describe_north() {
 fn open_north() {
   describe_north()
   _ = count("north", "06:00", "north", 0)
+}
+
+// The gates lead to the garage itself, and each of these levels has a pair of ramps from there.
+fn open_with_ramps_to(levels: [Str]) {
+  var lanes: List<LaneDesign> = [
+    LaneDesign { id: "in", from: "outside", to: "g" },
+    LaneDesign { id: "out", from: "g", to: "outside" },
+  ]
+  for level in levels {
+    lanes.push(LaneDesign { id: "to-{level}", from: "g", to: level })
+    lanes.push(LaneDesign { id: "from-{level}", from: level, to: "g" })
+  }
+
+  areas: List<AreaDesign> = [
+    AreaDesign { id: "lower", capacity: 60, inside: none },
+    AreaDesign { id: "upper", capacity: 40, inside: none },
+  ]
+  expect staff().put("/garages/g", json.encode(Design { capacity: 100, areas, lanes })).status()
+    == 201
+}
+
+// From 08:00, these cars pass one lane a minute apart, and every so many pass another 20 s later.
+fn pass_both(cars: Int, first: Str, second: Str, one_in: Int = 1) {
+  for car in 0..cars {
+    minute = "2027-02-28T08:{car.zero_pad(2)}"
+    _ = pass_at("g", "{minute}:00Z", first, 1)
+    if car % one_in == 0 { _ = pass_at("g", "{minute}:20Z", second, 1) }
+  }
+}
+
+test "cars that pass a gate into the garage itself end up on the level whose ramp they take" {
+  with_server(() => {
+    open_with_ramps_to(["lower", "upper"])
+    _ = count("g", "06:00", "g", 0)
+    pass_both(40, "in", "to-upper")
+    expect likely_free("g") == [60, 60, 0]
+    expect staff().get("/garages/g/report").int_at("areas.2.peak.cars") == 40
+  })
+}
+
+test "cars that are between a gate and a ramp aren't lost by a count, or by the drivers' cache" {
+  with_server(() => {
+    open_with_ramps_to(["lower", "upper"])
+    _ = count("g", "06:00", "g", 0)
+    _ = drive("g", [("08:00", "in", 50)])
+    if each(false, true) { _ = count("g", "08:00", "g", 50) }
+    (first, second) = each(("08:01", "08:02"), ("12:01", "12:02"))
+    _ = drive("g", [(first, "to-upper", 40), (second, "to-lower", 10)])
+    expect likely_free("g") == [50, 50, 0]
+  })
+}
+
+test "cars that leave by a ramp and then a gate free spaces on the level that they left" {
+  with_server(() => {
+    open_with_ramps_to(["lower", "upper"])
+    _ = count("g", "06:00", "upper", 40)
+    _ = count("g", "06:00", "lower", 30)
+    pass_both(25, "from-upper", "out")
+    expect likely_free("g") == [55, 30, 25]
+  })
+}
+
+test "cars that take no ramp stay on the level that has none" {
+  with_server(() => {
+    ramps = each("upper", "lower")
+    open_with_ramps_to([ramps])
+    _ = count("g", "06:00", "g", 0)
+    pass_both(50, "in", "to-{ramps}", one_in: 2)
+    expect likely_free("g") == [50, 35, 15]
+  })
 }
 
 test "the example in README.md" {

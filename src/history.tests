@@ -540,6 +540,75 @@ test "until a count can see the drift, the total just follows the gates within i
   }
 }
 
+// Perfect counters. Cars may wait in an area that has no spaces of its own, so long as each area
+// holds no more than its capacity. The attendant sees them in the garage, but in no other area.
+fn drive_truly(seed: u64) -> Day {
+  var rng = random.new(seed), readings = List<Reading>(), sightings = List<Sighting>()
+  plan = drawn.design(edit rng)
+  layout = Layout(drawn.garage, plan)
+  (is_counted, has_level_counts) = (rng.below(2) == 0, rng.below(2) == 0)
+  var cars = layout.spaces.map(_ => 0)
+  for at in 0..80 {
+    lane = rng.below(layout.lanes.size)
+    var after = copy cars, moved = 1 + rng.below(2) * rng.below(4)
+    if layout.lanes[lane].from is some(zone) { after[zone] -= moved }
+    if layout.lanes[lane].to is some(zone) { after[zone] += moved }
+    is_possible = List.filled_by(cars.size, zone => {
+      (layout.spaces[zone] == 0 or after[zone] <= layout.spaces[zone])
+        and 0 <= after[zone]
+        and layout.areas[zone].zones.total(after) <= layout.capacity(zone)
+    })
+
+    if is_possible.has(false) { continue }
+
+    cars = after
+    readings.push(Reading { at: minute(at), lane, cars: moved })
+    are_parked = not List.filled_by(cars.size, zone => cars[zone] > layout.spaces[zone]).has(true)
+    for area, counted in layout.areas {
+      may_count = if has_level_counts { are_parked } else { area == 0 }
+      if is_counted and may_count and rng.below(8) == 0 {
+        sightings.push(Sighting { at: minute(at), area, cars: counted.zones.total(cars) })
+      }
+    }
+  }
+
+  Day { plan, layout, readings, sightings }
+}
+
+test "with perfect counters, each area has the cars that its lanes brought, and any passing ones" (
+  seed: u64,
+) {
+  Day { plan, layout, readings, sightings } = drive_truly(seed)
+  for step in steps_of(layout, readings, sightings) {
+    truth = layout.areas.map(area => drawn.raw_at(plan, readings, area.id, step.at))
+    for index, area in layout.areas {
+      // These cars are in an area around this one, and in none of the areas inside that.
+      passing = layout.areas
+        .filter(outer => outer.id != area.id and drawn.is_within(plan, area.id, outer.id))
+        .filter(outer => layout.spaces[outer.zones.first] == 0)
+        .sum(outer => {
+          truth[outer.zones.first]
+            - plan.areas
+              .filter(inner => (inner.inside else drawn.garage) == outer.id)
+              .sum(inner => drawn.raw_at(plan, readings, inner.id, step.at))
+        })
+
+      expect truth[index] <= step.corrected[index] <= truth[index] + passing
+    }
+  }
+}
+
+test "going on from a saved bookmark keeps the cars that were passing through" (seed: u64) {
+  Day { layout, readings, sightings, .. } = drive_truly(seed)
+  cut = max(minute(40), sightings.last()?.at else minute(0))
+  bookmark = bookmark_after(Records(layout, readings.filter(it => it.at <= cut), sightings))
+  saved = json.decode<Bookmark>(json.encode(bookmark))
+  for step in steps_of(layout, readings, sightings).filter(step => step.at >= cut) {
+    ledger = resume(layout, saved, readings.filter(it => cut < it.at <= step.at))
+    expect List.filled_by(layout.areas.size, area => ledger.corrected_in(area)) == step.corrected
+  }
+}
+
 test "whichever ramps are dead, a garage whose count agrees with its gates keeps that total" (
   seed: u64,
 ) {

@@ -70,10 +70,14 @@
   counted.
 - The history doesn't depend on the order of arrival. Where no lane can explain all the counts of one
   instant, the spreading favors the inner area, or the later one in the order of the areas.
-- A car that a full area has no room for stays where it was, or else takes the first free space in
-  the order of the areas. Up to the next hand count, what's held back at zero or capacity is given
-  back as soon as it can be, but only for spaces that a later count includes. Elsewhere, as after the
-  last count, a full or an empty area is taken as the truth.
+- A car in an area with no spaces of its own is passing through, until a counter counts it out, even
+  across a count of the garage. Meanwhile it's shown in an area inside that one, first in any that has
+  no lanes. If a counter counts out more cars than were passing, they come from those areas too.
+- A car that a full area has no room for goes to an area inside it that has no lanes. Failing that, it
+  stays where it was, or else takes the first free space in the order of the areas. Up to the next hand
+  count, what's held back at zero or capacity is given back as soon as it can be, but only for spaces
+  that a later count includes. Elsewhere, as after the last count, a full or an empty area is taken as
+  the truth.
 - A lane is judged by the last 20 stretches between counts of each area whose edge it crosses,
   leaving out the first. Those with no traffic count only if the area's cars changed in them, and it
   has had no traffic for 20 such stretches, or ever. The lane is `unknown` until there are three, and

@@ -91,6 +91,9 @@ for a while.
 - The garage is an area too, with its own id. An area may be `inside` another, and its capacity and
   occupancy include the areas inside it.
 - A lane counts one way, between two areas or to or from `outside`, so a two-way gate is two lanes.
+- A lane may lead to an area with no spaces of its own, as when the gates lead to the garage itself
+  and each level has a ramp. Until the next counter counts a car there, it's shown wherever there's
+  room, and is in that area's peak and hours full.
 - New capacities get 409 `counts_disagree` if the standing hand counts couldn't be true with them, as
   when a count saw more cars than would now fit. The message has the time of those counts. If one was
   a mistake, withdraw it and send the capacities again.
@@ -215,6 +218,7 @@ Only tested:
   the history is short; that a count that agrees with the counters leaves the garage's total alone,
   as does a dead ramp if the whole garage is counted too; and that just the lanes that have stopped
   are silent.
+- On drawn garages with perfect counters: that each car is in the area that its last lane leads to.
 - On drawn garages with a bad lane: that just the failing lane is named, with its miss rate and
   expected cars; that miscounts name none; and that missing more cars doesn't clear a suspect. Where
   another lane could have missed them, that's tested with steady traffic and on the campus below.

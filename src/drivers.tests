@@ -20,7 +20,7 @@ fn slow_replay(put_back_at: Moment) -> Replayed {
   _ = tasks.sleep(10s)
   Replayed {
     past,
-    bookmark: Bookmark { raw: [], cars: [], rates: [], remainders: [] },
+    bookmark: Bookmark { raw: [], unbounded: [], cars: [], rates: [], remainders: [] },
     outages: [],
   }
 }

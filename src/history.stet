@@ -18,6 +18,7 @@ pub const memory_needed = 2 << 30
 // All that's needed to go on from the end of a replay, as long as there's no new hand count.
 pub data Bookmark is Json {
   raw: List<Int>,
+  unbounded: List<Int>,
   cars: List<Int>,
   rates: List<F64>,
   remainders: List<F64>,
@@ -197,6 +198,7 @@ pub fn bookmark_after(take records: Records) -> Bookmark {
 
   Bookmark {
     raw: replay.ledger.raw,
+    unbounded: replay.ledger.unbounded,
     cars: replay.ledger.corrected.cars,
     rates: replay.estimates.spread.rates[replay.estimates.period],
     remainders: replay.estimates.rounding.remainders,
@@ -213,7 +215,7 @@ pub fn resume(
 ) -> Ledger {
   claim result.layout == layout
 
-  var ledger = Ledger(layout, bookmark.raw, bookmark.cars)
+  var ledger = Ledger(layout, bookmark.raw, bookmark.unbounded, bookmark.cars)
   var rounding = Rounding { ..Rounding(layout), remainders: bookmark.remainders }
   is_awaiting = List.filled(layout.spaces.size, false)
   var passages =

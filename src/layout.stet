@@ -237,6 +237,11 @@ pub fn Layout.crosses(self, lane: Size, area: Size) -> Bool {
   @lanes[lane].effect_on(@areas[area].zones) != 0
 }
 
+// Whether any lane leads into the area or out of it.
+pub fn Layout.has_lanes(self, area: Size) -> Bool {
+  @lanes.any(lane => lane.effect_on(@areas[area].zones) != 0)
+}
+
 // What these cars add to the zones by going through the lane, which is negative if they leave.
 pub spec fn Layout.inflow(self, zones: Span, lane: Size, cars: Int) -> Int {
   Lane { from, to, .. } = @lanes.get(lane) else return 0

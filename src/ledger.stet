@@ -2,6 +2,7 @@
 // be anything. This module makes the corrected numbers obey the rules, and reports each correction.
 import ./layout { Layout, Span }
 import ./placement { Placement, fits, matches, nearest_total, up_to }
+import ./spill
 
 pub type Reason =
   | spread      // a share of a discrepancy that a later hand count found
@@ -30,23 +31,24 @@ pub data Passage { lane: Size, counted: Int, extra: Int, reason: Reason }
   where if reason is :set_aside { counted + extra == 0 } else { extra >= 0 }
 
 // Each list is by zone. `unbounded` is what the corrected numbers would be if no zone could fill up
-// or run out, so it remembers the cars that are held back.
+// or run out, so it remembers the cars that are held back, and those that are passing through.
 pub type Ledger {
   pub readonly layout: Layout,
   pub readonly raw: List<Int>,
-  unbounded: List<Int>,
+  pub readonly unbounded: List<Int>,
   pub readonly corrected: Placement,
+  spill_targets: List<List<Size>>,
 }
   claim @corrected.spaces == @layout.spaces and @corrected.counts == []
   claim @raw.size == @layout.spaces.size and @unbounded.size == @layout.spaces.size
   claim @corrected.cars.sum() == nearest_total(@unbounded, @layout.spaces)
 
-// Starts from these numbers, with no cars held back.
-pub fn Ledger.new(layout: Layout, raw: [Int], cars: [Int]) -> Ledger {
-  require raw.size == layout.spaces.size
+pub fn Ledger.new(layout: Layout, raw: [Int], unbounded: [Int], cars: [Int]) -> Ledger {
+  require raw.size == layout.spaces.size and unbounded.size == layout.spaces.size
+  require unbounded.sum() == cars.sum()
 
   corrected = Placement.checked(layout.spaces, [], cars) else panic("the cars don't fit the garage")
-  Ledger { layout, raw, unbounded: cars, corrected }
+  Ledger { layout, raw, unbounded, corrected, spill_targets: spill.targets_in(layout) }
 }
 
 pub fn Ledger.empty(layout: Layout) -> Ledger {
@@ -54,7 +56,7 @@ pub fn Ledger.empty(layout: Layout) -> Ledger {
   claim every cars in result.raw { cars == 0 }
 
   nothing = List.filled(layout.spaces.size, 0)
-  Ledger(layout, nothing, nothing)
+  Ledger(layout, nothing, nothing, nothing)
 }
 
 pub fn Ledger.raw_in(self, area: Size) -> Int { @layout.areas[area].zones.total(@raw) }
@@ -138,7 +140,7 @@ pub fn Ledger.drive(edit self, passages: [Passage]) -> List<Correction> {
     }
   }
 
-  @corrected.approach(@unbounded)
+  @corrected.approach(spill.spilled(@unbounded, @layout.spaces, @spill_targets, @corrected.cars))
   corrections + differences(held_back(@unbounded, @corrected.cars), held_before, :bounds)
 }
 
@@ -191,16 +193,19 @@ pub fn Ledger.recount(edit self, take counted: Placement, unseen: [Int]) -> List
   claim every it in result { it.reason is :hand_count }
   claim explains(result, old self, self) and @raw == old @raw and @layout == old @layout
 
-  counted.approach(List.filled_by(unseen.size, zone => @unbounded[zone] + unseen[zone]))
+  wanted = List.filled_by(unseen.size, zone => @unbounded[zone] + unseen[zone])
+  spaces = @layout.spaces
+  counted.approach(spill.spilled(wanted, spaces, @spill_targets, @corrected.cars, counted.counts))
+  @unbounded = spill.still_passing(counted.cars, wanted, spaces, counted.counts)
   counted.drop_counts()
   corrections = differences(@corrected.cars, counted.cars, :hand_count)
-  @unbounded = counted.cars
   @corrected = counted
   corrections
 }
 
 // Only zones that are awaiting a hand count will be given back what's held back now. The others
-// keep just the cars that they have lent to those zones or borrowed from them.
+// keep just the cars that they have lent to those zones or borrowed from them, and those that
+// are passing through.
 pub fn Ledger.forget_held_back(edit self, is_awaiting: [Bool]) {
   require is_awaiting.size == @raw.size
   claim @corrected == old @corrected and @raw == old @raw and @layout == old @layout
@@ -209,7 +214,8 @@ pub fn Ledger.forget_held_back(edit self, is_awaiting: [Bool]) {
 
   held = held_back(@unbounded, @corrected.cars)
   kept = still_held(held, is_awaiting)
-  @unbounded = List.filled_by(held.size, zone => @corrected.cars[zone] + kept[zone])
+  parked = List.filled_by(held.size, zone => @corrected.cars[zone] + kept[zone])
+  @unbounded = spill.still_passing(parked, @unbounded, @layout.spaces)
 }
 
 fn still_held(held: [Int], is_awaiting: [Bool]) -> List<Int> {

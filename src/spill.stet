@@ -1,0 +1,89 @@
+// Where the cars are that an area's own zone has no room for. Some areas inside it may have no
+// lanes, so no counter sees a car go there. And a zone with no spaces only has cars *passing*
+// through it, which have to be shown somewhere until the next counter counts them.
+import ./layout { Layout }
+import ./placement { Count }
+
+// By zone: the zones that its cars spill into, in order. First come those that a car can reach
+// without passing a counter. If it has no spaces, all the others in its area follow.
+pub fn targets_in(layout: Layout) -> List<List<Size>> {
+  List.filled_by(layout.areas.size, area => {
+    var targets = List<Size>(), behind_lanes = List<Size>(), inner = Size(area + 1)
+    while inner < layout.areas[area].zones.end {
+      if layout.has_lanes(inner) {
+        end = layout.areas[inner].zones.end
+        for zone in inner..end { behind_lanes.push(zone) }
+        inner = end
+      } else {
+        targets.push(inner)
+        inner += 1
+      }
+    }
+
+    if layout.spaces[area] == 0 { targets + behind_lanes } else { targets }
+  })
+}
+
+// Evens out each zone that has too many cars, or under none, with its targets. `shown` is where the
+// cars were before. None crosses the edge of a counted area.
+pub fn spilled(
+  wanted: [Int],
+  spaces: [Int],
+  targets: [List<Size>],
+  shown: [Int],
+  counts: [Count] = [],
+) -> List<Int> {
+  claim result.size == wanted.size and result.sum() == wanted.sum()
+
+  var cars = copy wanted
+  for zone in reverse 0..cars.size {
+    if 0 <= cars[zone] <= spaces[zone] { continue }
+
+    // A passing car stays where it's shown, if it can.
+    open = targets[zone].filter(target => are_counted_alike(counts, zone, target))
+    for target in open {
+      move(edit cars, zone, target, min(cars[zone] - spaces[zone], shown[target] - cars[target]))
+    }
+
+    for target in open {
+      move(edit cars, zone, target, min(cars[zone] - spaces[zone], spaces[target] - cars[target]))
+      move(edit cars, target, zone, min(-cars[zone], cars[target]))
+    }
+  }
+
+  cars
+}
+
+// Takes the cars that are passing in `wanted` back out of the zones where `parked` has put them.
+pub fn still_passing(
+  parked: [Int],
+  wanted: [Int],
+  spaces: [Int],
+  counts: [Count] = [],
+) -> List<Int> {
+  claim result.size == parked.size and result.sum() == parked.sum()
+
+  var cars = copy parked
+  for zone in 0..cars.size {
+    if spaces[zone] > 0 or wanted[zone] <= cars[zone] { continue }
+    for host in 0..cars.size {
+      if spaces[host] == 0 or not are_counted_alike(counts, zone, host) { continue }
+      move(edit cars, host, zone, min(wanted[zone] - cars[zone], cars[host] - max(wanted[host], 0)))
+    }
+  }
+
+  cars
+}
+
+fn are_counted_alike(counts: [Count], zone: Size, other: Size) -> Bool {
+  counts.all(count => count.zones.has(zone) == count.zones.has(other))
+}
+
+// Does nothing unless `moved` is positive.
+fn move(edit cars: List<Int>, from: Size, to: Size, moved: Int) {
+  claim cars.size == old cars.size and cars.sum() == old cars.sum()
+
+  if moved <= 0 { return }
+  cars[from] -= moved
+  cars[to] += moved
+}

@@ -647,6 +647,37 @@ test "cars that take no ramp stay on the level that has none" {
   })
 }
 
+// A garage of 100 has 20 bays that no lane enters or leaves. These cars come at 08:00.
+fn open_with_bays(cars: Int) {
+  design = lot_of(100).replace(`"lanes"`, `"areas": [{"id": "ev", "capacity": 20}], "lanes"`)
+  expect staff().put("/garages/g", design).status() == 201
+  _ = count("g", "06:00", "g", 0)
+  _ = drive("g", [("08:00", "in", cars)])
+}
+
+test "counting bays that have no lanes doesn't add their cars to the garage again" {
+  with_server(() => {
+    open_with_bays(80)
+    if each(true, false) { _ = count("g", "12:00", "g", 80) }
+    _ = count("g", "12:05", "ev", 20)
+    expect likely_free("g") == [20, 0]
+
+    _ = drive("g", [("17:00", "out", 80)])
+    expect likely_free("g") == [100, 20]
+    report = staff().get("/garages/g/report")
+    expect report.int_at("areas.0.peak.cars") == 80 and report.json_at("areas.0.hours_full") == "0"
+  })
+}
+
+test "a count of such bays changes the garage's total only as far as it must" {
+  with_server(() => {
+    (cars, in_bays, free) = each((5, 12, [88, 8]), (95, 5, [15, 15]))
+    open_with_bays(cars)
+    _ = count("g", "12:05", "ev", in_bays)
+    expect likely_free("g") == free
+  })
+}
+
 test "the example in README.md" {
   with_server(() => {
     open_north()

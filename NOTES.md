@@ -64,6 +64,10 @@
   nothing between the area's two counts, in their own direction and at a steady rate. It's corrected
   at the hand counts made in that time. So where counts show that cars crossed a dead ramp, the
   garage's total stays. With no such lane, it's just corrected at the count.
+- A count of an area without lanes moves cars between it and the rest of the area around it: first
+  that area's own spaces, then others without lanes, and then the rest in order. What those can't give
+  or hold changes that area's total, and the garage's. If it has no lanes either, the same goes for
+  the area around it.
 - Where areas are counted at different times, and in a long history, whatever a short trial of the
   spreading hasn't placed counts as unexplained. So a closed lane beside a very quiet one may take
   some of its share, and a dead ramp may still move the total, above all if only the levels are

@@ -123,6 +123,11 @@ has two limits:
 - An entrance that counts cars twice makes peaks too high.
 - Nobody can know when cars passed a dead gate, so peaks and hours full are unreliable then.
 
+An area needn't have lanes, as with a few charging bays. Counting it moves cars between it and the rest
+of the area around it, whose total changes only as far as it must to fit. So counting such areas one
+by one doesn't correct the total. For that, count the area around them, or count all of it at one
+instant.
+
 A lane is `suspect` if it steadily misses 1% of its cars or more. So is one that's failing: it missed
 at least half its cars, and at least 20, in three of the last 20 stretches between an area's counts.
 A miscount that the next count takes back isn't missed cars. A failing lane's `miss_rate` covers all
@@ -218,7 +223,8 @@ Only tested:
   the history is short; that a count that agrees with the counters leaves the garage's total alone,
   as does a dead ramp if the whole garage is counted too; and that just the lanes that have stopped
   are silent.
-- On drawn garages with perfect counters: that each car is in the area that its last lane leads to.
+- On drawn garages with perfect counters: that each car is in the area that its last lane leads to,
+  and that counting areas without lanes changes the total only as far as it must.
 - On drawn garages with a bad lane: that just the failing lane is named, with its miss rate and
   expected cars; that miscounts name none; and that missing more cars doesn't clear a suspect. Where
   another lane could have missed them, that's tested with steady traffic and on the campus below.

@@ -237,6 +237,11 @@ pub fn Layout.crosses(self, lane: Size, area: Size) -> Bool {
   @lanes[lane].effect_on(@areas[area].zones) != 0
 }
 
+// The one that it's directly inside, which is none for the garage.
+pub fn Layout.area_around(self, area: Size) -> Size? {
+  @areas[..area].find_last_where(outer => outer.zones.has(area))
+}
+
 // Whether any lane leads into the area or out of it.
 pub fn Layout.has_lanes(self, area: Size) -> Bool {
   @lanes.any(lane => lane.effect_on(@areas[area].zones) != 0)

@@ -194,9 +194,11 @@ pub fn Ledger.recount(edit self, take counted: Placement, unseen: [Int]) -> List
   claim explains(result, old self, self) and @raw == old @raw and @layout == old @layout
 
   wanted = List.filled_by(unseen.size, zone => @unbounded[zone] + unseen[zone])
-  spaces = @layout.spaces
-  counted.approach(spill.spilled(wanted, spaces, @spill_targets, @corrected.cars, counted.counts))
-  @unbounded = spill.still_passing(counted.cars, wanted, spaces, counted.counts)
+  with_lanes = counted.counts.filter(count => @layout.has_lanes(count.zones.first))
+  var parked = spill.spilled(wanted, @layout.spaces, @spill_targets, @corrected.cars, with_lanes)
+  spill.shift_for_counts(edit parked, @layout, @spill_targets, counted.counts)
+  counted.approach(parked)
+  @unbounded = spill.still_passing(counted.cars, wanted, @layout.spaces, counted.counts)
   counted.drop_counts()
   corrections = differences(@corrected.cars, counted.cars, :hand_count)
   @corrected = counted

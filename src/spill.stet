@@ -2,7 +2,7 @@
 // lanes, so no counter sees a car go there. And a zone with no spaces only has cars *passing*
 // through it, which have to be shown somewhere until the next counter counts them.
 import ./layout { Layout }
-import ./placement { Count }
+import ./placement { Count, up_to }
 
 // By zone: the zones that its cars spill into, in order. First come those that a car can reach
 // without passing a counter. If it has no spaces, all the others in its area follow.
@@ -52,6 +52,43 @@ pub fn spilled(
   }
 
   cars
+}
+
+// No counter sees cars enter or leave an area without lanes, so those that a count finds there come
+// from the rest of the area around it. Only what that can't give or hold changes its total.
+pub fn shift_for_counts(
+  edit cars: List<Int>,
+  layout: Layout,
+  targets: [List<Size>],
+  counts: [Count],
+) {
+  claim cars.size == old cars.size
+
+  before = copy cars
+  var owed = List.filled(cars.size, 0)  // by area: what the ones inside it have gained
+  for area in reverse 0..cars.size {
+    zones = layout.areas[area].zones
+    var left = owed[area]
+    if left != 0 {
+      for zone in [Size(area)]
+          + targets[area]
+          + List.filled_by(zones.end - area, n => Size(area + n)) {
+        if not are_counted_alike(counts, area, zone) { continue }
+        most = if left > 0 { max(cars[zone], 0) } else { min(cars[zone] - layout.spaces[zone], 0) }
+        given = up_to(left, most)
+        cars[zone] -= given
+        left -= given
+      }
+    }
+
+    if counts.first_where(count => count.zones == zones) is some(count) {
+      left = count.cars - zones.total(before)
+    }
+
+    if left != 0 and not layout.has_lanes(area) and layout.area_around(area) is some(outer) {
+      owed[outer] += left
+    }
+  }
 }
 
 // Takes the cars that are passing in `wanted` back out of the zones where `parked` has put them.

@@ -133,7 +133,12 @@ fn Fit.new(layout: Layout, drift: Drift, opening: Placement? = none) -> Fit {
 fn opening_of(layout: Layout, drift: Drift) -> Placement? {
   if volume(drift.traffic[0]) > 0 { return none }
 
-  firsts = drift.stretches.filter(stretch => stretch.is_first())
+  // Once there's been traffic, the cars in an area without lanes may have come with it.
+  quiet_periods = drift.traffic.find_where(cars => volume(cars) > 0) else drift.traffic.size
+  firsts = drift.stretches.filter(stretch => {
+    stretch.is_first() and (stretch.last < quiet_periods or layout.has_lanes(stretch.area))
+  })
+
   var guess = Fit(layout, drift)
   tasks = tasks_for(layout, firsts, drift.stood_in, moves_opening: true)
   _ = guess.settle(layout, tasks, usual_passes)

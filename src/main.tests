@@ -678,6 +678,25 @@ test "a count of such bays changes the garage's total only as far as it must" {
   })
 }
 
+test "a morning that the counts confirmed isn't changed by a later count of another area" {
+  with_server(() => {
+    open_north()
+    _ = drive("north", [("08:00", "in", 60), ("09:00", "up", 20), ("10:00", "out", 5)])
+    _ = count("north", "12:00", "north", 55)
+    _ = count("north", "12:00", "upper", 20)
+    if each(false, true) {
+      expect post_outage("north", "out", at("13:00"), at("18:00")).status() == 201
+    }
+
+    _ = count("north", "18:00", "lower", 0)
+    expect corrections_in("north").all(it => it.starts_with("18:00"))
+    expect corrected("north", "area=upper&to={at("18:00")}") == [0, 0, 20, 20, 20]
+    expect corrected("north", "area=lower") == [0, 60, 40, 35, 35, 0]
+    report = staff().get("/garages/north/report?to={at("18:00")}")
+    expect report.json_at("areas.2.hours_full") == "0"
+  })
+}
+
 test "the example in README.md" {
   with_server(() => {
     open_north()

@@ -687,6 +687,55 @@ test "a later count of bays doesn't add its cars to those that a garage opened w
   expect totals(history) == [0, 50, 50]
 }
 
+// Whether there's only one way to park that makes these counts true. If there were another, a car
+// could be added, removed or moved without any count noticing.
+fn leave_no_choice(layout: Layout, parked: [Int], counts: [Sighting]) -> Bool {
+  street = parked.size
+  for from in 0..=street {
+    for to in 0..=street {
+      can_move = from != to
+        and (from == street or parked[from] > 0)
+        and (to == street or parked[to] < layout.spaces[to])
+      is_unseen = counts.all(it => {
+        layout.areas[it.area].zones.has(from) == layout.areas[it.area].zones.has(to)
+      })
+
+      if can_move and is_unseen { return false }
+    }
+  }
+
+  true
+}
+
+// Counts a few areas, and then more until they settle the cars in all of them.
+fn settling_counts(
+  edit rng: random.Rng,
+  layout: Layout,
+  parked: [Int],
+  at: Moment,
+) -> List<Sighting> {
+  var counts = List<Sighting>()
+  while not leave_no_choice(layout, parked, counts) {
+    area = rng.below(layout.areas.size)
+    counts.push_unique(Sighting { at, area, cars: layout.areas[area].zones.total(parked) })
+  }
+
+  counts
+}
+
+test "once counts settle the cars in every area, no later count changes the history before them" (
+  seed: u64,
+) {
+  Day { layout, readings, sightings, .. } = drawn.day(seed)
+  var rng = random.new(seed)
+  noon = drawn.hour(rng.below(12))
+  parked = layout.spaces.map(spaces => Int(rng.below(spaces + 1)))
+  earlier = sightings.filter(it => it.at < noon) + settling_counts(edit rng, layout, parked, noon)
+  later = sightings.filter(it => it.at > noon)
+  morning = steps_of(layout, readings, earlier).filter(step => step.at <= noon)
+  expect steps_of(layout, readings, earlier + later).filter(step => step.at <= noon) == morning
+}
+
 test "whichever ramps are dead, a garage whose count agrees with its gates keeps that total" (
   seed: u64,
 ) {

@@ -26,6 +26,8 @@
     or outage.
 15. If nothing was posted in between, putting the old capacities back brings back the old answers.
 16. A suspect is never cleared by missing more cars.
+17. Once one instant's counts settle the cars in every area, no later count's discrepancy is put before
+    it.
 
 ## Other rules
 - Once a garage has a reading, a hand count or an outage, even a withdrawn one, only its capacities
@@ -57,9 +59,14 @@
 - Where the counters have too many cars in an area, the discrepancy goes to the lanes out of it, and
   where they have too few, to the lanes into it. Their readings since the previous count share it in
   proportion to their cars, whatever the lanes' verdicts.
+- One instant's counts settle an area if they and the capacities leave it just one possible number, as
+  a count of an empty garage does each level. For the spreading that's the area's previous count. If it
+  has been counted itself before, its drift up to then is spread too, as far as the counts allow. It
+  doesn't end a stretch that judges a lane.
 - Where areas share lanes, their discrepancies are spread together, so a new count of one level can
   also change its neighbors' history, and a level's count can change the garage's total. The work of
-  that is limited, so in a long history a few cars may be left to be corrected at a count.
+  that is limited, so in a long history a few cars may be left to be corrected at a count. Later
+  counts leave less of it for earlier ones, which can shift cars that no traffic fully explains.
 - What the counted traffic can't explain is taken to have gone through the lanes that counted
   nothing between the area's two counts, in their own direction and at a steady rate. It's corrected
   at the hand counts made in that time. So where counts show that cars crossed a dead ramp, the

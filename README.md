@@ -123,6 +123,9 @@ has two limits:
 - An entrance that counts cars twice makes peaks too high.
 - Nobody can know when cars passed a dead gate, so peaks and hours full are unreliable then.
 
+Counts of one instant can settle an area that nobody counted, as those of the garage and one level do
+the other level. That area's next discrepancy is spread only over the traffic since then.
+
 An area needn't have lanes, as with a few charging bays. Counting it moves cars between it and the rest
 of the area around it, whose total changes only as far as it must to fit. So counting such areas one
 by one doesn't correct the total. For that, count the area around them, or count all of it at one
@@ -224,7 +227,8 @@ Only tested:
   as does a dead ramp if the whole garage is counted too; and that just the lanes that have stopped
   are silent.
 - On drawn garages with perfect counters: that each car is in the area that its last lane leads to,
-  and that counting areas without lanes changes the total only as far as it must.
+  that counting areas without lanes changes the total only as far as it must, and that a later count
+  changes nothing before counts that settle every area.
 - On drawn garages with a bad lane: that just the failing lane is named, with its miss rate and
   expected cars; that miscounts name none; and that missing more cars doesn't clear a suspect. Where
   another lane could have missed them, that's tested with steady traffic and on the campus below.

@@ -1,6 +1,7 @@
 // How far the counters drifted from one hand count to the next.
 import ./downtime { Downtime }
 import ./layout { Layout }
+import ./settled
 
 pub data Reading { at: Moment, lane: Size, cars: Int }
 
@@ -13,7 +14,14 @@ data Census { at: Moment, sightings: List<Sighting> }
 // The time from one hand count of an area to its next, which is the periods `first` to `last`. An
 // area's first stretch starts from an empty garage. The discrepancy is how many more cars the
 // attendant saw than the previous count and the counters lead one to expect.
-pub data Stretch { area: Size, first: Size, last: Size, seen: Int, discrepancy: Int }
+pub data Stretch {
+  area: Size,
+  first: Size,
+  last: Size,
+  seen: Int,
+  discrepancy: Int,
+  is_implied: Bool = false,  // It ends at counts of other areas, which settle this one's cars.
+}
 
 pub fn Stretch.is_first(self) -> Bool { @first == 0 }
 
@@ -23,6 +31,13 @@ pub data Drift {
   lengths: List<Duration>,   // by period, apart from the open one
   ends: List<Moment>,        // likewise
   stretches: List<Stretch>,  // in the order that they end
+
+  // The stretches that discrepancies are spread over. They also end wherever the counts of other
+  // areas settle an area's cars, so that no later discrepancy is put before that.
+  pieces: List<Stretch>,
+
+  // By period and zone: whether a count that includes it will be the next to settle it.
+  is_awaiting: List<List<Bool>>,
 
   // By lane and period: the cars of its stand-ins. They aren't traffic, and the discrepancies leave
   // them out. A lane that has none has an empty list.
@@ -67,43 +82,79 @@ pub fn Drift.new(
   })
 
   ends = censuses.map(census => census.at)
+  (pieces, is_awaiting) = find_pieces(layout, censuses, traffic)
   stretches = find_stretches(layout, censuses, traffic)
-  Drift { traffic, lengths, ends, stretches, stood_in, downtime }
+  Drift { traffic, lengths, ends, stretches, pieces, is_awaiting, stood_in, downtime }
+}
+
+// Where an area's next stretch begins, and the cars that it had then.
+data Start { period: Size = 0, cars: Int = 0 }
+
+fn Start.stretch_to(
+  self,
+  layout: Layout,
+  traffic: [List<Int>],
+  area: Size,
+  last: Size,
+  seen: Int,
+) -> Stretch {
+  expected = @cars + flows(layout, area, traffic[@period..last + 1]).sum()
+  Stretch { area, first: @period, last, seen, discrepancy: seen - expected }
 }
 
 fn find_stretches(layout: Layout, censuses: [Census], traffic: [List<Int>]) -> List<Stretch> {
-  var stretches = List<Stretch>()
-  var starts = List.filled(layout.areas.size, Size(0)), seen = List.filled(layout.areas.size, 0)
+  var stretches = List<Stretch>(), starts = List.filled(layout.areas.size, Start {})
   for last, census in censuses {
     for sighting in census.sightings {
-      area = sighting.area
-      first = starts[area]
-      expected = seen[area] + flows(layout, area, traffic[first..last + 1]).sum()
-      stretches.push(Stretch {
-        area,
-        first,
-        last,
-        seen: sighting.cars,
-        discrepancy: sighting.cars - expected,
-      })
-
-      starts[area] = last + 1
-      seen[area] = sighting.cars
+      Sighting { area, cars, .. } = sighting
+      stretches.push(starts[area].stretch_to(layout, traffic, area, last, cars))
+      starts[area] = Start { period: last + 1, cars }
     }
   }
 
   stretches
 }
 
-// By zone: the period that follows the last count of any area that it's in.
-pub fn Drift.uncounted_from(self, layout: Layout) -> List<Size> {
-  var periods = List.filled(layout.spaces.size, Size(0))
-  for stretch in @stretches {
-    zones = layout.areas[stretch.area].zones
-    for zone in zones.first..zones.end { periods[zone] = stretch.last + 1 }
+// Returns the pieces, and `is_awaiting`.
+fn find_pieces(
+  layout: Layout,
+  censuses: [Census],
+  traffic: [List<Int>],
+) -> (List<Stretch>, List<List<Bool>>) {
+  areas = layout.areas.size
+  outers = List.filled_by(areas, area => layout.area_around(area))
+  var pieces = List<Stretch>(), starts = List.filled(areas, Start {})
+  var was_spread = List.filled(areas, false)
+  var is_awaiting = List.filled(traffic.size, List.filled(areas, false))
+  var unsettled_from = List.filled(areas, Size(0))  // by zone
+  for last, census in censuses {
+    var counted = List<Int?>.filled(areas, none)
+    for sighting in census.sightings { counted[sighting.area] = sighting.cars }
+    for area, found in settled.cars_in(layout, outers, counted) {
+      cars = found else continue
+
+      // An area that has never been counted has no discrepancy to spread.
+      is_implied = counted[area] is none
+      if not is_implied or was_spread[area] {
+        piece = starts[area].stretch_to(layout, traffic, area, last, cars)
+        pieces.push(Stretch { ..piece, is_implied })
+        was_spread[area] = layout.has_lanes(area)
+      }
+
+      starts[area] = Start { period: last + 1, cars }
+    }
+
+    for zone in 0..areas {
+      if census.sightings.any(it => layout.areas[it.area].zones.has(zone)) {
+        for edit zones in is_awaiting[unsettled_from[zone]..last + 1] { zones[zone] = true }
+        unsettled_from[zone] = last + 1
+      } else {
+        unsettled_from[zone] = max(unsettled_from[zone], starts[zone].period)
+      }
+    }
   }
 
-  periods
+  (pieces, is_awaiting)
 }
 
 // The lanes across the area's edge that had an outage during the stretch.

@@ -130,7 +130,7 @@ pub fn Replay.advance(edit self) -> Moment? {
   proof still_adds_up(before, @ledger, @made, @now, corrections, @latest, at)
 
   // With no count ahead to say otherwise, a full or an empty area is the best evidence there is.
-  @ledger.forget_held_back(@estimates.is_awaiting)
+  @ledger.forget_held_back(@estimates.is_awaiting[@estimates.period])
   (@next_reading, @next_stand_in, @next_sighting) = (next_reading, next_stand_in, next_sighting)
   @now = at
   @made = proof_only(@made + @latest)
@@ -288,20 +288,17 @@ type Estimates {
   // With one remainder for both, half a car from a stand-in could end up spread on a reading.
   stand_in_rounding: Rounding,
   period: Size = 0,
-  uncounted_from: List<Size>,  // by zone
-  is_awaiting: List<Bool>,     // by zone: whether a count that includes it is still to come
+  is_awaiting: List<List<Bool>>,  // as in Drift
 }
 
 fn Estimates.new(records: Records) -> Estimates {
   Records { layout, readings, sightings, downtime, stand_ins } = records
   drift = Drift(layout, readings, sightings, downtime, stand_ins)
-  uncounted_from = drift.uncounted_from(layout)
   Estimates {
     spread: Spread(layout, drift),
     rounding: Rounding(layout),
     stand_in_rounding: Rounding(layout),
-    uncounted_from,
-    is_awaiting: uncounted_from.map(period => period > 0),
+    is_awaiting: drift.is_awaiting,
   }
 }
 
@@ -352,7 +349,6 @@ fn Estimates.end_period(edit self, layout: Layout) -> List<Int> {
   }
 
   @period += 1
-  @is_awaiting = @uncounted_from.map(period => period > @period)
   unseen
 }
 

@@ -723,7 +723,7 @@ fn settling_counts(
   counts
 }
 
-test "once counts settle the cars in every area, no later count changes the history before them" (
+test "once counts settle the cars in every area, no later discrepancy is spread before them" (
   seed: u64,
 ) {
   Day { layout, readings, sightings, .. } = drawn.day(seed)
@@ -731,9 +731,41 @@ test "once counts settle the cars in every area, no later count changes the hist
   noon = drawn.hour(rng.below(12))
   parked = layout.spaces.map(spaces => Int(rng.below(spaces + 1)))
   earlier = sightings.filter(it => it.at < noon) + settling_counts(edit rng, layout, parked, noon)
-  later = sightings.filter(it => it.at > noon)
-  morning = steps_of(layout, readings, earlier).filter(step => step.at <= noon)
-  expect steps_of(layout, readings, earlier + later).filter(step => step.at <= noon) == morning
+  morning = Drift(layout, readings, earlier)
+  all_day = Drift(layout, readings, earlier + sightings.filter(it => it.at > noon))
+  periods = morning.ends.size
+  expect all_day.pieces.filter(piece => piece.first < periods) == morning.pieces
+  expect all_day.is_awaiting[..periods] == morning.is_awaiting[..periods]
+}
+
+test "a morning that the counts settle and confirm stays as it was, whatever is counted later" (
+  seed: u64,
+) {
+  Day { layout, readings, sightings, .. } = drive_truly(seed)
+  var rng = random.new(seed), replay = Replay(Records(layout, readings, []))
+  var noon = minute(-1), parked = layout.spaces.map(_ => 0)
+  while replay.advance() is some(at) and at < minute(60) {
+    if replay.ledger.raw == replay.ledger.corrected.cars {
+      (noon, parked) = (at, replay.ledger.raw)
+    }
+  }
+
+  var counts =
+    sightings.filter(it => it.at < noon) + settling_counts(edit rng, layout, parked, noon)
+  morning = steps_of(layout, readings, counts).filter(step => step.at <= noon)
+  for at in 60..65 {
+    area = rng.below(layout.areas.size)
+    counts.push(Sighting { at: minute(at), area, cars: rng.below(layout.capacity(area) + 1) })
+  }
+
+  expect steps_of(layout, readings, counts).filter(step => step.at <= noon) == morning
+}
+
+test "what a level's ramp missed is still spread when a count of the empty garage settles it" {
+  // The ramp down missed 5 of its 20 cars. The upper level is next counted in the morning.
+  readings: List<(Int, Size, Int)> = [(1, 0, 20), (2, 2, 20), (4, 3, 15), (5, 1, 20)]
+  history = steps(deck(), readings, [(0, 0, 0), (3, 2, 20), (6, 0, 0), (7, 2, 0)])
+  expect history.map(step => step.corrected[2]) == [0, 0, 20, 20, 0, 0, 0, 0]
 }
 
 test "whichever ramps are dead, a garage whose count agrees with its gates keeps that total" (

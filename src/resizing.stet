@@ -17,7 +17,7 @@ fn growth_of(layout: Layout, drift: Drift, opening: Placement?) -> List<List<F64
 
   // These passes cost double, and the spreading still follows.
   fit.max_work = max_work_per_pass / 5
-  tasks = tasks_for(layout, drift.stretches, drift.stood_in, moves_opening: false)
+  tasks = tasks_for(layout, drift.pieces, drift.stood_in, moves_opening: false)
   fit.assume_traffic(layout, drift, tasks)
 
   // A car may pass stand-ins in several lanes in a row. The lead lets all of those reach their

@@ -86,9 +86,15 @@ pub fn Spread.new(layout: Layout, drift: Drift) -> Spread {
   opening = opening_of(layout, drift)
   growth = growth_of(layout, drift, opening)
   var fit = Fit(layout, drift, opening)
-  tasks = tasks_for(layout, drift.stretches, resized(drift.stood_in, growth), moves_opening: false)
+  tasks = tasks_for(layout, drift.pieces, resized(drift.stood_in, growth), moves_opening: false)
   fit.assume_traffic(layout, drift, tasks)
-  _ = fit.settle(layout, tasks, max(usual_passes, spare_passes(tasks)))
+  passes = max(usual_passes, spare_passes(tasks))
+  _ = fit.settle(layout, tasks, passes)
+
+  // Where no traffic can explain both, what was seen comes before what it implies.
+  if tasks.any(task => task.stretch.is_implied) {
+    _ = fit.settle(layout, tasks.filter(task => not task.stretch.is_implied), passes)
+  }
 
   (periods, lane_count) = (drift.traffic.size, layout.lanes.size)
   var spread = Spread {
@@ -135,7 +141,7 @@ fn opening_of(layout: Layout, drift: Drift) -> Placement? {
 
   // Once there's been traffic, the cars in an area without lanes may have come with it.
   quiet_periods = drift.traffic.find_where(cars => volume(cars) > 0) else drift.traffic.size
-  firsts = drift.stretches.filter(stretch => {
+  firsts = drift.pieces.filter(stretch => {
     stretch.is_first() and (stretch.last < quiet_periods or layout.has_lanes(stretch.area))
   })
 
@@ -178,7 +184,7 @@ fn Fit.assume_traffic(edit self, layout: Layout, drift: Drift, tasks: [Task]) {
 
 // Whether a count of one area ever splits the traffic between two counts of another.
 fn are_staggered(drift: Drift) -> Bool {
-  drift.stretches.any(stretch => {
+  drift.pieces.any(stretch => {
     drift.traffic[stretch.first..stretch.last + 1].count(counted => volume(counted) > 0) > 1
   })
 }

@@ -60,9 +60,9 @@
   where they have too few, to the lanes into it. Their readings since the previous count share it in
   proportion to their cars, whatever the lanes' verdicts.
 - One instant's counts settle an area if they and the capacities leave it just one possible number, as
-  a count of an empty garage does each level. For the spreading that's the area's previous count. If it
-  has been counted itself before, its drift up to then is spread too, as far as the counts allow. It
-  doesn't end a stretch that judges a lane.
+  a count of an empty garage does each level. For the spreading that's the area's previous count. The
+  first 31 times after a count of its own, its drift up to then is spread too, as far as the counts
+  allow. It doesn't end a stretch that judges a lane.
 - Where areas share lanes, their discrepancies are spread together, so a new count of one level can
   also change its neighbors' history, and a level's count can change the garage's total. The work of
   that is limited, so in a long history a few cars may be left to be corrected at a count. Later

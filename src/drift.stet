@@ -3,6 +3,10 @@ import ./downtime { Downtime }
 import ./layout { Layout }
 import ./settled
 
+// After an area's own count, its drift is spread at this many later counts that settle it. That
+// covers a month of nights, and doesn't slow a garage for good whose levels were counted just once.
+const max_implied = 31
+
 pub data Reading { at: Moment, lane: Size, cars: Int }
 
 // A hand count that hasn't been withdrawn.
@@ -124,7 +128,7 @@ fn find_pieces(
   areas = layout.areas.size
   outers = List.filled_by(areas, area => layout.area_around(area))
   var pieces = List<Stretch>(), starts = List.filled(areas, Start {})
-  var was_spread = List.filled(areas, false)
+  var implied_left = List.filled(areas, 0)
   var is_awaiting = List.filled(traffic.size, List.filled(areas, false))
   var unsettled_from = List.filled(areas, Size(0))  // by zone
   for last, census in censuses {
@@ -132,15 +136,14 @@ fn find_pieces(
     for sighting in census.sightings { counted[sighting.area] = sighting.cars }
     for area, found in settled.cars_in(layout, outers, counted) {
       cars = found else continue
-
-      // An area that has never been counted has no discrepancy to spread.
       is_implied = counted[area] is none
-      if not is_implied or was_spread[area] {
+      if not is_implied or implied_left[area] > 0 {
         piece = starts[area].stretch_to(layout, traffic, area, last, cars)
         pieces.push(Stretch { ..piece, is_implied })
-        was_spread[area] = layout.has_lanes(area)
+        implied_left[area] -= 1
       }
 
+      if not is_implied and layout.has_lanes(area) { implied_left[area] = max_implied }
       starts[area] = Start { period: last + 1, cars }
     }
 

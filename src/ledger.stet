@@ -140,7 +140,12 @@ pub fn Ledger.drive(edit self, passages: [Passage]) -> List<Correction> {
     }
   }
 
-  @corrected.approach(spill.spilled(@unbounded, @layout.spaces, @spill_targets, @corrected.cars))
+  if spill.is_needed(@unbounded, @layout.spaces, @spill_targets) {
+    @corrected.approach(spill.spilled(@unbounded, @layout.spaces, @spill_targets, @corrected.cars))
+  } else {
+    @corrected.approach(@unbounded)
+  }
+
   corrections + differences(held_back(@unbounded, @corrected.cars), held_before, :bounds)
 }
 

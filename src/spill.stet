@@ -24,6 +24,15 @@ pub fn targets_in(layout: Layout) -> List<List<Size>> {
   })
 }
 
+// Whether `spilled` could move any cars. It mostly can't, and asking is quicker than its copy.
+pub fn is_needed(wanted: [Int], spaces: [Int], targets: [List<Size>]) -> Bool {
+  for zone, own in targets {
+    if not own.is_empty() and not (0 <= wanted[zone] <= spaces[zone]) { return true }
+  }
+
+  false
+}
+
 // Evens out each zone that has too many cars, or under none, with its targets. `shown` is where the
 // cars were before. None crosses the edge of a counted area.
 pub fn spilled(
@@ -70,9 +79,8 @@ pub fn shift_for_counts(
     zones = layout.areas[area].zones
     var left = owed[area]
     if left != 0 {
-      for zone in [Size(area)]
-          + targets[area]
-          + List.filled_by(zones.end - area, n => Size(area + n)) {
+      all_zones = List.filled_by(zones.end - area, n => Size(area + n))
+      for zone in [Size(area)] + targets[area] + all_zones {
         if not are_counted_alike(counts, area, zone) { continue }
         most = if left > 0 { max(cars[zone], 0) } else { min(cars[zone] - layout.spaces[zone], 0) }
         given = up_to(left, most)
@@ -93,14 +101,14 @@ pub fn shift_for_counts(
 
 // Takes the cars that are passing in `wanted` back out of the zones where `parked` has put them.
 pub fn still_passing(
-  parked: [Int],
+  take parked: List<Int>,
   wanted: [Int],
   spaces: [Int],
   counts: [Count] = [],
 ) -> List<Int> {
-  claim result.size == parked.size and result.sum() == parked.sum()
+  claim result.size == old parked.size and result.sum() == old parked.sum()
 
-  var cars = copy parked
+  var cars = parked
   for zone in 0..cars.size {
     if spaces[zone] > 0 or wanted[zone] <= cars[zone] { continue }
     for host in 0..cars.size {

@@ -30,6 +30,10 @@ const max_work_per_pass = 6_000_000
 // pass. So a short history gets as many as this much work allows, which takes a few milliseconds.
 const spare_work = 500_000
 
+// There can be far more implied stretches than counts. Most are one period long, and each costs as
+// much as this many periods of a long one.
+const implied_periods = 8
+
 pub data Spread {
   // By period and lane: the cars to add for each one that was counted. It's never negative.
   rates: List<List<F64>>,
@@ -65,8 +69,8 @@ data Flow {
 // A stretch, with what doesn't change from pass to pass.
 data Task {
   stretch: Stretch,
-  discrepancy: F64,              // the stretch's, less what its stand-ins brought in
-  crossings: List<(Size, F64)>,  // each lane across the area's edge, with 1 for in or -1 for out
+  discrepancy: F64,                      // the stretch's, less what its stand-ins brought in
+  crossings: Frozen<List<(Size, F64)>>,  // each lane across its edge, with 1 for in or -1 for out
   moves_opening: Bool,
 }
 
@@ -238,8 +242,9 @@ fn tasks_for(
   stood_in: [List<F64>],
   moves_opening: Bool,
 ) -> List<Task> {
+  by_area = List.filled_by(layout.areas.size, area => Frozen.of(crossings_of(layout, area)))
   stretches.map(stretch => {
-    crossings = crossings_of(layout, stretch.area)
+    crossings = by_area[stretch.area]
     var discrepancy = F64(stretch.discrepancy)
     for (lane, effect) in crossings {
       if stood_in[lane].is_empty() { continue }
@@ -253,7 +258,10 @@ fn tasks_for(
 }
 
 fn work_of(tasks: [Task]) -> Int {
-  tasks.sum(task => (task.stretch.last - task.stretch.first + 1) * task.crossings.size)
+  tasks.sum(task => {
+    Stretch { first, last, is_implied, .. } = task.stretch
+    (last - first + if is_implied { implied_periods } else { 1 }) * task.crossings.size
+  })
 }
 
 fn spare_passes(tasks: [Task]) -> Int { spare_work / (1 + tasks.size + work_of(tasks)) }

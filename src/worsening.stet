@@ -6,47 +6,62 @@ part of lanes
 // before.
 const jump_deviations = 3.0
 
+// Judging the lanes as they were before a jump is slow, so it's done for this many of each lane's.
+const sharpest_jumps = 3
+
 // Each cap that's tried on a lane's share of missed cars is this many times the one before.
 const cap_step = 1.05
 
-// Keeps each lane a suspect that was one before a jump that it could have caused, if the drift has
-// been no lower since. Returns the miss rates that those had, by lane.
+// Keeps each lane a suspect that was one before a jump that it could have caused. Returns the miss
+// rates that those had, by lane.
 fn Findings.keep_worsened(edit self, layout: Layout, stretches: Stretches) -> List<F64> {
   longer = recent_equations(layout, stretches, 2 * remembered_stretches)
   rates = rates_of(@steady, @suspects)
-  var miss_rates = List.filled(layout.lanes.size, 0.0)
-  for jump in @equations {
-    lanes = lanes_behind(layout, jump)
-    if lanes.all(lane => @suspects[lane]) or not is_lasting_jump(jump, longer, rates) { continue }
+  by_area = List.filled_by(layout.areas.size, area => {
+    longer.filter(it => it.area == area and it.down.is_empty())
+  })
 
+  var jumps =
+    @equations.filter_map(it => lasting_jump(it, by_area[it.area], rates).map(size => (size, it)))
+  jumps.sort_by(((size, _)) => -size)
+  var miss_rates = List.filled(layout.lanes.size, 0.0), tried = List.filled(layout.lanes.size, 0)
+  for (_, jump) in jumps {
+    lanes = lanes_behind(layout, jump)
+    if lanes.all(lane => @suspects[lane] or tried[lane] >= sharpest_jumps) { continue }
+
+    for lane in lanes { tried[lane] += 1 }
     before = Findings(layout, Stretches(layout, stretches.drift, jump.stretch))
 
     // If lanes shared the blame, the one that has gone on to fail takes all of it.
     if lanes.any(lane => before.suspects[lane] and @lapses.is_failing(lane)) { continue }
-    for lane in lanes {
-      if @suspects[lane] or not before.suspects[lane] { continue }
-      @suspects[lane] = true
-      miss_rates[lane] = before.rates(layout)[lane].1
+    kept = lanes.filter(lane => before.suspects[lane] and not @suspects[lane])
+    if kept.is_empty() { continue }
+
+    rates_before = before.rates(layout)
+    for lane in kept {
+      (@suspects[lane], miss_rates[lane]) = (true, rates_before[lane].1)
     }
   }
 
   miss_rates
 }
 
-fn is_lasting_jump(jump: Equation, equations: [Equation], rates: [F64]) -> Bool {
-  own = equations.filter(it => it.area == jump.area and it.down.is_empty())
-  before = own.filter(it => it.stretch < jump.stretch).first_items(remembered_stretches)
-  since = own.filter(it => it.stretch >= jump.stretch)
+// How many standard deviations the area's drift jumped by in this stretch, if it did and has been
+// no lower since, on average.
+fn lasting_jump(jump: Equation, in_area: [Equation], rates: [F64]) -> F64? {
+  start = in_area.partition_point(it => it.stretch >= jump.stretch)
+  (since, before) = (in_area[..start], in_area[start..].first_items(remembered_stretches))
 
   // With so little to explain, no lane was a suspect.
   unexplained = weighted_sum(before, it => it.discrepancy.powi(2))
-  if before.size < min_stretches or not is_beyond_chance(unexplained, 0.0, 0) { return false }
+  if before.size < min_stretches or not is_beyond_chance(unexplained, 0.0, 0) { return none }
 
   usual = mean(before, it => it.drift(rates))
   deviation = mean(before, it => (it.drift(rates) - usual).powi(2)).sqrt()
   direction = jump.missed.sign()
-  direction * (jump.drift(rates) - usual) > jump_deviations * deviation + close_enough
-    and direction * (mean(since, it => it.drift(rates)) - usual) >= 0.0
+  size = direction * (jump.drift(rates) - usual) / (deviation + close_enough)
+  is_lasting = direction * (mean(since, it => it.drift(rates)) - usual) >= 0.0
+  if size > jump_deviations and is_lasting { size } else { none }
 }
 
 // The missed cars that these rates don't explain, as a share of all the traffic.

@@ -81,6 +81,7 @@ fn blames_for(layout: Layout, stretches: Stretches, equations: [Equation]) -> Li
   by_area =
     List.filled_by(layout.areas.size, area => usual_for(area, sound, half_as_bad, equations))
   rates = steady_rates(layout, equations.map(equation => equation.without_miscount()))
+  sound_rates = steady_rates(layout, sound)
   equations.map(equation => {
     if not equation.is_large() { return none }
 
@@ -97,7 +98,10 @@ fn blames_for(layout: Layout, stretches: Stretches, equations: [Equation]) -> Li
 
     clear = lanes.first_where(lane => equation.shows_fall(lanes, lane, usual))
     lane = try (clear else lanes.max_by(lane => overall_fall(lanes, lane, alike, usual)))
-    Blame { lane, cars: equation.missed.abs(), is_steady: false }
+
+    // What a lane the other way always misses has hidden as many of these cars.
+    hiding = List.filled_by(rates.size, it => if lanes.has(it) { 0.0 } else { sound_rates[it] })
+    Blame { lane, cars: equation.missed_by(layout, lane, hiding).round(), is_steady: false }
   })
 }
 

@@ -365,6 +365,21 @@ test "of two exits that shared the blame, the one that goes on to fail takes it 
   expect (assess_campus(days)[east_exit].miss_rate - 0.22).abs() < 0.005
 }
 
+test "an entrance that always misses a few cars doesn't hide an exit that begins to miss half" {
+  var days = Campus {}
+  for day in 0..24 {
+    at = midnight(day)
+    for lane, cars in [90, if day <= 20 { 100 } else { 50 }] {
+      days.readings.push(Reading { at, lane, cars })
+    }
+
+    days.sightings.push(Sighting { at, area: 0, cars: 0 })
+    if day >= 20 { expect suspects(days).has(entrance) }
+  }
+
+  expect suspects(days) == [entrance, east_exit]
+}
+
 test "miscounts beside a failing exit don't make the entrance a suspect" {
   var days = Campus {}
   for day in 0..25 {

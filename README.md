@@ -93,7 +93,7 @@ for a while.
 - A lane counts one way, between two areas or to or from `outside`, so a two-way gate is two lanes.
 - A lane may lead to an area with no spaces of its own, as when the gates lead to the garage itself
   and each level has a ramp. Until the next counter counts a car there, it's shown wherever there's
-  room, and is in that area's peak and hours full.
+  room, and so can be in a level's peak and hours full.
 - New capacities get 409 `counts_disagree` if the standing hand counts couldn't be true with them, as
   when a count saw more cars than would now fit. The message has the time of those counts. If one was
   a mistake, withdraw it and send the capacities again.
@@ -128,8 +128,7 @@ the other level. That area's next discrepancy is spread only over the traffic si
 
 An area needn't have lanes, as with a few charging bays. Counting it moves cars between it and the rest
 of the area around it, whose total changes only as far as it must to fit. So counting such areas one
-by one doesn't correct the total. For that, count the area around them, or count all of it at one
-instant.
+by one doesn't correct the total. For that, count the area around them.
 
 A lane is `suspect` if it steadily misses 1% of its cars or more. So is one that's failing: it missed
 at least half its cars, and at least 20, in three of the last 20 stretches between an area's counts.
@@ -142,10 +141,11 @@ the one whose share of the traffic fell most, compared with when the counts last
 limits are:
 - A good lane can be named if drivers turn from it, or it's shut, just as another begins to fail. So
   can the neighbor of a lane that has been bad from its first day, and has no share to fall from.
-- Each stretch's cars go to one lane. An entrance and an exit that miss cars together hide each other.
+- Each stretch's cars go to one lane, so of two exits that fail together just one is named. An entrance
+  and an exit that fail together hide each other.
 - A stretch in which no lane counted a car across the area's edge isn't one of the 20.
-- Such a suspect stays one for 20 counts after it gets sharply worse. After that, or if it gets worse
-  by little, a neighbor can take the blame, unless the lane is failing.
+- A suspect with such a neighbor stays one for 20 counts after it gets sharply worse. After that, or if
+  it gets only a little worse, the neighbor can take the blame, unless the lane is failing.
 
 A lane is `silent` once it has counted no car in the latest three stretches between counts that judge
 it, in any one area, and none since. So is a gate that's just shut for that long. A neighbor may be
@@ -214,7 +214,8 @@ standing outages don't overlap.
 What the proofs leave out:
 - They allow any estimate that's within bounds. So they don't say that the numbers between hand
   counts are near the truth, that a car is put on the level that it drove to, or that a count of one
-  level leaves the total alone. REVIEWS.md has cases where the estimates are wrong.
+  level leaves the total alone. REVIEWS.md has cases where the estimates were wrong, and says which
+  still are.
 - They trust the store to return what was saved, and stop before a reply is written as JSON.
 - They don't rule out a request that fails, as by a panic or by running out of time or memory.
 

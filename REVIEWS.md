@@ -1,5 +1,9 @@
 # Reviews
 
+Since these were written, bugs 1 and 2 of the first review and all three of the second have been fixed.
+So have the repaired entrance that filled the signs and, unless it was bad from its first day, the
+nearly dead exit whose neighbor took the blame. The other findings stand.
+
 ## 2027-01-07, of b958cc7
 Three bugs, all in the estimates. No lost data, panic or way around the roles was found.
 

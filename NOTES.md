@@ -1,10 +1,7 @@
 # Notes
 
 ## Open questions
-- How far should rule 16 go for a lane whose missed cars another lane could have missed, as with two
-  exits? Later counts can look just the same whether it got worse or its neighbor was the bad one all
-  along. Keeping every such suspect for good would name good lanes in garages with no trouble. So it's
-  kept for the 20 counts after the drift clearly jumped, and otherwise goes by the evidence.
+None.
 
 ## Rules that must always hold
 1. Corrected occupancy matches every hand count exactly.
@@ -25,7 +22,9 @@
 14. Correcting a capacity changes no raw count, and adds, changes or withdraws no reading, hand count
     or outage.
 15. If nothing was posted in between, putting the old capacities back brings back the old answers.
-16. A suspect is never cleared by missing more cars.
+16. A suspect is never cleared by missing more cars, unless another lane could have missed them, as
+    with two exits. Then it's kept while it's failing, and for the 20 counts after the drift clearly
+    jumped, and otherwise goes by the evidence.
 17. Once one instant's counts settle the cars in every area, no later count's discrepancy is put before
     it.
 

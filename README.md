@@ -151,6 +151,11 @@ A lane is `silent` once it has counted no car in the latest three stretches betw
 it, in any one area, and none since. So is a gate that's just shut for that long. A neighbor may be
 blamed for a silent lane's cars, so check silent lanes before suspects.
 
+Verdicts have two more limits:
+- Where attendants miscount, a sound lane that's named by chance can stay `suspect` for 20 counts or
+  more.
+- Gates that lead to the garage itself are judged only by counts of the whole garage.
+
 An outage is the remedy for a dead ramp or gate, and for a wild reading. What the lane counted in that
 time is set aside, and its readings from exactly seven days earlier stand in, or from up to four weeks
 earlier if it was down then too. A hand count may shrink those to nothing or double them, before

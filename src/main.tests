@@ -647,6 +647,99 @@ test "cars that take no ramp stay on the level that has none" {
   })
 }
 
+// Ann counts one area of "g" on a day of November.
+fn count_on(day: Int, clock: Str, area: Str, cars: Int) {
+  body = json.object().put("area", area).put("at", nov(clock, day)).put("cars", cars).finish()
+  expect client("ann").post("/garages/g/counts", body).status() == 201
+}
+
+fn pass_on(day: Int, readings: [(Str, Str, Int)]) {
+  for (clock, lane, cars) in readings {
+    expect pass_at("g", nov(clock, day), lane, cars).status() == 200
+  }
+}
+
+// 30 cars spend the day on the upper level. The gates count this many of them.
+fn visit_upper(day: Int, seen_in: Int = 30, seen_out: Int = 20) {
+  pass_on(day, [("08:00", "in", seen_in), ("08:01", "to-upper", 30)])
+  pass_on(day, [("17:00", "from-upper", 30), ("17:01", "out", seen_out)])
+}
+
+test "cars that an exit missed are gone once each level has been counted, in either order" {
+  with_server(() => {
+    (first, second) = each(("upper", "lower"), ("lower", "upper"))
+    open_with_ramps_to(["lower", "upper"])
+    count_on(1, "22:00", "g", 0)
+    for day in 2..=8 {
+      visit_upper(day)
+      count_on(day, "22:00", first, 0)
+      count_on(day, "22:10", second, 0)
+      expect likely_free("g") == [100, 60, 40]
+    }
+
+    report = staff().get("/garages/g/report")
+    expect report.int_at("areas.0.peak.cars") == 30
+    for area in 0..3 { expect report.json_at("areas.{area}.hours_full") == "0" }
+  })
+}
+
+test "a car that parks between two levels' counts doesn't let missed cars pile up" {
+  with_server(() => {
+    open_with_ramps_to(["lower", "upper"])
+    count_on(1, "22:00", "g", 0)
+    for day in 2..=8 {
+      visit_upper(day)
+      count_on(day, "22:00", "lower", 0)
+      pass_on(day, [("22:04", "in", 1), ("22:05", "to-upper", 1)])
+      count_on(day, "22:10", "upper", 1)
+      expect likely_free("g") == [99, 60, 39]
+      pass_on(day, [("23:00", "from-upper", 1), ("23:01", "out", 1)])
+    }
+  })
+}
+
+test "cars that stay overnight are kept, whichever gate misses cars" {
+  with_server(() => {
+    (seen_in, seen_out) = each((30, 20), (20, 30))
+    open_with_ramps_to(["lower", "upper"])
+    count_on(1, "22:00", "lower", 20)
+    count_on(1, "22:00", "upper", 0)
+    for day in 2..=8 {
+      visit_upper(day, seen_in, seen_out)
+      count_on(day, "22:00", "lower", 20)
+      count_on(day, "22:10", "upper", 0)
+      expect likely_free("g") == [80, 40, 40]
+    }
+  })
+}
+
+test "missed cars don't pile up on a level that has no ramps" {
+  with_server(() => {
+    // Counting that level last only moves the day's missed cars to the other.
+    (first, second, free) = each(("lower", "upper", 100), ("upper", "lower", 90))
+    open_with_ramps_to(["upper"])
+    count_on(1, "22:00", "g", 0)
+    for day in 2..=8 {
+      visit_upper(day)
+      count_on(day, "22:00", first, 0)
+      count_on(day, "22:10", second, 0)
+      expect likely_free("g")[0] == free
+    }
+  })
+}
+
+test "cars that are between a gate and a ramp during one count still reach their level" {
+  with_server(() => {
+    (area, cars) = each(("lower", 0), ("g", 10))
+    open_with_ramps_to(["lower", "upper"])
+    _ = count("g", "06:00", each("g", "upper"), 0)
+    _ = drive("g", [("08:00", "in", 10)])
+    _ = count("g", "08:01", area, cars)
+    _ = drive("g", [("08:02", "to-upper", 10)])
+    expect likely_free("g") == [90, 60, 30]
+  })
+}
+
 // A garage of 100 has 20 bays that no lane enters or leaves. These cars come at 08:00.
 fn open_with_bays(cars: Int) {
   design = lot_of(100).replace(`"lanes"`, `"areas": [{"id": "ev", "capacity": 20}], "lanes"`)

@@ -34,6 +34,42 @@ pub fn design(edit rng: random.Rng) -> Design {
   Design { capacity: capacities[0], areas, lanes }
 }
 
+// The gates lead to the garage itself, and are lanes 0 and 1. It has no spaces of its own, but two
+// to four parts, each with a pair of ramps. A part is a level, which may be divided into bays that
+// have no lanes, or else is a deck with no spaces of its own and ramps to two levels. Returns the
+// levels too, which have at least `fewest_spaces`.
+pub fn with_lobby(edit rng: random.Rng, fewest_spaces: Int) -> (Design, List<Text>) {
+  var areas = List<AreaDesign>(), levels = List<Text>()
+  var joined: List<(Text, Text)> = [("outside", garage)]
+  for n in 0..2 + rng.below(3) {
+    (part, kind) = ("part-{n}", rng.below(4))
+    halves = List.filled_by(2, half => {
+      AreaDesign { id: "{part}-{half}", capacity: fewest_spaces + rng.below(20), inside: part }
+    })
+
+    areas.push(AreaDesign { id: part, capacity: halves.sum(it => it.capacity), inside: none })
+    joined.push((garage, part))
+    if kind < 2 { areas.extend(halves) }
+    if kind > 0 {
+      levels.push(part)
+    } else {
+      for half in halves {
+        levels.push(half.id)
+        joined.push((part, half.id))
+      }
+    }
+  }
+
+  var lanes = List<LaneDesign>()
+  for (outer, inner) in joined {
+    lanes.push(LaneDesign { id: "to-{inner}", from: outer, to: inner })
+    lanes.push(LaneDesign { id: "from-{inner}", from: inner, to: outer })
+  }
+
+  capacity = areas.filter(area => area.inside is none).sum(area => area.capacity)
+  (Design { capacity, areas, lanes }, levels)
+}
+
 // The same garage, with a few spaces more or fewer in some of its zones. It's still possible.
 pub fn resized(edit rng: random.Rng, plan: Design) -> Design {
   var changed = copy plan

@@ -27,6 +27,7 @@ None.
     jumped, and otherwise goes by the evidence.
 17. Once one instant's counts settle the cars in every area, no later count's discrepancy is put before
     it.
+18. Where each level has ramps, cars that a gate missed don't outlast a count of every level.
 
 ## Other rules
 - Once a garage has a reading, a hand count or an outage, even a withdrawn one, only its capacities
@@ -83,6 +84,12 @@ None.
 - A car in an area with no spaces of its own is passing through, until a counter counts it out, even
   across a count of the garage. Meanwhile it's shown in an area inside that one, first in any that has
   no lanes. If a counter counts out more cars than were passing, they come from those areas too.
+- A passing car is cleared, as a `hand_count` correction, once every level of that area has been
+  counted since it came. The latest cars to come are taken to move on first. A count of the area itself
+  isn't one of its levels. Spaces that no lane divides make one level, and have to be counted at one
+  instant. If the last to be counted has no ramps, its count just moves the car to another level.
+- Until a counter counts a car anywhere in the garage, such a level's count still holds when other
+  levels with lanes are counted. A later count of an area around it or inside it ends that.
 - A car that a full area has no room for goes to an area inside it that has no lanes. Failing that, it
   stays where it was, or else takes the first free space in the order of the areas. Up to the next hand
   count, what's held back at zero or capacity is given back as soon as it can be, but only for spaces

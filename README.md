@@ -93,7 +93,9 @@ for a while.
 - A lane counts one way, between two areas or to or from `outside`, so a two-way gate is two lanes.
 - A lane may lead to an area with no spaces of its own, as when the gates lead to the garage itself
   and each level has a ramp. Until the next counter counts a car there, it's shown wherever there's
-  room, and so can be in a level's peak and hours full.
+  room, and so can be in a level's peak and hours full. It's cleared once every level has been counted
+  without finding it, in any order, so the cars that an exit missed don't pile up. If some car is
+  between a gate and a ramp all the while from the first count to the last, that one is cleared too.
 - New capacities get 409 `counts_disagree` if the standing hand counts couldn't be true with them, as
   when a count saw more cars than would now fit. The message has the time of those counts. If one was
   a mistake, withdraw it and send the capacities again.
@@ -235,6 +237,9 @@ Only tested:
 - On drawn garages with perfect counters: that each car is in the area that its last lane leads to,
   that counting areas without lanes changes the total only as far as it must, and that a later count
   changes nothing before counts that settle every area.
+- On drawn garages whose gates lead to the garage itself: that levels which are counted with no traffic
+  in between each show their count, and the garage their sum; that with traffic in between, the cars
+  that a gate missed earlier are still cleared; and that a car that's passing during one count arrives.
 - On drawn garages with a bad lane: that just the failing lane is named, with its miss rate and
   expected cars; that miscounts name none; and that missing more cars doesn't clear a suspect. Where
   another lane could have missed them, that's tested with steady traffic and on the campus below.

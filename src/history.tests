@@ -739,6 +739,19 @@ test "cars that a gate missed don't outlast a count of every level, and passing 
   }
 }
 
+test "cars that no earlier count found may be on a level without ramps that's counted now" {
+  design = """
+    \{"capacity": 300,
+     "areas": [\{"id": "a", "capacity": 100}, \{"id": "b", "capacity": 100},
+      \{"id": "bare", "capacity": 100}],
+     "lanes": [\{"id": "in", "from": "outside", "to": "g"},
+      \{"id": "to-a", "from": "g", "to": "a"}, \{"id": "to-b", "from": "g", "to": "b"}]}
+    """
+  readings: List<(Int, Size, Int)> = [(1, 0, 50), (2, 1, 20), (4, 0, 1)]
+  history = steps(samples.layout_of("g", design), readings, [(3, 1, 20), (5, 2, 0), (5, 3, 31)])
+  expect history[4].corrected == [51, 20, 0, 31]
+}
+
 // The nearest area around this one that a lane enters or leaves, or else the garage.
 fn around(plan: Design, id: Str) -> Text {
   var outer = Text(id)

@@ -52,6 +52,8 @@ pub data Span { first: Size, end: Size } where first <= end
 
 pub fn Span.has(self, zone: Int) -> Bool { @first <= zone < @end }
 
+pub fn Span.overlaps(self, other: Span) -> Bool { @first < other.end and other.first < @end }
+
 pub fn Span.total(self, by_zone: [Int]) -> Int {
   require @end <= by_zone.size
 

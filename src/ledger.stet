@@ -30,6 +30,8 @@ pub spec fn Correction.only_adds_traffic(self, layout: Layout) -> Bool {
 pub data Passage { lane: Size, counted: Int, extra: Int, reason: Reason }
   where if reason is :set_aside { counted + extra == 0 } else { extra >= 0 }
 
+pub fn Passage.has_cars(self) -> Bool { @counted + @extra != 0 }
+
 // Each list is by zone. `unbounded` is what the corrected numbers would be if no zone could fill up
 // or run out, so it remembers the cars that are held back, and those that are passing through.
 pub type Ledger {

@@ -106,6 +106,14 @@ fn settle(edit cars: List<Int>, edit most: List<Int>, count: Count) {
   }
 }
 
+// The new counts can be true together, and are of areas that none of its own overlaps.
+pub fn Placement.add_counts(edit self, more: [Count]) {
+  claim @spaces == old @spaces and @counts == old @counts + more
+
+  if more.is_empty() { return }
+  self = Placement.matching(@spaces, @counts + more) else panic("counts of separate areas agree")
+}
+
 // The counts were only true of their own instant.
 pub fn Placement.drop_counts(edit self) {
   claim @counts == [] and @cars == old @cars and @spaces == old @spaces

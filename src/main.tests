@@ -771,6 +771,49 @@ test "a count of such bays changes the garage's total only as far as it must" {
   })
 }
 
+// README.md's garage, with its lower level divided into bays that have no lanes. Its areas are
+// north, lower, permit, visitor and upper.
+fn open_north_with_bays() {
+  describe_north()
+  var design = design_of("north")
+  design.areas.push(AreaDesign { id: "permit", capacity: 20, inside: "lower" })
+  design.areas.push(AreaDesign { id: "visitor", capacity: 40, inside: "lower" })
+  expect staff().put("/garages/north", json.encode(design)).status() == 200
+  _ = count("north", "06:00", "north", 0)
+}
+
+test "a count of bays isn't undone by the next reading" {
+  with_server(() => {
+    open_north_with_bays()
+    _ = count("north", "10:00", "north", 70)
+    _ = count("north", "12:00", "permit", 5)
+    expect likely_free("north") == [45, 15, 15, 0, 30]
+
+    (is_down, cars, left) = each((true, 7, 0), (false, 0, 0), (false, 1, 1))
+    if is_down {
+      expect post_outage("north", "out", at("12:30"), at("14:00")).status() == 201
+    }
+
+    expect drive("north", [("13:00", "out", cars)]).status() == 200
+    expect likely_free("north") == [45 + left, 15 + left, 15 + left, 0, 30]
+  })
+}
+
+test "a reading of no cars doesn't bring back those that a full level had no room for" {
+  with_server(() => {
+    open_north_with_bays()
+    _ = drive("north", [("08:00", "in", 60), ("09:00", "in", 40)])
+    _ = count("north", "12:00", "visitor", 5)
+    _ = drive("north", [("13:00", "out", 0)])
+    for area in ["north", "lower", "permit", "visitor", "upper"] {
+      points = corrected("north", "area={area}&from={at("12:00")}")
+      expect points == [points[0], points[0]]
+    }
+
+    expect likely_free("north")[3] == 35
+  })
+}
+
 test "a morning that the counts confirmed isn't changed by a later count of another area" {
   with_server(() => {
     open_north()

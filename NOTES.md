@@ -28,6 +28,7 @@ None.
 17. Once one instant's counts settle the cars in every area, no later count's discrepancy is put before
     it.
 18. Where each level has ramps, cars that a gate missed don't outlast a count of every level.
+19. A reading that's set aside, or has no cars, moves none.
 
 ## Other rules
 - Once a garage has a reading, a hand count or an outage, even a withdrawn one, only its capacities
@@ -84,6 +85,7 @@ None.
 - A car in an area with no spaces of its own is passing through, until a counter counts it out, even
   across a count of the garage. Meanwhile it's shown in an area inside that one, first in any that has
   no lanes. If a counter counts out more cars than were passing, they come from those areas too.
+  If its area is full it's shown elsewhere, and has parked there once a count finds room in its area.
 - A passing car is cleared, as a `hand_count` correction, once every level of that area has been
   counted since it came. The latest cars to come are taken to move on first. A count of the area itself
   isn't one of its levels. Spaces that no lane divides make one level, and have to be counted at one
@@ -92,9 +94,9 @@ None.
   levels with lanes are counted. A later count of an area around it or inside it ends that.
 - A car that a full area has no room for goes to an area inside it that has no lanes. Failing that, it
   stays where it was, or else takes the first free space in the order of the areas. Up to the next hand
-  count, what's held back at zero or capacity is given back as soon as it can be, but only for spaces
-  that a later count includes. Elsewhere, as after the last count, a full or an empty area is taken as
-  the truth.
+  count, what's held back at zero or capacity is given back as soon as cars move and it can be, but
+  only for spaces that a later count includes. Elsewhere, as after the last count, a full or an empty
+  area is taken as the truth.
 - A lane is judged by the last 20 stretches between counts of each area whose edge it crosses,
   leaving out the first. Those with no traffic count only if the area's cars changed in them, and it
   has had no traffic for 20 such stretches, or ever. The lane is `unknown` until there are three, and

@@ -234,6 +234,8 @@ Only tested:
   the history is short; that a count that agrees with the counters leaves the garage's total alone,
   as does a dead ramp if the whole garage is counted too; and that just the lanes that have stopped
   are silent.
+- On drawn garages of any shape too: that a reading that's set aside, or has no cars, changes no
+  corrected number; and that the next reading changes no area's free spaces by more than its cars.
 - On drawn garages with perfect counters: that each car is in the area that its last lane leads to,
   that counting areas without lanes changes the total only as far as it must, and that a later count
   changes nothing before counts that settle every area.

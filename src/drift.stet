@@ -78,7 +78,7 @@ pub fn Drift.new(
     stood_in[stand_in.lane][period] += F64(stand_in.cars)
   }
 
-  began = readings.first_where(reading => not downtime.covers(reading.lane, reading.at))?.at
+  began = readings.first_where(it => it.cars > 0 and not downtime.covers(it.lane, it.at))?.at
   lengths = List.filled_by(censuses.size, index => {
     end = censuses[index].at
     start = if index > 0 { censuses[index - 1].at } else { min(began else end, end) }

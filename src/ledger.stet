@@ -123,6 +123,8 @@ pub fn Ledger.drive(edit self, passages: [Passage]) -> List<Correction> {
     @corrected.cars.sum() == old @corrected.cars.sum()
   }
 
+  claim if every passage in passages { not passage.has_cars() } { @corrected == old @corrected }
+
   var corrections = List<Correction>()
   held_before = held_back(@unbounded, @corrected.cars)
   for done, passage in passages {
@@ -141,6 +143,9 @@ pub fn Ledger.drive(edit self, passages: [Passage]) -> List<Correction> {
       enter(edit @raw, edit @unbounded, edit corrections, passage, zone, 1)
     }
   }
+
+  // Cars that are held back wait for a passage that has some.
+  if not passages.any(passage => passage.has_cars()) { return corrections }
 
   if spill.is_needed(@unbounded, @layout.spaces, @spill_targets) {
     @corrected.approach(spill.spilled(@unbounded, @layout.spaces, @spill_targets, @corrected.cars))
@@ -205,7 +210,7 @@ pub fn Ledger.recount(edit self, take counted: Placement, unseen: [Int]) -> List
   var parked = spill.spilled(wanted, @layout.spaces, @spill_targets, @corrected.cars, with_lanes)
   spill.shift_for_counts(edit parked, @layout, @spill_targets, counted.counts)
   counted.approach(parked)
-  @unbounded = spill.still_passing(counted.cars, wanted, @layout.spaces, counted.counts)
+  @unbounded = spill.still_passing(counted.cars, wanted, @layout, counted.counts)
   counted.drop_counts()
   corrections = differences(@corrected.cars, counted.cars, :hand_count)
   @corrected = counted
@@ -221,10 +226,9 @@ pub fn Ledger.forget_held_back(edit self, is_awaiting: [Bool]) {
 
   if @unbounded == @corrected.cars { return }
 
-  held = held_back(@unbounded, @corrected.cars)
-  kept = still_held(held, is_awaiting)
-  parked = List.filled_by(held.size, zone => @corrected.cars[zone] + kept[zone])
-  @unbounded = spill.still_passing(parked, @unbounded, @layout.spaces)
+  cars = spill.still_passing(@corrected.cars, @unbounded, @layout)
+  kept = still_held(held_back(@unbounded, cars), is_awaiting)
+  @unbounded = List.filled_by(cars.size, zone => cars[zone] + kept[zone])
 }
 
 fn still_held(held: [Int], is_awaiting: [Bool]) -> List<Int> {

@@ -795,7 +795,7 @@ test "a count of bays isn't undone by the next reading" {
     }
 
     expect drive("north", [("13:00", "out", cars)]).status() == 200
-    expect likely_free("north") == [45 + left, 15 + left, 15 + left, 0, 30]
+    expect likely_free("north") == [45 + left, 15 + left, 15, left, 30]
   })
 }
 

@@ -9,7 +9,7 @@ part of spread
 
 // By lane and period, as in Spread.
 fn growth_of(layout: Layout, drift: Drift, opening: Placement?) -> List<List<F64>> {
-  lanes_down = drift.stood_in.count(periods => not periods.is_empty())
+  lanes_down = drift.stood_in.count(periods => periods.any(cars => cars > 0.0))
   if lanes_down == 0 { return drift.stood_in }
 
   var fit = Fit(layout, drift, opening)

@@ -60,6 +60,15 @@ pub fn spilled(
     }
   }
 
+  // A passing car that its area has no room for also stays where it's shown.
+  for zone in 0..cars.size {
+    if spaces[zone] > 0 or cars[zone] <= 0 { continue }
+    for host in 0..cars.size {
+      if spaces[host] == 0 or not are_counted_alike(counts, zone, host) { continue }
+      move(edit cars, zone, host, min(cars[zone], shown[host] - max(cars[host], 0)))
+    }
+  }
+
   cars
 }
 
@@ -99,21 +108,30 @@ pub fn shift_for_counts(
   }
 }
 
-// Takes the cars that are passing in `wanted` back out of the zones where `parked` has put them.
+// Takes the cars that are passing in `wanted` back out of the zones where they're `shown`. One
+// that's outside its area is only still passing if that area is full. Otherwise it has parked
+// there, or the next reading would bring it back.
 pub fn still_passing(
-  take parked: List<Int>,
+  shown: [Int],
   wanted: [Int],
-  spaces: [Int],
+  layout: Layout,
   counts: [Count] = [],
 ) -> List<Int> {
-  claim result.size == old parked.size and result.sum() == old parked.sum()
+  claim result.size == shown.size and result.sum() == shown.sum()
 
-  var cars = parked
-  for zone in 0..cars.size {
-    if spaces[zone] > 0 or wanted[zone] <= cars[zone] { continue }
-    for host in 0..cars.size {
-      if spaces[host] == 0 or not are_counted_alike(counts, zone, host) { continue }
-      move(edit cars, host, zone, min(wanted[zone] - cars[zone], cars[host] - max(wanted[host], 0)))
+  // As in `spilled`, an inner area has the first call on its own spaces.
+  var cars = copy shown
+  for is_inside in [true, false] {
+    for zone in reverse 0..cars.size {
+      if layout.spaces[zone] > 0 or wanted[zone] <= cars[zone] { continue }
+      area = layout.areas[zone].zones
+      if not is_inside and area.total(shown) < layout.capacity(zone) { continue }
+      for host in 0..cars.size {
+        if layout.spaces[host] == 0 or area.has(host) != is_inside { continue }
+        if not are_counted_alike(counts, zone, host) { continue }
+        visiting = cars[host] - max(wanted[host], 0)
+        move(edit cars, host, zone, min(wanted[zone] - cars[zone], visiting))
+      }
     }
   }
 

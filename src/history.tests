@@ -821,6 +821,19 @@ test "cars that were counted in a level's bays leave by its ramp" {
   expect history[2..].map(step => step.corrected) == [[50, 30, 20, 10], [50, 45, 5, 5]]
 }
 
+test "cars that were counted in a level's bays free that level when they leave through a lobby" {
+  design = """
+    \{"capacity": 100,
+     "areas": [\{"id": "upper", "capacity": 40}, \{"id": "lower", "capacity": 60},
+      \{"id": "bays", "capacity": 60, "inside": "lower"}],
+     "lanes": [\{"id": "from-lower", "from": "lower", "to": "g"},
+      \{"id": "from-upper", "from": "upper", "to": "g"}, \{"id": "out", "from": "g", "to": "outside"}]}
+    """
+  readings: List<(Int, Size, Int)> = [(1, 0, 25), (2, 2, 25)]
+  history = steps(samples.layout_of("g", design), readings, [(0, 1, 40), (0, 3, 30)])
+  expect history[2].corrected == [45, 40, 5, 5]
+}
+
 test "a later count of bays doesn't add its cars to those that a garage opened with" {
   design = """
     \{"capacity": 100, "areas": [\{"id": "ev", "capacity": 20}, \{"id": "staff", "capacity": 10}],

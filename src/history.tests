@@ -739,6 +739,43 @@ test "cars that a gate missed don't outlast a count of every level, and passing 
   }
 }
 
+test "with true counts, levels without ramps cost neither the total nor another level a car" (
+  seed: u64,
+) {
+  var rng = random.new(seed)
+  (with_ramps, layout_with_ramps, levels) = lobby_garage(edit rng, 1_000)
+  bare = levels.filter(_ => rng.below(3) == 0).map(level => layout_with_ramps.areas[level].id)
+  lanes = with_ramps.lanes.filter(lane => not bare.has(lane.from) and not bare.has(lane.to))
+  plan = Design { ..with_ramps, lanes }
+  layout = Layout(drawn.garage, plan)
+  var visits = Visits { plan, layout, parked: layout.areas.map(_ => 0) }
+  for area in levels {
+    visits.parked[area] = 250
+    visits.sightings.push(Sighting { at: visits.now, area, cars: 250 })
+  }
+
+  // A deck's levels without ramps aren't counted again. That's a limit in README.md.
+  counted = levels.filter(level => layout.has_lanes(level) or layout.area_around(level) == 0)
+  for _ in 0..12 {
+    (level, cars) = (levels[rng.below(levels.size)], 1 + rng.below(20))
+    direction = if rng.below(2) == 0 { -1 } else { 1 }
+    for lane in visits.route(level, direction) { visits.pass(lane, cars) }
+    if not layout.has_lanes(level) { visits.parked[level] += direction * cars }
+
+    for area in counted.filter(_ => rng.below(3) == 0) {
+      visits.sightings.push(Sighting { at: visits.now, area, cars: visits.parked[area] })
+    }
+  }
+
+  // A level may also show cars that are passing.
+  for step in steps_of(layout, visits.readings, visits.sightings) {
+    expect step.corrected[0] == 250 * levels.size + step.raw[0]
+    for level in levels.filter(level => layout.has_lanes(level)) {
+      expect step.corrected[level] >= 250 + step.raw[level]
+    }
+  }
+}
+
 test "cars that no earlier count found may be on a level without ramps that's counted now" {
   design = """
     \{"capacity": 300,

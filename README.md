@@ -130,7 +130,8 @@ the other level. That area's next discrepancy is spread only over the traffic si
 
 An area needn't have lanes, as with a few charging bays. Counting it moves cars between it and the rest
 of the area around it, whose total changes only as far as it must to fit. So counting such areas one
-by one doesn't correct the total. For that, count the area around them.
+by one doesn't correct the total. For that, count the area around them. Such a count can also mix up
+the cars that it moves with any that are passing, until the area around them is next counted.
 
 A lane is `suspect` if it steadily misses 1% of its cars or more. So is one that's failing: it missed
 at least half its cars, and at least 20, in three of the last 20 stretches between an area's counts.
@@ -241,7 +242,9 @@ Only tested:
   changes nothing before counts that settle every area.
 - On drawn garages whose gates lead to the garage itself: that levels which are counted with no traffic
   in between each show their count, and the garage their sum; that with traffic in between, the cars
-  that a gate missed earlier are still cleared; and that a car that's passing during one count arrives.
+  that a gate missed earlier are still cleared; that a car that's passing during one count arrives;
+  and that with true counts and perfect counters, levels without ramps upset neither the total nor the
+  other levels.
 - On drawn garages with a bad lane: that just the failing lane is named, with its miss rate and
   expected cars; that miscounts name none; and that missing more cars doesn't clear a suspect. Where
   another lane could have missed them, that's tested with steady traffic and on the campus below.

@@ -210,7 +210,7 @@ pub fn Ledger.recount(edit self, take counted: Placement, unseen: [Int]) -> List
   var parked = spill.spilled(wanted, @layout.spaces, @spill_targets, @corrected.cars, with_lanes)
   spill.shift_for_counts(edit parked, @layout, @spill_targets, counted.counts)
   counted.approach(parked)
-  @unbounded = spill.still_passing(counted.cars, wanted, @layout, counted.counts)
+  @unbounded = spill.still_passing(counted.cars, wanted, @layout, @spill_targets, counted.counts)
   counted.drop_counts()
   corrections = differences(@corrected.cars, counted.cars, :hand_count)
   @corrected = counted
@@ -226,7 +226,7 @@ pub fn Ledger.forget_held_back(edit self, is_awaiting: [Bool]) {
 
   if @unbounded == @corrected.cars { return }
 
-  cars = spill.still_passing(@corrected.cars, @unbounded, @layout)
+  cars = spill.still_passing(@corrected.cars, @unbounded, @layout, @spill_targets)
   kept = still_held(held_back(@unbounded, cars), is_awaiting)
   @unbounded = List.filled_by(cars.size, zone => cars[zone] + kept[zone])
 }

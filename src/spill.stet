@@ -115,27 +115,47 @@ pub fn still_passing(
   shown: [Int],
   wanted: [Int],
   layout: Layout,
+  targets: [List<Size>],
   counts: [Count] = [],
 ) -> List<Int> {
   claim result.size == shown.size and result.sum() == shown.sum()
 
-  // As in `spilled`, an inner area has the first call on its own spaces.
-  var cars = copy shown
-  for is_inside in [true, false] {
-    for zone in reverse 0..cars.size {
-      if layout.spaces[zone] > 0 or wanted[zone] <= cars[zone] { continue }
-      area = layout.areas[zone].zones
-      if not is_inside and area.total(shown) < layout.capacity(zone) { continue }
-      for host in 0..cars.size {
-        if layout.spaces[host] == 0 or area.has(host) != is_inside { continue }
-        if not are_counted_alike(counts, zone, host) { continue }
-        visiting = cars[host] - max(wanted[host], 0)
-        move(edit cars, host, zone, min(wanted[zone] - cars[zone], visiting))
-      }
+  if not is_needed(wanted, layout.spaces, targets) { return copy shown }
+
+  // This goes in the order of `spilled`, so that one area's cars aren't taken for another's.
+  var cars = copy shown, settled = copy wanted
+  for zone in reverse 0..cars.size {
+    for host in targets[zone] {
+      // Cars that were counted out of an empty zone have left these, whatever is shown there now.
+      move(edit settled, host, zone, min(-settled[zone], settled[host]))
+      take_back(edit cars, settled, layout.spaces, counts, zone, host)
+    }
+  }
+
+  for zone in 0..cars.size {
+    if layout.spaces[zone] > 0 or wanted[zone] <= cars[zone] { continue }
+    if layout.areas[zone].zones.total(shown) < layout.capacity(zone) { continue }
+    for host in 0..cars.size {
+      take_back(edit cars, settled, layout.spaces, counts, zone, host)
     }
   }
 
   cars
+}
+
+// Moves cars that the host has beyond what's `wanted` to a zone that lacks its passing ones.
+fn take_back(
+  edit cars: List<Int>,
+  wanted: [Int],
+  spaces: [Int],
+  counts: [Count],
+  zone: Size,
+  host: Size,
+) {
+  claim cars.size == old cars.size and cars.sum() == old cars.sum()
+
+  if spaces[zone] > 0 or spaces[host] == 0 or not are_counted_alike(counts, zone, host) { return }
+  move(edit cars, host, zone, min(wanted[zone] - cars[zone], cars[host] - max(wanted[host], 0)))
 }
 
 fn are_counted_alike(counts: [Count], zone: Size, other: Size) -> Bool {

@@ -134,6 +134,10 @@ pub fn Ledger.drive(edit self, passages: [Passage]) -> List<Correction> {
         == (old @unbounded)[zone] - (old @raw)[zone] + total_for(corrections, zone)
     }
 
+    invariant if every it in passages[..done] { not it.has_cars() } {
+      @unbounded.sum() == (old @unbounded).sum()
+    }
+
     lane = @layout.lanes[passage.lane]
     if lane.from is some(zone) {
       enter(edit @raw, edit @unbounded, edit corrections, passage, zone, -1)
@@ -145,15 +149,24 @@ pub fn Ledger.drive(edit self, passages: [Passage]) -> List<Correction> {
   }
 
   // Cars that are held back wait for a passage that has some.
-  if not passages.any(passage => passage.has_cars()) { return corrections }
-
-  if spill.is_needed(@unbounded, @layout.spaces, @spill_targets) {
-    @corrected.approach(spill.spilled(@unbounded, @layout.spaces, @spill_targets, @corrected.cars))
-  } else {
-    @corrected.approach(@unbounded)
+  if passages.any(passage => passage.has_cars()) {
+    follow(edit @corrected, @unbounded, @spill_targets)
   }
 
   corrections + differences(held_back(@unbounded, @corrected.cars), held_before, :bounds)
+}
+
+// Brings the corrected numbers as near to the unbounded ones as the spaces allow.
+fn follow(edit corrected: Placement, unbounded: [Int], spill_targets: [List<Size>]) {
+  proved require corrected.counts == [] and unbounded.size == corrected.spaces.size
+  claim corrected.spaces == old corrected.spaces and corrected.counts == []
+  claim corrected.cars.sum() == nearest_total(unbounded, corrected.spaces)
+
+  if spill.is_needed(unbounded, corrected.spaces, spill_targets) {
+    corrected.approach(spill.spilled(unbounded, corrected.spaces, spill_targets, corrected.cars))
+  } else {
+    corrected.approach(unbounded)
+  }
 }
 
 // Applies one end of a passage. The sign is -1 for the zone that its cars leave.

@@ -93,9 +93,10 @@ for a while.
 - A lane counts one way, between two areas or to or from `outside`, so a two-way gate is two lanes.
 - A lane may lead to an area with no spaces of its own, as when the gates lead to the garage itself
   and each level has a ramp. Until the next counter counts a car there, it's shown wherever there's
-  room, and so can be in a level's peak and hours full. It's cleared once every level has been counted
-  without finding it, in any order, so the cars that an exit missed don't pile up. If some car is
-  between a gate and a ramp all the while from the first count to the last, that one is cleared too.
+  room, and so can be in a level's peak and hours full. Where each level has ramps, it's cleared once
+  they've all been counted without finding it, in any order, so the cars that an exit missed don't pile
+  up. But if one car or another is between a gate and a ramp all the way from the first count to the
+  last, a real car is cleared too, and a level is short of it until its next count.
 - New capacities get 409 `counts_disagree` if the standing hand counts couldn't be true with them, as
   when a count saw more cars than would now fit. The message has the time of those counts. If one was
   a mistake, withdraw it and send the capacities again.

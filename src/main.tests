@@ -176,6 +176,24 @@ test "a count is withdrawn by its author or the office, and stays on the list" {
   })
 }
 
+test "a count that two attendants send is the first one's, and stands again if it's sent again" {
+  with_server(() => {
+    body = json.object().put("at", nov("06:00", day: 2)).put("cars", 40).finish()
+    first = client("ann").post("/garages/lot/counts", body)
+    second = client("bo").post("/garages/lot/counts", body)
+    id = first.text_at("id")
+    expect first.status() == 201 and second.status() == 200 and second.text_at("id") == id
+    expect client("bo").delete("/garages/lot/counts/{id}").status() == 403
+    expect client("ann").delete("/garages/lot/counts/{id}").status() == 204
+    expect likely_free("lot") == [100]
+
+    again = client("ann").post("/garages/lot/counts", body)
+    expect again.status() == 201 and again.text_at("id") != id
+    expect likely_free("lot") == [60]
+    expect column(staff().get("/garages/lot/counts"), "counts", "cars") == [40, 40]
+  })
+}
+
 test "when two counts that contradict each other arrive together, only one is kept" {
   with_server(() => {
     statuses = simulate(only: [], () => {
@@ -474,6 +492,17 @@ test "anyone sees the garages and their likely free spaces" {
   })
 }
 
+test "counters that report in batches free spaces in a full lot, until it's counted" {
+  with_server(() => {
+    _ = count_at("lot", nov("06:00", day: 2), 100)
+    _ = pass_at("lot", nov("08:00", day: 2), "in", 25)
+    _ = pass_at("lot", nov("08:01", day: 2), "out", 25)
+    expect likely_free("lot") == [25]
+    _ = count_at("lot", nov("09:00", day: 2), 100)
+    expect corrected("lot") == [100, 100, 100, 100]
+  })
+}
+
 test "free spaces allow for the cars that a suspect lane has probably missed" {
   with_server(() => {
     miss_exits()
@@ -737,6 +766,53 @@ test "cars that are between a gate and a ramp during one count still reach their
     _ = count("g", "08:01", area, cars)
     _ = drive("g", [("08:02", "to-upper", 10)])
     expect likely_free("g") == [90, 60, 30]
+  })
+}
+
+test "cars that were cleared come back if one level's count is withdrawn, also after a restart" {
+  with_server(() => {
+    open_with_ramps_to(["lower", "upper"])
+    count_on(2, "06:00", "g", 0)
+    visit_upper(2)
+    count_on(2, "22:00", "upper", 0)
+    count_on(2, "22:10", "lower", 0)
+    expect likely_free("g") == [100, 60, 40]
+
+    id = staff().get("/garages/g/counts").text_at("counts.2.id")
+    expect client("ann").delete("/garages/g/counts/{id}").status() == 204
+    expect likely_free("g") == [90, 50, 40]
+    kill()
+    start([])
+    expect likely_free("g") == [90, 50, 40]
+  })
+}
+
+test "a ramp's stand-ins take passing cars to its level, for as long as its outage stands" {
+  with_server(() => {
+    open_with_ramps_to(["lower", "upper"])
+    count_on(2, "06:00", "g", 0)
+    visit_upper(2, seen_out: 30)
+    id = post_outage("g", "to-upper", nov("07:00"), nov("10:00")).text_at("id")
+    pass_on(9, [("08:00", "in", 30)])
+    expect likely_free("g") == [70, 60, 10]
+    expect staff().delete("/garages/g/outages/{id}").status() == 204
+    expect likely_free("g") == [70, 30, 40]
+  })
+}
+
+test "passing cars park in the garage's own spaces, while its capacity gives it some" {
+  with_server(() => {
+    open_with_ramps_to(["lower", "upper"])
+    count_on(2, "06:00", "g", 0)
+    pass_on(2, [("08:00", "in", 10)])
+    expect likely_free("g") == [90, 50, 40]
+
+    design = design_of("g")
+    expect staff().put("/garages/g", json.encode(Design { ..design, capacity: 110 })).status()
+      == 200
+    expect likely_free("g") == [100, 60, 40]
+    expect staff().put("/garages/g", json.encode(design)).status() == 200
+    expect likely_free("g") == [90, 50, 40]
   })
 }
 
@@ -1369,6 +1445,16 @@ test "a wild reading is set aside for as long as its outage stands" {
     expect staff().get("/garages/g/outages").text_at("outages.0.id") == id
     expect corrected("g") == [0, 40, 200, 0, 0]
     expect staff().get(path).json_at("areas.0.hours_full") == "8"
+  })
+}
+
+test "a wild reading that's set aside is still in the raw peak of a later period" {
+  with_server(() => {
+    _ = pass_at("lot", nov("08:00", day: 2), "in", 5_000)
+    expect post_outage("lot", "in", nov("07:00", day: 2), nov("09:00", day: 2)).status() == 201
+    report = staff().get("/garages/lot/report?from={nov("00:00", day: 3)}")
+    expect report.int_at("areas.0.peak.cars") == 0
+    expect report.int_at("areas.0.raw_peak.cars") == 5_000
   })
 }
 

@@ -1,5 +1,6 @@
 // A garage's raw and corrected occupancy as time goes by. Estimates come in from outside, and may
 // be anything. This module makes the corrected numbers obey the rules, and reports each correction.
+import ./bays { Inside }
 import ./layout { Layout, Span }
 import ./placement { Placement, fits, matches, nearest_total, up_to }
 import ./spill
@@ -39,6 +40,7 @@ pub type Ledger {
   pub readonly raw: List<Int>,
   pub readonly unbounded: List<Int>,
   pub readonly corrected: Placement,
+  inside: List<Inside>,  // by area
   spill_targets: List<List<Size>>,
 }
   claim @corrected.spaces == @layout.spaces and @corrected.counts == []
@@ -50,7 +52,9 @@ pub fn Ledger.new(layout: Layout, raw: [Int], unbounded: [Int], cars: [Int]) -> 
   require unbounded.sum() == cars.sum()
 
   corrected = Placement.checked(layout.spaces, [], cars) else panic("the cars don't fit the garage")
-  Ledger { layout, raw, unbounded, corrected, spill_targets: spill.targets_in(layout) }
+  inside = bays.inside_each(layout)
+  spill_targets = spill.targets_in(layout, inside)
+  Ledger { layout, raw, unbounded, corrected, inside, spill_targets }
 }
 
 pub fn Ledger.empty(layout: Layout) -> Ledger {
@@ -221,7 +225,7 @@ pub fn Ledger.recount(edit self, take counted: Placement, unseen: [Int]) -> List
   wanted = List.filled_by(unseen.size, zone => @unbounded[zone] + unseen[zone])
   with_lanes = counted.counts.filter(count => @layout.has_lanes(count.zones.first))
   var parked = spill.spilled(wanted, @layout.spaces, @spill_targets, @corrected.cars, with_lanes)
-  spill.shift_for_counts(edit parked, @layout, @spill_targets, counted.counts)
+  bays.shift_for_counts(edit parked, @layout, @inside, counted.counts)
   counted.approach(parked)
   @unbounded = spill.still_passing(counted.cars, wanted, @layout, @spill_targets, counted.counts)
   counted.drop_counts()

@@ -7,6 +7,11 @@ import ./layout { Span }
 // An attendant saw this many cars in these zones.
 pub data Count { zones: Span, cars: Int }
 
+// Whether a car could go from one zone to the other, and leave all of the counts true.
+pub fn are_counted_alike(counts: [Count], zone: Size, other: Size) -> Bool {
+  counts.all(count => count.zones.has(zone) == count.zones.has(other))
+}
+
 pub spec fn fits(cars: [Int], spaces: [Int]) -> Bool {
   cars.size == spaces.size and every zone in 0..cars.size { 0 <= cars[zone] <= spaces[zone] }
 }
@@ -133,7 +138,6 @@ pub fn Placement.approach(edit self, wanted: [Int]) {
   @add_toward(wanted)
 }
 
-// Moving a car leaves the counts true if none of them has just one end of the move.
 fn Placement.move_toward(edit self, wanted: [Int]) {
   proved require wanted.size == @cars.size
   claim @spaces == old @spaces and @counts == old @counts
@@ -142,9 +146,7 @@ fn Placement.move_toward(edit self, wanted: [Int]) {
     if @surplus(from, wanted) <= 0 { continue }
     for to in 0..wanted.size {
       moved = min(@surplus(from, wanted), -@surplus(to, wanted))
-      if moved > 0 and @counts.all(count => count.zones.has(from) == count.zones.has(to)) {
-        @move(from, to, moved)
-      }
+      if moved > 0 and are_counted_alike(@counts, from, to) { @move(from, to, moved) }
     }
   }
 }

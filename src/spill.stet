@@ -1,26 +1,16 @@
 // Where the cars are that an area's own zone has no room for. Some areas inside it may have no
 // lanes, so no counter sees a car go there. And a zone with no spaces only has cars *passing*
 // through it, which have to be shown somewhere until the next counter counts them.
+import ./bays { Inside }
 import ./layout { Layout }
-import ./placement { Count, up_to }
+import ./placement { Count, are_counted_alike }
 
 // By zone: the zones that its cars spill into, in order. First come those that a car can reach
 // without passing a counter. If it has no spaces, all the others in its area follow.
-pub fn targets_in(layout: Layout) -> List<List<Size>> {
-  List.filled_by(layout.areas.size, area => {
-    var targets = List<Size>(), behind_lanes = List<Size>(), inner = Size(area + 1)
-    while inner < layout.areas[area].zones.end {
-      if layout.has_lanes(inner) {
-        end = layout.areas[inner].zones.end
-        for zone in inner..end { behind_lanes.push(zone) }
-        inner = end
-      } else {
-        targets.push(inner)
-        inner += 1
-      }
-    }
-
-    if layout.spaces[area] == 0 { targets + behind_lanes } else { targets }
+pub fn targets_in(layout: Layout, inside: [Inside]) -> List<List<Size>> {
+  List.filled_by(layout.areas.size, zone => {
+    Inside { bays, behind_lanes } = inside[zone]
+    if layout.is_pass_through(zone) { bays + behind_lanes } else { bays }
   })
 }
 
@@ -72,42 +62,6 @@ pub fn spilled(
   cars
 }
 
-// No counter sees cars enter or leave an area without lanes, so those that a count finds there come
-// from the rest of the area around it. Only what that can't give or hold changes its total.
-pub fn shift_for_counts(
-  edit cars: List<Int>,
-  layout: Layout,
-  targets: [List<Size>],
-  counts: [Count],
-) {
-  claim cars.size == old cars.size
-
-  before = copy cars
-  var owed = List.filled(cars.size, 0)  // by area: what the ones inside it have gained
-  for area in reverse 0..cars.size {
-    zones = layout.areas[area].zones
-    var left = owed[area]
-    if left != 0 {
-      all_zones = List.filled_by(zones.end - area, n => Size(area + n))
-      for zone in [Size(area)] + targets[area] + all_zones {
-        if not are_counted_alike(counts, area, zone) { continue }
-        most = if left > 0 { max(cars[zone], 0) } else { min(cars[zone] - layout.spaces[zone], 0) }
-        given = up_to(left, most)
-        cars[zone] -= given
-        left -= given
-      }
-    }
-
-    if counts.first_where(count => count.zones == zones) is some(count) {
-      left = count.cars - zones.total(before)
-    }
-
-    if left != 0 and not layout.has_lanes(area) and layout.area_around(area) is some(outer) {
-      owed[outer] += left
-    }
-  }
-}
-
 // Takes the cars that are passing in `wanted` back out of the zones where they're `shown`. One
 // that's outside its area is only still passing if that area is full. Otherwise it has parked
 // there, or the next reading would bring it back.
@@ -156,10 +110,6 @@ fn take_back(
 
   if spaces[zone] > 0 or spaces[host] == 0 or not are_counted_alike(counts, zone, host) { return }
   move(edit cars, host, zone, min(wanted[zone] - cars[zone], cars[host] - max(wanted[host], 0)))
-}
-
-fn are_counted_alike(counts: [Count], zone: Size, other: Size) -> Bool {
-  counts.all(count => count.zones.has(zone) == count.zones.has(other))
 }
 
 // Does nothing unless `moved` is positive.

@@ -8,7 +8,6 @@ import ./layout { Layout, Span }
 import ./ledger {
   Correction, Ledger, Passage, Reason, counted_into, explains, explains_span, total_in,
 }
-import ./lobbies { Lobbies }
 import ./placement { Count, Placement }
 import ./records { Records, agree_at, is_past, keeps_total, were_seen }
 import ./spread { Spread }
@@ -182,16 +181,11 @@ fn apply(
   passages = estimates.passages(downtime, readings)
   guesses = estimates.guesses(stand_ins)
   proof counts_just_readings(layout, passages, guesses, downtime, readings)
-  traffic = passages + guesses
-  estimates.lobbies.watch(ledger.unbounded, traffic)
-  corrections = ledger.drive(traffic)
+  corrections = ledger.drive(passages + guesses)
   if sightings.is_empty() { return corrections }
 
-  var counted = place(ledger.layout, sightings) else counts_disagree()
-  var unseen = estimates.end_period(ledger.layout)
-  estimates.lobbies.clear_unfound(counted.counts, ledger.unbounded, edit unseen)
-  counted.add_counts(estimates.lobbies.join(ledger.layout, counted.counts))
-  corrections + ledger.recount(counted, unseen)
+  counted = place(ledger.layout, sightings) else counts_disagree()
+  corrections + ledger.recount(counted, estimates.end_period(ledger.layout))
 }
 
 // Goes through all the records.
@@ -292,7 +286,6 @@ type Estimates {
 
   // With one remainder for both, half a car from a stand-in could end up spread on a reading.
   stand_in_rounding: Rounding,
-  lobbies: Lobbies,
   period: Size = 0,
   is_awaiting: List<List<Bool>>,  // as in Drift
 }
@@ -304,7 +297,6 @@ fn Estimates.new(records: Records) -> Estimates {
     spread: Spread(layout, drift),
     rounding: Rounding(layout),
     stand_in_rounding: Rounding(layout),
-    lobbies: Lobbies(layout),
     is_awaiting: drift.is_awaiting,
   }
 }

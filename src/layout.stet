@@ -234,7 +234,7 @@ fn zone_of(areas: [Area], place: Str) -> Size? {
 
 pub fn Layout.capacity(self, area: Size) -> Int { @areas[area].zones.total(@spaces) }
 
-// A zone with no spaces of its own only has cars passing through it.
+// A zone with no spaces of its own only has cars passing through it (see passing.stet).
 pub fn Layout.is_pass_through(self, zone: Size) -> Bool { @spaces[zone] == 0 }
 
 // Whether the lane leads into the area or out of it.

@@ -1,9 +1,8 @@
 // A garage's raw and corrected occupancy as time goes by. Estimates come in from outside, and may
 // be anything. This module makes the corrected numbers obey the rules, and reports each correction.
-import ./bays { Inside }
 import ./layout { Layout, Span }
+import ./passing { Passing }
 import ./placement { Placement, fits, matches, nearest_total, up_to }
-import ./spill
 
 pub type Reason =
   | spread      // a share of a discrepancy that a later hand count found
@@ -40,8 +39,7 @@ pub type Ledger {
   pub readonly raw: List<Int>,
   pub readonly unbounded: List<Int>,
   pub readonly corrected: Placement,
-  inside: List<Inside>,  // by area
-  spill_targets: List<List<Size>>,
+  passing: Passing,
 }
   claim @corrected.spaces == @layout.spaces and @corrected.counts == []
   claim @raw.size == @layout.spaces.size and @unbounded.size == @layout.spaces.size
@@ -52,9 +50,7 @@ pub fn Ledger.new(layout: Layout, raw: [Int], unbounded: [Int], cars: [Int]) -> 
   require unbounded.sum() == cars.sum()
 
   corrected = Placement.checked(layout.spaces, [], cars) else panic("the cars don't fit the garage")
-  inside = bays.inside_each(layout)
-  spill_targets = spill.targets_in(layout, inside)
-  Ledger { layout, raw, unbounded, corrected, inside, spill_targets }
+  Ledger { layout, raw, unbounded, corrected, passing: Passing(layout) }
 }
 
 pub fn Ledger.empty(layout: Layout) -> Ledger {
@@ -129,6 +125,7 @@ pub fn Ledger.drive(edit self, passages: [Passage]) -> List<Correction> {
 
   claim if every passage in passages { not passage.has_cars() } { @corrected == old @corrected }
 
+  @passing.begin_instant(@unbounded)
   var corrections = List<Correction>()
   held_before = held_back(@unbounded, @corrected.cars)
   for done, passage in passages {
@@ -154,23 +151,10 @@ pub fn Ledger.drive(edit self, passages: [Passage]) -> List<Correction> {
 
   // Cars that are held back wait for a passage that has some.
   if passages.any(passage => passage.has_cars()) {
-    follow(edit @corrected, @unbounded, @spill_targets)
+    @passing.follow_traffic(@layout, edit @corrected, @unbounded)
   }
 
   corrections + differences(held_back(@unbounded, @corrected.cars), held_before, :bounds)
-}
-
-// Brings the corrected numbers as near to the unbounded ones as the spaces allow.
-fn follow(edit corrected: Placement, unbounded: [Int], spill_targets: [List<Size>]) {
-  proved require corrected.counts == [] and unbounded.size == corrected.spaces.size
-  claim corrected.spaces == old corrected.spaces and corrected.counts == []
-  claim corrected.cars.sum() == nearest_total(unbounded, corrected.spaces)
-
-  if spill.is_needed(unbounded, corrected.spaces, spill_targets) {
-    corrected.approach(spill.spilled(unbounded, corrected.spaces, spill_targets, corrected.cars))
-  } else {
-    corrected.approach(unbounded)
-  }
 }
 
 // Applies one end of a passage. The sign is -1 for the zone that its cars leave.
@@ -222,12 +206,8 @@ pub fn Ledger.recount(edit self, take counted: Placement, unseen: [Int]) -> List
   claim every it in result { it.reason is :hand_count }
   claim explains(result, old self, self) and @raw == old @raw and @layout == old @layout
 
-  wanted = List.filled_by(unseen.size, zone => @unbounded[zone] + unseen[zone])
-  with_lanes = counted.counts.filter(count => @layout.has_lanes(count.zones.first))
-  var parked = spill.spilled(wanted, @layout.spaces, @spill_targets, @corrected.cars, with_lanes)
-  bays.shift_for_counts(edit parked, @layout, @inside, counted.counts)
-  counted.approach(parked)
-  @unbounded = spill.still_passing(counted.cars, wanted, @layout, @spill_targets, counted.counts)
+  estimated = List.filled_by(unseen.size, zone => @unbounded[zone] + unseen[zone])
+  @unbounded = @passing.follow_counts(@layout, edit counted, estimated, @corrected.cars)
   counted.drop_counts()
   corrections = differences(@corrected.cars, counted.cars, :hand_count)
   @corrected = counted
@@ -243,7 +223,7 @@ pub fn Ledger.forget_held_back(edit self, is_awaiting: [Bool]) {
 
   if @unbounded == @corrected.cars { return }
 
-  cars = spill.still_passing(@corrected.cars, @unbounded, @layout, @spill_targets)
+  cars = @passing.taken_back(@layout, @unbounded, @corrected.cars)
   kept = still_held(held_back(@unbounded, cars), is_awaiting)
   @unbounded = List.filled_by(cars.size, zone => cars[zone] + kept[zone])
 }

@@ -1,10 +1,17 @@
-// Estimates which lanes tend to miss cars.
+// Estimates which lanes tend to miss cars. Each of these steps is a file in lanes/, and they run in
+// this order:
 //
-// Each stretch between two hand counts is an equation: its discrepancy is the cars missed on the
-// way in, less those missed on the way out. This finds the miss rates that fit those equations
-// best. None may be negative. Otherwise, since about as many cars leave as enter, an exit that
-// misses cars would look just like an entrance that invents them.
-part blame, lapses, worsening
+// 1. blame: each large discrepancy is put down to one lane.
+// 2. lapses: a lane that has missed at least half its cars three times is *failing*. It's a suspect
+//    whatever the later steps find.
+// 3. steady: miss rates are fitted to the stretches that no lapse explains. A lane whose rate is
+//    clearly beyond chance is a suspect too.
+// 4. worsening: a lane that those steps have cleared stays a suspect, if they named it before a
+//    jump in the drift that it could have caused.
+//
+// So no step clears a lane that an earlier one named. `Findings.verdict` has the last word: a lane
+// that's down, silent or seldom checked is called that instead.
+part lanes/blame, lanes/lapses, lanes/steady, lanes/worsening
 
 import ./drift { Drift, Stretch, volume }
 import ./layout { Layout }
@@ -16,22 +23,8 @@ const min_stretches = 3
 // A lane is silent once this many of one area's stretches have gone by since its last car.
 const quiet_stretches = 3
 
-// A suspect misses at least this share of its cars, by this many standard errors.
-const min_suspect_share = 0.01
-const min_standard_errors = 3.0
-
-// A few stretches can agree by luck, so chance is taken to be at least that of missing 2% of cars.
-const min_variance = 0.02
-
 // An attendant's own error weighs as much as that of counting this many cars in lanes.
 const attendant_noise = 25.0
-
-// Pulls each rate slightly toward 0, which splits the blame between lanes that the counts can't
-// tell apart. A stronger pull passes some of a bad lane's blame along to the ramps behind it.
-const caution = 1.0
-
-const max_passes = 20_000
-const close_enough = 1e-8
 
 pub type Verdict =
   | unknown  // Too few hand counts have checked it.
@@ -72,7 +65,7 @@ fn Stretches.new(layout: Layout, drift: Drift, end: Size) -> Stretches {
   Stretches { drift, missed: without_miscounts(layout, drift, drift.stretches[..end]) }
 }
 
-// What the remembered stretches show.
+// What the remembered stretches show, before the last step.
 data Findings {
   recent: List<Equation>,     // the latest first
   equations: List<Equation>,  // those with no outage
@@ -98,13 +91,16 @@ fn Findings.new(layout: Layout, stretches: Stretches) -> Findings {
   Findings { recent, equations, lapses, steady, suspects }
 }
 
-// By lane: its rate, and the share of its cars that it missed.
-fn Findings.rates(self, layout: Layout) -> List<(F64, F64)> {
+// What a lane misses, as in Assessment.
+data Misses { rate: F64, miss_rate: F64 }
+
+// By lane.
+fn Findings.misses(self, layout: Layout) -> List<Misses> {
   rates = rates_of(@steady, @suspects)
   List.filled_by(rates.size, lane => if @lapses.is_failing(lane) {
     @lapses.tally(layout, @equations, rates, lane)
   } else {
-    (rates[lane], share_missed(rates[lane]))
+    Misses { rate: rates[lane], miss_rate: share_missed(rates[lane]) }
   })
 }
 
@@ -112,54 +108,24 @@ fn Findings.rates(self, layout: Layout) -> List<(F64, F64)> {
 pub fn assess(layout: Layout, drift: Drift) -> List<Assessment> {
   stretches = Stretches(layout, drift, drift.stretches.size)
   var found = Findings(layout, stretches)
-  earlier_miss_rates = found.keep_worsened(layout, stretches)
-  rates = found.rates(layout)
+  worsened = found.worsened(layout, stretches)
+  for lane, _ in worsened { found.suspects[lane] = true }
+
+  misses = found.misses(layout)
   down = drift.downtime.lanes_down()
-  List.filled_by(layout.lanes.size, lane => {
-    (rate, miss_rate) = rates[lane]
-    Assessment {
-      verdict: if down.has(lane) {
-        :down
-      } else if is_silent(layout, drift, found.recent, lane) {
-        :silent
-      } else if not is_checked(layout, found.equations, lane) {
-        :unknown
-      } else if found.suspects[lane] {
-        :suspect
-      } else {
-        :fine
-      },
-      stretches: stretches_checking(layout, found.equations, lane),
-      rate,
-      miss_rate: max(miss_rate, earlier_miss_rates[lane]),
-    }
+  List.filled_by(layout.lanes.size, lane => Assessment {
+    verdict: found.verdict(layout, drift, down, lane),
+    stretches: stretches_checking(layout, found.equations, lane),
+    rate: misses[lane].rate,
+    miss_rate: max(misses[lane].miss_rate, worsened.get(lane) else 0.0),
   })
 }
 
-// By lane: whether it's failing, or clearly misses cars that no failing lane could have.
-fn find_suspects(
-  layout: Layout,
-  equations: [Equation],
-  failing: [Bool],
-  can_judge: fn(Size) -> Bool,
-) -> List<Bool> {
-  rates = fit(equations, List.filled(layout.lanes.size, F64.infinity()))
-  List.filled_by(layout.lanes.size, lane => {
-    is_large = share_missed(rates[lane]) >= min_suspect_share
-    failing[lane] or (is_large and can_judge(lane) and is_clear(equations, rates, failing, lane))
-  })
-}
-
-// By lane: its rate if these equations alone make it a suspect, or else 0.
-fn steady_rates(layout: Layout, equations: [Equation]) -> List<F64> {
-  failing = List.filled(layout.lanes.size, false)
-  suspects = find_suspects(layout, equations, failing, lane => is_checked(layout, equations, lane))
-  rates_of(equations, suspects)
-}
-
-// The suspects' rates are fitted again alone, so that they don't lean on chance in other lanes.
-fn rates_of(equations: [Equation], suspects: [Bool]) -> List<F64> {
-  fit(equations, suspects.map(is_suspect => if is_suspect { F64.infinity() } else { 0.0 }))
+fn Findings.verdict(self, layout: Layout, drift: Drift, down: [Size], lane: Size) -> Verdict {
+  if down.has(lane) { return :down }
+  if is_silent(layout, drift, @recent, lane) { return :silent }
+  if not is_checked(layout, @equations, lane) { return :unknown }
+  if @suspects[lane] { :suspect } else { :fine }
 }
 
 // A stretch in which the lane itself was down can't show that it has stopped.
@@ -227,75 +193,4 @@ fn recent_equations(
   }
 
   equations
-}
-
-// Ridge regression by coordinate descent, with each lane's rate between 0 and its ceiling.
-fn fit(equations: [Equation], ceilings: [F64]) -> List<F64> {
-  lanes = ceilings.size
-  pulls = List.filled_by(lanes, lane => {
-    weighted_sum(equations, equation => equation.flows[lane] * equation.discrepancy)
-  })
-
-  var overlaps = List.filled(lanes, List.filled(lanes, 0.0))
-  for equation in equations {
-    for lane, cars in equation.flows {
-      if cars == 0.0 { continue }
-      for other, edit overlap in overlaps[lane] {
-        overlap += equation.weight * (cars * equation.flows[other])
-      }
-    }
-  }
-
-  var rates = List.filled(lanes, 0.0)
-  for _ in 0..max_passes {
-    var largest_move = 0.0
-    for lane, overlap in overlaps {
-      from_others = dot(overlap, rates) - overlap[lane] * rates[lane]
-      best = ((pulls[lane] - from_others) / (overlap[lane] + caution)).clamp(0.0, ceilings[lane])
-      largest_move = max(largest_move, (best - rates[lane]).abs())
-      rates[lane] = best
-    }
-
-    if largest_move < close_enough { break }
-  }
-
-  rates
-}
-
-// Whether the counts fit clearly worse if this lane misses nothing. The other rates may then fall,
-// since an entrance's and an exit's can rise together by chance and cancel out. Only a failing or
-// much worse lane's may rise, or two lanes that the counts can't tell apart would each excuse the
-// other.
-fn is_clear(equations: [Equation], rates: [F64], failing: [Bool], lane: Size) -> Bool {
-  var ceilings = List.filled_by(rates.size, other => {
-    if failing[other] or rates[other] > 2.0 * rates[lane] { F64.infinity() } else { rates[other] }
-  })
-
-  ceilings[lane] = 0.0
-  worsening = misfit(equations, fit(equations, ceilings)) - misfit(equations, rates)
-
-  // Chance is judged in this lane's own areas, which may be noisier than the rest.
-  own = equations.filter(equation => equation.flows[lane] != 0.0)
-  is_beyond_chance(worsening, misfit(own, rates), own.size) or is_clear_if_capped(equations, lane)
-}
-
-fn is_beyond_chance(worsening: F64, own_misfit: F64, stretches: Int) -> Bool {
-  variance = max(own_misfit / F64(max(stretches - 1, 1)), min_variance)
-  worsening > min_standard_errors.powi(2) * variance
-}
-
-fn misfit(equations: [Equation], rates: [F64]) -> F64 {
-  weighted_sum(equations, equation => (equation.discrepancy - dot(equation.flows, rates)).powi(2))
-}
-
-fn weighted_sum(equations: [Equation], term: fn(Equation) -> F64) -> F64 {
-  var total = 0.0
-  for equation in equations { total += equation.weight * term(equation) }
-  total
-}
-
-fn dot(a: [F64], b: [F64]) -> F64 {
-  var total = 0.0
-  for index, value in a { total += value * b[index] }
-  total
 }

@@ -9,6 +9,9 @@ const large_discrepancy = 20.0
 // A stretch is *sound* if its discrepancy isn't large, or is under this share of its area's worst.
 const sound_share = 0.25
 
+// Where none is sound, those under this share of the worst may serve instead.
+const half_as_bad_share = 0.5
+
 // Steady rates explain an area's counts if they're off by less than this share of its large
 // discrepancies, on average.
 const steady_tolerance = 1.0 / 3.0
@@ -77,7 +80,7 @@ fn blames_for(layout: Layout, stretches: Stretches, equations: [Equation]) -> Li
   if not equations.any(equation => equation.is_large()) { return equations.map(_ => none) }
 
   sound = milder_than(sound_share, layout, stretches, equations)
-  half_as_bad = milder_than(0.5, layout, stretches, equations)
+  half_as_bad = milder_than(half_as_bad_share, layout, stretches, equations)
   by_area =
     List.filled_by(layout.areas.size, area => usual_for(area, sound, half_as_bad, equations))
   rates = steady_rates(layout, equations.map(equation => equation.without_miscount()))

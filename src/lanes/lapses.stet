@@ -56,13 +56,7 @@ fn Lapses.accounts_for(self, equations: [Equation], equation: Equation, blame: B
 
 // Returns the lane's rate in the latest stretch in which it counted any cars, which drops as soon
 // as its counter is mended, and the share of its cars that it missed in all of them.
-fn Lapses.tally(
-  self,
-  layout: Layout,
-  equations: [Equation],
-  rates: [F64],
-  lane: Size,
-) -> (F64, F64) {
+fn Lapses.tally(self, layout: Layout, equations: [Equation], rates: [F64], lane: Size) -> Misses {
   var rate = 0.0, all_missed = 0.0, all_cars = 0.0
   for index, equation in reverse equations {
     counted = equation.flows[lane].abs()
@@ -77,5 +71,5 @@ fn Lapses.tally(
     all_cars += counted + missed
   }
 
-  (rate, all_missed / all_cars)
+  Misses { rate, miss_rate: all_missed / all_cars }
 }

@@ -23,6 +23,22 @@ const cap_step = 1.05
 const max_passes = 20_000
 const close_enough = 1e-8
 
+// Says that each lane's flow, times its rate, adds up to these cars.
+data Equation { area: Size, flows: Frozen<List<F64>>, cars: F64, weight: F64 }
+
+// The fit can take a miscount for chance, so long as it sees the stretches on both sides of it.
+fn Observation.as_counted(self) -> Equation {
+  Equation { area: @area, flows: @flows, cars: @discrepancy(), weight: @weight }
+}
+
+fn Observation.without_miscount(self) -> Equation {
+  Equation { area: @area, flows: @flows, cars: @missed, weight: @weight }
+}
+
+fn can_fit(layout: Layout, equations: [Equation], lane: Size) -> Bool {
+  equations.count(equation => layout.crosses(lane, equation.area)) >= min_stretches
+}
+
 // By lane: whether it's failing, or clearly misses cars that no failing lane could have.
 fn find_suspects(
   layout: Layout,
@@ -40,7 +56,7 @@ fn find_suspects(
 // By lane: its rate if these equations alone make it a suspect, or else 0.
 fn steady_rates(layout: Layout, equations: [Equation]) -> List<F64> {
   failing = List.filled(layout.lanes.size, false)
-  suspects = find_suspects(layout, equations, failing, lane => is_checked(layout, equations, lane))
+  suspects = find_suspects(layout, equations, failing, lane => can_fit(layout, equations, lane))
   rates_of(equations, suspects)
 }
 
@@ -53,7 +69,7 @@ fn rates_of(equations: [Equation], suspects: [Bool]) -> List<F64> {
 fn fit(equations: [Equation], ceilings: [F64]) -> List<F64> {
   lanes = ceilings.size
   pulls = List.filled_by(lanes, lane => {
-    weighted_sum(equations, equation => equation.flows[lane] * equation.discrepancy)
+    weighted_sum(equations, equation => equation.flows[lane] * equation.cars)
   })
 
   var overlaps = List.filled(lanes, List.filled(lanes, 0.0))
@@ -110,7 +126,7 @@ fn variance_of(own_misfit: F64, stretches: Int) -> F64 {
 }
 
 fn misfit(equations: [Equation], rates: [F64]) -> F64 {
-  weighted_sum(equations, equation => (equation.discrepancy - dot(equation.flows, rates)).powi(2))
+  weighted_sum(equations, equation => (equation.cars - dot(equation.flows, rates)).powi(2))
 }
 
 fn weighted_sum(equations: [Equation], term: fn(Equation) -> F64) -> F64 {
@@ -141,7 +157,7 @@ fn is_clear_if_capped(equations: [Equation], lane: Size) -> Bool {
 
   if own.size < min_stretches { return false }
 
-  missed = own.map(it => it.discrepancy * it.flows[lane].sign())
+  missed = own.map(it => it.cars * it.flows[lane].sign())
   var cap = min_suspect_share
   while cap < 1.0 {
     var pull = 0.0, overlap = 0.0, whole_misfit = 0.0

@@ -11,15 +11,16 @@ const sharpest_jumps = 3
 
 // The lanes that aren't suspects now, but were before a jump that they could have caused, each with
 // the miss rate that it had then.
-fn Findings.worsened(self, layout: Layout, stretches: Stretches) -> Map<Size, F64> {
-  longer = recent_equations(layout, stretches, 2 * remembered_stretches)
+fn Findings.worsened(self, layout: Layout, evidence: Evidence) -> Map<Size, F64> {
+  longer = evidence.latest(layout, 2 * remembered_stretches)
   rates = rates_of(@steady, @suspects)
   by_area = List.filled_by(layout.areas.size, area => {
-    longer.filter(it => it.area == area and it.down.is_empty())
+    longer.filter(it => it.area == area and not it.has_outage())
   })
 
-  var jumps =
-    @equations.filter_map(it => lasting_jump(it, by_area[it.area], rates).map(size => (size, it)))
+  var jumps = @observations.filter_map(
+    it => lasting_jump(it, by_area[it.area], rates).map(size => (size, it))
+  )
   jumps.sort_by(((size, _)) => -size)
   var worsened = Map<Size, F64>(), tried = List.filled(layout.lanes.size, 0)
   for (_, jump) in jumps {
@@ -28,7 +29,7 @@ fn Findings.worsened(self, layout: Layout, stretches: Stretches) -> Map<Size, F6
     if cleared.all(lane => tried[lane] >= sharpest_jumps) { continue }
 
     for lane in lanes { tried[lane] += 1 }
-    before = Findings(layout, Stretches(layout, stretches.drift, jump.stretch))
+    before = Findings(layout, Evidence(layout, evidence.drift, jump.stretch))
 
     // If lanes shared the blame, the one that has gone on to fail takes all of it.
     if lanes.any(lane => before.suspects[lane] and @lapses.is_failing(lane)) { continue }
@@ -44,12 +45,12 @@ fn Findings.worsened(self, layout: Layout, stretches: Stretches) -> Map<Size, F6
 
 // How many standard deviations the area's drift jumped by in this stretch, if it did and has been
 // no lower since, on average.
-fn lasting_jump(jump: Equation, in_area: [Equation], rates: [F64]) -> F64? {
+fn lasting_jump(jump: Observation, in_area: [Observation], rates: [F64]) -> F64? {
   start = in_area.partition_point(it => it.stretch >= jump.stretch)
   (since, before) = (in_area[..start], in_area[start..].first_items(remembered_stretches))
 
   // With so little to explain, not even a lane that explained all of it was a suspect.
-  unexplained = weighted_sum(before, it => it.discrepancy.powi(2))
+  unexplained = before.sum(it => it.weight * it.discrepancy().powi(2))
   if before.size < min_stretches or not is_beyond_chance(unexplained, min_variance) { return none }
 
   usual = mean(before, it => it.drift(rates))
@@ -61,6 +62,6 @@ fn lasting_jump(jump: Equation, in_area: [Equation], rates: [F64]) -> F64? {
 }
 
 // The missed cars that these rates don't explain, as a share of all the traffic.
-fn Equation.drift(self, rates: [F64]) -> F64 {
+fn Observation.drift(self, rates: [F64]) -> F64 {
   (@missed - dot(@flows, rates)) / (1.0 / @weight + @missed.abs())
 }

@@ -1,23 +1,25 @@
 // A made-up campus whose true occupancy is known, to test the estimates against.
 import random
 import ./drift { Reading, Sighting }
-import ./layout { Layout }
-import ./samples { layout_of }
+import ./layout { Design, Layout }
+import ./samples { new_area, new_lane }
 
 // Three levels in a row. Its areas are 0 tower and the levels 1 to 3.
-const tower_design = """
-  \{"capacity": 600,
-   "areas": [
-    \{"id": "l1", "capacity": 200}, \{"id": "l2", "capacity": 200}, \{"id": "l3", "capacity": 200}],
-   "lanes": [
-    \{"id": "in", "from": "outside", "to": "l1"},
-    \{"id": "east-out", "from": "l1", "to": "outside"},
-    \{"id": "west-out", "from": "l1", "to": "outside"},
-    \{"id": "up-2", "from": "l1", "to": "l2"}, \{"id": "down-2", "from": "l2", "to": "l1"},
-    \{"id": "up-3", "from": "l2", "to": "l3"}, \{"id": "down-3", "from": "l3", "to": "l2"}]}
-  """
+const tower_design = Design {
+  capacity: 600,
+  areas: [new_area("l1", 200), new_area("l2", 200), new_area("l3", 200)],
+  lanes: [
+    new_lane("in", "outside", "l1"),
+    new_lane("east-out", "l1", "outside"),
+    new_lane("west-out", "l1", "outside"),
+    new_lane("up-2", "l1", "l2"),
+    new_lane("down-2", "l2", "l1"),
+    new_lane("up-3", "l2", "l3"),
+    new_lane("down-3", "l3", "l2"),
+  ],
+}
 
-pub fn tower() -> Layout { layout_of("tower", tower_design) }
+pub fn tower() -> Layout { Layout("tower", tower_design) }
 
 pub const entrance = 0
 pub const east_exit = 1

@@ -3,7 +3,7 @@ import ./campus { Campus, east_exit, tower, up_to_3 }
 import ./downtime { Outage }
 import ./drawn { Day }
 import ./layout { Area, Design, Lane }
-import ./samples { deck, lot }
+import ./samples { deck, lot, new_area, new_lane }
 import ./stand_ins { week }
 
 fn minute(n: Int) -> Moment { Moment.from_seconds(60 * n) }
@@ -124,14 +124,18 @@ test "a dead ramp leaves the total alone while there's traffic on both sides of 
 }
 
 test "a dead ramp is found behind a quiet gate, though the garage has a busy one" {
-  design = """
-    \{"capacity": 400, "areas": [\{"id": "a", "capacity": 300}, \{"id": "b", "capacity": 50}],
-     "lanes": [
-      \{"id": "busy", "from": "outside", "to": "a"}, \{"id": "quiet", "from": "outside", "to": "b"},
-      \{"id": "dead", "from": "b", "to": "g"}]}
-    """
+  design = Design {
+    capacity: 400,
+    areas: [new_area("a", 300), new_area("b", 50)],
+    lanes: [
+      new_lane("busy", "outside", "a"),
+      new_lane("quiet", "outside", "b"),
+      new_lane("dead", "b", "g"),
+    ],
+  }
+
   counts: List<(Int, Size, Int)> = [(600, 0, 210), (601, 1, 200), (602, 2, 5)]
-  history = steps(samples.layout_of("g", design), [(1, 0, 200), (1, 1, 10)], counts)
+  history = steps(Layout("g", design), [(1, 0, 200), (1, 1, 10)], counts)
   expect totals(history) == [210, 210, 210, 210]
 }
 
@@ -324,10 +328,13 @@ test "the history doesn't depend on the order in which one instant's counts arri
 
 test "where no lane can explain two counts of one instant, the inner area's is spread" {
   // No lane leads to the garage's other spaces, so the entrance can only agree with one count.
-  layout = samples.layout_of(
-    "g",
-    `{"capacity":100,"areas":[{"id":"a","capacity":60}],"lanes":[{"id":"in","from":"outside","to":"a"}]}`,
-  )
+  design = Design {
+    capacity: 100,
+    areas: [new_area("a", 60)],
+    lanes: [new_lane("in", "outside", "a")],
+  }
+
+  layout = Layout("g", design)
   var counts: List<(Int, Size, Int)> = [(10, 0, 50), (10, 1, 30)]
   if each(false, true) { counts.reverse() }
   expect totals(steps(layout, [(1, 0, 20)], counts)) == [30, 50]
@@ -463,14 +470,18 @@ test "if lanes only miss cars, the discrepancies of all the counted areas are sp
 }
 
 test "a quiet ramp beside a busy gate takes all of its share, and a closed one none" {
-  design = """
-    \{"capacity": 900, "areas": [
-      \{"id": "a", "capacity": 600}, \{"id": "b", "capacity": 300, "inside": "a"}],
-     "lanes": [\{"id": "in", "from": "outside", "to": "b"},
-      \{"id": "quiet", "from": "b", "to": "a"}, \{"id": "closed", "from": "b", "to": "a"}]}
-    """
+  design = Design {
+    capacity: 900,
+    areas: [new_area("a", 600), new_area("b", 300, inside: "a")],
+    lanes: [
+      new_lane("in", "outside", "b"),
+      new_lane("quiet", "b", "a"),
+      new_lane("closed", "b", "a"),
+    ],
+  }
+
   counts: List<(Int, Size, Int)> = [(2, 0, 213), (2, 1, 213), (2, 2, 205)]
-  history = steps(samples.layout_of("g", design), [(1, 0, 200), (1, 1, 1)], counts)
+  history = steps(Layout("g", design), [(1, 0, 200), (1, 1, 1)], counts)
   expect history[0].corrected == [213, 213, 205]
 }
 
@@ -777,15 +788,14 @@ test "with true counts, levels without ramps cost neither the total nor another 
 }
 
 test "cars that no earlier count found may be on a level without ramps that's counted now" {
-  design = """
-    \{"capacity": 300,
-     "areas": [\{"id": "a", "capacity": 100}, \{"id": "b", "capacity": 100},
-      \{"id": "bare", "capacity": 100}],
-     "lanes": [\{"id": "in", "from": "outside", "to": "g"},
-      \{"id": "to-a", "from": "g", "to": "a"}, \{"id": "to-b", "from": "g", "to": "b"}]}
-    """
+  design = Design {
+    capacity: 300,
+    areas: [new_area("a", 100), new_area("b", 100), new_area("bare", 100)],
+    lanes: [new_lane("in", "outside", "g"), new_lane("to-a", "g", "a"), new_lane("to-b", "g", "b")],
+  }
+
   readings: List<(Int, Size, Int)> = [(1, 0, 50), (2, 1, 20), (4, 0, 1)]
-  history = steps(samples.layout_of("g", design), readings, [(3, 1, 20), (5, 2, 0), (5, 3, 31)])
+  history = steps(Layout("g", design), readings, [(3, 1, 20), (5, 2, 0), (5, 3, 31)])
   expect history[4].corrected == [51, 20, 0, 31]
 }
 
@@ -846,37 +856,45 @@ test "counts of areas without lanes change the area around them only as far as i
 }
 
 test "cars that were counted in a level's bays leave by its ramp" {
-  design = """
-    \{"capacity": 100,
-     "areas": [\{"id": "lower", "capacity": 60}, \{"id": "upper", "capacity": 40},
-      \{"id": "ev", "capacity": 10, "inside": "upper"}],
-     "lanes": [\{"id": "in", "from": "outside", "to": "lower"},
-      \{"id": "up", "from": "lower", "to": "upper"}, \{"id": "down", "from": "upper", "to": "lower"}]}
-    """
+  design = Design {
+    capacity: 100,
+    areas: [new_area("lower", 60), new_area("upper", 40), new_area("ev", 10, inside: "upper")],
+    lanes: [
+      new_lane("in", "outside", "lower"),
+      new_lane("up", "lower", "upper"),
+      new_lane("down", "upper", "lower"),
+    ],
+  }
+
   readings: List<(Int, Size, Int)> = [(1, 0, 50), (2, 1, 20), (4, 2, 15)]
-  history = steps(samples.layout_of("g", design), readings, [(3, 3, 10)])
+  history = steps(Layout("g", design), readings, [(3, 3, 10)])
   expect history[2..].map(step => step.corrected) == [[50, 30, 20, 10], [50, 45, 5, 5]]
 }
 
 test "cars that were counted in a level's bays free that level when they leave through a lobby" {
-  design = """
-    \{"capacity": 100,
-     "areas": [\{"id": "upper", "capacity": 40}, \{"id": "lower", "capacity": 60},
-      \{"id": "bays", "capacity": 60, "inside": "lower"}],
-     "lanes": [\{"id": "from-lower", "from": "lower", "to": "g"},
-      \{"id": "from-upper", "from": "upper", "to": "g"}, \{"id": "out", "from": "g", "to": "outside"}]}
-    """
+  design = Design {
+    capacity: 100,
+    areas: [new_area("upper", 40), new_area("lower", 60), new_area("bays", 60, inside: "lower")],
+    lanes: [
+      new_lane("from-lower", "lower", "g"),
+      new_lane("from-upper", "upper", "g"),
+      new_lane("out", "g", "outside"),
+    ],
+  }
+
   readings: List<(Int, Size, Int)> = [(1, 0, 25), (2, 2, 25)]
-  history = steps(samples.layout_of("g", design), readings, [(0, 1, 40), (0, 3, 30)])
+  history = steps(Layout("g", design), readings, [(0, 1, 40), (0, 3, 30)])
   expect history[2].corrected == [45, 40, 5, 5]
 }
 
 test "a later count of bays doesn't add its cars to those that a garage opened with" {
-  design = """
-    \{"capacity": 100, "areas": [\{"id": "ev", "capacity": 20}, \{"id": "staff", "capacity": 10}],
-     "lanes": [\{"id": "in", "from": "outside", "to": "g"}]}
-    """
-  history = steps(samples.layout_of("g", design), [(1, 0, 50)], [(0, 2, 0), (2, 1, 20)])
+  design = Design {
+    capacity: 100,
+    areas: [new_area("ev", 20), new_area("staff", 10)],
+    lanes: [new_lane("in", "outside", "g")],
+  }
+
+  history = steps(Layout("g", design), [(1, 0, 50)], [(0, 2, 0), (2, 1, 20)])
   expect totals(history) == [0, 50, 50]
 }
 

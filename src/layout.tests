@@ -1,6 +1,6 @@
 import random
 import ./drawn
-import ./samples { deck, layout_of }
+import ./samples { deck, deck_design, new_area, new_lane }
 
 test "an area is followed by those inside it, and includes their spaces" {
   layout = deck()
@@ -17,28 +17,28 @@ test "a lane only affects the areas whose edge it crosses" {
 }
 
 test "impossible areas are refused" {
-  areas = each(
-    `{"id":"a","capacity":6},{"id":"b","capacity":5}`,
-    `{"id":"a","capacity":2},{"id":"b","capacity":3,"inside":"a"}`,
-    `{"id":"a","capacity":1},{"id":"a","capacity":1}`,
-    `{"id":"g","capacity":1}`,
-    `{"id":"outside","capacity":1}`,
-    `{"id":"a","capacity":1,"inside":"nowhere"}`,
-    `{"id":"a","capacity":1,"inside":"b"},{"id":"b","capacity":1,"inside":"a"}`,
+  areas = each<List<AreaDesign>>(
+    [new_area("a", 6), new_area("b", 5)],
+    [new_area("a", 2), new_area("b", 3, inside: "a")],
+    [new_area("a", 1), new_area("a", 1)],
+    [new_area("g", 1)],
+    [new_area("outside", 1)],
+    [new_area("a", 1, inside: "nowhere")],
+    [new_area("a", 1, inside: "b"), new_area("b", 1, inside: "a")],
   )
-  design = "\{\"capacity\":10,\"lanes\":[],\"areas\":[{areas}]}"
-  expect layout_of("g", design) fails error.Error { status: 400, .. }
+  design = Design { capacity: 10, areas, lanes: [] }
+  expect Layout("g", design) fails error.Error { status: 400, .. }
 }
 
 test "impossible lanes are refused" {
-  lanes = each(
-    `{"id":"a","from":"g","to":"g"}`,
-    `{"id":"a","from":"outside","to":"outside"}`,
-    `{"id":"a","from":"outside","to":"nowhere"}`,
-    `{"id":"a","from":"outside","to":"g"},{"id":"a","from":"g","to":"outside"}`,
+  lanes = each<List<LaneDesign>>(
+    [new_lane("a", "g", "g")],
+    [new_lane("a", "outside", "outside")],
+    [new_lane("a", "outside", "nowhere")],
+    [new_lane("a", "outside", "g"), new_lane("a", "g", "outside")],
   )
-  design = "\{\"capacity\":10,\"lanes\":[{lanes}]}"
-  expect layout_of("g", design) fails error.Error { status: 400, .. }
+  design = Design { capacity: 10, lanes }
+  expect Layout("g", design) fails error.Error { status: 400, .. }
 }
 
 test "a possible garage of any shape is accepted, and laid out as designed" (seed: u64) {
@@ -73,17 +73,25 @@ test "areas keep their positions: depth first, in the order of the design" (seed
   expect Layout(drawn.garage, plan).areas.map(area => copy area.id) == expected
 }
 
+fn keeps_shape(change: fn(edit Design)) -> Bool {
+  var changed = deck_design()
+  change(edit changed)
+  changed.has_shape_of(deck_design())
+}
+
 test "designs have the same shape just if they differ in nothing but capacities" {
-  (part, changed, is_same) = each(
-    ("100", "110", true),
-    ("40", "30", true),
-    (`"staff-in"`, `"gate"`, false),
-    (`"staff"`, `"visitors"`, false),
-    (`"inside": "upper"`, `"inside": "lower"`, false),
-    (`"capacity": 60`, `"capacity": 60, "inside": "deck"`, false),
-    (`"to": "outside"`, `"to": "upper"`, false),
-    (`"from": "outside"`, `"from": "upper"`, false),
-  )
-  other = json.decode<Design>(samples.deck_design.replace(part, changed))
-  expect other.has_shape_of(json.decode<Design>(samples.deck_design)) == is_same
+  expect keeps_shape(design => design.capacity = 110)
+  expect keeps_shape(design => design.areas[2].capacity = 30)
+  expect not keeps_shape(design => design.lanes[4].id = "gate")
+  expect not keeps_shape(design => design.areas[0].id = "visitors")
+  expect not keeps_shape(design => design.areas[0].inside = "lower")
+  expect not keeps_shape(design => design.areas[1].inside = "deck")
+  expect not keeps_shape(design => design.lanes[1].to = "upper")
+  expect not keeps_shape(design => design.lanes[0].from = "upper")
+}
+
+test "a design's JSON may leave out its areas, or put one inside another" {
+  expect json.decode<Design>(`{"capacity":9,"lanes":[]}`) == Design { capacity: 9, lanes: [] }
+  expect json.decode<AreaDesign>(`{"id":"a","capacity":1,"inside":"b"}`)
+    == new_area("a", 1, inside: "b")
 }

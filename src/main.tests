@@ -11,7 +11,7 @@ import ./downtime { Outage }
 import ./drawn
 import ./drift { Reading }
 import ./layout { AreaDesign, Design, LaneDesign }
-import ./samples { deck_design, lot_design }
+import ./samples { deck_design, gates, lot_design, new_area, new_lane, north_design }
 import ./state { Cars, HandCount, Withdrawal }
 import ./window { earliest }
 
@@ -31,23 +31,29 @@ fn client(name: Str) -> TestClient {
 
 fn staff() -> TestClient { client("office") }
 
+fn put_design(garage: Str, design: Design, by: TestClient = staff()) -> Reply {
+  by.put("/garages/{garage}", json.encode(design))
+}
+
+fn describe(garage: Str, design: Design) { expect put_design(garage, design).status() == 201 }
+
 // Starts a server that has the two sample garages.
 fn with_server(scene: fn()) {
   scenarios.run(main, files: [("tokens.txt", tokens)], () => {
-    expect staff().put("/garages/lot", lot_design).status() == 201
-    expect staff().put("/garages/deck", deck_design).status() == 201
+    describe("lot", lot_design())
+    describe("deck", deck_design())
     scene()
   })
 }
 
 test "only the office describes a garage, which survives a crash" {
   with_server(() => {
-    expect anonymous().put("/garages/lot", lot_design).status() == 401
-    expect client("ann").put("/garages/lot", lot_design).status() == 403
-    expect staff().put("/garages/other", lot_design).status() == 400
+    expect put_design("lot", lot_design(), by: anonymous()).status() == 401
+    expect put_design("lot", lot_design(), by: client("ann")).status() == 403
+    expect put_design("other", lot_design()).status() == 400
     kill()
     start([])
-    expect staff().put("/garages/lot", lot_design).status() == 200
+    expect put_design("lot", lot_design()).status() == 200
   })
 }
 
@@ -111,8 +117,10 @@ test "one bad reading refuses its whole batch" {
 test "a garage with readings can be sent again, but not rebuilt" {
   with_server(() => {
     _ = drive("lot", [("08:00", "in", 1)])
-    expect staff().put("/garages/lot", lot_design).status() == 200
-    refused = staff().put("/garages/lot", lot_design.replace(`"out"`, `"exit"`))
+    expect put_design("lot", lot_design()).status() == 200
+    var rebuilt = lot_design()
+    rebuilt.lanes[1].id = "exit"
+    refused = put_design("lot", rebuilt)
     expect refused.status() == 409 and refused.text_at("error") == "conflict"
     expect refused.text_at("message")
       == "Once a garage has readings, hand counts or outages, only its capacities can be changed."
@@ -322,12 +330,16 @@ fn verdict(garage: Str, lane: Int) -> Text {
 }
 
 fn open_with_two_entrances() {
-  design = """
-    \{"capacity": 200, "lanes": [
-      \{"id": "in-a", "from": "outside", "to": "g"}, \{"id": "in-b", "from": "outside", "to": "g"},
-      \{"id": "out", "from": "g", "to": "outside"}]}
-    """
-  expect staff().put("/garages/g", design).status() == 201
+  design = Design {
+    capacity: 200,
+    lanes: [
+      new_lane("in-a", "outside", "g"),
+      new_lane("in-b", "outside", "g"),
+      new_lane("out", "g", "outside"),
+    ],
+  }
+
+  describe("g", design)
 }
 
 test "an entrance that stops counting is silent after three nights, until its next car" {
@@ -359,9 +371,8 @@ fn on_day(day: Int, hour: Int) -> Text {
 
 // A lot with the entrance `in` and these exits, which is counted empty on the night of day 1.
 fn open_nightly_lot(capacity: Int = 150, exits: [Str] = ["out"]) {
-  var lanes: List<LaneDesign> = [LaneDesign { id: "in", from: "outside", to: "g" }]
-  for id in exits { lanes.push(LaneDesign { id, from: "g", to: "outside" }) }
-  expect staff().put("/garages/g", json.encode(Design { capacity, lanes })).status() == 201
+  lanes = [new_lane("in", "outside", "g")] + exits.map(id => new_lane(id, "g", "outside"))
+  describe("g", Design { capacity, lanes })
   expect count_at("g", on_day(1, 22), 0).status() == 201
 }
 
@@ -483,7 +494,7 @@ test "anyone sees the garages and their likely free spaces" {
     expect anonymous().get("/garages/deck").int_at("lanes.size") == 6
     expect anonymous().get("/garages/nowhere/spaces").status() == 404
     expect likely_free("deck") == [100, 60, 40, 10]
-    _ = staff().put("/garages/deck", lot_design.replace("lot", "deck"))
+    _ = put_design("deck", lot_design("deck"))
     expect likely_free("deck") == [100]
 
     _ = drive("lot", [("08:00", "in", 130), ("09:00", "out", 10)])
@@ -589,40 +600,20 @@ test "a dead exit doesn't take away the cars that came in" {
   })
 }
 
-// Describes the garage of README.md.
-fn describe_north() {
-  design = """
-    \{"capacity": 100,
-     "areas": [\{"id": "lower", "capacity": 60}, \{"id": "upper", "capacity": 40}],
-     "lanes": [
-      \{"id": "in", "from": "outside", "to": "lower"}, \{"id": "out", "from": "lower", "to": "outside"},
-      \{"id": "up", "from": "lower", "to": "upper"}, \{"id": "down", "from": "upper", "to": "lower"}]}
-    """
-  expect staff().put("/garages/north", design).status() == 201
-}
-
 fn open_north() {
-  describe_north()
+  describe("north", north_design())
   _ = count("north", "06:00", "north", 0)
 }
 
 // The gates lead to the garage itself, and each of these levels has a pair of ramps from there.
 fn open_with_ramps_to(levels: [Str]) {
-  var lanes: List<LaneDesign> = [
-    LaneDesign { id: "in", from: "outside", to: "g" },
-    LaneDesign { id: "out", from: "g", to: "outside" },
-  ]
+  var lanes = gates("g")
   for level in levels {
-    lanes.push(LaneDesign { id: "to-{level}", from: "g", to: level })
-    lanes.push(LaneDesign { id: "from-{level}", from: level, to: "g" })
+    lanes.push(new_lane("to-{level}", "g", level))
+    lanes.push(new_lane("from-{level}", level, "g"))
   }
 
-  areas: List<AreaDesign> = [
-    AreaDesign { id: "lower", capacity: 60, inside: none },
-    AreaDesign { id: "upper", capacity: 40, inside: none },
-  ]
-  expect staff().put("/garages/g", json.encode(Design { capacity: 100, areas, lanes })).status()
-    == 201
+  describe("g", Design { ..north_design(), lanes })
 }
 
 // From 08:00, these cars pass one lane a minute apart, and every so many pass another 20 s later.
@@ -808,18 +799,16 @@ test "passing cars park in the garage's own spaces, while its capacity gives it 
     expect likely_free("g") == [90, 50, 40]
 
     design = design_of("g")
-    expect staff().put("/garages/g", json.encode(Design { ..design, capacity: 110 })).status()
-      == 200
+    expect put_design("g", Design { ..design, capacity: 110 }).status() == 200
     expect likely_free("g") == [100, 60, 40]
-    expect staff().put("/garages/g", json.encode(design)).status() == 200
+    expect put_design("g", design).status() == 200
     expect likely_free("g") == [90, 50, 40]
   })
 }
 
 // A garage of 100 has 20 bays that no lane enters or leaves. These cars come at 08:00.
 fn open_with_bays(cars: Int) {
-  design = lot_of(100).replace(`"lanes"`, `"areas": [{"id": "ev", "capacity": 20}], "lanes"`)
-  expect staff().put("/garages/g", design).status() == 201
+  describe("g", Design { ..lot_design("g"), areas: [new_area("ev", 20)] })
   _ = count("g", "06:00", "g", 0)
   _ = drive("g", [("08:00", "in", cars)])
 }
@@ -850,11 +839,10 @@ test "a count of such bays changes the garage's total only as far as it must" {
 // README.md's garage, with its lower level divided into bays that have no lanes. Its areas are
 // north, lower, permit, visitor and upper.
 fn open_north_with_bays() {
-  describe_north()
-  var design = design_of("north")
-  design.areas.push(AreaDesign { id: "permit", capacity: 20, inside: "lower" })
-  design.areas.push(AreaDesign { id: "visitor", capacity: 40, inside: "lower" })
-  expect staff().put("/garages/north", json.encode(design)).status() == 200
+  var design = north_design()
+  design.areas.push(new_area("permit", 20, inside: "lower"))
+  design.areas.push(new_area("visitor", 40, inside: "lower"))
+  describe("north", design)
   _ = count("north", "06:00", "north", 0)
 }
 
@@ -911,7 +899,18 @@ test "a morning that the counts confirmed isn't changed by a later count of anot
 
 test "the example in README.md" {
   with_server(() => {
-    open_north()
+    // This design is written out, as in README.md, to check the names in its JSON.
+    design = """
+      \{"capacity": 100,
+       "areas": [\{"id": "lower", "capacity": 60}, \{"id": "upper", "capacity": 40}],
+       "lanes": [\{"id": "in", "from": "outside", "to": "lower"},
+                 \{"id": "out", "from": "lower", "to": "outside"},
+                 \{"id": "up", "from": "lower", "to": "upper"},
+                 \{"id": "down", "from": "upper", "to": "lower"}]}
+      """
+    expect staff().put("/garages/north", design).status() == 201
+    expect design_of("north") == north_design()
+    _ = count("north", "06:00", "north", 0)
     _ = drive("north", [("08:00", "in", 60), ("08:05", "up", 15), ("17:00", "out", 20)])
     _ = count("north", "18:00", "north", 32)
     expect corrected("north") == [0, 60, 60, 32, 32]
@@ -977,7 +976,7 @@ Unruled is saved_state.Stored {
 // Gives the lot a reading of one car and a count of 5, both at that time.
 fn store_old_rows(when: Moment) {
   unruled = saved_state.Database<Unruled>.new()
-  design = json.decode<Design>(lot_design)
+  design = lot_design()
   with saved_state.Store = saved_state_disk.open(unruled) {
     unruled.change(rules.no_caller(), (state, _) => {
       state.garages.put("lot", design)
@@ -1177,7 +1176,7 @@ test "for a garage of any shape, the replies agree with plain lists of what was 
   with_server(() => {
     var rng = random.new(seed)
     var model = Model { plan: drawn.design(edit rng) }
-    expect staff().put(drawn_path, json.encode(model.plan)).status() == 201
+    describe(drawn.garage, model.plan)
     areas = drawn.area_ids(model.plan)
     for _ in 0..20 {
       // These times fall before, on and after the cut of the drivers' cache.
@@ -1210,7 +1209,7 @@ test "as outages come and go and time passes, the replies agree with plain lists
   with_server(() => {
     var rng = random.new(seed)
     var model = Model { plan: drawn.design(edit rng) }
-    expect staff().put(drawn_path, json.encode(model.plan)).status() == 201
+    describe(drawn.garage, model.plan)
     areas = drawn.area_ids(model.plan)
     for _ in 0..24 {
       // These times are at or just before this time of day, in this week and the six before it.
@@ -1262,7 +1261,7 @@ test "a driver who asks while others post gets a possible answer, and then the l
 test "a driver who asks while a garage is described again sees one design or the other" {
   with_server(() => {
     _ = simulate(only: [], () => tasks.map_index(3, i => if i == 0 {
-      expect staff().put("/garages/deck", lot_design.replace("lot", "deck")).status() == 200
+      expect put_design("deck", lot_design("deck")).status() == 200
     } else {
       reply = anonymous().get("/garages/deck/spaces")
       if reply.status() == 503 {
@@ -1291,14 +1290,7 @@ test "a driver sees a count that was accepted first, though an earlier replay is
 // The ticket's cases are in November 2026, on Monday the 9th unless they say otherwise.
 fn nov(clock: Str, day: Int = 9) -> Text { "2026-11-{day.zero_pad(2)}T{clock}:00.000Z" }
 
-// The design of "g", a lot.
-fn lot_of(capacity: Int) -> Text {
-  lot_design.replace("100", "{capacity}").replace(`"lot"`, `"g"`)
-}
-
-fn open_lot(capacity: Int = 200) {
-  expect staff().put("/garages/g", lot_of(capacity)).status() == 201
-}
+fn open_lot(capacity: Int = 200) { describe("g", lot_design("g", capacity)) }
 
 fn post_outage(garage: Str, lane: Str, from: Str, to: Str? = none) -> Reply {
   var body = json.object().put("lane", lane).put("from", from)
@@ -1346,8 +1338,9 @@ test "an outage is kept once, can't overlap another of its lane, and fixes the l
     }
 
     expect post_outage("nowhere", "in", nov("12:00")).status() == 404
-    rebuilt = lot_of(200).replace(`"out"`, `"exit"`)
-    expect staff().put("/garages/g", rebuilt).status() == 409
+    var rebuilt = lot_design("g", 200)
+    rebuilt.lanes[1].id = "exit"
+    expect put_design("g", rebuilt).status() == 409
     kill()
     start([])
     expect staff().get("/garages/g/outages").int_at("outages.size") == 3 and hours_down("g") == [4]
@@ -1540,7 +1533,7 @@ test "a discrepancy goes to the stand-ins first, and only the rest is spread" {
 
 // In the garage of README.md, the ramp up is down for the morning, and the upper level is counted.
 fn lose_the_ramp() {
-  describe_north()
+  describe("north", north_design())
   _ = count_at("north", nov("06:00", day: 2), 0)
   for (clock, lane, cars) in [
     ("08:00", "in", 50),
@@ -1672,7 +1665,7 @@ test "an open outage's hours run up to the present, within the report's period" 
 
 test "the outage and the corrected capacity in README.md" {
   with_server(() => {
-    describe_north()
+    describe("north", north_design())
     _ = count_at("north", "2026-12-28T06:00:00Z", 0)
     for (when, lane, cars) in [
       ("2026-12-28T08:00", "in", 60),
@@ -1699,15 +1692,12 @@ test "the outage and the corrected capacity in README.md" {
 }
 
 fn correct_lot(capacity: Int) {
-  reply = staff().put("/garages/g", lot_of(capacity))
+  reply = put_design("g", lot_design("g", capacity))
   expect reply.status() == 200 and reply.int_at("capacity") == capacity
 }
 
-// Sends the design that "north" has now, with these capacities.
 fn correct_north(whole: Int, lower: Int, upper: Int) -> Reply {
-  var design = design_of("north")
-  (design.capacity, design.areas[0].capacity, design.areas[1].capacity) = (whole, lower, upper)
-  staff().put("/garages/north", json.encode(design))
+  put_design("north", north_design(whole, lower, upper))
 }
 
 fn design_of(garage: Str) -> Design {
@@ -1769,7 +1759,7 @@ test "a count that was over capacity is accepted once the capacity is corrected"
 }
 
 fn fill_north() {
-  describe_north()
+  describe("north", north_design())
   _ = count_at("north", nov("06:00"), 0)
   _ = pass_at("north", nov("08:00"), "in", 50)
   _ = pass_at("north", nov("09:00"), "up", 35)
@@ -1792,7 +1782,7 @@ test "a correction is refused if it changes anything else, is impossible or isn'
     fill_north()
     stored = design_of("north")
     larger = Design { ..stored, capacity: 110 }
-    side = layout.LaneDesign { id: "side", from: "outside", to: "upper" }
+    side = new_lane("side", "outside", "upper")
     for (name, design, status) in [
       ("office", Design { ..larger, lanes: larger.lanes + [side] }, 409),
       ("office", Design { ..larger, areas: larger.areas.reversed() }, 409),
@@ -1800,7 +1790,7 @@ test "a correction is refused if it changes anything else, is impossible or isn'
       ("office", Design { ..stored, capacity: 90 }, 400),
       ("ann", copy larger, 403),
     ] {
-      expect client(name).put("/garages/north", json.encode(design)).status() == status
+      expect put_design("north", design, by: client(name)).status() == status
       expect design_of("north") == stored and likely_free("north") == [50, 45, 5]
     }
   })
@@ -1828,7 +1818,7 @@ test "a lot can't have fewer spaces than a hand count saw cars, until that's wit
     _ = count_at("g", nov("06:00"), 0)
     id = count_at("g", nov("12:00"), 210).text_at("id")
     _ = count_at("g", nov("18:00"), 5)
-    refused = staff().put("/garages/g", lot_of(209))
+    refused = put_design("g", lot_design("g", 209))
     expect refused.status() == 409 and refused.text_at("error") == "counts_disagree"
     expect refused.text_at("message").contains(nov("12:00"))
     expect design_of("g").capacity == 220 and likely_free("g") == [215]
@@ -1844,7 +1834,7 @@ test "a lot can't have fewer spaces than a hand count saw cars, until that's wit
 
 test "capacities are refused if counts that each fit them can't be true together" {
   with_server(() => {
-    describe_north()
+    describe("north", north_design())
     expect correct_north(120, 60, 40).status() == 200
 
     // The other 80 cars fill the lower level and the garage's own 20 spaces.
@@ -1906,7 +1896,7 @@ test "as capacities are corrected, the replies agree with plain lists, and can b
   with_server(() => {
     var rng = random.new(seed)
     var model = Model { plan: drawn.design(edit rng) }
-    expect staff().put(drawn_path, json.encode(model.plan)).status() == 201
+    describe(drawn.garage, model.plan)
     for _ in 0..3 {
       for _ in 0..7 { model.post_any(edit rng) }
 
@@ -1934,7 +1924,7 @@ test "when a count and a capacity that it doesn't fit arrive together, only one 
     statuses = simulate(only: [], () => tasks.map_index(2, i => if i == 0 {
       count_at("g", nov("09:00"), 210).status()
     } else {
-      staff().put("/garages/g", lot_of(200)).status()
+      put_design("g", lot_design("g", 200)).status()
     }))
 
     expect (statuses, likely_free("g")) is ([201, 409], [10]) | ([400, 200], [190])
@@ -1968,9 +1958,7 @@ test "a driver who asks while capacities are corrected and put back never sees a
 test "whatever fails, an acknowledged correction is kept, and no half of one" {
   with_server(() => {
     fill_north()
-    var design = design_of("north")
-    (design.capacity, design.areas[1].capacity) = (90, 30)
-    reply = simulate(() => staff().put("/garages/north", json.encode(design)))
+    reply = simulate(() => correct_north(90, 60, 30))
     free = likely_free("north")
     expect free == [40, 40, 0] or (reply.end is not :status(200) and free == [50, 45, 5])
   })

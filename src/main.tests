@@ -37,6 +37,50 @@ fn put_design(garage: Str, design: Design, by: TestClient = staff()) -> Reply {
 
 fn describe(garage: Str, design: Design) { expect put_design(garage, design).status() == 201 }
 
+// Day 1 is 1 November 2026. The server starts at 09:00 on the day after this one.
+const yesterday = 120
+
+// A time of day, such as "08:30" or "08:30:20", in RFC 3339.
+fn at(clock: Str, day: Int = yesterday) -> Text {
+  midnight = "{Moment.from_seconds(1_793_404_800) + 24h * day}"
+  seconds = if clock.count(":") == 1 { ":00" } else { "" }
+  "{midnight[..11]}{clock}{seconds}.000Z"
+}
+
+expect at("08:30") == "2027-02-28T08:30:00.000Z"
+expect at("08:30:20", day: 2) == "2026-11-02T08:30:20.000Z"
+
+// Each reading is a time, a lane and a number of cars.
+fn post_readings(garage: Str, readings: [(Text, Str, Int)]) -> Reply {
+  items = readings.map(((when, lane, cars)) => {
+    json.object().put("lane", lane).put("at", when).put("cars", cars).finish()
+  })
+
+  client("gate").post("/garages/{garage}/readings", "\{\"readings\":[{items.join(",")}]}")
+}
+
+// Posts readings that have to be accepted.
+fn drive(garage: Str, readings: [(Text, Str, Int)]) {
+  expect post_readings(garage, readings).status() == 200
+}
+
+fn post_count(
+  garage: Str,
+  when: Str,
+  cars: Int,
+  area: Str? = none,
+  by: TestClient = client("ann"),
+) -> Reply {
+  var body = json.object().put("at", when).put("cars", cars)
+  if area is some(id) { body = body.put("area", id) }
+  by.post("/garages/{garage}/counts", body.finish())
+}
+
+// Posts a new hand count that has to be accepted.
+fn count(garage: Str, when: Str, cars: Int, area: Str? = none) {
+  expect post_count(garage, when, cars, area).status() == 201
+}
+
 // Starts a server that has the two sample garages.
 fn with_server(scene: fn()) {
   scenarios.run(main, files: [("tokens.txt", tokens)], () => {
@@ -57,18 +101,6 @@ test "only the office describes a garage, which survives a crash" {
   })
 }
 
-// A time of day, such as "08:30", on the day before the server starts.
-fn at(clock: Str) -> Text { "2027-02-28T{clock}:00.000Z" }
-
-// Posts readings, each of which is a time of day, a lane and a number of cars.
-fn drive(garage: Str, readings: [(Str, Str, Int)]) -> Reply {
-  items = readings.map(((clock, lane, cars)) => {
-    json.object().put("lane", lane).put("at", at(clock)).put("cars", cars).finish()
-  })
-
-  client("gate").post("/garages/{garage}/readings", "\{\"readings\":[{items.join(",")}]}")
-}
-
 // The value of one field in each item of a list in the reply.
 fn column(reply: Reply, list: Str, field: Str) -> List<Int> {
   List.filled_by(reply.int_at("{list}.size"), index => reply.int_at("{list}.{index}.{field}"))
@@ -80,9 +112,9 @@ fn raw_readings(query: Str = "") -> List<Int> {
 
 test "readings are listed in time order, by window and by page" {
   with_server(() => {
-    _ = drive("lot", [("10:00", "out", 3), ("08:00", "in", 1)])
-    _ = drive("lot", [("09:00", "in", 2)])
-    _ = drive("deck", [("09:00", "in", 9)])
+    drive("lot", [(at("10:00"), "out", 3), (at("08:00"), "in", 1)])
+    drive("lot", [(at("09:00"), "in", 2)])
+    drive("deck", [(at("09:00"), "in", 9)])
     expect raw_readings() == [1, 2, 3]
     expect raw_readings("from={at("09:00")}&to={at("10:00")}") == [2]
     next = staff().get("/garages/lot/readings?limit=2").text_at("next")
@@ -93,8 +125,12 @@ test "readings are listed in time order, by window and by page" {
 
 test "a reading that's sent again is counted once" {
   with_server(() => {
-    _ = drive("lot", [("08:00", "in", 1)])
-    again = drive("lot", [("08:00", "in", 1), ("08:00", "out", 2), ("08:00", "out", 2)])
+    drive("lot", [(at("08:00"), "in", 1)])
+    again = post_readings("lot", [
+      (at("08:00"), "in", 1),
+      (at("08:00"), "out", 2),
+      (at("08:00"), "out", 2),
+    ])
     expect again.body == `{"added":1,"repeated":2}`
     expect raw_readings() == [1, 2]
   })
@@ -102,12 +138,13 @@ test "a reading that's sent again is counted once" {
 
 test "one bad reading refuses its whole batch" {
   with_server(() => {
-    good = ("07:00", "in", 7)
-    _ = drive("lot", [("08:00", "in", 1)])
-    expect drive("lot", [good, ("08:00", "in", 2)]).text_at("error") == "reading_differs"
-    expect drive("lot", [good, ("09:00", "up", 1)]).text_at("error") == "unknown_lane"
-    expect drive("lot", [good, ("09:00", "in", -1)]).status() == 400
-    expect drive("nowhere", [good]).status() == 404
+    good = (at("07:00"), "in", 7)
+    drive("lot", [(at("08:00"), "in", 1)])
+    expect post_readings("lot", [good, (at("08:00"), "in", 2)]).text_at("error")
+      == "reading_differs"
+    expect post_readings("lot", [good, (at("09:00"), "up", 1)]).text_at("error") == "unknown_lane"
+    expect post_readings("lot", [good, (at("09:00"), "in", -1)]).status() == 400
+    expect post_readings("nowhere", [good]).status() == 404
     future = `{"readings":[{"lane":"in","at":"2027-03-01T09:02:00Z"}]}`
     expect client("gate").post("/garages/lot/readings", future).text_at("error") == "in_future"
     expect raw_readings() == [1]
@@ -116,7 +153,7 @@ test "one bad reading refuses its whole batch" {
 
 test "a garage with readings can be sent again, but not rebuilt" {
   with_server(() => {
-    _ = drive("lot", [("08:00", "in", 1)])
+    drive("lot", [(at("08:00"), "in", 1)])
     expect put_design("lot", lot_design()).status() == 200
     var rebuilt = lot_design()
     rebuilt.lanes[1].id = "exit"
@@ -129,20 +166,18 @@ test "a garage with readings can be sent again, but not rebuilt" {
 
 test "whatever fails, an acknowledged reading is kept and a retry doesn't count it twice" {
   with_server(() => {
-    replies = simulate(() => tasks.map_index(2, i => drive("lot", [("0{i}:00", "in", i)])))
+    replies =
+      simulate(() => tasks.map_index(2, i => post_readings("lot", [(at("0{i}:00"), "in", i)])))
     for cars, reply in replies {
       if reply.end is :status(200) { expect raw_readings().has(cars) }
     }
 
-    for i in 0..2 { expect drive("lot", [("0{i}:00", "in", i)]).status() == 200 }
+    for i in 0..2 {
+      expect post_readings("lot", [(at("0{i}:00"), "in", i)]).status() == 200
+    }
+
     expect raw_readings() == [0, 1]
   })
-}
-
-// Ann posts a hand count.
-fn count(garage: Str, clock: Str, area: Str, cars: Int) -> Reply {
-  body = json.object().put("area", area).put("at", at(clock)).put("cars", cars).finish()
-  client("ann").post("/garages/{garage}/counts", body)
 }
 
 test "hand counts are listed in time order, and a repeat is kept once" {
@@ -151,8 +186,8 @@ test "hand counts are listed in time order, and a repeat is kept once" {
     expect just_now.status() == 201 and just_now.text_at("area") == "deck"
     expect just_now.text_at("by") == "bo" and just_now.text_at("at").starts_with("2027-03-01T09")
 
-    id = count("deck", "08:00", "upper", 5).text_at("id")
-    again = count("deck", "08:00", "upper", 5)
+    id = post_count("deck", at("08:00"), 5, area: "upper").text_at("id")
+    again = post_count("deck", at("08:00"), 5, area: "upper")
     expect again.status() == 200 and again.text_at("id") == id
     expect column(staff().get("/garages/deck/counts"), "counts", "cars") == [5, 7]
     expect column(staff().get("/garages/deck/counts?to={at("09:00")}"), "counts", "cars") == [5]
@@ -162,11 +197,11 @@ test "hand counts are listed in time order, and a repeat is kept once" {
 
 test "a hand count that can't be true is refused" {
   with_server(() => {
-    expect count("deck", "08:00", "upper", 41).text_at("error") == "over_capacity"
-    expect count("deck", "08:00", "roof", 1).text_at("error") == "unknown_area"
-    expect count("deck", "08:00", "upper", 40).status() == 201
-    expect count("deck", "08:00", "deck", 39).text_at("error") == "counts_disagree"
-    expect count("deck", "08:00", "staff", 9).text_at("error") == "counts_disagree"
+    expect post_count("deck", at("08:00"), 41, area: "upper").text_at("error") == "over_capacity"
+    expect post_count("deck", at("08:00"), 1, area: "roof").text_at("error") == "unknown_area"
+    expect post_count("deck", at("08:00"), 40, area: "upper").status() == 201
+    expect post_count("deck", at("08:00"), 39).text_at("error") == "counts_disagree"
+    expect post_count("deck", at("08:00"), 9, area: "staff").text_at("error") == "counts_disagree"
     future = `{"cars":1,"at":"2999-01-01T00:00:00Z"}`
     expect client("ann").post("/garages/deck/counts", future).text_at("error") == "in_future"
   })
@@ -174,28 +209,27 @@ test "a hand count that can't be true is refused" {
 
 test "a count is withdrawn by its author or the office, and stays on the list" {
   with_server(() => {
-    path = "/garages/lot/counts/{count("lot", "08:00", "lot", 91).text_at("id")}"
+    path = "/garages/lot/counts/{post_count("lot", at("08:00"), 91).text_at("id")}"
     expect client("bo").delete(path).status() == 403
     expect client("ann").delete(path).status() == 204
     expect staff().delete(path).status() == 204
     expect staff().delete("/garages/lot/counts/nothing").status() == 404
     expect staff().get("/garages/lot/counts").text_at("counts.0.withdrawn_by") == "ann"
-    expect count("lot", "08:00", "lot", 19).status() == 201
+    expect post_count("lot", at("08:00"), 19).status() == 201
   })
 }
 
 test "a count that two attendants send is the first one's, and stands again if it's sent again" {
   with_server(() => {
-    body = json.object().put("at", nov("06:00", day: 2)).put("cars", 40).finish()
-    first = client("ann").post("/garages/lot/counts", body)
-    second = client("bo").post("/garages/lot/counts", body)
+    first = post_count("lot", at("06:00", day: 2), 40)
+    second = post_count("lot", at("06:00", day: 2), 40, by: client("bo"))
     id = first.text_at("id")
     expect first.status() == 201 and second.status() == 200 and second.text_at("id") == id
     expect client("bo").delete("/garages/lot/counts/{id}").status() == 403
     expect client("ann").delete("/garages/lot/counts/{id}").status() == 204
     expect likely_free("lot") == [100]
 
-    again = client("ann").post("/garages/lot/counts", body)
+    again = post_count("lot", at("06:00", day: 2), 40)
     expect again.status() == 201 and again.text_at("id") != id
     expect likely_free("lot") == [60]
     expect column(staff().get("/garages/lot/counts"), "counts", "cars") == [40, 40]
@@ -205,7 +239,10 @@ test "a count that two attendants send is the first one's, and stands again if i
 test "when two counts that contradict each other arrive together, only one is kept" {
   with_server(() => {
     statuses = simulate(only: [], () => {
-      tasks.map_index(2, i => count("deck", "08:00", ["deck", "upper"][i], [5, 6][i]).status())
+      tasks.map_index(
+        2,
+        i => post_count("deck", at("08:00"), [5, 6][i], area: ["deck", "upper"][i]).status(),
+      )
     })
 
     expect statuses.sorted() == [201, 409]
@@ -219,9 +256,9 @@ fn corrected(garage: Str, query: Str = "") -> List<Int> {
 // The lot starts with 10 cars. The counters then make it 50, but Ann sees 40. Returns her count's
 // id.
 fn drift_in_lot() -> Text {
-  _ = count("lot", "06:00", "lot", 10)
-  _ = drive("lot", [("08:00", "in", 20), ("09:00", "in", 50), ("17:00", "out", 30)])
-  count("lot", "18:00", "lot", 40).text_at("id")
+  count("lot", at("06:00"), 10)
+  drive("lot", [(at("08:00"), "in", 20), (at("09:00"), "in", 50), (at("17:00"), "out", 30)])
+  post_count("lot", at("18:00"), 40).text_at("id")
 }
 
 test "the history has raw and corrected numbers, and each correction is listed" {
@@ -260,9 +297,9 @@ test "pages don't overlap when instants are a microsecond apart" {
 test "a late reading or a withdrawn count repairs the history again" {
   with_server(() => {
     id = drift_in_lot()
-    _ = drive("lot", [("12:00", "out", 10)])
+    drive("lot", [(at("12:00"), "out", 10)])
     expect corrected("lot") == [10, 30, 80, 70, 40, 40]
-    _ = drive("lot", [("13:00", "out", 5)])
+    drive("lot", [(at("13:00"), "out", 5)])
     _ = staff().delete("/garages/lot/counts/{id}")
     expect corrected("lot") == [10, 30, 80, 70, 65, 35]
   })
@@ -273,7 +310,7 @@ test "nested counts are accepted in any order, and the rest still hold when one 
     var counts: List<(Str, Int)> = [("deck", 95), ("upper", 38), ("staff", 9)]
     counts.swap(0, each(0..3))
     counts.swap(1, each(1..3))
-    ids = counts.map(((area, cars)) => count("deck", "08:00", area, cars).text_at("id"))
+    ids = counts.map(((area, cars)) => post_count("deck", at("08:00"), cars, area).text_at("id"))
     expect staff().delete("/garages/deck/counts/{ids[0]}").status() == 204
     for (area, cars) in counts[1..] { expect corrected("deck", "area={area}") == [cars] }
   })
@@ -281,8 +318,8 @@ test "nested counts are accepted in any order, and the rest still hold when one 
 
 test "a correction to a ramp changes two levels, and not the garage" {
   with_server(() => {
-    _ = drive("deck", [("08:00", "in", 50), ("09:00", "up", 20)])
-    _ = count("deck", "10:00", "upper", 23)
+    drive("deck", [(at("08:00"), "in", 50), (at("09:00"), "up", 20)])
+    count("deck", at("10:00"), 23, area: "upper")
     expect corrected("deck") == [50, 50, 50]
     expect corrected("deck", "area=lower") == [50, 27, 27]
     expect column(staff().get("/garages/deck/corrections"), "corrections", "cars") == [-3, 3]
@@ -293,10 +330,10 @@ test "a correction to a ramp changes two levels, and not the garage" {
 
 // Four times over, 90 cars enter the lot and leave it again. The exit only counts 81 of them.
 fn miss_exits() {
-  _ = count("lot", "00:00", "lot", 0)
+  count("lot", at("00:00"), 0)
   for hour in 1..=4 {
-    _ = drive("lot", [("0{hour}:00", "in", 90), ("0{hour}:20", "out", 81)])
-    _ = count("lot", "0{hour}:40", "lot", 0)
+    drive("lot", [(at("0{hour}:00"), "in", 90), (at("0{hour}:20"), "out", 81)])
+    count("lot", at("0{hour}:40"), 0)
   }
 }
 
@@ -312,17 +349,6 @@ test "the office is told which lane is suspect" {
     expect found.json_at("lanes.1")
       == `{"lane":"out","verdict":"suspect","miss_rate":0.099,"stretches":4}`
   })
-}
-
-// Posts one reading. Its time is in RFC 3339.
-fn pass_at(garage: Str, when: Str, lane: Str, cars: Int) -> Reply {
-  item = json.object().put("lane", lane).put("at", when).put("cars", cars).finish()
-  client("gate").post("/garages/{garage}/readings", "\{\"readings\":[{item}]}")
-}
-
-fn count_at(garage: Str, when: Str, cars: Int) -> Reply {
-  body = json.object().put("at", when).put("cars", cars).finish()
-  client("ann").post("/garages/{garage}/counts", body)
 }
 
 fn verdict(garage: Str, lane: Int) -> Text {
@@ -346,44 +372,39 @@ test "an entrance that stops counting is silent after three nights, until its ne
   with_server(() => {
     open_with_two_entrances()
     for day in 1..=8 {
-      _ = count_at("g", "2026-12-0{day}T05:00:00Z", 0)
+      count("g", at("05:00", day), 0)
       if day == 8 { expect verdict("g", 1) == "fine" }
-      _ = pass_at("g", "2026-12-0{day}T08:00:00Z", "in-a", 50)
-      if day <= 5 { _ = pass_at("g", "2026-12-0{day}T08:00:00Z", "in-b", 50) }
-      _ = pass_at("g", "2026-12-0{day}T17:00:00Z", "out", 100)
+      drive("g", [(at("08:00", day), "in-a", 50)])
+      if day <= 5 { drive("g", [(at("08:00", day), "in-b", 50)]) }
+      drive("g", [(at("17:00", day), "out", 100)])
     }
 
-    _ = count_at("g", "2026-12-09T05:00:00Z", 0)
+    count("g", at("05:00", day: 9), 0)
     expect verdict("g", 1) == "silent"
-    _ = pass_at("g", "2026-12-09T07:00:00Z", "in-b", 0)
+    drive("g", [(at("07:00", day: 9), "in-b", 0)])
     expect verdict("g", 1) == "silent"
 
     // It missed all of its cars on those three days.
-    _ = pass_at("g", "2026-12-09T08:00:00Z", "in-b", 1)
+    drive("g", [(at("08:00", day: 9), "in-b", 1)])
     expect verdict("g", 1) == "suspect"
   })
-}
-
-// Day 1 is 1 November 2026, and day 31 is 1 December.
-fn on_day(day: Int, hour: Int) -> Text {
-  "{Moment.from_seconds(1_793_404_800) + 24h * day + 1h * hour}"
 }
 
 // A lot with the entrance `in` and these exits, which is counted empty on the night of day 1.
 fn open_nightly_lot(capacity: Int = 150, exits: [Str] = ["out"]) {
   lanes = [new_lane("in", "outside", "g")] + exits.map(id => new_lane(id, "g", "outside"))
   describe("g", Design { capacity, lanes })
-  expect count_at("g", on_day(1, 22), 0).status() == 201
+  count("g", at("22:00", day: 1), 0)
 }
 
 // `in` counts in the morning and the exits in the evening. A lane with no cars sends nothing.
-fn pass_day(day: Int, counted: [(Str, Int)], at_night: Int = 0) {
+fn spend_day(day: Int, counted: [(Str, Int)], at_night: Int = 0) {
   for (lane, cars) in counted {
     if cars == 0 { continue }
-    expect pass_at("g", on_day(day, if lane == "in" { 8 } else { 17 }), lane, cars).status() == 200
+    drive("g", [(at(if lane == "in" { "08:00" } else { "17:00" }, day), lane, cars)])
   }
 
-  expect count_at("g", on_day(day, 22), at_night).status() == 201
+  count("g", at("22:00", day), at_night)
 }
 
 fn verdicts() -> List<Text> {
@@ -399,7 +420,7 @@ test "a suspect that starts to miss most of its cars stays one" {
   with_server(() => {
     open_nightly_lot()
     for day in 2..=41 {
-      pass_day(day, [("in", 100), ("out", if day <= 21 { 90 } else { 10 })])
+      spend_day(day, [("in", 100), ("out", if day <= 21 { 90 } else { 10 })])
       if day >= 21 { expect verdicts() == ["fine", "suspect"] }
       if day == 24 { expect miss_rate(1) == "0.22" }
     }
@@ -410,17 +431,17 @@ test "a failing entrance is named after three counts, and drivers go by its late
   with_server(() => {
     open_nightly_lot()
     for day in 2..=24 {
-      pass_day(day, [("in", if day <= 21 { 100 } else { 10 }), ("out", 100)])
+      spend_day(day, [("in", if day <= 21 { 100 } else { 10 }), ("out", 100)])
     }
 
     expect verdicts() == ["suspect", "fine"]
 
     is_mended = each(false, true)
     if is_mended {
-      pass_day(25, [("in", 100), ("out", 100)])
-      _ = pass_at("g", on_day(26, 8), "in", 100)
+      spend_day(25, [("in", 100), ("out", 100)])
+      drive("g", [(at("08:00", day: 26), "in", 100)])
     } else {
-      _ = pass_at("g", on_day(25, 8), "in", 10)
+      drive("g", [(at("08:00", day: 25), "in", 10)])
     }
 
     expect likely_free("g") == [50]
@@ -431,13 +452,13 @@ test "an exit that's dead on two days in three is a suspect" {
   with_server(() => {
     open_nightly_lot()
     for day in 2..=22 {
-      pass_day(day, [("in", 100), ("out", if day % 3 == 2 { 100 } else { 0 })])
+      spend_day(day, [("in", 100), ("out", if day % 3 == 2 { 100 } else { 0 })])
       if day >= 6 { expect verdicts() == ["fine", "suspect"] }
       if day == 21 { expect miss_rate(1) == "0.65" }
     }
 
-    _ = pass_at("g", on_day(23, 8), "in", 100)
-    _ = pass_at("g", on_day(23, 17), "out", 40)
+    drive("g", [(at("08:00", day: 23), "in", 100)])
+    drive("g", [(at("17:00", day: 23), "out", 40)])
     expect likely_free("g") == [90]
   })
 }
@@ -446,7 +467,7 @@ test "of two exits, the one that fails is named, for as long as it does" {
   with_server(() => {
     open_nightly_lot(300, ["east", "west"])
     for day in 2..=45 {
-      pass_day(day, [("in", 200), ("east", if day <= 21 { 100 } else { 10 }), ("west", 100)])
+      spend_day(day, [("in", 200), ("east", if day <= 21 { 100 } else { 10 }), ("west", 100)])
       if day >= 24 { expect verdicts() == ["fine", "suspect", "fine"] }
     }
   })
@@ -456,7 +477,7 @@ test "miscounts that the next count takes back don't make a suspect" {
   with_server(() => {
     open_nightly_lot()
     for day in 2..=30 {
-      pass_day(
+      spend_day(
         day,
         [("in", 100), ("out", 100)],
         at_night: if day is 10 | 15 | 20 { 120 } else { 0 },
@@ -469,8 +490,8 @@ test "miscounts that the next count takes back don't make a suspect" {
 test "the report has each area's corrected peak and hours spent full" {
   with_server(() => {
     expect staff().get("/garages/deck/report").json_at("areas.0.peak") == "null"
-    _ = drive("deck", [("08:00", "in", 50), ("09:00", "up", 35), ("10:30", "down", 2)])
-    _ = drive("deck", [("11:00", "in", 70)])
+    drive("deck", [(at("08:00"), "in", 50), (at("09:00"), "up", 35), (at("10:30"), "down", 2)])
+    drive("deck", [(at("11:00"), "in", 70)])
 
     report = staff().get("/garages/deck/report?to={at("12:00")}&margin=10")
     expect column(report, "areas", "peak.cars") == [100, 60, 40, 10]
@@ -497,7 +518,7 @@ test "anyone sees the garages and their likely free spaces" {
     _ = put_design("deck", lot_design("deck"))
     expect likely_free("deck") == [100]
 
-    _ = drive("lot", [("08:00", "in", 130), ("09:00", "out", 10)])
+    drive("lot", [(at("08:00"), "in", 130), (at("09:00"), "out", 10)])
     expect likely_free("lot") == [10]
     expect anonymous().get("/garages/lot/spaces").text_at("last_reading") == at("09:00")
   })
@@ -505,11 +526,11 @@ test "anyone sees the garages and their likely free spaces" {
 
 test "counters that report in batches free spaces in a full lot, until it's counted" {
   with_server(() => {
-    _ = count_at("lot", nov("06:00", day: 2), 100)
-    _ = pass_at("lot", nov("08:00", day: 2), "in", 25)
-    _ = pass_at("lot", nov("08:01", day: 2), "out", 25)
+    count("lot", at("06:00", day: 2), 100)
+    drive("lot", [(at("08:00", day: 2), "in", 25)])
+    drive("lot", [(at("08:01", day: 2), "out", 25)])
     expect likely_free("lot") == [25]
-    _ = count_at("lot", nov("09:00", day: 2), 100)
+    count("lot", at("09:00", day: 2), 100)
     expect corrected("lot") == [100, 100, 100, 100]
   })
 }
@@ -517,7 +538,7 @@ test "counters that report in batches free spaces in a full lot, until it's coun
 test "free spaces allow for the cars that a suspect lane has probably missed" {
   with_server(() => {
     miss_exits()
-    _ = drive("lot", [("08:00", "in", 90), ("09:00", "out", 50)])
+    drive("lot", [(at("08:00"), "in", 90), (at("09:00"), "out", 50)])
     expect likely_free("lot") == [66]
     expect staff()
         .get("/garages/lot/corrections?from={at("08:00")}")
@@ -530,8 +551,8 @@ test "once a silent suspect counts again, drivers and the office both allow for 
   with_server(() => {
     miss_exits()
     for hour in 5..=7 {
-      _ = drive("lot", [("0{hour}:00", "in", 10)])
-      _ = count("lot", "0{hour}:40", "lot", 10 * (hour - 4))
+      drive("lot", [(at("0{hour}:00"), "in", 10)])
+      count("lot", at("0{hour}:40"), 10 * (hour - 4))
     }
 
     expect staff().get("/garages/lot/lanes").json_at("lanes.1")
@@ -539,7 +560,7 @@ test "once a silent suspect counts again, drivers and the office both allow for 
     expect likely_free("lot") == [70]
 
     // This reading is too new to be in the drivers' cached replay.
-    _ = drive("lot", [("08:00", "out", 18)])
+    drive("lot", [(at("08:00"), "out", 18)])
     expect verdict("lot", 1) == "suspect"
     expect likely_free("lot") == [90] and corrected("lot").last() == 10
   })
@@ -557,9 +578,9 @@ fn corrections_in(garage: Str) -> List<Text> {
 
 test "a lot whose exit misses cars was still full until they left" {
   with_server(() => {
-    _ = count("lot", "06:00", "lot", 0)
-    _ = drive("lot", [("08:00", "in", 100), ("17:00", "out", 90)])
-    _ = count("lot", "18:00", "lot", 0)
+    count("lot", at("06:00"), 0)
+    drive("lot", [(at("08:00"), "in", 100), (at("17:00"), "out", 90)])
+    count("lot", at("18:00"), 0)
     expect corrected("lot") == [0, 100, 0, 0]
     expect corrections_in("lot") == ["17:00 lot -10 spread out"]
 
@@ -572,9 +593,9 @@ test "a lot whose exit misses cars was still full until they left" {
 
 test "cars that an entrance missed are shared among its readings" {
   with_server(() => {
-    _ = count("lot", "06:00", "lot", 0)
-    _ = drive("lot", [("08:00", "in", 60), ("09:00", "in", 30), ("17:00", "out", 99)])
-    _ = count("lot", "18:00", "lot", 0)
+    count("lot", at("06:00"), 0)
+    drive("lot", [(at("08:00"), "in", 60), (at("09:00"), "in", 30), (at("17:00"), "out", 99)])
+    count("lot", at("18:00"), 0)
     expect corrected("lot") == [0, 66, 99, 0, 0]
     expect corrections_in("lot") == ["08:00 lot 6 spread in", "09:00 lot 3 spread in"]
   })
@@ -582,9 +603,9 @@ test "cars that an entrance missed are shared among its readings" {
 
 test "cars that leave don't fill a lot whose entrance is dead" {
   with_server(() => {
-    _ = count("lot", "06:00", "lot", 10)
-    _ = drive("lot", [("08:00", "out", 5)])
-    _ = count("lot", "18:00", "lot", 60)
+    count("lot", at("06:00"), 10)
+    drive("lot", [(at("08:00"), "out", 5)])
+    count("lot", at("18:00"), 60)
     expect corrected("lot") == [10, 5, 60]
     expect corrections_in("lot") == ["06:00 lot 10 hand_count", "18:00 lot 55 hand_count"]
   })
@@ -592,9 +613,9 @@ test "cars that leave don't fill a lot whose entrance is dead" {
 
 test "a dead exit doesn't take away the cars that came in" {
   with_server(() => {
-    _ = count("lot", "06:00", "lot", 0)
-    _ = drive("lot", [("08:00", "in", 60), ("09:00", "in", 20)])
-    _ = count("lot", "18:00", "lot", 0)
+    count("lot", at("06:00"), 0)
+    drive("lot", [(at("08:00"), "in", 60), (at("09:00"), "in", 20)])
+    count("lot", at("18:00"), 0)
     expect corrected("lot") == [0, 60, 80, 0]
     expect corrections_in("lot") == ["18:00 lot -80 hand_count"]
   })
@@ -602,7 +623,7 @@ test "a dead exit doesn't take away the cars that came in" {
 
 fn open_north() {
   describe("north", north_design())
-  _ = count("north", "06:00", "north", 0)
+  count("north", at("06:00"), 0)
 }
 
 // The gates lead to the garage itself, and each of these levels has a pair of ramps from there.
@@ -619,16 +640,16 @@ fn open_with_ramps_to(levels: [Str]) {
 // From 08:00, these cars pass one lane a minute apart, and every so many pass another 20 s later.
 fn pass_both(cars: Int, first: Str, second: Str, one_in: Int = 1) {
   for car in 0..cars {
-    minute = "2027-02-28T08:{car.zero_pad(2)}"
-    _ = pass_at("g", "{minute}:00Z", first, 1)
-    if car % one_in == 0 { _ = pass_at("g", "{minute}:20Z", second, 1) }
+    minute = "08:{car.zero_pad(2)}"
+    drive("g", [(at(minute), first, 1)])
+    if car % one_in == 0 { drive("g", [(at("{minute}:20"), second, 1)]) }
   }
 }
 
 test "cars that pass a gate into the garage itself end up on the level whose ramp they take" {
   with_server(() => {
     open_with_ramps_to(["lower", "upper"])
-    _ = count("g", "06:00", "g", 0)
+    count("g", at("06:00"), 0)
     pass_both(40, "in", "to-upper")
     expect likely_free("g") == [60, 60, 0]
     expect staff().get("/garages/g/report").int_at("areas.2.peak.cars") == 40
@@ -638,11 +659,11 @@ test "cars that pass a gate into the garage itself end up on the level whose ram
 test "cars that are between a gate and a ramp aren't lost by a count, or by the drivers' cache" {
   with_server(() => {
     open_with_ramps_to(["lower", "upper"])
-    _ = count("g", "06:00", "g", 0)
-    _ = drive("g", [("08:00", "in", 50)])
-    if each(false, true) { _ = count("g", "08:00", "g", 50) }
+    count("g", at("06:00"), 0)
+    drive("g", [(at("08:00"), "in", 50)])
+    if each(false, true) { count("g", at("08:00"), 50) }
     (first, second) = each(("08:01", "08:02"), ("12:01", "12:02"))
-    _ = drive("g", [(first, "to-upper", 40), (second, "to-lower", 10)])
+    drive("g", [(at(first), "to-upper", 40), (at(second), "to-lower", 10)])
     expect likely_free("g") == [50, 50, 0]
   })
 }
@@ -650,8 +671,8 @@ test "cars that are between a gate and a ramp aren't lost by a count, or by the 
 test "cars that leave by a ramp and then a gate free spaces on the level that they left" {
   with_server(() => {
     open_with_ramps_to(["lower", "upper"])
-    _ = count("g", "06:00", "upper", 40)
-    _ = count("g", "06:00", "lower", 30)
+    count("g", at("06:00"), 40, area: "upper")
+    count("g", at("06:00"), 30, area: "lower")
     pass_both(25, "from-upper", "out")
     expect likely_free("g") == [55, 30, 25]
   })
@@ -661,39 +682,27 @@ test "cars that take no ramp stay on the level that has none" {
   with_server(() => {
     ramps = each("upper", "lower")
     open_with_ramps_to([ramps])
-    _ = count("g", "06:00", "g", 0)
+    count("g", at("06:00"), 0)
     pass_both(50, "in", "to-{ramps}", one_in: 2)
     expect likely_free("g") == [50, 35, 15]
   })
 }
 
-// Ann counts one area of "g" on a day of November.
-fn count_on(day: Int, clock: Str, area: Str, cars: Int) {
-  body = json.object().put("area", area).put("at", nov(clock, day)).put("cars", cars).finish()
-  expect client("ann").post("/garages/g/counts", body).status() == 201
-}
-
-fn pass_on(day: Int, readings: [(Str, Str, Int)]) {
-  for (clock, lane, cars) in readings {
-    expect pass_at("g", nov(clock, day), lane, cars).status() == 200
-  }
-}
-
 // 30 cars spend the day on the upper level. The gates count this many of them.
 fn visit_upper(day: Int, seen_in: Int = 30, seen_out: Int = 20) {
-  pass_on(day, [("08:00", "in", seen_in), ("08:01", "to-upper", 30)])
-  pass_on(day, [("17:00", "from-upper", 30), ("17:01", "out", seen_out)])
+  drive("g", [(at("08:00", day), "in", seen_in), (at("08:01", day), "to-upper", 30)])
+  drive("g", [(at("17:00", day), "from-upper", 30), (at("17:01", day), "out", seen_out)])
 }
 
 test "cars that an exit missed are gone once each level has been counted, in either order" {
   with_server(() => {
     (first, second) = each(("upper", "lower"), ("lower", "upper"))
     open_with_ramps_to(["lower", "upper"])
-    count_on(1, "22:00", "g", 0)
+    count("g", at("22:00", day: 1), 0)
     for day in 2..=8 {
       visit_upper(day)
-      count_on(day, "22:00", first, 0)
-      count_on(day, "22:10", second, 0)
+      count("g", at("22:00", day), 0, area: first)
+      count("g", at("22:10", day), 0, area: second)
       expect likely_free("g") == [100, 60, 40]
     }
 
@@ -706,14 +715,14 @@ test "cars that an exit missed are gone once each level has been counted, in eit
 test "a car that parks between two levels' counts doesn't let missed cars pile up" {
   with_server(() => {
     open_with_ramps_to(["lower", "upper"])
-    count_on(1, "22:00", "g", 0)
+    count("g", at("22:00", day: 1), 0)
     for day in 2..=8 {
       visit_upper(day)
-      count_on(day, "22:00", "lower", 0)
-      pass_on(day, [("22:04", "in", 1), ("22:05", "to-upper", 1)])
-      count_on(day, "22:10", "upper", 1)
+      count("g", at("22:00", day), 0, area: "lower")
+      drive("g", [(at("22:04", day), "in", 1), (at("22:05", day), "to-upper", 1)])
+      count("g", at("22:10", day), 1, area: "upper")
       expect likely_free("g") == [99, 60, 39]
-      pass_on(day, [("23:00", "from-upper", 1), ("23:01", "out", 1)])
+      drive("g", [(at("23:00", day), "from-upper", 1), (at("23:01", day), "out", 1)])
     }
   })
 }
@@ -722,12 +731,12 @@ test "cars that stay overnight are kept, whichever gate misses cars" {
   with_server(() => {
     (seen_in, seen_out) = each((30, 20), (20, 30))
     open_with_ramps_to(["lower", "upper"])
-    count_on(1, "22:00", "lower", 20)
-    count_on(1, "22:00", "upper", 0)
+    count("g", at("22:00", day: 1), 20, area: "lower")
+    count("g", at("22:00", day: 1), 0, area: "upper")
     for day in 2..=8 {
       visit_upper(day, seen_in, seen_out)
-      count_on(day, "22:00", "lower", 20)
-      count_on(day, "22:10", "upper", 0)
+      count("g", at("22:00", day), 20, area: "lower")
+      count("g", at("22:10", day), 0, area: "upper")
       expect likely_free("g") == [80, 40, 40]
     }
   })
@@ -738,11 +747,11 @@ test "missed cars don't pile up on a level that has no ramps" {
     // Counting that level last only moves the day's missed cars to the other.
     (first, second, free) = each(("lower", "upper", 100), ("upper", "lower", 90))
     open_with_ramps_to(["upper"])
-    count_on(1, "22:00", "g", 0)
+    count("g", at("22:00", day: 1), 0)
     for day in 2..=8 {
       visit_upper(day)
-      count_on(day, "22:00", first, 0)
-      count_on(day, "22:10", second, 0)
+      count("g", at("22:00", day), 0, area: first)
+      count("g", at("22:10", day), 0, area: second)
       expect likely_free("g")[0] == free
     }
   })
@@ -752,10 +761,10 @@ test "cars that are between a gate and a ramp during one count still reach their
   with_server(() => {
     (area, cars) = each(("lower", 0), ("g", 10))
     open_with_ramps_to(["lower", "upper"])
-    _ = count("g", "06:00", each("g", "upper"), 0)
-    _ = drive("g", [("08:00", "in", 10)])
-    _ = count("g", "08:01", area, cars)
-    _ = drive("g", [("08:02", "to-upper", 10)])
+    count("g", at("06:00"), 0, area: each("g", "upper"))
+    drive("g", [(at("08:00"), "in", 10)])
+    count("g", at("08:01"), cars, area)
+    drive("g", [(at("08:02"), "to-upper", 10)])
     expect likely_free("g") == [90, 60, 30]
   })
 }
@@ -763,10 +772,10 @@ test "cars that are between a gate and a ramp during one count still reach their
 test "cars that were cleared come back if one level's count is withdrawn, also after a restart" {
   with_server(() => {
     open_with_ramps_to(["lower", "upper"])
-    count_on(2, "06:00", "g", 0)
+    count("g", at("06:00", day: 2), 0)
     visit_upper(2)
-    count_on(2, "22:00", "upper", 0)
-    count_on(2, "22:10", "lower", 0)
+    count("g", at("22:00", day: 2), 0, area: "upper")
+    count("g", at("22:10", day: 2), 0, area: "lower")
     expect likely_free("g") == [100, 60, 40]
 
     id = staff().get("/garages/g/counts").text_at("counts.2.id")
@@ -781,10 +790,10 @@ test "cars that were cleared come back if one level's count is withdrawn, also a
 test "a ramp's stand-ins take passing cars to its level, for as long as its outage stands" {
   with_server(() => {
     open_with_ramps_to(["lower", "upper"])
-    count_on(2, "06:00", "g", 0)
+    count("g", at("06:00", day: 2), 0)
     visit_upper(2, seen_out: 30)
-    id = post_outage("g", "to-upper", nov("07:00"), nov("10:00")).text_at("id")
-    pass_on(9, [("08:00", "in", 30)])
+    id = post_outage("g", "to-upper", at("07:00", day: 9), at("10:00", day: 9)).text_at("id")
+    drive("g", [(at("08:00", day: 9), "in", 30)])
     expect likely_free("g") == [70, 60, 10]
     expect staff().delete("/garages/g/outages/{id}").status() == 204
     expect likely_free("g") == [70, 30, 40]
@@ -794,8 +803,8 @@ test "a ramp's stand-ins take passing cars to its level, for as long as its outa
 test "passing cars park in the garage's own spaces, while its capacity gives it some" {
   with_server(() => {
     open_with_ramps_to(["lower", "upper"])
-    count_on(2, "06:00", "g", 0)
-    pass_on(2, [("08:00", "in", 10)])
+    count("g", at("06:00", day: 2), 0)
+    drive("g", [(at("08:00", day: 2), "in", 10)])
     expect likely_free("g") == [90, 50, 40]
 
     design = design_of("g")
@@ -809,18 +818,18 @@ test "passing cars park in the garage's own spaces, while its capacity gives it 
 // A garage of 100 has 20 bays that no lane enters or leaves. These cars come at 08:00.
 fn open_with_bays(cars: Int) {
   describe("g", Design { ..lot_design("g"), areas: [new_area("ev", 20)] })
-  _ = count("g", "06:00", "g", 0)
-  _ = drive("g", [("08:00", "in", cars)])
+  count("g", at("06:00"), 0)
+  drive("g", [(at("08:00"), "in", cars)])
 }
 
 test "counting bays that have no lanes doesn't add their cars to the garage again" {
   with_server(() => {
     open_with_bays(80)
-    if each(true, false) { _ = count("g", "12:00", "g", 80) }
-    _ = count("g", "12:05", "ev", 20)
+    if each(true, false) { count("g", at("12:00"), 80) }
+    count("g", at("12:05"), 20, area: "ev")
     expect likely_free("g") == [20, 0]
 
-    _ = drive("g", [("17:00", "out", 80)])
+    drive("g", [(at("17:00"), "out", 80)])
     expect likely_free("g") == [100, 20]
     report = staff().get("/garages/g/report")
     expect report.int_at("areas.0.peak.cars") == 80 and report.json_at("areas.0.hours_full") == "0"
@@ -831,7 +840,7 @@ test "a count of such bays changes the garage's total only as far as it must" {
   with_server(() => {
     (cars, in_bays, free) = each((5, 12, [88, 8]), (95, 5, [15, 15]))
     open_with_bays(cars)
-    _ = count("g", "12:05", "ev", in_bays)
+    count("g", at("12:05"), in_bays, area: "ev")
     expect likely_free("g") == free
   })
 }
@@ -843,14 +852,14 @@ fn open_north_with_bays() {
   design.areas.push(new_area("permit", 20, inside: "lower"))
   design.areas.push(new_area("visitor", 40, inside: "lower"))
   describe("north", design)
-  _ = count("north", "06:00", "north", 0)
+  count("north", at("06:00"), 0)
 }
 
 test "a count of bays isn't undone by the next reading" {
   with_server(() => {
     open_north_with_bays()
-    _ = count("north", "10:00", "north", 70)
-    _ = count("north", "12:00", "permit", 5)
+    count("north", at("10:00"), 70)
+    count("north", at("12:00"), 5, area: "permit")
     expect likely_free("north") == [45, 15, 15, 0, 30]
 
     (is_down, cars, left) = each((true, 7, 0), (false, 0, 0), (false, 1, 1))
@@ -858,7 +867,7 @@ test "a count of bays isn't undone by the next reading" {
       expect post_outage("north", "out", at("12:30"), at("14:00")).status() == 201
     }
 
-    expect drive("north", [("13:00", "out", cars)]).status() == 200
+    drive("north", [(at("13:00"), "out", cars)])
     expect likely_free("north") == [45 + left, 15 + left, 15, left, 30]
   })
 }
@@ -866,9 +875,9 @@ test "a count of bays isn't undone by the next reading" {
 test "a reading of no cars doesn't bring back those that a full level had no room for" {
   with_server(() => {
     open_north_with_bays()
-    _ = drive("north", [("08:00", "in", 60), ("09:00", "in", 40)])
-    _ = count("north", "12:00", "visitor", 5)
-    _ = drive("north", [("13:00", "out", 0)])
+    drive("north", [(at("08:00"), "in", 60), (at("09:00"), "in", 40)])
+    count("north", at("12:00"), 5, area: "visitor")
+    drive("north", [(at("13:00"), "out", 0)])
     for area in ["north", "lower", "permit", "visitor", "upper"] {
       points = corrected("north", "area={area}&from={at("12:00")}")
       expect points == [points[0], points[0]]
@@ -881,14 +890,14 @@ test "a reading of no cars doesn't bring back those that a full level had no roo
 test "a morning that the counts confirmed isn't changed by a later count of another area" {
   with_server(() => {
     open_north()
-    _ = drive("north", [("08:00", "in", 60), ("09:00", "up", 20), ("10:00", "out", 5)])
-    _ = count("north", "12:00", "north", 55)
-    _ = count("north", "12:00", "upper", 20)
+    drive("north", [(at("08:00"), "in", 60), (at("09:00"), "up", 20), (at("10:00"), "out", 5)])
+    count("north", at("12:00"), 55)
+    count("north", at("12:00"), 20, area: "upper")
     if each(false, true) {
       expect post_outage("north", "out", at("13:00"), at("18:00")).status() == 201
     }
 
-    _ = count("north", "18:00", "lower", 0)
+    count("north", at("18:00"), 0, area: "lower")
     expect corrections_in("north").all(it => it.starts_with("18:00"))
     expect corrected("north", "area=upper&to={at("18:00")}") == [0, 0, 20, 20, 20]
     expect corrected("north", "area=lower") == [0, 60, 40, 35, 35, 0]
@@ -910,9 +919,9 @@ test "the example in README.md" {
       """
     expect staff().put("/garages/north", design).status() == 201
     expect design_of("north") == north_design()
-    _ = count("north", "06:00", "north", 0)
-    _ = drive("north", [("08:00", "in", 60), ("08:05", "up", 15), ("17:00", "out", 20)])
-    _ = count("north", "18:00", "north", 32)
+    count("north", at("06:00"), 0)
+    drive("north", [(at("08:00"), "in", 60), (at("08:05"), "up", 15), (at("17:00"), "out", 20)])
+    count("north", at("18:00"), 32)
     expect corrected("north") == [0, 60, 60, 32, 32]
     expect corrections_in("north") == ["17:00 lower -8 spread out"]
     expect likely_free("north") == [68, 43, 25]
@@ -922,9 +931,9 @@ test "the example in README.md" {
 test "a level that has too many cars lost them by the ramp that leads out of it" {
   with_server(() => {
     open_north()
-    _ = drive("north", [("08:00", "in", 50), ("09:00", "up", 30), ("16:00", "down", 10)])
-    _ = count("north", "18:00", "north", 50)
-    _ = count("north", "18:00", "upper", 12)
+    drive("north", [(at("08:00"), "in", 50), (at("09:00"), "up", 30), (at("16:00"), "down", 10)])
+    count("north", at("18:00"), 50)
+    count("north", at("18:00"), 12, area: "upper")
     expect corrected("north") == [0, 50, 50, 50, 50]
     expect corrected("north", "area=upper") == [0, 0, 30, 12, 12]
     expect corrections_in("north") == ["16:00 upper -8 spread down", "16:00 lower 8 spread down"]
@@ -939,11 +948,11 @@ test "a reading or a hand count from before 2020 is refused, but a query may nam
       """
     refused = [
       client("gate").post("/garages/lot/readings", batch),
-      count_at("lot", "2019-12-31T23:59:59Z", 5),
-      pass_at("lot", "2020-01-01T00:30:00+01:00", "in", 1),
-      pass_at("lot", "2019-12-31T23:59:59.999999Z", "in", 1),
-      pass_at("lot", "0000-01-01T00:00:00+23:00", "in", 1),
-      count_at("lot", "0000-01-01T00:00:00+23:00", 5),
+      post_count("lot", "2019-12-31T23:59:59Z", 5),
+      post_readings("lot", [("2020-01-01T00:30:00+01:00", "in", 1)]),
+      post_readings("lot", [("2019-12-31T23:59:59.999999Z", "in", 1)]),
+      post_readings("lot", [("0000-01-01T00:00:00+23:00", "in", 1)]),
+      post_count("lot", "0000-01-01T00:00:00+23:00", 5),
     ]
     for reply in refused {
       expect reply.status() == 400 and reply.text_at("error") == "too_old"
@@ -951,8 +960,8 @@ test "a reading or a hand count from before 2020 is refused, but a query may nam
 
     expect raw_readings() == [] and corrected("lot") == []
 
-    expect pass_at("lot", "2020-01-01T00:00:00Z", "in", 1).status() == 200
-    expect count_at("lot", "2020-01-01T00:00:00Z", 5).status() == 201
+    expect post_readings("lot", [("2020-01-01T00:00:00Z", "in", 1)]).status() == 200
+    expect post_count("lot", "2020-01-01T00:00:00Z", 5).status() == 201
     for route in ["readings", "counts", "history", "corrections", "report"] {
       expect staff().get("/garages/lot/{route}?from=1970-01-01T00:00:00Z").status() == 200
     }
@@ -1011,8 +1020,8 @@ test "a reading and a count that were stored with a clock ages behind are still 
       expect likely_free("lot") == [99]
 
       // The garage takes new rows, and `from` leaves the old years out of its report.
-      expect drive("lot", [("08:00", "out", 1)]).status() == 200
-      expect count("lot", "09:00", "lot", 0).status() == 201
+      drive("lot", [(at("08:00"), "out", 1)])
+      expect post_count("lot", at("09:00"), 0).status() == 201
       path = "/garages/lot/report?margin=99"
       expect staff().get("{path}&from={at("00:00")}").json_at("areas.0.hours_full") == "8"
       expect json.decode<F64>(staff().get(path).json_at("areas.0.hours_full")) > 500_000.0
@@ -1032,10 +1041,10 @@ test "drivers see the end of the office's history, in whatever order things arri
     var ids = List<Text>()
     for event in events {
       match event {
-        :entry(hour, cars) => { _ = drive("lot", [("0{hour}:00", "in", cars)]) }
-        :exit(hour, cars) => { _ = drive("lot", [("0{hour}:00", "out", cars)]) }
+        :entry(hour, cars) => { _ = post_readings("lot", [(at("0{hour}:00"), "in", cars)]) }
+        :exit(hour, cars) => { _ = post_readings("lot", [(at("0{hour}:00"), "out", cars)]) }
         :seen(hour, cars) => {
-          reply = count("lot", "0{hour}:00", "lot", cars)
+          reply = post_count("lot", at("0{hour}:00"), cars)
           if reply.status() == 201 { ids.push(reply.text_at("id")) }
         }
         :withdrawal(n) => if not ids.is_empty() {
@@ -1080,15 +1089,13 @@ fn possible_cars(plan: Design, together: [Seen], id: Str) -> (Int, Int)? {
 fn Model.post_reading(edit self, reading: Reading) {
   known = copy @readings.first_where(it => it.at == reading.at and it.lane == reading.lane)
   lane = @plan.lanes[reading.lane].id
-  item = json.object().put("lane", lane).put("at", reading.at).put("cars", reading.cars).finish()
-  reply = client("gate").post("{drawn_path}/readings", "\{\"readings\":[{item}]}")
+  reply = post_readings(drawn.garage, [("{reading.at}", lane, reading.cars)])
   expect reply.status() == if known is none or known == reading { 200 } else { 409 }
   if known is none { @readings.push(reading) }
 }
 
 fn Model.post_count(edit self, when: Moment, area: Str, cars: Int) {
-  body = json.object().put("area", area).put("at", when).put("cars", cars).finish()
-  reply = client("ann").post("{drawn_path}/counts", body)
+  reply = post_count(drawn.garage, "{when}", cars, area)
   seen = Seen { id: "", at: when, area, cars }
   others = @standing.filter(other => other.at == when)
   if others.any(other => other.area == area and other.cars == cars) {
@@ -1247,10 +1254,10 @@ test "as outages come and go and time passes, the replies agree with plain lists
 
 test "a driver who asks while others post gets a possible answer, and then the latest" {
   with_server(() => {
-    _ = drive("lot", [("06:00", "in", 10), ("12:00", "in", 5)])
+    drive("lot", [(at("06:00"), "in", 10), (at("12:00"), "in", 5)])
     _ = simulate(only: [], () => tasks.map_index(4, i => match i {
-      0 => { _ = count("lot", "13:00", "lot", 40) }
-      1 => { _ = drive("lot", [("07:00", "in", 1)]) }
+      0 => count("lot", at("13:00"), 40)
+      1 => drive("lot", [(at("07:00"), "in", 1)])
       else => { expect [85, 84, 60].has(likely_free("lot")[0]) }
     }))
 
@@ -1277,18 +1284,15 @@ test "a driver who asks while a garage is described again sees one design or the
 
 test "a driver sees a count that was accepted first, though an earlier replay is under way" {
   with_server(() => {
-    _ = drive("lot", [("06:00", "in", 10)])
+    drive("lot", [(at("06:00"), "in", 10)])
     _ = simulate(only: [], () => tasks.map_index(3, i => if i == 0 {
-      expect count("lot", "13:00", "lot", 40).status() == 201
+      expect post_count("lot", at("13:00"), 40).status() == 201
       expect likely_free("lot") == [60]
     } else {
       expect likely_free("lot") is [90] | [60]
     }))
   })
 }
-
-// The ticket's cases are in November 2026, on Monday the 9th unless they say otherwise.
-fn nov(clock: Str, day: Int = 9) -> Text { "2026-11-{day.zero_pad(2)}T{clock}:00.000Z" }
 
 fn open_lot(capacity: Int = 200) { describe("g", lot_design("g", capacity)) }
 
@@ -1309,35 +1313,35 @@ fn hours_down(garage: Str, query: Str = "") -> List<Int> {
 test "an outage is kept once, can't overlap another of its lane, and fixes the layout" {
   with_server(() => {
     open_lot()
-    first = post_outage("g", "in", nov("07:00"), nov("10:00"))
+    first = post_outage("g", "in", at("07:00", day: 9), at("10:00", day: 9))
     id = first.text_at("id")
     expect first.status() == 201
     expect first.body
       == json.object()
         .put("id", id)
         .put("lane", "in")
-        .put("from", nov("07:00"))
-        .put("to", nov("10:00"))
+        .put("from", at("07:00", day: 9))
+        .put("to", at("10:00", day: 9))
         .finish()
-    again = post_outage("g", "in", nov("07:00"), nov("10:00"))
+    again = post_outage("g", "in", at("07:00", day: 9), at("10:00", day: 9))
     expect again.status() == 200 and again.body == first.body
 
-    overlapping = post_outage("g", "in", nov("09:00"), nov("11:00"))
+    overlapping = post_outage("g", "in", at("09:00", day: 9), at("11:00", day: 9))
     expect overlapping.status() == 409 and overlapping.text_at("error") == "overlap"
-    expect post_outage("g", "out", nov("09:00"), nov("11:00")).status() == 201
-    expect post_outage("g", "in", nov("10:00"), nov("11:00")).status() == 201
+    expect post_outage("g", "out", at("09:00", day: 9), at("11:00", day: 9)).status() == 201
+    expect post_outage("g", "in", at("10:00", day: 9), at("11:00", day: 9)).status() == 201
 
     for (reply, code) in [
-      (post_outage("g", "in", nov("12:00"), nov("12:00")), "bad_request"),
-      (post_outage("g", "in", "2019-12-31T23:59:59Z", nov("01:00")), "too_old"),
+      (post_outage("g", "in", at("12:00", day: 9), at("12:00", day: 9)), "bad_request"),
+      (post_outage("g", "in", "2019-12-31T23:59:59Z", at("01:00", day: 9)), "too_old"),
       (post_outage("g", "in", "2027-03-01T09:02:00Z"), "in_future"),
-      (post_outage("g", "in", nov("12:00"), "2027-03-01T09:02:00Z"), "in_future"),
-      (post_outage("g", "up", nov("12:00")), "unknown_lane"),
+      (post_outage("g", "in", at("12:00", day: 9), "2027-03-01T09:02:00Z"), "in_future"),
+      (post_outage("g", "up", at("12:00", day: 9)), "unknown_lane"),
     ] {
       expect reply.status() == 400 and reply.text_at("error") == code
     }
 
-    expect post_outage("nowhere", "in", nov("12:00")).status() == 404
+    expect post_outage("nowhere", "in", at("12:00", day: 9)).status() == 404
     var rebuilt = lot_design("g", 200)
     rebuilt.lanes[1].id = "exit"
     expect put_design("g", rebuilt).status() == 409
@@ -1418,17 +1422,17 @@ fn raw_in(garage: Str, query: Str = "") -> List<Int> {
 test "a wild reading is set aside for as long as its outage stands" {
   with_server(() => {
     open_lot()
-    _ = count_at("g", nov("06:00"), 0)
-    _ = pass_at("g", nov("08:00"), "in", 40)
-    _ = pass_at("g", nov("09:00"), "in", 5_000)
-    _ = pass_at("g", nov("17:00"), "out", 40)
-    _ = count_at("g", nov("18:00"), 0)
-    id = post_outage("g", "in", nov("09:00"), nov("09:01")).text_at("id")
+    count("g", at("06:00", day: 9), 0)
+    drive("g", [(at("08:00", day: 9), "in", 40)])
+    drive("g", [(at("09:00", day: 9), "in", 5_000)])
+    drive("g", [(at("17:00", day: 9), "out", 40)])
+    count("g", at("18:00", day: 9), 0)
+    id = post_outage("g", "in", at("09:00", day: 9), at("09:01", day: 9)).text_at("id")
     expect raw_in("g") == [0, 40, 5_040, 5_000, 5_000] and corrected("g") == [0, 40, 40, 0, 0]
     expect corrections_in("g") == ["09:00 g -5000 set_aside in"]
     expect column(staff().get("/garages/g/readings"), "readings", "cars") == [40, 5_000, 40]
 
-    path = "/garages/g/report?to={nov("18:00")}"
+    path = "/garages/g/report?to={at("18:00", day: 9)}"
     report = staff().get(path)
     expect report.int_at("areas.0.peak.cars") == 40
       and report.int_at("areas.0.raw_peak.cars") == 5_040
@@ -1443,9 +1447,9 @@ test "a wild reading is set aside for as long as its outage stands" {
 
 test "a wild reading that's set aside is still in the raw peak of a later period" {
   with_server(() => {
-    _ = pass_at("lot", nov("08:00", day: 2), "in", 5_000)
-    expect post_outage("lot", "in", nov("07:00", day: 2), nov("09:00", day: 2)).status() == 201
-    report = staff().get("/garages/lot/report?from={nov("00:00", day: 3)}")
+    drive("lot", [(at("08:00", day: 2), "in", 5_000)])
+    expect post_outage("lot", "in", at("07:00", day: 2), at("09:00", day: 2)).status() == 201
+    report = staff().get("/garages/lot/report?from={at("00:00", day: 3)}")
     expect report.int_at("areas.0.peak.cars") == 0
     expect report.int_at("areas.0.raw_peak.cars") == 5_000
   })
@@ -1453,11 +1457,11 @@ test "a wild reading that's set aside is still in the raw peak of a later period
 
 test "drivers see each change to an outage, on both sides of their cache's cut" {
   with_server(() => {
-    _ = drive("lot", [("06:00", "in", 1), ("07:00", "in", 2), ("12:00", "in", 4)])
+    drive("lot", [(at("06:00"), "in", 1), (at("07:00"), "in", 2), (at("12:00"), "in", 4)])
     expect likely_free("lot") == [93]
     id = post_outage("lot", "in", at("06:00")).text_at("id")
     expect likely_free("lot") == [100]
-    _ = drive("lot", [("06:30", "in", 8), ("12:30", "in", 16)])
+    drive("lot", [(at("06:30"), "in", 8), (at("12:30"), "in", 16)])
     expect likely_free("lot") == [100]
     _ = end_outage("lot", id, at("07:00"))
     expect likely_free("lot") == [78]
@@ -1468,7 +1472,7 @@ test "drivers see each change to an outage, on both sides of their cache's cut" 
 
 test "a driver who asks while an outage is recorded sees all of it or none" {
   with_server(() => {
-    _ = drive("lot", [("06:00", "in", 1), ("12:00", "in", 2)])
+    drive("lot", [(at("06:00"), "in", 1), (at("12:00"), "in", 2)])
     _ = simulate(only: [], () => tasks.map_index(3, i => if i == 0 {
       expect post_outage("lot", "in", at("06:00")).status() == 201
       expect likely_free("lot") == [100]
@@ -1481,12 +1485,12 @@ test "a driver who asks while an outage is recorded sees all of it or none" {
 // On 2 November, 60 cars came and went. The lot is counted empty again on the 9th.
 fn open_lot_with_usual_monday() {
   open_lot()
-  _ = count_at("g", nov("06:00", day: 2), 0)
-  _ = pass_at("g", nov("08:00", day: 2), "in", 40)
-  _ = pass_at("g", nov("09:00", day: 2), "in", 20)
-  _ = pass_at("g", nov("17:00", day: 2), "out", 60)
-  _ = count_at("g", nov("18:00", day: 2), 0)
-  _ = count_at("g", nov("06:00"), 0)
+  count("g", at("06:00", day: 2), 0)
+  drive("g", [(at("08:00", day: 2), "in", 40)])
+  drive("g", [(at("09:00", day: 2), "in", 20)])
+  drive("g", [(at("17:00", day: 2), "out", 60)])
+  count("g", at("18:00", day: 2), 0)
+  count("g", at("06:00", day: 9), 0)
 }
 
 const the_ninth = "from=2026-11-09T00:00:00Z"
@@ -1494,8 +1498,8 @@ const the_ninth = "from=2026-11-09T00:00:00Z"
 // The entrance is then down for the morning, and counts 5 cars at noon.
 fn lose_a_morning() {
   open_lot_with_usual_monday()
-  expect post_outage("g", "in", nov("07:00"), nov("10:00")).status() == 201
-  _ = pass_at("g", nov("12:00"), "in", 5)
+  expect post_outage("g", "in", at("07:00", day: 9), at("10:00", day: 9)).status() == 201
+  drive("g", [(at("12:00", day: 9), "in", 5)])
 }
 
 test "a lane's readings from a week earlier stand in during its outage" {
@@ -1503,7 +1507,8 @@ test "a lane's readings from a week earlier stand in during its outage" {
     lose_a_morning()
     points =
       json.decode<List<Shown>>(staff().get("/garages/g/history?{the_ninth}").json_at("points"))
-    expect points.map(it => "{it.at}") == ["06:00", "08:00", "09:00", "12:00"].map(it => nov(it))
+    expect points.map(it => "{it.at}")
+      == ["06:00", "08:00", "09:00", "12:00"].map(it => at(it, day: 9))
     expect corrected("g", the_ninth) == [0, 40, 60, 65] and raw_in("g", the_ninth) == [0, 0, 0, 5]
     expect corrections_in("g") == ["08:00 g 40 stand_in in", "09:00 g 20 stand_in in"]
     expect likely_free("g") == [135]
@@ -1523,8 +1528,8 @@ test "a discrepancy goes to the stand-ins first, and only the rest is spread" {
       ),
     )
     lose_a_morning()
-    _ = pass_at("g", nov("17:00"), "out", left)
-    _ = count_at("g", nov("18:00"), 0)
+    drive("g", [(at("17:00", day: 9), "out", left)])
+    count("g", at("18:00", day: 9), 0)
     expect raw_in("g", the_ninth) == [0, 0, 0, 5, 5 - left, 5 - left]
     expect corrected("g", the_ninth) == numbers and corrections_in("g") == corrections
     expect hours_down("g") == [3]
@@ -1534,21 +1539,13 @@ test "a discrepancy goes to the stand-ins first, and only the rest is spread" {
 // In the garage of README.md, the ramp up is down for the morning, and the upper level is counted.
 fn lose_the_ramp() {
   describe("north", north_design())
-  _ = count_at("north", nov("06:00", day: 2), 0)
-  for (clock, lane, cars) in [
-    ("08:00", "in", 50),
-    ("09:00", "up", 20),
-    ("16:00", "down", 20),
-    ("17:00", "out", 50),
-  ] {
-    _ = pass_at("north", nov(clock, day: 2), lane, cars)
-  }
-
-  _ = count_at("north", nov("06:00"), 0)
-  _ = post_outage("north", "up", nov("07:00"), nov("10:00"))
-  _ = pass_at("north", nov("08:00"), "in", 50)
-  body = json.object().put("area", "upper").put("at", nov("12:00")).put("cars", 30).finish()
-  expect client("ann").post("/garages/north/counts", body).status() == 201
+  count("north", at("06:00", day: 2), 0)
+  drive("north", [(at("08:00", day: 2), "in", 50), (at("09:00", day: 2), "up", 20)])
+  drive("north", [(at("16:00", day: 2), "down", 20), (at("17:00", day: 2), "out", 50)])
+  count("north", at("06:00", day: 9), 0)
+  _ = post_outage("north", "up", at("07:00", day: 9), at("10:00", day: 9))
+  drive("north", [(at("08:00", day: 9), "in", 50)])
+  count("north", at("12:00", day: 9), 30, area: "upper")
 }
 
 test "a ramp's stand-ins move cars between its levels, and leave the garage's total alone" {
@@ -1570,16 +1567,16 @@ fn stand_ins_listed() -> List<Text> {
 test "stand-ins last four weeks at most, or until the outage is ended" {
   with_server(() => {
     open_lot_with_usual_monday()
-    id = post_outage("g", "in", nov("00:00", day: 3)).text_at("id")
+    id = post_outage("g", "in", at("00:00", day: 3)).text_at("id")
     mondays = ["09", "16", "23", "30"].flat_map(day => ["11-{day} 40", "11-{day} 20"])
     expect stand_ins_listed() == mondays and likely_free("g") == [0]
     expect verdict("g", 0) == "down" and estimated("g") == [true]
 
-    expect end_outage("g", id, nov("00:00", day: 17)).status() == 200
+    expect end_outage("g", id, at("00:00", day: 17)).status() == 200
     expect stand_ins_listed() == mondays[..4] and likely_free("g") == [80]
     expect verdict("g", 0) == "unknown" and estimated("g") == [false] and hours_down("g") == [336]
-    expect end_outage("g", id, nov("00:00", day: 17)).status() == 200
-    expect end_outage("g", id, nov("00:00", day: 18)).status() == 409
+    expect end_outage("g", id, at("00:00", day: 17)).status() == 200
+    expect end_outage("g", id, at("00:00", day: 18)).status() == 409
   })
 }
 
@@ -1588,7 +1585,7 @@ test "stand-ins appear to drivers as time passes" {
     open_lot()
     now = Clock.now()
     _ = post_outage("g", "in", "{now - 1h}")
-    _ = pass_at("g", "{now - 168h + 5s}", "in", 10)
+    drive("g", [("{now - 168h + 5s}", "in", 10)])
     expect likely_free("g") == [190]
     wait(6s)
     expect likely_free("g") == [180] and corrected("g") == [10, 20]
@@ -1603,9 +1600,8 @@ test "a stand-in appears before a hand count that's dated a little ahead" {
   with_server(() => {
     now = Clock.now()
     _ = post_outage("deck", "in", "{now - 1h}")
-    _ = pass_at("deck", "{now - 168h + 5s}", "in", 10)
-    body = json.object().put("area", "staff").put("at", now + 30s).put("cars", 0).finish()
-    expect client("ann").post("/garages/deck/counts", body).status() == 201
+    drive("deck", [("{now - 168h + 5s}", "in", 10)])
+    count("deck", "{now + 30s}", 0, area: "staff")
     expect likely_free("deck")[0] == 90
     wait(6s)
     expect likely_free("deck")[0] == 80
@@ -1636,17 +1632,16 @@ test "once a dead entrance's outage is recorded, its neighbor isn't blamed" {
   with_server(() => {
     open_with_two_entrances()
     for day in 1..=12 {
-      date = "2026-12-{day.zero_pad(2)}"
-      _ = count_at("g", "{date}T05:00:00Z", 0)
+      count("g", at("05:00", day), 0)
       if day == 12 { break }
 
-      _ = pass_at("g", "{date}T08:00:00Z", "in-a", 50)
-      if day <= 4 { _ = pass_at("g", "{date}T08:00:00Z", "in-b", 50) }
-      _ = pass_at("g", "{date}T17:00:00Z", "out", 100)
+      drive("g", [(at("08:00", day), "in-a", 50)])
+      if day <= 4 { drive("g", [(at("08:00", day), "in-b", 50)]) }
+      drive("g", [(at("17:00", day), "out", 100)])
     }
 
     expect verdict("g", 0) == "suspect" and verdict("g", 1) == "silent"
-    _ = post_outage("g", "in-b", "2026-12-05T06:00:00Z")
+    _ = post_outage("g", "in-b", at("06:00", day: 5))
     expect verdict("g", 0) == "fine" and verdict("g", 2) == "fine"
     expect staff().get("/garages/g/lanes").json_at("lanes.1")
       == `{"lane":"in-b","verdict":"down","miss_rate":null,"stretches":4}`
@@ -1666,22 +1661,19 @@ test "an open outage's hours run up to the present, within the report's period" 
 test "the outage and the corrected capacity in README.md" {
   with_server(() => {
     describe("north", north_design())
-    _ = count_at("north", "2026-12-28T06:00:00Z", 0)
-    for (when, lane, cars) in [
-      ("2026-12-28T08:00", "in", 60),
-      ("2026-12-28T08:05", "up", 15),
-      ("2026-12-28T17:00", "out", 20),
-      ("2027-01-04T08:30", "in", 5_000),
-      ("2027-01-04T17:00", "out", 20),
-    ] {
-      _ = pass_at("north", "{when}:00Z", lane, cars)
-    }
-
-    _ = count_at("north", "2026-12-28T18:00:00Z", 32)
+    count("north", "2026-12-28T06:00:00Z", 0)
+    drive("north", [
+      ("2026-12-28T08:00:00Z", "in", 60),
+      ("2026-12-28T08:05:00Z", "up", 15),
+      ("2026-12-28T17:00:00Z", "out", 20),
+      ("2027-01-04T08:30:00Z", "in", 5_000),
+      ("2027-01-04T17:00:00Z", "out", 20),
+    ])
+    count("north", "2026-12-28T18:00:00Z", 32)
     id = post_outage("north", "in", "2027-01-04T07:00:00Z").text_at("id")
     expect verdict("north", 0) == "down"
     _ = end_outage("north", id, "2027-01-04T10:00:00Z")
-    _ = count_at("north", "2027-01-04T18:00:00Z", 52)
+    count("north", "2027-01-04T18:00:00Z", 52)
     expect corrections_in("north")[1..]
       == ["08:00 lower 40 stand_in in", "08:30 lower -5000 set_aside in"]
     expect hours_down("north") == [3, 3, 0]
@@ -1707,10 +1699,10 @@ fn design_of(garage: Str) -> Design {
 test "a lot that's corrected to fewer spaces turns out to have been full, also after a restart" {
   with_server(() => {
     open_lot(220)
-    _ = count_at("g", nov("06:00"), 0)
-    _ = pass_at("g", nov("08:00"), "in", 200)
-    _ = pass_at("g", nov("17:00"), "out", 200)
-    _ = count_at("g", nov("18:00"), 0)
+    count("g", at("06:00", day: 9), 0)
+    drive("g", [(at("08:00", day: 9), "in", 200)])
+    drive("g", [(at("17:00", day: 9), "out", 200)])
+    count("g", at("18:00", day: 9), 0)
     before = staff().get("/garages/g/report")
     expect before.int_at("areas.0.peak.cars") == 200 and before.int_at("areas.0.hours_full") == 0
     expect likely_free("g") == [220]
@@ -1731,9 +1723,9 @@ test "a lot that's corrected to fewer spaces turns out to have been full, also a
 test "more spaces undo a correction for bounds, and the old capacity brings it back" {
   with_server(() => {
     open_lot(100)
-    _ = count_at("g", nov("06:00"), 0)
-    _ = pass_at("g", nov("08:00"), "in", 120)
-    _ = pass_at("g", nov("12:00"), "out", 30)
+    count("g", at("06:00", day: 9), 0)
+    drive("g", [(at("08:00", day: 9), "in", 120)])
+    drive("g", [(at("12:00", day: 9), "out", 30)])
     expect corrected("g") == [0, 100, 70] and corrections_in("g") == ["08:00 g -20 bounds"]
     expect likely_free("g") == [30] and raw_in("g") == [0, 120, 90]
 
@@ -1750,19 +1742,19 @@ test "more spaces undo a correction for bounds, and the old capacity brings it b
 test "a count that was over capacity is accepted once the capacity is corrected" {
   with_server(() => {
     open_lot(100)
-    _ = pass_at("g", nov("08:00"), "in", 10)
-    refused = count_at("g", nov("09:00"), 120)
+    drive("g", [(at("08:00", day: 9), "in", 10)])
+    refused = post_count("g", at("09:00", day: 9), 120)
     expect refused.status() == 400 and refused.text_at("error") == "over_capacity"
     correct_lot(150)
-    expect count_at("g", nov("09:00"), 120).status() == 201 and likely_free("g") == [30]
+    expect post_count("g", at("09:00", day: 9), 120).status() == 201 and likely_free("g") == [30]
   })
 }
 
 fn fill_north() {
   describe("north", north_design())
-  _ = count_at("north", nov("06:00"), 0)
-  _ = pass_at("north", nov("08:00"), "in", 50)
-  _ = pass_at("north", nov("09:00"), "up", 35)
+  count("north", at("06:00", day: 9), 0)
+  drive("north", [(at("08:00", day: 9), "in", 50)])
+  drive("north", [(at("09:00", day: 9), "up", 35)])
 }
 
 test "one request corrects a garage and one of its levels" {
@@ -1799,10 +1791,10 @@ test "a correction is refused if it changes anything else, is impossible or isn'
 test "stand-ins use the corrected capacity, and the outage stays as it was" {
   with_server(() => {
     open_lot(50)
-    _ = count_at("g", nov("06:00", day: 2), 0)
-    _ = pass_at("g", nov("08:00", day: 2), "in", 60)
-    _ = pass_at("g", nov("17:00", day: 2), "out", 60)
-    expect post_outage("g", "in", nov("07:00"), nov("10:00")).status() == 201
+    count("g", at("06:00", day: 2), 0)
+    drive("g", [(at("08:00", day: 2), "in", 60)])
+    drive("g", [(at("17:00", day: 2), "out", 60)])
+    expect post_outage("g", "in", at("07:00", day: 9), at("10:00", day: 9)).status() == 201
     listed = staff().get("/garages/g/outages").body
     expect corrected("g") == [0, 50, 0, 50] and likely_free("g") == [0]
 
@@ -1815,12 +1807,12 @@ test "stand-ins use the corrected capacity, and the outage stays as it was" {
 test "a lot can't have fewer spaces than a hand count saw cars, until that's withdrawn" {
   with_server(() => {
     open_lot(220)
-    _ = count_at("g", nov("06:00"), 0)
-    id = count_at("g", nov("12:00"), 210).text_at("id")
-    _ = count_at("g", nov("18:00"), 5)
+    count("g", at("06:00", day: 9), 0)
+    id = post_count("g", at("12:00", day: 9), 210).text_at("id")
+    count("g", at("18:00", day: 9), 5)
     refused = put_design("g", lot_design("g", 209))
     expect refused.status() == 409 and refused.text_at("error") == "counts_disagree"
-    expect refused.text_at("message").contains(nov("12:00"))
+    expect refused.text_at("message").contains(at("12:00", day: 9))
     expect design_of("g").capacity == 220 and likely_free("g") == [215]
 
     correct_lot(210)
@@ -1838,8 +1830,8 @@ test "capacities are refused if counts that each fit them can't be true together
     expect correct_north(120, 60, 40).status() == 200
 
     // The other 80 cars fill the lower level and the garage's own 20 spaces.
-    _ = count("north", "12:00", "north", 90)
-    _ = count("north", "12:00", "upper", 10)
+    count("north", at("12:00"), 90)
+    count("north", at("12:00"), 10, area: "upper")
     expect correct_north(119, 60, 40).text_at("error") == "counts_disagree"
     expect correct_north(120, 60, 41).text_at("error") == "counts_disagree"
     expect correct_north(121, 60, 41).status() == 200 and likely_free("north") == [31, 0, 31]
@@ -1920,9 +1912,9 @@ test "as capacities are corrected, the replies agree with plain lists, and can b
 test "when a count and a capacity that it doesn't fit arrive together, only one is kept" {
   with_server(() => {
     open_lot(220)
-    _ = pass_at("g", nov("08:00"), "in", 10)
+    drive("g", [(at("08:00", day: 9), "in", 10)])
     statuses = simulate(only: [], () => tasks.map_index(2, i => if i == 0 {
-      count_at("g", nov("09:00"), 210).status()
+      post_count("g", at("09:00", day: 9), 210).status()
     } else {
       put_design("g", lot_design("g", 200)).status()
     }))
@@ -1935,7 +1927,7 @@ test "a driver who asks while capacities are corrected and put back never sees a
   with_server(() => {
     // The ramp's reading is before the cut of the drivers' cache, and this one is after it.
     fill_north()
-    _ = pass_at("north", nov("12:00"), "down", 5)
+    drive("north", [(at("12:00", day: 9), "down", 5)])
     as_drawn = ([100, 60, 40], [50, 40, 10])
     as_corrected = ([90, 60, 30], [40, 35, 5])
     _ = simulate(only: [], () => tasks.map_index(4, i => if i == 0 {
@@ -1992,8 +1984,8 @@ test "each route is only for its own roles and the office" {
 
 // One office runs every garage, so there's only one customer, whatever its name.
 fn set_up_campus(_name: Str) -> Customer {
-  _ = drive("deck", [("08:00", "in", 5), ("09:00", "up", 2)])
-  _ = count("deck", "10:00", "upper", 3)
+  drive("deck", [(at("08:00"), "in", 5), (at("09:00"), "up", 2)])
+  _ = post_count("deck", at("10:00"), 3, area: "upper")  // For a second name, it's a repeat.
   _ = post_outage("deck", "up", at("09:00"))
   Customer { people: [staff(), client("ann"), client("gate")] }
 }

@@ -230,7 +230,8 @@ test "the rules hold whatever counters and attendants report" (
   posted: [(Few, DeckLane, Many)],
   counted: [(Few, DeckArea, Many)],
 ) {
-  layout = deck()
+  plan = samples.deck_design()
+  layout = Layout(drawn.garage, plan)
   readings = posted
     .map(((at, lane, cars)) => Reading { at: minute(at), lane, cars })
     .sorted_by(reading => reading.at)
@@ -244,31 +245,7 @@ test "the rules hold whatever counters and attendants report" (
   }
 
   sightings.sort_by(sighting => sighting.at)
-  history = steps_of(layout, readings, sightings)
-  instants = Set.of(readings.map(reading => reading.at) + sightings.map(sighting => sighting.at))
-  expect history.map(step => step.at) == instants.keys().sorted()
-
-  var listed = List<Correction>(), total = 0
-  for step in history {
-    listed.extend(step.corrections)
-    for index, area in layout.areas {
-      expect 0 <= step.corrected[index] <= [100, 60, 40, 10][index]
-      expect step.raw[index] == readings
-        .filter(reading => reading.at <= step.at)
-        .sum(reading => layout.lanes[reading.lane].effect_on(area.zones) * reading.cars)
-      expect step.corrected[index]
-        == step.raw[index] + listed
-          .filter(correction => area.zones.has(correction.zone))
-          .sum(correction => correction.cars)
-    }
-
-    seen = sightings.filter(sighting => sighting.at == step.at)
-    expect seen.all(sighting => step.corrected[sighting.area] == sighting.cars)
-
-    used_gate = readings.any(reading => reading.at == step.at and reading.lane < 2)
-    if seen.is_empty() and not used_gate { expect step.corrected[0] == total }
-    total = step.corrected[0]
-  }
+  check_rules(Day { plan, layout, readings, sightings })
 }
 
 // The same kind of day, with each hour made half a week, and with outages.
@@ -281,12 +258,16 @@ fn weeks_with_outages(seed: u64) -> (Day, List<Outage>) {
 }
 
 test "the rules hold in a garage of any shape, judged by its design" (seed: u64) {
-  (day, outages) = if each(false, true) {
-    weeks_with_outages(seed)
+  if each(false, true) {
+    (day, outages) = weeks_with_outages(seed)
+    check_rules(day, outages)
   } else {
-    (drawn.day(seed), List<Outage>())
+    check_rules(drawn.day(seed))
   }
+}
 
+// Checks each instant of the history against the rules that must always hold.
+fn check_rules(day: Day, outages: [Outage] = []) {
   Day { plan, layout, readings, sightings } = day
   history = steps_of(layout, readings, sightings, outages)
   traffic = readings + stand_ins.find(Downtime(outages), readings, now: minute(0) + week * 20)

@@ -14,6 +14,15 @@ fn suspects(days: Campus) -> List<Int> {
   List.filled_by(found.size, lane => lane).filter(lane => found[lane].verdict is :suspect)
 }
 
+fn midnight(day: Int) -> Moment { drawn.hour(24 * day) }
+
+// Adds a day on which the first lanes counted these cars, and then a count of the whole garage.
+fn add_day(edit days: Campus, counted: [Int], at_night: Int = 0) {
+  at = midnight(days.sightings.size)
+  for lane, cars in counted { days.readings.push(Reading { at, lane, cars }) }
+  days.sightings.push(Sighting { at, area: 0, cars: at_night })
+}
+
 test "counts of the whole garage find the gate that misses cars, and about how many" {
   bad = each(0..3)
   days = campus.run(u64(each(1..6)), 21, [0], (_, lane) => if lane == bad { 0.1 } else { 0.0 })
@@ -59,14 +68,9 @@ test "a lane that counts nothing is silent" {
 }
 
 test "two exits that always carry the same traffic share the blame" {
-  var readings = List<Reading>(), sightings = List<Sighting>()
-  for day in 0..10 {
-    at = Moment.from_seconds(86_400 * day)
-    for lane, cars in [500, 225, 225] { readings.push(Reading { at, lane, cars }) }
-    sightings.push(Sighting { at, area: 0, cars: 0 })
-  }
-
-  expect suspects(Campus { readings, sightings }) == [1, 2]
+  var days = Campus {}
+  for _ in 0..10 { add_day(edit days, [500, 225, 225]) }
+  expect suspects(days) == [1, 2]
 }
 
 test "a few days' counts seldom accuse a good lane" {
@@ -178,8 +182,6 @@ test "whenever lanes stop and start, and whichever areas are counted, just the q
     expect (found.verdict is :silent) == (has_stopped or (judged.size >= 3 and is_never_seen))
   }
 }
-
-fn midnight(day: Int) -> Moment { drawn.hour(24 * day) }
 
 test "however long an outage lasts, the other lanes keep the verdicts and rates that they had" {
   days = campus.run(1, 45, [0], (day, lane) => {
@@ -315,7 +317,7 @@ test "a suspect is never cleared by missing more cars" (seed: u64) {
   (percent, rarity) = (2 + rng.below(20), 1 + rng.below(10))
 
   // Where another lane could have missed the cars, later counts may rightly point to that one. So
-  // the rule is for 20 counts, and is exact only for steady traffic. NOTES.md asks about that.
+  // the rule is for 20 counts, and is exact only for steady traffic.
   has_rival = garage.effects.count(effect => effect == garage.effects[bad]) > 1
   (swing, counts) = if has_rival { (0, 20) } else { (rng.below(3) * rng.below(40), 45) }
   var days = List.filled_by(3 + rng.below(20), _ => garage.day(edit rng, swing, bad, percent))
@@ -352,12 +354,7 @@ test "with uneven traffic, just the gate or ramp that fails is named" {
 test "of two exits that shared the blame, the one that goes on to fail takes it all" {
   var days = Campus {}
   for day in 0..24 {
-    at = midnight(day)
-    for lane, cars in [200, if day <= 20 { 90 } else { 10 }, 100] {
-      days.readings.push(Reading { at, lane, cars })
-    }
-
-    days.sightings.push(Sighting { at, area: 0, cars: 0 })
+    add_day(edit days, [200, if day <= 20 { 90 } else { 10 }, 100])
     if day >= 20 { expect suspects(days).has(east_exit) }
   }
 
@@ -368,12 +365,7 @@ test "of two exits that shared the blame, the one that goes on to fail takes it 
 test "an entrance that always misses a few cars doesn't hide an exit that begins to miss half" {
   var days = Campus {}
   for day in 0..24 {
-    at = midnight(day)
-    for lane, cars in [90, if day <= 20 { 100 } else { 50 }] {
-      days.readings.push(Reading { at, lane, cars })
-    }
-
-    days.sightings.push(Sighting { at, area: 0, cars: 0 })
+    add_day(edit days, [90, if day <= 20 { 100 } else { 50 }])
     if day >= 20 { expect suspects(days).has(entrance) }
   }
 
@@ -383,9 +375,7 @@ test "an entrance that always misses a few cars doesn't hide an exit that begins
 test "miscounts beside a failing exit don't make the entrance a suspect" {
   var days = Campus {}
   for day in 0..25 {
-    at = midnight(day)
-    for lane, cars in [100, 10] { days.readings.push(Reading { at, lane, cars }) }
-    days.sightings.push(Sighting { at, area: 0, cars: if day is 10 | 15 | 20 { 120 } else { 0 } })
+    add_day(edit days, [100, 10], at_night: if day is 10 | 15 | 20 { 120 } else { 0 })
   }
 
   expect suspects(days) == [east_exit]
@@ -403,19 +393,14 @@ test "however often a count is wrong, it makes no suspect if the next one is rig
 }
 
 test "a quiet exit, or one that shuts at weekends, isn't blamed for what a busy one always misses" {
-  var rng = random.new(u64(each(1..6))), readings = List<Reading>(), sightings = List<Sighting>()
+  var rng = random.new(u64(each(1..6))), days = Campus {}
   (on_weekdays, at_weekends) = each((30, 30), (300, 0))
   for day in 0..28 {
-    at = midnight(day)
     east = 700 + rng.below(600)
     usual = if day % 7 < 5 { on_weekdays } else { at_weekends }
     west = usual * (80 + rng.below(40)) / 100
-    for lane, cars in [east + west, east * 9 / 10, west] {
-      readings.push(Reading { at, lane, cars })
-    }
-
-    sightings.push(Sighting { at, area: 0, cars: 0 })
+    add_day(edit days, [east + west, east * 9 / 10, west])
   }
 
-  expect suspects(Campus { readings, sightings }) == [east_exit]
+  expect suspects(days) == [east_exit]
 }

@@ -74,3 +74,10 @@ pub fn run(seed: u64, days: Int, counted: [Size], missed: fn(Int, Int) -> F64) -
 
   campus
 }
+
+// Three weeks in which an exit and a ramp each miss a tenth of their cars.
+pub fn drifting_campus(seed: Int, counted: [Size]) -> Campus {
+  run(u64(seed), 21, counted, (_, lane) => {
+    if lane == east_exit or lane == up_to_3 { 0.1 } else { 0.0 }
+  })
+}

@@ -87,6 +87,16 @@ pub fn resized(edit rng: random.Rng, plan: Design) -> Design {
   changed
 }
 
+// Gives each area 1,000 more spaces of its own, so that a little traffic never fills or empties it.
+pub fn roomy(plan: Design) -> Design {
+  var larger = Design { ..plan, capacity: plan.capacity + 1_000 * (plan.areas.size + 1) }
+  for edit area in larger.areas {
+    area.capacity += 1_000 * plan.areas.count(inner => is_within(plan, inner.id, area.id))
+  }
+
+  larger
+}
+
 // The garage comes first.
 pub fn area_ids(plan: Design) -> List<Text> {
   List<Text>() + [Text(garage)] + plan.areas.map(area => Text(area.id))
@@ -121,6 +131,8 @@ pub fn raw_at(plan: Design, readings: [Reading], id: Str, at: Moment) -> Int {
 
 pub fn hour(n: Int) -> Moment { Moment.from_seconds(3_600 * n) }
 
+pub fn minute(n: Int) -> Moment { Moment.from_seconds(60 * n) }
+
 pub data Day { plan: Design, layout: Layout, readings: List<Reading>, sightings: List<Sighting> }
 
 // Things happen on the hours 0 to 12. The counts of one hour agree with each other, but have
@@ -148,6 +160,50 @@ pub fn day(seed: u64) -> Day {
   }
 
   Day { plan, layout, readings, sightings }
+}
+
+// Perfect counters. Cars may wait in an area that has no spaces of its own, so long as each area
+// holds no more than its capacity. The attendant sees them in the garage, but in no other area.
+pub fn drive_truly(seed: u64) -> Day {
+  var rng = random.new(seed), readings = List<Reading>(), sightings = List<Sighting>()
+  plan = design(edit rng)
+  layout = Layout(garage, plan)
+  (is_counted, has_level_counts) = (rng.below(2) == 0, rng.below(2) == 0)
+  var cars = layout.spaces.map(_ => 0)
+  for at in 0..80 {
+    lane = rng.below(layout.lanes.size)
+    var after = copy cars, moved = 1 + rng.below(2) * rng.below(4)
+    if layout.lanes[lane].from is some(zone) { after[zone] -= moved }
+    if layout.lanes[lane].to is some(zone) { after[zone] += moved }
+    is_possible = List.filled_by(cars.size, zone => {
+      (layout.spaces[zone] == 0 or after[zone] <= layout.spaces[zone])
+        and 0 <= after[zone]
+        and layout.areas[zone].zones.total(after) <= layout.capacity(zone)
+    })
+
+    if is_possible.has(false) { continue }
+
+    cars = after
+    readings.push(Reading { at: minute(at), lane, cars: moved })
+    are_parked = not List.filled_by(cars.size, zone => cars[zone] > layout.spaces[zone]).has(true)
+    for area, counted in layout.areas {
+      may_count = if has_level_counts { are_parked } else { area == 0 }
+      if is_counted and may_count and rng.below(8) == 0 {
+        sightings.push(Sighting { at: minute(at), area, cars: counted.zones.total(cars) })
+      }
+    }
+  }
+
+  Day { plan, layout, readings, sightings }
+}
+
+// The same kind of day, with each hour made half a week, and with outages.
+pub fn weeks_with_outages(seed: u64) -> (Day, List<Outage>) {
+  var weeks = day(seed), rng = random.new(seed)
+  for edit it in weeks.readings { it.at = minute(0) + (it.at - minute(0)) * 84 }
+  for edit it in weeks.sightings { it.at = minute(0) + (it.at - minute(0)) * 84 }
+  down = outages(edit rng, weeks.plan.lanes.size, 13, 84h)
+  (weeks, down)
 }
 
 // Outages that start and end on the first `steps` multiples of `step`. Some follow each other with

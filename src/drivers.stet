@@ -8,9 +8,10 @@ import server/http { Anyone, Request }
 import server/store
 import server/verbs { Verbs }
 import server/work_queue
+import ./bookmark { Bookmark, bookmark_after, resume }
 import ./downtime { Downtime, Outage }
 import ./drift { Reading }
-import ./history { Bookmark }
+import ./history
 import ./layout { Design, Id }
 import ./stand_ins { max_weeks, week }
 import ./state { database, State }
@@ -165,8 +166,8 @@ fn replay_latest(garage: Str) -> Replayed {
     records = store.read_state(state, it => it.records_of(garage, now, through: past.cut))
     oldest_source = past.cut - week * max_weeks
     outages = records.downtime.outages.filter(it => (it.to else past.cut) > oldest_source)
-    bookmark = cores.compute(() => history.bookmark_after(records))
-      else fail error.new(503, code: "stopping")
+    bookmark =
+      cores.compute(() => bookmark_after(records)) else fail error.new(503, code: "stopping")
     Replayed { past, bookmark, outages }
   })
 }
@@ -188,7 +189,7 @@ fn show_spaces(_: Anyone, request: Request, garage: Id) -> Spaces {
     since_cut = state.readings_of(garage, after: past.cut)
     downtime = Downtime(outages)
     standing_in = stand_ins_between(state, garage, downtime, past.cut, now)
-    ledger = history.resume(state.layout(garage), bookmark, since_cut, downtime, standing_in)
+    ledger = resume(state.layout(garage), bookmark, since_cut, downtime, standing_in)
     Spaces {
       areas: free_spaces(ledger, downtime.lanes_down()),
       last_reading: last_reading_of(state, garage),

@@ -123,6 +123,18 @@ pub fn Spread.new(layout: Layout, drift: Drift) -> Spread {
   spread
 }
 
+// Has just one period, which no hand count has checked. The rates are by lane.
+pub fn Spread.forecast(layout: Layout, rates: [F64]) -> Spread {
+  lane_count = layout.lanes.size
+  Spread {
+    rates: [rates],
+    assumed: [List.filled(lane_count, 0.0)],
+    growth: List.filled(lane_count, List.filled(1, 0.0)),
+    opening: List.filled(layout.spaces.size, 0.0),
+    unchecked_from: List.filled(lane_count, Size(0)),
+  }
+}
+
 fn Fit.new(layout: Layout, drift: Drift, opening: Placement? = none) -> Fit {
   Fit {
     flows: List.filled_by(layout.lanes.size, lane => {

@@ -4,9 +4,9 @@ part proofs/state
 import error
 import server/saved_state { Tx }
 import server/store
+import ./agreement
 import ./downtime { Downtime, Outage }
 import ./drift { Reading, Sighting }
-import ./history
 import ./layout { Design, Layout }
 import ./placement { fits }
 import ./records { Records, agree_at, is_true_of }
@@ -262,7 +262,7 @@ pub fn State.add_count(edit self, layout: Layout, key: (Text, Text), count: Hand
   others = @standing_counts_at(key.0, count.at).map(((_, other)) => other.sighting())
   together = others + [count.sighting()]
   prove every seen in together { seen.at == count.at }
-  if history.place(layout, together) is none {
+  if agreement.place(layout, together) is none {
     fail error.conflict("this contradicts another count at that time", code: "counts_disagree")
   }
 
@@ -360,7 +360,7 @@ fn State.check_room_for_counts(self, garage: Str, layout: Layout) {
   claim succeeds == @has_room_for_counts(garage, layout)
 
   sightings = @sightings_of(garage)
-  if history.first_disagreement(layout, sightings) is some(at) {
+  if agreement.first_disagreement(layout, sightings) is some(at) {
     fail error.conflict(
       "the hand counts at {at} don't fit these capacities, so withdraw any that's mistaken first",
       code: "counts_disagree",

@@ -74,15 +74,6 @@ proof fn raw_keeps_up(records: Records, now: Moment?, at: Moment, start: Size, e
   }
 }
 
-// Each passage has its reading's lane and cars, and is set aside just if the lane was down.
-spec fn carry(passages: [Passage], downtime: Downtime, readings: [Reading]) -> Bool {
-  passages.size == readings.size and every index, reading in readings {
-    passages[index].lane == reading.lane
-      and passages[index].counted == reading.cars
-      and (passages[index].reason is :set_aside) == downtime.covers(reading.lane, reading.at)
-  }
-}
-
 // Stand-ins leave the raw counts alone.
 proof fn counts_just_readings(
   layout: Layout,
@@ -120,14 +111,5 @@ proof fn still_adds_up(
     explains_span(corrections, before, after, area.zones)
     prove corrected_by(made, area.zones, at) == corrected_by(made, area.zones, now)
     prove corrected_by(latest, area.zones, at) == total_in(corrections, area.zones)
-  }
-}
-
-// Each count has its sighting's zones and cars.
-spec fn stand_for(counts: [Count], layout: Layout, sightings: [Sighting]) -> Bool {
-  counts.size == sightings.size and every index, seen in sightings {
-    seen.area < layout.areas.size
-      and counts[index].zones == layout.areas[seen.area].zones
-      and counts[index].cars == seen.cars
   }
 }

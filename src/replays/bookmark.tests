@@ -2,7 +2,7 @@
 import json
 import ../campus { drifting_campus, tower }
 import ../drawn { Day, drive_truly, minute }
-import ../history { Bookmark, bookmark_after, resume }
+import ../bookmark { Bookmark, bookmark_after, resume }
 import ../records { Records }
 import ./steps { steps_of }
 

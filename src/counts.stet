@@ -5,7 +5,7 @@ import server/http { Created, Reply, Request, Response }
 import server/verbs { Verbs }
 import ./access { Attendant }
 import ./layout { Id, Layout }
-import ./state { database, Cars, HandCount, State, Withdrawal }
+import ./state { database, Cars, HandCount, State, Withdrawal, check_count }
 import ./window { Paging, Window }
 
 pub fn add_routes(edit router: http.Router<Text>) {
@@ -28,7 +28,7 @@ data CountView is Json {
 }
 
 fn view(state: State, layout: Layout, key: (Text, Text), count: HandCount) -> CountView {
-  withdrawal = state.withdrawals.get(key)
+  withdrawal = state.count_withdrawals.get(key)
   CountView {
     id: key.1,
     area: layout.areas[count.area].id,
@@ -45,14 +45,9 @@ fn post(attendant: Attendant, request: Request, garage: Id, new: NewCount) -> Re
     layout = state.layout(garage)
     area = layout.find_area(new.area)
     count = HandCount { area, at: new.at else tx.now, cars: new.cars, by: tx.user_id }
-    window.check_time(count.at, tx.now)
-    capacity = layout.capacity(area)
-    error.check(count.cars <= capacity, "the area has {capacity} spaces", code: "over_capacity")
-
-    for (key, other) in state.standing_counts_at(garage, count.at) {
-      if other.area == area and other.cars == count.cars {
-        return http.json_of(200, view(state, layout, key, other))
-      }
+    check_count(count, layout, tx.now)
+    if state.same_count(garage, count) is some((key, other)) {
+      return http.json_of(200, view(state, layout, key, other))
     }
 
     key: (Text, Text) = (garage, tx.new_id())

@@ -56,7 +56,7 @@ pub data Past is Json {
   cut: Moment,
   readings: Int,  // through the cut
   counts: Int,
-  withdrawals: Int,
+  count_withdrawals: Int,
   outages: Int,
   outage_ends: Int,
   outage_withdrawals: Int,
@@ -109,7 +109,7 @@ fn past_of(state: State, garage: Str, now: Moment) -> Past {
     cut,
     readings: state.readings.all().under(garage).through((garage, cut)).count(),
     counts: state.counts.count_under(garage),
-    withdrawals: state.withdrawals.count_under(garage),
+    count_withdrawals: state.count_withdrawals.count_under(garage),
     outages,
     outage_ends: state.outage_ends.count_under(garage),
     outage_withdrawals,

@@ -78,7 +78,8 @@ Unruled is saved_state.Stored {
   fn rules(_before: Unruled, _after: Unruled, edit _tx: saved_state.Tx) {}
 }
 
-// Gives the lot a reading of one car and a count of 5, both at that time.
+// Gives the lot a reading of one car and a count of 5, both at that time. The lot "g" gets a count
+// that was withdrawn, in the table's old name.
 fn store_old_rows(when: Moment) {
   unruled = saved_state.Database<Unruled>.new()
   design = lot_design()
@@ -87,6 +88,9 @@ fn store_old_rows(when: Moment) {
       state.garages.put("lot", design)
       state.readings.put(("lot", when, 0), 1)
       state.counts.put(("lot", "old"), HandCount { area: 0, at: when, cars: 5, by: "ann" })
+      state.garages.put("g", lot_design("g"))
+      state.counts.put(("g", "old"), HandCount { area: 0, at: when, cars: 5, by: "ann" })
+      state.withdrawals.put(("g", "old"), Withdrawal { at: when, by: "ann" })
     })
 
     unruled.close()
@@ -108,6 +112,7 @@ test "a reading and a count that were stored with a clock ages behind are still 
     () => {
       expect likely_free("lot") == [95] and corrected("lot") == [5] and raw_readings() == [1]
       expect column(staff().get("/garages/lot/counts"), "counts", "cars") == [5]
+      expect likely_free("g") == [100]
       for route in ["corrections", "lanes", "report"] {
         expect staff().get("/garages/lot/{route}").status() == 200
       }

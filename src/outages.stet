@@ -6,7 +6,7 @@ import server/verbs { Verbs }
 import ./access { Office }
 import ./downtime { Outage }
 import ./layout { Id, Layout }
-import ./state { database, State, Withdrawal }
+import ./state { database, State, Withdrawal, check_outage }
 import ./window { Paging, Window }
 
 pub fn add_routes(edit router: http.Router<Text>) {
@@ -40,27 +40,17 @@ fn view(state: State, layout: Layout, key: (Text, Text), posted: Outage) -> Outa
   }
 }
 
-fn check_end(from: Moment, to: Moment, now: Moment) {
-  window.check_time(to, now)
-  error.check(from < to, "an outage has to end later than it starts")
-}
-
 fn post(office: Office, request: Request, garage: Id, new: NewOutage) -> Response {
   database.write(request, office.caller, (state, tx) => {
     layout = state.layout(garage)
     outage = Outage { lane: layout.find_lane(new.lane), from: new.from, to: new.to }
-    window.check_time(outage.from, tx.now)
-    if outage.to is some(to) { check_end(outage.from, to, tx.now) }
-
-    for (key, other) in state.standing_outages(garage) {
-      if other == outage { return http.json_of(200, view(state, layout, key, other)) }
-      if other.overlaps(outage) {
-        fail error.conflict("the lane has another outage in that time", code: "overlap")
-      }
+    check_outage(outage, tx.now)
+    if state.same_outage(garage, outage) is some((key, other)) {
+      return http.json_of(200, view(state, layout, key, other))
     }
 
     key: (Text, Text) = (garage, tx.new_id())
-    state.outages.insert(key, outage)
+    state.add_outage(key, outage)
     state.check_quotas(garage)
     Created(view(state, layout, key, outage)).respond()
   })
@@ -80,30 +70,17 @@ fn end(
   wanted = if body.bytes.is_empty() { none } else { ending.read().to }
   database.write(request, office.caller, (state, tx) => {
     key: (Text, Text) = (garage, id)
-    posted = error.found(state.outages.get(key))
-    to = wanted else tx.now
-    check_end(posted.from, to, tx.now)
-    if state.outage_withdrawals.has(key) { fail error.conflict("This outage was withdrawn.") }
-
-    match state.with_end(key, posted).to {
-      none => state.outage_ends.insert(key, to)
-      some(ended) => if ended != to { fail error.conflict("This outage ended at another time.") }
-    }
-
+    posted = state.end_outage(key, wanted else tx.now, tx.now)
     http.json_of(200, view(state, state.layout(garage), key, posted))
   })
 }
 
-// A mistaken outage stops affecting the history, but stays on the list. If it's withdrawn again, it
-// keeps its first withdrawal.
+// A mistaken outage stops affecting the history, but stays on the list.
 fn withdraw(office: Office, request: Request, garage: Id, id: Str) -> Response {
   database.write(request, office.caller, (state, tx) => {
     key: (Text, Text) = (garage, id)
     _ = error.found(state.outages.get(key))
-    if not state.outage_withdrawals.has(key) {
-      state.outage_withdrawals.insert(key, Withdrawal { at: tx.now, by: tx.user_id })
-    }
-
+    state.withdraw_outage(key, Withdrawal { at: tx.now, by: tx.user_id })
     http.empty(204)
   })
 }

@@ -46,7 +46,7 @@ pub type State {
 
   // Both are by garage and the count's id.
   pub counts: store.Table<(Text, Text), HandCount, store.InMemory, CountIndexes> = store.Table(),
-  pub withdrawals: store.Table<(Text, Text), Withdrawal> = store.Table(),
+  pub count_withdrawals: store.Table<(Text, Text), Withdrawal> = store.Table(),
 
   // All three are by garage and the outage's id. An outage stays as it was posted, so the time at
   // which an open one was ended is a row of its own.
@@ -55,7 +55,7 @@ pub type State {
   pub outage_withdrawals: store.Table<(Text, Text), Withdrawal> = store.Table(),
 }
 
-pub State is store.Tables
+pub State is store.Tables { count_withdrawals as "withdrawals" }
 
 pub const database = saved_state.Database<State>.new()
 
@@ -76,15 +76,22 @@ pub fn State.check_quotas(self, garage: Str) {
 pub State is saved_state.Stored {
   fn rules(before: State, after: State, edit tx: Tx) {
     // A new table won't compile until it's listed here.
-    State { garages, readings, counts, withdrawals, outages, outage_ends, outage_withdrawals } =
-      after
+    State {
+      garages,
+      readings,
+      counts,
+      count_withdrawals,
+      outages,
+      outage_ends,
+      outage_withdrawals,
+    } = after
 
     readings_stay = readings.all_old_rows(before.readings, _ => false)
     kept_readings = tx.keeps_rule("a reading is never changed or removed", readings_stay)
     proved require kept_readings
 
     counts_stay = counts.all_old_rows(before.counts, _ => false)
-      and withdrawals.all_old_rows(before.withdrawals, _ => false)
+      and count_withdrawals.all_old_rows(before.count_withdrawals, _ => false)
     kept_counts = tx.keeps_rule("a count or a withdrawal is never changed or removed", counts_stay)
     proved require kept_counts
 

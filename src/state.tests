@@ -14,7 +14,7 @@ fn is_allowed(make_edit: fn(edit State)) -> Bool {
   for garage in ["new", "read", "counted", "down"] { before.garages.insert(garage, design) }
   before.readings.insert(("read", noon, 0), 5)
   before.counts.insert(("counted", "1"), count)
-  before.withdrawals.insert(("counted", "1"), Withdrawal { at: noon, by: "ann" })
+  before.count_withdrawals.insert(("counted", "1"), Withdrawal { at: noon, by: "ann" })
   for id in ["ended", "withdrawn"] { before.outages.insert(("down", id), outage) }
   before.outage_ends.insert(("down", "ended"), noon + 1h)
   before.outage_withdrawals.insert(("down", "withdrawn"), Withdrawal { at: noon, by: "office" })
@@ -35,7 +35,7 @@ test "a count or a withdrawal is never changed or removed" {
   expect is_allowed(state => state.counts.put(("counted", "2"), count))
   expect not is_allowed(state => state.counts.put(("counted", "1"), HandCount { ..count, cars: 6 }))
   expect not is_allowed(state => state.counts.remove(("counted", "1")))
-  expect not is_allowed(state => state.withdrawals.remove(("counted", "1")))
+  expect not is_allowed(state => state.count_withdrawals.remove(("counted", "1")))
 }
 
 test "no row about an outage is changed or removed" {

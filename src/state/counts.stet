@@ -35,7 +35,7 @@ pub fn State.sightings_of(self, garage: Str) -> List<Sighting> {
       if @standing(rows[index].0) is some(seen) { sightings.has(seen) }
     }
 
-    if not @withdrawals.has(key) { sightings.push(count.sighting()) }
+    if not @count_withdrawals.has(key) { sightings.push(count.sighting()) }
   }
 
   sightings.sorted_by(seen => seen.at)
@@ -44,12 +44,12 @@ pub fn State.sightings_of(self, garage: Str) -> List<Sighting> {
 // The count with this key, unless it has been withdrawn.
 pub spec fn State.standing(self, key: (Text, Text)) -> Sighting? {
   count = try @counts.row(key)
-  if @withdrawals.row(key) is not none { return none }
+  if @count_withdrawals.row(key) is not none { return none }
   Sighting { at: count.at, area: count.area, cars: count.cars }
 }
 
 // The counts at this instant that haven't been withdrawn.
-pub fn State.standing_counts_at(self, garage: Str, at: Moment) -> List<((Text, Text), HandCount)> {
+fn State.standing_counts_at(self, garage: Str, at: Moment) -> List<((Text, Text), HandCount)> {
   claim every key: (Text, Text) {
     if key.0 == garage and @standing(key)?.at == at {
       any row in result { row.0 == key }
@@ -61,7 +61,7 @@ pub fn State.standing_counts_at(self, garage: Str, at: Moment) -> List<((Text, T
   }
 
   rows = @counts.all_with_key(it => it.time, (garage, at)).to_list()
-  rows.filter(((key, _)) => not @withdrawals.has(key))
+  rows.filter(((key, _)) => not @count_withdrawals.has(key))
 }
 
 // In each garage, the standing counts of each instant can all be true together.
@@ -88,6 +88,22 @@ spec fn State.saw(self, garage: Str, at: Moment, cars: [Int], layout: Layout) ->
 }
 
 pub proof fn counts_agree_at_first() { claim State {}.counts_agree() }
+
+// Fails with 400 unless it could be a new count in this garage.
+pub fn check_count(count: HandCount, layout: Layout, now: Moment) {
+  window.check_time(count.at, now)
+  capacity = layout.capacity(count.area)
+  error.check(count.cars <= capacity, "the area has {capacity} spaces", code: "over_capacity")
+}
+
+// The standing count that this one repeats, whoever sent it.
+pub fn State.same_count(self, garage: Str, count: HandCount) -> ((Text, Text), HandCount)? {
+  for (key, other) in @standing_counts_at(garage, count.at) {
+    if other.sighting() == count.sighting() { return (key, other) }
+  }
+
+  none
+}
 
 // Fails with 409 if the count contradicts those that stand at its instant.
 pub fn State.add_count(edit self, layout: Layout, key: (Text, Text), count: HandCount) {
@@ -128,7 +144,7 @@ pub fn State.withdraw_count(edit self, key: (Text, Text), withdrawal: Withdrawal
 
   claim if (old self).counts_agree() { @counts_agree() }
 
-  if not @withdrawals.has(key) { @withdrawals.insert(key, withdrawal) }
+  if not @count_withdrawals.has(key) { @count_withdrawals.insert(key, withdrawal) }
 
   // The cars that made all of an instant's counts true still make the rest true.
   proof fewer_counts_agree(old self, self)

@@ -5,8 +5,8 @@ import server/http { Created, Reply, Request, Response }
 import server/verbs { Verbs }
 import ./access { Attendant }
 import ./layout { Id, Layout }
+import ./listing { Paging }
 import ./state { database, Cars, HandCount, State, Withdrawal, check_count }
-import ./window { Paging, Window }
 
 pub fn add_routes(edit router: http.Router<Text>) {
   router.write("POST /garages/:garage/counts", post)
@@ -71,13 +71,9 @@ data Counts { counts: List<CountView>, next: Text? }
 Counts is Json { writes_null = true }
 
 fn list(_: Attendant, request: Request, garage: Id, wanted: Paging) -> Counts {
-  period = Window(wanted.from, wanted.to)
   database.read(request, state => {
-    layout = state.layout(garage)
-    var rows = state.counts.all_by(it => it.time).under(garage)
-    if period.from is some(from) { rows = rows.from((garage, from)) }
-    if period.to is some(to) { rows = rows.before((garage, to)) }
-    page = rows.page(wanted.cursor, wanted.limit, (key, count) => view(state, layout, key, count))
+    rows = state.counts.all_by(it => it.time).under(garage)
+    page = wanted.page_of(state, garage, rows, at => (garage, at), view)
     Counts { counts: page.items, next: page.next }
   })
 }

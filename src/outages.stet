@@ -6,8 +6,8 @@ import server/verbs { Verbs }
 import ./access { Office }
 import ./downtime { Outage }
 import ./layout { Id, Layout }
+import ./listing { Paging }
 import ./state { database, State, Withdrawal, check_outage }
-import ./window { Paging, Window }
 
 pub fn add_routes(edit router: http.Router<Text>) {
   router.write("POST /garages/:garage/outages", post)
@@ -89,13 +89,9 @@ data Outages { outages: List<OutageView>, next: Text? }
 Outages is Json { writes_null = true }
 
 fn list(_: Office, request: Request, garage: Id, wanted: Paging) -> Outages {
-  period = Window(wanted.from, wanted.to)
   database.read(request, state => {
-    layout = state.layout(garage)
-    var rows = state.outages.all_by(it => it.time).under(garage)
-    if period.from is some(from) { rows = rows.from((garage, from)) }
-    if period.to is some(to) { rows = rows.before((garage, to)) }
-    page = rows.page(wanted.cursor, wanted.limit, (key, posted) => view(state, layout, key, posted))
+    rows = state.outages.all_by(it => it.time).under(garage)
+    page = wanted.page_of(state, garage, rows, at => (garage, at), view)
     Outages { outages: page.items, next: page.next }
   })
 }

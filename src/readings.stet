@@ -4,9 +4,10 @@ import json { Json }
 import server/http { Request, Response }
 import server/verbs { Verbs }
 import ./access { Counter, Office }
-import ./layout { Id }
+import ./layout { Id, Layout }
+import ./listing { Paging }
 import ./state { database, Cars, State }
-import ./window { Paging, Window }
+import ./window
 
 const max_batch = 5_000
 
@@ -82,20 +83,19 @@ fn record(edit state: State, key: (Text, Moment, Int), cars: Cars) -> Bool {
 }
 
 data ReadingView is Json { lane: Text, at: Moment, cars: Int }
+
+fn view(_state: State, layout: Layout, key: (Text, Moment, Int), cars: Cars) -> ReadingView {
+  (_, at, lane) = key
+  ReadingView { lane: layout.lanes[lane].id, at, cars }
+}
+
 data Readings { readings: List<ReadingView>, next: Text? }
 Readings is Json { writes_null = true }
 
 fn list(_: Office, request: Request, garage: Id, wanted: Paging) -> Readings {
-  period = Window(wanted.from, wanted.to)
   database.read(request, state => {
-    layout = state.layout(garage)
-    var rows = state.readings.all().under(garage)
-    if period.from is some(from) { rows = rows.from((garage, from)) }
-    if period.to is some(to) { rows = rows.before((garage, to)) }
-    page = rows.page(wanted.cursor, wanted.limit, ((_, at, lane), cars) => {
-      ReadingView { lane: layout.lanes[lane].id, at, cars }
-    })
-
+    rows = state.readings.all().under(garage)
+    page = wanted.page_of(state, garage, rows, at => (garage, at), view)
     Readings { readings: page.items, next: page.next }
   })
 }

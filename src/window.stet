@@ -1,6 +1,5 @@
 // The times that requests carry.
 import error
-import server/http
 
 // How far a counter's or an attendant's clock may run ahead of the server's.
 const clock_slack = 1m
@@ -21,14 +20,6 @@ pub fn Window.starts_after(self, at: Moment) -> Bool { @from is some(from) and a
 pub fn Window.ends_by(self, at: Moment) -> Bool { @to is some(to) and to <= at }
 
 pub type PageSize = Int where 1 <= it <= 10_000
-
-// The query for a page of stored rows.
-pub data Paging is http.Query {
-  from: Moment?,
-  to: Moment?,
-  cursor: Text = "",
-  limit: PageSize = 1_000,
-}
 
 // Fails with 400 unless a reading, a hand count or an outage could have that time.
 pub fn check_time(at: Moment, now: Moment) {

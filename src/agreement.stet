@@ -1,9 +1,8 @@
 // Whether the hand counts of one instant can all be true together.
-import ./drift { Sighting }
 import ./instants { end_of_run }
 import ./layout { Layout }
 import ./placement { Count, Placement }
-import ./records { agree_at }
+import ./records { Sighting, agree_at }
 
 // Each count has its sighting's zones and cars.
 pub spec fn stand_for(counts: [Count], layout: Layout, sightings: [Sighting]) -> Bool {

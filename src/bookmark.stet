@@ -1,13 +1,12 @@
 // Saves where a replay ended, and goes on from there with later traffic.
 import json { Json }
 import ./downtime { Downtime }
-import ./drift { Reading }
 import ./estimates { Estimates }
 import ./history { Replay, counts_disagree }
 import ./instants { earlier, end_of_run }
 import ./layout { Layout }
 import ./ledger { Ledger }
-import ./records { Records }
+import ./records { Reading, Records, StandIn }
 
 // All that's needed to go on from the end of a replay, as long as there's no new hand count. It
 // leaves out what the Ledger remembers of the levels' counts, which only another count would use.
@@ -41,7 +40,7 @@ pub fn resume(
   bookmark: Bookmark,
   readings: [Reading],
   downtime: Downtime = Downtime(),
-  stand_ins: [Reading] = [],
+  stand_ins: [StandIn] = [],
 ) -> Ledger {
   claim result.layout == layout
 

@@ -1,7 +1,7 @@
 // A made-up campus whose true occupancy is known, to test the estimates against.
 import random
-import ./drift { Reading, Sighting }
 import ./layout { Design, Layout }
+import ./records { Reading, Sighting }
 import ./samples { new_area, new_lane }
 
 // Three levels in a row. Its areas are 0 tower and the levels 1 to 3.

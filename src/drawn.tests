@@ -2,8 +2,8 @@
 // should expect of one is worked out here from its design alone, without a Layout.
 import random
 import ./downtime { Outage }
-import ./drift { Reading, Sighting }
 import ./layout { AreaDesign, Design, LaneDesign, Layout }
+import ./records { Reading, Sighting }
 
 pub const garage = "drawn"
 

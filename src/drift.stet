@@ -1,16 +1,12 @@
 // How far the counters drifted from one hand count to the next.
 import ./downtime { Downtime }
 import ./layout { Layout }
+import ./records { Reading, Sighting, StandIn }
 import ./settled
 
 // After an area's own count, its drift is spread at this many later counts that settle it. That
 // covers a month of nights, and doesn't slow a garage for good whose levels were counted just once.
 const max_implied = 31
-
-pub data Reading { at: Moment, lane: Size, cars: Int }
-
-// A hand count that hasn't been withdrawn.
-pub data Sighting { at: Moment, area: Size, cars: Int }
 
 // The hand counts of one instant. They see the cars of any readings at that same instant.
 data Census { at: Moment, sightings: List<Sighting> }
@@ -55,7 +51,7 @@ pub fn Drift.new(
   readings: [Reading],
   sightings: [Sighting],
   downtime: Downtime = Downtime(),
-  stand_ins: [Reading] = [],
+  stand_ins: [StandIn] = [],
 ) -> Drift {
   var censuses = List<Census>()
   for same_time in sightings.chunks_by(sighting => sighting.at) {

@@ -10,9 +10,9 @@ import server/verbs { Verbs }
 import server/work_queue
 import ./bookmark { Bookmark, bookmark_after, resume }
 import ./downtime { Downtime, Outage }
-import ./drift { Reading }
 import ./history
 import ./layout { Design, Id }
+import ./records { Reading, StandIn }
 import ./stand_ins { max_weeks, week }
 import ./state { database, State }
 import ./ledger
@@ -77,7 +77,7 @@ fn stand_ins_between(
   downtime: Downtime,
   start: Moment,
   end: Moment,
-) -> List<Reading> {
+) -> List<StandIn> {
   if downtime.outages.is_empty() or end <= start { return [] }
 
   var sources = List<Reading>()

@@ -1,9 +1,9 @@
 // Turns the spreading's rates into whole cars, as a replay goes from one period to the next.
 import ./downtime { Downtime }
-import ./drift { Drift, Reading }
+import ./drift { Drift }
 import ./layout { Layout }
 import ./ledger { Passage }
-import ./records { Records }
+import ./records { Reading, Records, StandIn }
 import ./rounding { Rounding, nearest }
 import ./spread { Spread }
 
@@ -79,25 +79,22 @@ fn Estimates.passage(edit self, downtime: Downtime, reading: Reading) -> Passage
 }
 
 // The passages of these stand-ins, at their final size.
-pub fn Estimates.guesses(edit self, stand_ins: [Reading]) -> List<Passage> {
+pub fn Estimates.stand_in_passages(edit self, stand_ins: [StandIn]) -> List<Passage> {
   claim result.size == stand_ins.size and every index, it in result {
     it.lane == stand_ins[index].lane and it.counted == 0 and it.extra <= 2 * stand_ins[index].cars
   }
 
   var passages = List<Passage>()
   for stand_in in stand_ins {
-    Reading { lane, cars, .. } = stand_in
+    StandIn { lane, cars, .. } = stand_in
     added = @stand_in_rounding.whole_cars(lane, F64(cars) * @spread.growth[lane][@period])
 
     // A remainder that's a hair under half a car can round a whole number up, and so past a limit.
-    passages.push(stand_in_passage(lane, cars + added.clamp(-cars, cars)))
+    extra = cars + added.clamp(-cars, cars)
+    passages.push(Passage { lane, counted: 0, extra, reason: :stand_in })
   }
 
   passages
-}
-
-fn stand_in_passage(lane: Size, cars: Int) -> Passage {
-  Passage { lane, counted: 0, extra: cars, reason: :stand_in }
 }
 
 // Returns what each zone gained in the period that no reading can carry: the cars that were there

@@ -3,12 +3,11 @@ part proofs/history
 
 import ./agreement { place }
 import ./downtime { Downtime }
-import ./drift { Reading, Sighting }
 import ./estimates { Estimates, carry }
 import ./instants { earlier, end_of_run }
 import ./layout { Layout, Span }
 import ./ledger { Correction, Ledger, Passage, counted_into, explains, explains_span, total_in }
-import ./records { Records, agree_at, is_past, keeps_total, were_seen }
+import ./records { Reading, Records, Sighting, StandIn, agree_at, is_past, keeps_total, were_seen }
 
 // Enough to replay a garage that's at its quotas, even if each reading stands in four times.
 pub const memory_needed = 2 << 30
@@ -130,7 +129,7 @@ pub fn apply(
   edit estimates: Estimates,
   downtime: Downtime,
   readings: [Reading],
-  stand_ins: [Reading],
+  stand_ins: [StandIn],
   sightings: [Sighting],
   at: ProofOnly<Moment>,
 ) -> List<Correction> {
@@ -155,9 +154,9 @@ pub fn apply(
   }
 
   passages = estimates.passages(downtime, readings)
-  guesses = estimates.guesses(stand_ins)
-  proof counts_just_readings(layout, passages, guesses, downtime, readings)
-  var corrections = ledger.drive(passages + guesses)
+  stand_in_passages = estimates.stand_in_passages(stand_ins)
+  proof counts_just_readings(layout, passages, stand_in_passages, downtime, readings)
+  var corrections = ledger.drive(passages + stand_in_passages)
   if not sightings.is_empty() {
     counted = place(ledger.layout, sightings) else counts_disagree()
     corrections += ledger.recount(counted, estimates.end_period(ledger.layout))

@@ -14,8 +14,9 @@ type DeckArea = Int where 0 <= it < 4
 fn check_rules(day: Day, outages: [Outage] = []) {
   Day { plan, layout, readings, sightings } = day
   history = steps_of(layout, readings, sightings, outages)
-  traffic = readings + stand_ins.find(Downtime(outages), readings, now: minute(0) + week * 20)
-  instants = Set.of(traffic.map(reading => reading.at) + sightings.map(sighting => sighting.at))
+  standing_in = stand_ins.find(Downtime(outages), readings, now: minute(0) + week * 20)
+  traffic = readings.map(it => (it.at, it.lane)) + standing_in.map(it => (it.at, it.lane))
+  instants = Set.of(traffic.map(((at, _)) => at) + sightings.map(sighting => sighting.at))
   expect history.map(step => step.at) == instants.keys().sorted()
 
   var listed = List<Correction>(), total = 0
@@ -32,7 +33,7 @@ fn check_rules(day: Day, outages: [Outage] = []) {
     expect seen.all(sighting => step.corrected[sighting.area] == sighting.cars)
 
     used_gate =
-      traffic.any(it => it.at == step.at and drawn.effect(plan, it.lane, drawn.garage) != 0)
+      traffic.any(((at, lane)) => at == step.at and drawn.effect(plan, lane, drawn.garage) != 0)
     if seen.is_empty() and not used_gate { expect step.corrected[0] == total }
     total = step.corrected[0]
   }

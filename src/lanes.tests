@@ -2,8 +2,8 @@ import random
 import ./campus { Campus, east_exit, entrance, tower, up_to_3 }
 import ./downtime { Downtime, Outage }
 import ./drawn
-import ./drift { Reading, Sighting }
 import ./layout { Design }
+import ./records { Reading, Sighting }
 
 fn assess_campus(days: Campus, outages: [Outage] = []) -> List<Assessment> {
   assess(tower(), Drift(tower(), days.readings, days.sightings, Downtime(outages)))

@@ -1,8 +1,16 @@
 // What a garage's history is worked out from, and the terms in which claims speak of it.
 import ./downtime { Downtime }
-import ./drift { Reading, Sighting }
 import ./layout { Layout, Span }
 import ./placement { fits }
+
+// The cars that a lane counted. Lanes and areas are positions in the garage's Layout.
+pub data Reading { at: Moment, lane: Size, cars: Int }
+
+// A hand count that hasn't been withdrawn.
+pub data Sighting { at: Moment, area: Size, cars: Int }
+
+// The cars that a lane probably carried during its outage, going by an earlier week.
+pub data StandIn { at: Moment, lane: Size, cars: Int }
 
 // All that was reported for a garage, apart from withdrawn counts and outages, and the stand-ins
 // that it gives.
@@ -11,7 +19,7 @@ pub type Records {
   pub readonly readings: List<Reading>,
   pub readonly sightings: List<Sighting>,
   pub readonly downtime: Downtime,
-  pub readonly stand_ins: List<Reading>,
+  pub readonly stand_ins: List<StandIn>,
 }
   claim are_in_order(@readings, @sightings) and are_in_time_order(@stand_ins)
 
@@ -20,23 +28,26 @@ pub fn Records.new(
   take readings: List<Reading>,
   take sightings: List<Sighting>,
   take downtime: Downtime = Downtime(),
-  take stand_ins: List<Reading> = [],
+  take stand_ins: List<StandIn> = [],
 ) -> Records {
   proved require are_in_order(readings, sightings) and are_in_time_order(stand_ins)
 
   Records { layout, readings, sightings, downtime, stand_ins }
 }
 
-pub spec fn are_in_time_order(readings: [Reading]) -> Bool {
-  every later in 0..readings.size {
-    every earlier in 0..later { readings[earlier].at <= readings[later].at }
+pub spec fn are_in_time_order(stand_ins: [StandIn]) -> Bool {
+  every later in 0..stand_ins.size {
+    every earlier in 0..later { stand_ins[earlier].at <= stand_ins[later].at }
   }
 }
 
 spec fn are_in_order(readings: [Reading], sightings: [Sighting]) -> Bool {
-  are_in_time_order(readings) and every later in 0..sightings.size {
-    every earlier in 0..later { sightings[earlier].at <= sightings[later].at }
-  }
+  (every later in 0..readings.size {
+    every earlier in 0..later { readings[earlier].at <= readings[later].at }
+  })
+    and every later in 0..sightings.size {
+      every earlier in 0..later { sightings[earlier].at <= sightings[later].at }
+    }
 }
 
 // A `now` of none is before all time.

@@ -1,8 +1,8 @@
 import random
 import ./campus { tower }
 import ./drawn { Day, hour }
+import ./records { Sighting }
 import ./samples { lot }
-import ./drift { Sighting }
 
 type Hour = Int where 0 <= it <= 12
 type Parked = Int where 97 <= it <= 100

@@ -1,7 +1,6 @@
 // While a lane is down, what it counted at the same time of an earlier week stands in for it.
 import ./downtime { Downtime }
-import ./drift { Reading }
-import ./records { are_in_time_order }
+import ./records { Reading, StandIn, are_in_time_order }
 
 pub const week = 168h
 pub const max_weeks = 4
@@ -10,7 +9,7 @@ pub const max_weeks = 4
 // before in which its lane wasn't down. The lane is down at its own time, which isn't in the
 // future.
 pub spec fn is_due(
-  stand_in: Reading,
+  stand_in: StandIn,
   downtime: Downtime,
   readings: [Reading],
   now: Moment,
@@ -31,11 +30,11 @@ spec fn is_down_for(downtime: Downtime, source: Reading, weeks: Int) -> Bool {
 
 // The stand-ins that these readings give, up to `now` and in time order. A reading stands in a week
 // later if its lane is down then, and again each week for as long as it still is.
-pub fn find(downtime: Downtime, readings: [Reading], now: Moment) -> List<Reading> {
+pub fn find(downtime: Downtime, readings: [Reading], now: Moment) -> List<StandIn> {
   claim are_in_time_order(result)
   claim every it in result { is_due(it, downtime, readings, now) }
 
-  var found = List<Reading>()
+  var found = List<StandIn>()
   if downtime.outages.is_empty() { return found }
 
   for reading in readings {
@@ -46,7 +45,7 @@ pub fn find(downtime: Downtime, readings: [Reading], now: Moment) -> List<Readin
 
       at = reading.at + week * weeks
       if at > now or not downtime.covers(reading.lane, at) { break }
-      found.push(Reading { ..reading, at })
+      found.push(StandIn { at, lane: reading.lane, cars: reading.cars })
     }
   }
 

@@ -7,10 +7,9 @@ import server/saved_state { Tx }
 import server/store
 import ./agreement
 import ./downtime { Downtime, Outage }
-import ./drift { Reading, Sighting }
 import ./layout { Design, Layout }
 import ./placement { fits }
-import ./records { Records, agree_at, is_true_of }
+import ./records { Reading, Records, Sighting, agree_at, is_true_of }
 import ./stand_ins
 import ./window { earliest }
 

@@ -10,7 +10,8 @@ spec fn stands_at(
   sighting: Size,
 ) -> Bool {
   has_read(records.readings, now, reading)
-    and has_read(records.stand_ins, now, stand_in)
+    and stand_in <= records.stand_ins.size
+    and (every index, it in records.stand_ins { is_past(it.at, now) == (index < stand_in) })
     and sighting <= records.sightings.size
     and every index, seen in records.sightings { is_past(seen.at, now) == (index < sighting) }
 }
@@ -78,13 +79,14 @@ proof fn raw_keeps_up(records: Records, now: Moment?, at: Moment, start: Size, e
 proof fn counts_just_readings(
   layout: Layout,
   passages: [Passage],
-  guesses: [Passage],
+  stand_in_passages: [Passage],
   downtime: Downtime,
   readings: [Reading],
 ) {
-  require carry(passages, downtime, readings), every it in guesses { it.counted == 0 }
+  require carry(passages, downtime, readings), every it in stand_in_passages { it.counted == 0 }
   claim every area in layout.areas {
-    counted_into(layout, area.zones, passages + guesses) == read_into(layout, area.zones, readings)
+    counted_into(layout, area.zones, passages + stand_in_passages)
+      == read_into(layout, area.zones, readings)
   }
 }
 

@@ -1,8 +1,8 @@
 // Counts of areas that have no lanes.
 import random
 import ../drawn { Day, drive_truly, minute }
-import ../drift { Sighting }
 import ../layout { Design, Layout }
+import ../records { Sighting }
 import ../samples { new_area, new_lane }
 import ./steps { steps, steps_of, totals }
 

@@ -1,8 +1,7 @@
 // Counters that overfill a garage.
 import ../drawn { Day }
-import ../drift { Sighting }
 import ../history { Replay }
-import ../records { Records }
+import ../records { Records, Sighting }
 import ../samples { deck, lot }
 import ./steps { steps, steps_of, totals }
 

@@ -2,8 +2,8 @@
 import random
 import ../campus { tower }
 import ../drawn { minute, roomy }
-import ../drift { Reading, Sighting }
 import ../layout { Area, Design, Layout }
+import ../records { Reading, Sighting }
 import ../samples { deck, new_area, new_lane }
 import ./steps { errors_in, steps, steps_of, totals }
 

@@ -1,8 +1,8 @@
 // Cars that are between a gate and a ramp.
 import random
 import ../drawn { Day, drive_truly, minute }
-import ../drift { Reading, Sighting }
 import ../layout { Design, Layout }
+import ../records { Reading, Sighting }
 import ../samples { new_area, new_lane }
 import ./steps { steps, steps_of }
 

@@ -2,7 +2,7 @@
 import random
 import ../downtime { Outage }
 import ../drawn { Day, minute, weeks_with_outages }
-import ../drift { Reading }
+import ../records { Reading }
 import ./steps { steps_of }
 
 // Sends such a reading before everything else, and just after each instant.

@@ -1,10 +1,10 @@
 // Counts that settle the cars in an area that nobody counted.
 import random
 import ../drawn { Day, drive_truly, minute }
-import ../drift { Drift, Sighting }
+import ../drift { Drift }
 import ../history { Replay }
 import ../layout { Layout }
-import ../records { Records }
+import ../records { Records, Sighting }
 import ../samples { deck }
 import ./steps { steps, steps_of }
 

@@ -2,9 +2,9 @@
 import random
 import ../campus { drifting_campus, east_exit, tower }
 import ../drawn { Day, minute, roomy }
-import ../drift { Reading, Sighting }
 import ../layout { Design, Layout }
 import ../ledger { Correction }
+import ../records { Reading, Sighting }
 import ../samples { deck, lot, new_area, new_lane }
 import ./steps { errors_in, steps, steps_of, totals }
 

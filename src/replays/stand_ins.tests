@@ -3,8 +3,8 @@ import random
 import ../campus { tower }
 import ../downtime { Downtime, Outage }
 import ../drawn { Day, minute, roomy, weeks_with_outages }
-import ../drift { Reading, Sighting }
 import ../layout { Layout }
+import ../records { Reading, Sighting }
 import ../samples { deck }
 import ../stand_ins { week }
 import ./steps { errors_in, steps_of, totals }

@@ -2,11 +2,10 @@
 import ../campus { Campus }
 import ../downtime { Downtime, Outage }
 import ../drawn { minute }
-import ../drift { Reading, Sighting }
 import ../history { Replay }
 import ../layout { Lane, Layout }
 import ../ledger { Correction, Reason }
-import ../records { Records }
+import ../records { Reading, Records, Sighting }
 import ../stand_ins { week }
 
 // What the garage looked like after one instant. The lists of numbers are by area.

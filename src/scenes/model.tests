@@ -4,9 +4,9 @@ import random
 import server/scenarios { anonymous, move_clock }
 import ../downtime { Outage }
 import ../drawn
-import ../drift { Reading }
 import ../layout { Design }
 import ../main { with_server }
+import ../records { Reading }
 import ../window { earliest }
 import ./api {
   Shown, client, corrected, describe, design_of, end_outage, post_count, post_outage, post_readings,

@@ -9,32 +9,59 @@ import ./settled
 const max_implied = 31
 
 // The hand counts of one instant. They see the cars of any readings at that same instant.
-data Census { at: Moment, sightings: List<Sighting> }
+data Census {
+  at: Moment,
+  sightings: List<Sighting>,
+  settled: List<Settled>,  // the areas whose cars they settle, in order
+}
+
+// An area's number is *implied* if nobody counted that area itself.
+data Settled { area: Size, cars: Int, is_implied: Bool }
+
+// `outers` has the area around each.
+fn Census.new(layout: Layout, outers: [Size?], sightings: [Sighting]) -> Census {
+  var counted = List<Int?>.filled(layout.areas.size, none), found = List<Settled>()
+  for sighting in sightings { counted[sighting.area] = sighting.cars }
+  for area, number in settled.cars_in(layout, outers, counted) {
+    if number is some(cars) {
+      found.push(Settled { area, cars, is_implied: counted[area] is none })
+    }
+  }
+
+  // Their order affects the spreading, so it mustn't be the order in which they arrived.
+  Census { at: sightings[0].at, sightings: sightings.sorted_by(seen => seen.area), settled: found }
+}
 
 // The time from one hand count of an area to its next, which is the periods `first` to `last`. An
 // area's first stretch starts from an empty garage. The discrepancy is how many more cars the
 // attendant saw than the previous count and the counters lead one to expect.
-pub data Stretch {
+pub data Stretch { area: Size, first: Size, last: Size, seen: Int, discrepancy: Int }
+
+pub fn Stretch.is_first(self) -> Bool { @first == 0 }
+
+// The periods that one discrepancy is spread over. It's a stretch, or a part of one, since it also
+// ends where the counts of other areas settle this one's cars. No later discrepancy goes before
+// that.
+pub data Piece {
   area: Size,
   first: Size,
   last: Size,
-  seen: Int,
   discrepancy: Int,
-  is_implied: Bool = false,  // It ends at counts of other areas, which settle this one's cars.
+  is_implied: Bool,  // It ends at counts of other areas.
 }
 
-pub fn Stretch.is_first(self) -> Bool { @first == 0 }
+pub fn Piece.is_first(self) -> Bool { @first == 0 }
 
 // Censuses cut time into *periods*. Period n ends with census n, and the last period is still open.
 pub data Drift {
   traffic: List<List<Int>>,  // by period and lane
   lengths: List<Duration>,   // by period, apart from the open one
   ends: List<Moment>,        // likewise
-  stretches: List<Stretch>,  // in the order that they end
 
-  // The stretches that discrepancies are spread over. They also end wherever the counts of other
-  // areas settle an area's cars, so that no later discrepancy is put before that.
-  pieces: List<Stretch>,
+  // Lanes are judged by stretches, and discrepancies are spread over pieces. Both lists are in the
+  // order that they end.
+  stretches: List<Stretch>,
+  pieces: List<Piece>,
 
   // By period and zone: whether a count that includes it will be the next to settle it.
   is_awaiting: List<List<Bool>>,
@@ -53,10 +80,10 @@ pub fn Drift.new(
   downtime: Downtime = Downtime(),
   stand_ins: [StandIn] = [],
 ) -> Drift {
+  outers = List.filled_by(layout.areas.size, area => layout.area_around(area))
   var censuses = List<Census>()
   for same_time in sightings.chunks_by(sighting => sighting.at) {
-    // Their order affects the spreading, so it mustn't be the order in which they arrived.
-    censuses.push(Census { at: same_time[0].at, sightings: same_time.sorted_by(seen => seen.area) })
+    censuses.push(Census(layout, outers, same_time))
   }
 
   var traffic = List.filled(censuses.size + 1, List.filled(layout.lanes.size, 0)), period = 0
@@ -82,24 +109,26 @@ pub fn Drift.new(
   })
 
   ends = censuses.map(census => census.at)
-  (pieces, is_awaiting) = find_pieces(layout, censuses, traffic)
   stretches = find_stretches(layout, censuses, traffic)
+  pieces = find_pieces(layout, censuses, traffic)
+  is_awaiting = find_awaiting(layout, censuses)
   Drift { traffic, lengths, ends, stretches, pieces, is_awaiting, stood_in, downtime }
 }
 
-// Where an area's next stretch begins, and the cars that it had then.
+// Where an area's next stretch or piece begins, and the cars that it had then.
 data Start { period: Size = 0, cars: Int = 0 }
 
-fn Start.stretch_to(
+// How many more cars were seen at the end of the period `last` than the counters lead one to
+// expect.
+fn Start.discrepancy(
   self,
   layout: Layout,
   traffic: [List<Int>],
   area: Size,
   last: Size,
   seen: Int,
-) -> Stretch {
-  expected = @cars + flows(layout, area, traffic[@period..last + 1]).sum()
-  Stretch { area, first: @period, last, seen, discrepancy: seen - expected }
+) -> Int {
+  seen - (@cars + flows(layout, area, traffic[@period..last + 1]).sum())
 }
 
 fn find_stretches(layout: Layout, censuses: [Census], traffic: [List<Int>]) -> List<Stretch> {
@@ -107,7 +136,8 @@ fn find_stretches(layout: Layout, censuses: [Census], traffic: [List<Int>]) -> L
   for last, census in censuses {
     for sighting in census.sightings {
       Sighting { area, cars, .. } = sighting
-      stretches.push(starts[area].stretch_to(layout, traffic, area, last, cars))
+      discrepancy = starts[area].discrepancy(layout, traffic, area, last, cars)
+      stretches.push(Stretch { area, first: starts[area].period, last, seen: cars, discrepancy })
       starts[area] = Start { period: last + 1, cars }
     }
   }
@@ -115,45 +145,42 @@ fn find_stretches(layout: Layout, censuses: [Census], traffic: [List<Int>]) -> L
   stretches
 }
 
-// Returns the pieces, and `is_awaiting`.
-fn find_pieces(
-  layout: Layout,
-  censuses: [Census],
-  traffic: [List<Int>],
-) -> (List<Stretch>, List<List<Bool>>) {
-  areas = layout.areas.size
-  outers = List.filled_by(areas, area => layout.area_around(area))
-  var pieces = List<Stretch>(), starts = List.filled(areas, Start {})
-  var implied_left = List.filled(areas, 0)
-  var is_awaiting = List.filled(traffic.size, List.filled(areas, false))
-  var unsettled_from = List.filled(areas, Size(0))  // by zone
+fn find_pieces(layout: Layout, censuses: [Census], traffic: [List<Int>]) -> List<Piece> {
+  var pieces = List<Piece>(), starts = List.filled(layout.areas.size, Start {})
+  var implied_left = List.filled(layout.areas.size, 0)
   for last, census in censuses {
-    var counted = List<Int?>.filled(areas, none)
-    for sighting in census.sightings { counted[sighting.area] = sighting.cars }
-    for area, found in settled.cars_in(layout, outers, counted) {
-      cars = found else continue
-      is_implied = counted[area] is none
+    for found in census.settled {
+      Settled { area, cars, is_implied } = found
       if not is_implied or implied_left[area] > 0 {
-        piece = starts[area].stretch_to(layout, traffic, area, last, cars)
-        pieces.push(Stretch { ..piece, is_implied })
+        discrepancy = starts[area].discrepancy(layout, traffic, area, last, cars)
+        pieces.push(Piece { area, first: starts[area].period, last, discrepancy, is_implied })
         implied_left[area] -= 1
       }
 
       if not is_implied and layout.has_lanes(area) { implied_left[area] = max_implied }
       starts[area] = Start { period: last + 1, cars }
     }
-
-    for zone in 0..areas {
-      if census.sightings.any(it => layout.areas[it.area].zones.has(zone)) {
-        for edit zones in is_awaiting[unsettled_from[zone]..last + 1] { zones[zone] = true }
-        unsettled_from[zone] = last + 1
-      } else {
-        unsettled_from[zone] = max(unsettled_from[zone], starts[zone].period)
-      }
-    }
   }
 
-  (pieces, is_awaiting)
+  pieces
+}
+
+// Goes back from the open period, in which no zone is awaiting a count.
+fn find_awaiting(layout: Layout, censuses: [Census]) -> List<List<Bool>> {
+  var by_zone = List.filled(layout.areas.size, false), by_period = List<List<Bool>>()
+  by_period.push(by_zone)
+  for _, census in reverse censuses {
+    for found in census.settled { by_zone[found.area] = false }
+    for sighting in census.sightings {
+      zones = layout.areas[sighting.area].zones
+      for zone in zones.first..zones.end { by_zone[zone] = true }
+    }
+
+    by_period.push(by_zone)
+  }
+
+  by_period.reverse()
+  by_period
 }
 
 // The lanes across the area's edge that had an outage during the stretch.

@@ -40,7 +40,7 @@ fn resized(stood_in: [List<F64>], growth: [List<F64>]) -> List<List<F64>> {
 fn Fit.weigh_stand_ins(self, task: Task, edit balance: Balance) {
   for (lane, effect) in task.crossings {
     if @stand_ins[lane].is_empty() { continue }
-    for flow in @stand_ins[lane][task.stretch.first..task.stretch.last + 1] {
+    for flow in @stand_ins[lane][task.piece.first..task.piece.last + 1] {
       Flow { traffic, rate } = flow
       balance.left -= effect * traffic * rate.clamp(-1.0, 1.0)
       if rate.abs() < 1.0 {
@@ -58,7 +58,7 @@ fn Fit.weigh_stand_ins(self, task: Task, edit balance: Balance) {
 fn Fit.raise_stand_ins(edit self, task: Task, step: F64) {
   for (lane, effect) in task.crossings {
     if @stand_ins[lane].is_empty() { continue }
-    for edit flow in @stand_ins[lane][task.stretch.first..task.stretch.last + 1] {
+    for edit flow in @stand_ins[lane][task.piece.first..task.piece.last + 1] {
       flow.rate += effect * step
     }
   }

@@ -9,7 +9,7 @@
 // Stand-ins are less sure than counted cars, so they're resized first, and only the rest is spread.
 part resizing
 
-import ./drift { Drift, Stretch, volume }
+import ./drift { Drift, Piece, volume }
 import ./lanes
 import ./layout { Layout }
 import ./placement { Count, Placement }
@@ -30,7 +30,7 @@ const max_work_per_pass = 6_000_000
 // pass. So a short history gets as many as this much work allows, which takes a few milliseconds.
 const spare_work = 500_000
 
-// There can be far more implied stretches than counts. Most are one period long, and each costs as
+// There can be far more implied pieces than counts. Most are one period long, and each costs as
 // much as this many periods of a long one.
 const implied_periods = 8
 
@@ -66,10 +66,10 @@ data Flow {
   rate: F64 = 0.0,  // A negative one adds nothing, and says how far the lane is from a share.
 }
 
-// A stretch, with what doesn't change from pass to pass.
+// A piece, with what doesn't change from pass to pass.
 data Task {
-  stretch: Stretch,
-  discrepancy: F64,                      // the stretch's, less what its stand-ins brought in
+  piece: Piece,
+  discrepancy: F64,                      // the piece's, less what its stand-ins brought in
   crossings: Frozen<List<(Size, F64)>>,  // each lane across its edge, with 1 for in or -1 for out
   moves_opening: Bool,
 }
@@ -96,8 +96,8 @@ pub fn Spread.new(layout: Layout, drift: Drift) -> Spread {
   _ = fit.settle(layout, tasks, passes)
 
   // Where no traffic can explain both, what was seen comes before what it implies.
-  if tasks.any(task => task.stretch.is_implied) {
-    _ = fit.settle(layout, tasks.filter(task => not task.stretch.is_implied), passes)
+  if tasks.any(task => task.piece.is_implied) {
+    _ = fit.settle(layout, tasks.filter(task => not task.piece.is_implied), passes)
   }
 
   (periods, lane_count) = (drift.traffic.size, layout.lanes.size)
@@ -112,7 +112,7 @@ pub fn Spread.new(layout: Layout, drift: Drift) -> Spread {
   }
 
   for task in tasks {
-    for (lane, _) in task.crossings { spread.unchecked_from[lane] = task.stretch.last + 1 }
+    for (lane, _) in task.crossings { spread.unchecked_from[lane] = task.piece.last + 1 }
   }
 
   // A suspect lane is expected to go on missing cars.
@@ -148,7 +148,7 @@ fn Fit.new(layout: Layout, drift: Drift, opening: Placement? = none) -> Fit {
   }
 }
 
-// A garage that's counted before any traffic needn't have started empty. Each area's first stretch
+// A garage that's counted before any traffic needn't have started empty. Each area's first piece
 // can then put cars in its zones from the start, with each space weighing as much as a passing car.
 // That guess may have a zone over capacity or below zero, so this returns the nearest possible one.
 // It's none if traffic came first, or if the first counts disagree, which a replay panics at.
@@ -157,8 +157,8 @@ fn opening_of(layout: Layout, drift: Drift) -> Placement? {
 
   // Once there's been traffic, the cars in an area without lanes may have come with it.
   quiet_periods = drift.traffic.find_where(cars => volume(cars) > 0) else drift.traffic.size
-  firsts = drift.pieces.filter(stretch => {
-    stretch.is_first() and (stretch.last < quiet_periods or layout.has_lanes(stretch.area))
+  firsts = drift.pieces.filter(piece => {
+    piece.is_first() and (piece.last < quiet_periods or layout.has_lanes(piece.area))
   })
 
   var guess = Fit(layout, drift)
@@ -167,8 +167,8 @@ fn opening_of(layout: Layout, drift: Drift) -> Placement? {
 
   // With no traffic before it, a count's discrepancy is all the cars that it saw.
   counts = firsts
-    .filter(stretch => stretch.last == 0)
-    .map(stretch => Count { zones: layout.areas[stretch.area].zones, cars: stretch.discrepancy })
+    .filter(piece => piece.last == 0)
+    .map(piece => Count { zones: layout.areas[piece.area].zones, cars: piece.discrepancy })
   var placed = try Placement.matching(layout.spaces, counts)
   placed.approach(List.filled_by(layout.spaces.size, zone => {
     guess.opening[zone].round().to_int_clamped(0, layout.spaces[zone])
@@ -200,28 +200,28 @@ fn Fit.assume_traffic(edit self, layout: Layout, drift: Drift, tasks: [Task]) {
 
 // Whether a count of one area ever splits the traffic between two counts of another.
 fn are_staggered(drift: Drift) -> Bool {
-  drift.pieces.any(stretch => {
-    drift.traffic[stretch.first..stretch.last + 1].count(counted => volume(counted) > 0) > 1
+  drift.pieces.any(piece => {
+    drift.traffic[piece.first..piece.last + 1].count(counted => volume(counted) > 0) > 1
   })
 }
 
-// By task: the most that's left of any task whose stretch overlaps its own.
+// By task: the most that's left of any task whose piece overlaps its own.
 fn worst_meanwhile(drift: Drift, tasks: [Task], left: [F64]) -> List<F64> {
   var worst = List.filled(drift.traffic.size, 0.0)
   for index, task in tasks {
-    Stretch { first, last, .. } = task.stretch
+    Piece { first, last, .. } = task.piece
     for period in first..=last { worst[period] = max(worst[period], left[index].abs()) }
   }
 
   tasks.map(task => {
-    worst[task.stretch.first..task.stretch.last + 1].max() else panic("a stretch has a period")
+    worst[task.piece.first..task.piece.last + 1].max() else panic("a piece has a period")
   })
 }
 
 // Gives at least this many cars, at a steady rate, to each silent lane whose direction could
 // explain what's left. Returns whether any had none.
 fn Fit.assume_in(edit self, drift: Drift, task: Task, left: F64, cars: F64) -> Bool {
-  Stretch { first, last, .. } = task.stretch
+  Piece { first, last, .. } = task.piece
   seconds = drift.lengths[first..last + 1].map(length => max(length, 1s).float_seconds())
   per_second = cars / seconds.sum()
   var found_lane = false
@@ -250,28 +250,28 @@ fn crossings_of(layout: Layout, area: Size) -> List<(Size, F64)> {
 
 fn tasks_for(
   layout: Layout,
-  stretches: [Stretch],
+  pieces: [Piece],
   stood_in: [List<F64>],
   moves_opening: Bool,
 ) -> List<Task> {
   by_area = List.filled_by(layout.areas.size, area => Frozen.of(crossings_of(layout, area)))
-  stretches.map(stretch => {
-    crossings = by_area[stretch.area]
-    var discrepancy = F64(stretch.discrepancy)
+  pieces.map(piece => {
+    crossings = by_area[piece.area]
+    var discrepancy = F64(piece.discrepancy)
     for (lane, effect) in crossings {
       if stood_in[lane].is_empty() { continue }
-      discrepancy -= effect * stood_in[lane][stretch.first..stretch.last + 1].sum()
+      discrepancy -= effect * stood_in[lane][piece.first..piece.last + 1].sum()
     }
 
     // Even a speck that the stand-ins left could tip an earlier remainder into a whole car.
     if discrepancy.abs() < close_enough { discrepancy = 0.0 }
-    Task { stretch, discrepancy, crossings, moves_opening }
+    Task { piece, discrepancy, crossings, moves_opening }
   })
 }
 
 fn work_of(tasks: [Task]) -> Int {
   tasks.sum(task => {
-    Stretch { first, last, is_implied, .. } = task.stretch
+    Piece { first, last, is_implied, .. } = task.piece
     (last - first + if is_implied { implied_periods } else { 1 }) * task.crossings.size
   })
 }
@@ -298,14 +298,14 @@ fn Fit.settle(edit self, layout: Layout, tasks: [Task], passes: Int) -> List<F64
 }
 
 fn Fit.balance(self, layout: Layout, task: Task) -> Balance {
-  Stretch { first, last, .. } = task.stretch
+  Piece { first, last, .. } = task.piece
   var balance = Balance { left: @after_opening(layout, task) }
-  if task.moves_opening { balance.sharing = F64(layout.capacity(task.stretch.area)) }
+  if task.moves_opening { balance.sharing = F64(layout.capacity(task.piece.area)) }
   for (lane, effect) in task.crossings {
     edit idle = if effect > 0.0 { balance.idle_in } else { balance.idle_out }
     flows = @flows[lane]
     for index, flow in flows[first..last + 1] {
-      flows.prefetch(last + index)  // for the area's next stretch
+      flows.prefetch(last + index)  // for the area's next piece
       Flow { traffic, rate } = flow
 
       // A branch here would often be guessed wrong, so each line just picks a number.
@@ -339,8 +339,8 @@ fn Balance.step(self) -> F64? {
 // The task's discrepancy, less any cars that were there from the start.
 fn Fit.after_opening(self, layout: Layout, task: Task) -> F64 {
   var left = task.discrepancy
-  if task.stretch.is_first() {
-    zones = layout.areas[task.stretch.area].zones
+  if task.piece.is_first() {
+    zones = layout.areas[task.piece.area].zones
     for zone in zones.first..zones.end { left -= @opening[zone] }
   }
 
@@ -350,14 +350,14 @@ fn Fit.after_opening(self, layout: Layout, task: Task) -> F64 {
 // Raises the rates of the lanes into the area by `step`, and lowers those of the lanes out of it.
 fn Fit.raise(edit self, layout: Layout, task: Task, step: F64) {
   for (lane, effect) in task.crossings {
-    for edit flow in @flows[lane][task.stretch.first..task.stretch.last + 1] {
+    for edit flow in @flows[lane][task.piece.first..task.piece.last + 1] {
       flow.rate += effect * step
     }
   }
 
   if not @stand_ins.is_empty() { @raise_stand_ins(task, step) }
   if task.moves_opening {
-    zones = layout.areas[task.stretch.area].zones
+    zones = layout.areas[task.piece.area].zones
     for zone in zones.first..zones.end { @opening[zone] += step * F64(layout.spaces[zone]) }
   }
 }

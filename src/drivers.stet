@@ -101,8 +101,8 @@ fn past_of(state: State, garage: Str, now: Moment) -> Past {
   if outages > outage_withdrawals { latest = min(now, latest + week * max_weeks) }
 
   // The cut moves once an hour, and trails by an hour so that a slightly late reading is after it.
-  settled = latest.round_down(1h) - 1h
-  cut = max(settled, last_count else settled)
+  trailing = latest.round_down(1h) - 1h
+  cut = max(trailing, last_count else trailing)
   Past {
     garage,
     design: error.found(state.garages.get(garage)),

@@ -68,7 +68,7 @@ pub fn Placement.matching(spaces: [Int], counts: [Count]) -> Placement? {
   claim if result is some(found) { found.spaces == spaces and found.counts == counts }
   claim if are_nested(counts) { (result is not none) == can_be_true(spaces, counts) }
 
-  // Inner areas come first. What an area has beyond them goes in its zones that aren't settled yet.
+  // Inner areas come first. What an area has beyond them goes in its zones that aren't pinned yet.
   var cars = List.filled(spaces.size, 0), most = copy spaces
   by_size = counts.sorted_by(count => count.zones.end - count.zones.first)
   spec is_possible = are_nested(counts) and can_be_true(spaces, counts)
@@ -78,7 +78,7 @@ pub fn Placement.matching(spaces: [Int], counts: [Count]) -> Placement? {
     invariant if is_possible { can_be_finished(spaces, by_size, cars, most) }
 
     spec (cars_before, most_before) = (cars, most)
-    settle(edit cars, edit most, count)
+    pin(edit cars, edit most, count)
     proof if is_possible {
       stays_open(spaces, by_size, done, cars_before, most_before, cars, most)
     }
@@ -89,10 +89,10 @@ pub fn Placement.matching(spaces: [Int], counts: [Count]) -> Placement? {
 }
 
 // Each zone may end up with anything from `cars` to `most`. This fills the count's zones in order
-// until it's met, and leaves them no further room.
-fn settle(edit cars: List<Int>, edit most: List<Int>, count: Count) {
+// until it's met, and *pins* them, which leaves them no further room.
+fn pin(edit cars: List<Int>, edit most: List<Int>, count: Count) {
   proved require cars.size == most.size
-  claim settles(count, old cars, old most, cars, most)
+  claim pins(count, old cars, old most, cars, most)
 
   Span { first, end } = count.zones
   var unplaced = count.cars - count.zones.total(cars)

@@ -12,7 +12,7 @@ pub data Peak is Json { cars: Int, at: Moment }
 pub data Summary { peak: Peak? = none, raw_peak: Peak? = none, time_full: Duration = 0s }
 
 // An area's numbers, which stand from one instant until the next.
-data Level { raw: Int, corrected: Int, is_full: Bool }
+data Occupancy { raw: Int, corrected: Int, is_full: Bool }
 
 // Returns a summary for each area, of the time from `from` up to `to`. An area counts as full while
 // it has no more than `margin` free spaces.
@@ -20,17 +20,17 @@ pub fn summarize(take records: Records, from: Moment?, to: Moment, margin: Int) 
   areas = records.layout.areas.size
   full_at = List.filled_by(areas, area => records.layout.capacity(area) - margin)
   var summaries = List.filled(areas, Summary {})
-  var replay = Replay(records), levels = List<Level>(), since = to
+  var replay = Replay(records), occupancies = List<Occupancy>(), since = to
   while replay.advance() is some(at) and at < to {
-    for area, level in levels { summaries[area].include(level, since, at) }
+    for area, occupancy in occupancies { summaries[area].include(occupancy, since, at) }
     since = if from is some(start) { max(start, at) } else { at }
-    levels = List.filled_by(areas, area => {
+    occupancies = List.filled_by(areas, area => {
       corrected = replay.ledger.corrected_in(area)
-      Level { raw: replay.ledger.raw_in(area), corrected, is_full: corrected >= full_at[area] }
+      Occupancy { raw: replay.ledger.raw_in(area), corrected, is_full: corrected >= full_at[area] }
     })
   }
 
-  for area, level in levels { summaries[area].include(level, since, to) }
+  for area, occupancy in occupancies { summaries[area].include(occupancy, since, to) }
   summaries
 }
 
@@ -56,12 +56,12 @@ pub fn time_down(
   total
 }
 
-fn Summary.include(edit self, level: Level, since: Moment, until: Moment) {
+fn Summary.include(edit self, occupancy: Occupancy, since: Moment, until: Moment) {
   if until <= since { return }  // It ended before the period began.
 
-  raise(edit @peak, Peak { cars: level.corrected, at: since })
-  raise(edit @raw_peak, Peak { cars: level.raw, at: since })
-  if level.is_full { @time_full += until - since }
+  raise(edit @peak, Peak { cars: occupancy.corrected, at: since })
+  raise(edit @raw_peak, Peak { cars: occupancy.raw, at: since })
+  if occupancy.is_full { @time_full += until - since }
 }
 
 fn raise(edit peak: Peak?, reached: Peak) {

@@ -27,7 +27,7 @@ fn growth_of(layout: Layout, drift: Drift, opening: Placement?) -> List<List<F64
     for edit flow in flows { flow.rate = -lead }
   }
 
-  _ = fit.settle(layout, tasks, max(usual_passes, spare_passes(tasks)))
+  _ = fit.converge(layout, tasks, max(usual_passes, spare_passes(tasks)))
   fit.stand_ins.map(flows => flows.map(flow => flow.rate.clamp(-1.0, 1.0)))
 }
 

@@ -93,11 +93,11 @@ pub fn Spread.new(layout: Layout, drift: Drift) -> Spread {
   tasks = tasks_for(layout, drift.pieces, resized(drift.stood_in, growth), moves_opening: false)
   fit.assume_traffic(layout, drift, tasks)
   passes = max(usual_passes, spare_passes(tasks))
-  _ = fit.settle(layout, tasks, passes)
+  _ = fit.converge(layout, tasks, passes)
 
   // Where no traffic can explain both, what was seen comes before what it implies.
   if tasks.any(task => task.piece.is_implied) {
-    _ = fit.settle(layout, tasks.filter(task => not task.piece.is_implied), passes)
+    _ = fit.converge(layout, tasks.filter(task => not task.piece.is_implied), passes)
   }
 
   (periods, lane_count) = (drift.traffic.size, layout.lanes.size)
@@ -150,7 +150,7 @@ fn Fit.new(layout: Layout, drift: Drift, opening: Placement? = none) -> Fit {
 
 // A garage that's counted before any traffic needn't have started empty. Each area's first piece
 // can then put cars in its zones from the start, with each space weighing as much as a passing car.
-// That guess may have a zone over capacity or below zero, so this returns the nearest possible one.
+// That fit may have a zone over capacity or below zero, so this returns the nearest possible one.
 // It's none if traffic came first, or if the first counts disagree, which a replay panics at.
 fn opening_of(layout: Layout, drift: Drift) -> Placement? {
   if volume(drift.traffic[0]) > 0 { return none }
@@ -161,9 +161,9 @@ fn opening_of(layout: Layout, drift: Drift) -> Placement? {
     piece.is_first() and (piece.last < quiet_periods or layout.has_lanes(piece.area))
   })
 
-  var guess = Fit(layout, drift)
+  var fit = Fit(layout, drift)
   tasks = tasks_for(layout, firsts, drift.stood_in, moves_opening: true)
-  _ = guess.settle(layout, tasks, usual_passes)
+  _ = fit.converge(layout, tasks, usual_passes)
 
   // With no traffic before it, a count's discrepancy is all the cars that it saw.
   counts = firsts
@@ -171,7 +171,7 @@ fn opening_of(layout: Layout, drift: Drift) -> Placement? {
     .map(piece => Count { zones: layout.areas[piece.area].zones, cars: piece.discrepancy })
   var placed = try Placement.matching(layout.spaces, counts)
   placed.approach(List.filled_by(layout.spaces.size, zone => {
-    guess.opening[zone].round().to_int_clamped(0, layout.spaces[zone])
+    fit.opening[zone].round().to_int_clamped(0, layout.spaces[zone])
   }))
 
   placed
@@ -186,7 +186,7 @@ fn Fit.assume_traffic(edit self, layout: Layout, drift: Drift, tasks: [Task]) {
   passes = if are_staggered(drift) { trial_passes } else { max(trial_passes, spare_passes(tasks)) }
   for _ in 0..max_trials {
     var trial = copy self, found_lane = false
-    left = trial.settle(layout, tasks, passes)
+    left = trial.converge(layout, tasks, passes)
 
     // Of the areas that disagree, only the busiest shows by how much, so each goes by the worst.
     for index, cars in worst_meanwhile(drift, tasks, left) {
@@ -279,7 +279,7 @@ fn work_of(tasks: [Task]) -> Int {
 fn spare_passes(tasks: [Task]) -> Int { spare_work / (1 + tasks.size + work_of(tasks)) }
 
 // Returns how many cars the last pass still found unexplained, by task.
-fn Fit.settle(edit self, layout: Layout, tasks: [Task], passes: Int) -> List<F64> {
+fn Fit.converge(edit self, layout: Layout, tasks: [Task], passes: Int) -> List<F64> {
   work = work_of(tasks)
   var found = List.filled(tasks.size, 0.0)
   for _ in 0..(passes * @max_work).ceil_div(max(work, @max_work)) {

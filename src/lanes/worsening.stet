@@ -53,15 +53,15 @@ fn lasting_jump(jump: Observation, in_area: [Observation], rates: [F64]) -> F64?
   unexplained = before.sum(it => it.weight * it.discrepancy().powi(2))
   if before.size < min_stretches or not is_beyond_chance(unexplained, min_variance) { return none }
 
-  usual = mean(before, it => it.drift(rates))
-  deviation = mean(before, it => (it.drift(rates) - usual).powi(2)).sqrt()
+  usual = mean(before, it => it.unexplained_share(rates))
+  deviation = mean(before, it => (it.unexplained_share(rates) - usual).powi(2)).sqrt()
   direction = jump.missed.sign()
-  size = direction * (jump.drift(rates) - usual) / (deviation + close_enough)
-  is_lasting = direction * (mean(since, it => it.drift(rates)) - usual) >= 0.0
+  size = direction * (jump.unexplained_share(rates) - usual) / (deviation + close_enough)
+  is_lasting = direction * (mean(since, it => it.unexplained_share(rates)) - usual) >= 0.0
   if size > jump_deviations and is_lasting { size } else { none }
 }
 
 // The missed cars that these rates don't explain, as a share of all the traffic.
-fn Observation.drift(self, rates: [F64]) -> F64 {
+fn Observation.unexplained_share(self, rates: [F64]) -> F64 {
   (@missed - dot(@flows, rates)) / (1.0 / @weight + @missed.abs())
 }

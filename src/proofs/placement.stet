@@ -1,4 +1,4 @@
-// Why `Placement.matching` finds a way to park the cars whenever there is one. Settling an area
+// Why `Placement.matching` finds a way to park the cars whenever there is one. Pinning an area
 // only moves cars within it, which the smaller counts have left no room for and the larger can't
 // see.
 part of placement
@@ -23,7 +23,7 @@ spec fn can_be_finished(spaces: [Int], counts: [Count], fewest: [Int], most: [In
 }
 
 // The zones of the first `done` counts have no room left.
-spec fn are_settled(counts: [Count], done: Int, fewest: [Int], most: [Int]) -> Bool {
+spec fn are_pinned(counts: [Count], done: Int, fewest: [Int], most: [Int]) -> Bool {
   fewest.size == most.size and done <= counts.size and every index in 0..done {
     every zone in 0..most.size {
       if counts[index].zones.first <= zone < counts[index].zones.end { fewest[zone] == most[zone] }
@@ -36,13 +36,7 @@ spec fn has_room(count: Count, fewest: [Int], most: [Int]) -> Bool {
     and count.zones.sum(fewest) <= count.cars <= count.zones.sum(most)
 }
 
-spec fn settles(
-  count: Count,
-  fewest: [Int],
-  most: [Int],
-  new_fewest: [Int],
-  new_most: [Int],
-) -> Bool {
+spec fn pins(count: Count, fewest: [Int], most: [Int], new_fewest: [Int], new_most: [Int]) -> Bool {
   most.size == fewest.size
     and new_fewest.size == fewest.size
     and new_most.size == fewest.size
@@ -101,11 +95,9 @@ proof fn stays_open(
   new_fewest: [Int],
   new_most: [Int],
 ) {
-  require is_smallest_left(counts, done),
-    are_nested(counts),
-    are_settled(counts, done, fewest, most)
+  require is_smallest_left(counts, done), are_nested(counts), are_pinned(counts, done, fewest, most)
   require can_be_finished(spaces, counts, fewest, most)
-  require settles(counts[done], fewest, most, new_fewest, new_most)
+  require pins(counts[done], fewest, most, new_fewest, new_most)
   claim can_be_finished(spaces, counts, new_fewest, new_most)
 
   Span { first, end } = counts[done].zones
@@ -143,10 +135,10 @@ spec fn spliced(outer: [Int], inner: [Int], first: Int, end: Int) -> [Int] {
   outer[..first] + inner[first..end] + outer[end..]
 }
 
-// Moving cars among the unsettled zones of the next count leaves every count true.
+// Moving cars among the unpinned zones of the next count leaves every count true.
 proof fn still_matches(counts: [Count], done: Int, cars: [Int], moved: [Int]) {
   require is_smallest_left(counts, done), are_nested(counts), matches(cars, counts)
-  require are_settled(counts, done, cars, moved), counts[done].zones.sum(moved) == counts[done].cars
+  require are_pinned(counts, done, cars, moved), counts[done].zones.sum(moved) == counts[done].cars
   require every zone in 0..cars.size {
     counts[done].zones.first <= zone < counts[done].zones.end or moved[zone] == cars[zone]
   }
@@ -162,6 +154,6 @@ proof fn still_matches(counts: [Count], done: Int, cars: [Int], moved: [Int]) {
 
 proof fn ends_true(spaces: [Int], counts: [Count], fewest: [Int], most: [Int]) {
   require can_be_finished(spaces, counts, fewest, most),
-    are_settled(counts, counts.size, fewest, most)
+    are_pinned(counts, counts.size, fewest, most)
   claim fits(fewest, spaces) and matches(fewest, counts)
 }

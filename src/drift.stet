@@ -2,35 +2,9 @@
 import ./downtime { Downtime }
 import ./layout { Layout }
 import ./records { Reading, Sighting, StandIn }
-import ./settled
-
-// After an area's own count, its drift is spread at this many later counts that settle it. That
-// covers a month of nights, and doesn't slow a garage for good whose levels were counted just once.
-const max_implied = 31
 
 // The hand counts of one instant. They see the cars of any readings at that same instant.
-data Census {
-  at: Moment,
-  sightings: List<Sighting>,
-  settled: List<Settled>,  // the areas whose cars they settle, in order
-}
-
-// An area's number is *implied* if nobody counted that area itself.
-data Settled { area: Size, cars: Int, is_implied: Bool }
-
-// `outers` has the area around each.
-fn Census.new(layout: Layout, outers: [Size?], sightings: [Sighting]) -> Census {
-  var counted = List<Int?>.filled(layout.areas.size, none), found = List<Settled>()
-  for sighting in sightings { counted[sighting.area] = sighting.cars }
-  for area, number in settled.cars_in(layout, outers, counted) {
-    if number is some(cars) {
-      found.push(Settled { area, cars, is_implied: counted[area] is none })
-    }
-  }
-
-  // Their order affects the spreading, so it mustn't be the order in which they arrived.
-  Census { at: sightings[0].at, sightings: sightings.sorted_by(seen => seen.area), settled: found }
-}
+pub data Census { at: Moment, sightings: List<Sighting> }
 
 // The time from one hand count of an area to its next, which is the periods `first` to `last`. An
 // area's first stretch starts from an empty garage. The discrepancy is how many more cars the
@@ -39,32 +13,12 @@ pub data Stretch { area: Size, first: Size, last: Size, seen: Int, discrepancy: 
 
 pub fn Stretch.is_first(self) -> Bool { @first == 0 }
 
-// The periods that one discrepancy is spread over. It's a stretch, or a part of one, since it also
-// ends where the counts of other areas settle this one's cars. No later discrepancy goes before
-// that.
-pub data Piece {
-  area: Size,
-  first: Size,
-  last: Size,
-  discrepancy: Int,
-  is_implied: Bool,  // It ends at counts of other areas.
-}
-
-pub fn Piece.is_first(self) -> Bool { @first == 0 }
-
 // Censuses cut time into *periods*. Period n ends with census n, and the last period is still open.
 pub data Drift {
   traffic: List<List<Int>>,  // by period and lane
   lengths: List<Duration>,   // by period, apart from the open one
-  ends: List<Moment>,        // likewise
-
-  // Lanes are judged by stretches, and discrepancies are spread over pieces. Both lists are in the
-  // order that they end.
-  stretches: List<Stretch>,
-  pieces: List<Piece>,
-
-  // By period and zone: whether a count that includes it will be the next to settle it.
-  is_awaiting: List<List<Bool>>,
+  censuses: List<Census>,
+  stretches: List<Stretch>,  // in the order that they end
 
   // By lane and period: the cars of its stand-ins. They aren't traffic, and the discrepancies leave
   // them out. A lane that has none has an empty list.
@@ -80,10 +34,10 @@ pub fn Drift.new(
   downtime: Downtime = Downtime(),
   stand_ins: [StandIn] = [],
 ) -> Drift {
-  outers = List.filled_by(layout.areas.size, area => layout.area_around(area))
   var censuses = List<Census>()
   for same_time in sightings.chunks_by(sighting => sighting.at) {
-    censuses.push(Census(layout, outers, same_time))
+    // Their order affects the spreading, so it mustn't be the order in which they arrived.
+    censuses.push(Census { at: same_time[0].at, sightings: same_time.sorted_by(seen => seen.area) })
   }
 
   var traffic = List.filled(censuses.size + 1, List.filled(layout.lanes.size, 0)), period = 0
@@ -108,19 +62,16 @@ pub fn Drift.new(
     end - start
   })
 
-  ends = censuses.map(census => census.at)
   stretches = find_stretches(layout, censuses, traffic)
-  pieces = find_pieces(layout, censuses, traffic)
-  is_awaiting = find_awaiting(layout, censuses)
-  Drift { traffic, lengths, ends, stretches, pieces, is_awaiting, stood_in, downtime }
+  Drift { traffic, lengths, censuses, stretches, stood_in, downtime }
 }
 
 // Where an area's next stretch or piece begins, and the cars that it had then.
-data Start { period: Size = 0, cars: Int = 0 }
+pub data Start { period: Size = 0, cars: Int = 0 }
 
 // How many more cars were seen at the end of the period `last` than the counters lead one to
 // expect.
-fn Start.discrepancy(
+pub fn Start.discrepancy(
   self,
   layout: Layout,
   traffic: [List<Int>],
@@ -145,49 +96,11 @@ fn find_stretches(layout: Layout, censuses: [Census], traffic: [List<Int>]) -> L
   stretches
 }
 
-fn find_pieces(layout: Layout, censuses: [Census], traffic: [List<Int>]) -> List<Piece> {
-  var pieces = List<Piece>(), starts = List.filled(layout.areas.size, Start {})
-  var implied_left = List.filled(layout.areas.size, 0)
-  for last, census in censuses {
-    for found in census.settled {
-      Settled { area, cars, is_implied } = found
-      if not is_implied or implied_left[area] > 0 {
-        discrepancy = starts[area].discrepancy(layout, traffic, area, last, cars)
-        pieces.push(Piece { area, first: starts[area].period, last, discrepancy, is_implied })
-        implied_left[area] -= 1
-      }
-
-      if not is_implied and layout.has_lanes(area) { implied_left[area] = max_implied }
-      starts[area] = Start { period: last + 1, cars }
-    }
-  }
-
-  pieces
-}
-
-// Goes back from the open period, in which no zone is awaiting a count.
-fn find_awaiting(layout: Layout, censuses: [Census]) -> List<List<Bool>> {
-  var by_zone = List.filled(layout.areas.size, false), by_period = List<List<Bool>>()
-  by_period.push(by_zone)
-  for _, census in reverse censuses {
-    for found in census.settled { by_zone[found.area] = false }
-    for sighting in census.sightings {
-      zones = layout.areas[sighting.area].zones
-      for zone in zones.first..zones.end { by_zone[zone] = true }
-    }
-
-    by_period.push(by_zone)
-  }
-
-  by_period.reverse()
-  by_period
-}
-
 // The lanes across the area's edge that had an outage during the stretch.
 pub fn Drift.down_in(self, layout: Layout, stretch: Stretch) -> List<Size> {
   require not stretch.is_first()
 
-  (start, end) = (@ends[stretch.first - 1], @ends[stretch.last])
+  (start, end) = (@censuses[stretch.first - 1].at, @censuses[stretch.last].at)
   var down = List<Size>()
   for lane in 0..layout.lanes.size {
     if layout.crosses(lane, stretch.area) and @downtime.touches(lane, start, end) {

@@ -3,8 +3,10 @@ import ./downtime { Downtime }
 import ./drift { Drift }
 import ./layout { Layout }
 import ./ledger { Passage }
+import ./pieces { find_pieces }
 import ./records { Reading, Records, StandIn }
 import ./rounding { Rounding, nearest }
+import ./settled
 import ./spread { Spread }
 
 // The cars that the lanes probably missed.
@@ -15,17 +17,20 @@ pub type Estimates {
   // With one remainder for both, half a car from a stand-in could end up spread on a reading.
   stand_in_rounding: Rounding,
   period: Size = 0,
-  is_awaiting: List<List<Bool>>,  // as in Drift
+  is_awaiting: List<List<Bool>>,  // by period and zone
 }
 
 pub fn Estimates.new(records: Records) -> Estimates {
   Records { layout, readings, sightings, downtime, stand_ins } = records
   drift = Drift(layout, readings, sightings, downtime, stand_ins)
+  by_census = settled.by_census(layout, drift.censuses)
+  is_awaiting = settled.find_awaiting(layout, drift.censuses, by_census)
+  pieces = find_pieces(layout, drift, by_census)
   Estimates {
-    spread: Spread(layout, drift),
+    spread: Spread(layout, drift, pieces),
     rounding: Rounding(layout),
     stand_in_rounding: Rounding(layout),
-    is_awaiting: drift.is_awaiting,
+    is_awaiting,
   }
 }
 

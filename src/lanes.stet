@@ -15,7 +15,7 @@
 // that's down, silent or seldom checked is called that instead.
 part lanes/observations, lanes/blame, lanes/lapses, lanes/steady, lanes/worsening
 
-import ./drift { Drift, Stretch, volume }
+import ./drift { Drift, volume }
 import ./layout { Layout }
 
 // It takes this many stretches to judge a lane.

@@ -8,7 +8,12 @@
 part of spread
 
 // By lane and period, as in Spread.
-fn growth_of(layout: Layout, drift: Drift, opening: Placement?) -> List<List<F64>> {
+fn growth_of(
+  layout: Layout,
+  drift: Drift,
+  pieces: [Piece],
+  opening: Placement?,
+) -> List<List<F64>> {
   lanes_down = drift.stood_in.count(periods => periods.any(cars => cars > 0.0))
   if lanes_down == 0 { return drift.stood_in }
 
@@ -17,7 +22,7 @@ fn growth_of(layout: Layout, drift: Drift, opening: Placement?) -> List<List<F64
 
   // These passes cost double, and the spreading still follows.
   fit.max_work = max_work_per_pass / 5
-  tasks = tasks_for(layout, drift.pieces, drift.stood_in, moves_opening: false)
+  tasks = tasks_for(layout, pieces, drift.stood_in, moves_opening: false)
   fit.assume_traffic(layout, drift, tasks)
 
   // A car may pass stand-ins in several lanes in a row. The lead lets all of those reach their

@@ -9,9 +9,10 @@
 // Stand-ins are less sure than counted cars, so they're resized first, and only the rest is spread.
 part resizing
 
-import ./drift { Drift, Piece, volume }
+import ./drift { Drift, volume }
 import ./lanes
 import ./layout { Layout }
+import ./pieces { Piece }
 import ./placement { Count, Placement }
 
 // Counts that no traffic could reconcile never agree, so there has to be a last pass.
@@ -86,11 +87,11 @@ data Balance {
 // any.
 data Idle { traffic: F64 = 0.0, gap: F64 = F64.infinity() }
 
-pub fn Spread.new(layout: Layout, drift: Drift) -> Spread {
-  opening = opening_of(layout, drift)
-  growth = growth_of(layout, drift, opening)
+pub fn Spread.new(layout: Layout, drift: Drift, pieces: [Piece]) -> Spread {
+  opening = opening_of(layout, drift, pieces)
+  growth = growth_of(layout, drift, pieces, opening)
   var fit = Fit(layout, drift, opening)
-  tasks = tasks_for(layout, drift.pieces, resized(drift.stood_in, growth), moves_opening: false)
+  tasks = tasks_for(layout, pieces, resized(drift.stood_in, growth), moves_opening: false)
   fit.assume_traffic(layout, drift, tasks)
   passes = max(usual_passes, spare_passes(tasks))
   _ = fit.converge(layout, tasks, passes)
@@ -152,12 +153,12 @@ fn Fit.new(layout: Layout, drift: Drift, opening: Placement? = none) -> Fit {
 // can then put cars in its zones from the start, with each space weighing as much as a passing car.
 // That fit may have a zone over capacity or below zero, so this returns the nearest possible one.
 // It's none if traffic came first, or if the first counts disagree, which a replay panics at.
-fn opening_of(layout: Layout, drift: Drift) -> Placement? {
+fn opening_of(layout: Layout, drift: Drift, pieces: [Piece]) -> Placement? {
   if volume(drift.traffic[0]) > 0 { return none }
 
   // Once there's been traffic, the cars in an area without lanes may have come with it.
   quiet_periods = drift.traffic.find_where(cars => volume(cars) > 0) else drift.traffic.size
-  firsts = drift.pieces.filter(piece => {
+  firsts = pieces.filter(piece => {
     piece.is_first() and (piece.last < quiet_periods or layout.has_lanes(piece.area))
   })
 
@@ -183,7 +184,12 @@ fn opening_of(layout: Layout, drift: Drift) -> Placement? {
 fn Fit.assume_traffic(edit self, layout: Layout, drift: Drift, tasks: [Task]) {
   // Where counts are staggered, a long trial would put all of a dead ramp's cars on the few that
   // passed a gate between one area's count and the next area's.
-  passes = if are_staggered(drift) { trial_passes } else { max(trial_passes, spare_passes(tasks)) }
+  passes = if are_staggered(drift, tasks) {
+    trial_passes
+  } else {
+    max(trial_passes, spare_passes(tasks))
+  }
+
   for _ in 0..max_trials {
     var trial = copy self, found_lane = false
     left = trial.converge(layout, tasks, passes)
@@ -199,9 +205,10 @@ fn Fit.assume_traffic(edit self, layout: Layout, drift: Drift, tasks: [Task]) {
 }
 
 // Whether a count of one area ever splits the traffic between two counts of another.
-fn are_staggered(drift: Drift) -> Bool {
-  drift.pieces.any(piece => {
-    drift.traffic[piece.first..piece.last + 1].count(counted => volume(counted) > 0) > 1
+fn are_staggered(drift: Drift, tasks: [Task]) -> Bool {
+  tasks.any(task => {
+    Piece { first, last, .. } = task.piece
+    drift.traffic[first..last + 1].count(counted => volume(counted) > 0) > 1
   })
 }
 

@@ -4,8 +4,10 @@ import ../drawn { Day, drive_truly, minute }
 import ../drift { Drift }
 import ../history { Replay }
 import ../layout { Layout }
+import ../pieces { Piece, find_pieces }
 import ../records { Records, Sighting }
 import ../samples { deck }
+import ../settled { by_census, find_awaiting }
 import ./steps { steps, steps_of }
 
 // Whether there's only one way to park that makes these counts true. If there were another, a car
@@ -44,6 +46,14 @@ fn settling_counts(
   counts
 }
 
+fn pieces_of(layout: Layout, drift: Drift) -> List<Piece> {
+  find_pieces(layout, drift, by_census(layout, drift.censuses))
+}
+
+fn awaiting_in(layout: Layout, drift: Drift) -> List<List<Bool>> {
+  find_awaiting(layout, drift.censuses, by_census(layout, drift.censuses))
+}
+
 test "once counts settle the cars in every area, no later discrepancy is spread before them" (
   seed: u64,
 ) {
@@ -54,9 +64,10 @@ test "once counts settle the cars in every area, no later discrepancy is spread 
   earlier = sightings.filter(it => it.at < noon) + settling_counts(edit rng, layout, parked, noon)
   morning = Drift(layout, readings, earlier)
   all_day = Drift(layout, readings, earlier + sightings.filter(it => it.at > noon))
-  periods = morning.ends.size
-  expect all_day.pieces.filter(piece => piece.first < periods) == morning.pieces
-  expect all_day.is_awaiting[..periods] == morning.is_awaiting[..periods]
+  periods = morning.censuses.size
+  expect pieces_of(layout, all_day).filter(piece => piece.first < periods)
+    == pieces_of(layout, morning)
+  expect awaiting_in(layout, all_day)[..periods] == awaiting_in(layout, morning)[..periods]
 }
 
 test "a morning that the counts settle and confirm stays as it was, whatever is counted later" (

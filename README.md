@@ -1,22 +1,30 @@
 # Parking lot drift correction
 
-An HTTP service that derives parking occupancy from imperfect lane counters. Attendants post
-occasional hand counts, and the service spreads each discrepancy over the traffic since the previous
-count and estimates which lanes miss cars. Drivers see likely free spaces, and the parking office
-gets corrected peaks, hours spent full and suspect lanes, and can record a counter's outage or correct
-a capacity.
+A garage's lane counters miss a few cars, so by Friday they can claim that it holds more cars than it
+has spaces. This HTTP service corrects them. Counters post the cars that they see, and now and then an
+attendant posts a count made by hand. The service spreads the difference over the traffic since the
+previous count, and works out which lanes miss cars.
+
+Drivers can ask it how many spaces are likely to be free. The parking office gets the corrected
+history, the peaks, the hours spent full and the suspect lanes. The office can also record a counter's
+outage, or correct a capacity.
 
 ## Running it
-Each line of tokens.txt is a name, a role and a secret token. Role 1 is a counter, 2 an attendant and
-3 the office, which may do everything.
+Run these commands in bash, from the top of the project. They build the server, give the office a
+token, and start the server. Each line of tokens.txt has a name, a role and a secret token. Role 1 is a
+counter, 2 is an attendant and 3 is the office, which may do everything.
 
     stet build
     OFFICE=$(od -An -N16 -tx1 /dev/urandom | tr -d ' ')
     echo "office 3 $OFFICE" > tokens.txt
     tmp/main &
+    curl -s --retry 5 --retry-connrefused 127.0.0.1:8080/healthz  # waits until it has started
 
 It listens on 127.0.0.1:8080 and keeps its data in data/. HOST, PORT, DATA and TOKENS_FILE change
 those, and HOSTS lists the names that it answers to. Restart it after you edit the tokens.
+
+This example describes a garage with two levels, and posts one day. The counters leave 40 cars in the
+garage that evening, but the attendant sees only 32.
 
     api() { curl -s -H "Authorization: Bearer $OFFICE" "127.0.0.1:8080/garages/north$1" "${@:2}"; echo; }
 
@@ -66,6 +74,23 @@ That rewrites the past too: the history, the corrections and the report are work
 garage had always had those capacities. So it's for mending a mistake, and not for closing some spaces
 for a while.
 
+Stop the server with `kill $!`. To run the example again, delete data/ first.
+
+## Terms
+- An **area** is a part of a garage, such as a level. The garage is an area too, with its own id. An
+  area may be `inside` another, and its capacity and occupancy include the areas inside it.
+- A **lane** counts cars that go one way, between two areas or to or from `outside`. So a two-way gate
+  is two lanes. A lane crosses an area's **edge** if it leads into that area or out of it.
+- A **reading** is the cars that a lane counted at one time. The **raw** count adds up the readings,
+  and the **corrected** count is the service's estimate of the truth.
+- A **stretch** is the time from one hand count of an area to its next. Its **discrepancy** is how far
+  that next count is from what the previous one and the counters lead one to expect.
+- A hand count or an outage is **standing** unless it has been withdrawn. A withdrawn one stays on its
+  list, and affects no number.
+- A car is **passing** while it's in an area that has no spaces of its own. For example, where the
+  gates lead to the garage itself and each level has a ramp, a car is passing between gate and ramp.
+- A **stand-in** is the cars that a lane probably carried during its outage, going by an earlier week.
+
 ## Routes
 `GET /garages` lists the garages' ids, for anyone. The rest are under `/garages/:garage`.
 
@@ -88,15 +113,6 @@ for a while.
 | `GET /report` | office | Each area's `peak`, `raw_peak`, `hours_full` and `hours_down`. With `margin=5`, five free spaces count as full |
 | `GET /lanes` | office | Each lane's `verdict`, and a suspect's `miss_rate` |
 
-- The garage is an area too, with its own id. An area may be `inside` another, and its capacity and
-  occupancy include the areas inside it.
-- A lane counts one way, between two areas or to or from `outside`, so a two-way gate is two lanes.
-- A lane may lead to an area with no spaces of its own, as when the gates lead to the garage itself
-  and each level has a ramp. Until the next counter counts a car there, it's shown wherever there's
-  room, and so can be in a level's peak and hours full. Where each level has ramps, it's cleared once
-  they've all been counted without finding it, in any order, so the cars that an exit missed don't pile
-  up. But if one car or another is between a gate and a ramp all the way from the first count to the
-  last, a real car is cleared too, and a level is short of it until its next count.
 - New capacities get 409 `counts_disagree` if the standing hand counts couldn't be true with them, as
   when a count saw more cars than would now fit. The message has the time of those counts. If one was
   a mistake, withdraw it and send the capacities again.
@@ -108,8 +124,9 @@ for a while.
   are still listed and used, and `from` leaves their years out of a report.
 - An outage that overlaps another of its lane gets 409 `overlap`, unless it's just the same. Ending
   one that's withdrawn, or was closed at another time, gets 409.
-- A garage has at most 100,000 spaces, 31 areas inside it, 64 lanes, 5 million readings, 50,000 hand
-  counts and 10,000 outages, and there are at most 1,000 garages.
+
+## How it corrects the history
+Every correction is listed separately, with one of these reasons.
 
 | A correction's `reason` | Means |
 |-|-|
@@ -121,64 +138,108 @@ for a while.
 | `stand_in` | What a lane probably carried during its outage, going by an earlier week |
 
 Lanes are taken to miss cars and not to invent them. So spreading only adds cars to a lane: to those
-out of an area if the counters have too many in it, and to those into it if they have too few. That
-has two limits:
-- An entrance that counts cars twice makes peaks too high.
-- Nobody can know when cars passed a dead gate, so peaks and hours full are unreliable then.
+out of an area if the counters have too many in it, and to those into it if they have too few.
 
 Counts of one instant can settle an area that nobody counted, as those of the garage and one level do
 the other level. That area's next discrepancy is spread only over the traffic since then.
 
+Until the next counter counts a passing car, it's shown wherever there's room, and so can be in a
+level's peak and hours full. Where each level has ramps, it's cleared once they've all been counted
+without finding it, in any order. So the cars that an exit missed don't pile up.
+
 An area needn't have lanes, as with a few charging bays. Counting it moves cars between it and the rest
-of the area around it, whose total changes only as far as it must to fit. So counting such areas one
-by one doesn't correct the total. For that, count the area around them. Such a count can also mix up
-the cars that it moves with any that are passing, until the area around them is next counted.
-
-A lane is `suspect` if it steadily misses 1% of its cars or more. So is one that's failing: it missed
-at least half its cars, and at least 20, in three of the last 20 stretches between an area's counts.
-A miscount that the next count takes back isn't missed cars. A failing lane's `miss_rate` covers all
-those stretches, but its `expected` cars go by the latest in which it counted any, so they stop at the
-first count after it's mended.
-
-Where several lanes could have missed the cars, and no steady rate explains them, they're put down to
-the one whose share of the traffic fell most, compared with when the counts last roughly agreed. The
-limits are:
-- A good lane can be named if drivers turn from it, or it's shut, just as another begins to fail. So
-  can the neighbor of a lane that has been bad from its first day, and has no share to fall from.
-- Each stretch's cars go to one lane, so of two exits that fail together just one is named. An entrance
-  and an exit that fail together hide each other.
-- A stretch in which no lane counted a car across the area's edge isn't one of the 20.
-- A suspect with such a neighbor stays one for 20 counts after it gets sharply worse. After that, or if
-  it gets only a little worse, the neighbor can take the blame, unless the lane is failing.
-
-A lane is `silent` once it has counted no car in the latest three stretches between counts that judge
-it, in any one area, and none since. So is a gate that's just shut for that long. A neighbor may be
-blamed for a silent lane's cars, so check silent lanes before suspects.
-
-Verdicts have two more limits:
-- Where attendants miscount, a sound lane that's named by chance can stay `suspect` for 20 counts or
-  more.
-- Gates that lead to the garage itself are judged only by counts of the whole garage.
+of the area around it, whose total changes only as far as it must to fit.
 
 An outage is the remedy for a dead ramp or gate, and for a wild reading. What the lane counted in that
 time is set aside, and its readings from exactly seven days earlier stand in, or from up to four weeks
 earlier if it was down then too. A hand count may shrink those to nothing or double them, before
-anything is spread. Stretches with an outage aren't used to find suspects. While the outage is open,
-the lane is `down`, and the areas whose edge it crosses are `estimated`. That has limits too:
-- Stand-ins are a guess, which is poor around holidays and clock changes.
-- A lane's first week has none, and nor has an outage after its first four weeks.
+anything is spread. While the outage is open, the areas whose edge the lane crosses are `estimated`.
 
-Only what was posted is stored. The office's reads work the history out afresh, which takes 0.4 s for
-200,000 readings and about 15 s and 400 MB for a garage at its limits. Drivers' reads take a
-millisecond or so, but wait for that same work once an hour, and after a hand count, a change to an
-outage or a capacity, or a very late reading. They wait for it twice if the garage changed while it
-was under way, and perhaps more if its capacities did. It goes on if they hang up, or get 504 after
-30 s, and is done for up to four garages at once. With outages the work takes about twice as long, and
-a minute and 1.1 GB if all of 5 million readings stand in four times.
+## How it judges lanes
+A lane is judged by the last 20 stretches of each area whose edge it crosses. Stretches with an outage
+aren't used to find suspects. A lane's `verdict` is the first of these that fits:
+- It's `down` while it has an open outage.
+- It's `silent` once it has counted no car in the latest three stretches of any one area, and none
+  since. So is a gate that's just shut for that long.
+- It's `unknown` until three stretches have judged it.
+- It's `suspect` if it steadily misses 1% of its cars or more, clearly beyond chance. So is one that's
+  **failing**, which means that it missed at least half its cars, and at least 20, in three stretches.
+  A miscount that the next count takes back doesn't make a lane failing.
+- Otherwise it's `fine`.
+
+A failing lane's `miss_rate` covers all the stretches that judge it. But its `expected` cars go by the
+latest in which it counted any, so they stop at the first count after it's mended.
+
+Where several lanes could have missed the cars, and no steady rate explains them, they're put down to
+the one whose share of the traffic fell most, compared with when the counts last roughly agreed.
+
+## Limits
+### Counters and counts
+- An entrance that counts cars twice makes peaks and hours full too high, even after a true count.
+- Nobody can know when cars passed a dead gate, so peaks and hours full are unreliable then.
+- If the counters stop while a lot is full, its hours full go on growing. Drivers see no free spaces,
+  and that isn't marked as `estimated`.
+- Two cars that a counter sends as two readings with the same time count as one, and the reply only
+  says `repeated`. A counter whose clock has whole seconds has to send one reading with `cars: 2`.
+- Counters that report in batches can free spaces in a full lot. If 25 cars are reported in, and then
+  25 out, it shows 25 free until it's next counted.
+- Cars that drive through a full level are counted twice on the next. In the example's garage with
+  `lower` full, 15 on `in` and then 15 on `up` show 15 and 10 free, where 0 and 25 are right.
+- A withdrawn count stands again, with a new id, if its attendant's device sends it again.
+- If two attendants send the same count, it's the first one's alone, who can withdraw it for both.
+
+### Passing cars, and areas without lanes
+- If one car or another is passing all the way from the first level's count to the last, a real car is
+  cleared too. A level is then short of it until its next count.
+- Counting areas without lanes one by one doesn't correct the total. For that, count the area around
+  them.
+- A count of an area without lanes can mix up the cars that it moves with any that are passing, until
+  the area around it is next counted.
+
+### Outages
+- A new outage can shift the history of weeks before. In 33,000 simulated garages with true counts,
+  that happened in 65, by up to 29 cars. Where the counts are far from the counters, drivers' numbers
+  can then differ from the office's, even after a restart.
+- Stand-ins are poor estimates around holidays and clock changes.
+- A lane's first week has no stand-ins, and nor has an outage after its first four weeks. So a lot
+  whose entrance is down then can show all its spaces as free.
+- A wild reading can be set aside but not withdrawn, so it's in the `raw_peak` of every later period.
+
+### Verdicts
+- A neighbor may be blamed for a silent lane's cars, so check silent lanes before suspects.
+- A good lane can be named if drivers turn from it, or it's shut, just as another begins to fail. So
+  can the neighbor of a lane that has been bad from its first day, and has no share to fall from.
+- Each stretch's cars go to one lane, so of two exits that fail together just one is named. An entrance
+  and an exit that fail together hide each other.
+- A stretch in which no lane counted a car across the area's edge usually isn't one of the 20.
+- If a neighbor could have missed its cars, a suspect stays one for 20 counts after it gets sharply
+  worse. After that, or if it gets only a little worse, the neighbor can take the blame, unless the
+  lane is failing.
+- Where attendants miscount, a sound lane that's named by chance can stay `suspect` for 20 counts or
+  more.
+- One wrong count can hide a lane that steadily misses cars for up to 20 counts, unless it's withdrawn.
+- Gates that lead to the garage itself are judged only by counts of the whole garage.
+- A ramp that was a suspect when its level was last counted stays one, and goes on getting `expected`
+  cars, however often the whole garage is counted.
+- While one gate's outage is open, the garage's counts find no new suspects.
+
+### Size and speed
+- A garage has at most 100,000 spaces, 31 areas inside it, 64 lanes, 5 million readings, 50,000 hand
+  counts and 10,000 outages, and there are at most 1,000 garages.
+- History is kept for good. So a garage that reaches a quota refuses more from then on, and its signs
+  stop following the traffic. At 5,000 readings a day, that takes under three years.
+- A garage can't be removed or retired, so a mistyped or rebuilt one stays on the drivers' list.
+- Only what was posted is stored. The office's reads work the history out afresh, which takes 0.4 s for
+  200,000 readings, and about 15 s and 400 MB for a garage at its limits. With outages the work takes
+  about twice as long, and a minute and 1.1 GB if all of 5 million readings stand in four times.
+- Drivers' reads take a millisecond or so, but wait for that same work once an hour, and after a hand
+  count, a change to an outage or a capacity, or a very late reading. They wait for it twice if the
+  garage changed while it was under way, and perhaps more if its capacities did. It goes on if they hang
+  up, or get 504 after 30 s, and is done for up to four garages at once.
 
 ## What's proved, and what's tested
-Proved of every page of the history and the corrections, for any garage and any stored data
-(src/office.stet, src/pages.stet). A standing count or outage is one that hasn't been withdrawn.
+These are proved of every page of the history and the corrections, for any garage and any stored data
+(src/office.stet, src/pages.stet):
 - The history has one point for each instant with a reading, a stand-in or a standing hand count, in
   order.
 - A point's raw count is the cars counted into the area so far, less those counted out. Each stored
@@ -198,7 +259,7 @@ Proved of every page of the history and the corrections, for any garage and any 
   since. None is in the future (src/stand_ins.stet). That just the standing outages are used, and that
   no stand-in is left out, is only tested.
 
-Proved of what's stored (src/layout.stet, src/readings.stet, src/state.stet):
+These are proved of what's stored (src/layout.stet, src/readings.stet, src/state.stet and src/state/):
 - An accepted garage has just the areas, capacities, nesting and lanes that the office sent.
 - Each reading of an accepted batch is stored as it was sent, and isn't added again if it's sent twice.
 - No route changes or removes a stored reading, hand count, outage, end of an outage or withdrawal.
@@ -213,22 +274,21 @@ Proved of what's stored (src/layout.stet, src/readings.stet, src/state.stet):
   then as it was. That the old replies come back, and that raw counts never change with a correction,
   is only tested.
 
-Proved of drivers' free spaces: they're between zero and the area's capacity. All else about them is
+Drivers' free spaces are proved to be between zero and the area's capacity. All else about them is
 only tested, even that they follow the hand counts and the outages. So are the numbers in the report,
 and the lanes' verdicts.
 
-Checked on every write: the quotas of garages, readings, hand counts and outages, and that a lane's
-standing outages don't overlap.
+The quotas of garages, readings, hand counts and outages are checked on every write. So is the rule
+that a lane's standing outages don't overlap.
 
-What the proofs leave out:
+The proofs leave some things out:
 - They allow any estimate that's within bounds. So they don't say that the numbers between hand
   counts are near the truth, that a car is put on the level that it drove to, or that a count of one
-  level leaves the total alone. REVIEWS.md has cases where the estimates were wrong, and says which
-  still are.
+  level leaves the total alone. "Limits", above, has the known cases where the estimates are wrong.
 - They trust the store to return what was saved, and stop before a reply is written as JSON.
 - They don't rule out a request that fails, as by a panic or by running out of time or memory.
 
-Only tested:
+These are only tested:
 - On drawn garages of any shape: that a possible design is accepted; that a count is stored for the
   area and time that it names; paging; peaks and hours full; that drivers' cached numbers equal the
   office's; that the order of one instant's counts doesn't change the history; that a discrepancy is
@@ -252,7 +312,7 @@ Only tested:
 - On drawn garages with outages: that no corrected number or verdict depends on what a lane counted
   during its outage; that stand-ins take a discrepancy first and in proportion, and are never more
   than doubled; hours down; `down` and `estimated`; and that drivers' numbers equal the office's as
-  time passes.
+  time passes, though "Limits" has a rare exception.
 - On drawn garages whose capacities are corrected: that each count stays with its area, and that the
   history and drivers' numbers use the new capacities at once.
 - Against a simulated campus whose true occupancy is known: the spreading, peaks, hours full and the
@@ -266,3 +326,10 @@ Only tested:
 
 slow/full_garage.sh tries a garage at its limits, without outages and with them, and takes a
 quarter of an hour.
+
+## Finding your way in src/
+- main.stet names the modules that have the routes. state.stet has the stored tables and their rules.
+- history.stet replays a garage's records. estimates.stet gives it the missed cars that spread.stet
+  works out, and ledger.stet makes the numbers obey the rules.
+- passing.stet follows a car from a gate to a ramp, and lanes.stet judges the lanes.
+- The tests in scenes/ run the whole server, and those in replays/ run just the history.

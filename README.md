@@ -18,7 +18,7 @@ counter, 2 is an attendant and 3 is the office, which may do everything.
     OFFICE=$(od -An -N16 -tx1 /dev/urandom | tr -d ' ')
     echo "office 3 $OFFICE" > tokens.txt
     tmp/main &
-    curl -s --retry 5 --retry-connrefused 127.0.0.1:8080/healthz  # waits until it has started
+    curl -s --retry 5 --retry-connrefused 127.0.0.1:8080/healthz; echo  # waits until it has started
 
 It listens on 127.0.0.1:8080 and keeps its data in data/. HOST, PORT, DATA and TOKENS_FILE change
 those, and HOSTS lists the names that it answers to. Restart it after you edit the tokens.
